@@ -1,0 +1,31 @@
+// What the engine may assume of a drive.
+
+pub const block_bytes = 4096
+
+// A block's position on the drive.
+pub type Address = Int where 0 <= it < 1 << 40
+
+// The name that the writer gives to a write. The drive's notice repeats it.
+pub type Tag = Size
+
+pub data DriveError { message: Text }
+
+// A drive that accepts writes at once, lands them in any order, and says later which are safe.
+// Until a write has been announced, a power cut may keep it, lose it or leave garbage in its block.
+// Once a call has failed, the drive announces nothing more.
+pub port Drive {
+  // Returns the block as it was last written, even if that write hasn't landed.
+  read(at: Address) readonly -> List<u8> fails DriveError
+    guarded claim if succeeds { result.size == block_bytes }
+
+  // No earlier write to the same block may be waiting for its notice, as the two could swap.
+  write(tag: Tag, at: Address, block: [u8]) keeps fails DriveError
+    require block.size == block_bytes
+
+  // Returns the writes that have become known to be safe since the last call. With `wait`, it
+  // returns at least one, unless there's none left to announce.
+  notices(wait: Bool) -> List<Tag> fails DriveError
+
+  // Forces every write to land before it returns, including those of an earlier run.
+  flush() keeps fails DriveError
+}
