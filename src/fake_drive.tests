@@ -1,0 +1,82 @@
+// A drive in memory for tests, which lands a write only when it's told to or waited for. It keeps
+// its whole history, so that a test can cut the power at any moment of a run.
+import random
+import ./drive { Address, Drive, Tag, block_bytes }
+
+pub type Blocks = Map<Address, Frozen<List<u8>>>
+
+pub data Write { tag: Tag, at: Address, block: Frozen<List<u8>> }
+
+// The drive at one moment.
+pub data Snapshot { safe: Blocks = Map(), pending: List<Write> = [] }
+
+pub type Fate = lost | landed | torn
+
+// What's on the drive after a power cut, given the fate of each pending write by its position.
+pub fn Snapshot.after_power_cut(self, fate: fn(Int) -> Fate) -> FakeDrive {
+  var safe = @safe
+  for n, write in @pending {
+    match fate(n) {
+      :lost => {}
+      :landed => safe[write.at] = write.block
+      :torn => safe[write.at] = Frozen.of(write.block[..12] + List.filled(block_bytes - 12, u8(7)))
+    }
+  }
+
+  FakeDrive { now: Snapshot { safe } }
+}
+
+pub data FakeDrive {
+  now: Snapshot = Snapshot {},
+  history: List<Snapshot> = [],  // There's one for each write, from just after it was accepted.
+  unreported: List<Tag> = [],
+  eagerness: F64 = 0.0,  // The chance of landing one more write, at each look for notices.
+  rng: random.Rng = random.new(0),
+  waits: Int = 0,
+  flushes: Int = 0,
+}
+
+pub fn FakeDrive.holding(bytes: [u8]) -> FakeDrive {
+  var safe = Blocks()
+  for block in bytes.chunks(block_bytes) { safe[safe.size] = Frozen.of(copy block) }
+  FakeDrive { now: Snapshot { safe } }
+}
+
+// Lands the pending writes that are chosen, and has the next notices announce them.
+pub fn FakeDrive.land(edit self, is_chosen: fn(Write) -> Bool) {
+  for write in @now.pending.filter(is_chosen) {
+    @now.safe[write.at] = write.block
+    @now.pending.retain(other => other.tag != write.tag)
+    @unreported.push(write.tag)
+  }
+}
+
+fn FakeDrive.land_any(edit self) {
+  tag = @now.pending[@rng.below(@now.pending.size)].tag
+  @land(write => write.tag == tag)
+}
+
+pub FakeDrive is Drive {
+  fn read(self, at: Address) -> List<u8> {
+    if @now.pending.first_where(write => write.at == at) is some(write) { return copy write.block }
+    if @now.safe.get(at) is some(block) { copy block } else { List.filled(block_bytes, u8(0)) }
+  }
+
+  fn write(edit self, tag: Tag, at: Address, block: [u8]) {
+    if @now.pending.any(write => write.at == at) { panic("two writes to block {at} could swap") }
+    @now.pending.push(Write { tag, at, block: Frozen.of(copy block) })
+    @history.push(@now)
+  }
+
+  fn notices(edit self, wait: Bool) -> List<Tag> {
+    if wait { @waits += 1 }
+    if wait and @unreported.is_empty() and not @now.pending.is_empty() { @land_any() }
+    while not @now.pending.is_empty() and @rng.chance(@eagerness) { @land_any() }
+    replace(edit @unreported, [])
+  }
+
+  fn flush(edit self) {
+    @flushes += 1
+    @land(_ => true)
+  }
+}
