@@ -1,0 +1,22 @@
+import ./drive { Drive }
+import ./fake_drive { FakeDrive }
+import ./layout { read_label }
+
+test "an empty store has its label and both checkpoints" {
+  layout = Layout { pages: each(1, 9, 31_616, 31_617, 100_000), log_blocks: 4 }
+  header = empty_store_header(layout)
+  expect header.size == layout.log_start() * block_bytes
+  with Drive = FakeDrive.holding(header) {
+    expect read_label() == layout
+    expect read(layout, each(CheckpointCopy.all)) is some(checkpoint)
+      and checkpoint.last == 0
+      and checkpoint.in_use.all(bits => bits == 0)
+  }
+}
+
+test "the largest checkpoint fits in its place" {
+  layout = Layout { pages: each(1, 31_616, 31_617, 64_384), log_blocks: 4 }
+  in_use = List.filled(layout.pages.ceil_div(8), u8(255))
+  largest = Checkpoint { run: u64.max_value(), last: 1 << 56, log_position: 1 << 56, in_use }
+  expect largest.seal().size <= layout.checkpoint_blocks() * block_bytes
+}

@@ -1,0 +1,63 @@
+// Where things are on the drive. In order: the label, two copies of the checkpoint, the log, and
+// the pages, which take a block each.
+import bytes { Bytes }
+import ./drive { Address, block_bytes }
+import ./sealed
+
+pub const max_page_bytes = block_bytes - sealed.header_bytes
+
+// All of a checkpoint but its map of the pages fits in this.
+const checkpoint_field_bytes = 128
+
+pub type Page = Size
+pub type BlockCount = Int where 1 <= it <= 1 << 32
+pub type CheckpointCopy = first | second
+
+pub data Layout { pages: BlockCount, log_blocks: BlockCount }
+pub Layout is Bytes { is_saved = true }
+
+// The layout is saved in the first block, which is never written again.
+pub fn Layout.label(self) -> List<u8> { sealed.seal(bytes.encode(self)) }
+
+pub fn read_label() -> Layout? { bytes.try_decode<Layout>(try sealed.read(1, n => n)) }
+
+pub fn Layout.checkpoint_blocks(self) -> Size {
+  sealed.blocks_for(checkpoint_field_bytes + @pages.ceil_div(8))
+}
+
+pub fn Layout.log_start(self) -> Address { 1 + 2 * @checkpoint_blocks() }
+pub fn Layout.pages_start(self) -> Address { @log_start() + @log_blocks }
+pub fn Layout.total_blocks(self) -> Address { @pages_start() + @pages }
+
+pub fn Layout.checkpoint_address(self, which: CheckpointCopy, n: Size) -> Address {
+  require n < @checkpoint_blocks()
+  claim 0 < result < @log_start()
+
+  1 + Int(which) * @checkpoint_blocks() + n
+}
+
+// The log is a ring, and a position in it counts every block that it has ever been given.
+pub fn Layout.log_address(self, position: Size) -> Address {
+  claim @log_start() <= result < @pages_start()
+
+  @log_start() + position % @log_blocks
+}
+
+pub fn Layout.page_address(self, page: Page) -> Address {
+  require page < @pages
+  claim result == @pages_start() + page
+
+  @pages_start() + page
+}
+
+test "every block has exactly one use" {
+  layout = Layout { pages: each(1, 5, 40_000), log_blocks: each(1, 3) }
+  var used: List<Int> = [0]
+  for which in CheckpointCopy.all {
+    for n in 0..layout.checkpoint_blocks() { used.push(layout.checkpoint_address(which, n)) }
+  }
+
+  for position in 7..7 + layout.log_blocks { used.push(layout.log_address(position)) }
+  for page in 0..layout.pages { used.push(layout.page_address(page)) }
+  expect used.sorted() == List.filled_by(layout.total_blocks(), n => n)
+}

@@ -1,0 +1,18 @@
+// A store is a folder, with the simulated drive's blocks in one file.
+import io
+import ./checkpoints
+import ./drive { block_bytes }
+import ./layout { Layout }
+
+fn drive_file(folder: Path) -> Path { "{folder}/drive" }
+
+// Writes out every block, so that the real disk has given the store all the room it will need.
+pub fn create(folder: Path, layout: Layout) {
+  io.make_folders(folder)
+  _lock = io.lock("{folder}/", wait: 0s)
+  if io.exists(drive_file(folder)) { fail io.error(drive_file(folder), :exists) }
+  io.save_with(drive_file(folder), add => {
+    add(checkpoints.empty_store_header(layout))
+    for _ in layout.log_start()..layout.total_blocks() { add([u8(0); block_bytes]) }
+  })
+}
