@@ -8,6 +8,8 @@ pub type Outbox {
   early: Set<Tag> = Set(),      // These were announced ahead of an earlier write.
 }
 
+pub fn Outbox.new() -> Outbox { Outbox {} }
+
 pub spec fn Outbox.was_announced(self, tag: Tag) -> Bool { tag < @safe or @early.has(tag) }
 
 // Sends a sealed value, whose nth block goes to `address(n)`.

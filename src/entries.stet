@@ -1,0 +1,54 @@
+// A transaction, and the entry that stands for it in the log.
+import bytes { Bytes }
+import ./checkpoints { Number, RunId }
+import ./drive { block_bytes }
+import ./layout { Layout, Page, max_page_bytes }
+import ./sealed
+
+pub type Contents = List<u8> where it.size <= max_page_bytes
+
+// What a transaction does to a page.
+pub type Edit = add(Contents) | replace(Contents) | free
+
+// How the log records an edit. A new page's contents go straight to the page, and the checksum
+// tells recovery whether they got there.
+pub type Change = added(checksum: u64) | replaced(Contents) | freed
+
+pub data Entry { run: RunId, number: Number, changes: Map<Page, Change> }
+pub Entry is Bytes { is_saved = true }
+
+// A transaction that's ready to be sent to the drive.
+pub type Prepared {
+  pub readonly entry: Entry,
+  pub readonly sealed_entry: List<u8>,
+  pub readonly new_pages: Map<Page, Contents>,
+}
+
+pub fn prepare(run: RunId, number: Number, edits: Map<Page, Edit>) -> Prepared {
+  var entry = Entry { run, number, changes: Map() }, new_pages = Map<Page, Contents>()
+  for page, page_edit in edits {
+    entry.changes[page] = match page_edit {
+      :add(contents) => :added(sealed.checksum(contents))
+      :replace(contents) => :replaced(contents)
+      :free => :freed
+    }
+
+    if page_edit is :add(contents) { new_pages[page] = contents }
+  }
+
+  sealed_entry = sealed.seal(bytes.encode(entry))
+  Prepared { entry, sealed_entry, new_pages }
+}
+
+pub fn Prepared.log_blocks(self) -> Size { @sealed_entry.size / block_bytes }
+
+// Returns the entry that starts at this position and the position after it, if it's whole.
+pub fn read(layout: Layout, position: Size) -> (Entry, Size)? {
+  payload = try sealed.read(layout.log_blocks, n => layout.log_address(position + n))
+  (try bytes.try_decode<Entry>(payload), position + sealed.blocks_for(payload.size))
+}
+
+// Returns what a page holds in its place on the drive, if that's whole.
+pub fn read_page(layout: Layout, page: Page) -> List<u8>? {
+  sealed.read(1, _ => layout.page_address(page))
+}

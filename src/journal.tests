@@ -1,0 +1,58 @@
+import ./drive { Drive }
+import ./fake_drive { FakeDrive }
+
+const small = Layout { pages: 8, log_blocks: 4 }
+
+fn empty_journal() -> Journal {
+  Journal(small, 1, Checkpoint { run: 1, last: 0, log_position: 0, in_use: [0] })
+}
+
+fn add(text: Str) -> Edit { :add(copy text.bytes) }
+fn put(text: Str) -> Edit { :replace(copy text.bytes) }
+
+fn Journal.commit(edit self, page: Page, page_edit: Edit) {
+  @append(@prepare(Map.of_pairs([(page, page_edit)])))
+}
+
+test "a transaction is durable once its entry, its new pages and all before it have landed"
+    with Drive = FakeDrive {} {
+  var journal = empty_journal()
+  journal.commit(0, add("a"))
+  journal.commit(1, add("b"))
+  (late, durable) = each(
+    (small.page_address(0), 0),
+    (small.log_address(0), 0),
+    (small.page_address(1), 1),
+    (small.log_address(1), 1),
+  )
+  Drive.land(write => write.at != late)
+  journal.listen(wait: false)
+  expect journal.committed() == 2 and journal.durable() == durable
+  journal.listen(wait: true)
+  expect journal.durable() == 2
+}
+
+test "an overwrite is held back, but can be read" with Drive = FakeDrive {} {
+  var journal = empty_journal()
+  journal.commit(0, add("old"))
+  journal.commit(0, put("new"))
+  expect journal.read(0) == "new".bytes and journal.held_pages() == 1
+  expect entries.read_page(small, 0) == "old".bytes
+}
+
+test "the log has room until its last block is taken" with Drive = FakeDrive {} {
+  var journal = empty_journal()
+  for _ in 0..4 {
+    expect journal.has_room_for(journal.prepare(Map()))
+    journal.commit(0, put("a"))
+  }
+
+  expect not journal.has_room_for(journal.prepare(Map()))
+}
+
+test "an entry reads back across the end of the ring" with Drive = FakeDrive {} {
+  var journal = Journal(small, 1, Checkpoint { run: 1, last: 6, log_position: 3, in_use: [1] })
+  journal.commit(0, put("x".repeat(4080)))
+  expect entries.read(small, 3) == (journal.log[0].entry, 5)
+  expect journal.log[0].entry.number == 7
+}
