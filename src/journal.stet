@@ -1,7 +1,7 @@
 // The log, and the order of the writes around it. Only this module writes to an open store.
 import ./checkpoints { Checkpoint, Number, RunId }
 import ./entries { Contents, Edit, Entry, Prepared }
-import ./layout { Layout, Page }
+import ./layout { CheckpointCopy, Layout, Page }
 import ./outbox { Outbox }
 import ./sealed
 
@@ -14,6 +14,15 @@ pub data Logged {
 // A page's latest contents, which so far are only in the log.
 data Held { number: Number, contents: Contents }
 
+// A checkpoint goes out in stages, and each waits for the notices of the one before: first the
+// overwrites, then one copy, and then the other. So one copy is always whole.
+data Progress {
+  checkpoint: Checkpoint,
+  covers: Size,  // how many of the log's transactions
+  copies_sent: Size,
+  writes: Size,  // how many writes had been sent at the end of the latest stage
+}
+
 pub type Journal {
   pub readonly layout: Layout,
   run: RunId,
@@ -24,13 +33,28 @@ pub type Journal {
   tail: Size,                           // where the first of those starts
   head: Size,                           // where the next will start
   held: Map<Page, Held> = Map(),
+  copy_order: [CheckpointCopy; 2],
+  progress: Progress? = none,
 }
   // A transaction only counts as durable once its writes, and all before them, have been announced.
   claim @safe_count <= @log.size and every i in 0..@safe_count { @log[i].writes <= @outbox.safe }
+  claim if @progress is some(progress) { progress.covers <= @safe_count }
 
-pub fn Journal.new(layout: Layout, run: RunId, checkpoint: Checkpoint) -> Journal {
+// The checkpoint was read from `source`. The other copy may be torn, so that one is written first.
+pub fn Journal.new(
+  layout: Layout,
+  run: RunId,
+  checkpoint: Checkpoint,
+  source: CheckpointCopy,
+) -> Journal {
+  copy_order: [CheckpointCopy; 2] = if source is :first {
+    [:second, :first]
+  } else {
+    [:first, :second]
+  }
+
   start = checkpoint.log_position
-  Journal { layout, run, checkpointed: checkpoint.last, tail: start, head: start }
+  Journal { layout, run, checkpointed: checkpoint.last, tail: start, head: start, copy_order }
 }
 
 pub fn Journal.committed(self) -> Number { @checkpointed + @log.size }
@@ -81,4 +105,74 @@ fn Journal.remember(edit self, take logged: Logged) {
 pub fn Journal.listen(edit self, wait: Bool) {
   @outbox.listen(wait)
   while @log.get(@safe_count) is some(next) and next.writes <= @outbox.safe { @safe_count += 1 }
+}
+
+pub fn Journal.is_checkpointing(self) -> Bool { @progress is not none }
+
+// How many of the log's blocks a checkpoint would make free, if it began now.
+pub fn Journal.reclaimable_blocks(self) -> Int { @durable_end() - @tail }
+
+fn Journal.durable_end(self) -> Size {
+  if @safe_count == 0 { @tail } else { @log[@safe_count - 1].end }
+}
+
+// Begins a checkpoint at the last durable transaction. `in_use` is the map of the pages as of then.
+pub fn Journal.begin_checkpoint(edit self, take in_use: List<u8>) {
+  require not @is_checkpointing()
+  claim if succeeds {
+    @progress is some(progress) and progress.copies_sent == 0 and progress.writes == @outbox.sent
+  }
+
+  overwrite_pages(edit @outbox, @layout, @log[..@safe_count])
+  checkpoint = Checkpoint { run: @run, last: @durable(), log_position: @durable_end(), in_use }
+  @progress = Progress { checkpoint, covers: @safe_count, copies_sent: 0, writes: @outbox.sent }
+}
+
+// Writes each page that these transactions replaced, once, with its latest contents among them.
+fn overwrite_pages(edit outbox: Outbox, layout: Layout, log: [Logged]) {
+  // The drive has announced each entry's own writes, and every write before those.
+  proved require every logged in log {
+    every tag in 0..logged.writes { outbox.was_announced(tag) }
+  }
+
+  claim outbox.safe == old outbox.safe
+
+  var seen = Set<Page>()
+  for logged in reverse log {
+    for page, change in logged.entry.changes {
+      if seen.add(page) and change is :replaced(contents) {
+        outbox.send_block(layout.page_address(page), sealed.seal(contents))
+      }
+    }
+  }
+}
+
+// Moves a checkpoint on to its next stage, if the notices allow. Returns true if that finished it.
+pub fn Journal.advance_checkpoint(edit self) -> Bool {
+  claim before Outbox.send_block(_, _, _) {
+    old @progress is some(progress) and progress.writes <= old @outbox.safe
+  }
+
+  // Nothing leaves the log until both copies have landed.
+  claim (@checkpointed == old @checkpointed and @tail == old @tail)
+    or (old @progress is some(progress)
+      and progress.copies_sent >= 2
+      and progress.writes <= @outbox.safe)
+
+  edit progress = @progress else return false
+  if progress.writes > @outbox.safe { return false }
+  if @copy_order.get(progress.copies_sent) is some(which) {
+    @outbox.send(progress.checkpoint.seal(), n => @layout.checkpoint_address(which, n))
+    progress.copies_sent += 1
+    progress.writes = @outbox.sent
+    return false
+  }
+
+  @log.remove_range(0, progress.covers)
+  @safe_count -= progress.covers
+  @checkpointed = progress.checkpoint.last
+  @tail = progress.checkpoint.log_position
+  @held.retain((_, held) => held.number > @checkpointed)
+  @progress = none
+  true
 }

@@ -4,7 +4,7 @@ import ./fake_drive { FakeDrive }
 const small = Layout { pages: 8, log_blocks: 4 }
 
 fn empty_journal() -> Journal {
-  Journal(small, 1, Checkpoint { run: 1, last: 0, log_position: 0, in_use: [0] })
+  Journal(small, 1, Checkpoint { run: 1, last: 0, log_position: 0, in_use: [0] }, :first)
 }
 
 fn add(text: Str) -> Edit { :add(copy text.bytes) }
@@ -51,8 +51,40 @@ test "the log has room until its last block is taken" with Drive = FakeDrive {} 
 }
 
 test "an entry reads back across the end of the ring" with Drive = FakeDrive {} {
-  var journal = Journal(small, 1, Checkpoint { run: 1, last: 6, log_position: 3, in_use: [1] })
+  var journal =
+    Journal(small, 1, Checkpoint { run: 1, last: 6, log_position: 3, in_use: [1] }, :first)
   journal.commit(0, put("x".repeat(4080)))
   expect entries.read(small, 3) == (journal.log[0].entry, 5)
   expect journal.log[0].entry.number == 7
+}
+
+test "a checkpoint overwrites only what's durable, then saves each copy, then frees the log"
+    with Drive = FakeDrive {} {
+  var journal = empty_journal()
+  for page_edit in [add("one"), put("two"), put("three"), put("four")] {
+    journal.commit(0, page_edit)
+  }
+
+  late = small.log_address(3)
+  Drive.land(write => write.at != late)
+  journal.listen(wait: false)
+  journal.begin_checkpoint([1])
+
+  for stage in [
+    small.page_address(0),
+    small.checkpoint_address(:second, 0),
+    small.checkpoint_address(:first, 0),
+  ] {
+    expect not journal.advance_checkpoint()
+    expect Drive.now.pending.filter(write => write.at != late).map(write => write.at) == [stage]
+    expect not journal.advance_checkpoint() and not journal.has_room_for(journal.prepare(Map()))
+    Drive.land(_ => true)
+    journal.listen(wait: false)
+  }
+
+  expect journal.advance_checkpoint() and journal.has_room_for(journal.prepare(Map()))
+  expect journal.checkpointed == 3 and journal.durable() == 4
+  expect entries.read_page(small, 0) == "three".bytes and journal.read(0) == "four".bytes
+  expect checkpoints.read(small, each(CheckpointCopy.all))
+    == Checkpoint { run: 1, last: 3, log_position: 3, in_use: [1] }
 }
