@@ -1,0 +1,136 @@
+// Works out which transactions a drive has kept. It only reads.
+import ./checkpoints { Checkpoint, Number }
+import ./drive { Drive }
+import ./entries { Entry }
+import ./layout { CheckpointCopy, Layout, Page, read_label }
+import ./sealed
+
+// Something that no power cut could have caused.
+pub type Damage = no_label | no_checkpoint | impossible_entry(Number) | bad_page(Page)
+
+// An entry that was found whole.
+pub data Found {
+  entry: Entry,
+  end: Size,               // the position in the log after it
+  lost_pages: List<Page>,  // its new pages that don't hold what it gave them
+}
+
+pub data Recovered {
+  layout: Layout,
+  checkpoint: Checkpoint,
+  source: CheckpointCopy,
+  kept: List<Found>,  // the transactions after the checkpoint
+}
+
+pub fn recover() -> Recovered {
+  claim never uses Drive except [Drive.read]
+  claim if succeeds {
+    is_unbroken(result.kept, result.checkpoint) and is_whole(result.kept, result.kept.size)
+  }
+
+  layout = read_label() else fail Damage.no_label
+
+  // This fails if the drive is smaller than its label says.
+  _ = Drive.read(layout.total_blocks() - 1)
+  (checkpoint, source) = read_checkpoint(layout)
+  found = read_log(layout, checkpoint)
+  count = longest_whole_prefix(found)
+  kept = copy found[..count]
+  prove every page: Page { not is_missing(kept, count, page) } by {
+    ignores_later_entries(found, kept, count, page)
+  }
+
+  Recovered { layout, checkpoint, source, kept }
+}
+
+// Either copy will do, since the log keeps what the older one needs until both have been replaced.
+fn read_checkpoint(layout: Layout) -> (Checkpoint, CheckpointCopy) {
+  for source in CheckpointCopy.all {
+    if checkpoints.read(layout, source) is some(checkpoint) { return (checkpoint, source) }
+  }
+
+  fail Damage.no_checkpoint
+}
+
+// The entries follow on from the checkpoint, in its run, with no number skipped.
+spec fn is_unbroken(log: [Found], checkpoint: Checkpoint) -> Bool {
+  every i in 0..log.size {
+    log[i].entry.run == checkpoint.run and log[i].entry.number == checkpoint.last + i + 1
+  }
+}
+
+fn read_log(layout: Layout, checkpoint: Checkpoint) -> List<Found> {
+  claim if succeeds { is_unbroken(result, checkpoint) }
+
+  var log = List<Found>(), position = checkpoint.log_position
+  while entries.read(layout, position) is some((entry, end)) {
+    if entry.run != checkpoint.run or entry.number != checkpoint.last + log.size + 1 { break }
+    lost_pages = lost_pages_of(layout, entry)
+    log.push(Found { entry, end, lost_pages })
+    position = end
+  }
+
+  log
+}
+
+fn lost_pages_of(layout: Layout, entry: Entry) -> List<Page> {
+  var lost = List<Page>()
+  for page, change in entry.changes {
+    if page >= layout.pages { fail Damage.impossible_entry(entry.number) }
+    :added(checksum) = change else continue
+    is_there = entries.read_page(layout, page) is some(found) and sealed.checksum(found) == checksum
+    if not is_there { lost.push(page) }
+  }
+
+  lost
+}
+
+// Keeping the first `count` transactions would leave this page without its contents. A page that a
+// later one of them replaced or freed doesn't need its first contents, and may rightly have lost
+// them to an overwrite.
+spec fn is_missing(log: [Found], count: Int, page: Page) -> Bool {
+  latest = log.get(count - 1) else return false
+  latest.lost_pages.has(page)
+    or (not latest.entry.changes.has(page) and is_missing(log, count - 1, page))
+}
+
+spec fn is_whole(log: [Found], count: Int) -> Bool {
+  every page: Page { not is_missing(log, count, page) }
+}
+
+proof fn ignores_later_entries(log: [Found], prefix: [Found], count: Int, page: Page) {
+  require count <= prefix.size <= log.size, identical(prefix, log[..prefix.size])
+  claim is_missing(prefix, count, page) == is_missing(log, count, page)
+
+  if count > 0 { ignores_later_entries(log, prefix, count - 1, page) }
+}
+
+fn longest_whole_prefix(log: [Found]) -> Size {
+  claim result <= log.size and is_whole(log, result)
+  claim every longer in result + 1..=log.size { not is_whole(log, longer) }
+
+  var missing = Set<Page>(), longest = 0
+  for i, found in log {
+    invariant every page: Page { missing.has(page) == is_missing(log, i, page) }
+    invariant 0 <= longest <= i and is_whole(log, longest)
+    invariant every longer in longest + 1..=i { not is_whole(log, longer) }
+
+    update_missing(edit missing, found)
+    prove every page: Page { missing.has(page) == is_missing(log, i + 1, page) }
+    prove missing.is_empty() or is_missing(log, i + 1, missing.keys()[0])
+    if missing.is_empty() { longest = i + 1 }
+  }
+
+  longest
+}
+
+fn update_missing(edit missing: Set<Page>, found: Found) {
+  claim every page: Page {
+    missing.has(page)
+      == (found.lost_pages.has(page)
+        or ((old missing).has(page) and not found.entry.changes.has(page)))
+  }
+
+  for page, _ in found.entry.changes { _ = missing.swap_remove(page) }
+  missing.extend(found.lost_pages)
+}
