@@ -3,6 +3,7 @@ import ./checkpoints { Checkpoint, Number, RunId }
 import ./entries { Contents, Edit, Entry, Prepared }
 import ./layout { CheckpointCopy, Layout, Page }
 import ./outbox { Outbox }
+import ./recovery { Recovered }
 import ./sealed
 
 pub data Logged {
@@ -41,7 +42,7 @@ pub type Journal {
   claim if @progress is some(progress) { progress.covers <= @safe_count }
 
 // The checkpoint was read from `source`. The other copy may be torn, so that one is written first.
-pub fn Journal.new(
+fn Journal.new(
   layout: Layout,
   run: RunId,
   checkpoint: Checkpoint,
@@ -55,6 +56,18 @@ pub fn Journal.new(
 
   start = checkpoint.log_position
   Journal { layout, run, checkpointed: checkpoint.last, tail: start, head: start, copy_order }
+}
+
+// Takes over the transactions that recovery kept. They were read from a drive that had been
+// flushed, so they have no writes to wait for.
+pub fn Journal.resume(recovered: Recovered, run: RunId) -> Journal {
+  var journal = Journal(recovered.layout, run, recovered.checkpoint, recovered.source)
+  for found in recovered.kept {
+    journal.remember(Logged { entry: found.entry, end: found.end, writes: 0 })
+  }
+
+  journal.count_safe_transactions()
+  journal
 }
 
 pub fn Journal.committed(self) -> Number { @checkpointed + @log.size }
@@ -104,6 +117,10 @@ fn Journal.remember(edit self, take logged: Logged) {
 // Takes in the drive's notices. With `wait`, it waits for at least one.
 pub fn Journal.listen(edit self, wait: Bool) {
   @outbox.listen(wait)
+  @count_safe_transactions()
+}
+
+fn Journal.count_safe_transactions(edit self) {
   while @log.get(@safe_count) is some(next) and next.writes <= @outbox.safe { @safe_count += 1 }
 }
 

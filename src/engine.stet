@@ -1,0 +1,168 @@
+// The storage engine: numbered pages, changed by transactions that are kept in order.
+import ./checkpoints { Number, RunId }
+import ./drive { Drive }
+import ./entries { Change, Contents, Edit }
+import ./journal { Journal }
+import ./layout { Page }
+import ./recovery { Damage }
+import ./space { Space }
+
+// A request that was turned down. The store and the open transaction are as they were.
+pub type Refusal = no_such_page(Page) | full | too_large_for_log(blocks: Size)
+
+pub type Engine {
+  pub readonly journal: Journal,
+  space: Space,
+  draft: Map<Page, Edit> = Map(),  // the open transaction
+}
+
+// Recovers the store. The last transaction that it kept is `journal.committed()`.
+pub fn Engine.open() -> Engine {
+  // An earlier run's writes may still be in a cache, and their notices went with that run.
+  claim before recovery.recover() { Drive.flush returned _ }
+
+  Drive.flush()
+  recovered = recovery.recover()
+  var space = Space(recovered.layout.pages, recovered.checkpoint.in_use)
+  for found in recovered.kept {
+    number = found.entry.number
+    for page, change in found.entry.changes {
+      is_possible = if change is :added(_) {
+        space.pages[page] is :vacant
+      } else {
+        space.is_live(page)
+      }
+
+      if not is_possible { fail Damage.impossible_entry(number) }
+      apply(edit space, number, page, change)
+    }
+  }
+
+  // This run's entries won't be followed until a checkpoint names it, so there's always one to
+  // save.
+  run: RunId = Random.bytes(8).load_le64(0)
+  var engine = Engine { journal: Journal.resume(recovered, run), space }
+  engine.begin_checkpoint()
+  while engine.journal.is_checkpointing() { engine.work_toward_checkpoint() }
+  engine
+}
+
+fn apply(edit space: Space, number: Number, page: Page, change: Change) {
+  match change {
+    :added(_) => space.fill(page, number)
+    :replaced(_) => {}
+    :freed => space.free(page, number)
+  }
+}
+
+// Whether the page is in use, as the open transaction sees it.
+pub fn Engine.has(self, page: Page) -> Bool {
+  if @draft.get(page) is some(drafted) { drafted is not :free } else { @space.is_live(page) }
+}
+
+pub fn Engine.has_uncommitted_edits(self) -> Bool { not @draft.is_empty() }
+
+// Returns the page as the open transaction sees it, or none if it isn't in use.
+pub fn Engine.get(self, page: Page) -> List<u8>? {
+  if not @has(page) { return none }
+  if @draft.get(page) is some(:add(contents) | :replace(contents)) { return copy contents }
+  contents = @journal.read(page) else fail Damage.bad_page(page)
+  contents
+}
+
+// Puts the contents in an unused page. If only freed pages are left, it waits until one is safe.
+pub fn Engine.add(edit self, take contents: Contents) -> Page {
+  loop {
+    if @space.reserve() is some(page) {
+      @draft[page] = :add(contents)
+      return page
+    }
+
+    if not @space.has_freed_pages() { fail Refusal.full }
+    @work_toward_checkpoint()
+  }
+}
+
+pub fn Engine.set(edit self, page: Page, take contents: Contents) {
+  if not @has(page) { fail Refusal.no_such_page(page) }
+  @draft[page] = if @space.is_live(page) { :replace(contents) } else { :add(contents) }
+}
+
+pub fn Engine.free(edit self, page: Page) {
+  if not @has(page) { fail Refusal.no_such_page(page) }
+  if @space.is_live(page) {
+    @draft[page] = :free
+  } else {
+    _ = @draft.swap_remove(page)
+    @space.cancel_reservation(page)
+  }
+}
+
+pub fn Engine.abort(edit self) {
+  for page, drafted in replace(edit @draft, Map()) {
+    if drafted is :add(_) { @space.cancel_reservation(page) }
+  }
+}
+
+// Commits the open transaction for ordering alone: it's only ever kept whole, and along with all
+// the earlier ones. This waits for the drive only if the log is full.
+pub fn Engine.commit(edit self) -> Number {
+  transaction = @journal.prepare(@draft)
+  blocks = transaction.log_blocks()
+  if blocks > @journal.layout.log_blocks { fail Refusal.too_large_for_log(blocks) }
+  while not @journal.has_room_for(transaction) { @work_toward_checkpoint() }
+
+  number = transaction.entry.number
+  for page, change in transaction.entry.changes { apply(edit @space, number, page, change) }
+  @draft.clear()
+  @journal.append(transaction)
+  @poll()
+  number
+}
+
+// Waits until this transaction, and so every earlier one, would survive a power cut.
+pub fn Engine.wait_until_durable(edit self, number: Number) {
+  require number <= @journal.committed()
+  claim if succeeds { @journal.durable() >= number }
+
+  while @journal.durable() < number { @listen(wait: true) }
+}
+
+// Acts on the notices that have arrived, without waiting for any.
+pub fn Engine.poll(edit self) {
+  @listen(wait: false)
+
+  // Checkpoints are batched, so that a busy page is overwritten once for many transactions.
+  is_worthwhile = @journal.reclaimable_blocks() >= @journal.layout.log_blocks.ceil_div(4)
+  if is_worthwhile and not @journal.is_checkpointing() { @begin_checkpoint() }
+}
+
+// Drops the open transaction, and waits until all the others are durable and in their pages.
+pub fn Engine.close(edit self) {
+  @abort()
+  @wait_until_durable(@journal.committed())
+  while not @journal.log.is_empty() { @work_toward_checkpoint() }
+}
+
+// Takes one step toward emptying the log, which mustn't be empty and at rest already.
+fn Engine.work_toward_checkpoint(edit self) {
+  if not @journal.is_checkpointing() and @journal.safe_count > 0 {
+    @begin_checkpoint()
+  } else {
+    @listen(wait: true)
+  }
+}
+
+fn Engine.begin_checkpoint(edit self) {
+  @journal.begin_checkpoint(@space.in_use_at(@journal.durable()))
+  @advance_checkpoint()
+}
+
+fn Engine.listen(edit self, wait: Bool) {
+  @journal.listen(wait)
+  @advance_checkpoint()
+}
+
+fn Engine.advance_checkpoint(edit self) {
+  if @journal.advance_checkpoint() { @space.release(@journal.checkpointed) }
+}

@@ -1,0 +1,95 @@
+import ./checkpoints { empty_store_header }
+import ./fake_drive { FakeDrive }
+import ./layout { BlockCount, Layout }
+
+fn empty_drive(pages: BlockCount, log_blocks: BlockCount) -> FakeDrive {
+  FakeDrive.holding(empty_store_header(Layout { pages, log_blocks }))
+}
+
+fn text(contents: Str) -> Contents { copy contents.bytes }
+
+test "a transaction sees its own edits, and an abort undoes them" with Drive = empty_drive(4, 8) {
+  var engine = Engine.open()
+  expect engine.add(text("a")) == 0 and engine.add(text("b")) == 1 and engine.commit() == 1
+  engine.set(0, text("A"))
+  engine.free(1)
+  expect engine.add(text("c")) == 2
+  expect engine.get(0) == text("A") and engine.get(1) is none and engine.get(2) == text("c")
+  engine.abort()
+  expect engine.get(0) == text("a") and engine.get(1) == text("b") and engine.get(2) is none
+  expect engine.add(text("d")) == 2
+}
+
+test "an ordered commit doesn't wait, and a durable one doesn't flush"
+    with Drive = empty_drive(4, 8) {
+  var engine = Engine.open()
+  Drive.waits = 0
+  for _ in 0..3 {
+    _ = engine.add(text("a"))
+    _ = engine.commit()
+  }
+
+  expect Drive.waits == 0 and engine.journal.durable() == 0
+  engine.wait_until_durable(3)
+  expect Drive.now.pending.is_empty() and engine.journal.durable() == 3
+  engine.close()
+  expect Drive.flushes == 1
+}
+
+test "a freed page is passed over while there's another, and then waited for"
+    with Drive = empty_drive(2, 8) {
+  var engine = Engine.open()
+  expect engine.add(text("a")) == 0 and engine.commit() == 1
+  engine.free(0)
+  expect engine.commit() == 2 and engine.add(text("b")) == 1 and engine.journal.durable() == 0
+  expect engine.add(text("c")) == 0 and engine.journal.checkpointed == 2
+  expect engine.add(text("d")) fails Refusal.full
+}
+
+test "a page that the open transaction frees isn't free for it" with Drive = empty_drive(1, 8) {
+  var engine = Engine.open()
+  expect engine.add(text("a")) == 0 and engine.commit() == 1
+  engine.free(0)
+  expect engine.add(text("b")) fails Refusal.full
+  expect engine.set(0, text("b")) fails Refusal.no_such_page(0)
+  expect engine.free(each(0, 1)) fails Refusal.no_such_page(_)
+}
+
+test "a transaction may fill the log, but not exceed it" with Drive = empty_drive(2, 2) {
+  var engine = Engine.open()
+  large = text("x".repeat(4080))
+  expect engine.add(large) == 0 and engine.add(large) == 1 and engine.commit() == 1
+  engine.set(0, large)
+  expect engine.commit() == 2
+  for page in 0..2 { engine.set(page, large) }
+  expect engine.commit() fails Refusal.too_large_for_log(3)
+  engine.set(1, text("small"))
+  expect engine.commit() == 3
+}
+
+test "checkpoints keep up in the background, so that nobody waits" with Drive = empty_drive(1, 16) {
+  var engine = Engine.open()
+  _ = engine.add(text(""))
+  Drive.waits = 0
+  for n in 0..100 {
+    engine.set(0, text("{n}"))
+    _ = engine.commit()
+    Drive.land(_ => true)
+  }
+
+  expect Drive.waits == 0 and engine.get(0) == text("99")
+}
+
+test "a closed store opens with all of its transactions" with Drive = empty_drive(4, 8) {
+  var engine = Engine.open()
+  expect engine.add(text("a")) == 0 and engine.commit() == 1
+  engine.set(0, text("b"))
+  expect engine.commit() == 2 and engine.add(text("uncommitted")) == 1
+  engine.close()
+  expect Drive.now.pending.is_empty() and engine.journal.held_pages() == 0
+  reopened = Engine.open()
+  expect reopened.journal.committed() == 2 and reopened.get(0) == text("b") and not reopened.has(1)
+
+  _ = Drive.now.safe.swap_remove(reopened.journal.layout.page_address(0))
+  expect reopened.get(0) fails Damage.bad_page(0)
+}
