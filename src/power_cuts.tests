@@ -1,0 +1,239 @@
+// Runs the engine beside a plain model, and cuts the power at every moment of the run.
+import random
+import ./checkpoints { empty_store_header }
+import ./drive { Drive }
+import ./engine { Engine, Refusal }
+import ./fake_drive { FakeDrive, Fate, Snapshot }
+import ./layout { Layout }
+
+type Pages = Map<Size, List<u8>>
+type Slot = Int where 0 <= it < 4
+
+type Step =
+  | add(is_large: Bool)
+  | set(Slot, is_large: Bool)
+  | free(Slot)
+  | commit
+  | commit_durably
+  | abort
+
+// What a user knows: the pages after each transaction, and which was last called durable.
+data Model { states: List<Frozen<Pages>> = [Frozen.of(Pages())], promised: Int = 0 }
+
+// A moment at which the power could fail.
+data Instant { drive: Snapshot, model: Model }
+
+// Contents begin with how they were written, by which transaction, and in which step.
+fn contents(kind: u8, number: Int, step: Int, is_large: Bool) -> List<u8> {
+  var bytes: List<u8> = [kind, u8(number), u8(step)]
+  if is_large { bytes.grow_to(3000, kind) }
+  bytes
+}
+
+fn pages_of(engine: Engine) -> Pages {
+  var pages = Pages()
+  for page in 0..engine.journal.layout.pages {
+    if engine.get(page) is some(bytes) { pages[page] = bytes }
+  }
+
+  pages
+}
+
+// Opens the store, and checks that it holds a prefix with every transaction that was promised.
+fn open_and_check(model: Model) -> Engine {
+  engine = Engine.open()
+  kept = engine.journal.committed()
+  expect model.promised <= kept < model.states.size
+  expect pages_of(engine) == model.states[kept].value
+  engine
+}
+
+fn take_step(edit engine: Engine, edit model: Model, edit draft: Pages, step: Step, index: Int) {
+  number = model.states.size
+  committed = copy model.states[number - 1].value
+  match step {
+    :add(is_large) => {
+      bytes = contents('a', number, index, is_large)
+      page = engine.add(bytes) catch Refusal.full {
+        expect Set.of(draft.keys() + committed.keys()).size == engine.journal.layout.pages
+        return
+      }
+
+      expect not draft.has(page) and not committed.has(page)
+      draft[page] = bytes
+    }
+    :set(page, is_large) => {
+      bytes = contents(if committed.has(page) { 's' } else { 'a' }, number, index, is_large)
+      if not draft.has(page) {
+        expect engine.set(page, bytes) fails Refusal.no_such_page(_)
+        return
+      }
+
+      engine.set(page, bytes)
+      draft[page] = bytes
+    }
+    :free(page) => if draft.swap_remove(page) is none {
+      expect engine.free(page) fails Refusal.no_such_page(_)
+    } else {
+      engine.free(page)
+    }
+    :commit | :commit_durably => {
+      expect engine.commit() == number
+      model.states.push(Frozen.of(draft))
+      if step is :commit_durably {
+        engine.wait_until_durable(number)
+        expect engine.journal.durable() == number
+      }
+    }
+    :abort => {
+      engine.abort()
+      draft = committed
+    }
+  }
+}
+
+// Moves the drive's history to `instants`. All through it, the user knew what `model` says.
+fn note_history(edit instants: List<Instant>, edit fake: FakeDrive, model: Model) {
+  for drive in replace(edit fake.history, []) { instants.push(Instant { drive, model }) }
+}
+
+// Opens the store, takes the steps and closes it. Returns every moment of that, recovery included.
+fn run(take fake: FakeDrive, take model: Model, steps: [Step]) -> List<Instant> {
+  var instants = List<Instant>()
+  var engine = with Drive = edit fake { open_and_check(model) }
+  note_history(edit instants, edit fake, model)
+  model.promised = engine.journal.committed()
+  model.states.truncate(model.promised + 1)
+
+  var draft = copy model.states[model.promised].value
+  for index, step in steps {
+    with Drive = edit fake {
+      take_step(edit engine, edit model, edit draft, step, index)
+      expect pages_of(engine) == draft
+    }
+
+    note_history(edit instants, edit fake, model)
+    model.promised = engine.journal.durable()
+    instants.push(Instant { drive: fake.now, model })
+  }
+
+  with Drive = edit fake { engine.close() }
+  note_history(edit instants, edit fake, model)
+  model.promised = model.states.size - 1
+  instants.push(Instant { drive: fake.now, model })
+  expect fake.flushes == 1
+  instants
+}
+
+fn kept_after_cut(instant: Instant, fate: fn(Int) -> Fate) -> Int {
+  with Drive = instant.drive.after_power_cut(fate) {
+    open_and_check(instant.model).journal.committed()
+  }
+}
+
+// Checks each write to a page that's on its way, against what's kept if nothing more lands.
+fn check_pending_page_writes(layout: Layout, instant: Instant) {
+  safe = kept_after_cut(instant, _ => :lost)
+  for write in instant.drive.pending.filter(write => write.at >= layout.pages_start()) {
+    page = write.at - layout.pages_start()
+    (kind, number) = (write.block[16], Int(write.block[17]))
+    if kind == 's' {
+      expect number <= safe
+    } else if safe < number {
+      expect instant.model.states[safe..number].all(pages => not pages.has(page))
+    }
+  }
+}
+
+fn empty_drive(layout: Layout, eagerness: F64, seed: Int) -> FakeDrive {
+  FakeDrive { ..FakeDrive.holding(empty_store_header(layout)), eagerness, rng: random.new(seed) }
+}
+
+fn any_fate(edit rng: random.Rng) -> Fate { Fate.all[rng.below(3)] }
+
+// The log has room for the largest transaction that the steps can make.
+const small = Layout { pages: 4, log_blocks: 4 }
+
+test "any steps survive a power cut at any moment" (steps: [Step; 12], seed: u8, is_eager: Bool) {
+  var rng = random.new(seed)
+  for instant in run(empty_drive(small, if is_eager { 0.7 } else { 0.0 }, seed), Model {}, steps) {
+    check_pending_page_writes(small, instant)
+    _ = kept_after_cut(instant, _ => any_fate(edit rng))
+  }
+}
+
+test "every combination of lost, landed and torn writes leaves a prefix" {
+  set_time_limit(120s)
+  steps: List<Step> = [
+    :add(false),
+    :commit,
+    :set(0, true),
+    :add(true),
+    :commit,
+    :set(0, true),
+    :set(1, true),
+    :commit,
+    :free(0),
+    :commit,
+    :add(false),
+    :commit_durably,
+    :free(1),
+    :set(0, false),
+    :commit,
+  ]
+  for instant in run(
+    empty_drive(Layout { pages: 2, log_blocks: 5 }, 0.0, each(0..3)),
+    Model {},
+    steps,
+  ) {
+    for combination in 0..3.pow(instant.drive.pending.size) {
+      _ = kept_after_cut(instant, n => Fate.all[combination / 3.pow(n) % 3])
+    }
+  }
+}
+
+fn any_step(edit rng: random.Rng) -> Step {
+  (slot, is_large) = (rng.below(4), rng.chance(0.3))
+  match rng.below(20) {
+    0..=3 => :add(is_large)
+    4..=8 => :set(slot, is_large)
+    9..=11 => :free(slot)
+    12 => :commit_durably
+    13 => :abort
+    else => :commit
+  }
+}
+
+test "a store survives one power cut after another, even during recovery" {
+  set_time_limit(120s)
+  var rng = random.new(each(0..20))
+  layout = Layout { pages: each(4, 12), log_blocks: each(4, 13) }
+  var fake = empty_drive(layout, 0.0, 0), model = Model {}
+  for _ in 0..12 {
+    fake.eagerness = rng.float() * 0.6
+    fake.rng = random.new(rng.below(1000))
+    instants = run(fake, model, List.filled_by(any_length(edit rng), _ => any_step(edit rng)))
+    for instant in instants {
+      check_pending_page_writes(layout, instant)
+      _ = kept_after_cut(instant, _ => any_fate(edit rng))
+    }
+
+    cut = instants[rng.below(instants.size)]
+    (fake, model) = (cut.drive.after_power_cut(_ => any_fate(edit rng)), cut.model)
+  }
+}
+
+// With no steps, the cut is likely to come during recovery.
+fn any_length(edit rng: random.Rng) -> Size {
+  if rng.chance(0.3) { 0 } else { rng.below(40) }
+}
+
+test "a transaction that recovery dropped doesn't come back, even if the one before is redone" {
+  instants = run(empty_drive(small, 0.0, 0), Model {}, [:commit, :add(false), :commit])
+  cut = instants.first_where(instant => instant.drive.pending.size == 3)
+    else panic("no such moment")
+  only_second = cut.drive.after_power_cut(n => if n == 0 { :lost } else { :landed })
+  for instant in run(only_second, cut.model, [:commit]) {
+    _ = kept_after_cut(instant, _ => :landed)
+  }
+}
