@@ -10,6 +10,16 @@ import ./space { Space }
 // A request that was turned down. The store and the open transaction are as they were.
 pub type Refusal = no_such_page(Page) | full | too_large_for_log(blocks: Size)
 
+pub Refusal is Shown {
+  fn text(self) -> LogLine {
+    match self {
+      :no_such_page(page) => "page {page} isn't in use"
+      :full => "the store is full"
+      :too_large_for_log(blocks) => "the transaction needs {blocks} blocks, and the log has fewer"
+    }
+  }
+}
+
 pub type Engine {
   pub readonly journal: Journal,
   space: Space,

@@ -1,22 +1,56 @@
 import cli
 import io
 import system
+import ./drive { Drive, DriveError }
+import ./engine { Engine }
 import ./layout { BlockCount, Layout }
+import ./recovery { Damage }
+import ./session { BadLine }
+import ./simulated_drive { CacheSize }
 import ./store_folder
 
 // A journaled store of pages that stays consistent without waiting for its drive to flush.
 type Command =
   | create(store: cli.File, Sizes)  // make an empty store in the folder STORE
+  // recover the store, and carry out requests from standard input
+  | run(store: cli.File, Simulation)
 
 data Sizes {
   pages: BlockCount = 16_384,     // how many pages the store can hold
   log_blocks: BlockCount = 2048,  // the size of the log, in blocks of 4 KiB
 }
 
+data Simulation {
+  cache: CacheSize = 128,  // how many writes the drive may hold without landing them
+  seed: Int = 0,           // decides the order in which writes land, and what a crash loses
+}
+
 Command is cli.Cli
 Sizes is cli.Cli
+Simulation is cli.Cli
 
+const bad_request: u8 = 1
 const store_failed: u8 = 3
+
+fn run(folder: Path, simulation: Simulation) {
+  store_folder.with_drive(folder, simulation.cache, simulation.seed, (edit simulated) => {
+    ending = with Drive = edit simulated {
+      var engine = Engine.open()
+      session.report_recovery(engine)
+      session.run(edit engine)
+    }
+
+    if ending is :power_cut { simulated.cut_power() }
+  })
+}
+
+fn carry_out(command: Command) {
+  match command {
+    :create(store, Sizes { pages, log_blocks }) =>
+      store_folder.create(store.path(), Layout { pages, log_blocks })
+    :run(store, simulation) => run(store.path(), simulation)
+  }
+}
 
 fn report(exit_code: u8, message: Str) -> u8 {
   io.report(exit_code, "cabinet: {system.unquoted_line(message)}")
@@ -24,13 +58,13 @@ fn report(exit_code: u8, message: Str) -> u8 {
 
 fn main() -> u8 {
   command = cli.read<Command>("cabinet") catch e { return cli.report(e) }
-  {
-    match command {
-      :create(store, Sizes { pages, log_blocks }) =>
-        store_folder.create(store.path(), Layout { pages, log_blocks })
+  carry_out(command) catch e {
+    return match e {
+      BadLine(line) => report(bad_request, "line {line.number}: {line.reason}")
+      Damage(damage) => report(store_failed, "{damage}")
+      DriveError(error) => report(store_failed, error.message)
+      io.Error(error) => report(store_failed, error.unquoted())
     }
-  } catch e {
-    return report(store_failed, e.unquoted())
   }
 
   0

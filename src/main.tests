@@ -18,3 +18,76 @@ test "create makes a store, but never over another" with scenarios {
 test "whatever fails, a store is created whole or not at all" with scenarios {
   on_empty_machine(() => check_all_or_nothing(create_small))
 }
+
+fn with_store(scene: fn()) {
+  on_empty_machine(() => {
+    expect run_command(create_small) == CommandResult {}
+    scene()
+  })
+}
+
+fn lines(each_line: [Str]) -> Text { each_line.join("\n") + "\n" }
+
+fn expect_replies(requests: [Str], replies: [Str]) {
+  expect run_command("run s", input: lines(requests)) == CommandResult { stdout: lines(replies) }
+}
+
+test "each request gets its reply, and the next run finds what was committed" with scenarios {
+  with_store(() => {
+    expect_replies(
+      ["add link up", "add 21 C", "commit", "", "set 1 22 C", "commit", "status", "sync"],
+      [
+        "kept 0",
+        "page 0",
+        "page 1",
+        "ordered 1",
+        "ordered 2",
+        "committed 2, durable 0, checkpointed 0, pages held back 1",
+        "durable 2",
+        "durable 2",
+      ],
+    )
+    expect_replies(
+      ["free 0", "commit durable", "set 1 oops", "get 1", "abort", "get 0", "get 1", "get 99"],
+      ["kept 2", "durable 3", "1: oops", "0 is unused", "1: 22 C", "99 is unused", "durable 3"],
+    )
+  })
+}
+
+test "a bad line ends the run, which keeps the transactions before its own" with scenarios {
+  (line, message) = each(
+    ("free 3", "line 4: page 3 isn't in use"),
+    ("get x", "line 4: expected a page's number"),
+    ("add " + "x".repeat(each(4081, 100_000)), "line 4: a page holds at most 4080 bytes"),
+  )
+  with_store(() => {
+    expect run_command("run s", input: lines(["add a", "commit", "set 0 b", line, "commit"]))
+      == CommandResult {
+        exit_code: 1,
+        stdout: "kept 0\npage 0\nordered 1\n",
+        stderr: "cabinet: {message}\n",
+      }
+
+    expect_replies(["get 0"], ["kept 1", "0: a", "durable 1"])
+  })
+}
+
+test "edits that were never committed are dropped, and reported" with scenarios {
+  with_store(() => {
+    result = run_command("run s", input: "add a\ncommit\nset 0 cut of")
+    expect result.exit_code == 1 and result.stderr.contains("ended before a commit")
+    expect_replies(["get 0"], ["kept 1", "0: a", "durable 1"])
+  })
+}
+
+test "a crash keeps what's durable, and some prefix of the rest" with scenarios {
+  with_store(() => {
+    script = lines([
+      "add 1", "commit durable", "set 0 2", "commit", "set 0 3", "commit", "crash", "commit",
+    ])
+    expect run_command("run s --seed {each(0..8)}", input: script)
+      == CommandResult { stdout: "kept 0\npage 0\ndurable 1\nordered 2\nordered 3\n" }
+    after = run_command("run s", input: "get 0").stdout
+    expect [1, 2, 3].any(n => after == "kept {n}\n0: {n}\ndurable {n}\n")
+  })
+}

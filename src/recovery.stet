@@ -8,6 +8,17 @@ import ./sealed
 // Something that no power cut could have caused.
 pub type Damage = no_label | no_checkpoint | impossible_entry(Number) | bad_page(Page)
 
+pub Damage is Shown {
+  fn text(self) -> LogLine {
+    match self {
+      :no_label => "this isn't a store, or its label is damaged"
+      :no_checkpoint => "both copies of the checkpoint are damaged"
+      :impossible_entry(number) => "transaction {number} doesn't fit the store"
+      :bad_page(page) => "page {page} is damaged"
+    }
+  }
+}
+
 // An entry that was found whole.
 pub data Found {
   entry: Entry,

@@ -3,6 +3,7 @@ import io
 import ./checkpoints
 import ./drive { block_bytes }
 import ./layout { Layout }
+import ./simulated_drive { CacheSize, SimulatedDrive }
 
 fn drive_file(folder: Path) -> Path { "{folder}/drive" }
 
@@ -15,4 +16,16 @@ pub fn create(folder: Path, layout: Layout) {
     add(checkpoints.empty_store_header(layout))
     for _ in layout.log_start()..layout.total_blocks() { add([u8(0); block_bytes]) }
   })
+}
+
+// Lends out the store's drive. Only one run can have it at a time.
+pub fn with_drive<E>(
+  folder: Path,
+  cache_size: CacheSize,
+  seed: Int,
+  use: fn(edit SimulatedDrive) fails E | io.Error,
+) {
+  _lock = io.lock("{folder}/", wait: 0s)
+  var simulated = SimulatedDrive.open(drive_file(folder), cache_size, seed)
+  use(edit simulated)
 }

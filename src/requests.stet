@@ -1,0 +1,75 @@
+// The lines that `cabinet run` accepts.
+import ./entries { Contents }
+import ./layout { Page, max_page_bytes }
+
+pub type Request =
+  | add(Contents)
+  | set(Page, Contents)
+  | free(Page)
+  | get(Page)
+  | commit
+  | commit_durable
+  | sync
+  | abort
+  | status
+  | crash
+
+pub type Mistake = unknown_request | bad_page_number | too_long | uncommitted
+
+pub Mistake is Shown {
+  fn text(self) -> LogLine {
+    match self {
+      :unknown_request =>
+        "expected add, set, free, get, commit, commit durable, sync, abort, status or crash"
+      :bad_page_number => "expected a page's number"
+      :too_long => "a page holds at most {max_page_bytes} bytes"
+      :uncommitted => "the input ended before a commit, so its last edits were dropped"
+    }
+  }
+}
+
+// A page's contents are the rest of the line, whatever its bytes are.
+pub fn parse(line: [u8]) -> Request {
+  (word, after_word) = line.cut(' ')
+  rest = after_word else []
+  match word {
+    "add" => :add(contents_of(rest))
+    "set" => {
+      (number, contents) = rest.cut(' ')
+      :set(page_of(number), contents_of(contents else []))
+    }
+    "free" => :free(page_of(rest))
+    "get" => :get(page_of(rest))
+    else => match line {
+      "commit" => :commit
+      "commit durable" => :commit_durable
+      "sync" => :sync
+      "abort" => :abort
+      "status" => :status
+      "crash" => :crash
+      else => fail Mistake.unknown_request
+    }
+  }
+}
+
+fn page_of(digits: [u8]) -> Page {
+  number = digits.parse_digits(10) else fail Mistake.bad_page_number
+  Size.of(number) else fail Mistake.bad_page_number
+}
+
+fn contents_of(bytes: [u8]) -> Contents {
+  if bytes.size > max_page_bytes { fail Mistake.too_long }
+  copy bytes
+}
+
+expect parse("add  a b ") == :add(copy " a b ".bytes)
+expect parse("set 7 a b") == :set(7, copy "a b".bytes)
+expect parse("add") == :add([]) and parse("set 7") == :set(7, [])
+expect parse("add " + "x".repeat(4080)) is :add(_)
+expect parse("add " + "x".repeat(4081)) fails Mistake.too_long
+
+expect parse(
+  each("get", "get -1", "free 1 2", "set x", "get 9223372036854775807")
+) fails Mistake.bad_page_number
+
+expect parse(each("commit durably", "sync 1", "ADD a")) fails Mistake.unknown_request

@@ -1,0 +1,93 @@
+// Drives an open store from standard input, and prints the replies.
+import io
+import streams
+import ./engine { Engine, Refusal }
+import ./layout { Page, max_page_bytes }
+import ./requests { Mistake, Request }
+
+// This leaves room for "set", a page's number and the spaces.
+const max_line_bytes = max_page_bytes + 64
+
+pub data BadLine { number: Size, reason: LogLine }
+
+pub type Ending = closed | power_cut
+
+// Carries out requests until the input ends or one is refused. Going on after a refusal could
+// commit part of a transaction. Unless the power is to be cut, it then closes the store.
+pub fn run(edit engine: Engine) -> Ending {
+  var lines = streams.LineReader.new_fail_fast(max_line_bytes)
+  ending = serve(edit engine, edit lines) catch e {
+    // The transactions before the failure were committed, so they're saved if the drive still
+    // works.
+    engine.close()
+    match e {
+      Mistake(mistake) => fail BadLine { number: lines.number, reason: "{mistake}" }
+      Refusal(refusal) => fail BadLine { number: lines.number, reason: "{refusal}" }
+      streams.LineTooLong(line) => fail BadLine {
+        number: line.number,
+        reason: "{Mistake.too_long}",
+      }
+      else => fail e
+    }
+  }
+
+  if ending is :closed {
+    engine.close()
+    confirm_durable(engine)
+  }
+
+  ending
+}
+
+fn serve(edit engine: Engine, edit lines: streams.LineReader) -> Ending {
+  while lines.next(() => io.read_stdin_chunk()) {
+    if lines.line().is_empty() { continue }
+    if carry_out(edit engine, requests.parse(lines.line())) is some(ending) { return ending }
+  }
+
+  if engine.has_uncommitted_edits() { fail Mistake.uncommitted }
+  :closed
+}
+
+fn carry_out(edit engine: Engine, request: Request) -> Ending? {
+  match request {
+    :add(contents) => reply("page {engine.add(contents)}")
+    :set(page, contents) => engine.set(page, contents)
+    :free(page) => engine.free(page)
+    :get(page) => show_page(engine, page)
+    :commit => reply("ordered {engine.commit()}")
+    :commit_durable => {
+      number = engine.commit()
+      engine.wait_until_durable(number)
+      confirm_durable(engine)
+    }
+    :sync => {
+      engine.wait_until_durable(engine.journal.committed())
+      confirm_durable(engine)
+    }
+    :abort => engine.abort()
+    :status => {
+      journal = engine.journal
+      reply(
+        "committed {journal.committed()}, durable {journal.durable()}, checkpointed {journal.checkpointed}, pages held back {journal.held_pages()}"
+      )
+    }
+    :crash => return :power_cut
+  }
+
+  none
+}
+
+pub fn report_recovery(engine: Engine) { reply("kept {engine.journal.committed()}") }
+
+pub fn show_page(engine: Engine, page: Page) {
+  if engine.get(page) is some(contents) {
+    reply(concat(["{page}: ", contents]))
+  } else {
+    reply("{page} is unused")
+  }
+}
+
+fn confirm_durable(engine: Engine) { reply("durable {engine.journal.durable()}") }
+
+fn reply(line: [u8]) { io.write_stdout(concat([line, "\n"])) }
