@@ -14,6 +14,8 @@ type Command =
   | create(store: cli.File, Sizes)  // make an empty store in the folder STORE
   // recover the store, and carry out requests from standard input
   | run(store: cli.File, Simulation)
+  | recover(store: cli.File)  // recover the store, and print the last transaction kept
+  | dump(store: cli.File)     // do the same, and then print every page that's in use
 
 data Sizes {
   pages: BlockCount = 16_384,     // how many pages the store can hold
@@ -44,11 +46,24 @@ fn run(folder: Path, simulation: Simulation) {
   })
 }
 
+fn inspect(folder: Path, shows_pages: Bool) {
+  defaults = Simulation {}
+  store_folder.with_drive(folder, defaults.cache, defaults.seed, (edit simulated) => {
+    with Drive = edit simulated {
+      engine = Engine.open()
+      session.report_recovery(engine)
+      if shows_pages { session.show_every_page(engine) }
+    }
+  })
+}
+
 fn carry_out(command: Command) {
   match command {
     :create(store, Sizes { pages, log_blocks }) =>
       store_folder.create(store.path(), Layout { pages, log_blocks })
     :run(store, simulation) => run(store.path(), simulation)
+    :recover(store) => inspect(store.path(), shows_pages: false)
+    :dump(store) => inspect(store.path(), shows_pages: true)
   }
 }
 

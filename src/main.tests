@@ -1,5 +1,8 @@
 // These tests run the real main on a simulated machine.
-import server/scenarios { CommandResult, check_all_or_nothing, read_file_bytes, run_command }
+import server/scenarios {
+  CommandResult, check_all_or_nothing, check_concurrent, main_host, power_loss, read_file_bytes,
+  run_command, write_file,
+}
 
 const create_small = "create s --pages 4 --log-blocks 4"
 
@@ -89,5 +92,67 @@ test "a crash keeps what's durable, and some prefix of the rest" with scenarios 
       == CommandResult { stdout: "kept 0\npage 0\ndurable 1\nordered 2\nordered 3\n" }
     after = run_command("run s", input: "get 0").stdout
     expect [1, 2, 3].any(n => after == "kept {n}\n0: {n}\ndurable {n}\n")
+  })
+}
+
+test "recover reports the last transaction kept, and dump the pages too" with scenarios {
+  with_store(() => {
+    expect run_command("dump s") == CommandResult { stdout: "kept 0\n" }
+    _ = run_command("run s", input: lines(["add a", "add b", "add", "commit", "free 1", "commit"]))
+    expect run_command("recover s") == CommandResult { stdout: "kept 2\n" }
+    expect run_command("dump s") == CommandResult { stdout: "kept 2\n0: a\n2: \n" }
+  })
+}
+
+test "a store that's missing, cut short or something else is refused and left alone"
+    with scenarios {
+  with_store(() => {
+    expect run_command("recover nowhere").exit_code == 3
+    whole = read_file_bytes("s/drive") else panic("the store has no drive")
+    (bytes, message) = each(
+      (copy whole[..whole.size - 1], "s/drive: the file has been cut short"),
+      (List.filled(whole.size, u8('x')), "this isn't a store, or its label is damaged"),
+    )
+    write_file("s/drive", bytes)
+    expect run_command("recover s")
+      == CommandResult { exit_code: 3, stderr: "cabinet: {message}\n" }
+    expect read_file_bytes("s/drive") == bytes
+  })
+}
+
+test "two runs at once act as if one ran after the other" with scenarios {
+  with_store(() => {
+    check_concurrent(
+      "run s",
+      each("run s", "dump s"),
+      reads: ["dump s"],
+      busy: ["busy"],
+      first_input: "add a\ncommit\n",
+      second_input: "add b\ncommit\n",
+    )
+  })
+}
+
+// Each transaction puts its own number in both pages. The log is short enough to go around.
+test "whatever the real disk does, a prefix is kept with all that was confirmed" with scenarios {
+  set_time_limit(120s)
+  with_store(() => {
+    main_host().edit_disk(disk => { disk.garbles_torn_writes = true })
+    var script = "add 1\nadd 1\ncommit\n"
+    for n in 2..=6 {
+      script.add("set 0 {n}\nset 1 {n}\ncommit{if n == 3 { " durable" } else { "" }}\n")
+    }
+
+    replies = simulate(() => run_command("run s --cache 2", input: script).stdout)
+    confirmed =
+      replies.lines().filter_map(line => line.strip_prefix("durable ")?.to_int()).max() else 0
+
+    found = run_command("dump s")
+    expect (confirmed == 0 and found.stdout == "kept 0\n")
+      or [1, 2, 3, 4, 5, 6].any(
+        n => n >= confirmed and found.stdout == "kept {n}\n0: {n}\n1: {n}\n"
+      )
+    power_loss()
+    expect run_command("dump s") == found
   })
 }

@@ -80,7 +80,13 @@ fn carry_out(edit engine: Engine, request: Request) -> Ending? {
 
 pub fn report_recovery(engine: Engine) { reply("kept {engine.journal.committed()}") }
 
-pub fn show_page(engine: Engine, page: Page) {
+pub fn show_every_page(engine: Engine) {
+  for page in 0..engine.journal.layout.pages {
+    if engine.has(page) { show_page(engine, page) }
+  }
+}
+
+fn show_page(engine: Engine, page: Page) {
   if engine.get(page) is some(contents) {
     reply(concat(["{page}: ", contents]))
   } else {
