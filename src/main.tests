@@ -1,7 +1,7 @@
 // These tests run the real main on a simulated machine.
 import server/scenarios {
   CommandResult, check_all_or_nothing, check_concurrent, main_host, power_loss, read_file_bytes,
-  run_command, write_file,
+  run_command, start_command, wait, write_file,
 }
 
 const create_small = "create s --pages 4 --log-blocks 4"
@@ -154,5 +154,30 @@ test "whatever the real disk does, a prefix is kept with all that was confirmed"
       )
     power_loss()
     expect run_command("dump s") == found
+  })
+}
+
+test "after a lull, even a power cut of the whole machine loses nothing" with scenarios {
+  with_store(() => {
+    process = start_command("run s")
+    process.type_text("add a\ncommit\nsta")
+    wait(1500ms)
+    process.type_text("tus\n")
+    wait(10ms)
+    expect process.stdout().contains("ordered 1\ncommitted 1, durable 1,")
+    power_loss()
+    expect run_command("dump s") == CommandResult { stdout: "kept 1\n0: a\n" }
+  })
+}
+
+test "a reader that goes away ends the run, which still saves what was committed" with scenarios {
+  with_store(() => {
+    process = start_command("run s")
+    process.type_text("add a\ncommit\n")
+    wait(10ms)
+    process.close_output()
+    process.type_text("add b\ncommit\n")
+    expect process.wait_for_exit(1m) == 3
+    expect run_command("dump s") == CommandResult { stdout: "kept 1\n0: a\n" }
   })
 }

@@ -1,12 +1,17 @@
 // Drives an open store from standard input, and prints the replies.
 import io
 import streams
+import system { Stdin }
+import tasks
 import ./engine { Engine, Refusal }
 import ./layout { Page, max_page_bytes }
 import ./requests { Mistake, Request }
 
 // This leaves room for "set", a page's number and the spaces.
 const max_line_bytes = max_page_bytes + 64
+
+const chunk_bytes = 1 << 16
+const poll_interval = 250ms
 
 pub data BadLine { number: Size, reason: LogLine }
 
@@ -40,13 +45,29 @@ pub fn run(edit engine: Engine) -> Ending {
 }
 
 fn serve(edit engine: Engine, edit lines: streams.LineReader) -> Ending {
-  while lines.next(() => io.read_stdin_chunk()) {
+  while lines.next(() => next_chunk(edit engine)) {
     if lines.line().is_empty() { continue }
     if carry_out(edit engine, requests.parse(lines.line())) is some(ending) { return ending }
   }
 
   if engine.has_uncommitted_edits() { fail Mistake.uncommitted }
   :closed
+}
+
+// Keeps listening to the drive while the input is quiet, so that the last transactions before a
+// lull become durable too.
+fn next_chunk(edit engine: Engine) -> List<u8>? {
+  loop {
+    input = tasks.limit_waits(poll_interval, () => Stdin.read(chunk_bytes))
+    engine.poll()
+    match take input {
+      :ok(chunk) => return chunk
+      :closed => return none
+      :timed_out | :canceled => {}
+      :failed(reason) => fail io.error("standard input", reason)
+      :malformed => fail io.error("standard input", :other)
+    }
+  }
 }
 
 fn carry_out(edit engine: Engine, request: Request) -> Ending? {
