@@ -10,7 +10,10 @@ pub const max_page_bytes = block_bytes - sealed.header_bytes
 const checkpoint_field_bytes = 128
 
 pub type Page = Size
-pub type BlockCount = Int where 1 <= it <= 1 << 32
+
+// This allows 64 GiB of pages. The engine keeps a record of each page in memory.
+pub type BlockCount = Int where 1 <= it <= 1 << 24
+
 pub type CheckpointCopy = first | second
 
 pub data Layout { pages: BlockCount, log_blocks: BlockCount }
