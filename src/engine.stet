@@ -25,11 +25,19 @@ pub type Engine {
   space: Space,
   draft: Map<Page, Edit> = Map(),  // the open transaction
 }
+  claim every page, drafted in @draft {
+    if drafted is :add(_) {
+      @space.pages.get(page) is some(:reserved)
+    } else {
+      @space.is_live(page)
+    }
+  }
 
 // Recovers the store. The last transaction that it kept is `journal.committed()`.
 pub fn Engine.open() -> Engine {
   // An earlier run's writes may still be in a cache, and their notices went with that run.
   claim before recovery.recover() { Drive.flush returned _ }
+  claim Drive.flush.calls.size <= 1
 
   Drive.flush()
   recovered = recovery.recover()
@@ -117,6 +125,11 @@ pub fn Engine.abort(edit self) {
 // Commits the open transaction for ordering alone: it's only ever kept whole, and along with all
 // the earlier ones. This waits for the drive only if the log is full.
 pub fn Engine.commit(edit self) -> Number {
+  // A page that's written at once has no data that any recovery could need.
+  claim before Journal.append(_, transaction) {
+    every page, _ in transaction.new_pages { (old @space.pages).get(page) is some(:reserved) }
+  }
+
   transaction = @journal.prepare(@draft)
   blocks = transaction.log_blocks()
   if blocks > @journal.layout.log_blocks { fail Refusal.too_large_for_log(blocks) }

@@ -23,8 +23,11 @@ pub type Prepared {
   pub readonly sealed_entry: List<u8>,
   pub readonly new_pages: Map<Page, Contents>,
 }
+  claim @sealed_entry.size % block_bytes == 0
 
 pub fn prepare(run: RunId, number: Number, edits: Map<Page, Edit>) -> Prepared {
+  claim every page, _ in result.new_pages { edits.get(page) is some(:add(_)) }
+
   var entry = Entry { run, number, changes: Map() }, new_pages = Map<Page, Contents>()
   for page, page_edit in edits {
     entry.changes[page] = match page_edit {

@@ -90,6 +90,19 @@ pub fn Journal.has_room_for(self, transaction: Prepared) -> Bool {
 // Sends a transaction's new pages and its entry, and waits for none of them.
 pub fn Journal.append(edit self, take transaction: Prepared) {
   require @has_room_for(transaction)
+
+  // It never writes over an entry that's still in the log.
+  claim before Outbox.send_block(_, at, _) {
+    every position: Size {
+      if old @tail <= position < old @head { at != (old @layout).log_address(position) }
+    }
+  }
+
+  // The only pages that it writes are the new ones.
+  claim before Outbox.send_block(_, at, _) {
+    at < old @layout.pages_start() or transaction.new_pages.has(at - old @layout.pages_start())
+  }
+
   claim if succeeds {
     @log.size == old @log.size + 1 and @log[@log.size - 1].writes == @outbox.sent
   }
@@ -166,8 +179,11 @@ fn overwrite_pages(edit outbox: Outbox, layout: Layout, log: [Logged]) {
 
 // Moves a checkpoint on to its next stage, if the notices allow. Returns true if that finished it.
 pub fn Journal.advance_checkpoint(edit self) -> Bool {
-  claim before Outbox.send_block(_, _, _) {
-    old @progress is some(progress) and progress.writes <= old @outbox.safe
+  // It writes no page, and writes nothing until the stage before has landed.
+  claim before Outbox.send_block(_, at, _) {
+    at < old @layout.log_start()
+      and old @progress is some(progress)
+      and progress.writes <= old @outbox.safe
   }
 
   // Nothing leaves the log until both copies have landed.

@@ -3,11 +3,22 @@ import io
 import system
 import ./drive { Drive, DriveError }
 import ./engine { Engine }
+import ./journal { Journal }
 import ./layout { BlockCount, Layout }
 import ./recovery { Damage }
 import ./session { BadLine }
 import ./simulated_drive { CacheSize }
 import ./store_folder
+
+// Only recovery forces a flush.
+claim never uses Drive.flush except [Engine.open]
+
+// Each of these has its own claims about what it may write, and when.
+claim never uses Drive.write except [
+  Journal.append,
+  journal.overwrite_pages,
+  Journal.advance_checkpoint,
+]
 
 // A journaled store of pages that stays consistent without waiting for its drive to flush.
 type Command =
