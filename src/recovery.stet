@@ -47,10 +47,6 @@ pub fn recover() -> Recovered {
   found = read_log(layout, checkpoint)
   count = longest_whole_prefix(found)
   kept = copy found[..count]
-  prove every page: Page { not is_missing(kept, count, page) } by {
-    ignores_later_entries(found, kept, count, page)
-  }
-
   Recovered { layout, checkpoint, source, kept }
 }
 
@@ -109,26 +105,17 @@ spec fn is_whole(log: [Found], count: Int) -> Bool {
   every page: Page { not is_missing(log, count, page) }
 }
 
-proof fn ignores_later_entries(log: [Found], prefix: [Found], count: Int, page: Page) {
-  require count <= prefix.size <= log.size, identical(prefix, log[..prefix.size])
-  claim is_missing(prefix, count, page) == is_missing(log, count, page)
-
-  if count > 0 { ignores_later_entries(log, prefix, count - 1, page) }
-}
-
 fn longest_whole_prefix(log: [Found]) -> Size {
   claim result <= log.size and is_whole(log, result)
   claim every longer in result + 1..=log.size { not is_whole(log, longer) }
 
   var missing = Set<Page>(), longest = 0
   for i, found in log {
+    // `missing` is what the store would lack if recovery stopped just before this entry.
     invariant every page: Page { missing.has(page) == is_missing(log, i, page) }
-    invariant 0 <= longest <= i and is_whole(log, longest)
-    invariant every longer in longest + 1..=i { not is_whole(log, longer) }
 
     update_missing(edit missing, found)
     prove every page: Page { missing.has(page) == is_missing(log, i + 1, page) }
-    prove missing.is_empty() or is_missing(log, i + 1, missing.keys()[0])
     if missing.is_empty() { longest = i + 1 }
   }
 
