@@ -186,6 +186,11 @@ pub fn Journal.advance_checkpoint(edit self) -> Bool {
       and progress.writes <= old @outbox.safe
   }
 
+  // The next stage will wait for all that this one sends.
+  claim if succeeds and @outbox.sent != old @outbox.sent {
+    @progress is some(progress) and progress.writes == @outbox.sent
+  }
+
   // Nothing leaves the log until both copies have landed.
   claim (@checkpointed == old @checkpointed and @tail == old @tail)
     or (old @progress is some(progress)
