@@ -16,3 +16,21 @@
 4. A page that I freed isn't used again while a power cut could still bring it back.
 5. Once the store is open, the drive is never forced to flush.
 6. I read what I last wrote, whether or not it has landed.
+
+## Other rules
+- A refused request ends the run. Its transaction is dropped, and the earlier ones are made durable.
+- Input that ends with uncommitted edits drops them, and exits with 1.
+- Transactions are numbered from 1, and an empty one gets a number too. After a crash, the numbers of
+  those that were lost are used again.
+- `add` takes the lowest page that's vacant. If only freed pages are left, it waits for a checkpoint.
+  A page that the open transaction frees isn't available to that transaction.
+- An ordered commit waits for the drive only when the log is full.
+- A transaction's entry has to fit in the log. A replaced page takes its size there, and a new or
+  freed page a few bytes.
+- The simulated drive catches up on its own after about a second. Until then its cache is in the
+  program's memory, so a signal that ends the program acts like a power cut.
+- One command has a store at a time, and another fails at once as busy. `recover` and `dump` write to
+  it too.
+- A page that fails its checksum is reported when it's read, which ends the command with 3.
+- `--pages` and `--log-blocks` go up to 16,777,216, and can't be changed later.
+- Blank lines are skipped, and a line may end with CR LF.
