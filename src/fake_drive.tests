@@ -10,7 +10,11 @@ pub data Write { tag: Tag, at: Address, block: Frozen<List<u8>> }
 // The drive at one moment.
 pub data Snapshot { safe: Blocks = Map(), pending: List<Write> = [] }
 
-pub type Fate = lost | landed | torn
+const sector_bytes = 512
+
+// What a power cut does to a pending write. A torn one has a bit for each sector that landed, and
+// the other sectors keep what they had.
+pub type Fate = lost | landed | garbled | torn(sectors: u8)
 
 // What's on the drive after a power cut, given the fate of each pending write by its position.
 pub fn Snapshot.after_power_cut(self, fate: fn(Int) -> Fate) -> FakeDrive {
@@ -19,11 +23,28 @@ pub fn Snapshot.after_power_cut(self, fate: fn(Int) -> Fate) -> FakeDrive {
     match fate(n) {
       :lost => {}
       :landed => safe[write.at] = write.block
-      :torn => safe[write.at] = Frozen.of(write.block[..12] + List.filled(block_bytes - 12, u8(7)))
+      :garbled =>
+        safe[write.at] = Frozen.of(write.block[..12] + List.filled(block_bytes - 12, u8(7)))
+      :torn(sectors) =>
+        safe[write.at] = Frozen.of(tear(@safe_block(write.at), write.block, sectors))
     }
   }
 
   FakeDrive { now: Snapshot { safe } }
+}
+
+fn Snapshot.safe_block(self, at: Address) -> List<u8> {
+  if @safe.get(at) is some(block) { copy block } else { List.filled(block_bytes, u8(0)) }
+}
+
+fn tear(take block: List<u8>, written: [u8], sectors: u8) -> List<u8> {
+  for n, sector in written.chunks(sector_bytes) {
+    if (sectors >> n) % 2 == 1 {
+      block[n * sector_bytes..(n + 1) * sector_bytes].copy_from(sector)
+    }
+  }
+
+  block
 }
 
 pub data FakeDrive {
@@ -59,7 +80,7 @@ fn FakeDrive.land_any(edit self) {
 pub FakeDrive is Drive {
   fn read(self, at: Address) -> List<u8> {
     if @now.pending.first_where(write => write.at == at) is some(write) { return copy write.block }
-    if @now.safe.get(at) is some(block) { copy block } else { List.filled(block_bytes, u8(0)) }
+    @now.safe_block(at)
   }
 
   fn write(edit self, tag: Tag, at: Address, block: [u8]) {

@@ -23,10 +23,11 @@ data Model { states: List<Frozen<Pages>> = [Frozen.of(Pages())], promised: Int =
 // A moment at which the power could fail.
 data Instant { drive: Snapshot, model: Model }
 
-// Contents begin with how they were written, by which transaction, and in which step.
+// Contents begin with how they were written, by which transaction, and in which step. Large ones
+// reach every sector of a block, and differ from the others in each, so that any tear shows.
 fn contents(kind: u8, number: Int, step: Int, is_large: Bool) -> List<u8> {
   var bytes: List<u8> = [kind, u8(number), u8(step)]
-  if is_large { bytes.grow_to(3000, kind) }
+  if is_large { bytes.grow_to(3600, u8.wrap(41 * number + step)) }
   bytes
 }
 
@@ -149,7 +150,14 @@ fn empty_drive(layout: Layout, eagerness: F64, seed: Int) -> FakeDrive {
   FakeDrive { ..FakeDrive.holding(empty_store_header(layout)), eagerness, rng: random.new(seed) }
 }
 
-fn any_fate(edit rng: random.Rng) -> Fate { Fate.all[rng.below(3)] }
+fn any_fate(edit rng: random.Rng) -> Fate {
+  match rng.below(4) {
+    0 => :lost
+    1 => :landed
+    2 => :garbled
+    else => :torn(u8(rng.below(256)))
+  }
+}
 
 // The log has room for the largest transaction that the steps can make.
 const small = Layout { pages: 4, log_blocks: 4 }
@@ -162,8 +170,8 @@ test "any steps survive a power cut at any moment" (steps: [Step; 12], seed: u8,
   }
 }
 
-test "every combination of lost, landed and torn writes leaves a prefix" {
-  set_time_limit(120s)
+// A short run on two pages, which replaces, frees and reuses them, and goes around the log.
+fn short_run(seed: Int) -> List<Instant> {
   steps: List<Step> = [
     :add(false),
     :commit,
@@ -181,13 +189,28 @@ test "every combination of lost, landed and torn writes leaves a prefix" {
     :set(0, false),
     :commit,
   ]
-  for instant in run(
-    empty_drive(Layout { pages: 2, log_blocks: 5 }, 0.0, each(0..3)),
-    Model {},
-    steps,
-  ) {
-    for combination in 0..3.pow(instant.drive.pending.size) {
-      _ = kept_after_cut(instant, n => Fate.all[combination / 3.pow(n) % 3])
+  run(empty_drive(Layout { pages: 2, log_blocks: 5 }, 0.0, seed), Model {}, steps)
+}
+
+// Cuts the power with each way of giving these fates to the pending writes.
+fn cut_in_every_way(instant: Instant, fates: [Fate]) {
+  for combination in 0..fates.size.pow(instant.drive.pending.size) {
+    _ = kept_after_cut(instant, n => fates[combination / fates.size.pow(n) % fates.size])
+  }
+}
+
+test "every combination of lost, landed and damaged writes leaves a prefix" {
+  set_time_limit(120s)
+  damaged = each(Fate.garbled, Fate.torn(0b0000_1111), Fate.torn(0b1111_1110))
+  for instant in short_run(each(0..3)) { cut_in_every_way(instant, [:lost, :landed, damaged]) }
+}
+
+test "every mix of a write's old and new sectors leaves a prefix" {
+  set_time_limit(120s)
+  for instant in short_run(0) {
+    latest = instant.drive.pending.size - 1
+    for sectors in 0..256 {
+      _ = kept_after_cut(instant, n => if n == latest { :torn(u8(sectors)) } else { :landed })
     }
   }
 }
