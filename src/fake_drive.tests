@@ -5,7 +5,8 @@ import ./drive { Address, Drive, Tag, block_bytes }
 
 pub type Blocks = Map<Address, Frozen<List<u8>>>
 
-pub data Write { tag: Tag, at: Address, block: Frozen<List<u8>> }
+// A write of an earlier run has no tag, since its notice went with that run.
+pub data Write { tag: Tag?, at: Address, block: Frozen<List<u8>> }
 
 // The drive at one moment.
 pub data Snapshot { safe: Blocks = Map(), pending: List<Write> = [] }
@@ -31,6 +32,12 @@ pub fn Snapshot.after_power_cut(self, fate: fn(Int) -> Fate) -> FakeDrive {
   }
 
   FakeDrive { now: Snapshot { safe } }
+}
+
+// The drive that the next run finds if only the program dies. The pending writes are still cached.
+pub fn Snapshot.after_kill(self) -> FakeDrive {
+  pending = @pending.map(write => Write { ..write, tag: none })
+  FakeDrive { now: Snapshot { safe: @safe, pending } }
 }
 
 fn Snapshot.safe_block(self, at: Address) -> List<u8> {
@@ -67,14 +74,14 @@ pub fn FakeDrive.holding(bytes: [u8]) -> FakeDrive {
 pub fn FakeDrive.land(edit self, is_chosen: fn(Write) -> Bool) {
   for write in @now.pending.filter(is_chosen) {
     @now.safe[write.at] = write.block
-    @now.pending.retain(other => other.tag != write.tag)
-    @unreported.push(write.tag)
+    @now.pending.retain(other => other.at != write.at)
+    if write.tag is some(tag) { @unreported.push(tag) }
   }
 }
 
 fn FakeDrive.land_any(edit self) {
-  tag = @now.pending[@rng.below(@now.pending.size)].tag
-  @land(write => write.tag == tag)
+  at = @now.pending[@rng.below(@now.pending.size)].at
+  @land(write => write.at == at)
 }
 
 pub FakeDrive is Drive {
@@ -91,7 +98,7 @@ pub FakeDrive is Drive {
 
   fn notices(edit self, wait: Bool) -> List<Tag> {
     if wait { @waits += 1 }
-    if wait and @unreported.is_empty() and not @now.pending.is_empty() { @land_any() }
+    while wait and @unreported.is_empty() and not @now.pending.is_empty() { @land_any() }
     while not @now.pending.is_empty() and @rng.chance(@eagerness) { @land_any() }
     replace(edit @unreported, [])
   }

@@ -215,6 +215,18 @@ test "every mix of a write's old and new sectors leaves a prefix" {
   }
 }
 
+// The next run reads the dead one's pending writes as if they had landed, and reports them as kept.
+test "what's kept after a kill survives a power cut, though it was still in the drive's cache" {
+  set_time_limit(120s)
+  killed = short_run(each(0..3)).filter(instant => not instant.drive.pending.is_empty())
+  expect not killed.is_empty()
+  for kill in killed {
+    for instant in run(kill.drive.after_kill(), kill.model, [:commit]) {
+      cut_in_every_way(instant, [:lost, :landed, :garbled])
+    }
+  }
+}
+
 fn any_step(edit rng: random.Rng) -> Step {
   (slot, is_large) = (rng.below(4), rng.chance(0.3))
   match rng.below(20) {
@@ -227,8 +239,9 @@ fn any_step(edit rng: random.Rng) -> Step {
   }
 }
 
-test "a store survives one power cut after another, even during recovery" {
+test "a store survives one power cut or kill after another, even during recovery" {
   set_time_limit(120s)
+  kill_chance = each(0.0, 0.5)
   var rng = random.new(each(0..20))
   layout = Layout { pages: each(4, 12), log_blocks: each(4, 13) }
   var fake = empty_drive(layout, 0.0, 0), model = Model {}
@@ -242,7 +255,12 @@ test "a store survives one power cut after another, even during recovery" {
     }
 
     cut = instants[rng.below(instants.size)]
-    (fake, model) = (cut.drive.after_power_cut(_ => any_fate(edit rng)), cut.model)
+    model = cut.model
+    fake = if rng.chance(kill_chance) {
+      cut.drive.after_kill()
+    } else {
+      cut.drive.after_power_cut(_ => any_fate(edit rng))
+    }
   }
 }
 
