@@ -93,3 +93,26 @@ test "a closed store opens with all of its transactions" with Drive = empty_driv
   _ = Drive.now.safe.swap_remove(reopened.journal.layout.page_address(0))
   expect reopened.get(0) fails Damage.bad_page(0)
 }
+
+// The drive lands nothing until the log is full, so that a single checkpoint covers all of it.
+test "a checkpoint of a whole default log writes every page that was replaced" {
+  set_time_limit(120s)
+  (count, per_transaction, is_cut_off) = (2048, each(1, 2048), each(false, true))
+  with Drive = FakeDrive { ..empty_drive(count, count), keeps_history: false } {
+    var engine = Engine.open()
+    for _ in 0..count { _ = engine.add(text("old")) }
+    _ = engine.commit()
+    engine.close()
+    for page in 0..count {
+      engine.set(page, text("new {page}"))
+      if (page + 1) % per_transaction == 0 { _ = engine.commit() }
+    }
+
+    expect engine.journal.log.size == count / per_transaction
+    Drive.land(_ => true)
+    if not is_cut_off { engine.close() }
+    reopened = Engine.open()
+    expect reopened.journal.held_pages() == 0
+    for page in 0..count { expect reopened.get(page) == text("new {page}") }
+  }
+}

@@ -57,6 +57,7 @@ fn tear(take block: List<u8>, written: [u8], sectors: u8) -> List<u8> {
 pub data FakeDrive {
   now: Snapshot = Snapshot {},
   history: List<Snapshot> = [],  // There's one for each write, from just after it was accepted.
+  keeps_history: Bool = true,    // That's slow if thousands of writes are pending.
   unreported: List<Tag> = [],
   eagerness: F64 = 0.0,  // The chance of landing one more write, at each look for notices.
   rng: random.Rng = random.new(0),
@@ -93,7 +94,7 @@ pub FakeDrive is Drive {
   fn write(edit self, tag: Tag, at: Address, block: [u8]) {
     if @now.pending.any(write => write.at == at) { panic("two writes to block {at} could swap") }
     @now.pending.push(Write { tag, at, block: Frozen.of(copy block) })
-    @history.push(@now)
+    if @keeps_history { @history.push(@now) }
   }
 
   fn notices(edit self, wait: Bool) -> List<Tag> {

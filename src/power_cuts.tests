@@ -1,10 +1,10 @@
 // Runs the engine beside a plain model, and cuts the power at every moment of the run.
 import random
-import ./checkpoints { empty_store_header }
-import ./drive { Drive }
+import ./checkpoints { Checkpoint, empty_store_header }
+import ./drive { Drive, block_bytes }
 import ./engine { Engine, Refusal }
 import ./fake_drive { FakeDrive, Fate, Snapshot }
-import ./layout { Layout }
+import ./layout { Layout, Page }
 
 type Pages = Map<Size, List<u8>>
 type Slot = Int where 0 <= it < 4
@@ -18,7 +18,13 @@ type Step =
   | abort
 
 // What a user knows: the pages after each transaction, and which was last called durable.
-data Model { states: List<Frozen<Pages>> = [Frozen.of(Pages())], promised: Int = 0 }
+data Model {
+  usable: List<Page>,  // The steps only touch these. Any others are in use from the start.
+  states: List<Frozen<Pages>> = [Frozen.of(Pages())],
+  promised: Int = 0,
+}
+
+fn Model.new(layout: Layout) -> Model { Model { usable: List.filled_by(layout.pages, n => n) } }
 
 // A moment at which the power could fail.
 data Instant { drive: Snapshot, model: Model }
@@ -31,9 +37,9 @@ fn contents(kind: u8, number: Int, step: Int, is_large: Bool) -> List<u8> {
   bytes
 }
 
-fn pages_of(engine: Engine) -> Pages {
+fn pages_of(engine: Engine, model: Model) -> Pages {
   var pages = Pages()
-  for page in 0..engine.journal.layout.pages {
+  for page in model.usable {
     if engine.get(page) is some(bytes) { pages[page] = bytes }
   }
 
@@ -45,7 +51,11 @@ fn open_and_check(model: Model) -> Engine {
   engine = Engine.open()
   kept = engine.journal.committed()
   expect model.promised <= kept < model.states.size
-  expect pages_of(engine) == model.states[kept].value
+  expect pages_of(engine, model) == model.states[kept].value
+  for page in 0..engine.journal.layout.pages {
+    if not engine.has(page) { expect model.usable.has(page) }
+  }
+
   engine
 }
 
@@ -56,14 +66,15 @@ fn take_step(edit engine: Engine, edit model: Model, edit draft: Pages, step: St
     :add(is_large) => {
       bytes = contents('a', number, index, is_large)
       page = engine.add(bytes) catch Refusal.full {
-        expect Set.of(draft.keys() + committed.keys()).size == engine.journal.layout.pages
+        expect Set.of(draft.keys() + committed.keys()).size == model.usable.size
         return
       }
 
       expect not draft.has(page) and not committed.has(page)
       draft[page] = bytes
     }
-    :set(page, is_large) => {
+    :set(slot, is_large) => {
+      page = model.usable[slot]
       bytes = contents(if committed.has(page) { 's' } else { 'a' }, number, index, is_large)
       if not draft.has(page) {
         expect engine.set(page, bytes) fails Refusal.no_such_page(_)
@@ -73,10 +84,13 @@ fn take_step(edit engine: Engine, edit model: Model, edit draft: Pages, step: St
       engine.set(page, bytes)
       draft[page] = bytes
     }
-    :free(page) => if draft.swap_remove(page) is none {
-      expect engine.free(page) fails Refusal.no_such_page(_)
-    } else {
-      engine.free(page)
+    :free(slot) => {
+      page = model.usable[slot]
+      if draft.swap_remove(page) is none {
+        expect engine.free(page) fails Refusal.no_such_page(_)
+      } else {
+        engine.free(page)
+      }
     }
     :commit | :commit_durably => {
       expect engine.commit() == number
@@ -110,7 +124,7 @@ fn run(take fake: FakeDrive, take model: Model, steps: [Step]) -> List<Instant> 
   for index, step in steps {
     with Drive = edit fake {
       take_step(edit engine, edit model, edit draft, step, index)
-      expect pages_of(engine) == draft
+      expect pages_of(engine, model) == draft
     }
 
     note_history(edit instants, edit fake, model)
@@ -164,7 +178,11 @@ const small = Layout { pages: 4, log_blocks: 4 }
 
 test "any steps survive a power cut at any moment" (steps: [Step; 12], seed: u8, is_eager: Bool) {
   var rng = random.new(seed)
-  for instant in run(empty_drive(small, if is_eager { 0.7 } else { 0.0 }, seed), Model {}, steps) {
+  for instant in run(
+    empty_drive(small, if is_eager { 0.7 } else { 0.0 }, seed),
+    Model(small),
+    steps,
+  ) {
     check_pending_page_writes(small, instant)
     _ = kept_after_cut(instant, _ => any_fate(edit rng))
   }
@@ -189,7 +207,8 @@ fn short_run(seed: Int) -> List<Instant> {
     :set(0, false),
     :commit,
   ]
-  run(empty_drive(Layout { pages: 2, log_blocks: 5 }, 0.0, seed), Model {}, steps)
+  layout = Layout { pages: 2, log_blocks: 5 }
+  run(empty_drive(layout, 0.0, seed), Model(layout), steps)
 }
 
 // Cuts the power with each way of giving these fates to the pending writes.
@@ -244,7 +263,7 @@ test "a store survives one power cut or kill after another, even during recovery
   kill_chance = each(0.0, 0.5)
   var rng = random.new(each(0..20))
   layout = Layout { pages: each(4, 12), log_blocks: each(4, 13) }
-  var fake = empty_drive(layout, 0.0, 0), model = Model {}
+  var fake = empty_drive(layout, 0.0, 0), model = Model(layout)
   for _ in 0..12 {
     fake.eagerness = rng.float() * 0.6
     fake.rng = random.new(rng.below(1000))
@@ -270,11 +289,42 @@ fn any_length(edit rng: random.Rng) -> Size {
 }
 
 test "a transaction that recovery dropped doesn't come back, even if the one before is redone" {
-  instants = run(empty_drive(small, 0.0, 0), Model {}, [:commit, :add(false), :commit])
+  instants = run(empty_drive(small, 0.0, 0), Model(small), [:commit, :add(false), :commit])
   cut = instants.first_where(instant => instant.drive.pending.size == 3)
     else panic("no such moment")
   only_second = cut.drive.after_power_cut(n => if n == 0 { :lost } else { :landed })
   for instant in run(only_second, cut.model, [:commit]) {
     _ = kept_after_cut(instant, _ => :landed)
+  }
+}
+
+// A store that's full but for these pages.
+fn nearly_full_drive(layout: Layout, vacant: [Page], seed: Int) -> FakeDrive {
+  var in_use = List.filled(layout.pages / 8, u8(255))
+  for page in vacant { in_use[page / 8] ^= u8(1) << (page % 8) }
+  checkpoint = Checkpoint { run: 0, last: 0, log_position: 0, in_use }.seal()
+  expect checkpoint.size == layout.checkpoint_blocks() * block_bytes
+  FakeDrive {
+    ..FakeDrive.holding(concat([layout.label(), checkpoint, checkpoint])),
+    rng: random.new(seed),
+  }
+}
+
+test "a checkpoint of several blocks survives a power cut, and then one during recovery" {
+  set_time_limit(120s)
+  var rng = random.new(each(0..2))
+
+  // Each of the checkpoint's three blocks has the bit of one usable page.
+  layout = Layout { pages: 66_000, log_blocks: 4 }
+  usable: List<Page> = [7, 40_000, 65_999]
+  fill_all: List<Step> = [:add(false), :add(false), :add(false), :commit_durably]
+  steps = fill_all + [:set(0, true), :free(1), :free(2), :commit, :add(false), :commit]
+  for instant in run(nearly_full_drive(layout, usable, rng.below(1000)), Model { usable }, steps) {
+    check_pending_page_writes(layout, instant)
+    if instant.drive.pending.all(write => write.at >= layout.log_start()) { continue }
+    cut_in_every_way(instant, [:lost, :landed])
+    cut = instant.drive.after_power_cut(_ => any_fate(edit rng))
+    again = run(cut, instant.model, [])
+    _ = kept_after_cut(again[rng.below(again.size)], _ => any_fate(edit rng))
   }
 }
