@@ -24,7 +24,7 @@ pub Checkpoint is Bytes { is_saved = true }
 pub fn Checkpoint.seal(self) -> List<u8> { sealed.seal(bytes.encode(self)) }
 
 pub fn read(layout: Layout, which: CheckpointCopy) -> Checkpoint? {
-  payload = try sealed.read(layout.checkpoint_blocks(), n => layout.checkpoint_address(which, n))
+  payload = try sealed.read(layout.checkpoint_place(which))
   checkpoint = try bytes.try_decode<Checkpoint>(payload)
   if checkpoint.in_use.size == layout.pages.ceil_div(8) { checkpoint } else { none }
 }

@@ -5,6 +5,13 @@ pub const block_bytes = 4096
 // A block's position on the drive.
 pub type Address = Int where 0 <= it < 1 << 40
 
+// Room for a value of up to `size` blocks. It's a ring, and the value begins `offset` blocks in.
+pub data Place { start: Address, size: PlaceSize, offset: Size = 0 } where start + size <= 1 << 40
+pub type PlaceSize = Int where 1 <= it <= 1 << 24
+
+// Where the value's nth block is.
+pub fn Place.address(self, n: Size) -> Address { @start + (@offset + n) % @size }
+
 // The name that the writer gives to a write. The drive's notice repeats it.
 pub type Tag = Size
 

@@ -47,11 +47,9 @@ pub fn Prepared.log_blocks(self) -> Size { @sealed_entry.size / block_bytes }
 
 // Returns the entry that starts at this position and the position after it, if it's whole.
 pub fn read(layout: Layout, position: Size) -> (Entry, Size)? {
-  payload = try sealed.read(layout.log_blocks, n => layout.log_address(position + n))
+  payload = try sealed.read(layout.log_place(position))
   (try bytes.try_decode<Entry>(payload), position + sealed.blocks_for(payload.size))
 }
 
 // Returns what a page holds in its place on the drive, if that's whole.
-pub fn read_page(layout: Layout, page: Page) -> List<u8>? {
-  sealed.read(1, _ => layout.page_address(page))
-}
+pub fn read_page(layout: Layout, page: Page) -> List<u8>? { sealed.read(layout.page_place(page)) }

@@ -111,7 +111,7 @@ pub fn Journal.append(edit self, take transaction: Prepared) {
     @outbox.send_block(@layout.page_address(page), sealed.seal(contents))
   }
 
-  @outbox.send(transaction.sealed_entry, n => @layout.log_address(@head + n))
+  @outbox.send(transaction.sealed_entry, @layout.log_place(@head))
   end = @head + transaction.log_blocks()
   @remember(Logged { entry: transaction.entry, end, writes: @outbox.sent })
 }
@@ -200,7 +200,7 @@ pub fn Journal.advance_checkpoint(edit self) -> Bool {
   edit progress = @progress else return false
   if progress.writes > @outbox.safe { return false }
   if @copy_order.get(progress.copies_sent) is some(which) {
-    @outbox.send(progress.checkpoint.seal(), n => @layout.checkpoint_address(which, n))
+    @outbox.send(progress.checkpoint.seal(), @layout.checkpoint_place(which))
     progress.copies_sent += 1
     progress.writes = @outbox.sent
     return false

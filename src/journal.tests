@@ -72,8 +72,8 @@ test "a checkpoint overwrites only what's durable, then saves each copy, then fr
 
   for stage in [
     small.page_address(0),
-    small.checkpoint_address(:second, 0),
-    small.checkpoint_address(:first, 0),
+    small.checkpoint_place(:second).start,
+    small.checkpoint_place(:first).start,
   ] {
     expect not journal.advance_checkpoint()
     expect Drive.now.pending.filter(write => write.at != late).map(write => write.at) == [stage]

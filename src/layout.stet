@@ -1,7 +1,7 @@
 // Where things are on the drive. In order: the label, two copies of the checkpoint, the log, and
 // the pages, which take a block each.
 import bytes { Bytes }
-import ./drive { Address, block_bytes }
+import ./drive { Address, Place, block_bytes }
 import ./sealed
 
 pub const max_page_bytes = block_bytes - sealed.header_bytes
@@ -20,9 +20,11 @@ pub data Layout { pages: BlockCount, log_blocks: BlockCount }
 pub Layout is Bytes { is_saved = true }
 
 // The layout is saved in the first block, which is never written again.
+pub const label_place = Place { start: 0, size: 1 }
+
 pub fn Layout.label(self) -> List<u8> { sealed.seal(bytes.encode(self)) }
 
-pub fn read_label() -> Layout? { bytes.try_decode<Layout>(try sealed.read(1, n => n)) }
+pub fn read_label() -> Layout? { bytes.try_decode<Layout>(try sealed.read(label_place)) }
 
 pub fn Layout.checkpoint_blocks(self) -> Size {
   sealed.blocks_for(checkpoint_field_bytes + @pages.ceil_div(8))
@@ -32,18 +34,22 @@ pub fn Layout.log_start(self) -> Address { 1 + 2 * @checkpoint_blocks() }
 pub fn Layout.pages_start(self) -> Address { @log_start() + @log_blocks }
 pub fn Layout.total_blocks(self) -> Address { @pages_start() + @pages }
 
-pub fn Layout.checkpoint_address(self, which: CheckpointCopy, n: Size) -> Address {
-  require n < @checkpoint_blocks()
-  claim 0 < result < @log_start()
+pub fn Layout.checkpoint_place(self, which: CheckpointCopy) -> Place {
+  claim 0 < result.start and result.start + result.size <= @log_start()
 
-  1 + Int(which) * @checkpoint_blocks() + n
+  start = if which is :first { 1 } else { 1 + @checkpoint_blocks() }
+  Place { start, size: @checkpoint_blocks() }
 }
 
 // The log is a ring, and a position in it counts every block that it has ever been given.
+pub fn Layout.log_place(self, position: Size) -> Place {
+  Place { start: @log_start(), size: @log_blocks, offset: position }
+}
+
 pub fn Layout.log_address(self, position: Size) -> Address {
   claim @log_start() <= result < @pages_start()
 
-  @log_start() + position % @log_blocks
+  @log_place(position).address(0)
 }
 
 pub fn Layout.page_address(self, page: Page) -> Address {
@@ -53,11 +59,15 @@ pub fn Layout.page_address(self, page: Page) -> Address {
   @pages_start() + page
 }
 
+pub fn Layout.page_place(self, page: Page) -> Place {
+  Place { start: @page_address(page), size: 1 }
+}
+
 test "every block has exactly one use" {
   layout = Layout { pages: each(1, 5, 40_000), log_blocks: each(1, 3) }
   var used: List<Int> = [0]
   for which in CheckpointCopy.all {
-    for n in 0..layout.checkpoint_blocks() { used.push(layout.checkpoint_address(which, n)) }
+    for n in 0..layout.checkpoint_blocks() { used.push(layout.checkpoint_place(which).address(n)) }
   }
 
   for position in 7..7 + layout.log_blocks { used.push(layout.log_address(position)) }

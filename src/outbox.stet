@@ -1,6 +1,6 @@
 // Sends writes to the drive, and keeps track of which ones it has announced. Writes are tagged 0,
 // 1, 2 and so on, so "this write and every earlier one are safe" is a comparison with `safe`.
-import ./drive { Address, Drive, DriveError, Tag, block_bytes }
+import ./drive { Address, Drive, DriveError, Place, Tag, block_bytes }
 
 pub type Outbox {
   pub readonly sent: Size = 0,
@@ -12,9 +12,11 @@ pub fn Outbox.new() -> Outbox { Outbox {} }
 
 pub spec fn Outbox.was_announced(self, tag: Tag) -> Bool { tag < @safe or @early.has(tag) }
 
-// Sends a sealed value, whose nth block goes to `address(n)`.
-pub fn Outbox.send(edit self, blocks: [u8], address: fn(Size) -> Address) {
-  for n, block in blocks.chunks(block_bytes) { @send_block(address(n), block) }
+// Sends a sealed value.
+pub fn Outbox.send(edit self, blocks: [u8], place: Place) {
+  require blocks.size <= place.size * block_bytes
+
+  for n, block in blocks.chunks(block_bytes) { @send_block(place.address(n), block) }
 }
 
 pub fn Outbox.send_block(edit self, at: Address, block: [u8]) {

@@ -76,7 +76,7 @@ test "an entry from another run, or from another lap of the ring, isn't followed
 
 test "one copy of the checkpoint is enough" {
   var image = three_additions()
-  image.lose(small.checkpoint_address(each(CheckpointCopy.all), 0))
+  image.lose(small.checkpoint_place(each(CheckpointCopy.all)).start)
   expect image.kept() == [1, 2, 3]
 }
 
@@ -84,7 +84,7 @@ test "damage is reported, and not taken for an empty store" {
   var image = Image()
   image.log(0, 1, 4, :free)
   expect image.kept() fails Damage.impossible_entry(1)
-  for which in CheckpointCopy.all { image.lose(small.checkpoint_address(which, 0)) }
+  for which in CheckpointCopy.all { image.lose(small.checkpoint_place(which).start) }
   expect image.kept() fails Damage.no_checkpoint
   image.lose(0)
   expect image.kept() fails Damage.no_label

@@ -2,7 +2,7 @@
 // told from a whole one. A sealed value is its checksum, its size, its bytes, and then zeros up to
 // the end of a block. No two values share a block, so writing one can't tear another.
 import xxh
-import ./drive { Address, Drive, block_bytes }
+import ./drive { Drive, Place, block_bytes }
 
 const checksum_bytes = 8
 pub const header_bytes = checksum_bytes + 8
@@ -22,14 +22,12 @@ pub fn seal(payload: [u8]) -> List<u8> {
   blocks
 }
 
-// Reads the value whose nth block is at `address(n)`. Returns none unless it's whole, and takes no
-// more than `max_blocks`.
-pub fn read(max_blocks: Size, address: fn(Size) -> Address) -> List<u8>? {
-  if max_blocks == 0 { return none }
-  var blocks = Drive.read(address(0))
+// Returns none unless the value is whole, and fits in its place.
+pub fn read(place: Place) -> List<u8>? {
+  var blocks = Drive.read(place.address(0))
   size = try Size.of(blocks.load_le64(checksum_bytes))
-  if blocks_for(size) > max_blocks { return none }
-  for n in 1..blocks_for(size) { blocks.append(Drive.read(address(n))) }
+  if blocks_for(size) > place.size { return none }
+  for n in 1..blocks_for(size) { blocks.append(Drive.read(place.address(n))) }
   payload = blocks[header_bytes..header_bytes + size]
   if checksum(payload) == blocks.load_le64(0) { copy payload } else { none }
 }

@@ -1,7 +1,8 @@
+import ./drive { PlaceSize }
 import ./fake_drive { FakeDrive }
 
-fn read_back(blocks: [u8], max_blocks: Size) -> List<u8>? {
-  with Drive = FakeDrive.holding(blocks) { read(max_blocks, n => n) }
+fn read_back(blocks: [u8], max_blocks: PlaceSize) -> List<u8>? {
+  with Drive = FakeDrive.holding(blocks) { read(Place { start: 0, size: max_blocks }) }
 }
 
 fn payload_of(size: Size) -> List<u8> { List.filled_by(size, n => u8(n % 251 + 1)) }
@@ -11,7 +12,7 @@ test "a value reads back, from as few blocks as will hold it" {
   sealed = seal(payload_of(size))
   expect sealed.size == blocks * block_bytes
   expect read_back(sealed, blocks) == payload_of(size)
-  expect read_back(sealed, blocks - 1) is none
+  if blocks > 1 { expect read_back(sealed, blocks - 1) is none }
 }
 
 test "a blank block isn't an empty value" {
