@@ -2,6 +2,7 @@
 // recovery can start from there.
 import bytes { Bytes }
 import ./drive { block_bytes }
+import ./image { Image, reads_from }
 import ./layout { CheckpointCopy, Layout }
 import ./sealed
 
@@ -21,9 +22,37 @@ pub data Checkpoint {
 
 pub Checkpoint is Bytes { is_saved = true }
 
-pub fn Checkpoint.seal(self) -> List<u8> { sealed.seal(bytes.encode(self)) }
+pub spec fn Checkpoint.is_sealed_as(self, blocks: [u8]) -> Bool {
+  sealed.is_sealed(blocks) and bytes.spells(sealed.payload_of(blocks), self)
+}
+
+pub fn Checkpoint.seal(self) -> List<u8> {
+  claim @is_sealed_as(result)
+
+  sealed.seal(bytes.encode(self))
+}
+
+pub spec fn Checkpoint.is_in(self, image: Image, layout: Layout, which: CheckpointCopy) -> Bool {
+  sealed.value_in(image, layout.checkpoint_place(which)) is some(payload)
+    and bytes.spells(payload, self)
+    and @in_use.size == layout.pages.ceil_div(8)
+}
+
+pub spec fn is_damaged(image: Image, layout: Layout, which: CheckpointCopy) -> Bool {
+  sealed.value_in(image, layout.checkpoint_place(which)) is none
+}
 
 pub fn read(layout: Layout, which: CheckpointCopy) -> Checkpoint? {
+  claim every image: Image, saved: Checkpoint {
+    if succeeds and reads_from(image) and saved.is_in(image, layout, which) { result == saved }
+  }
+
+  claim every image: Image {
+    if succeeds and reads_from(image) and is_damaged(image, layout, which) { result is none }
+  }
+
+  claim if succeeds and result is some(found) { found.in_use.size == layout.pages.ceil_div(8) }
+
   payload = try sealed.read(layout.checkpoint_place(which))
   checkpoint = try bytes.try_decode<Checkpoint>(payload)
   if checkpoint.in_use.size == layout.pages.ceil_div(8) { checkpoint } else { none }

@@ -2,6 +2,7 @@
 import bytes { Bytes }
 import ./checkpoints { Number, RunId }
 import ./drive { block_bytes }
+import ./image { Image, reads_from }
 import ./layout { Layout, Page, max_page_bytes }
 import ./sealed
 
@@ -17,13 +18,24 @@ pub type Change = added(checksum: u64) | replaced(Contents) | freed
 pub data Entry { run: RunId, number: Number, changes: Map<Page, Change> }
 pub Entry is Bytes { is_saved = true }
 
+pub spec fn Entry.is_sealed_as(self, blocks: [u8]) -> Bool {
+  sealed.is_sealed(blocks) and bytes.spells(sealed.payload_of(blocks), self)
+}
+
+// The image has this entry whole, between these two positions of the log.
+pub spec fn Entry.is_in(self, image: Image, layout: Layout, start: Size, end: Size) -> Bool {
+  sealed.value_in(image, layout.log_place(start)) is some(payload)
+    and bytes.spells(payload, self)
+    and end == start + (sealed.header_bytes + payload.size).ceil_div(block_bytes)
+}
+
 // A transaction that's ready to be sent to the drive.
 pub type Prepared {
   pub readonly entry: Entry,
   pub readonly sealed_entry: List<u8>,
   pub readonly new_pages: Map<Page, Contents>,
 }
-  claim @sealed_entry.size % block_bytes == 0
+  claim @sealed_entry.size % block_bytes == 0 and @entry.is_sealed_as(@sealed_entry)
 
 pub fn prepare(run: RunId, number: Number, edits: Map<Page, Edit>) -> Prepared {
   claim every page, _ in result.new_pages { edits.get(page) is some(:add(_)) }
@@ -47,9 +59,23 @@ pub fn Prepared.log_blocks(self) -> Size { @sealed_entry.size / block_bytes }
 
 // Returns the entry that starts at this position and the position after it, if it's whole.
 pub fn read(layout: Layout, position: Size) -> (Entry, Size)? {
+  claim every image: Image, saved: Entry, end: Size {
+    if succeeds and reads_from(image) and saved.is_in(image, layout, position, end) {
+      result is some(found) and identical(found.0, saved) and found.1 == end
+    }
+  }
+
+  proof maps_go_by_entries()
   payload = try sealed.read(layout.log_place(position))
   (try bytes.try_decode<Entry>(payload), position + sealed.blocks_for(payload.size))
 }
 
 // Returns what a page holds in its place on the drive, if that's whole.
-pub fn read_page(layout: Layout, page: Page) -> List<u8>? { sealed.read(layout.page_place(page)) }
+pub fn read_page(layout: Layout, page: Page) -> List<u8>? {
+  require page < layout.pages
+  claim every image: Image {
+    if succeeds and reads_from(image) { result == sealed.value_in(image, layout.page_place(page)) }
+  }
+
+  sealed.read(layout.page_place(page))
+}

@@ -2,6 +2,7 @@
 // the pages, which take a block each.
 import bytes { Bytes }
 import ./drive { Address, Place, block_bytes }
+import ./image { Image, reads_from }
 import ./sealed
 
 pub const max_page_bytes = block_bytes - sealed.header_bytes
@@ -22,9 +23,23 @@ pub Layout is Bytes { is_saved = true }
 // The layout is saved in the first block, which is never written again.
 pub const label_place = Place { start: 0, size: 1 }
 
-pub fn Layout.label(self) -> List<u8> { sealed.seal(bytes.encode(self)) }
+pub fn Layout.label(self) -> List<u8> {
+  claim sealed.is_sealed(result) and bytes.spells(sealed.payload_of(result), self)
 
-pub fn read_label() -> Layout? { bytes.try_decode<Layout>(try sealed.read(label_place)) }
+  sealed.seal(bytes.encode(self))
+}
+
+pub spec fn Layout.is_label_of(self, image: Image) -> Bool {
+  sealed.value_in(image, label_place) is some(payload) and bytes.spells(payload, self)
+}
+
+pub fn read_label() -> Layout? {
+  claim every image: Image, layout: Layout {
+    if succeeds and reads_from(image) and layout.is_label_of(image) { result == layout }
+  }
+
+  bytes.try_decode<Layout>(try sealed.read(label_place))
+}
 
 pub fn Layout.checkpoint_blocks(self) -> Size {
   sealed.blocks_for(checkpoint_field_bytes + @pages.ceil_div(8))
@@ -60,6 +75,8 @@ pub fn Layout.page_address(self, page: Page) -> Address {
 }
 
 pub fn Layout.page_place(self, page: Page) -> Place {
+  require page < @pages
+
   Place { start: @page_address(page), size: 1 }
 }
 
