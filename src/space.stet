@@ -27,8 +27,23 @@ spec fn Space.differs_only_at(self, other: Space, page: Page) -> Bool {
     and every n in 0..@pages.size { n == page or @pages[n] == other.pages[n] }
 }
 
+// This checkpoint's map has just the pages that have data as of that transaction.
+pub spec fn Space.is_mapped_by(self, in_use: [u8], number: Number) -> Bool {
+  in_use.size == @pages.size.ceil_div(8)
+    and every page in 0..@pages.size { is_marked(in_use, page) == @pages[page].has_data_at(number) }
+}
+
+pub spec fn is_marked(in_use: [u8], page: Page) -> Bool {
+  opaque
+  page / 8 < in_use.size and (in_use[page / 8] & bit_for(page)) != 0
+}
+
 // `in_use` is a checkpoint's map of the pages.
 pub fn Space.new(page_count: Size, in_use: [u8]) -> Space {
+  claim result.pages.size == page_count and every page in 0..page_count {
+    result.pages[page] == if is_marked(in_use, page) { Use.live(0) } else { Use.vacant }
+  }
+
   pages = List.filled_by(page_count, page => {
     if (in_use[page / 8] & bit_for(page)) == 0 { Use.vacant } else { Use.live(0) }
   })
@@ -38,12 +53,26 @@ pub fn Space.new(page_count: Size, in_use: [u8]) -> Space {
 
 // Returns the map of the pages for a checkpoint at this transaction.
 pub fn Space.in_use_at(self, number: Number) -> List<u8> {
+  claim @is_mapped_by(result, number)
+
   var in_use = List.filled(@pages.size.ceil_div(8), u8(0))
   for page, use in @pages {
-    if use.has_data_at(number) { in_use[page / 8] |= bit_for(page) }
+    invariant every other: Page {
+      is_marked(in_use, other) == (other < page and @pages[other].has_data_at(number))
+    }
+
+    if use.has_data_at(number) { mark(edit in_use, page) }
   }
 
   in_use
+}
+
+fn mark(edit in_use: [u8], page: Page) {
+  claim every other: Page {
+    is_marked(in_use, other) == (other == page or is_marked(old in_use, other))
+  }
+
+  in_use[page / 8] |= bit_for(page)
 }
 
 fn bit_for(page: Page) -> u8 { u8(1) << (page % 8) }
