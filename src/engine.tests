@@ -1,4 +1,5 @@
 import ./checkpoints { empty_store_header }
+import ./drive { DriveError }
 import ./fake_drive { FakeDrive }
 import ./layout { BlockCount, Layout }
 
@@ -114,5 +115,35 @@ test "a checkpoint of a whole default log writes every page that was replaced" {
     reopened = Engine.open()
     expect reopened.journal.held_pages() == 0
     for page in 0..count { expect reopened.get(page) == text("new {page}") }
+  }
+}
+
+test "after a refused write nothing more is sent, and the failure is reported" {
+  refused = each(0..10)
+  with Drive = FakeDrive { ..empty_drive(2, 2), refuses: refused } {
+    var durable = 0
+    expect replace_a_page(edit durable) fails DriveError { message: "refused" }
+    expect Drive.history.size == refused
+    with Drive = Drive.now.after_power_cut(_ => :lost) {
+      expect Engine.open().journal.committed() >= durable
+    }
+  }
+}
+
+// Makes 10 writes, in every stage of a commit and a checkpoint. It closes the store even after a
+// failure, as a session does.
+fn replace_a_page(edit durable: Int) {
+  var engine = Engine.open()
+  {
+    page = engine.add(text("first"))
+    for contents in ["a", "b"] {
+      engine.set(page, text(contents))
+      engine.wait_until_durable(engine.commit())
+      durable = engine.journal.durable()
+      engine.close()
+    }
+  } catch e {
+    engine.close()
+    fail e
   }
 }

@@ -1,7 +1,7 @@
 // A drive in memory for tests, which lands a write only when it's told to or waited for. It keeps
 // its whole history, so that a test can cut the power at any moment of a run.
 import random
-import ./drive { Address, Drive, Tag, block_bytes }
+import ./drive { Address, Drive, DriveError, Tag, block_bytes }
 
 pub type Blocks = Map<Address, Frozen<List<u8>>>
 
@@ -61,6 +61,7 @@ pub data FakeDrive {
   unreported: List<Tag> = [],
   eagerness: F64 = 0.0,  // The chance of landing one more write, at each look for notices.
   rng: random.Rng = random.new(0),
+  refuses: Tag? = none,  // It fails this one write, and carries on as if nothing had happened.
   waits: Int = 0,
   flushes: Int = 0,
 }
@@ -92,6 +93,7 @@ pub FakeDrive is Drive {
   }
 
   fn write(edit self, tag: Tag, at: Address, block: [u8]) {
+    if @refuses == tag { fail DriveError { message: "refused" } }
     if @now.pending.any(write => write.at == at) { panic("two writes to block {at} could swap") }
     @now.pending.push(Write { tag, at, block: Frozen.of(copy block) })
     if @keeps_history { @history.push(@now) }

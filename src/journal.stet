@@ -103,9 +103,7 @@ pub fn Journal.append(edit self, take transaction: Prepared) {
     at < old @layout.pages_start() or transaction.new_pages.has(at - old @layout.pages_start())
   }
 
-  claim if succeeds {
-    @log.size == old @log.size + 1 and @log[@log.size - 1].writes == @outbox.sent
-  }
+  claim @log.size == old @log.size + 1 and @log[@log.size - 1].writes == @outbox.sent
 
   for page, contents in transaction.new_pages {
     @outbox.send_block(@layout.page_address(page), sealed.seal(contents))
@@ -149,9 +147,9 @@ fn Journal.durable_end(self) -> Size {
 // Begins a checkpoint at the last durable transaction. `in_use` is the map of the pages as of then.
 pub fn Journal.begin_checkpoint(edit self, take in_use: List<u8>) {
   require not @is_checkpointing()
-  claim if succeeds {
-    @progress is some(progress) and progress.copies_sent == 0 and progress.writes == @outbox.sent
-  }
+  claim @progress is some(progress)
+    and progress.copies_sent == 0
+    and progress.writes == @outbox.sent
 
   overwrite_pages(edit @outbox, @layout, @log[..@safe_count])
   checkpoint = Checkpoint { run: @run, last: @durable(), log_position: @durable_end(), in_use }
@@ -187,7 +185,7 @@ pub fn Journal.advance_checkpoint(edit self) -> Bool {
   }
 
   // The next stage will wait for all that this one sends.
-  claim if succeeds and @outbox.sent != old @outbox.sent {
+  claim if @outbox.sent != old @outbox.sent {
     @progress is some(progress) and progress.writes == @outbox.sent
   }
 

@@ -6,6 +6,7 @@ pub type Outbox {
   pub readonly sent: Size = 0,
   pub readonly safe: Size = 0,  // Every write with a lower tag has been announced.
   early: Set<Tag> = Set(),      // These were announced ahead of an earlier write.
+  failure: DriveError? = none,  // why a write was refused
 }
 
 pub fn Outbox.new() -> Outbox { Outbox {} }
@@ -19,13 +20,16 @@ pub fn Outbox.send(edit self, blocks: [u8], place: Place) {
   for n, block in blocks.chunks(block_bytes) { @send_block(place.address(n), block) }
 }
 
+// A write that the drive refuses is like one that's lost, and so are all that follow. `listen`
+// reports it, so a caller is never left with half of a step done.
 pub fn Outbox.send_block(edit self, at: Address, block: [u8]) {
   // No tag is used twice, so a notice can't be taken for another write's.
   claim before Drive.write(tag, to, _) { tag == old @sent and to == at }
   claim @sent == old @sent + 1 and @safe == old @safe
 
   @sent += 1
-  Drive.write(@sent - 1, at, block)
+  if @failure is not none { return }
+  Drive.write(@sent - 1, at, block) catch e { @failure = e }
 }
 
 // Takes in the notices that have arrived. With `wait`, it waits for at least one.
@@ -39,6 +43,7 @@ pub fn Outbox.listen(edit self, wait: Bool) {
 
   claim @sent == old @sent and @safe >= old @safe
 
+  if @failure is some(failure) { fail copy failure }
   tags = Drive.notices(wait)
   if wait and tags.is_empty() {
     fail DriveError { message: "the drive has lost track of a write" }
