@@ -1,11 +1,12 @@
 // The storage engine: numbered pages, changed by transactions that are kept in order.
 import ./checkpoints { Number, RunId }
 import ./drive { Drive }
-import ./entries { Change, Contents, Edit }
+import ./entries { Change, Contents, Edit, Entry, Prepared, is_recorded }
+import ./history { History, begins, extend }
 import ./journal { Journal }
 import ./layout { Page }
 import ./recovery { Damage }
-import ./space { Space }
+import ./space { Space, Use }
 
 // A request that was turned down. The store and the open transaction are as they were.
 pub type Refusal = no_such_page(Page) | full | too_large_for_log(blocks: Size)
@@ -32,6 +33,23 @@ pub type Engine {
       @space.is_live(page)
     }
   }
+  // A page stays taken while it has data as of any transaction that a recovery could stop at, from
+  // the checkpoint that has landed onward.
+  claim @space.pages.size == @journal.layout.pages
+  claim follows(@space, @journal.history, @journal.landed.last)
+
+spec fn follows(space: Space, history: History, from: Number) -> Bool {
+  (every page in 0..space.pages.size {
+    every number: Number {
+      if number >= from {
+        space.pages[page].has_data_at(number) == history.has_data(number, page)
+      }
+    }
+  })
+    and every use in space.pages {
+      if use is :live(since) { since <= history.last() }
+    }
+}
 
 // Recovers the store. The last transaction that it kept is `journal.committed()`.
 pub fn Engine.open() -> Engine {
@@ -42,18 +60,14 @@ pub fn Engine.open() -> Engine {
   Drive.flush()
   recovered = recovery.recover()
   var space = Space(recovered.layout.pages, recovered.checkpoint.in_use)
-  for found in recovered.kept {
-    number = found.entry.number
-    for page, change in found.entry.changes {
-      is_possible = if change is :added(_) {
-        space.pages[page] is :vacant
-      } else {
-        space.is_live(page)
-      }
+  proof begins(recovered.history(0))
+  for i, found in recovered.kept {
+    invariant space.pages.size == recovered.layout.pages
+    invariant follows(space, recovered.history(i), recovered.checkpoint.last)
 
-      if not is_possible { fail Damage.impossible_entry(number) }
-      apply(edit space, number, page, change)
-    }
+    if not is_possible(space, found.entry) { fail Damage.impossible_entry(found.entry.number) }
+    proof extend(recovered.history(i), found.entry, found.end)
+    apply(edit space, found.entry)
   }
 
   // This run's entries won't be followed until a checkpoint names it, so there's always one to
@@ -65,11 +79,45 @@ pub fn Engine.open() -> Engine {
   engine
 }
 
-fn apply(edit space: Space, number: Number, page: Page, change: Change) {
-  match change {
-    :added(_) => space.fill(page, number)
-    :replaced(_) => {}
-    :freed => space.free(page, number)
+fn is_possible(space: Space, entry: Entry) -> Bool {
+  every page, change in entry.changes {
+    if change is :added(_) {
+      space.pages.get(page) is some(:vacant | :reserved)
+    } else {
+      space.is_live(page)
+    }
+  }
+}
+
+fn apply(edit space: Space, entry: Entry) {
+  proved require is_possible(space, entry)
+  claim space.pages.size == old space.pages.size and every page in 0..space.pages.size {
+    space.pages[page] == changed((old space.pages)[page], entry.changes.get(page), entry.number)
+  }
+
+  for page, change in entry.changes {
+    invariant space.pages.size == old space.pages.size and every other in 0..space.pages.size {
+      space.pages[other]
+        == if _rest.has(other) {
+          (old space.pages)[other]
+        } else {
+          changed((old space.pages)[other], entry.changes.get(other), entry.number)
+        }
+    }
+
+    match change {
+      :added(_) => space.fill(page, entry.number)
+      :replaced(_) => {}
+      :freed => space.free(page, entry.number)
+    }
+  }
+}
+
+spec fn changed(use: Use, change: Change?, number: Number) -> Use {
+  match (use, change) {
+    (_, some(:added(_))) => :live(number)
+    (:live(since), some(:freed)) => :freed(since, number)
+    else => use
   }
 }
 
@@ -133,14 +181,28 @@ pub fn Engine.commit(edit self) -> Number {
   transaction = @journal.prepare(@draft)
   blocks = transaction.log_blocks()
   if blocks > @journal.layout.log_blocks { fail Refusal.too_large_for_log(blocks) }
-  while not @journal.has_room_for(transaction) { @work_toward_checkpoint() }
+  while not @journal.has_room_for(transaction) {
+    invariant identical(@journal.history, old @journal.history) and identical(@draft, old @draft)
+
+    @work_toward_checkpoint()
+  }
 
   number = transaction.entry.number
-  for page, change in transaction.entry.changes { apply(edit @space, number, page, change) }
-  @draft.clear()
-  @journal.append(transaction)
+  @append(transaction)
   @poll()
   number
+}
+
+fn Engine.append(edit self, take transaction: Prepared) {
+  require @journal.has_room_for(transaction)
+  proved require transaction.entry.number == @journal.committed() + 1
+  proved require every page: Page {
+    is_recorded(@draft.get(page), transaction.entry.changes.get(page))
+  }
+
+  apply(edit @space, transaction.entry)
+  @draft.clear()
+  @journal.append(transaction)
 }
 
 // Waits until this transaction, and so every earlier one, would survive a power cut.
@@ -169,6 +231,8 @@ pub fn Engine.close(edit self) {
 
 // Takes one step toward emptying the log, which mustn't be empty and at rest already.
 fn Engine.work_toward_checkpoint(edit self) {
+  claim identical(@journal.history, old @journal.history) and identical(@draft, old @draft)
+
   if not @journal.is_checkpointing() and @journal.safe_count > 0 {
     @begin_checkpoint()
   } else {

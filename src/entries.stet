@@ -37,8 +37,19 @@ pub type Prepared {
 }
   claim @sealed_entry.size % block_bytes == 0 and @entry.is_sealed_as(@sealed_entry)
 
+pub spec fn is_recorded(page_edit: Edit?, change: Change?) -> Bool {
+  match page_edit {
+    none => change is none
+    some(:add(contents)) => change is some(:added(sum)) and sum == sealed.checksum(contents)
+    some(:replace(contents)) => change is some(:replaced(logged)) and logged == contents
+    some(:free) => change is some(:freed)
+  }
+}
+
 pub fn prepare(run: RunId, number: Number, edits: Map<Page, Edit>) -> Prepared {
   claim every page, _ in result.new_pages { edits.get(page) is some(:add(_)) }
+  claim result.entry.run == run and result.entry.number == number
+  claim every page: Page { is_recorded(edits.get(page), result.entry.changes.get(page)) }
 
   var entry = Entry { run, number, changes: Map() }, new_pages = Map<Page, Contents>()
   for page, page_edit in edits {

@@ -1,10 +1,12 @@
 // The log, and the order of the writes around it. Only this module writes to an open store.
 import ./checkpoints { Checkpoint, Number, RunId }
 import ./entries { Contents, Edit, Entry, Prepared }
+import ./history { History, extend }
 import ./layout { CheckpointCopy, Layout, Page }
 import ./outbox { Outbox }
 import ./recovery { Recovered }
 import ./sealed
+import ./space { is_marked }
 
 pub data Logged {
   entry: Entry,
@@ -36,10 +38,28 @@ pub type Journal {
   held: Map<Page, Held> = Map(),
   copy_order: [CheckpointCopy; 2],
   progress: Progress? = none,
+  pub readonly history: ProofOnly<History>,
+  pub readonly landed: ProofOnly<Checkpoint>,  // the last checkpoint that was finished or recovered
 }
   // A transaction only counts as durable once its writes, and all before them, have been announced.
   claim @safe_count <= @log.size and every i in 0..@safe_count { @log[i].writes <= @outbox.safe }
   claim if @progress is some(progress) { progress.covers <= @safe_count }
+  // The log is what has happened since the checkpoint that landed.
+  claim @landed.last == @checkpointed and @landed.log_position == @tail
+  claim @history.last() == @checkpointed + @log.size and @history.ends.size == @history.entries.size
+  claim @head == @history.position_after(@history.last())
+  claim every i, logged in @log {
+    logged.entry.number == @checkpointed + i + 1
+      and identical(@history.entry(@checkpointed + i + 1), some(logged.entry))
+      and @history.position_after(@checkpointed + i + 1) == logged.end
+  }
+  // A checkpoint's number, position in the log and map of the pages belong to one transaction.
+  claim @history.has_checkpoint(@landed, @layout.pages)
+  claim if @progress is some(progress) {
+    progress.checkpoint.last == @checkpointed + progress.covers
+      and progress.checkpoint.run == @run
+      and @history.has_checkpoint(progress.checkpoint, @layout.pages)
+  }
 
 // The checkpoint was read from `source`. The other copy may be torn, so that one is written first.
 fn Journal.new(
@@ -48,6 +68,8 @@ fn Journal.new(
   checkpoint: Checkpoint,
   source: CheckpointCopy,
 ) -> Journal {
+  proved require checkpoint.in_use.size == layout.pages.ceil_div(8)
+
   copy_order: [CheckpointCopy; 2] = if source is :first {
     [:second, :first]
   } else {
@@ -55,14 +77,30 @@ fn Journal.new(
   }
 
   start = checkpoint.log_position
-  Journal { layout, run, checkpointed: checkpoint.last, tail: start, head: start, copy_order }
+  history: ProofOnly<History> = proof_only(History { start: checkpoint, entries: [], ends: [] })
+  Journal {
+    layout,
+    run,
+    checkpointed: checkpoint.last,
+    tail: start,
+    head: start,
+    copy_order,
+    history,
+    landed: proof_only(checkpoint),
+  }
 }
 
 // Takes over the transactions that recovery kept. They were read from a drive that had been
 // flushed, so they have no writes to wait for.
 pub fn Journal.resume(recovered: Recovered, run: RunId) -> Journal {
+  proved require recovered.is_sound()
+  claim identical(result.history, recovered.history(recovered.kept.size))
+  claim result.layout == recovered.layout and result.checkpointed == recovered.checkpoint.last
+
   var journal = Journal(recovered.layout, run, recovered.checkpoint, recovered.source)
-  for found in recovered.kept {
+  for i, found in recovered.kept {
+    invariant identical(journal.history, recovered.history(i))
+
     journal.remember(Logged { entry: found.entry, end: found.end, writes: 0 })
   }
 
@@ -90,6 +128,7 @@ pub fn Journal.has_room_for(self, transaction: Prepared) -> Bool {
 // Sends a transaction's new pages and its entry, and waits for none of them.
 pub fn Journal.append(edit self, take transaction: Prepared) {
   require @has_room_for(transaction)
+  proved require transaction.entry.number == @committed() + 1
 
   // It never writes over an entry that's still in the log.
   claim before Outbox.send_block(_, at, _) {
@@ -104,6 +143,8 @@ pub fn Journal.append(edit self, take transaction: Prepared) {
   }
 
   claim @log.size == old @log.size + 1 and @log[@log.size - 1].writes == @outbox.sent
+  claim @history.extends(old @history, transaction.entry)
+  claim @layout == old @layout and @checkpointed == old @checkpointed
 
   for page, contents in transaction.new_pages {
     @outbox.send_block(@layout.page_address(page), sealed.seal(contents))
@@ -115,12 +156,16 @@ pub fn Journal.append(edit self, take transaction: Prepared) {
 }
 
 fn Journal.remember(edit self, take logged: Logged) {
+  proved require logged.entry.number == @checkpointed + @log.size + 1
+
   for page, change in logged.entry.changes {
     if change is :replaced(contents) {
       @held[page] = Held { number: logged.entry.number, contents }
     }
   }
 
+  proof extend(@history, logged.entry, logged.end)
+  @history = proof_only(@history.then(logged.entry, logged.end))
   @head = logged.end
   @log.push(logged)
 }
@@ -147,6 +192,10 @@ fn Journal.durable_end(self) -> Size {
 // Begins a checkpoint at the last durable transaction. `in_use` is the map of the pages as of then.
 pub fn Journal.begin_checkpoint(edit self, take in_use: List<u8>) {
   require not @is_checkpointing()
+  proved require in_use.size == @layout.pages.ceil_div(8) and every page in 0..@layout.pages {
+    is_marked(in_use, page) == @history.has_data(@durable(), page)
+  }
+
   claim @progress is some(progress)
     and progress.copies_sent == 0
     and progress.writes == @outbox.sent
@@ -208,6 +257,7 @@ pub fn Journal.advance_checkpoint(edit self) -> Bool {
   @safe_count -= progress.covers
   @checkpointed = progress.checkpoint.last
   @tail = progress.checkpoint.log_position
+  @landed = proof_only(progress.checkpoint)
   @held.retain((_, held) => held.number > @checkpointed)
   @progress = none
   true

@@ -2,6 +2,7 @@
 import ./checkpoints { Checkpoint, Number }
 import ./drive { Drive }
 import ./entries { Entry }
+import ./history { History }
 import ./layout { CheckpointCopy, Layout, Page, read_label }
 import ./sealed
 
@@ -33,10 +34,23 @@ pub data Recovered {
   kept: List<Found>,  // the transactions after the checkpoint
 }
 
+pub spec fn Recovered.is_sound(self) -> Bool {
+  is_unbroken(@kept, @checkpoint) and @checkpoint.in_use.size == @layout.pages.ceil_div(8)
+}
+
+// The checkpoint, and the first `count` transactions after it.
+pub spec fn Recovered.history(self, count: Size) -> History {
+  claim result.start == @checkpoint and (count > @kept.size or result.entries.size == count)
+  decreases count
+
+  found = @kept.get(count - 1) else return History { start: @checkpoint, entries: [], ends: [] }
+  @history(count - 1).then(found.entry, found.end)
+}
+
 pub fn recover() -> Recovered {
   claim never uses Drive except [Drive.read]
   claim if succeeds {
-    is_unbroken(result.kept, result.checkpoint) and is_whole(result.kept, result.kept.size)
+    result.is_sound() and is_whole(result.kept, result.kept.size)
   }
 
   layout = read_label() else fail Damage.no_label

@@ -115,7 +115,8 @@ pub fn Space.fill(edit self, page: Page, number: Number) {
 }
 
 pub fn Space.free(edit self, page: Page, number: Number) {
-  claim @pages[page] is :freed(_, until) and until == number and @differs_only_at(old self, page)
+  claim (old @pages)[page] is :live(since) and @pages[page] == :freed(since, number)
+  claim @differs_only_at(old self, page)
 
   :live(since) = @pages[page] else panic("only a live page can be freed")
   @pages[page] = :freed(since, number)

@@ -1,0 +1,85 @@
+// For claims: the checkpoint that recovery read, and every transaction since, including those that
+// have left the log. It says what the store should be like as of any of them.
+import ./checkpoints { Checkpoint }
+import ./entries { Change, Entry }
+import ./layout { Page }
+import ./space { is_marked }
+
+pub spec data History {
+  start: Checkpoint,
+  entries: List<Entry>,
+  ends: List<Size>,  // the position in the log after each entry
+}
+
+pub spec fn History.last(self) -> Int { @start.last + @entries.size }
+
+pub spec fn History.entry(self, number: Int) -> Entry? { @entries.get(number - @start.last - 1) }
+
+// Where the entry after this transaction's starts.
+pub spec fn History.position_after(self, number: Int) -> Size {
+  @ends.get(number - @start.last - 1) else @start.log_position
+}
+
+// What this transaction did to the page.
+pub spec fn History.change(self, number: Int, page: Page) -> Change? {
+  entry = @entry(number) else return none
+  entry.changes.get(page)
+}
+
+// Whether the page is in use, once the transactions up to `number` have been applied.
+pub spec fn History.has_data(self, number: Int, page: Page) -> Bool {
+  decreases max(number - @start.last, 0)
+
+  if number <= @start.last { return is_marked(@start.in_use, page) }
+  if @change(number, page) is some(change) {
+    change is not :freed
+  } else {
+    @has_data(number - 1, page)
+  }
+}
+
+pub spec fn History.then(self, entry: Entry, end: Size) -> History {
+  History { start: @start, entries: @entries + [entry], ends: @ends + [end] }
+}
+
+// The checkpoint's number, its position in the log and its map all belong to one transaction.
+pub spec fn History.has_checkpoint(self, checkpoint: Checkpoint, page_count: Size) -> Bool {
+  @start.last <= checkpoint.last <= @last()
+    and checkpoint.log_position == @position_after(checkpoint.last)
+    and checkpoint.in_use.size == page_count.ceil_div(8)
+    and every page in 0..page_count {
+      is_marked(checkpoint.in_use, page) == @has_data(checkpoint.last, page)
+    }
+}
+
+// It's `earlier` with one more transaction, which leaves the past as it was.
+pub spec fn History.extends(self, earlier: History, entry: Entry) -> Bool {
+  @last() == earlier.last() + 1 and every number: Size, page: Page {
+    @has_data(number, page)
+      == if number > earlier.last() and entry.changes.get(page) is some(change) {
+        change is not :freed
+      } else {
+        earlier.has_data(number, page)
+      }
+  }
+}
+
+pub proof fn extend(history: History, entry: Entry, end: Size) {
+  claim history.then(entry, end).extends(history, entry)
+
+  prove every number: Size, page: Page {
+    history.then(entry, end).has_data(number, page)
+      == if number > history.last() and entry.changes.get(page) is some(change) {
+        change is not :freed
+      } else {
+        history.has_data(number, page)
+      }
+  }
+}
+
+pub proof fn begins(history: History) {
+  require history.entries.is_empty()
+  claim every number: Size, page: Page {
+    history.has_data(number, page) == is_marked(history.start.in_use, page)
+  }
+}
