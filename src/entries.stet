@@ -36,6 +36,14 @@ pub type Prepared {
   pub readonly new_pages: Map<Page, Contents>,
 }
   claim @sealed_entry.size % block_bytes == 0 and @entry.is_sealed_as(@sealed_entry)
+  // The new pages are just those that the entry adds, and it has their checksums.
+  claim every page: Page {
+    if @new_pages.get(page) is some(contents) {
+      @entry.changes.get(page) is some(:added(sum)) and sum == sealed.checksum(contents)
+    } else {
+      @entry.changes.get(page) is not some(:added(_))
+    }
+  }
 
 pub spec fn is_recorded(page_edit: Edit?, change: Change?) -> Bool {
   match page_edit {

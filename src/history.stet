@@ -52,6 +52,18 @@ pub spec fn History.has_checkpoint(self, checkpoint: Checkpoint, page_count: Siz
     }
 }
 
+// Whether this may be the next entry, while a recovery could still stop at transaction `from`.
+pub spec fn History.allows(self, entry: Entry, from: Size, page_count: Size) -> Bool {
+  every page, change in entry.changes {
+    page < page_count
+      and if change is :added(_) {
+        every number: Size { number < from or not @has_data(number, page) }
+      } else {
+        @has_data(@last(), page)
+      }
+  }
+}
+
 // It's `earlier` with one more transaction, which leaves the past as it was.
 pub spec fn History.extends(self, earlier: History, entry: Entry) -> Bool {
   @last() == earlier.last() + 1 and every number: Size, page: Page {

@@ -129,11 +129,24 @@ pub fn Journal.has_room_for(self, transaction: Prepared) -> Bool {
 pub fn Journal.append(edit self, take transaction: Prepared) {
   require @has_room_for(transaction)
   proved require transaction.entry.number == @committed() + 1
+  proved require @history.allows(transaction.entry, @landed.last, @layout.pages)
 
   // It never writes over an entry that's still in the log.
   claim before Outbox.send_block(_, at, _) {
     every position: Size {
       if old @tail <= position < old @head { at != (old @layout).log_address(position) }
+    }
+  }
+
+  // It never writes to a page that a power cut could bring back: one that has data as of the
+  // checkpoint that has landed, or as of any transaction since.
+  claim before Outbox.send_block(_, at, _) {
+    every page in 0..old @layout.pages {
+      every number: Number {
+        if at == (old @layout).page_address(page) and number >= old @landed.last {
+          not (old @history).has_data(number, page)
+        }
+      }
     }
   }
 
