@@ -12,6 +12,16 @@ pub type PlaceSize = Int where 1 <= it <= 1 << 24
 // Where the value's nth block is.
 pub fn Place.address(self, n: Size) -> Address { @start + (@offset + n) % @size }
 
+// Whether this is one of the value's first `count` blocks.
+pub spec fn Place.covers(self, at: Address, count: Int) -> Bool {
+  any n: Size { n < count and at == @address(n) }
+}
+
+pub proof fn is_apart_from_earlier(place: Place, n: Size) {
+  require n < place.size
+  claim every earlier: Size { earlier >= n or place.address(earlier) != place.address(n) }
+}
+
 // The name that the writer gives to a write. The drive's notice repeats it.
 pub type Tag = Size
 

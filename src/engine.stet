@@ -66,7 +66,7 @@ pub fn Engine.open() -> Engine {
     invariant follows(space, recovered.history(i), recovered.checkpoint.last)
 
     if not is_possible(space, found.entry) { fail Damage.impossible_entry(found.entry.number) }
-    proof extend(recovered.history(i), found.entry, found.end)
+    proof extend(recovered.history(i), found.step())
     apply(edit space, found.entry)
   }
 

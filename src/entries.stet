@@ -15,6 +15,19 @@ pub type Edit = add(Contents) | replace(Contents) | free
 // tells recovery whether they got there.
 pub type Change = added(checksum: u64) | replaced(Contents) | freed
 
+// This block is what the change puts in its page's place.
+pub spec fn is_result_of(block: [u8], change: Change) -> Bool {
+  sealed.is_sealed(block) and change.gives(sealed.payload_of(block))
+}
+
+pub spec fn Change.gives(self, contents: [u8]) -> Bool {
+  match self {
+    :added(sum) => contents.size <= max_page_bytes and sealed.checksum(contents) == sum
+    :replaced(logged) => contents == logged
+    :freed => false
+  }
+}
+
 pub data Entry { run: RunId, number: Number, changes: Map<Page, Change> }
 pub Entry is Bytes { is_saved = true }
 

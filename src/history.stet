@@ -5,25 +5,27 @@ import ./entries { Change, Entry }
 import ./layout { Page }
 import ./space { is_marked }
 
-pub spec data History {
-  start: Checkpoint,
-  entries: List<Entry>,
-  ends: List<Size>,  // the position in the log after each entry
+pub spec data History { start: Checkpoint, steps: List<Step> }
+
+pub spec data Step {
+  entry: Entry,
+  end: Size,     // the position in the log after it
+  writes: Size,  // how many writes had been sent once its own had, or 0 if an earlier run sent them
 }
 
-pub spec fn History.last(self) -> Int { @start.last + @entries.size }
+pub spec fn History.last(self) -> Int { @start.last + @steps.size }
 
-pub spec fn History.entry(self, number: Int) -> Entry? { @entries.get(number - @start.last - 1) }
+pub spec fn History.step(self, number: Int) -> Step? { @steps.get(number - @start.last - 1) }
 
 // Where the entry after this transaction's starts.
 pub spec fn History.position_after(self, number: Int) -> Size {
-  @ends.get(number - @start.last - 1) else @start.log_position
+  if @step(number) is some(step) { step.end } else { @start.log_position }
 }
 
 // What this transaction did to the page.
 pub spec fn History.change(self, number: Int, page: Page) -> Change? {
-  entry = @entry(number) else return none
-  entry.changes.get(page)
+  step = @step(number) else return none
+  step.entry.changes.get(page)
 }
 
 // Whether the page is in use, once the transactions up to `number` have been applied.
@@ -38,8 +40,8 @@ pub spec fn History.has_data(self, number: Int, page: Page) -> Bool {
   }
 }
 
-pub spec fn History.then(self, entry: Entry, end: Size) -> History {
-  History { start: @start, entries: @entries + [entry], ends: @ends + [end] }
+pub spec fn History.then(self, step: Step) -> History {
+  History { start: @start, steps: @steps + [step] }
 }
 
 // The checkpoint's number, its position in the log and its map all belong to one transaction.
@@ -76,12 +78,12 @@ pub spec fn History.extends(self, earlier: History, entry: Entry) -> Bool {
   }
 }
 
-pub proof fn extend(history: History, entry: Entry, end: Size) {
-  claim history.then(entry, end).extends(history, entry)
+pub proof fn extend(history: History, step: Step) {
+  claim history.then(step).extends(history, step.entry)
 
   prove every number: Size, page: Page {
-    history.then(entry, end).has_data(number, page)
-      == if number > history.last() and entry.changes.get(page) is some(change) {
+    history.then(step).has_data(number, page)
+      == if number > history.last() and step.entry.changes.get(page) is some(change) {
         change is not :freed
       } else {
         history.has_data(number, page)
@@ -90,8 +92,24 @@ pub proof fn extend(history: History, entry: Entry, end: Size) {
 }
 
 pub proof fn begins(history: History) {
-  require history.entries.is_empty()
+  require history.steps.is_empty()
   claim every number: Size, page: Page {
     history.has_data(number, page) == is_marked(history.start.in_use, page)
   }
+}
+
+// None of the transactions after `from`, up to `to`, changed the page.
+pub spec fn History.leaves_alone(self, page: Page, from: Int, to: Int) -> Bool {
+  every number: Size {
+    if from < number <= to { @change(number, page) is none }
+  }
+}
+
+pub proof fn keeps_data(history: History, page: Page, from: Size, to: Size) {
+  require history.change(from, page) is some(change) and change is not :freed
+  require from <= to and history.leaves_alone(page, from, to)
+  claim history.has_data(to, page)
+  decreases to
+
+  if from < to { keeps_data(history, page, from, to - 1) }
 }

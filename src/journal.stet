@@ -1,7 +1,8 @@
 // The log, and the order of the writes around it. Only this module writes to an open store.
 import ./checkpoints { Checkpoint, Number, RunId }
-import ./entries { Contents, Edit, Entry, Prepared }
-import ./history { History, extend }
+import ./drive { Address }
+import ./entries { Change, Contents, Edit, Entry, Prepared, is_result_of }
+import ./history { History, Step, extend }
 import ./layout { CheckpointCopy, Layout, Page }
 import ./outbox { Outbox }
 import ./recovery { Recovered }
@@ -46,12 +47,14 @@ pub type Journal {
   claim if @progress is some(progress) { progress.covers <= @safe_count }
   // The log is what has happened since the checkpoint that landed.
   claim @landed.last == @checkpointed and @landed.log_position == @tail
-  claim @history.last() == @checkpointed + @log.size and @history.ends.size == @history.entries.size
+  claim @history.last() == @checkpointed + @log.size
   claim @head == @history.position_after(@history.last())
   claim every i, logged in @log {
     logged.entry.number == @checkpointed + i + 1
-      and identical(@history.entry(@checkpointed + i + 1), some(logged.entry))
-      and @history.position_after(@checkpointed + i + 1) == logged.end
+      and @history.step(@checkpointed + i + 1) is some(step)
+      and identical(step.entry, logged.entry)
+      and step.end == logged.end
+      and step.writes == logged.writes
   }
   // A checkpoint's number, position in the log and map of the pages belong to one transaction.
   claim @history.has_checkpoint(@landed, @layout.pages)
@@ -77,7 +80,7 @@ fn Journal.new(
   }
 
   start = checkpoint.log_position
-  history: ProofOnly<History> = proof_only(History { start: checkpoint, entries: [], ends: [] })
+  history: ProofOnly<History> = proof_only(History { start: checkpoint, steps: [] })
   Journal {
     layout,
     run,
@@ -177,8 +180,9 @@ fn Journal.remember(edit self, take logged: Logged) {
     }
   }
 
-  proof extend(@history, logged.entry, logged.end)
-  @history = proof_only(@history.then(logged.entry, logged.end))
+  spec step = Step { entry: logged.entry, end: logged.end, writes: logged.writes }
+  proof extend(@history, step)
+  @history = proof_only(@history.then(step))
   @head = logged.end
   @log.push(logged)
 }
@@ -225,15 +229,66 @@ fn overwrite_pages(edit outbox: Outbox, layout: Layout, log: [Logged]) {
     every tag in 0..logged.writes { outbox.was_announced(tag) }
   }
 
-  claim outbox.safe == old outbox.safe
+  claim outbox.safe == old outbox.safe and outbox.sent >= old outbox.sent
+  claim every page in 0..layout.pages {
+    has_overwritten(outbox, old outbox, layout.page_address(page), latest_change(log, 0, page))
+  }
+
+  claim every at: Address {
+    at >= layout.pages_start() or outbox.agrees_with(old outbox, at)
+  }
 
   var seen = Set<Page>()
-  for logged in reverse log {
+  for i, logged in reverse log {
+    invariant every page: Page { seen.has(page) == (latest_change(log, i, page) is not none) }
+    invariant every page in 0..layout.pages {
+      has_overwritten(outbox, old outbox, layout.page_address(page), latest_change(log, i, page))
+    }
+
+    invariant every at: Address {
+      at >= layout.pages_start() or outbox.agrees_with(old outbox, at)
+    }
+
     for page, change in logged.entry.changes {
+      invariant every other: Page {
+        seen.has(other)
+          == (latest_change(log, if _rest.has(other) { i + 1 } else { i }, other) is not none)
+      }
+
+      invariant every other in 0..layout.pages {
+        has_overwritten(
+          outbox,
+          old outbox,
+          layout.page_address(other),
+          latest_change(log, if _rest.has(other) { i + 1 } else { i }, other),
+        )
+      }
+
+      invariant every at: Address {
+        at >= layout.pages_start() or outbox.agrees_with(old outbox, at)
+      }
+
       if seen.add(page) and change is :replaced(contents) {
         outbox.send_block(layout.page_address(page), sealed.seal(contents))
       }
     }
+  }
+}
+
+// The last thing that the entries from index `from` on did to the page.
+spec fn latest_change(log: [Logged], from: Int, page: Page) -> Change? {
+  decreases max(log.size - from, 0)
+
+  logged = log.get(from) else return none
+  latest_change(log, from + 1, page) else logged.entry.changes.get(page)
+}
+
+spec fn has_overwritten(outbox: Outbox, earlier: Outbox, at: Address, latest: Change?) -> Bool {
+  if latest is some(:replaced(contents)) {
+    is_result_of(outbox.image.block(at), :replaced(contents))
+      and outbox.wrote_within(at, outbox.sent)
+  } else {
+    outbox.agrees_with(earlier, at)
   }
 }
 

@@ -2,7 +2,7 @@
 import ./checkpoints { Checkpoint, Number }
 import ./drive { Drive }
 import ./entries { Entry }
-import ./history { History }
+import ./history { History, Step }
 import ./layout { CheckpointCopy, Layout, Page, read_label }
 import ./sealed
 
@@ -27,6 +27,8 @@ pub data Found {
   lost_pages: List<Page>,  // its new pages that don't hold what it gave them
 }
 
+pub spec fn Found.step(self) -> Step { Step { entry: @entry, end: @end, writes: 0 } }
+
 pub data Recovered {
   layout: Layout,
   checkpoint: Checkpoint,
@@ -40,11 +42,11 @@ pub spec fn Recovered.is_sound(self) -> Bool {
 
 // The checkpoint, and the first `count` transactions after it.
 pub spec fn Recovered.history(self, count: Size) -> History {
-  claim result.start == @checkpoint and (count > @kept.size or result.entries.size == count)
+  claim result.start == @checkpoint and (count > @kept.size or result.steps.size == count)
   decreases count
 
-  found = @kept.get(count - 1) else return History { start: @checkpoint, entries: [], ends: [] }
-  @history(count - 1).then(found.entry, found.end)
+  found = @kept.get(count - 1) else return History { start: @checkpoint, steps: [] }
+  @history(count - 1).then(found.step())
 }
 
 pub fn recover() -> Recovered {
