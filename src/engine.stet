@@ -60,13 +60,14 @@ pub fn Engine.open() -> Engine {
   Drive.flush()
   recovered = recovery.recover()
   var space = Space(recovered.layout.pages, recovered.checkpoint.in_use)
-  proof begins(recovered.history(0))
+  proof begins(recovered.history_of_first(0))
   for i, found in recovered.kept {
     invariant space.pages.size == recovered.layout.pages
-    invariant follows(space, recovered.history(i), recovered.checkpoint.last)
+    invariant follows(space, recovered.history_of_first(i), recovered.checkpoint.last)
+    invariant recovered.history_of_first(i).adds_only_unused(recovered.checkpoint.last)
 
     if not is_possible(space, found.entry) { fail Damage.impossible_entry(found.entry.number) }
-    proof extend(recovered.history(i), found.step())
+    proof extend(recovered.history_of_first(i), found.step())
     apply(edit space, found.entry)
   }
 

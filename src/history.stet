@@ -66,6 +66,15 @@ pub spec fn History.allows(self, entry: Entry, from: Size, page_count: Size) -> 
   }
 }
 
+// No transaction after `from` adds a page that has had data since then.
+pub spec fn History.adds_only_unused(self, from: Size) -> Bool {
+  every number: Size, earlier: Size, page: Page {
+    if from <= earlier < number and @change(number, page) is some(:added(_)) {
+      not @has_data(earlier, page)
+    }
+  }
+}
+
 // It's `earlier` with one more transaction, which leaves the past as it was.
 pub spec fn History.extends(self, earlier: History, entry: Entry) -> Bool {
   @last() == earlier.last() + 1 and every number: Size, page: Page {

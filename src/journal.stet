@@ -1,8 +1,10 @@
 // The log, and the order of the writes around it. Only this module writes to an open store.
+part journal_rules
+
 import ./checkpoints { Checkpoint, Number, RunId }
 import ./drive { Address }
 import ./entries { Change, Contents, Edit, Entry, Prepared, is_result_of }
-import ./history { History, Step, extend }
+import ./history { History, Step, extend, keeps_data }
 import ./layout { CheckpointCopy, Layout, Page }
 import ./outbox { Outbox }
 import ./recovery { Recovered }
@@ -63,52 +65,47 @@ pub type Journal {
       and progress.checkpoint.run == @run
       and @history.has_checkpoint(progress.checkpoint, @layout.pages)
   }
-
-// The checkpoint was read from `source`. The other copy may be torn, so that one is written first.
-fn Journal.new(
-  layout: Layout,
-  run: RunId,
-  checkpoint: Checkpoint,
-  source: CheckpointCopy,
-) -> Journal {
-  proved require checkpoint.in_use.size == layout.pages.ceil_div(8)
-
-  copy_order: [CheckpointCopy; 2] = if source is :first {
-    [:second, :first]
-  } else {
-    [:first, :second]
+  // A page isn't added while a recovery could still find data in it.
+  claim @history.adds_only_unused(@checkpointed)
+  // A page's place has its latest durable contents, unless those are still held back in the log. So
+  // a checkpoint is only saved once every page that it covers has landed.
+  claim every number: Size {
+    every page in 0..@layout.pages { @has_placed(number, page) }
   }
-
-  start = checkpoint.log_position
-  history: ProofOnly<History> = proof_only(History { start: checkpoint, steps: [] })
-  Journal {
-    layout,
-    run,
-    checkpointed: checkpoint.last,
-    tail: start,
-    head: start,
-    copy_order,
-    history,
-    landed: proof_only(checkpoint),
-  }
-}
 
 // Takes over the transactions that recovery kept. They were read from a drive that had been
 // flushed, so they have no writes to wait for.
 pub fn Journal.resume(recovered: Recovered, run: RunId) -> Journal {
   proved require recovered.is_sound()
-  claim identical(result.history, recovered.history(recovered.kept.size))
+  proved require recovered.history().adds_only_unused(recovered.checkpoint.last)
+  claim identical(result.history, recovered.history())
   claim result.layout == recovered.layout and result.checkpointed == recovered.checkpoint.last
 
-  var journal = Journal(recovered.layout, run, recovered.checkpoint, recovered.source)
-  for i, found in recovered.kept {
-    invariant identical(journal.history, recovered.history(i))
+  log = recovered.kept.map(found => Logged { entry: found.entry, end: found.end, writes: 0 })
+  var held = Map<Page, Held>()
+  for logged in log { hold_back(edit held, logged.entry) }
 
-    journal.remember(Logged { entry: found.entry, end: found.end, writes: 0 })
+  // The copy that recovery didn't read may be torn, so that one is written first.
+  copy_order: [CheckpointCopy; 2] = if recovered.source is :first {
+    [:second, :first]
+  } else {
+    [:first, :second]
   }
 
-  journal.count_safe_transactions()
-  journal
+  tail = recovered.checkpoint.log_position
+  Journal {
+    layout: recovered.layout,
+    run,
+    checkpointed: recovered.checkpoint.last,
+    safe_count: log.size,
+    tail,
+    head: log.last()?.end else tail,
+    log,
+    held,
+    copy_order,
+    history: proof_only(recovered.history()),
+    landed: proof_only(recovered.checkpoint),
+  }
 }
 
 pub fn Journal.committed(self) -> Number { @checkpointed + @log.size }
@@ -162,29 +159,67 @@ pub fn Journal.append(edit self, take transaction: Prepared) {
   claim @history.extends(old @history, transaction.entry)
   claim @layout == old @layout and @checkpointed == old @checkpointed
 
-  for page, contents in transaction.new_pages {
-    @outbox.send_block(@layout.page_address(page), sealed.seal(contents))
+  send_new_pages(edit @outbox, @layout, transaction.new_pages)
+  @outbox.send(transaction.sealed_entry, @layout.log_place(@head))
+  @head += transaction.log_blocks()
+  hold_back(edit @held, transaction.entry)
+
+  spec step = Step { entry: transaction.entry, end: @head, writes: @outbox.sent }
+  proof extend(@history, step)
+  prove every number: Size, page: Page {
+    if number <= @checkpointed
+        and @history.change(number, page) is some(change)
+        and change is not :freed
+        and @history.leaves_alone(page, number, @checkpointed) {
+      @history.has_data(@checkpointed, page)
+    }
+  } by {
+    keeps_data(@history, page, number, @checkpointed)
   }
 
-  @outbox.send(transaction.sealed_entry, @layout.log_place(@head))
-  end = @head + transaction.log_blocks()
-  @remember(Logged { entry: transaction.entry, end, writes: @outbox.sent })
+  @history = proof_only(@history.then(step))
+  @log.push(Logged { entry: transaction.entry, end: @head, writes: @outbox.sent })
 }
 
-fn Journal.remember(edit self, take logged: Logged) {
-  proved require logged.entry.number == @checkpointed + @log.size + 1
-
-  for page, change in logged.entry.changes {
-    if change is :replaced(contents) {
-      @held[page] = Held { number: logged.entry.number, contents }
-    }
+fn send_new_pages(edit outbox: Outbox, layout: Layout, pages: Map<Page, Contents>) {
+  claim outbox.safe == old outbox.safe and outbox.sent >= old outbox.sent
+  claim every at: Address {
+    has_filled(outbox, old outbox, at, new_page_at(layout, pages, at))
   }
 
-  spec step = Step { entry: logged.entry, end: logged.end, writes: logged.writes }
-  proof extend(@history, step)
-  @history = proof_only(@history.then(step))
-  @head = logged.end
-  @log.push(logged)
+  for page, contents in pages {
+    invariant every at: Address {
+      has_filled(
+        outbox,
+        old outbox,
+        at,
+        if at >= layout.pages_start() and _rest.has(at - layout.pages_start()) {
+          none
+        } else {
+          new_page_at(layout, pages, at)
+        },
+      )
+    }
+
+    outbox.send_block(layout.page_address(page), sealed.seal(contents))
+  }
+}
+
+spec fn new_page_at(layout: Layout, pages: Map<Page, Contents>, at: Address) -> Contents? {
+  if at >= layout.pages_start() { pages.get(at - layout.pages_start()) } else { none }
+}
+
+spec fn has_filled(outbox: Outbox, earlier: Outbox, at: Address, contents: Contents?) -> Bool {
+  payload = contents else return outbox.agrees_with(earlier, at)
+  sealed.is_sealed(outbox.image.block(at))
+    and sealed.payload_of(outbox.image.block(at)) == payload
+    and outbox.wrote_within(at, outbox.sent)
+}
+
+fn hold_back(edit held: Map<Page, Held>, entry: Entry) {
+  for page, change in entry.changes {
+    if change is :replaced(contents) { held[page] = Held { number: entry.number, contents } }
+  }
 }
 
 // Takes in the drive's notices. With `wait`, it waits for at least one.
@@ -217,8 +252,9 @@ pub fn Journal.begin_checkpoint(edit self, take in_use: List<u8>) {
     and progress.copies_sent == 0
     and progress.writes == @outbox.sent
 
-  overwrite_pages(edit @outbox, @layout, @log[..@safe_count])
   checkpoint = Checkpoint { run: @run, last: @durable(), log_position: @durable_end(), in_use }
+  prove every page in 0..@layout.pages { @agrees_on_latest(page) } by { finds_latest(self, page) }
+  overwrite_pages(edit @outbox, @layout, @log[..@safe_count])
   @progress = Progress { checkpoint, covers: @safe_count, copies_sent: 0, writes: @outbox.sent }
 }
 

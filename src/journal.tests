@@ -3,8 +3,12 @@ import ./fake_drive { FakeDrive }
 
 const small = Layout { pages: 8, log_blocks: 4 }
 
+fn journal_at(checkpoint: Checkpoint) -> Journal {
+  Journal.resume(Recovered { layout: small, checkpoint, source: :first, kept: [] }, 1)
+}
+
 fn empty_journal() -> Journal {
-  Journal(small, 1, Checkpoint { run: 1, last: 0, log_position: 0, in_use: [0] }, :first)
+  journal_at(Checkpoint { run: 1, last: 0, log_position: 0, in_use: [0] })
 }
 
 fn add(text: Str) -> Edit { :add(copy text.bytes) }
@@ -51,8 +55,7 @@ test "the log has room until its last block is taken" with Drive = FakeDrive {} 
 }
 
 test "an entry reads back across the end of the ring" with Drive = FakeDrive {} {
-  var journal =
-    Journal(small, 1, Checkpoint { run: 1, last: 6, log_position: 3, in_use: [1] }, :first)
+  var journal = journal_at(Checkpoint { run: 1, last: 6, log_position: 3, in_use: [1] })
   journal.commit(0, put("x".repeat(4080)))
   expect entries.read(small, 3) == (journal.log[0].entry, 5)
   expect journal.log[0].entry.number == 7

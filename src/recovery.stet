@@ -40,13 +40,19 @@ pub spec fn Recovered.is_sound(self) -> Bool {
   is_unbroken(@kept, @checkpoint) and @checkpoint.in_use.size == @layout.pages.ceil_div(8)
 }
 
-// The checkpoint, and the first `count` transactions after it.
-pub spec fn Recovered.history(self, count: Size) -> History {
-  claim result.start == @checkpoint and (count > @kept.size or result.steps.size == count)
+pub spec fn Recovered.history(self) -> History { @history_of_first(@kept.size) }
+
+pub spec fn Recovered.history_of_first(self, count: Size) -> History {
+  claim result.start == @checkpoint
+  claim if count <= @kept.size {
+    result.steps.size == count
+      and every i in 0..count { identical(result.steps[i], @kept[i].step()) }
+  }
+
   decreases count
 
   found = @kept.get(count - 1) else return History { start: @checkpoint, steps: [] }
-  @history(count - 1).then(found.step())
+  @history_of_first(count - 1).then(found.step())
 }
 
 pub fn recover() -> Recovered {
