@@ -22,6 +22,15 @@ pub data Checkpoint {
 
 pub Checkpoint is Bytes { is_saved = true }
 
+// A checkpoint goes out in stages, and each waits for the notices of the one before: first the
+// overwrites, then one copy, and then the other. So one copy is always whole.
+pub data Progress {
+  checkpoint: Checkpoint,
+  covers: Size,  // how many of the log's transactions
+  copies_sent: Size,
+  writes: Size,  // how many writes had been sent at the end of the latest stage
+}
+
 pub spec fn Checkpoint.is_sealed_as(self, blocks: [u8]) -> Bool {
   sealed.is_sealed(blocks) and bytes.spells(sealed.payload_of(blocks), self)
 }

@@ -15,7 +15,9 @@ pub spec data Step {
 
 pub spec fn History.last(self) -> Int { @start.last + @steps.size }
 
-pub spec fn History.step(self, number: Int) -> Step? { @steps.get(number - @start.last - 1) }
+pub spec fn History.step(self, number: Int) -> Step? {
+  if @start.last < number <= @last() { @steps[number - @start.last - 1] } else { none }
+}
 
 // Where the entry after this transaction's starts.
 pub spec fn History.position_after(self, number: Int) -> Size {
@@ -114,11 +116,66 @@ pub spec fn History.leaves_alone(self, page: Page, from: Int, to: Int) -> Bool {
   }
 }
 
-pub proof fn keeps_data(history: History, page: Page, from: Size, to: Size) {
-  require history.change(from, page) is some(change) and change is not :freed
-  require from <= to and history.leaves_alone(page, from, to)
+// A page has data if the last transaction that changed it didn't free it.
+pub proof fn keeps_data_until(history: History, to: Size) {
+  claim every from: Size, page: Page {
+    if from <= to and history.fills(from, page) and history.leaves_alone(page, from, to) {
+      history.has_data(to, page)
+    }
+  } by {
+    keeps_data(history, page, from, to)
+  }
+}
+
+spec fn History.fills(self, number: Int, page: Page) -> Bool {
+  @change(number, page) is some(:added(_) | :replaced(_))
+}
+
+proof fn keeps_data(history: History, page: Page, from: Size, to: Size) {
+  require from <= to and history.fills(from, page) and history.leaves_alone(page, from, to)
   claim history.has_data(to, page)
   decreases to
 
   if from < to { keeps_data(history, page, from, to - 1) }
+}
+
+// The transactions up to this one only wait for the first `safe` writes.
+pub spec fn History.is_safe_until(self, last: Int, safe: Size) -> Bool {
+  every number: Size {
+    if number <= last and @step(number) is some(step) { step.writes <= safe }
+  }
+}
+
+// The last thing that the transactions after `from`, up to `to`, did to the page.
+pub spec fn History.latest_change(self, page: Page, from: Int, to: Int) -> Change? {
+  decreases max(to - from, 0)
+
+  if from >= to {
+    none
+  } else {
+    @latest_change(page, from + 1, to) else @change(from + 1, page)
+  }
+}
+
+pub proof fn finds_latest(history: History, page: Page, from: Int, to: Int) {
+  require history.start.last <= from <= to <= 1 << 56
+  claim (history.latest_change(page, from, to) is none) == history.leaves_alone(page, from, to)
+  claim every number: Size {
+    if from < number <= to
+        and history.change(number, page) is some(change)
+        and history.leaves_alone(page, number, to) {
+      history.latest_change(page, from, to) == change
+    }
+  }
+
+  claim if history.latest_change(page, from, to) is some(:replaced(_)) {
+    history.has_data(to, page)
+  }
+
+  decreases to - from
+
+  if from < to {
+    finds_latest(history, page, from + 1, to)
+    keeps_data_until(history, to)
+  }
 }

@@ -1,13 +1,14 @@
 // The log, and the order of the writes around it. Only this module writes to an open store.
-part journal_rules
+part page_writes
 
-import ./checkpoints { Checkpoint, Number, RunId }
+import ./checkpoints { Checkpoint, Number, Progress, RunId }
 import ./drive { Address }
-import ./entries { Change, Contents, Edit, Entry, Prepared, is_result_of }
-import ./history { History, Step, extend, keeps_data }
+import ./entries { Change, Contents, Edit, Entry, Prepared }
+import ./history { History, Step, extend }
 import ./layout { CheckpointCopy, Layout, Page }
 import ./outbox { Outbox }
 import ./recovery { Recovered }
+import ./safety { State }
 import ./sealed
 import ./space { is_marked }
 
@@ -20,19 +21,10 @@ pub data Logged {
 // A page's latest contents, which so far are only in the log.
 data Held { number: Number, contents: Contents }
 
-// A checkpoint goes out in stages, and each waits for the notices of the one before: first the
-// overwrites, then one copy, and then the other. So one copy is always whole.
-data Progress {
-  checkpoint: Checkpoint,
-  covers: Size,  // how many of the log's transactions
-  copies_sent: Size,
-  writes: Size,  // how many writes had been sent at the end of the latest stage
-}
-
 pub type Journal {
   pub readonly layout: Layout,
   run: RunId,
-  pub readonly outbox: Outbox = Outbox(),
+  pub readonly outbox: Outbox,
   pub readonly checkpointed: Number,
   pub readonly log: List<Logged> = [],  // the transactions after `checkpointed`
   pub readonly safe_count: Size = 0,    // how many of those are durable
@@ -65,13 +57,26 @@ pub type Journal {
       and progress.checkpoint.run == @run
       and @history.has_checkpoint(progress.checkpoint, @layout.pages)
   }
-  // A page isn't added while a recovery could still find data in it.
-  claim @history.adds_only_unused(@checkpointed)
-  // A page's place has its latest durable contents, unless those are still held back in the log. So
-  // a checkpoint is only saved once every page that it covers has landed.
-  claim every number: Size {
-    every page in 0..@layout.pages { @has_placed(number, page) }
+  // The store is safe from a power cut, whichever pending writes it loses.
+  claim State {
+    layout: @layout,
+    outbox: @outbox,
+    history: @history,
+    landed: @landed,
+    durable: @checkpointed + @safe_count,
+    progress: @progress,
+  }.is_safe()
+
+pub spec fn Journal.state(self) -> State {
+  State {
+    layout: @layout,
+    outbox: @outbox,
+    history: @history,
+    landed: @landed,
+    durable: @checkpointed + @safe_count,
+    progress: @progress,
   }
+}
 
 // Takes over the transactions that recovery kept. They were read from a drive that had been
 // flushed, so they have no writes to wait for.
@@ -93,9 +98,21 @@ pub fn Journal.resume(recovered: Recovered, run: RunId) -> Journal {
   }
 
   tail = recovered.checkpoint.log_position
+  outbox = Outbox()
+  spec history = recovered.history()
+  proof safety.resumes(State {
+    layout: recovered.layout,
+    outbox,
+    history,
+    landed: recovered.checkpoint,
+    durable: history.last(),
+    progress: none,
+  })
+
   Journal {
     layout: recovered.layout,
     run,
+    outbox,
     checkpointed: recovered.checkpoint.last,
     safe_count: log.size,
     tail,
@@ -103,7 +120,7 @@ pub fn Journal.resume(recovered: Recovered, run: RunId) -> Journal {
     log,
     held,
     copy_order,
-    history: proof_only(recovered.history()),
+    history: proof_only(history),
     landed: proof_only(recovered.checkpoint),
   }
 }
@@ -159,6 +176,7 @@ pub fn Journal.append(edit self, take transaction: Prepared) {
   claim @history.extends(old @history, transaction.entry)
   claim @layout == old @layout and @checkpointed == old @checkpointed
 
+  spec before = @state()
   send_new_pages(edit @outbox, @layout, transaction.new_pages)
   @outbox.send(transaction.sealed_entry, @layout.log_place(@head))
   @head += transaction.log_blocks()
@@ -166,54 +184,9 @@ pub fn Journal.append(edit self, take transaction: Prepared) {
 
   spec step = Step { entry: transaction.entry, end: @head, writes: @outbox.sent }
   proof extend(@history, step)
-  prove every number: Size, page: Page {
-    if number <= @checkpointed
-        and @history.change(number, page) is some(change)
-        and change is not :freed
-        and @history.leaves_alone(page, number, @checkpointed) {
-      @history.has_data(@checkpointed, page)
-    }
-  } by {
-    keeps_data(@history, page, number, @checkpointed)
-  }
-
+  proof safety.appends(before, @outbox, step)
   @history = proof_only(@history.then(step))
   @log.push(Logged { entry: transaction.entry, end: @head, writes: @outbox.sent })
-}
-
-fn send_new_pages(edit outbox: Outbox, layout: Layout, pages: Map<Page, Contents>) {
-  claim outbox.safe == old outbox.safe and outbox.sent >= old outbox.sent
-  claim every at: Address {
-    has_filled(outbox, old outbox, at, new_page_at(layout, pages, at))
-  }
-
-  for page, contents in pages {
-    invariant every at: Address {
-      has_filled(
-        outbox,
-        old outbox,
-        at,
-        if at >= layout.pages_start() and _rest.has(at - layout.pages_start()) {
-          none
-        } else {
-          new_page_at(layout, pages, at)
-        },
-      )
-    }
-
-    outbox.send_block(layout.page_address(page), sealed.seal(contents))
-  }
-}
-
-spec fn new_page_at(layout: Layout, pages: Map<Page, Contents>, at: Address) -> Contents? {
-  if at >= layout.pages_start() { pages.get(at - layout.pages_start()) } else { none }
-}
-
-spec fn has_filled(outbox: Outbox, earlier: Outbox, at: Address, contents: Contents?) -> Bool {
-  payload = contents else return outbox.agrees_with(earlier, at)
-  sealed.is_sealed(outbox.image.block(at))
-    and sealed.payload_of(outbox.image.block(at)) == payload
-    and outbox.wrote_within(at, outbox.sent)
 }
 
 fn hold_back(edit held: Map<Page, Held>, entry: Entry) {
@@ -224,12 +197,10 @@ fn hold_back(edit held: Map<Page, Held>, entry: Entry) {
 
 // Takes in the drive's notices. With `wait`, it waits for at least one.
 pub fn Journal.listen(edit self, wait: Bool) {
+  spec before = @state()
   @outbox.listen(wait)
-  @count_safe_transactions()
-}
-
-fn Journal.count_safe_transactions(edit self) {
   while @log.get(@safe_count) is some(next) and next.writes <= @outbox.safe { @safe_count += 1 }
+  proof safety.takes_notices(before, @outbox, @checkpointed + @safe_count)
 }
 
 pub fn Journal.is_checkpointing(self) -> Bool { @progress is not none }
@@ -253,79 +224,18 @@ pub fn Journal.begin_checkpoint(edit self, take in_use: List<u8>) {
     and progress.writes == @outbox.sent
 
   checkpoint = Checkpoint { run: @run, last: @durable(), log_position: @durable_end(), in_use }
-  prove every page in 0..@layout.pages { @agrees_on_latest(page) } by { finds_latest(self, page) }
+  spec before = @state()
+  prove every page: Page {
+    latest_change(@log[..@safe_count], 0, page)
+      == @history.latest_change(page, @checkpointed, before.durable)
+  } by {
+    log_agrees_with_history(self, page, 0)
+  }
+
   overwrite_pages(edit @outbox, @layout, @log[..@safe_count])
-  @progress = Progress { checkpoint, covers: @safe_count, copies_sent: 0, writes: @outbox.sent }
-}
-
-// Writes each page that these transactions replaced, once, with its latest contents among them.
-fn overwrite_pages(edit outbox: Outbox, layout: Layout, log: [Logged]) {
-  // The drive has announced each entry's own writes, and every write before those.
-  proved require every logged in log {
-    every tag in 0..logged.writes { outbox.was_announced(tag) }
-  }
-
-  claim outbox.safe == old outbox.safe and outbox.sent >= old outbox.sent
-  claim every page in 0..layout.pages {
-    has_overwritten(outbox, old outbox, layout.page_address(page), latest_change(log, 0, page))
-  }
-
-  claim every at: Address {
-    at >= layout.pages_start() or outbox.agrees_with(old outbox, at)
-  }
-
-  var seen = Set<Page>()
-  for i, logged in reverse log {
-    invariant every page: Page { seen.has(page) == (latest_change(log, i, page) is not none) }
-    invariant every page in 0..layout.pages {
-      has_overwritten(outbox, old outbox, layout.page_address(page), latest_change(log, i, page))
-    }
-
-    invariant every at: Address {
-      at >= layout.pages_start() or outbox.agrees_with(old outbox, at)
-    }
-
-    for page, change in logged.entry.changes {
-      invariant every other: Page {
-        seen.has(other)
-          == (latest_change(log, if _rest.has(other) { i + 1 } else { i }, other) is not none)
-      }
-
-      invariant every other in 0..layout.pages {
-        has_overwritten(
-          outbox,
-          old outbox,
-          layout.page_address(other),
-          latest_change(log, if _rest.has(other) { i + 1 } else { i }, other),
-        )
-      }
-
-      invariant every at: Address {
-        at >= layout.pages_start() or outbox.agrees_with(old outbox, at)
-      }
-
-      if seen.add(page) and change is :replaced(contents) {
-        outbox.send_block(layout.page_address(page), sealed.seal(contents))
-      }
-    }
-  }
-}
-
-// The last thing that the entries from index `from` on did to the page.
-spec fn latest_change(log: [Logged], from: Int, page: Page) -> Change? {
-  decreases max(log.size - from, 0)
-
-  logged = log.get(from) else return none
-  latest_change(log, from + 1, page) else logged.entry.changes.get(page)
-}
-
-spec fn has_overwritten(outbox: Outbox, earlier: Outbox, at: Address, latest: Change?) -> Bool {
-  if latest is some(:replaced(contents)) {
-    is_result_of(outbox.image.block(at), :replaced(contents))
-      and outbox.wrote_within(at, outbox.sent)
-  } else {
-    outbox.agrees_with(earlier, at)
-  }
+  progress = Progress { checkpoint, covers: @safe_count, copies_sent: 0, writes: @outbox.sent }
+  proof safety.overwrites(before, @outbox, progress)
+  @progress = progress
 }
 
 // Moves a checkpoint on to its next stage, if the notices allow. Returns true if that finished it.
@@ -343,20 +253,27 @@ pub fn Journal.advance_checkpoint(edit self) -> Bool {
   }
 
   // Nothing leaves the log until both copies have landed.
+  claim result or identical(@landed, old @landed)
+  claim identical(@history, old @history)
+    and @layout == old @layout
+    and @checkpointed >= old @checkpointed
   claim (@checkpointed == old @checkpointed and @tail == old @tail)
     or (old @progress is some(progress)
       and progress.copies_sent >= 2
       and progress.writes <= @outbox.safe)
 
+  spec before = @state()
   edit progress = @progress else return false
   if progress.writes > @outbox.safe { return false }
   if @copy_order.get(progress.copies_sent) is some(which) {
     @outbox.send(progress.checkpoint.seal(), @layout.checkpoint_place(which))
+    proof safety.sends_copy(before, @outbox, progress)
     progress.copies_sent += 1
     progress.writes = @outbox.sent
     return false
   }
 
+  proof safety.finishes(before, progress)
   @log.remove_range(0, progress.covers)
   @safe_count -= progress.covers
   @checkpointed = progress.checkpoint.last

@@ -74,6 +74,10 @@ pub fn Layout.page_address(self, page: Page) -> Address {
   @pages_start() + page
 }
 
+pub spec fn Layout.page_at(self, at: Address) -> Page? {
+  if @pages_start() <= at < @pages_start() + @pages { at - @pages_start() } else { none }
+}
+
 pub fn Layout.page_place(self, page: Page) -> Place {
   require page < @pages
 

@@ -97,7 +97,8 @@ pub fn Outbox.listen(edit self, wait: Bool) {
 
   claim @sent == old @sent and @safe >= old @safe
   claim identical(@image, old @image) and identical(@last_writes, old @last_writes)
-  claim if old @failure is not none { fails and @safe == old @safe }
+  claim if old @failure is not none { fails }
+  claim if fails { identical(self, old self) }
 
   if @failure is some(failure) { fail copy failure }
   tags = Drive.notices(wait)

@@ -1,0 +1,97 @@
+// The two ways in which the journal writes to pages' places.
+part of journal
+
+fn send_new_pages(edit outbox: Outbox, layout: Layout, pages: Map<Page, Contents>) {
+  claim outbox.safe == old outbox.safe and outbox.sent >= old outbox.sent
+  claim every at: Address {
+    has_put(outbox, old outbox, at, new_contents(pages, layout.page_at(at)))
+  }
+
+  for page, contents in pages {
+    invariant every at: Address {
+      other = layout.page_at(at)
+      is_to_come = other is some(n) and _rest.has(n)
+      has_put(outbox, old outbox, at, if is_to_come { none } else { new_contents(pages, other) })
+    }
+
+    outbox.send_block(layout.page_address(page), sealed.seal(contents))
+  }
+}
+
+// Writes each page that these transactions replaced, once, with its latest contents among them.
+fn overwrite_pages(edit outbox: Outbox, layout: Layout, log: [Logged]) {
+  // The drive has announced each entry's own writes, and every write before those.
+  proved require every logged in log {
+    every tag in 0..logged.writes { outbox.was_announced(tag) }
+  }
+
+  claim outbox.safe == old outbox.safe and outbox.sent >= old outbox.sent
+  claim every at: Address {
+    has_put(outbox, old outbox, at, replacement(log, 0, layout.page_at(at)))
+  }
+
+  var seen = Set<Page>()
+  for i, logged in reverse log {
+    invariant every page: Page { seen.has(page) == (latest_change(log, i, page) is not none) }
+    invariant every at: Address {
+      has_put(outbox, old outbox, at, replacement(log, i, layout.page_at(at)))
+    }
+
+    for page, change in logged.entry.changes {
+      invariant every other: Page {
+        from = if _rest.has(other) { i + 1 } else { i }
+        seen.has(other) == (latest_change(log, from, other) is not none)
+      }
+
+      invariant every at: Address {
+        from = if layout.page_at(at) is some(other) and _rest.has(other) { i + 1 } else { i }
+        has_put(outbox, old outbox, at, replacement(log, from, layout.page_at(at)))
+      }
+
+      if seen.add(page) and change is :replaced(contents) {
+        outbox.send_block(layout.page_address(page), sealed.seal(contents))
+      }
+    }
+  }
+}
+
+// The block was last sent these contents. If there are none, it has been left as it was.
+spec fn has_put(outbox: Outbox, earlier: Outbox, at: Address, contents: Contents?) -> Bool {
+  payload = contents else return outbox.agrees_with(earlier, at)
+  sealed.is_sealed(outbox.image.block(at))
+    and sealed.payload_of(outbox.image.block(at)) == payload
+    and outbox.wrote_within(at, outbox.sent)
+}
+
+spec fn new_contents(pages: Map<Page, Contents>, page: Page?) -> Contents? {
+  if page is some(n) { pages.get(n) } else { none }
+}
+
+spec fn replacement(log: [Logged], from: Int, page: Page?) -> Contents? {
+  if page is some(n) and latest_change(log, from, n) is some(:replaced(contents)) {
+    contents
+  } else {
+    none
+  }
+}
+
+// The last thing that the entries from index `from` on did to the page.
+spec fn latest_change(log: [Logged], from: Int, page: Page) -> Change? {
+  decreases max(log.size - from, 0)
+
+  logged = log.get(from) else return none
+  latest_change(log, from + 1, page) else logged.entry.changes.get(page)
+}
+
+proof fn log_agrees_with_history(journal: Journal, page: Page, from: Int) {
+  require 0 <= from <= journal.safe_count
+  claim latest_change(journal.log[..journal.safe_count], from, page)
+    == journal.history.latest_change(
+      page,
+      journal.checkpointed + from,
+      journal.checkpointed + journal.safe_count,
+    )
+  decreases journal.safe_count - from
+
+  if from < journal.safe_count { log_agrees_with_history(journal, page, from + 1) }
+}
