@@ -36,7 +36,7 @@ pub spec fn Checkpoint.is_sealed_as(self, blocks: [u8]) -> Bool {
 }
 
 pub fn Checkpoint.seal(self) -> List<u8> {
-  claim @is_sealed_as(result)
+  claim @is_sealed_as(result) and result.size % block_bytes == 0
 
   sealed.seal(bytes.encode(self))
 }

@@ -93,11 +93,12 @@ pub fn Prepared.log_blocks(self) -> Size { @sealed_entry.size / block_bytes }
 pub fn read(layout: Layout, position: Size) -> (Entry, Size)? {
   claim every image: Image, saved: Entry, end: Size {
     if succeeds and reads_from(image) and saved.is_in(image, layout, position, end) {
-      result is some(found) and identical(found.0, saved) and found.1 == end
+      result == (saved, end)
     }
   }
 
-  proof maps_go_by_entries()
+  claim if succeeds and result is some(found) { found.1 >= position }
+
   payload = try sealed.read(layout.log_place(position))
   (try bytes.try_decode<Entry>(payload), position + sealed.blocks_for(payload.size))
 }

@@ -68,6 +68,12 @@ pub spec fn History.allows(self, entry: Entry, from: Size, page_count: Size) -> 
   }
 }
 
+pub spec fn History.moves_forward(self) -> Bool {
+  every earlier in @start.last..=@last() {
+    every later in earlier..=@last() { @position_after(earlier) <= @position_after(later) }
+  }
+}
+
 // No transaction after `from` adds a page that has had data since then.
 pub spec fn History.adds_only_unused(self, from: Size) -> Bool {
   every number: Size, earlier: Size, page: Page {

@@ -177,6 +177,7 @@ pub fn Journal.append(edit self, take transaction: Prepared) {
   claim @layout == old @layout and @checkpointed == old @checkpointed
 
   spec before = @state()
+  proof safety.may_append(before, transaction.entry, transaction.log_blocks())
   send_new_pages(edit @outbox, @layout, transaction.new_pages)
   @outbox.send(transaction.sealed_entry, @layout.log_place(@head))
   @head += transaction.log_blocks()
@@ -232,6 +233,7 @@ pub fn Journal.begin_checkpoint(edit self, take in_use: List<u8>) {
     log_agrees_with_history(self, page, 0)
   }
 
+  proof safety.may_overwrite(before)
   overwrite_pages(edit @outbox, @layout, @log[..@safe_count])
   progress = Progress { checkpoint, covers: @safe_count, copies_sent: 0, writes: @outbox.sent }
   proof safety.overwrites(before, @outbox, progress)
@@ -266,6 +268,7 @@ pub fn Journal.advance_checkpoint(edit self) -> Bool {
   edit progress = @progress else return false
   if progress.writes > @outbox.safe { return false }
   if @copy_order.get(progress.copies_sent) is some(which) {
+    proof safety.may_send_copy(before)
     @outbox.send(progress.checkpoint.seal(), @layout.checkpoint_place(which))
     proof safety.sends_copy(before, @outbox, progress)
     progress.copies_sent += 1

@@ -67,6 +67,15 @@ pub fn Layout.log_address(self, position: Size) -> Address {
   @log_place(position).address(0)
 }
 
+// Positions that are less than a lap apart have different blocks.
+pub proof fn keeps_positions_apart(layout: Layout) {
+  claim every earlier: Size, later: Size {
+    if earlier < later < earlier + layout.log_blocks {
+      layout.log_address(earlier) != layout.log_address(later)
+    }
+  }
+}
+
 pub fn Layout.page_address(self, page: Page) -> Address {
   require page < @pages
   claim result == @pages_start() + page

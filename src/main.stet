@@ -5,6 +5,7 @@ import ./drive { Drive, DriveError }
 import ./engine { Engine }
 import ./journal { Journal }
 import ./layout { BlockCount, Layout }
+import ./outbox { Outbox }
 import ./recovery { Damage }
 import ./session { BadLine }
 import ./simulated_drive { CacheSize }
@@ -19,6 +20,9 @@ claim never uses Drive.write except [
   journal.overwrite_pages,
   Journal.advance_checkpoint,
 ]
+
+// The outbox only sends a block once its last write has been announced.
+claim never uses Drive.write except [Outbox.send_block]
 
 // A journaled store of pages that stays consistent without waiting for its drive to flush.
 type Command =

@@ -13,6 +13,7 @@ pub type Outbox {
   pub readonly image: ProofOnly<Image> = proof_only(Image { blocks: SpecMap() }),
   last_writes: ProofOnly<SpecMap<Address, Size>> = proof_only(SpecMap()),
 }
+  claim every at: Address { @last_write(at) <= @sent }
 
 pub fn Outbox.new() -> Outbox {
   claim every at: Address { result.last_write(at) == 0 }
@@ -24,6 +25,9 @@ pub spec fn Outbox.was_announced(self, tag: Tag) -> Bool { tag < @safe or @early
 
 // One more than the tag of the block's latest write, or 0 if it has had none.
 pub spec fn Outbox.last_write(self, at: Address) -> Size { @last_writes.get(at) else 0 }
+
+// No write to the block is waiting for its notice.
+pub spec fn Outbox.is_settled(self, at: Address) -> Bool { @last_write(at) <= @safe }
 
 // The block has been written, and not since the first `count` writes.
 pub spec fn Outbox.wrote_within(self, at: Address, count: Int) -> Bool {
@@ -46,6 +50,10 @@ pub spec fn Outbox.agrees_with(self, earlier: Outbox, at: Address) -> Bool {
 // Sends a sealed value.
 pub fn Outbox.send(edit self, blocks: [u8], place: Place) {
   require blocks.size <= place.size * block_bytes and blocks.size % block_bytes == 0
+  proved require every n: Size {
+    n >= blocks.size / block_bytes or @is_settled(place.address(n))
+  }
+
   claim @has_sent(place, blocks, @sent)
   claim every at: Address {
     @agrees_with(old self, at) or place.covers(at, blocks.size / block_bytes)
@@ -71,6 +79,9 @@ pub fn Outbox.send(edit self, blocks: [u8], place: Place) {
 // reports it, so a caller is never left with half of a step done.
 pub fn Outbox.send_block(edit self, at: Address, block: [u8]) {
   require block.size == block_bytes
+
+  // Two writes to a block could swap, so the earlier one has to have been announced.
+  proved require @is_settled(at)
 
   // No tag is used twice, so a notice can't be taken for another write's.
   claim before Drive.write(tag, to, written) { tag == old @sent and to == at and written == block }

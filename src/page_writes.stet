@@ -2,6 +2,10 @@
 part of journal
 
 fn send_new_pages(edit outbox: Outbox, layout: Layout, pages: Map<Page, Contents>) {
+  proved require every page, _ in pages {
+    page < layout.pages and outbox.is_settled(layout.page_address(page))
+  }
+
   claim outbox.safe == old outbox.safe and outbox.sent >= old outbox.sent
   claim every at: Address {
     has_put(outbox, old outbox, at, new_contents(pages, layout.page_at(at)))
@@ -23,6 +27,10 @@ fn overwrite_pages(edit outbox: Outbox, layout: Layout, log: [Logged]) {
   // The drive has announced each entry's own writes, and every write before those.
   proved require every logged in log {
     every tag in 0..logged.writes { outbox.was_announced(tag) }
+  }
+
+  proved require every at: Address {
+    replacement(log, 0, layout.page_at(at)) is none or outbox.is_settled(at)
   }
 
   claim outbox.safe == old outbox.safe and outbox.sent >= old outbox.sent
@@ -49,7 +57,11 @@ fn overwrite_pages(edit outbox: Outbox, layout: Layout, log: [Logged]) {
       }
 
       if seen.add(page) and change is :replaced(contents) {
-        outbox.send_block(layout.page_address(page), sealed.seal(contents))
+        at = layout.page_address(page)
+        prove replacement(log, i, layout.page_at(at)) == contents
+          and replacement(log, i + 1, layout.page_at(at)) is none
+        proof stays_latest(log, i, page)
+        outbox.send_block(at, sealed.seal(contents))
       }
     }
   }
@@ -81,6 +93,14 @@ spec fn latest_change(log: [Logged], from: Int, page: Page) -> Change? {
 
   logged = log.get(from) else return none
   latest_change(log, from + 1, page) else logged.entry.changes.get(page)
+}
+
+proof fn stays_latest(log: [Logged], from: Int, page: Page) {
+  require 0 <= from <= log.size and latest_change(log, from, page) is not none
+  claim latest_change(log, 0, page) == latest_change(log, from, page)
+  decreases from
+
+  if from > 0 { stays_latest(log, from - 1, page) }
 }
 
 proof fn log_agrees_with_history(journal: Journal, page: Page, from: Int) {

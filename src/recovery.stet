@@ -84,7 +84,10 @@ fn read_checkpoint(layout: Layout) -> (Checkpoint, CheckpointCopy) {
 // The entries follow on from the checkpoint, in its run, with no number skipped.
 spec fn is_unbroken(log: [Found], checkpoint: Checkpoint) -> Bool {
   every i in 0..log.size {
-    log[i].entry.run == checkpoint.run and log[i].entry.number == checkpoint.last + i + 1
+    log[i].entry.run == checkpoint.run
+      and log[i].entry.number == checkpoint.last + i + 1
+      and checkpoint.log_position <= log[i].end
+      and every earlier in 0..i { log[earlier].end <= log[i].end }
   }
 }
 
@@ -93,6 +96,9 @@ fn read_log(layout: Layout, checkpoint: Checkpoint) -> List<Found> {
 
   var log = List<Found>(), position = checkpoint.log_position
   while entries.read(layout, position) is some((entry, end)) {
+    invariant is_unbroken(log, checkpoint)
+      and position == (log.last()?.end else checkpoint.log_position)
+
     if entry.run != checkpoint.run or entry.number != checkpoint.last + log.size + 1 { break }
     lost_pages = lost_pages_of(layout, entry)
     log.push(Found { entry, end, lost_pages })

@@ -4,11 +4,11 @@
 part safety_steps
 
 import ./checkpoints { Checkpoint, Progress }
-import ./entries { Change, is_result_of }
+import ./entries { Change, Entry, is_result_of }
 import ./history { History, Step, extend, finds_latest, keeps_data_until }
-import ./layout { Layout, Page }
+import ./layout { Layout, Page, keeps_positions_apart }
 import ./outbox { Outbox }
-import ./drive { Address }
+import ./drive { Address, Place }
 
 pub spec data State {
   layout: Layout,
@@ -22,7 +22,10 @@ pub spec data State {
 pub spec fn State.is_safe(self) -> Bool {
   opaque
 
-  @is_ordered() and @history.adds_only_unused(@landed.last) and @has_pages_placed()
+  @is_ordered()
+    and @history.adds_only_unused(@landed.last)
+    and @has_pages_placed()
+    and @awaits_every_write()
 }
 
 // A checkpoint only covers durable transactions, and those have no writes left to wait for.
@@ -31,6 +34,7 @@ spec fn State.is_ordered(self) -> Bool {
   @history.start.last <= @landed.last <= @durable <= @history.last() <= 1 << 56
     and (if @progress is some(progress) { @landed.last <= progress.checkpoint.last <= @durable })
     and @history.is_safe_until(@durable, @outbox.safe)
+    and @history.moves_forward()
 }
 
 // A page's place has its latest durable contents, unless those are still held back in the log. So
@@ -66,4 +70,52 @@ spec fn State.placed_within(self, number: Int, step: Step, change: Change) -> In
       if progress.copies_sent == 0 { progress.writes } else { @outbox.safe }
     }
   }
+}
+
+// Every write that's waiting for its notice is one that a checkpoint or a commit waits for. That's
+// why the block isn't written again too soon.
+spec fn State.awaits_every_write(self) -> Bool {
+  opaque
+  every at: Address { @awaits(at) }
+}
+
+spec fn State.awaits(self, at: Address) -> Bool {
+  @outbox.is_settled(at)
+    or @checkpoint_awaits(at)
+    or any number: Size { @commit_awaits(number, at) }
+}
+
+spec fn State.checkpoint_awaits(self, at: Address) -> Bool {
+  progress = @progress else return false
+  @outbox.last_write(at) <= progress.writes
+    and if @layout.page_at(at) is some(page) {
+      @history.has_data(progress.checkpoint.last, page)
+    } else {
+      at < @layout.log_start()
+    }
+}
+
+spec fn State.commit_awaits(self, number: Size, at: Address) -> Bool {
+  step = @history.step(number) else return false
+  number > @durable
+    and @outbox.last_write(at) <= step.writes
+    and if @layout.page_at(at) is some(page) {
+      step.entry.changes.get(page) is some(:added(_))
+    } else {
+      any position: Size {
+        @history.position_after(number - 1) <= position < step.end
+          and at == @layout.log_address(position)
+      }
+    }
+}
+
+// Where the next entry goes.
+pub spec fn State.next_place(self) -> Place {
+  @layout.log_place(@history.position_after(@history.last()))
+}
+
+// The log can take this many more blocks, and keep all that follows the checkpoint that has landed.
+pub spec fn State.has_room_for(self, blocks: Int) -> Bool {
+  @history.position_after(@history.last()) + blocks - @history.position_after(@landed.last)
+    <= @layout.log_blocks
 }
