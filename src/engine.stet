@@ -33,6 +33,7 @@ pub type Engine {
       @space.is_live(page)
     }
   }
+  claim @journal.is_open
   // A page stays taken while it has data as of any transaction that a recovery could stop at, from
   // the checkpoint that has landed onward.
   claim @space.pages.size == @journal.layout.pages
@@ -74,10 +75,11 @@ pub fn Engine.open() -> Engine {
   // This run's entries won't be followed until a checkpoint names it, so there's always one to
   // save.
   run: RunId = Random.bytes(8).load_le64(0)
-  var engine = Engine { journal: Journal.resume(recovered, run), space }
-  engine.begin_checkpoint()
-  while engine.journal.is_checkpointing() { engine.work_toward_checkpoint() }
-  engine
+  var journal = Journal.resume(recovered, run)
+  journal.begin_checkpoint(space.in_use_at(journal.durable()))
+  while not journal.advance_checkpoint() { journal.listen(wait: true) }
+  space.release(journal.checkpointed)
+  Engine { journal, space }
 }
 
 fn is_possible(space: Space, entry: Entry) -> Bool {
@@ -183,7 +185,9 @@ pub fn Engine.commit(edit self) -> Number {
   blocks = transaction.log_blocks()
   if blocks > @journal.layout.log_blocks { fail Refusal.too_large_for_log(blocks) }
   while not @journal.has_room_for(transaction) {
-    invariant identical(@journal.history, old @journal.history) and identical(@draft, old @draft)
+    invariant identical(@journal.history, old @journal.history)
+      and identical(@draft, old @draft)
+      and @journal.run == old @journal.run
 
     @work_toward_checkpoint()
   }
@@ -196,6 +200,7 @@ pub fn Engine.commit(edit self) -> Number {
 
 fn Engine.append(edit self, take transaction: Prepared) {
   require @journal.has_room_for(transaction)
+  proved require transaction.entry.run == @journal.run
   proved require transaction.entry.number == @journal.committed() + 1
   proved require every page: Page {
     is_recorded(@draft.get(page), transaction.entry.changes.get(page))
@@ -232,7 +237,9 @@ pub fn Engine.close(edit self) {
 
 // Takes one step toward emptying the log, which mustn't be empty and at rest already.
 fn Engine.work_toward_checkpoint(edit self) {
-  claim identical(@journal.history, old @journal.history) and identical(@draft, old @draft)
+  claim identical(@journal.history, old @journal.history)
+    and identical(@draft, old @draft)
+    and @journal.run == old @journal.run
 
   if not @journal.is_checkpointing() and @journal.safe_count > 0 {
     @begin_checkpoint()

@@ -48,7 +48,9 @@ pub type Prepared {
   pub readonly sealed_entry: List<u8>,
   pub readonly new_pages: Map<Page, Contents>,
 }
-  claim @sealed_entry.size % block_bytes == 0 and @entry.is_sealed_as(@sealed_entry)
+  claim @sealed_entry.size > 0
+    and @sealed_entry.size % block_bytes == 0
+    and @entry.is_sealed_as(@sealed_entry)
   // The new pages are just those that the entry adds, and it has their checksums.
   claim every page: Page {
     if @new_pages.get(page) is some(contents) {

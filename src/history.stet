@@ -9,8 +9,9 @@ pub spec data History { start: Checkpoint, steps: List<Step> }
 
 pub spec data Step {
   entry: Entry,
-  end: Size,     // the position in the log after it
+  end: Size,  // the position in the log after it
   writes: Size,  // how many writes had been sent once its own had, or 0 if an earlier run sent them
+  blocks: List<u8>,  // the entry as it was sent, if this run sent it
 }
 
 pub spec fn History.last(self) -> Int { @start.last + @steps.size }

@@ -23,7 +23,7 @@ data Held { number: Number, contents: Contents }
 
 pub type Journal {
   pub readonly layout: Layout,
-  run: RunId,
+  pub readonly run: RunId,
   pub readonly outbox: Outbox,
   pub readonly checkpointed: Number,
   pub readonly log: List<Logged> = [],  // the transactions after `checkpointed`
@@ -35,6 +35,7 @@ pub type Journal {
   progress: Progress? = none,
   pub readonly history: ProofOnly<History>,
   pub readonly landed: ProofOnly<Checkpoint>,  // the last checkpoint that was finished or recovered
+  pub readonly is_open: ProofOnly<Bool> = proof_only(false),  // whether this run has finished one
 }
   // A transaction only counts as durable once its writes, and all before them, have been announced.
   claim @safe_count <= @log.size and every i in 0..@safe_count { @log[i].writes <= @outbox.safe }
@@ -65,6 +66,9 @@ pub type Journal {
     landed: @landed,
     durable: @checkpointed + @safe_count,
     progress: @progress,
+    run: @run,
+    is_open: @is_open,
+    copy_order: @copy_order,
   }.is_safe()
 
 pub spec fn Journal.state(self) -> State {
@@ -75,6 +79,9 @@ pub spec fn Journal.state(self) -> State {
     landed: @landed,
     durable: @checkpointed + @safe_count,
     progress: @progress,
+    run: @run,
+    is_open: @is_open,
+    copy_order: @copy_order,
   }
 }
 
@@ -107,6 +114,9 @@ pub fn Journal.resume(recovered: Recovered, run: RunId) -> Journal {
     landed: recovered.checkpoint,
     durable: history.last(),
     progress: none,
+    run,
+    is_open: false,
+    copy_order,
   })
 
   Journal {
@@ -145,6 +155,7 @@ pub fn Journal.has_room_for(self, transaction: Prepared) -> Bool {
 // Sends a transaction's new pages and its entry, and waits for none of them.
 pub fn Journal.append(edit self, take transaction: Prepared) {
   require @has_room_for(transaction)
+  proved require @is_open and transaction.entry.run == @run
   proved require transaction.entry.number == @committed() + 1
   proved require @history.allows(transaction.entry, @landed.last, @layout.pages)
 
@@ -174,7 +185,7 @@ pub fn Journal.append(edit self, take transaction: Prepared) {
 
   claim @log.size == old @log.size + 1 and @log[@log.size - 1].writes == @outbox.sent
   claim @history.extends(old @history, transaction.entry)
-  claim @layout == old @layout and @checkpointed == old @checkpointed
+  claim @layout == old @layout and @checkpointed == old @checkpointed and @is_open
 
   spec before = @state()
   proof safety.may_append(before, transaction.entry, transaction.log_blocks())
@@ -183,9 +194,15 @@ pub fn Journal.append(edit self, take transaction: Prepared) {
   @head += transaction.log_blocks()
   hold_back(edit @held, transaction.entry)
 
-  spec step = Step { entry: transaction.entry, end: @head, writes: @outbox.sent }
+  spec step = Step {
+    entry: transaction.entry,
+    end: @head,
+    writes: @outbox.sent,
+    blocks: transaction.sealed_entry,
+  }
+
   proof extend(@history, step)
-  proof safety.appends(before, @outbox, step)
+  proof safety.commits(before, @outbox, step)
   @history = proof_only(@history.then(step))
   @log.push(Logged { entry: transaction.entry, end: @head, writes: @outbox.sent })
 }
@@ -256,6 +273,7 @@ pub fn Journal.advance_checkpoint(edit self) -> Bool {
 
   // Nothing leaves the log until both copies have landed.
   claim result or identical(@landed, old @landed)
+  claim @is_open == (result or old @is_open) and @run == old @run
   claim identical(@history, old @history)
     and @layout == old @layout
     and @checkpointed >= old @checkpointed
@@ -282,6 +300,7 @@ pub fn Journal.advance_checkpoint(edit self) -> Bool {
   @checkpointed = progress.checkpoint.last
   @tail = progress.checkpoint.log_position
   @landed = proof_only(progress.checkpoint)
+  @is_open = proof_only(true)
   @held.retain((_, held) => held.number > @checkpointed)
   @progress = none
   true

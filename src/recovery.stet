@@ -27,7 +27,7 @@ pub data Found {
   lost_pages: List<Page>,  // its new pages that don't hold what it gave them
 }
 
-pub spec fn Found.step(self) -> Step { Step { entry: @entry, end: @end, writes: 0 } }
+pub spec fn Found.step(self) -> Step { Step { entry: @entry, end: @end, writes: 0, blocks: [] } }
 
 pub data Recovered {
   layout: Layout,

@@ -3,12 +3,12 @@
 // steps has a lemma in safety_steps.stet.
 part safety_steps
 
-import ./checkpoints { Checkpoint, Progress }
+import ./checkpoints { Checkpoint, Progress, RunId }
 import ./entries { Change, Entry, is_result_of }
 import ./history { History, Step, extend, finds_latest, keeps_data_until }
-import ./layout { Layout, Page, keeps_positions_apart }
+import ./layout { CheckpointCopy, Layout, Page, keeps_positions_apart }
 import ./outbox { Outbox }
-import ./drive { Address, Place }
+import ./drive { Address, Place, block_bytes }
 
 pub spec data State {
   layout: Layout,
@@ -17,6 +17,9 @@ pub spec data State {
   landed: Checkpoint,  // the last checkpoint that was finished or recovered
   durable: Int,
   progress: Progress?,
+  run: RunId,
+  is_open: Bool,  // whether this run has finished a checkpoint
+  copy_order: [CheckpointCopy; 2],
 }
 
 pub spec fn State.is_safe(self) -> Bool {
@@ -26,6 +29,9 @@ pub spec fn State.is_safe(self) -> Bool {
     and @history.adds_only_unused(@landed.last)
     and @has_pages_placed()
     and @awaits_every_write()
+    and @is_of_one_run()
+    and @has_entries_logged()
+    and @has_copies_saved()
 }
 
 // A checkpoint only covers durable transactions, and those have no writes left to wait for.
@@ -35,6 +41,57 @@ spec fn State.is_ordered(self) -> Bool {
     and (if @progress is some(progress) { @landed.last <= progress.checkpoint.last <= @durable })
     and @history.is_safe_until(@durable, @outbox.safe)
     and @history.moves_forward()
+}
+
+// Recovery only follows the run that its checkpoint names, so this run logs nothing until one does.
+spec fn State.is_of_one_run(self) -> Bool {
+  opaque
+  (if @progress is some(progress) {
+    progress.checkpoint.run == @run and (@is_open or progress.checkpoint.last == @history.last())
+  }) and if @is_open { @landed.run == @run } else { @durable == @history.last() }
+}
+
+// Every entry since the checkpoint that has landed is still in the log, as it was sent.
+spec fn State.has_entries_logged(self) -> Bool {
+  opaque
+  every number: Size {
+    if @is_open and number > @landed.last { @has_logged(number) }
+  }
+}
+
+spec fn State.has_logged(self, number: Size) -> Bool {
+  step = @history.step(number) else return true
+  start = @history.position_after(number - 1)
+  step.entry.run == @run
+    and step.entry.number == number
+    and step.entry.is_sealed_as(step.blocks)
+    and step.end == start + step.blocks.size / block_bytes
+    and step.writes > 0
+    and @outbox.has_sent(@layout.log_place(start), step.blocks, step.writes)
+}
+
+// Each copy has the checkpoint that has landed or the next one, and at most one is on its way. The
+// label is never written.
+spec fn State.has_copies_saved(self) -> Bool {
+  opaque
+  @copy_order[0] != @copy_order[1] and @has_copy(0) and @has_copy(1) and @outbox.last_write(0) == 0
+}
+
+spec fn State.has_copy(self, turn: Int) -> Bool {
+  place = @layout.checkpoint_place(if turn == 0 { @copy_order[0] } else { @copy_order[1] })
+  if @progress is some(progress) and progress.copies_sent > turn {
+    writes = if progress.copies_sent == turn + 1 { progress.writes } else { @outbox.safe }
+    has_saved(@outbox, progress.checkpoint, place, writes)
+  } else {
+    not @is_open or has_saved(@outbox, @landed, place, @outbox.safe)
+  }
+}
+
+pub spec fn has_saved(outbox: Outbox, checkpoint: Checkpoint, place: Place, writes: Size) -> Bool {
+  opaque
+  any blocks: List<u8> {
+    checkpoint.is_sealed_as(blocks) and outbox.has_sent(place, blocks, writes)
+  }
 }
 
 // A page's place has its latest durable contents, unless those are still held back in the log. So

@@ -6,42 +6,129 @@ pub proof fn resumes(state: State) {
   require state.landed == state.history.start and state.progress is none
   require state.durable == state.history.last() and state.history.is_safe_until(state.durable, 0)
   require state.history.last() <= 1 << 56 and state.history.moves_forward()
-  require every at: Address { state.outbox.is_settled(at) }
+  require every at: Address { state.outbox.last_write(at) == 0 }
+  require not state.is_open and state.copy_order[0] != state.copy_order[1]
   require state.history.adds_only_unused(state.landed.last)
   claim state.is_safe()
 }
 
-pub proof fn appends(before: State, outbox: Outbox, step: Step) {
-  after = State { ..before, outbox, history: before.history.then(step) }
-  count = step.end - before.history.position_after(before.history.last())
-
-  require before.is_safe()
-    and before.history.allows(step.entry, before.landed.last, before.layout.pages)
-  require outbox.safe == before.outbox.safe and step.writes == outbox.sent
-  require before.history.last() < 1 << 56
-  require count >= 0 and before.has_room_for(count)
-  require every at: Address {
-    if before.layout.page_at(at) is some(page)
-        and step.entry.changes.get(page) is some(change)
-        and change is :added(_) {
-      is_result_of(outbox.image.block(at), change) and outbox.wrote_within(at, step.writes)
-    } else {
-      outbox.agrees_with(before.outbox, at) or before.next_place().covers(at, count)
+// What a commit may send: its new pages, and its entry at the head of the log.
+pub spec fn State.may_commit(self, outbox: Outbox, step: Step) -> Bool {
+  count = step.blocks.size / block_bytes
+  @is_open
+    and @has_room_for(count)
+    and @history.allows(step.entry, @landed.last, @layout.pages)
+    and step.entry.run == @run
+    and step.entry.number == @history.last() + 1
+    and step.entry.is_sealed_as(step.blocks)
+    and step.end == @history.position_after(@history.last()) + count
+    and step.writes > 0
+    and outbox.safe == @outbox.safe
+    and outbox.has_sent(@next_place(), step.blocks, step.writes)
+    and every at: Address {
+      if @layout.page_at(at) is some(page)
+          and step.entry.changes.get(page) is some(change)
+          and change is :added(_) {
+        is_result_of(outbox.image.block(at), change) and outbox.wrote_within(at, step.writes)
+      } else {
+        outbox.agrees_with(@outbox, at) or @next_place().covers(at, count)
+      }
     }
-  }
+}
+
+pub spec fn State.after_commit(self, outbox: Outbox, step: Step) -> State {
+  State { ..self, outbox, history: @history.then(step) }
+}
+
+pub proof fn commits(before: State, outbox: Outbox, step: Step) {
+  after = before.after_commit(outbox, step)
+
+  require before.is_safe() and before.may_commit(outbox, step)
 
   claim after.is_safe()
 
-  extend(before.history, step)
+  commit_keeps_order(before, outbox, step)
+  commit_keeps_entries(before, outbox, step)
+  commit_keeps_pages(before, outbox, step)
+  commit_awaits_its_writes(before, outbox, step)
+  prove after.has_copies_saved() by {
+    prove every at: Address {
+      at >= before.layout.log_start() or outbox.agrees_with(before.outbox, at)
+    }
+
+    keeps_copies(before, after)
+  }
+}
+
+proof fn commit_keeps_order(before: State, outbox: Outbox, step: Step) {
+  after = before.after_commit(outbox, step)
+
+  require before.is_ordered() and before.is_of_one_run() and before.may_commit(outbox, step)
+  require before.history.adds_only_unused(before.landed.last)
+
+  claim after.is_ordered() and after.is_of_one_run()
+  claim after.history.adds_only_unused(after.landed.last) by { extend(before.history, step) }
+}
+
+proof fn commit_keeps_entries(before: State, outbox: Outbox, step: Step) {
+  after = before.after_commit(outbox, step)
+
+  require before.is_ordered() and before.has_entries_logged() and before.may_commit(outbox, step)
+
+  claim after.has_entries_logged()
+
+  keeps_positions_apart(before.layout)
+  prove every number: Size {
+    if number > after.landed.last { after.has_logged(number) }
+  } by {
+    prove before.has_logged(number)
+    if number <= before.history.last() {
+      start = before.history.position_after(number - 1)
+      prove every position: Size {
+        if start <= position < before.history.position_after(number) {
+          outbox.agrees_with(before.outbox, before.layout.log_address(position))
+        }
+      }
+
+      prove every n: Size {
+        if start + n < before.history.position_after(number) {
+          before.layout.log_place(start).address(n) == before.layout.log_address(start + n)
+        }
+      }
+    }
+  }
+}
+
+proof fn commit_keeps_pages(before: State, outbox: Outbox, step: Step) {
+  after = before.after_commit(outbox, step)
+
+  require before.is_ordered() and before.has_pages_placed() and before.may_commit(outbox, step)
+
+  claim after.has_pages_placed()
+
   keeps_data_until(before.history, before.landed.last)
-  prove after.is_ordered()
-  prove after.history.adds_only_unused(after.landed.last)
   prove every number: Size {
     every page in 0..after.layout.pages { after.has_placed(number, page) }
   } by {
     prove before.has_placed(number, page)
+    at = before.layout.page_address(page)
+    prove before.layout.page_at(at) == page
+      and not before.next_place().covers(at, step.blocks.size / block_bytes)
+    prove if after.history.leaves_alone(page, number, after.durable) {
+      before.history.leaves_alone(page, number, before.durable)
+    }
   }
+}
 
+proof fn commit_awaits_its_writes(before: State, outbox: Outbox, step: Step) {
+  after = before.after_commit(outbox, step)
+  count = step.blocks.size / block_bytes
+
+  require before.is_ordered() and before.awaits_every_write() and before.may_commit(outbox, step)
+
+  claim after.awaits_every_write()
+
+  extend(before.history, step)
   prove every at: Address { after.awaits(at) } by {
     prove before.awaits(at)
     prove every number: Size {
@@ -61,6 +148,21 @@ pub proof fn appends(before: State, outbox: Outbox, step: Step) {
   }
 }
 
+// The copies that a step doesn't write to stay as they were.
+proof fn keeps_copies(before: State, after: State) {
+  require before.layout == after.layout
+  claim every which: CheckpointCopy, checkpoint: Checkpoint, writes: Size, more: Size {
+    place = before.layout.checkpoint_place(which)
+    if has_saved(before.outbox, checkpoint, place, writes)
+        and writes <= more
+        and every at in place.start..place.start + place.size {
+          after.outbox.agrees_with(before.outbox, at)
+        } {
+      has_saved(after.outbox, checkpoint, place, more)
+    }
+  }
+}
+
 pub proof fn takes_notices(before: State, outbox: Outbox, durable: Int) {
   after = State { ..before, outbox, durable }
 
@@ -72,6 +174,7 @@ pub proof fn takes_notices(before: State, outbox: Outbox, durable: Int) {
 
   claim after.is_safe()
 
+  prove after.has_copies_saved() by { keeps_copies(before, after) }
   prove every number: Size {
     every page in 0..after.layout.pages { after.has_placed(number, page) }
   } by {
@@ -87,6 +190,7 @@ pub proof fn overwrites(before: State, outbox: Outbox, progress: Progress) {
   require before.is_safe()
     and before.progress is none
     and progress.checkpoint.last == before.durable
+  require progress.checkpoint.run == before.run
   require progress.copies_sent == 0 and progress.writes == outbox.sent
   require outbox.safe == before.outbox.safe
   require every at: Address {
@@ -101,6 +205,7 @@ pub proof fn overwrites(before: State, outbox: Outbox, progress: Progress) {
 
   claim after.is_safe()
 
+  prove after.has_copies_saved() by { keeps_copies(before, after) }
   prove every number: Size {
     every page in 0..after.layout.pages { after.has_placed(number, page) }
   } by {
@@ -123,17 +228,23 @@ pub proof fn sends_copy(before: State, outbox: Outbox, progress: Progress) {
     progress: Progress { ..progress, copies_sent: progress.copies_sent + 1, writes: outbox.sent },
   }
 
+  place = before.layout.checkpoint_place(
+    if progress.copies_sent == 0 { before.copy_order[0] } else { before.copy_order[1] }
+  )
+
   require before.is_safe()
     and identical(before.progress, some(progress))
     and progress.writes <= before.outbox.safe
   require progress.copies_sent < 2
   require outbox.safe == before.outbox.safe
+  require has_saved(outbox, progress.checkpoint, place, outbox.sent)
   require every at: Address {
-    at < before.layout.log_start() or outbox.agrees_with(before.outbox, at)
+    place.start <= at < place.start + place.size or outbox.agrees_with(before.outbox, at)
   }
 
   claim after.is_safe()
 
+  prove after.has_copies_saved() by { keeps_copies(before, after) }
   prove every number: Size {
     every page in 0..after.layout.pages { after.has_placed(number, page) }
   } by {
@@ -144,13 +255,16 @@ pub proof fn sends_copy(before: State, outbox: Outbox, progress: Progress) {
 }
 
 pub proof fn finishes(before: State, progress: Progress) {
+  after = State { ..before, landed: progress.checkpoint, progress: none, is_open: true }
+
   require before.is_safe()
     and identical(before.progress, some(progress))
     and progress.writes <= before.outbox.safe
   require progress.copies_sent >= 2
-  claim State { ..before, landed: progress.checkpoint, progress: none }.is_safe()
 
-  after = State { ..before, landed: progress.checkpoint, progress: none }
+  claim after.is_safe()
+
+  prove after.has_copies_saved() by { keeps_copies(before, after) }
   prove every number: Size {
     every page in 0..after.layout.pages { after.has_placed(number, page) }
   } by {
