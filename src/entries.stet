@@ -20,6 +20,12 @@ pub spec fn is_result_of(block: [u8], change: Change) -> Bool {
   sealed.is_sealed(block) and change.gives(sealed.payload_of(block))
 }
 
+pub spec fn Change.is_in_place(self, image: Image, layout: Layout, page: Page) -> Bool {
+  page < layout.pages
+    and sealed.value_in(image, layout.page_place(page)) is some(contents)
+    and @gives(contents)
+}
+
 pub spec fn Change.gives(self, contents: [u8]) -> Bool {
   match self {
     :added(sum) => contents.size <= max_page_bytes and sealed.checksum(contents) == sum

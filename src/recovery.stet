@@ -1,9 +1,13 @@
 // Works out which transactions a drive has kept. It only reads.
+part recovery_rules
+
 import ./checkpoints { Checkpoint, Number }
-import ./drive { Drive }
+import ./drive { Drive, DriveError }
 import ./entries { Entry }
 import ./history { History, Step }
+import ./image { Image, reads_from }
 import ./layout { CheckpointCopy, Layout, Page, read_label }
+import ./promise { Promise }
 import ./sealed
 
 // Something that no power cut could have caused.
@@ -61,6 +65,24 @@ pub fn recover() -> Recovered {
     result.is_sound() and is_whole(result.kept, result.kept.size)
   }
 
+  // Each page that the kept transactions added, and didn't change again, is in its place.
+  claim every image: Image {
+    if succeeds and reads_from(image) { has_new_pages(result.kept, image, result.layout) }
+  }
+
+  // It keeps every durable transaction, and never takes one of them for damage.
+  claim every promise: Promise {
+    if reads_from(promise.image) and promise.is_kept() {
+      if succeeds {
+        result.layout == promise.layout
+          and result.checkpoint == promise.checkpoint
+          and starts_as_promised(result.kept, promise)
+      } else {
+        fails DriveError or (fails Damage.impossible_entry(number) and number > promise.durable)
+      }
+    }
+  }
+
   layout = read_label() else fail Damage.no_label
 
   // This fails if the drive is smaller than its label says.
@@ -69,11 +91,30 @@ pub fn recover() -> Recovered {
   found = read_log(layout, checkpoint)
   count = longest_whole_prefix(found)
   kept = copy found[..count]
+  prove every promise: Promise {
+    if reads_from(promise.image) and promise.is_kept() { is_whole(found, promise.count()) }
+  } by {
+    durable_prefix_is_whole(found, promise)
+  }
+
+  prove every image: Image {
+    if reads_from(image) { has_new_pages(kept, image, layout) }
+  } by {
+    whole_prefix_has_pages(found, count, image, layout)
+  }
+
   Recovered { layout, checkpoint, source, kept }
 }
 
 // Either copy will do, since the log keeps what the older one needs until both have been replaced.
 fn read_checkpoint(layout: Layout) -> (Checkpoint, CheckpointCopy) {
+  claim if succeeds { result.0.in_use.size == layout.pages.ceil_div(8) }
+  claim every promise: Promise {
+    if reads_from(promise.image) and promise.layout == layout and promise.has_checkpoint() {
+      fails DriveError or (succeeds and result.0 == promise.checkpoint)
+    }
+  }
+
   for source in CheckpointCopy.all {
     if checkpoints.read(layout, source) is some(checkpoint) { return (checkpoint, source) }
   }
@@ -93,11 +134,40 @@ spec fn is_unbroken(log: [Found], checkpoint: Checkpoint) -> Bool {
 
 fn read_log(layout: Layout, checkpoint: Checkpoint) -> List<Found> {
   claim if succeeds { is_unbroken(result, checkpoint) }
+  claim every image: Image {
+    if succeeds and reads_from(image) {
+      every found in result { found.was_checked(image, layout) }
+    }
+  }
+
+  claim every promise: Promise {
+    if is_reading(promise, layout, checkpoint) {
+      if succeeds {
+        starts_as_promised(result, promise)
+      } else {
+        fails DriveError or (fails Damage.impossible_entry(number) and number > promise.durable)
+      }
+    }
+  }
 
   var log = List<Found>(), position = checkpoint.log_position
   while entries.read(layout, position) is some((entry, end)) {
     invariant is_unbroken(log, checkpoint)
       and position == (log.last()?.end else checkpoint.log_position)
+    invariant every image: Image {
+      if reads_from(image) {
+        every found in log { found.was_checked(image, layout) }
+      }
+    }
+
+    invariant every promise: Promise {
+      if is_reading(promise, layout, checkpoint) {
+        (every i in 0..min(log.size, promise.count()) { promise.is_entry(i, log[i].entry) })
+          and (log.size >= promise.count()
+            or (promise.has_entry(checkpoint.last + log.size + 1)
+              and position == promise.history.position_after(checkpoint.last + log.size)))
+      }
+    }
 
     if entry.run != checkpoint.run or entry.number != checkpoint.last + log.size + 1 { break }
     lost_pages = lost_pages_of(layout, entry)
@@ -109,8 +179,26 @@ fn read_log(layout: Layout, checkpoint: Checkpoint) -> List<Found> {
 }
 
 fn lost_pages_of(layout: Layout, entry: Entry) -> List<Page> {
+  claim every image: Image {
+    if succeeds and reads_from(image) {
+      every page: Page { result.has(page) == is_lost(entry, page, image, layout) }
+    }
+  }
+
+  claim if fails Damage.impossible_entry(number) {
+    number == entry.number and any page, _ in entry.changes { page >= layout.pages }
+  }
+
   var lost = List<Page>()
   for page, change in entry.changes {
+    invariant every image: Image {
+      if reads_from(image) {
+        every other: Page {
+          lost.has(other) == (not _rest.has(other) and is_lost(entry, other, image, layout))
+        }
+      }
+    }
+
     if page >= layout.pages { fail Damage.impossible_entry(entry.number) }
     :added(checksum) = change else continue
     is_there = entries.read_page(layout, page) is some(found) and sealed.checksum(found) == checksum

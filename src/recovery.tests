@@ -6,21 +6,21 @@ import ./fake_drive { FakeDrive }
 const small = Layout { pages: 4, log_blocks: 4 }
 
 // A drive's bytes, which a test builds by hand.
-data Image { bytes: List<u8> }
+data Handmade { bytes: List<u8> }
 
-fn Image.new() -> Image {
+fn Handmade.new() -> Handmade {
   var bytes = empty_store_header(small)
   bytes.grow_to(small.total_blocks() * block_bytes, 0)
-  Image { bytes }
+  Handmade { bytes }
 }
 
-fn Image.put(edit self, at: Address, block: [u8]) {
+fn Handmade.put(edit self, at: Address, block: [u8]) {
   @bytes[at * block_bytes..(at + 1) * block_bytes].copy_from(block)
 }
 
-fn Image.lose(edit self, at: Address) { @put(at, [u8(0); block_bytes]) }
+fn Handmade.lose(edit self, at: Address) { @put(at, [u8(0); block_bytes]) }
 
-fn Image.log(
+fn Handmade.log(
   edit self,
   position: Size,
   number: Number,
@@ -33,17 +33,17 @@ fn Image.log(
   if page_edit is :add(contents) { @put(small.page_address(page), sealed.seal(contents)) }
 }
 
-fn Image.kept(self) -> List<Number> {
+fn Handmade.kept(self) -> List<Number> {
   with Drive = FakeDrive.holding(@bytes) { recover().kept.map(found => found.entry.number) }
 }
 
-fn three_additions() -> Image {
-  var image = Image()
+fn three_additions() -> Handmade {
+  var image = Handmade()
   for n in 0..3 { image.log(n, n + 1, n, :add([u8(n)])) }
   image
 }
 
-expect Image().kept() == []
+expect Handmade().kept() == []
 expect three_additions().kept() == [1, 2, 3]
 
 test "a lost entry or a lost new page ends the prefix" {
@@ -81,7 +81,7 @@ test "one copy of the checkpoint is enough" {
 }
 
 test "damage is reported, and not taken for an empty store" {
-  var image = Image()
+  var image = Handmade()
   image.log(0, 1, 4, :free)
   expect image.kept() fails Damage.impossible_entry(1)
   for which in CheckpointCopy.all { image.lose(small.checkpoint_place(which).start) }

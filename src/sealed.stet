@@ -32,6 +32,9 @@ pub spec fn is_sealed(blocks: [u8]) -> Bool {
 // The value that the image has whole in this place, if there is one.
 pub spec fn value_in(image: Image, place: Place) -> [u8]? {
   opaque
+
+  claim if result is some(payload) { header_bytes + payload.size <= place.size * block_bytes }
+
   size = Int(image.block(place.address(0)).load_le64(checksum_bytes))
   if header_bytes + size > place.size * block_bytes { return none }
   blocks = image.gather(place, blocks_for(size))
