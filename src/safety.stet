@@ -59,7 +59,7 @@ spec fn State.has_entries_logged(self) -> Bool {
   }
 }
 
-spec fn State.has_logged(self, number: Size) -> Bool {
+pub spec fn State.has_logged(self, number: Size) -> Bool {
   step = @history.step(number) else return true
   start = @history.position_after(number - 1)
   step.entry.run == @run
@@ -68,11 +68,12 @@ spec fn State.has_logged(self, number: Size) -> Bool {
     and step.end == start + step.blocks.size / block_bytes
     and step.writes > 0
     and @outbox.has_sent(@layout.log_place(start), step.blocks, step.writes)
+    and every page, _ in step.entry.changes { page < @layout.pages }
 }
 
 // Each copy has the checkpoint that has landed or the next one, and at most one is on its way. The
 // label is never written.
-spec fn State.has_copies_saved(self) -> Bool {
+pub spec fn State.has_copies_saved(self) -> Bool {
   opaque
   @copy_order[0] != @copy_order[1] and @has_copy(0) and @has_copy(1) and @outbox.last_write(0) == 0
 }
@@ -85,6 +86,12 @@ spec fn State.has_copy(self, turn: Int) -> Bool {
   } else {
     not @is_open or has_saved(@outbox, @landed, place, @outbox.safe)
   }
+}
+
+// Whether this copy has writes that may still be waiting for their notices.
+pub spec fn State.is_writing(self, which: CheckpointCopy) -> Bool {
+  progress = @progress else return false
+  progress.writes > @outbox.safe and @copy_order.get(progress.copies_sent - 1) == which
 }
 
 pub spec fn has_saved(outbox: Outbox, checkpoint: Checkpoint, place: Place, writes: Size) -> Bool {
@@ -103,7 +110,7 @@ spec fn State.has_pages_placed(self) -> Bool {
   }
 }
 
-spec fn State.has_placed(self, number: Size, page: Page) -> Bool {
+pub spec fn State.has_placed(self, number: Size, page: Page) -> Bool {
   if page >= @layout.pages { return true }
   step = @history.step(number) else return true
   change = step.entry.changes.get(page) else return true
@@ -115,7 +122,7 @@ spec fn State.has_placed(self, number: Size, page: Page) -> Bool {
 
 // How many writes have to be safe for this change to be in its page's place. It's none while the
 // change is only in the log.
-spec fn State.placed_within(self, number: Int, step: Step, change: Change) -> Int? {
+pub spec fn State.placed_within(self, number: Int, step: Step, change: Change) -> Int? {
   match change {
     :freed => none
     :added(_) if step.writes == 0 => none  // An earlier run placed it, and recovery checked it.

@@ -1,0 +1,231 @@
+// The store's main promise, proved from the journal's rules and recovery's claims. Nothing calls
+// it.
+import ./checkpoints { Checkpoint, is_damaged }
+import ./drive { Address, DriveError, Place, block_bytes }
+import ./engine { Engine }
+import ./image { Image, reads_from }
+import ./layout { CheckpointCopy }
+import ./outbox { Outbox }
+import ./promise { Promise }
+import ./recovery { Damage, Found, Recovered }
+import ./safety { State, has_saved }
+import ./sealed
+
+// What's assumed of the drive after a power cut. A block whose last write hasn't been announced may
+// hold anything at all, with one exception, which is what the checksums are for.
+spec fn may_leave(state: State, image: Image) -> Bool {
+  state.layout.is_label_of(image)
+    and keeps_announced(state.outbox, image)
+    and (if state.progress is some(progress) and state.is_writing(:first) {
+      is_damaged(image, state.layout, :first)
+        or state.landed.is_in(image, state.layout, :first)
+        or progress.checkpoint.is_in(image, state.layout, :first)
+    })
+}
+
+spec fn keeps_announced(outbox: Outbox, image: Image) -> Bool {
+  every at: Address {
+    if outbox.wrote_within(at, outbox.safe) { image.block(at) == outbox.image.block(at) }
+  }
+}
+
+// Recovers from whatever a power cut leaves of this engine's store.
+pub fn recover_after_power_cut(engine: Engine) -> Recovered {
+  spec state = engine.journal.state()
+
+  claim every image: Image {
+    if may_leave(state, image) and reads_from(image) {
+      if succeeds {
+        result.layout == state.layout
+          and state.history.has_checkpoint(result.checkpoint, state.layout.pages)
+          and keeps_durable(state, result.checkpoint, result.kept)
+          and has_covered_pages(state, result.checkpoint, image)
+      } else {
+        fails DriveError or (fails Damage.impossible_entry(number) and number > state.durable)
+      }
+    }
+  }
+
+  prove every image: Image {
+    if may_leave(state, image) { leaves(state, image, promise_of(state, image)) }
+  } by {
+    power_cut_leaves(state, image)
+  }
+
+  recovery.recover()
+}
+
+// Every durable transaction is covered by the checkpoint, or follows it in order.
+spec fn keeps_durable(state: State, checkpoint: Checkpoint, kept: [Found]) -> Bool {
+  checkpoint.last <= state.durable <= checkpoint.last + kept.size
+    and every i in 0..state.durable - checkpoint.last {
+      state.history.step(checkpoint.last + i + 1) is some(step) and kept[i].entry == step.entry
+    }
+}
+
+// A page has what the checkpoint's transactions last gave it, unless a durable one that follows has
+// changed it. This leaves out the pages that an earlier run put in their places.
+spec fn has_covered_pages(state: State, checkpoint: Checkpoint, image: Image) -> Bool {
+  every number: Size {
+    every page in 0..state.layout.pages {
+      if number <= checkpoint.last
+          and state.history.step(number) is some(step)
+          and step.entry.changes.get(page) is some(change)
+          and (change is :replaced(_) or (change is :added(_) and step.writes > 0))
+          and state.history.leaves_alone(page, number, state.durable) {
+        change.is_in_place(image, state.layout, page)
+      }
+    }
+  }
+}
+
+spec fn promise_of(state: State, image: Image) -> Promise {
+  is_new = state.progress is some(progress)
+    and progress.copies_sent > 0
+    and (progress.checkpoint.is_in(image, state.layout, :first)
+      or (is_damaged(image, state.layout, :first)
+        and progress.checkpoint.is_in(image, state.layout, :second)))
+  checkpoint = if is_new and state.progress is some(progress) {
+    progress.checkpoint
+  } else {
+    state.landed
+  }
+
+  Promise {
+    image,
+    layout: state.layout,
+    checkpoint,
+    history: state.history,
+    durable: Size.of(state.durable) else 0,
+  }
+}
+
+spec fn leaves(state: State, image: Image, promise: Promise) -> Bool {
+  promise.is_kept()
+    and promise.durable == state.durable
+    and state.history.has_checkpoint(promise.checkpoint, state.layout.pages)
+    and has_covered_pages(state, promise.checkpoint, image)
+}
+
+spec fn is_running(state: State) -> Bool {
+  state.is_safe()
+    and state.is_open
+    and state.history.has_checkpoint(state.landed, state.layout.pages)
+    and (if state.progress is some(progress) {
+      state.history.has_checkpoint(progress.checkpoint, state.layout.pages)
+    })
+}
+
+proof fn power_cut_leaves(state: State, image: Image) {
+  promise = promise_of(state, image)
+
+  require is_running(state) and may_leave(state, image)
+
+  claim leaves(state, image, promise)
+
+  leaves_a_checkpoint(state, image)
+  prove every number: Size {
+    if promise.checkpoint.last < number <= promise.durable { promise.has_entry(number) }
+  } by {
+    leaves_entry(state, image, number)
+  }
+
+  prove every number: Size {
+    if promise.checkpoint.last < number <= promise.durable { promise.has_new_pages(number) }
+  } by {
+    prove state.has_logged(number)
+    prove every page: Size {
+      if state.history.change(number, page) is some(change)
+          and change is :added(_)
+          and state.history.leaves_alone(page, number, state.durable) {
+        change.is_in_place(image, state.layout, page)
+      }
+    } by {
+      leaves_page(state, image, number, page)
+    }
+  }
+
+  prove every number: Size {
+    every page in 0..state.layout.pages {
+      if number <= promise.checkpoint.last
+          and state.history.step(number) is some(step)
+          and step.entry.changes.get(page) is some(change)
+          and (change is :replaced(_) or (change is :added(_) and step.writes > 0))
+          and state.history.leaves_alone(page, number, state.durable) {
+        change.is_in_place(image, state.layout, page)
+      }
+    }
+  } by {
+    leaves_page(state, image, number, page)
+  }
+}
+
+proof fn leaves_value(outbox: Outbox, image: Image, place: Place, blocks: [u8], writes: Int) {
+  require keeps_announced(outbox, image)
+    and outbox.has_sent(place, blocks, writes)
+    and writes <= outbox.safe
+  require sealed.is_sealed(blocks)
+  claim sealed.value_in(image, place) == sealed.payload_of(blocks)
+  claim blocks.size / block_bytes
+    == (sealed.header_bytes + sealed.payload_of(blocks).size).ceil_div(block_bytes)
+
+  sealed.reads_back(image, place, blocks)
+}
+
+proof fn leaves_copies(state: State, image: Image, checkpoint: Checkpoint) {
+  require keeps_announced(state.outbox, image)
+    and checkpoint.in_use.size == state.layout.pages.ceil_div(8)
+  claim every which: CheckpointCopy, writes: Size {
+    if writes <= state.outbox.safe
+        and has_saved(state.outbox, checkpoint, state.layout.checkpoint_place(which), writes) {
+      checkpoint.is_in(image, state.layout, which)
+    }
+  } by {
+    place = state.layout.checkpoint_place(which)
+    prove every blocks: List<u8> {
+      if checkpoint.is_sealed_as(blocks) and state.outbox.has_sent(place, blocks, writes) {
+        checkpoint.is_in(image, state.layout, which)
+      }
+    } by {
+      leaves_value(state.outbox, image, place, blocks, writes)
+    }
+  }
+}
+
+proof fn leaves_a_checkpoint(state: State, image: Image) {
+  require is_running(state) and may_leave(state, image)
+  claim promise_of(state, image).has_checkpoint()
+
+  prove state.has_copies_saved()
+
+  leaves_copies(state, image, state.landed)
+  if state.progress is some(progress) { leaves_copies(state, image, progress.checkpoint) }
+}
+
+proof fn leaves_entry(state: State, image: Image, number: Size) {
+  require is_running(state) and keeps_announced(state.outbox, image)
+  require state.landed.last < number <= state.durable
+  claim promise_of(state, image).has_entry(number)
+
+  prove state.has_logged(number)
+
+  if state.history.step(number) is some(step) {
+    place = state.layout.log_place(state.history.position_after(number - 1))
+    leaves_value(state.outbox, image, place, step.blocks, step.writes)
+  }
+}
+
+proof fn leaves_page(state: State, image: Image, number: Size, page: Size) {
+  require state.is_safe() and keeps_announced(state.outbox, image) and page < state.layout.pages
+  claim if state.history.step(number) is some(step)
+      and step.entry.changes.get(page) is some(change)
+      and state.placed_within(number, step, change) is some(writes)
+      and writes <= state.outbox.safe
+      and state.history.leaves_alone(page, number, state.durable) {
+    change.is_in_place(image, state.layout, page)
+  } by {
+    prove state.has_placed(number, page)
+    block = state.outbox.image.block(state.layout.page_address(page))
+    leaves_value(state.outbox, image, state.layout.page_place(page), block, state.outbox.safe)
+  }
+}
