@@ -181,6 +181,15 @@ pub fn Engine.commit(edit self) -> Number {
     every page, _ in transaction.new_pages { (old @space.pages).get(page) is some(:reserved) }
   }
 
+  // The transaction gets the next number, and has just the open transaction's edits.
+  claim if succeeds {
+    result == old @journal.history.last() + 1
+      and result == @journal.history.last()
+      and every page: Page {
+        is_recorded((old @draft).get(page), @journal.history.change(result, page))
+      }
+  }
+
   transaction = @journal.prepare(@draft)
   blocks = transaction.log_blocks()
   if blocks > @journal.layout.log_blocks { fail Refusal.too_large_for_log(blocks) }
@@ -206,6 +215,11 @@ fn Engine.append(edit self, take transaction: Prepared) {
     is_recorded(@draft.get(page), transaction.entry.changes.get(page))
   }
 
+  claim @journal.history.last() == transaction.entry.number
+  claim every page: Page {
+    @journal.history.change(transaction.entry.number, page) == transaction.entry.changes.get(page)
+  }
+
   apply(edit @space, transaction.entry)
   @draft.clear()
   @journal.append(transaction)
@@ -221,6 +235,8 @@ pub fn Engine.wait_until_durable(edit self, number: Number) {
 
 // Acts on the notices that have arrived, without waiting for any.
 pub fn Engine.poll(edit self) {
+  claim identical(@journal.history, old @journal.history)
+
   @listen(wait: false)
 
   // Checkpoints are batched, so that a busy page is overwritten once for many transactions.

@@ -43,6 +43,12 @@ pub spec fn History.has_data(self, number: Int, page: Page) -> Bool {
   }
 }
 
+pub spec fn History.follows_on(self, earlier: History) -> Bool {
+  @start == earlier.start
+    and @steps.size >= earlier.steps.size
+    and every i in 0..earlier.steps.size { identical(@steps[i], earlier.steps[i]) }
+}
+
 pub spec fn History.then(self, step: Step) -> History {
   History { start: @start, steps: @steps + [step] }
 }

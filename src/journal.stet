@@ -70,6 +70,11 @@ pub type Journal {
     is_open: @is_open,
     copy_order: @copy_order,
   }.is_safe()
+  // No transaction is rewritten, and none stops being durable.
+  claim every method {
+    @history.follows_on(old @history)
+      and @checkpointed + @safe_count >= old @checkpointed + old @safe_count
+  }
 
 pub spec fn Journal.state(self) -> State {
   State {
@@ -185,6 +190,7 @@ pub fn Journal.append(edit self, take transaction: Prepared) {
 
   claim @log.size == old @log.size + 1 and @log[@log.size - 1].writes == @outbox.sent
   claim @history.extends(old @history, transaction.entry)
+  claim @history.step(@history.last()) is some(step) and identical(step.entry, transaction.entry)
   claim @layout == old @layout and @checkpointed == old @checkpointed and @is_open
 
   spec before = @state()
