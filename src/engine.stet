@@ -1,8 +1,9 @@
 // The storage engine: numbered pages, changed by transactions that are kept in order.
 import ./checkpoints { Number, RunId }
-import ./drive { Drive }
+import ./drive { Drive, DriveError }
 import ./entries { Change, Contents, Edit, Entry, Prepared, is_recorded }
 import ./history { History, begins, extend }
+import ./image { Image, reads_from }
 import ./journal { Journal }
 import ./layout { Page }
 import ./recovery { Damage }
@@ -48,7 +49,11 @@ spec fn follows(space: Space, history: History, from: Number) -> Bool {
     }
   })
     and every use in space.pages {
-      if use is :live(since) { since <= history.last() }
+      match use {
+        :live(since) => since <= history.last()
+        :freed(_, until) => until <= history.last()
+        else => true
+      }
     }
 }
 
@@ -133,6 +138,27 @@ pub fn Engine.has_uncommitted_edits(self) -> Bool { not @draft.is_empty() }
 
 // Returns the page as the open transaction sees it, or none if it isn't in use.
 pub fn Engine.get(self, page: Page) -> List<u8>? {
+  // I read what I last wrote: in the open transaction, or else in the last that changed the page.
+  claim match @draft.get(page) {
+    some(:add(contents) | :replace(contents)) => succeeds and result == contents
+    some(:free) => succeeds and result is none
+    none => if succeeds {
+      (result is not none)
+        == (page < @journal.layout.pages
+          and @journal.history.has_data(@journal.history.last(), page))
+    }
+  }
+
+  claim every image: Image, number: Number {
+    if not @draft.has(page)
+        and @has(page)
+        and @journal.outbox.is_shown_by(image)
+        and reads_from(image)
+        and @journal.history.last_filling(number, page) is some(change) {
+      fails DriveError or (succeeds and result is some(contents) and change.gives(contents))
+    }
+  }
+
   if not @has(page) { return none }
   if @draft.get(page) is some(:add(contents) | :replace(contents)) { return copy contents }
   contents = @journal.read(page) else fail Damage.bad_page(page)

@@ -192,3 +192,15 @@ pub proof fn finds_latest(history: History, page: Page, from: Int, to: Int) {
     keeps_data_until(history, to)
   }
 }
+
+// What this transaction put in the page, unless an earlier run put that in its place.
+pub spec fn History.filling(self, number: Int, page: Page) -> Change? {
+  step = @step(number) else return none
+  change = step.entry.changes.get(page) else return none
+  if change is :replaced(_) or (change is :added(_) and step.writes > 0) { change } else { none }
+}
+
+// The same, if no transaction has changed the page since.
+pub spec fn History.last_filling(self, number: Int, page: Page) -> Change? {
+  if @leaves_alone(page, number, @last()) { @filling(number, page) } else { none }
+}

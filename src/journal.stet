@@ -1,10 +1,11 @@
 // The log, and the order of the writes around it. Only this module writes to an open store.
-part page_writes
+part held_pages, page_writes
 
 import ./checkpoints { Checkpoint, Number, Progress, RunId }
 import ./drive { Address }
 import ./entries { Change, Contents, Edit, Entry, Prepared }
-import ./history { History, Step, extend }
+import ./history { History, Step, extend, keeps_data_until }
+import ./image { Image, reads_from }
 import ./layout { CheckpointCopy, Layout, Page }
 import ./outbox { Outbox }
 import ./recovery { Recovered }
@@ -17,9 +18,6 @@ pub data Logged {
   end: Size,     // the position in the log after it
   writes: Size,  // how many writes had been sent once all of its own had
 }
-
-// A page's latest contents, which so far are only in the log.
-data Held { number: Number, contents: Contents }
 
 pub type Journal {
   pub readonly layout: Layout,
@@ -58,6 +56,7 @@ pub type Journal {
       and progress.checkpoint.run == @run
       and @history.has_checkpoint(progress.checkpoint, @layout.pages)
   }
+  claim holds_replacements(@held, @history, @checkpointed, @history.last())
   // The store is safe from a power cut, whichever pending writes it loses.
   claim State {
     layout: @layout,
@@ -100,7 +99,17 @@ pub fn Journal.resume(recovered: Recovered, run: RunId) -> Journal {
 
   log = recovered.kept.map(found => Logged { entry: found.entry, end: found.end, writes: 0 })
   var held = Map<Page, Held>()
-  for logged in log { hold_back(edit held, logged.entry) }
+  spec history = recovered.history()
+  for i, logged in log {
+    invariant holds_replacements(
+      held,
+      history,
+      recovered.checkpoint.last,
+      recovered.checkpoint.last + i,
+    )
+
+    hold_back(edit held, logged.entry)
+  }
 
   // The copy that recovery didn't read may be torn, so that one is written first.
   copy_order: [CheckpointCopy; 2] = if recovered.source is :first {
@@ -111,7 +120,6 @@ pub fn Journal.resume(recovered: Recovered, run: RunId) -> Journal {
 
   tail = recovered.checkpoint.log_position
   outbox = Outbox()
-  spec history = recovered.history()
   proof safety.resumes(State {
     layout: recovered.layout,
     outbox,
@@ -143,11 +151,6 @@ pub fn Journal.resume(recovered: Recovered, run: RunId) -> Journal {
 pub fn Journal.committed(self) -> Number { @checkpointed + @log.size }
 pub fn Journal.durable(self) -> Number { @checkpointed + @safe_count }
 pub fn Journal.held_pages(self) -> Size { @held.size }
-
-// Returns a live page's contents, or none if they're damaged.
-pub fn Journal.read(self, page: Page) -> List<u8>? {
-  if @held.get(page) is some(held) { copy held.contents } else { entries.read_page(@layout, page) }
-}
 
 pub fn Journal.prepare(self, edits: Map<Page, Edit>) -> Prepared {
   entries.prepare(@run, @committed() + 1, edits)
@@ -198,6 +201,7 @@ pub fn Journal.append(edit self, take transaction: Prepared) {
   send_new_pages(edit @outbox, @layout, transaction.new_pages)
   @outbox.send(transaction.sealed_entry, @layout.log_place(@head))
   @head += transaction.log_blocks()
+  spec held = @held
   hold_back(edit @held, transaction.entry)
 
   spec step = Step {
@@ -208,15 +212,10 @@ pub fn Journal.append(edit self, take transaction: Prepared) {
   }
 
   proof extend(@history, step)
+  proof holds_one_more(held, @held, @history, @checkpointed, step)
   proof safety.commits(before, @outbox, step)
   @history = proof_only(@history.then(step))
   @log.push(Logged { entry: transaction.entry, end: @head, writes: @outbox.sent })
-}
-
-fn hold_back(edit held: Map<Page, Held>, entry: Entry) {
-  for page, change in entry.changes {
-    if change is :replaced(contents) { held[page] = Held { number: entry.number, contents } }
-  }
 }
 
 // Takes in the drive's notices. With `wait`, it waits for at least one.
@@ -307,7 +306,7 @@ pub fn Journal.advance_checkpoint(edit self) -> Bool {
   @tail = progress.checkpoint.log_position
   @landed = proof_only(progress.checkpoint)
   @is_open = proof_only(true)
-  @held.retain((_, held) => held.number > @checkpointed)
+  let_go(edit @held, @checkpointed)
   @progress = none
   true
 }

@@ -43,6 +43,11 @@ pub spec fn Outbox.has_sent(self, place: Place, blocks: [u8], count: Int) -> Boo
   }
 }
 
+// The image has each block as it was last sent, as the drive's reads do while the power is on.
+pub spec fn Outbox.is_shown_by(self, image: Image) -> Bool {
+  every at: Address { @last_write(at) == 0 or image.block(at) == @image.block(at) }
+}
+
 pub spec fn Outbox.agrees_with(self, earlier: Outbox, at: Address) -> Bool {
   @last_write(at) == earlier.last_write(at) and @image.block(at) == earlier.image.block(at)
 }

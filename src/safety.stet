@@ -6,8 +6,10 @@ part safety_steps
 import ./checkpoints { Checkpoint, Progress, RunId }
 import ./entries { Change, Entry, is_result_of }
 import ./history { History, Step, extend, finds_latest, keeps_data_until }
+import ./image { Image }
 import ./layout { CheckpointCopy, Layout, Page, keeps_positions_apart }
 import ./outbox { Outbox }
+import ./sealed
 import ./drive { Address, Place, block_bytes }
 
 pub spec data State {

@@ -313,3 +313,16 @@ pub proof fn may_send_copy(state: State) {
     prove state.awaits(at)
   }
 }
+
+// A page's place has its last contents, unless those are a replacement that's still in the log.
+pub proof fn shows_page(state: State, image: Image, number: Size, page: Page) {
+  require state.is_safe() and state.outbox.is_shown_by(image) and page < state.layout.pages
+  claim if state.history.last_filling(number, page) is some(change)
+      and (change is :added(_) or number <= state.landed.last) {
+    change.is_in_place(image, state.layout, page)
+  } by {
+    prove state.has_placed(number, page)
+    block = state.outbox.image.block(state.layout.page_address(page))
+    sealed.reads_back(image, state.layout.page_place(page), block)
+  }
+}

@@ -69,9 +69,7 @@ spec fn has_covered_pages(state: State, checkpoint: Checkpoint, image: Image) ->
   every number: Size {
     every page in 0..state.layout.pages {
       if number <= checkpoint.last
-          and state.history.step(number) is some(step)
-          and step.entry.changes.get(page) is some(change)
-          and (change is :replaced(_) or (change is :added(_) and step.writes > 0))
+          and state.history.filling(number, page) is some(change)
           and state.history.leaves_alone(page, number, state.durable) {
         change.is_in_place(image, state.layout, page)
       }
@@ -148,9 +146,7 @@ proof fn power_cut_leaves(state: State, image: Image) {
   prove every number: Size {
     every page in 0..state.layout.pages {
       if number <= promise.checkpoint.last
-          and state.history.step(number) is some(step)
-          and step.entry.changes.get(page) is some(change)
-          and (change is :replaced(_) or (change is :added(_) and step.writes > 0))
+          and state.history.filling(number, page) is some(change)
           and state.history.leaves_alone(page, number, state.durable) {
         change.is_in_place(image, state.layout, page)
       }
