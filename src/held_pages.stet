@@ -54,11 +54,6 @@ fn hold_back(edit held: Map<Page, Held>, entry: Entry) {
   claim every page: Page { held.get(page) == held_after(old held, entry, page) }
 
   for page, change in entry.changes {
-    invariant every other: Page {
-      held.get(other)
-        == if _rest.has(other) { (old held).get(other) } else { held_after(old held, entry, other) }
-    }
-
     if change is :replaced(contents) { held[page] = Held { number: entry.number, contents } }
   }
 }

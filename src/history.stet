@@ -135,21 +135,11 @@ pub proof fn keeps_data_until(history: History, to: Size) {
     if from <= to and history.fills(from, page) and history.leaves_alone(page, from, to) {
       history.has_data(to, page)
     }
-  } by {
-    keeps_data(history, page, from, to)
   }
 }
 
 spec fn History.fills(self, number: Int, page: Page) -> Bool {
   @change(number, page) is some(:added(_) | :replaced(_))
-}
-
-proof fn keeps_data(history: History, page: Page, from: Size, to: Size) {
-  require from <= to and history.fills(from, page) and history.leaves_alone(page, from, to)
-  claim history.has_data(to, page)
-  decreases to
-
-  if from < to { keeps_data(history, page, from, to - 1) }
 }
 
 // The transactions up to this one only wait for the first `safe` writes.
@@ -187,10 +177,7 @@ pub proof fn finds_latest(history: History, page: Page, from: Int, to: Int) {
 
   decreases to - from
 
-  if from < to {
-    finds_latest(history, page, from + 1, to)
-    keeps_data_until(history, to)
-  }
+  if from < to { finds_latest(history, page, from + 1, to) }
 }
 
 // What this transaction put in the page, unless an earlier run put that in its place.

@@ -37,8 +37,5 @@ pub proof fn gathers_what_it_has(image: Image, place: Place, blocks: [u8], count
   require image.has(place, blocks) and count * block_bytes <= blocks.size
   claim image.gather(place, count) == blocks[..count * block_bytes]
 
-  if count > 0 {
-    gathers_what_it_has(image, place, blocks, count - 1)
-    prove image.block(place.address(count - 1)) == nth_block(blocks, count - 1)
-  }
+  if count > 0 { gathers_what_it_has(image, place, blocks, count - 1) }
 }

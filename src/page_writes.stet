@@ -40,7 +40,6 @@ fn overwrite_pages(edit outbox: Outbox, layout: Layout, log: [Logged]) {
 
   var seen = Set<Page>()
   for i, logged in reverse log {
-    invariant every page: Page { seen.has(page) == (latest_change(log, i, page) is not none) }
     invariant every at: Address {
       has_put(outbox, old outbox, at, replacement(log, i, layout.page_at(at)))
     }

@@ -97,12 +97,6 @@ pub fn recover() -> Recovered {
     durable_prefix_is_whole(found, promise)
   }
 
-  prove every image: Image {
-    if reads_from(image) { has_new_pages(kept, image, layout) }
-  } by {
-    whole_prefix_has_pages(found, count, image, layout)
-  }
-
   Recovered { layout, checkpoint, source, kept }
 }
 
@@ -231,7 +225,6 @@ fn longest_whole_prefix(log: [Found]) -> Size {
     invariant every page: Page { missing.has(page) == is_missing(log, i, page) }
 
     update_missing(edit missing, found)
-    prove every page: Page { missing.has(page) == is_missing(log, i + 1, page) }
     if missing.is_empty() { longest = i + 1 }
   }
 

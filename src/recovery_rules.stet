@@ -62,31 +62,5 @@ proof fn durable_prefix_is_whole(log: [Found], promise: Promise) {
     prove every i in 0..count {
       promise.history.change(first + i, page) == log[i].entry.changes.get(page)
     }
-
-    prove every i in 0..count {
-      is_changed_later(log, i, count, page) or not log[i].lost_pages.has(page)
-    } by {
-      prove promise.has_new_pages(first + i)
-      prove every number in first + i + 1..first + count {
-        promise.history.change(number, page) == log[number - first].entry.changes.get(page)
-      }
-
-      prove promise.history.leaves_alone(page, first + i, promise.durable)
-    }
-  }
-}
-
-proof fn whole_prefix_has_pages(log: [Found], count: Size, image: Image, layout: Layout) {
-  require count <= log.size and is_whole(log, count)
-  require every found in log { found.was_checked(image, layout) }
-  claim has_new_pages(log[..count], image, layout)
-
-  prove every i in 0..count {
-    every page: Page {
-      is_changed_later(log[..count], i, count, page)
-        or not is_lost(log[i].entry, page, image, layout)
-    }
-  } by {
-    missing_means_lost(log, count, page)
   }
 }

@@ -130,13 +130,6 @@ proof fn commit_awaits_its_writes(before: State, outbox: Outbox, step: Step) {
 
   extend(before.history, step)
   prove every at: Address { after.awaits(at) } by {
-    prove before.awaits(at)
-    prove every number: Size {
-      if before.commit_awaits(number, at) and outbox.agrees_with(before.outbox, at) {
-        after.commit_awaits(number, at)
-      }
-    }
-
     prove outbox.agrees_with(before.outbox, at)
         or after.commit_awaits(after.history.last(), at) by {
       prove every n: Size {
@@ -309,8 +302,6 @@ pub proof fn may_send_copy(state: State) {
     and progress.writes <= state.outbox.safe
   claim every at: Address {
     at >= state.layout.log_start() or state.outbox.is_settled(at)
-  } by {
-    prove state.awaits(at)
   }
 }
 
@@ -322,7 +313,5 @@ pub proof fn shows_page(state: State, image: Image, number: Size, page: Page) {
     change.is_in_place(image, state.layout, page)
   } by {
     prove state.has_placed(number, page)
-    block = state.outbox.image.block(state.layout.page_address(page))
-    sealed.reads_back(image, state.layout.page_place(page), block)
   }
 }

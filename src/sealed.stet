@@ -52,7 +52,6 @@ pub proof fn reads_back(image: Image, place: Place, blocks: [u8]) {
   payload = payload_of(blocks)
   gathers_what_it_has(image, place, blocks, blocks_for(payload.size))
   prove image.block(place.address(0)) == blocks[..block_bytes]
-  prove image.block(place.address(0)).load_le64(checksum_bytes) == payload.size
 }
 
 pub fn seal(payload: [u8]) -> List<u8> {

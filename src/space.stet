@@ -57,10 +57,6 @@ pub fn Space.in_use_at(self, number: Number) -> List<u8> {
 
   var in_use = List.filled(@pages.size.ceil_div(8), u8(0))
   for page, use in @pages {
-    invariant every other: Page {
-      is_marked(in_use, other) == (other < page and @pages[other].has_data_at(number))
-    }
-
     if use.has_data_at(number) { mark(edit in_use, page) }
   }
 

@@ -221,7 +221,5 @@ proof fn leaves_page(state: State, image: Image, number: Size, page: Size) {
     change.is_in_place(image, state.layout, page)
   } by {
     prove state.has_placed(number, page)
-    block = state.outbox.image.block(state.layout.page_address(page))
-    leaves_value(state.outbox, image, state.layout.page_place(page), block, state.outbox.safe)
   }
 }
