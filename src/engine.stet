@@ -255,6 +255,7 @@ fn Engine.append(edit self, take transaction: Prepared) {
 pub fn Engine.wait_until_durable(edit self, number: Number) {
   require number <= @journal.committed()
   claim if succeeds { @journal.durable() >= number }
+  claim identical(@journal.history, old @journal.history)
 
   while @journal.durable() < number { @listen(wait: true) }
 }

@@ -147,3 +147,15 @@ fn replace_a_page(edit durable: Int) {
     fail e
   }
 }
+
+test "a logged transaction that doesn't fit the pages in use is reported as damage" {
+  (page, page_edit) = each((0, Edit.add([1])), (1, Edit.replace([1])), (1, Edit.free))
+  with Drive = empty_drive(2, 4) {
+    var engine = Engine.open()
+    expect engine.add([1]) == 0 and engine.commit() == 1
+    engine.close()
+    var journal = copy engine.journal
+    journal.append(journal.prepare(Map.of_pairs([(page, page_edit)])))
+    expect Engine.open() fails Damage.impossible_entry(2)
+  }
+}

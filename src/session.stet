@@ -115,6 +115,11 @@ fn show_page(engine: Engine, page: Page) {
   }
 }
 
-fn confirm_durable(engine: Engine) { reply("durable {engine.journal.durable()}") }
+fn confirm_durable(engine: Engine) {
+  // Whoever asked has waited for every transaction so far.
+  proved require engine.journal.safe_count == engine.journal.log.size
+
+  reply("durable {engine.journal.durable()}")
+}
 
 fn reply(line: [u8]) { io.write_stdout(concat([line, "\n"])) }
