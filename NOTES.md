@@ -16,6 +16,7 @@
 4. A page that I freed isn't used again while a power cut could still bring it back.
 5. Once the store is open, the drive is never forced to flush.
 6. I read what I last wrote, whether or not it has landed.
+7. A block is never written while an earlier write to it is waiting for its notice.
 
 ## Other rules
 - A refused request ends the run. Its transaction is dropped, and the earlier ones are made durable.
@@ -32,5 +33,7 @@
 - One command has a store at a time, and another fails at once as busy. `recover` and `dump` write to
   it too.
 - A page that fails its checksum is reported when it's read, which ends the command with 3.
+- Once the drive has refused a write, nothing more is sent to it. The command ends with 3, at the
+  latest in its next commit.
 - `--pages` and `--log-blocks` go up to 16,777,216, and can't be changed later.
 - Blank lines are skipped, and a line may end with CR LF.

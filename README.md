@@ -65,27 +65,60 @@ The engine (src/engine.stet) reaches the drive only through the port in src/driv
 drive syncs its own file before each batch of notices, so `durable` is true of the real disk too.
 
 ## What's proved and what's tested
-Proved:
+**The main promise** is proved for a power cut at any moment while the store is open
+(src/survival.stet). Recovery then reads a checkpoint and the entries after it, with none skipped.
+Every durable transaction is among those, exactly as it was committed, or is covered by the
+checkpoint. Each page that this run's covered transactions filled has their last contents, unless a
+kept transaction changes it again. Recovery can only fail if the drive does, or over an entry that
+comes after the durable ones.
+
+That proof assumes that the drive keeps the label and each write that it has announced, and that a
+half-written copy of the checkpoint fails its checksum or reads as the old or the new one. Any other
+pending block may hold anything. It stops in these places:
+- The transactions that are kept beyond the durable ones are proved to be consecutive, of this run,
+  and to pass their checksums. That they're the ones that were committed rests on the checksums.
+- A new page's contents are known by their checksum.
+- It's about one run, and ends where recovery has returned what it found. Power cuts during opening,
+  and what's carried from one run to the next, are only tested.
+
+Also proved:
 - Only opening a store flushes the drive, once, and before recovery reads it.
 - A write only counts as safe if the drive has announced it. A transaction only counts as durable,
   and its overwrites are only sent, once every write up to the end of its commit is safe. Those that
-  recovery keeps count as safe because of the flush.
-- Apart from those overwrites, the only pages written are new ones, and a page is only given out
-  while it's vacant. Releasing the freed pages up to a transaction leaves every page that has data
-  then or later.
-- A commit never writes over an entry that's still in the log. Each stage of a checkpoint waits for
-  the notices of the one before, and it only shortens the log after the last.
-- Recovery keeps consecutive transactions of one run, and the longest prefix of the entries it found
-  that needs no page it found to be lost.
+  recovery keeps count as safe because of the flush. `durable` is only printed once every committed
+  transaction is.
+- Within a run, a block never has two writes waiting for their notices.
+- A commit gets the next number, and logs just the open transaction's edits. It never writes over an
+  entry that's still in the log, or to a page that has data as of the last checkpoint that landed or
+  any transaction since. So a freed page isn't reused while a power cut could bring it back.
+- A checkpoint's number, position in the log and map of the pages belong to one transaction. It
+  overwrites just the pages that its transactions replaced and didn't then free, with their latest
+  contents, and those land before either copy is sent. The second copy waits for the first, and the
+  log is only shortened once both have landed.
+- What was sealed reads back: the label, a checkpoint, an entry or a page.
+- Recovery keeps the longest prefix of the entries it found whose new pages are in place, apart from
+  those that the prefix changes again.
+- A page that this run has written reads as it was last written, landed or not, provided that the
+  drive returns what it was last sent.
+
+Checked as it runs: that a checkpoint or an entry fits in its place, that the drive returns whole
+blocks, and that the recovered entries make sense for the pages in use.
 
 Only tested:
-- That those parts add up to the promise: after any power cut, the pages are exactly those of some
-  prefix, with every durable transaction. The engine runs beside a plain model, and the power is cut
-  at every write, during recovery too, and in one short run with every mix of lost, landed and torn
-  writes. The same tests check each write to a page, and so that freed pages are released in time
-  with the checkpoints.
-- Checksums and formats, reading what was last written, the simulated drive, and the command, which
-  also runs on a failing disk, beside another run, and under SIGKILL.
+- The whole promise, across runs: after any power cut, the pages are exactly those of some prefix,
+  with every durable transaction. The engine runs beside a plain model, and the power is cut at
+  every write, during recovery too. A pending write is lost, lands, is garbled, or is torn into old
+  and new sectors, and one short run tries every mix of lost, landed and damaged writes. The tests
+  also reopen a store whose drive still holds a killed run's writes, and cut the power under a
+  checkpoint of three blocks.
+- That waits end, that valid requests are accepted, that `add`, `set` and `free` draft the right
+  edits, and that the checksum notices damage.
+- Creating a store, the simulated drive, and the command, which also runs on a failing disk, beside
+  another run, and under SIGKILL.
+
+The proofs' terms are in src/history.stet (the transactions so far), src/image.stet (a drive's
+blocks), src/safety.stet (the journal's rules) and src/promise.stet (what recovery needs). None of
+that is built into the program.
 
 Not covered: the checksums have 64 bits, so garbage could in principle pass. Decay of a log entry or
 a new page that had landed, before a checkpoint covers it, looks like a lost write, and ends the prefix
