@@ -85,8 +85,8 @@ Also proved:
 - Only opening a store flushes the drive, once, and before recovery reads it.
 - A write only counts as safe if the drive has announced it. A transaction only counts as durable,
   and its overwrites are only sent, once every write up to the end of its commit is safe. Those that
-  recovery keeps count as safe because of the flush. `durable` is only printed once every committed
-  transaction is.
+  recovery keeps count as safe because of the flush. The reply `durable N` waits for every committed
+  transaction.
 - Within a run, a block never has two writes waiting for their notices.
 - A commit gets the next number, and logs just the open transaction's edits. It never writes over an
   entry that's still in the log, or to a page that has data as of the last checkpoint that landed or
