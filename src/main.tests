@@ -181,3 +181,23 @@ test "a reader that goes away ends the run, which still saves what was committed
     expect run_command("dump s") == CommandResult { stdout: "kept 1\n0: a\n" }
   })
 }
+
+// The first run writes its lost blocks again, and then the sync that should save them fails too.
+test "what's confirmed after two failed syncs in a row survives a power cut" with scenarios {
+  with_store(() => {
+    process = start_command("run s")
+    wait(10ms)
+    main_host().edit_disk(disk => { disk.syncs_before_failure = 0 })
+    process.type_text("add a\ncommit durable\n")
+    expect process.wait_for_exit(1m) == 3
+
+    good_syncs = each(0..3)
+    main_host().edit_disk(disk => { disk.syncs_before_failure = good_syncs })
+    expect run_command("recover s").exit_code == 3
+
+    main_host().edit_disk(disk => { disk.syncs_before_failure = none })
+    expect_replies(["get 0", "sync"], ["kept 1", "0: a", "durable 1", "durable 1"])
+    power_loss()
+    expect run_command("dump s") == CommandResult { stdout: "kept 1\n0: a\n" }
+  })
+}
