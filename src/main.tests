@@ -133,6 +133,10 @@ test "two runs at once act as if one ran after the other" with scenarios {
   })
 }
 
+fn last_confirmed(replies: Str) -> Int {
+  replies.lines().filter_map(line => line.strip_prefix("durable ")?.to_int()).max() else 0
+}
+
 // Each transaction puts its own number in both pages. The log is short enough to go around.
 test "whatever the real disk does, a prefix is kept with all that was confirmed" with scenarios {
   set_time_limit(120s)
@@ -144,9 +148,7 @@ test "whatever the real disk does, a prefix is kept with all that was confirmed"
     }
 
     replies = simulate(() => run_command("run s --cache 2", input: script).stdout)
-    confirmed =
-      replies.lines().filter_map(line => line.strip_prefix("durable ")?.to_int()).max() else 0
-
+    confirmed = last_confirmed(replies)
     found = run_command("dump s")
     expect (confirmed == 0 and found.stdout == "kept 0\n")
       or [1, 2, 3, 4, 5, 6].any(
@@ -199,5 +201,53 @@ test "what's confirmed after two failed syncs in a row survives a power cut" wit
     expect_replies(["get 0", "sync"], ["kept 1", "0: a", "durable 1", "durable 1"])
     power_loss()
     expect run_command("dump s") == CommandResult { stdout: "kept 1\n0: a\n" }
+  })
+}
+
+// Runs two transactions that each add a page, and returns the last that was confirmed as durable.
+fn add_pages(name: Str) -> Int {
+  script = lines(["add {name} 1", "commit durable", "add {name} 2", "commit"])
+  last_confirmed(run_command("run s --cache 2", input: script).stdout)
+}
+
+// A healthy run can add to the store, and a power cut then takes nothing from it.
+fn expect_sound_store(confirmed: Int) {
+  kept = add_pages("last")
+  found = run_command("dump s")
+  expect kept >= confirmed + 2 and found.exit_code == 0 and found.stdout.lines().size == 1 + kept
+  power_loss()
+  expect run_command("dump s") == found
+}
+
+const create_roomy = "create s --pages 8 --log-blocks 4"
+
+fn add_pages_on_failing_disk(name: Str, good_syncs: Int) -> Int {
+  main_host().edit_disk(disk => { disk.syncs_before_failure = good_syncs })
+  confirmed = add_pages(name)
+  main_host().edit_disk(disk => { disk.syncs_before_failure = none })
+  confirmed
+}
+
+test "whichever syncs fail in one run after another, what's confirmed survives" with scenarios {
+  set_time_limit(120s)
+  on_empty_machine(() => {
+    expect run_command(create_roomy) == CommandResult {}
+    var confirmed = 0
+    for n, good_syncs in [each(0..12), each(0..8), each(0..5)] {
+      confirmed = max(confirmed, add_pages_on_failing_disk("run {n}", good_syncs))
+    }
+
+    expect_sound_store(confirmed)
+  })
+}
+
+test "whatever befalls a run before a sync fails, what's confirmed survives" with scenarios {
+  set_time_limit(120s)
+  good_syncs = each(0..3)
+  on_empty_machine(() => {
+    expect run_command(create_roomy) == CommandResult {}
+    main_host().edit_disk(disk => { disk.garbles_torn_writes = true })
+    confirmed = simulate(() => add_pages("first"))
+    expect_sound_store(max(confirmed, add_pages_on_failing_disk("second", good_syncs)))
   })
 }
