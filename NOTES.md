@@ -35,5 +35,9 @@
 - A page that fails its checksum is reported when it's read, which ends the command with 3.
 - Once the drive has refused a write, nothing more is sent to it. The command ends with 3, at the
   latest in its next commit.
+- If the real disk fails a sync, and what that lost can't be written again, the command leaves an
+  empty file `unsaved` in the store. The next one replaces the drive's file with a copy, and removes
+  `unsaved`. It fails with 3 until there's room for the copy. Once the machine has restarted, it's
+  safe to remove `unsaved` by hand.
 - `--pages` and `--log-blocks` go up to 16,777,216, and can't be changed later.
 - Blank lines are skipped, and a line may end with CR LF.

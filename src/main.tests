@@ -1,7 +1,7 @@
 // These tests run the real main on a simulated machine.
 import server/scenarios {
-  CommandResult, check_all_or_nothing, check_concurrent, main_host, power_loss, read_file_bytes,
-  run_command, start_command, wait, write_file,
+  CommandResult, check_all_or_nothing, check_concurrent, main_host, power_loss, read_file,
+  read_file_bytes, run_command, start_command, wait, write_file,
 }
 
 const create_small = "create s --pages 4 --log-blocks 4"
@@ -249,5 +249,42 @@ test "whatever befalls a run before a sync fails, what's confirmed survives" wit
     main_host().edit_disk(disk => { disk.garbles_torn_writes = true })
     confirmed = simulate(() => add_pages("first"))
     expect_sound_store(max(confirmed, add_pages_on_failing_disk("second", good_syncs)))
+  })
+}
+
+// Runs the scene on a store with one durable transaction, and one whose blocks the disk has lost.
+fn with_lost_blocks(scene: fn()) {
+  on_empty_machine(() => {
+    // With this long a log, no checkpoint adds to the writes that are counted below.
+    expect run_command("create s --pages 8 --log-blocks 16") == CommandResult {}
+    process = start_command("run s")
+    process.type_text("add a\ncommit durable\n")
+    wait(100ms)
+
+    // The commit's two writes work. Its sync fails, and so does writing the first of them again.
+    main_host().edit_disk(disk => { disk.failing_changes = [2, 0] })
+    process.type_text("add b\ncommit durable\n")
+    expect process.wait_for_exit(1m) == 3 and read_file("s/unsaved") == ""
+    scene()
+  })
+}
+
+test "a store with lost blocks is copied once, and isn't opened until there's room" with scenarios {
+  with_lost_blocks(() => {
+    room = main_host().edit_disk(disk => replace(edit disk.free_bytes, 4096))
+    expect run_command("recover s")
+      == CommandResult { exit_code: 3, stderr: "cabinet: s/drive: the disk is full\n" }
+    main_host().edit_disk(disk => { disk.free_bytes = room })
+    expect run_command("recover s") == CommandResult { stdout: "kept 2\n" }
+    expect read_file("s/unsaved") is none
+    expect_sound_store(2)
+  })
+}
+
+test "whatever befalls the copying of a store, what's confirmed survives" with scenarios {
+  set_time_limit(120s)
+  with_lost_blocks(() => {
+    main_host().edit_disk(disk => { disk.garbles_torn_writes = true })
+    expect_sound_store(max(1, simulate(() => add_pages("copier"))))
   })
 }

@@ -23,6 +23,10 @@ pub type SimulatedDrive {
   safe: List<Tag> = [],      // These are synced, and their notices haven't been collected.
   catch_up_at: MonotonicTime? = none,
   failure: DriveError? = none,
+  has_synced: Bool = false,  // Until it has, an earlier run's writes may be waiting for a sync too.
+
+  // Whether the file may show blocks that the disk doesn't have, and that no later sync will save.
+  pub readonly has_lost_blocks: Bool = false,
 }
 
 // The seed decides the order in which writes land, and what a power cut does to them.
@@ -117,12 +121,14 @@ fn SimulatedDrive.sync(edit self) {
   if Disk.sync(@file.handle, whole: false) is :failed(reason) {
     // After a failed sync, the system may show these blocks to the next run and never save them.
     // Writing them again puts them in that run's flush. The first failure is the one to report.
+    @has_lost_blocks = not @has_synced
     for write in @landed {
-      @spare.write_at(write.at * block_bytes, write.block) catch _ {}
+      @spare.write_at(write.at * block_bytes, write.block) catch _ { @has_lost_blocks = true }
     }
 
     fail @break_down(@file.error(reason))
   }
 
+  @has_synced = true
   for write in replace(edit @landed, []) { @safe.push(write.tag) }
 }

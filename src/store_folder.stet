@@ -7,6 +7,9 @@ import ./simulated_drive { CacheSize, SimulatedDrive }
 
 fn drive_file(folder: Path) -> Path { "{folder}/drive" }
 
+// This empty file warns the next run that the disk may lack blocks which the drive's file shows.
+fn warning_file(folder: Path) -> Path { "{folder}/unsaved" }
+
 // Writes out every block, so that the real disk has given the store all the room it will need.
 pub fn create(folder: Path, layout: Layout) {
   io.make_folders(folder)
@@ -26,6 +29,23 @@ pub fn with_drive<E>(
   use: fn(edit SimulatedDrive) fails E | io.Error,
 ) {
   _lock = io.lock("{folder}/", wait: 0s)
+  if io.exists(warning_file(folder)) { save_afresh(folder) }
   var simulated = SimulatedDrive.open(drive_file(folder), cache_size, seed)
-  use(edit simulated)
+  use(edit simulated) catch e {
+    // The warning needs no sync, since a power cut ends the danger. If it can't be written, the
+    // first failure is still the one to report.
+    if simulated.has_lost_blocks {
+      io.save(warning_file(folder), "", durable: false) catch _ {}
+    }
+
+    fail e
+  }
+}
+
+// Replaces the drive's file with a copy, so that the disk has all that it shows. Writing it again
+// in place would let a power cut tear blocks that have been announced.
+fn save_afresh(folder: Path) {
+  file = io.open(drive_file(folder))
+  io.save_with(drive_file(folder), add => file.read_with(add))
+  io.remove(warning_file(folder))
 }
