@@ -288,3 +288,14 @@ test "whatever befalls the copying of a store, what's confirmed survives" with s
     expect_sound_store(max(1, simulate(() => add_pages("copier"))))
   })
 }
+
+test "what's confirmed survives though the store's name wasn't synced by create" with scenarios {
+  on_empty_machine(() => {
+    // The syncs are of the folder's name, the file's contents and the file's name.
+    main_host().edit_disk(disk => { disk.syncs_before_failure = 2 })
+    expect run_command(create_roomy).exit_code == 3
+    main_host().edit_disk(disk => { disk.syncs_before_failure = none })
+    expect run_command(create_roomy).stderr == "cabinet: s/drive: it already exists\n"
+    expect_sound_store(0)
+  })
+}
