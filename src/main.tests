@@ -299,3 +299,24 @@ test "what's confirmed survives though the store's name wasn't synced by create"
     expect_sound_store(0)
   })
 }
+
+test "whatever befalls create, what's confirmed in its store survives" with scenarios {
+  on_empty_machine(() => {
+    simulate(() => { _ = run_command(create_roomy) })
+    if read_file_bytes("s/drive") is none { expect run_command(create_roomy) == CommandResult {} }
+    expect_sound_store(0)
+  })
+}
+
+test "what's confirmed survives in a store that was copied in with no sync" with scenarios {
+  is_folder_synced = each(false, true)
+  on_empty_machine(() => {
+    expect run_command("create original --pages 8 --log-blocks 4") == CommandResult {}
+    main_host().run_function(() => {
+      io.make_folders("s", durable: is_folder_synced)
+      io.copy_file("original/drive", "s/drive", durable: false)
+    })
+
+    expect_sound_store(0)
+  })
+}
