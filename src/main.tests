@@ -1,7 +1,7 @@
 // These tests run the real main on a simulated machine.
 import server/scenarios {
-  CommandResult, check_all_or_nothing, check_concurrent, main_host, power_loss, read_file,
-  read_file_bytes, run_command, start_command, wait, write_file,
+  CommandResult, HostProcess, becomes_true, check_all_or_nothing, check_concurrent, main_host,
+  power_loss, read_file, read_file_bytes, run_command, start_command, wait, write_file,
 }
 
 const create_small = "create s --pages 4 --log-blocks 4"
@@ -33,6 +33,10 @@ fn lines(each_line: [Str]) -> Text { each_line.join("\n") + "\n" }
 
 fn expect_replies(requests: [Str], replies: [Str]) {
   expect run_command("run s", input: lines(requests)) == CommandResult { stdout: lines(replies) }
+}
+
+fn wait_for_reply(process: HostProcess, reply: Str) {
+  expect becomes_true(500ms, () => process.stdout().lines().has(reply))
 }
 
 test "each request gets its reply, and the next run finds what was committed" with scenarios {
@@ -176,7 +180,7 @@ test "a reader that goes away ends the run, which still saves what was committed
   with_store(() => {
     process = start_command("run s")
     process.type_text("add a\ncommit\n")
-    wait(10ms)
+    wait_for_reply(process, "ordered 1")
     process.close_output()
     process.type_text("add b\ncommit\n")
     expect process.wait_for_exit(1m) == 3
@@ -188,7 +192,7 @@ test "a reader that goes away ends the run, which still saves what was committed
 test "what's confirmed after two failed syncs in a row survives a power cut" with scenarios {
   with_store(() => {
     process = start_command("run s")
-    wait(10ms)
+    wait_for_reply(process, "kept 0")
     main_host().edit_disk(disk => { disk.syncs_before_failure = 0 })
     process.type_text("add a\ncommit durable\n")
     expect process.wait_for_exit(1m) == 3
@@ -259,7 +263,7 @@ fn with_lost_blocks(scene: fn()) {
     expect run_command("create s --pages 8 --log-blocks 16") == CommandResult {}
     process = start_command("run s")
     process.type_text("add a\ncommit durable\n")
-    wait(100ms)
+    wait_for_reply(process, "durable 1")
 
     // The commit's two writes work. Its sync fails, and so does writing the first of them again.
     main_host().edit_disk(disk => { disk.failing_changes = [2, 0] })

@@ -31,6 +31,11 @@ pub fn with_drive<E>(
   _lock = io.lock("{folder}/", wait: 0s)
   if io.exists(warning_file(folder)) { save_afresh(folder) }
   var simulated = SimulatedDrive.open(drive_file(folder), cache_size, seed)
+
+  // Whoever made or moved the store may not have synced its names, and it would go with them.
+  io.sync_parent(drive_file(folder))
+  io.sync_parent(folder)
+
   use(edit simulated) catch e {
     // The warning needs no sync, since a power cut ends the danger. If it can't be written, the
     // first failure is still the one to report.
