@@ -1,4 +1,5 @@
 // These tests run the real main on a simulated machine.
+import file_details
 import server/scenarios {
   CommandResult, HostProcess, becomes_true, check_all_or_nothing, check_concurrent, main_host,
   power_loss, read_file, read_file_bytes, run_command, start_command, wait, write_file,
@@ -322,5 +323,19 @@ test "what's confirmed survives in a store that was copied in with no sync" with
     })
 
     expect_sound_store(0)
+  })
+}
+
+test "a store that's in use is busy under a hard link too" with scenarios {
+  with_store(() => {
+    main_host().run_function(() => {
+      io.make_folders("twin")
+      file_details.make_hard_link("s/drive", "twin/drive")
+    })
+
+    process = start_command("run s")
+    wait_for_reply(process, "kept 0")
+    expect run_command("run twin", input: "add b\ncommit durable\n")
+      == CommandResult { exit_code: 3, stderr: "cabinet: twin/drive: it's busy\n" }
   })
 }
