@@ -29,9 +29,11 @@ pub type SimulatedDrive {
   pub readonly has_lost_blocks: Bool = false,
 }
 
-// The seed decides the order in which writes land, and what a power cut does to them.
+// Fails as busy if the file is already a drive, under any name. The seed decides the order in which
+// writes land, and what a power cut does to them.
 pub fn SimulatedDrive.open(path: Path, cache_size: CacheSize, seed: Int) -> SimulatedDrive {
   file = io.open_to_write(path, create: false)
+  file.lock(wait: 0s)
   spare = io.open_to_write(path, create: false)
   SimulatedDrive { file, spare, cache_size, rng: random.new(seed) }
 }

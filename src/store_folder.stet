@@ -21,7 +21,8 @@ pub fn create(folder: Path, layout: Layout) {
   })
 }
 
-// Lends out the store's drive. Only one run can have it at a time.
+// Lends out the store's drive. Only one run can have it at a time. The drive locks its own file,
+// and the folder's lock covers making or replacing that.
 pub fn with_drive<E>(
   folder: Path,
   cache_size: CacheSize,
@@ -50,7 +51,8 @@ pub fn with_drive<E>(
 // Replaces the drive's file with a copy, so that the disk has all that it shows. Writing it again
 // in place would let a power cut tear blocks that have been announced.
 fn save_afresh(folder: Path) {
-  file = io.open(drive_file(folder))
+  file = io.open_to_write(drive_file(folder), create: false)
+  file.lock(wait: 0s)
   io.save_with(drive_file(folder), add => file.read_with(add))
   io.remove(warning_file(folder))
 }
