@@ -28,8 +28,9 @@
 - An ordered commit waits for the drive only when the log is full.
 - A transaction's entry has to fit in the log. A replaced page takes its size there, and a new or
   freed page a few bytes.
-- The simulated drive catches up on its own after about a second. Until then its cache is in the
-  program's memory, so a signal that ends the program acts like a power cut.
+- The simulated drive catches up on its own after about a second, even if the input is quiet or
+  nobody reads the replies. Until then its cache is in the program's memory, so a signal that ends
+  the program acts like a power cut.
 - One command has a store at a time, and another fails at once as busy. `recover` and `dump` write to
   it too.
 - A page that fails its checksum is reported when it's read, which ends the command with 3.

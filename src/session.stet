@@ -4,6 +4,7 @@ import streams
 import system { Stdin }
 import tasks
 import ./engine { Engine, Refusal }
+import ./journal { Journal }
 import ./layout { Page, max_page_bytes }
 import ./requests { Mistake, Request }
 
@@ -38,7 +39,7 @@ pub fn run(edit engine: Engine) -> Ending {
 
   if ending is :closed {
     engine.close()
-    confirm_durable(engine)
+    confirm_durable(edit engine)
   }
 
   ending
@@ -72,54 +73,73 @@ fn next_chunk(edit engine: Engine) -> List<u8>? {
 
 fn carry_out(edit engine: Engine, request: Request) -> Ending? {
   match request {
-    :add(contents) => reply("page {engine.add(contents)}")
+    :add(contents) => {
+      page = engine.add(contents)
+      reply(edit engine, "page {page}")
+    }
     :set(page, contents) => engine.set(page, contents)
     :free(page) => engine.free(page)
-    :get(page) => show_page(engine, page)
-    :commit => reply("ordered {engine.commit()}")
+    :get(page) => reply(edit engine, page_line(engine, page))
+    :commit => {
+      number = engine.commit()
+      reply(edit engine, "ordered {number}")
+    }
     :commit_durable => {
       number = engine.commit()
       engine.wait_until_durable(number)
-      confirm_durable(engine)
+      confirm_durable(edit engine)
     }
     :sync => {
       engine.wait_until_durable(engine.journal.committed())
-      confirm_durable(engine)
+      confirm_durable(edit engine)
     }
     :abort => engine.abort()
-    :status => {
-      journal = engine.journal
-      reply(
-        "committed {journal.committed()}, durable {journal.durable()}, checkpointed {journal.checkpointed}, pages held back {journal.held_pages()}"
-      )
-    }
+    :status => reply(edit engine, status_line(engine.journal))
     :crash => return :power_cut
   }
 
   none
 }
 
-pub fn report_recovery(engine: Engine) { reply("kept {engine.journal.committed()}") }
+pub fn report_recovery(engine: Engine) { print_line("kept {engine.journal.committed()}") }
 
 pub fn show_every_page(engine: Engine) {
   for page in 0..engine.journal.layout.pages {
-    if engine.has(page) { show_page(engine, page) }
+    if engine.has(page) { print_line(page_line(engine, page)) }
   }
 }
 
-fn show_page(engine: Engine, page: Page) {
-  if engine.get(page) is some(contents) {
-    reply(concat(["{page}: ", contents]))
-  } else {
-    reply("{page} is unused")
-  }
+fn page_line(engine: Engine, page: Page) -> List<u8> {
+  contents = engine.get(page) else return concat(["{page} is unused"])
+  concat(["{page}: ", contents])
 }
 
-fn confirm_durable(engine: Engine) {
+fn status_line(journal: Journal) -> Text {
+  "committed {journal.committed()}, durable {journal.durable()}, checkpointed {journal.checkpointed}, pages held back {journal.held_pages()}"
+}
+
+fn confirm_durable(edit engine: Engine) {
   // Whoever asked has waited for every transaction so far.
   proved require engine.journal.safe_count == engine.journal.log.size
 
-  reply("durable {engine.journal.durable()}")
+  reply(edit engine, "durable {engine.journal.durable()}")
 }
 
-fn reply(line: [u8]) { io.write_stdout(concat([line, "\n"])) }
+// Keeps listening to the drive for as long as the reader holds up the line.
+fn reply(edit engine: Engine, line: [u8]) {
+  _ = tasks.all(
+    () => keep_listening(edit engine),
+    () => {
+      print_line(line)
+      tasks.cancel_siblings()
+    },
+  )
+}
+
+// Listens at intervals until it's canceled, and once more then.
+fn keep_listening(edit engine: Engine) {
+  while tasks.sleep(poll_interval) is :woke { engine.poll() }
+  engine.poll()
+}
+
+fn print_line(line: [u8]) { io.write_stdout(concat([line, "\n"])) }
