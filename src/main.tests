@@ -62,6 +62,15 @@ test "each request gets its reply, and the next run finds what was committed" wi
   })
 }
 
+test "a blank line is skipped, even if it has spaces or tabs" with scenarios {
+  with_store(() => {
+    expect_replies(
+      ["add  ", each(" ", "\t", " \t\r"), "commit", "get 0"],
+      ["kept 0", "page 0", "ordered 1", "0:  ", "durable 1"],
+    )
+  })
+}
+
 test "a bad line ends the run, which keeps the transactions before its own" with scenarios {
   (line, message) = each(
     ("free 3", "line 4: page 3 isn't in use"),
