@@ -47,7 +47,7 @@ pub fn run(edit engine: Engine) -> Ending {
 
 fn serve(edit engine: Engine, edit lines: streams.LineReader) -> Ending {
   while lines.next(() => next_chunk(edit engine)) {
-    if lines.line().is_empty() { continue }
+    if lines.line().trim().is_empty() { continue }
     if carry_out(edit engine, requests.parse(lines.line())) is some(ending) { return ending }
   }
 
