@@ -14,9 +14,14 @@ pub type Outbox {
   last_writes: ProofOnly<SpecMap<Address, Size>> = proof_only(SpecMap()),
 }
   claim every at: Address { @last_write(at) <= @sent }
+  // Only the drive's notices can make a write count as announced.
+  claim every method except [listen, note] {
+    every tag: Tag { @was_announced(tag) == (old self).was_announced(tag) }
+  }
 
 pub fn Outbox.new() -> Outbox {
   claim every at: Address { result.last_write(at) == 0 }
+  claim every tag: Tag { not result.was_announced(tag) }
 
   Outbox {}
 }
@@ -90,6 +95,7 @@ pub fn Outbox.send_block(edit self, at: Address, block: [u8]) {
 
   // No tag is used twice, so a notice can't be taken for another write's.
   claim before Drive.write(tag, to, written) { tag == old @sent and to == at and written == block }
+  claim Drive.write.calls.size <= 1
   claim Drive.write returned _ or @failure is not none
   claim @sent == old @sent + 1 and @safe == old @safe
   claim @image.block(at) == block and @last_write(at) == @sent
