@@ -62,7 +62,8 @@ fails.
   whose entries and new pages all pass their checksums.
 
 The engine (src/engine.stet) reaches the drive only through the port in src/drive.stet. The simulated
-drive syncs its own file before each batch of notices, so `durable` is true of the real disk too.
+drive syncs its own file before each batch of notices, so `durable` is true of the real disk too. The
+request that fills a batch waits for that sync, even if it's an ordered commit.
 
 ## What's proved and what's tested
 **The main promise** is proved for a power cut at any moment while the store is open
@@ -113,14 +114,16 @@ Only tested:
   checkpoint of three blocks.
 - That waits end, that valid requests are accepted, that `add`, `set` and `free` draft the right
   edits, and that the checksum notices damage.
-- Creating a store, the simulated drive, and the command, which also runs on a failing disk, beside
-  another run, and under SIGKILL.
+- Creating a store, the simulated drive, and the command, which also runs on a disk that fails in
+  one run after another, beside another run, behind a stalled reader, and under SIGKILL.
 
 The proofs' terms are in src/history.stet (the transactions so far), src/image.stet (a drive's
 blocks), src/safety.stet (the journal's rules) and src/promise.stet (what recovery needs). None of
 that is built into the program.
 
-Not covered: the checksums have 64 bits, so garbage could in principle pass. Decay of a log entry or
-a new page that had landed, before a checkpoint covers it, looks like a lost write, and ends the prefix
-there. If the real disk fails a sync and the program is also killed before it has written those
-blocks again, the next run may trust blocks that the system never saves.
+Not covered, and put to the owner in NOTES.md:
+- The checksums have 64 bits, so garbage could in principle pass, and contents can be crafted to.
+- Decay of a log entry or a new page that had landed, before a checkpoint covers it, looks like a
+  lost write, and ends the prefix there.
+- If the real disk fails a sync, and the program is killed before it has written those blocks again
+  or left a warning, or it can do neither, the next run may trust blocks that the system never saves.
