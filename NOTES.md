@@ -1,40 +1,21 @@
 # Notes
 
-## Open questions
-- **Is filling an unused page an overwrite?** The spec holds back "in-place writes" and also "delays
-  reusing freed pages". The delay is only needed if new data goes straight to an unused page, so
-  that's how it's read here. A new page is written at once, and its checksum goes in the log. An
-  overwrite is a write to a page that a transaction has filled, and those are held back.
-- **Is recovery "normal work"?** It's taken not to be. Opening a store flushes the drive once, since
-  the notices for an earlier run's writes are gone.
-- **Should decay in the log be reported?** The spec only speaks of lost pending writes. Today one
-  spoiled byte in an entry that no checkpoint covers drops it and all that follow, even durable ones,
-  and the command exits with 0. Each entry could record what was durable before it, so that most such
-  damage is noticed, but then the store wouldn't open until someone accepted the loss.
-- **Can an attacker choose what's logged?** It's assumed not. A new page is known by its XXH64, so
-  text that's crafted to match the page's earlier contents can make recovery keep a transaction whose
-  write was lost, with the old contents. A cryptographic checksum would stop that, at the cost of a
-  new saved format and some speed.
-- **Must a store survive a failed sync and a kill together?** A kill just after the real disk fails a
-  sync leaves no warning, and then pages that are later called durable can be lost. Copying the
-  drive after every unclean end would cover it, but each power cut would then cost a whole copy.
-- **May the simulated drive sync its file during a commit?** The engine never asks for a flush, but
-  the simulation syncs after each half of a cache of writes, and that commit waits for the real disk.
-  The alternative is to sync on another thread.
-- **Should SIGTERM and Ctrl-C close the store?** Today they act like a power cut, so an orderly
-  shutdown can lose the last second's ordered transactions.
-- **Should `dump` go on past a damaged page?** Today it stops there with 3, and later pages can only
-  be read with `get`.
-
 ## Rules that must always hold
 1. After a power cut I get my transactions from the first up to some point, each one whole and with
    none skipped, and I'm told which is the last.
 2. A transaction that I was told is durable is never lost.
 3. A page is overwritten only after its own log entry and every earlier one are known to be safe.
+   Filling an unused page isn't an overwrite.
 4. A page that I freed isn't used again while a power cut could still bring it back.
-5. Once the store is open, the drive is never forced to flush.
+5. Once the store is open, the drive is never forced to flush. The flush at opening isn't normal
+   work.
 6. I read what I last wrote, whether or not it has landed.
 7. A block is never written while an earlier write to it is waiting for its notice.
+8. A power cut or a kill alone never makes a store refuse to open.
+9. If a spoiled block has cost a durable transaction, and the log still has whole an entry that was
+   committed after that one was known to be durable, I'm told, and nothing changes until I accept it.
+10. After one SIGTERM or Ctrl-C on a working drive, every transaction that I was told is ordered is
+    kept, and no edit that I hadn't committed.
 
 ## Other rules
 - A refused request ends the run. Its transaction is dropped, and the earlier ones are made durable.

@@ -121,7 +121,7 @@ The proofs' terms are in src/history.stet (the transactions so far), src/image.s
 blocks), src/safety.stet (the journal's rules) and src/promise.stet (what recovery needs). None of
 that is built into the program.
 
-Not covered, and put to the owner in NOTES.md:
+## Limits
 - The checksums have 64 bits, so garbage could in principle pass, and contents can be crafted to.
 - Decay of a log entry or a new page that had landed, before a checkpoint covers it, looks like a
   lost write, and ends the prefix there.
