@@ -348,3 +348,9 @@ test "a store that's in use is busy under a hard link too" with scenarios {
       == CommandResult { exit_code: 3, stderr: "cabinet: twin/drive: it's busy\n" }
   })
 }
+
+test "a store's path may end in a dot" with scenarios {
+  with_store(() => {
+    expect run_command("dump s/.") == CommandResult { stdout: "kept 0\n" }
+  })
+}
