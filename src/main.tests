@@ -354,3 +354,17 @@ test "a store's path may end in a dot" with scenarios {
     expect run_command("dump s/.") == CommandResult { stdout: "kept 0\n" }
   })
 }
+
+test "every command finds the same store, however its folder is spelled" with scenarios {
+  path = each("", "./", "yard/../") + "yard/s" + each("", "/", "/.", "/./", "/./.", "//.")
+  on_empty_machine(() => {
+    main_host().run_function(() => io.make_folders("yard"))
+    expect run_command("create {path} --pages 4 --log-blocks 4") == CommandResult {}
+    expect run_command("run {path}", input: "add a\ncommit\n")
+      == CommandResult { stdout: "kept 0\npage 0\nordered 1\ndurable 1\n" }
+    power_loss()
+    expect run_command("recover {path}") == CommandResult { stdout: "kept 1\n" }
+    expect run_command("dump {path}") == CommandResult { stdout: "kept 1\n0: a\n" }
+    expect run_command("dump yard/s") == CommandResult { stdout: "kept 1\n0: a\n" }
+  })
+}
