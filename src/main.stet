@@ -72,13 +72,19 @@ fn inspect(folder: Path, shows_pages: Bool) {
   })
 }
 
+// A Path uses /./ as a marker, and becomes invalid if joining a name to it would make one. So a
+// path that ends in /. gets its slash while it's still a Setting.
+fn folder_of(store: cli.File) -> Path {
+  if store.text().ends_with("/.") { "{store.setting()}/" } else { store.path() }
+}
+
 fn carry_out(command: Command) {
   match command {
     :create(store, Sizes { pages, log_blocks }) =>
-      store_folder.create(store.path(), Layout { pages, log_blocks })
-    :run(store, simulation) => run(store.path(), simulation)
-    :recover(store) => inspect(store.path(), shows_pages: false)
-    :dump(store) => inspect(store.path(), shows_pages: true)
+      store_folder.create(folder_of(store), Layout { pages, log_blocks })
+    :run(store, simulation) => run(folder_of(store), simulation)
+    :recover(store) => inspect(folder_of(store), shows_pages: false)
+    :dump(store) => inspect(folder_of(store), shows_pages: true)
   }
 }
 
