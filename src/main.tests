@@ -368,3 +368,36 @@ test "every command finds the same store, however its folder is spelled" with sc
     expect run_command("dump yard/s") == CommandResult { stdout: "kept 1\n0: a\n" }
   })
 }
+
+const three_durable_pages =
+  "add door open\ncommit durable\nadd fan on\ncommit durable\nadd link up\ncommit durable\n"
+
+// Runs the scene on a store that has been given those pages, and then this last line.
+fn with_three_pages(last_line: Str, scene: fn()) {
+  on_empty_machine(() => {
+    expect run_command("create s --pages 4 --log-blocks 16") == CommandResult {}
+    script = three_durable_pages + last_line
+    expect last_confirmed(run_command("run s", input: script).stdout) == 3
+    scene()
+  })
+}
+
+// A byte of this page's contents, in the drive of that store.
+fn byte_of_page(page: Int) -> Int { 77_841 + page * 4096 }
+
+fn spoil(byte: Int) {
+  var bytes = read_file_bytes("s/drive") else panic("the store has no drive")
+  bytes[byte] ^= 1
+  write_file("s/drive", bytes)
+}
+
+test "dump goes on past a damaged page" with scenarios {
+  with_three_pages("", () => {
+    spoil(byte_of_page(1))
+    expect run_command("dump s") == CommandResult {
+      exit_code: 3,
+      stdout: "kept 3\n0: door open\n2: link up\n",
+      stderr: "cabinet: page 1 is damaged\n",
+    }
+  })
+}
