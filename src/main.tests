@@ -401,3 +401,22 @@ test "dump goes on past a damaged page" with scenarios {
     }
   })
 }
+
+test "whichever pages are damaged, dump lists the rest and names each of those" with scenarios {
+  is_damaged = [each(false, true), each(false, true), each(false, true)]
+  with_three_pages("", () => {
+    var expected = CommandResult { stdout: "kept 3\n" }
+    for page, contents in ["door open", "fan on", "link up"] {
+      if is_damaged[page] {
+        spoil(byte_of_page(page))
+        expected.stderr.add("cabinet: page {page} is damaged\n")
+        expected.exit_code = 3
+      } else {
+        expected.stdout.add("{page}: {contents}\n")
+      }
+    }
+
+    spoil(byte_of_page(3))  // This one is unused.
+    expect run_command("dump s") == expected
+  })
+}
