@@ -32,7 +32,7 @@
   the program acts like a power cut.
 - One command has a store at a time, and another fails at once as busy. `recover` and `dump` write to
   it too.
-- A page that fails its checksum is reported when it's read, which ends the command with 3.
+- A page that fails its checksum is reported when it's read, and a `get` of it ends the run with 3.
 - Once the drive has refused a write, nothing more is sent to it. The command ends with 3, at the
   latest in its next commit.
 - If the real disk fails a sync, and what that lost can't be written again, the command leaves an

@@ -32,7 +32,7 @@ Another seed may keep transaction 2 as well, but never half of it.
 |-|-|
 | `create STORE [--pages N] [--log-blocks N]` | Makes an empty store in that folder. The defaults are 16,384 pages and 2,048 blocks of log, at 4 KiB each |
 | `recover STORE` | Recovers the store, and prints `kept N`, the last transaction kept |
-| `dump STORE` | Does the same, and prints every page that's in use |
+| `dump STORE` | Does the same, and prints every page that's in use. It names each damaged one on standard error, goes on, and exits with 3 |
 | `run STORE [--cache N] [--seed N]` | Recovers the store, and reads requests from standard input. The options are for the simulated drive: how many writes it may hold, and its luck |
 
 | Request | Reply | |

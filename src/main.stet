@@ -49,6 +49,8 @@ Simulation is cli.Cli
 const bad_request: u8 = 1
 const store_failed: u8 = 3
 
+data AlreadyReported { exit_code: u8 }
+
 fn run(folder: Path, simulation: Simulation) {
   store_folder.with_drive(folder, simulation.cache, simulation.seed, (edit simulated) => {
     ending = with Drive = edit simulated {
@@ -67,9 +69,15 @@ fn inspect(folder: Path, shows_pages: Bool) {
     with Drive = edit simulated {
       engine = Engine.open()
       session.report_recovery(engine)
-      if shows_pages { session.show_every_page(engine) }
+      if shows_pages { show_pages(engine) }
     }
   })
+}
+
+fn show_pages(engine: Engine) {
+  var exit_code: u8 = 0
+  session.show_every_page(engine, damage => { exit_code = report(store_failed, "{damage}") })
+  if exit_code != 0 { fail AlreadyReported { exit_code } }
 }
 
 // A Path uses /./ as a marker, and becomes invalid if joining a name to it would make one. So a
@@ -96,6 +104,7 @@ fn main() -> u8 {
   command = cli.read<Command>("cabinet") catch e { return cli.report(e) }
   carry_out(command) catch e {
     return match e {
+      AlreadyReported(reported) => reported.exit_code
       BadLine(line) => report(bad_request, "line {line.number}: {line.reason}")
       Damage(damage) => report(store_failed, "{damage}")
       DriveError(error) => report(store_failed, error.message)

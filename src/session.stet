@@ -6,6 +6,7 @@ import tasks
 import ./engine { Engine, Refusal }
 import ./journal { Journal }
 import ./layout { Page, max_page_bytes }
+import ./recovery { Damage }
 import ./requests { Mistake, Request }
 
 // This leaves room for "set", a page's number and the spaces.
@@ -103,9 +104,11 @@ fn carry_out(edit engine: Engine, request: Request) -> Ending? {
 
 pub fn report_recovery(engine: Engine) { print_line("kept {engine.journal.committed()}") }
 
-pub fn show_every_page(engine: Engine) {
+// Goes on past a damaged page, so that it doesn't hide the good ones.
+pub fn show_every_page(engine: Engine, on_damage: fn(Damage)) {
   for page in 0..engine.journal.layout.pages {
-    if engine.has(page) { print_line(page_line(engine, page)) }
+    if not engine.has(page) { continue }
+    print_line(page_line(engine, page)) catch Damage(damage) { on_damage(damage) }
   }
 }
 
