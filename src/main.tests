@@ -420,3 +420,15 @@ test "whichever pages are damaged, dump lists the rest and names each of those" 
     expect run_command("dump s") == expected
   })
 }
+
+test "SIGTERM keeps a transaction that was only ordered" with scenarios {
+  with_store(() => {
+    process = start_command("run s")
+    process.type_text("add door open\ncommit\n")
+    wait_for_reply(process, "ordered 1")
+    process.signal(:term)
+    expect process.wait_for_exit(1s) == 143
+    expect process.stdout() == "kept 0\npage 0\nordered 1\n" and process.stderr() == ""
+    expect run_command("dump s") == CommandResult { stdout: "kept 1\n0: door open\n" }
+  })
+}
