@@ -4,6 +4,7 @@ import server/scenarios {
   CommandResult, HostProcess, becomes_true, check_all_or_nothing, check_concurrent, main_host,
   power_loss, read_file, read_file_bytes, run_command, start_command, wait, write_file,
 }
+import unix { SignalKind }
 
 const create_small = "create s --pages 4 --log-blocks 4"
 
@@ -430,5 +431,50 @@ test "SIGTERM keeps a transaction that was only ordered" with scenarios {
     expect process.wait_for_exit(1s) == 143
     expect process.stdout() == "kept 0\npage 0\nordered 1\n" and process.stderr() == ""
     expect run_command("dump s") == CommandResult { stdout: "kept 1\n0: door open\n" }
+  })
+}
+
+// What else befalls a run as it gets its signal. Ctrl-C ends its neighbors in a pipeline too.
+type Aftermath = quiet | more_input | input_ends | reader_leaves
+
+test "wherever a signal cuts the input, just what was committed by then is kept" with scenarios {
+  set_time_limit(120s)
+  script = "add 1\ncommit\nset 0 2\ncommit durable\nset 0 3\ncommit\ncrash\n"
+  cut = each(0..script.size)
+  (signal, exit_code) = each((SignalKind.term, 143), (SignalKind.int, 130))
+  aftermath = each(Aftermath.all)
+  with_store(() => {
+    process = start_command("run s")
+    process.type_text(script[..cut])
+    wait(400ms)
+    replies = process.stdout()
+    process.signal(signal)
+    match aftermath {
+      :quiet => {}
+      :more_input => process.type_text(script[cut..])
+      :input_ends => process.close_input()
+      :reader_leaves => process.close_output()
+    }
+
+    expect process.wait_for_exit(1s) == exit_code
+    expect process.stdout() == replies and process.stderr() == ""
+
+    power_loss()
+    kept = script[..cut].count("commit\n") + script[..cut].count("commit durable\n")
+    pages = if kept == 0 { "" } else { "0: {kept}\n" }
+    expect run_command("dump s") == CommandResult { stdout: "kept {kept}\n{pages}" }
+  })
+}
+
+test "a drive that fails at any stage of a shutdown is reported" with scenarios {
+  (signal, good_syncs) = (each(SignalKind.term, SignalKind.int), each(0..4))
+  with_store(() => {
+    process = start_command("run s")
+    process.type_text("add a\ncommit\nset 0 b\ncommit\n")
+    wait_for_reply(process, "ordered 2")
+    main_host().edit_disk(disk => { disk.syncs_before_failure = good_syncs })
+    process.signal(signal)
+    expect process.wait_for_exit(1s) == 3 and process.stderr().starts_with("cabinet: s/drive: ")
+    expect last_confirmed(process.stdout()) == 0
   })
 }
