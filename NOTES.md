@@ -29,7 +29,10 @@
   freed page a few bytes.
 - The simulated drive catches up on its own after about a second, even if the input is quiet or
   nobody reads the replies. Until then its cache is in the program's memory, so a signal that ends
-  the program acts like a power cut.
+  the program, other than SIGTERM or SIGINT, acts like a power cut.
+- After SIGTERM or SIGINT, the request in hand is finished, but its reply is dropped or cut short if
+  nobody reads it. A stream that fails or a request that's refused is no longer reported, and a
+  second signal doesn't cut the closing short.
 - One command has a store at a time, and another fails at once as busy. `recover` and `dump` write to
   it too.
 - A page that fails its checksum is reported when it's read, and a `get` of it ends the run with 3.

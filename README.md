@@ -50,6 +50,11 @@ Another seed may keep transaction 2 as well, but never half of it.
 The exit code is 1 for a refused request, 2 for a wrong command line, and 3 if the store or a stream
 fails.
 
+## Stopping a run
+On SIGTERM or SIGINT (Ctrl-C), `run` starts no further request. It drops the open transaction, makes
+every committed one durable, and ends by that signal, with no closing `durable` line. If the drive
+fails meanwhile, it says so and exits with 3.
+
 ## How it works
 - **Commit** (src/journal.stet) sends a checksummed entry to the log, and new pages straight to their
   places. The entry holds the new pages' checksums, and the contents of replaced pages.

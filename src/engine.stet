@@ -262,6 +262,7 @@ pub fn Engine.wait_until_durable(edit self, number: Number) {
 
 // Acts on the notices that have arrived, without waiting for any.
 pub fn Engine.poll(edit self) {
+  claim @journal.durable() >= (old @journal).durable()
   claim identical(@journal.history, old @journal.history)
 
   @listen(wait: false)
@@ -273,6 +274,8 @@ pub fn Engine.poll(edit self) {
 
 // Drops the open transaction, and waits until all the others are durable and in their pages.
 pub fn Engine.close(edit self) {
+  claim if succeeds { @journal.log.is_empty() }
+
   @abort()
   @wait_until_durable(@journal.committed())
   while not @journal.log.is_empty() { @work_toward_checkpoint() }

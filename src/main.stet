@@ -1,5 +1,6 @@
 import cli
 import io
+import sockets { Signals }
 import system
 import ./drive { Drive, DriveError }
 import ./engine { Engine }
@@ -8,6 +9,7 @@ import ./layout { BlockCount, Layout }
 import ./outbox { Outbox }
 import ./recovery { Damage }
 import ./session { BadLine }
+import ./shutdown { watching_signals }
 import ./simulated_drive { CacheSize }
 import ./store_folder
 
@@ -56,10 +58,14 @@ fn run(folder: Path, simulation: Simulation) {
     ending = with Drive = edit simulated {
       var engine = Engine.open()
       session.report_recovery(engine)
-      session.run(edit engine)
+      watching_signals((edit shutdown) => session.run(edit engine, edit shutdown))
     }
 
-    if ending is :power_cut { simulated.cut_power() }
+    match ending {
+      :closed => {}
+      :power_cut => simulated.cut_power()
+      :signaled(signal) => Signals.exit_with_signal(signal)
+    }
   })
 }
 

@@ -3,11 +3,14 @@ import io
 import streams
 import system { Stdin }
 import tasks
+import unix { SignalKind }
+import ./drive { DriveError }
 import ./engine { Engine, Refusal }
 import ./journal { Journal }
 import ./layout { Page, max_page_bytes }
 import ./recovery { Damage }
 import ./requests { Mistake, Request }
+import ./shutdown { Shutdown }
 
 // This leaves room for "set", a page's number and the spaces.
 const max_line_bytes = max_page_bytes + 64
@@ -17,13 +20,34 @@ const poll_interval = 250ms
 
 pub data BadLine { number: Size, reason: LogLine }
 
-pub type Ending = closed | power_cut
+pub type Ending = closed | power_cut | signaled(SignalKind)
 
-// Carries out requests until the input ends or one is refused. Going on after a refusal could
-// commit part of a transaction. Unless the power is to be cut, it then closes the store.
-pub fn run(edit engine: Engine) -> Ending {
+// Carries out requests until one is refused, the input ends or a signal comes. Going on after a
+// refusal could commit part of a transaction. Unless the power is to be cut, it then closes the
+// store.
+pub fn run(edit engine: Engine, edit shutdown: Shutdown) -> Ending {
+  // An orderly end leaves no committed transaction for a power cut to take.
+  claim if succeeds and result is not :power_cut { is_all_durable(engine) }
+
+  ending = serve_and_close(edit engine, edit shutdown) catch e {
+    // After a signal, only the store's failures matter. Ctrl-C ends a whole pipeline.
+    if e is DriveError(_) | Damage(_) { fail e }
+    signal = shutdown.signal() else fail e
+    return :signaled(signal)
+  }
+
+  if ending is :closed and shutdown.signal() is some(signal) { :signaled(signal) } else { ending }
+}
+
+spec fn is_all_durable(engine: Engine) -> Bool {
+  engine.journal.safe_count == engine.journal.log.size
+}
+
+fn serve_and_close(edit engine: Engine, edit shutdown: Shutdown) -> Ending {
+  claim fails DriveError or (succeeds and result is :power_cut) or is_all_durable(engine)
+
   var lines = streams.LineReader.new_fail_fast(max_line_bytes)
-  ending = serve(edit engine, edit lines) catch e {
+  ending = serve(edit engine, edit shutdown, edit lines) catch e {
     // The transactions before the failure were committed, so they're saved if the drive still
     // works.
     engine.close()
@@ -40,16 +64,18 @@ pub fn run(edit engine: Engine) -> Ending {
 
   if ending is :closed {
     engine.close()
-    confirm_durable(edit engine)
+    if not shutdown.is_asked_for() { confirm_durable(edit engine, edit shutdown) }
   }
 
   ending
 }
 
-fn serve(edit engine: Engine, edit lines: streams.LineReader) -> Ending {
-  while lines.next(() => next_chunk(edit engine)) {
+fn serve(edit engine: Engine, edit shutdown: Shutdown, edit lines: streams.LineReader) -> Ending {
+  while lines.next(() => next_chunk(edit engine, edit shutdown)) and not shutdown.is_asked_for() {
     if lines.line().trim().is_empty() { continue }
-    if carry_out(edit engine, requests.parse(lines.line())) is some(ending) { return ending }
+    if carry_out(edit engine, edit shutdown, requests.parse(lines.line())) is some(ending) {
+      return ending
+    }
   }
 
   if engine.has_uncommitted_edits() { fail Mistake.uncommitted }
@@ -57,9 +83,9 @@ fn serve(edit engine: Engine, edit lines: streams.LineReader) -> Ending {
 }
 
 // Keeps listening to the drive while the input is quiet, so that the last transactions before a
-// lull become durable too.
-fn next_chunk(edit engine: Engine) -> List<u8>? {
-  loop {
+// lull become durable too. A signal ends the input.
+fn next_chunk(edit engine: Engine, edit shutdown: Shutdown) -> List<u8>? {
+  while not shutdown.is_asked_for() {
     input = tasks.limit_waits(poll_interval, () => Stdin.read(chunk_bytes))
     engine.poll()
     match take input {
@@ -70,32 +96,34 @@ fn next_chunk(edit engine: Engine) -> List<u8>? {
       :malformed => fail io.error("standard input", :other)
     }
   }
+
+  none
 }
 
-fn carry_out(edit engine: Engine, request: Request) -> Ending? {
+fn carry_out(edit engine: Engine, edit shutdown: Shutdown, request: Request) -> Ending? {
   match request {
     :add(contents) => {
       page = engine.add(contents)
-      reply(edit engine, "page {page}")
+      reply(edit engine, edit shutdown, "page {page}")
     }
     :set(page, contents) => engine.set(page, contents)
     :free(page) => engine.free(page)
-    :get(page) => reply(edit engine, page_line(engine, page))
+    :get(page) => reply(edit engine, edit shutdown, page_line(engine, page))
     :commit => {
       number = engine.commit()
-      reply(edit engine, "ordered {number}")
+      reply(edit engine, edit shutdown, "ordered {number}")
     }
     :commit_durable => {
       number = engine.commit()
       engine.wait_until_durable(number)
-      confirm_durable(edit engine)
+      confirm_durable(edit engine, edit shutdown)
     }
     :sync => {
       engine.wait_until_durable(engine.journal.committed())
-      confirm_durable(edit engine)
+      confirm_durable(edit engine, edit shutdown)
     }
     :abort => engine.abort()
-    :status => reply(edit engine, status_line(engine.journal))
+    :status => reply(edit engine, edit shutdown, status_line(engine.journal))
     :crash => return :power_cut
   }
 
@@ -121,17 +149,21 @@ fn status_line(journal: Journal) -> Text {
   "committed {journal.committed()}, durable {journal.durable()}, checkpointed {journal.checkpointed}, pages held back {journal.held_pages()}"
 }
 
-fn confirm_durable(edit engine: Engine) {
+fn confirm_durable(edit engine: Engine, edit shutdown: Shutdown) {
   // Whoever asked has waited for every transaction so far.
-  proved require engine.journal.safe_count == engine.journal.log.size
+  proved require is_all_durable(engine)
 
-  reply(edit engine, "durable {engine.journal.durable()}")
+  reply(edit engine, edit shutdown, "durable {engine.journal.durable()}")
 }
 
-// Keeps listening to the drive for as long as the reader holds up the line.
-fn reply(edit engine: Engine, line: [u8]) {
+// Keeps listening to the drive for as long as the reader holds up the line. If a signal comes
+// meanwhile, it gives up and fails.
+fn reply(edit engine: Engine, edit shutdown: Shutdown, line: [u8]) {
   _ = tasks.all(
-    () => keep_listening(edit engine),
+    () => {
+      keep_listening(edit engine, edit shutdown)
+      tasks.cancel_siblings()
+    },
     () => {
       print_line(line)
       tasks.cancel_siblings()
@@ -139,9 +171,16 @@ fn reply(edit engine: Engine, line: [u8]) {
   )
 }
 
-// Listens at intervals until it's canceled, and once more then.
-fn keep_listening(edit engine: Engine) {
-  while tasks.sleep(poll_interval) is :woke { engine.poll() }
+// Listens at intervals until it's canceled or a signal comes, and once more then.
+fn keep_listening(edit engine: Engine, edit shutdown: Shutdown) {
+  claim if is_all_durable(old engine) { is_all_durable(engine) }
+
+  while tasks.sleep(poll_interval) is :woke and not shutdown.is_asked_for() {
+    invariant if is_all_durable(old engine) { is_all_durable(engine) }
+
+    engine.poll()
+  }
+
   engine.poll()
 }
 

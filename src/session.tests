@@ -1,9 +1,13 @@
 import sim
+import sockets { FakeSignals, Signals }
 import system { FakeStdin, Stdout }
 import ./checkpoints { empty_store_header }
 import ./drive { Drive, Tag }
 import ./fake_drive { FakeDrive }
 import ./layout { Layout }
+import ./shutdown { watching_signals }
+
+with Signals = FakeSignals.new()
 
 // Keeps track of the longest time for which nobody asked for the drive's notices.
 type WatchedDrive { listened_at: MonotonicTime, longest_gap: Duration = 0s }
@@ -67,7 +71,7 @@ test "however slow its input and its reader are, a session keeps listening to th
   with Stdin = take input, Stdout = take reader, Drive = take fake {
     with Drive = WatchedDrive { listened_at: Clock.monotonic() } {
       var engine = Engine.open()
-      expect run(edit engine) == :closed
+      expect watching_signals((edit shutdown) => run(edit engine, edit shutdown)) == :closed
       expect Stdout.replies == exchanges.size + 3
       expect Drive.longest_gap < 500ms
     }

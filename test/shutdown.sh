@@ -18,9 +18,11 @@ def running(stdin, stdout):
     finally:
         run.kill()
 
-def check_ending(run, sent, expected):
+def check_ending(run, sent, expected, may_cut_reply=False):
     assert run.wait(30) == -sent, run.returncode
-    assert run.stderr.read() == b""
+    complaint = run.stderr.read()
+    cut_reply = b"The program couldn't write its standard output.\n"
+    assert complaint == b"" or (may_cut_reply and complaint == cut_reply), complaint
     assert subprocess.check_output([program, "dump", run.args[2]]) == expected
 
 # Each transaction puts its own number in the page.
@@ -51,7 +53,9 @@ def stall(sent, connect, reader_leaves):
         run.send_signal(sent)
         if reader_leaves:
             replies.close()
-        check_ending(run, sent, b"kept 1\n0: %s\n" % contents)
+
+        # A terminal may have taken part of a reply, and the runtime then reports that.
+        check_ending(run, sent, b"kept 1\n0: %s\n" % contents, may_cut_reply=connect is pty.openpty)
 
 for sent in [signal.SIGTERM, signal.SIGINT]:
     flood(sent)
