@@ -478,3 +478,20 @@ test "a drive that fails at any stage of a shutdown is reported" with scenarios 
     expect last_confirmed(process.stdout()) == 0
   })
 }
+
+test "a store that has lost a durable transaction is refused and left alone" with scenarios {
+  with_three_pages("crash", () => {
+    first_entry = 12_305
+    spoil(each(first_entry, byte_of_page(0)))
+    spoiled = read_file_bytes("s/drive")
+    for command in ["run s", "recover s", "dump s"] {
+      expect run_command(command, input: "commit\n") == CommandResult {
+        exit_code: 3,
+        stderr: "cabinet: durable transaction 1 is damaged; "
+          + "to drop it and all that follow, run `cabinet recover STORE --accept-loss`\n",
+      }
+
+      expect read_file_bytes("s/drive") == spoiled
+    }
+  })
+}
