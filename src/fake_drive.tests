@@ -81,6 +81,13 @@ pub fn FakeDrive.land(edit self, is_chosen: fn(Write) -> Bool) {
   }
 }
 
+// Changes one byte of a block that has landed.
+pub fn FakeDrive.spoil(edit self, at: Address, byte: Int) {
+  var block = @now.safe_block(at)
+  block[byte] ^= 1
+  @now.safe[at] = Frozen.of(block)
+}
+
 fn FakeDrive.land_any(edit self) {
   at = @now.pending[@rng.below(@now.pending.size)].at
   @land(write => write.at == at)

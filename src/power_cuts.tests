@@ -3,8 +3,10 @@ import random
 import ./checkpoints { Checkpoint, empty_store_header }
 import ./drive { Drive, block_bytes }
 import ./engine { Engine, Refusal }
-import ./fake_drive { FakeDrive, Fate, Snapshot }
+import ./entries
+import ./fake_drive { FakeDrive, Fate, Snapshot, Write }
 import ./layout { Layout, Page }
+import ./recovery { Damage }
 
 type Pages = Map<Size, List<u8>>
 type Slot = Int where 0 <= it < 4
@@ -326,5 +328,67 @@ test "a checkpoint of several blocks survives a power cut, and then one during r
     cut = instant.drive.after_power_cut(_ => any_fate(edit rng))
     again = run(cut, instant.model, [])
     _ = kept_after_cut(again[rng.below(again.size)], _ => any_fate(edit rng))
+  }
+}
+
+// A transaction's entry as the drive saw it, and how many transactions it had announced by then.
+data SeenEntry { number: Int, writes: List<Write> = [], announced: Int }
+
+fn entries_seen(layout: Layout, instants: [Instant]) -> List<SeenEntry> {
+  var seen = List<SeenEntry>()
+  for instant in instants {
+    pending = instant.drive.pending
+    write = pending.last() else continue
+    is_new = not seen.any(entry => entry.writes.has(write))
+    if not (is_new and layout.log_start() <= write.at < layout.pages_start()) { continue }
+
+    number = instant.model.states.size - 1
+    if seen.size < number {
+      announced = seen.count(entry => entry.writes.all(sent => tag_of(sent) < tag_of(pending[0])))
+      seen.push(SeenEntry { number, announced })
+    }
+
+    seen[number - 1].writes.push(write)
+  }
+
+  seen
+}
+
+fn tag_of(write: Write) -> Int { write.tag else panic("an earlier run sent this write") }
+
+fn SeenEntry.is_whole(self, layout: Layout) -> Bool {
+  position = @writes[0].at - layout.log_start()
+  entries.read(layout, position) is some((entry, _)) and entry.number == @number
+}
+
+// The store is refused just if an entry that's still whole came after a lost transaction's notices.
+fn check_spoiled_drive(layout: Layout, take fake: FakeDrive, seen: [SeenEntry]) {
+  with Drive = take fake {
+    // The spoiled block may be in one copy of the checkpoint, while the cut tore the other.
+    recovered = recovery.recover() catch Damage.no_checkpoint { return }
+    kept = recovered.checkpoint.last + recovered.kept.size
+    if seen.any(entry => entry.announced > kept and entry.is_whole(layout)) {
+      refusal = { "kept {Engine.open().journal.committed()}" } catch Damage(damage) { "{damage}" }
+      expect refusal.starts_with("durable transaction {kept + 1} is damaged")
+      expect Drive.history.is_empty()
+    } else {
+      expect Engine.open().journal.committed() == kept
+    }
+  }
+}
+
+test "whichever block is spoiled at any moment, a loss that the log shows is refused" {
+  set_time_limit(120s)
+  var rng = random.new(each(0..12))
+  layout = Layout { pages: 4, log_blocks: each(4, 13) }
+  fake = empty_drive(layout, each(0.0, 0.5), rng.below(1000))
+  instants = run(fake, Model(layout), List.filled_by(50, _ => any_step(edit rng)))
+  seen = entries_seen(layout, instants)
+  for instant in instants {
+    for at in 1..layout.total_blocks() {
+      var cut = instant.drive.after_power_cut(_ => any_fate(edit rng))
+      cut.spoil(at, rng.below(32))
+      check_spoiled_drive(layout, cut, seen)
+    }
   }
 }
