@@ -216,27 +216,36 @@ pub fn Engine.commit(edit self) -> Number {
       }
   }
 
-  transaction = @journal.prepare(@draft)
-  blocks = transaction.log_blocks()
-  if blocks > @journal.layout.log_blocks { fail Refusal.too_large_for_log(blocks) }
-  while not @journal.has_room_for(transaction) {
-    invariant identical(@journal.history, old @journal.history)
-      and identical(@draft, old @draft)
-      and @journal.run == old @journal.run
-
-    @work_toward_checkpoint()
-  }
-
+  transaction = @prepare_to_fit()
   number = transaction.entry.number
   @append(transaction)
   @poll()
   number
 }
 
+// Prepares the open transaction, and makes room for it in the log. More may become durable during
+// that wait, and the entry has to say so, so it's then prepared again.
+fn Engine.prepare_to_fit(edit self) -> Prepared {
+  loop {
+    invariant identical(@journal.history, old @journal.history) and identical(@draft, old @draft)
+
+    transaction = @journal.prepare(@draft)
+    blocks = transaction.log_blocks()
+    if blocks > @journal.layout.log_blocks { fail Refusal.too_large_for_log(blocks) }
+    if @journal.has_room_for(transaction) { return transaction }
+    while not @journal.has_room_for(transaction) {
+      invariant identical(@journal.history, old @journal.history) and identical(@draft, old @draft)
+
+      @work_toward_checkpoint()
+    }
+  }
+}
+
 fn Engine.append(edit self, take transaction: Prepared) {
   require @journal.has_room_for(transaction)
   proved require transaction.entry.run == @journal.run
   proved require transaction.entry.number == @journal.committed() + 1
+  proved require transaction.entry.durable == @journal.durable()
   proved require every page: Page {
     is_recorded(@draft.get(page), transaction.entry.changes.get(page))
   }

@@ -34,7 +34,16 @@ pub spec fn Change.gives(self, contents: [u8]) -> Bool {
   }
 }
 
-pub data Entry { run: RunId, number: Number, changes: Map<Page, Change> }
+pub data Entry {
+  run: RunId,
+  number: Number,
+  changes: Map<Page, Change>,
+
+  // The last transaction that was known to be durable when this one was committed. Older stores'
+  // entries don't say.
+  durable: Number = 0,
+}
+
 pub Entry is Bytes { is_saved = true }
 
 pub spec fn Entry.is_sealed_as(self, blocks: [u8]) -> Bool {
@@ -75,12 +84,14 @@ pub spec fn is_recorded(page_edit: Edit?, change: Change?) -> Bool {
   }
 }
 
-pub fn prepare(run: RunId, number: Number, edits: Map<Page, Edit>) -> Prepared {
+pub fn prepare(run: RunId, number: Number, durable: Number, edits: Map<Page, Edit>) -> Prepared {
   claim every page, _ in result.new_pages { edits.get(page) is some(:add(_)) }
-  claim result.entry.run == run and result.entry.number == number
+  claim result.entry.run == run
+    and result.entry.number == number
+    and result.entry.durable == durable
   claim every page: Page { is_recorded(edits.get(page), result.entry.changes.get(page)) }
 
-  var entry = Entry { run, number, changes: Map() }, new_pages = Map<Page, Contents>()
+  var entry = Entry { run, number, changes: Map(), durable }, new_pages = Map<Page, Contents>()
   for page, page_edit in edits {
     entry.changes[page] = match page_edit {
       :add(contents) => :added(sealed.checksum(contents))

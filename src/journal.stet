@@ -153,7 +153,7 @@ pub fn Journal.durable(self) -> Number { @checkpointed + @safe_count }
 pub fn Journal.held_pages(self) -> Size { @held.size }
 
 pub fn Journal.prepare(self, edits: Map<Page, Edit>) -> Prepared {
-  entries.prepare(@run, @committed() + 1, edits)
+  entries.prepare(@run, @committed() + 1, @durable(), edits)
 }
 
 pub fn Journal.has_room_for(self, transaction: Prepared) -> Bool {
@@ -165,6 +165,7 @@ pub fn Journal.append(edit self, take transaction: Prepared) {
   require @has_room_for(transaction)
   proved require @is_open and transaction.entry.run == @run
   proved require transaction.entry.number == @committed() + 1
+  proved require transaction.entry.durable == @durable()
   proved require @history.allows(transaction.entry, @landed.last, @layout.pages)
 
   // It never writes over an entry that's still in the log.

@@ -1,10 +1,12 @@
 // These tests run the real main on a simulated machine.
+import codec
 import file_details
 import server/scenarios {
   CommandResult, HostProcess, becomes_true, check_all_or_nothing, check_concurrent, main_host,
   power_loss, read_file, read_file_bytes, run_command, start_command, wait, write_file,
 }
 import unix { SignalKind }
+import ./sealed
 
 const create_small = "create s --pages 4 --log-blocks 4"
 
@@ -493,5 +495,30 @@ test "a store that has lost a durable transaction is refused and left alone" wit
 
       expect read_file_bytes("s/drive") == spoiled
     }
+  })
+}
+
+// What was sealed in each block of a store that crashed before entries said what was durable.
+const old_store: List<(Int, Text)> = [
+  (0, "8225322f3e1004"),
+  (1, "840764da95f8bb38d31f0bad1107f8fabb4b00004100"),
+  (2, "840764da95f8bb38d31f0bad1107f8fabb4b00004100"),
+  (3, "830764766b63ec1f0bad1107f8fabb4b016200c1c35d1f04a5520192559027"),
+  (4, "830764766b63ec1f0bad1107f8fabb4b026201c1c35d1fd2b80caba54dec5d"),
+  (5, "830764766b63ec1f0bad1107f8fabb4b036200c11da049646f6f722073687574"),
+  (19, "646f6f72206f70656e"),
+  (20, "66616e206f6e"),
+]
+
+test "a crashed store with the older kind of entry still opens" with scenarios {
+  var bytes = List.filled(23 * 4096, u8(0))
+  for (at, hex) in old_store {
+    payload = codec.from_hex(hex) else panic("that isn't hex")
+    bytes[at * 4096..(at + 1) * 4096].copy_from(sealed.seal(payload))
+  }
+
+  with_store(() => {
+    write_file("s/drive", bytes)
+    expect run_command("dump s") == CommandResult { stdout: "kept 3\n0: door shut\n1: fan on\n" }
   })
 }

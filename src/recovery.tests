@@ -28,7 +28,7 @@ fn Handmade.log(
   page_edit: Edit,
   run: RunId = 0,
 ) {
-  prepared = entries.prepare(run, number, Map.of_pairs([(page, page_edit)]))
+  prepared = entries.prepare(run, number, 0, Map.of_pairs([(page, page_edit)]))
   @put(small.log_address(position), prepared.sealed_entry)
   if page_edit is :add(contents) { @put(small.page_address(page), sealed.seal(contents)) }
 }
