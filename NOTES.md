@@ -26,7 +26,7 @@
   A page that the open transaction frees isn't available to that transaction.
 - An ordered commit waits for the drive only when the log is full.
 - A transaction's entry has to fit in the log. A replaced page takes its size there, and a new or
-  freed page a few bytes.
+  freed page a few bytes. The entry's own fields take about 40.
 - The simulated drive catches up on its own after about a second, even if the input is quiet or
   nobody reads the replies. Until then its cache is in the program's memory, so a signal that ends
   the program, other than SIGTERM or SIGINT, acts like a power cut.
@@ -35,6 +35,7 @@
   second signal doesn't cut the closing short.
 - One command has a store at a time, and another fails at once as busy. `recover` and `dump` write to
   it too.
+- If `recover --accept-loss` is cut off before it prints `kept N`, it may have to be run again.
 - A page that fails its checksum is reported when it's read, and a `get` of it ends the run with 3.
 - Once the drive has refused a write, nothing more is sent to it. The command ends with 3, at the
   latest in its next commit.

@@ -31,8 +31,8 @@ Another seed may keep transaction 2 as well, but never half of it.
 | Command | What it does |
 |-|-|
 | `create STORE [--pages N] [--log-blocks N]` | Makes an empty store in that folder. The defaults are 16,384 pages and 2,048 blocks of log, at 4 KiB each |
-| `recover STORE` | Recovers the store, and prints `kept N`, the last transaction kept |
-| `dump STORE` | Does the same, and prints every page that's in use. It names each damaged one on standard error, goes on, and exits with 3 |
+| `recover STORE [--accept-loss]` | Recovers the store, and prints `kept N`, the last transaction kept. The option is for a damaged store (see below) |
+| `dump STORE` | Recovers the store, and prints `kept N` and every page that's in use. It names each damaged one on standard error, goes on, and exits with 3 |
 | `run STORE [--cache N] [--seed N]` | Recovers the store, and reads requests from standard input. The options are for the simulated drive: how many writes it may hold, and its luck |
 
 | Request | Reply | |
@@ -55,16 +55,28 @@ On SIGTERM or SIGINT (Ctrl-C), `run` starts no further request. It drops the ope
 every committed one durable, and ends by that signal, with no closing `durable` line. If the drive
 fails meanwhile, it says so and exits with 3.
 
+## A damaged store
+If a spoiled block costs a durable transaction, `run`, `recover` and `dump` print nothing, leave the
+drive's bytes alone and exit with 3, saying `durable transaction N is damaged`. N is the first that
+can't be kept. They can tell as long as the log has whole the entry of some transaction that was
+committed after that one was known to be durable (see Limits).
+
+To go on, `recover STORE --accept-loss` keeps the transactions before N, and drops the rest for good.
+**Their overwrites may already have reached a page,** so a page that's kept may hold what a dropped
+transaction put there, or be damaged. Copy the store first if you may want to look into it.
+
 ## How it works
 - **Commit** (src/journal.stet) sends a checksummed entry to the log, and new pages straight to their
-  places. The entry holds the new pages' checksums, and the contents of replaced pages.
+  places. The entry holds the new pages' checksums, the contents of replaced pages, and the number of
+  the last transaction that's known to be durable.
 - **Notices** (src/outbox.stet) make a transaction durable once they cover all of its writes and
   every earlier write.
 - **A checkpoint** overwrites the pages that durable transactions replaced, and then saves its two
   copies, each stage after the notices for the last. Only then are the log's blocks and the freed
   pages (src/space.stet) used again.
 - **Recovery** (src/recovery.stet) follows the log from the checkpoint, and keeps the longest prefix
-  whose entries and new pages all pass their checksums.
+  whose entries and new pages all pass their checksums. It then searches the whole log for an entry
+  which says that more than that was durable.
 
 The engine (src/engine.stet) reaches the drive only through the port in src/drive.stet. The simulated
 drive syncs its own file before each batch of notices, so `durable` is true of the real disk too. The
@@ -128,7 +140,10 @@ that is built into the program.
 
 ## Limits
 - The checksums have 64 bits, so garbage could in principle pass, and contents can be crafted to.
-- Decay of a log entry or a new page that had landed, before a checkpoint covers it, looks like a
-  lost write, and ends the prefix there.
+- Damage to a log entry or a new page that no checkpoint covers can look like a lost write. It ends
+  the prefix there without a word, even at a durable transaction, unless a whole entry was committed
+  after that one was known to be durable. So the last transactions before a crash aren't protected,
+  and nor are those logged by a version that has no `--accept-loss`.
+- Such a version takes today's entries for lost writes. Run `recover` before going back to one.
 - If the real disk fails a sync, and the program is killed before it has written those blocks again
   or left a warning, or it can do neither, the next run may trust blocks that the system never saves.

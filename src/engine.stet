@@ -57,14 +57,19 @@ spec fn follows(space: Space, history: History, from: Number) -> Bool {
     }
 }
 
-// Recovers the store. The last transaction that it kept is `journal.committed()`.
-pub fn Engine.open() -> Engine {
+// Recovers the store. The last transaction that it kept is `journal.committed()`. If the log shows
+// that a durable one is lost, it fails and changes nothing, unless that's accepted.
+pub fn Engine.open(accepts_loss: Bool = false) -> Engine {
   // An earlier run's writes may still be in a cache, and their notices went with that run.
   claim before recovery.recover() { Drive.flush returned _ }
   claim Drive.flush.calls.size <= 1
 
+  // Nothing is written over a loss that hasn't been accepted.
+  claim before Drive.write(_, _, _) { accepts_loss or recovery.check_for_loss returned _ }
+
   Drive.flush()
   recovered = recovery.recover()
+  if not accepts_loss { recovery.check_for_loss(recovered) }
   var space = Space(recovered.layout.pages, recovered.checkpoint.in_use)
   proof begins(recovered.history_of_first(0))
   for i, found in recovered.kept {

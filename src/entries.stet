@@ -1,7 +1,7 @@
 // A transaction, and the entry that stands for it in the log.
 import bytes { Bytes }
 import ./checkpoints { Number, RunId }
-import ./drive { block_bytes }
+import ./drive { Drive, block_bytes }
 import ./image { Image, reads_from }
 import ./layout { Layout, Page, max_page_bytes }
 import ./sealed
@@ -120,6 +120,14 @@ pub fn read(layout: Layout, position: Size) -> (Entry, Size)? {
 
   payload = try sealed.read(layout.log_place(position))
   (try bytes.try_decode<Entry>(payload), position + sealed.blocks_for(payload.size))
+}
+
+// Looks for one of this run's entries at a position that may be in the middle of another. A page's
+// contents there can read as a size as large as the log, so it first looks for the run's name.
+pub fn search_at(layout: Layout, position: Size, run: RunId) -> Entry? {
+  if not Drive.read(layout.log_address(position)).contains(bytes.encode(run)) { return none }
+  (entry, _) = try read(layout, position)
+  if entry.run == run { entry } else { none }
 }
 
 // Returns what a page holds in its place on the drive, if that's whole.

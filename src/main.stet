@@ -31,8 +31,9 @@ type Command =
   | create(store: cli.File, Sizes)  // make an empty store in the folder STORE
   // recover the store, and carry out requests from standard input
   | run(store: cli.File, Simulation)
-  | recover(store: cli.File)  // recover the store, and print the last transaction kept
-  | dump(store: cli.File)     // do the same, and then print every page that's in use
+  // recover the store, and print the last transaction kept
+  | recover(store: cli.File, Recovery)
+  | dump(store: cli.File)  // do the same, and then print every page that's in use
 
 data Sizes {
   pages: BlockCount = 16_384,     // how many pages the store can hold
@@ -44,9 +45,14 @@ data Simulation {
   seed: Int = 0,           // decides the order in which writes land, and what a crash loses
 }
 
+data Recovery {
+  accept_loss: Bool,  // drop a durable transaction that's damaged, and all that follow it
+}
+
 Command is cli.Cli
 Sizes is cli.Cli
 Simulation is cli.Cli
+Recovery is cli.Cli
 
 const bad_request: u8 = 1
 const store_failed: u8 = 3
@@ -69,11 +75,11 @@ fn run(folder: Path, simulation: Simulation) {
   })
 }
 
-fn inspect(folder: Path, shows_pages: Bool) {
+fn inspect(folder: Path, shows_pages: Bool = false, accepts_loss: Bool = false) {
   defaults = Simulation {}
   store_folder.with_drive(folder, defaults.cache, defaults.seed, (edit simulated) => {
     with Drive = edit simulated {
-      engine = Engine.open()
+      engine = Engine.open(accepts_loss)
       session.report_recovery(engine)
       if shows_pages { show_pages(engine) }
     }
@@ -97,7 +103,7 @@ fn carry_out(command: Command) {
     :create(store, Sizes { pages, log_blocks }) =>
       store_folder.create(folder_of(store), Layout { pages, log_blocks })
     :run(store, simulation) => run(folder_of(store), simulation)
-    :recover(store) => inspect(folder_of(store), shows_pages: false)
+    :recover(store, options) => inspect(folder_of(store), accepts_loss: options.accept_loss)
     :dump(store) => inspect(folder_of(store), shows_pages: true)
   }
 }

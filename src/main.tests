@@ -522,3 +522,33 @@ test "a crashed store with the older kind of entry still opens" with scenarios {
     expect run_command("dump s") == CommandResult { stdout: "kept 3\n0: door shut\n1: fan on\n" }
   })
 }
+
+test "once a loss is accepted, the store opens and what was dropped never returns" with scenarios {
+  with_three_pages("crash", () => {
+    second_entry = 16_401
+    spoil(each(second_entry, byte_of_page(1)))
+    expect run_command("recover s").stderr.contains("durable transaction 2 is damaged")
+    expect run_command("recover s --accept-loss") == CommandResult { stdout: "kept 1\n" }
+
+    // The new transaction 2 ends just where the dropped transaction 3 begins.
+    expect run_command("run s", input: "add fan on\ncommit durable\ncrash\n")
+      == CommandResult { stdout: "kept 1\npage 1\ndurable 2\n" }
+    expect run_command("dump s") == CommandResult { stdout: "kept 2\n0: door open\n1: fan on\n" }
+  })
+}
+
+test "--accept-loss is only for recover, and makes no difference without a loss" with scenarios {
+  with_three_pages("crash", () => {
+    expect run_command("recover s --accept-loss") == CommandResult { stdout: "kept 3\n" }
+    script = lines(["set 1 fan off", "free 0", "commit durable", "set 2 link down", "crash"])
+    expect run_command("run s", input: script) == CommandResult { stdout: "kept 3\ndurable 4\n" }
+    expect run_command("dump s/.") == CommandResult { stdout: "kept 4\n1: fan off\n2: link up\n" }
+    for command in ["create t", "run s", "dump s"] {
+      expect run_command("{command} --accept-loss")
+        is CommandResult { exit_code: 2, stdout: "", .. }
+    }
+
+    write_file("s/drive", "not a store\n")
+    expect run_command("recover s --accept-loss") is CommandResult { exit_code: 3, stdout: "", .. }
+  })
+}

@@ -368,12 +368,12 @@ fn check_spoiled_drive(layout: Layout, take fake: FakeDrive, seen: [SeenEntry]) 
     recovered = recovery.recover() catch Damage.no_checkpoint { return }
     kept = recovered.checkpoint.last + recovered.kept.size
     if seen.any(entry => entry.announced > kept and entry.is_whole(layout)) {
-      refusal = { "kept {Engine.open().journal.committed()}" } catch Damage(damage) { "{damage}" }
-      expect refusal.starts_with("durable transaction {kept + 1} is damaged")
+      expect Engine.open() fails Damage.lost_transaction(first) and first == kept + 1
       expect Drive.history.is_empty()
-    } else {
-      expect Engine.open().journal.committed() == kept
+      expect Engine.open(accepts_loss: true).journal.committed() == kept
     }
+
+    expect Engine.open().journal.committed() == kept
   }
 }
 

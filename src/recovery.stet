@@ -11,7 +11,12 @@ import ./promise { Promise }
 import ./sealed
 
 // Something that no power cut could have caused.
-pub type Damage = no_label | no_checkpoint | impossible_entry(Number) | bad_page(Page)
+pub type Damage =
+  | no_label
+  | no_checkpoint
+  | impossible_entry(Number)
+  | lost_transaction(Number)
+  | bad_page(Page)
 
 pub Damage is Shown {
   fn text(self) -> LogLine {
@@ -19,6 +24,7 @@ pub Damage is Shown {
       :no_label => "this isn't a store, or its label is damaged"
       :no_checkpoint => "both copies of the checkpoint are damaged"
       :impossible_entry(number) => "transaction {number} doesn't fit the store"
+      :lost_transaction(number) => "durable transaction {number} is damaged; to drop it and all that follow, run `cabinet recover STORE --accept-loss`"
       :bad_page(page) => "page {page} is damaged"
     }
   }
@@ -39,6 +45,8 @@ pub data Recovered {
   source: CheckpointCopy,
   kept: List<Found>,  // the transactions after the checkpoint
 }
+
+pub fn Recovered.last(self) -> Int { @checkpoint.last + @kept.size }
 
 pub spec fn Recovered.is_sound(self) -> Bool {
   is_unbroken(@kept, @checkpoint) and @checkpoint.in_use.size == @layout.pages.ceil_div(8)
@@ -98,6 +106,17 @@ pub fn recover() -> Recovered {
   }
 
   Recovered { layout, checkpoint, source, kept }
+}
+
+// Fails if an entry shows that a transaction which recovery didn't keep was durable. Where a
+// damaged entry ends isn't known, so this tries every block of the log.
+pub fn check_for_loss(recovered: Recovered) {
+  claim never uses Drive except [Drive.read]
+
+  for position in 0..recovered.layout.log_blocks {
+    entry = entries.search_at(recovered.layout, position, recovered.checkpoint.run) else continue
+    if entry.durable > recovered.last() { fail Damage.lost_transaction(recovered.last() + 1) }
+  }
 }
 
 // Either copy will do, since the log keeps what the older one needs until both have been replaced.

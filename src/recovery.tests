@@ -89,3 +89,37 @@ test "damage is reported, and not taken for an empty store" {
   image.lose(0)
   expect image.kept() fails Damage.no_label
 }
+
+test "a loss is shown by an entry of any size, anywhere in the ring, but only by its own run's" {
+  run = each(u64(1), u64(1) << 40, u64.max_value())
+  (start, page_count) = (each(0..small.log_blocks), each(0..=3))
+  var edits = Map<Page, Edit>(), image = Handmade()
+  for page in 0..page_count { edits[page] = :replace(List.filled(4080, u8(2))) }
+  for n, block in entries.prepare(run, 2, durable: 1, edits: edits).sealed_entry
+      .chunks(block_bytes) {
+    image.put(small.log_address(start + n), block)
+  }
+
+  with Drive = FakeDrive.holding(image.bytes) {
+    var recovered = recover()
+    recovered.checkpoint.run = 2
+    check_for_loss(recovered)
+    recovered.checkpoint.run = run
+    expect check_for_loss(recovered) fails Damage.lost_transaction(1)
+  }
+}
+
+test "contents that read as a large size don't make the search go over the log again" {
+  var image = Handmade(), contents = List<u8>()
+  while contents.size < block_bytes { contents.put_le64(3 * block_bytes) }
+  for position in 0..small.log_blocks { image.put(small.log_address(position), contents) }
+  with Drive = FakeDrive.holding(image.bytes) {
+    var recovered = recover()
+
+    // A run's name is random. Only a new store's is 0, and its log is blank.
+    recovered.checkpoint.run = 0x4bbb_faf8_0711_ad0b
+    earlier_reads = Drive.read.calls.size
+    check_for_loss(recovered)
+    expect Drive.read.calls.size - earlier_reads == small.log_blocks
+  }
+}
