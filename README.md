@@ -87,8 +87,8 @@ request that fills a batch waits for that sync, even if it's an ordered commit.
 (src/survival.stet). Recovery then reads a checkpoint and the entries after it, with none skipped.
 Every durable transaction is among those, exactly as it was committed, or is covered by the
 checkpoint. Each page that this run's covered transactions filled has their last contents, unless a
-kept transaction changes it again. Recovery can only fail if the drive does, or over an entry that
-comes after the durable ones.
+kept transaction changes it again. Reading all that can only fail if the drive does, or over an entry
+that comes after the durable ones.
 
 That proof assumes that the drive keeps the label and each write that it has announced, and that a
 half-written copy of the checkpoint fails its checksum or reads as the old or the new one. Any other
@@ -100,6 +100,14 @@ pending block may hold anything. It stops in these places:
   and what's carried from one run to the next, are only tested.
 
 Also proved:
+- Such a power cut is never taken for the loss of a durable transaction. This assumes as well that
+  whatever passes its checksum as one of the run's entries was sent by that run.
+- The search of the log only reports a loss that a whole entry of the checkpoint's run shows, and
+  names the first transaction that wasn't kept. It misses no such entry, provided that an entry's
+  first block has its run's name, which is only tested. Opening sends the drive no write until that
+  search has passed, unless the loss is accepted.
+- When a session closes the store without a failure, at a signal or the end of its input, every
+  committed transaction is durable.
 - Only opening a store flushes the drive, once, and before recovery reads it.
 - A write only counts as safe if the drive has announced it. A transaction only counts as durable,
   and its overwrites are only sent, once every write up to the end of its commit is safe. Those that
@@ -129,6 +137,10 @@ Only tested:
   and new sectors, and one short run tries every mix of lost, landed and damaged writes. The tests
   also reopen a store whose drive still holds a killed run's writes, and cut the power under a
   checkpoint of three blocks.
+- A spoiled block, from start to finish: each block but the label is spoiled after a power cut at each
+  moment of random runs. Also that dropped transactions never return, and that older stores open.
+- That a signal is noticed, and no request starts after it. It's sent at every byte of an input, in
+  a flood, behind a stalled reader and before a failed sync.
 - That waits end, that valid requests are accepted, that `add`, `set` and `free` draft the right
   edits, and that the checksum notices damage.
 - Creating a store, the simulated drive, and the command, which also runs on a disk that fails in

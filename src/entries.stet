@@ -57,6 +57,20 @@ pub spec fn Entry.is_in(self, image: Image, layout: Layout, start: Size, end: Si
     and end == start + (sealed.header_bytes + payload.size).ceil_div(block_bytes)
 }
 
+// What starts at this position passes its checksum and reads as this entry, whoever put it there.
+pub spec fn Entry.is_read_at(self, image: Image, layout: Layout, position: Size) -> Bool {
+  sealed.value_in(image, layout.log_place(position)) is some(payload)
+    and bytes.try_decode<Entry>(payload) == self
+}
+
+// The entry is whole at this position, with its run's name in its first block, as the format has
+// it.
+pub spec fn Entry.stands_out(self, image: Image, layout: Layout, position: Size) -> Bool {
+  (any end: Size { @is_in(image, layout, position, end) }) and every name: List<u8> {
+    if bytes.spells(name, @run) { image.block(layout.log_address(position)).contains(name) }
+  }
+}
+
 // A transaction that's ready to be sent to the drive.
 pub type Prepared {
   pub readonly entry: Entry,
@@ -116,6 +130,12 @@ pub fn read(layout: Layout, position: Size) -> (Entry, Size)? {
     }
   }
 
+  claim every image: Image {
+    if succeeds and reads_from(image) and result is some(found) {
+      found.0.is_read_at(image, layout, position)
+    }
+  }
+
   claim if succeeds and result is some(found) { found.1 >= position }
 
   payload = try sealed.read(layout.log_place(position))
@@ -125,6 +145,21 @@ pub fn read(layout: Layout, position: Size) -> (Entry, Size)? {
 // Looks for one of this run's entries at a position that may be in the middle of another. A page's
 // contents there can read as a size as large as the log, so it first looks for the run's name.
 pub fn search_at(layout: Layout, position: Size, run: RunId) -> Entry? {
+  claim every image: Image {
+    if succeeds and reads_from(image) and result is some(found) {
+      found.run == run and found.is_read_at(image, layout, position)
+    }
+  }
+
+  claim every image: Image, saved: Entry {
+    if succeeds
+        and reads_from(image)
+        and saved.run == run
+        and saved.stands_out(image, layout, position) {
+      result == saved
+    }
+  }
+
   if not Drive.read(layout.log_address(position)).contains(bytes.encode(run)) { return none }
   (entry, _) = try read(layout, position)
   if entry.run == run { entry } else { none }

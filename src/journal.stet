@@ -49,6 +49,10 @@ pub type Journal {
       and step.end == logged.end
       and step.writes == logged.writes
   }
+  // None of this run's entries calls a transaction durable too soon.
+  claim every step in @history.steps {
+    step.writes == 0 or step.entry.durable <= @checkpointed + @safe_count
+  }
   // A checkpoint's number, position in the log and map of the pages belong to one transaction.
   claim @history.has_checkpoint(@landed, @layout.pages)
   claim if @progress is some(progress) {

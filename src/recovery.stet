@@ -113,6 +113,27 @@ pub fn recover() -> Recovered {
 pub fn check_for_loss(recovered: Recovered) {
   claim never uses Drive except [Drive.read]
 
+  // It never lets a loss pass that a whole entry shows.
+  claim every image: Image, entry: Entry, position: Size {
+    if succeeds
+        and reads_from(image)
+        and position < recovered.layout.log_blocks
+        and entry.stands_out(image, recovered.layout, position) {
+      not shows_loss(entry, recovered)
+    }
+  }
+
+  // It only refuses because of such an entry, and names the first transaction that wasn't kept.
+  claim every image: Image {
+    if reads_from(image) and fails Damage(damage) {
+      damage is :lost_transaction(number)
+        and number == recovered.last() + 1
+        and any entry: Entry, position: Size {
+          entry.is_read_at(image, recovered.layout, position) and shows_loss(entry, recovered)
+        }
+    }
+  }
+
   for position in 0..recovered.layout.log_blocks {
     entry = entries.search_at(recovered.layout, position, recovered.checkpoint.run) else continue
     if entry.durable > recovered.last() { fail Damage.lost_transaction(recovered.last() + 1) }

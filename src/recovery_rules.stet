@@ -14,6 +14,12 @@ pub spec fn has_new_pages(log: [Found], image: Image, layout: Layout) -> Bool {
   }
 }
 
+// The entry was committed after a transaction that wasn't kept was known to be durable.
+spec fn shows_loss(entry: Entry, recovered: Recovered) -> Bool {
+  entry.run == recovered.checkpoint.run
+    and entry.durable > recovered.checkpoint.last + recovered.kept.size
+}
+
 spec fn is_lost(entry: Entry, page: Page, image: Image, layout: Layout) -> Bool {
   opaque
   entry.changes.get(page) is some(change)

@@ -3,6 +3,7 @@
 import ./checkpoints { Checkpoint, is_damaged }
 import ./drive { Address, DriveError, Place, block_bytes }
 import ./engine { Engine }
+import ./entries { Entry }
 import ./image { Image, reads_from }
 import ./layout { CheckpointCopy }
 import ./outbox { Outbox }
@@ -37,6 +38,7 @@ pub fn recover_after_power_cut(engine: Engine) -> Recovered {
     if may_leave(state, image) and reads_from(image) {
       if succeeds {
         result.layout == state.layout
+          and result.checkpoint.run == state.run
           and state.history.has_checkpoint(result.checkpoint, state.layout.pages)
           and keeps_durable(state, result.checkpoint, result.kept)
           and has_covered_pages(state, result.checkpoint, image)
@@ -53,6 +55,29 @@ pub fn recover_after_power_cut(engine: Engine) -> Recovered {
   }
 
   recovery.recover()
+}
+
+// A power cut alone is never taken for the loss of a durable transaction.
+pub fn check_after_power_cut(engine: Engine) {
+  spec state = engine.journal.state()
+
+  claim every image: Image {
+    if may_leave(state, image) and has_no_forged_entry(state, image) and reads_from(image) {
+      never (fails Damage.lost_transaction(_))
+    }
+  }
+
+  recovery.check_for_loss(recover_after_power_cut(engine))
+}
+
+// What's also assumed for that: whatever passes its checksum as an entry with this run's random
+// name is one that this run sent.
+spec fn has_no_forged_entry(state: State, image: Image) -> Bool {
+  every entry: Entry, position: Size {
+    if entry.run == state.run and entry.is_read_at(image, state.layout, position) {
+      any step in state.history.steps { step.writes > 0 and step.entry == entry }
+    }
+  }
 }
 
 // Every durable transaction is covered by the checkpoint, or follows it in order.
@@ -101,6 +126,7 @@ spec fn promise_of(state: State, image: Image) -> Promise {
 spec fn leaves(state: State, image: Image, promise: Promise) -> Bool {
   promise.is_kept()
     and promise.durable == state.durable
+    and promise.checkpoint.run == state.run
     and state.history.has_checkpoint(promise.checkpoint, state.layout.pages)
     and has_covered_pages(state, promise.checkpoint, image)
 }
