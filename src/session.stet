@@ -175,11 +175,7 @@ fn reply(edit engine: Engine, edit shutdown: Shutdown, line: [u8]) {
 fn keep_listening(edit engine: Engine, edit shutdown: Shutdown) {
   claim if is_all_durable(old engine) { is_all_durable(engine) }
 
-  while tasks.sleep(poll_interval) is :woke and not shutdown.is_asked_for() {
-    invariant if is_all_durable(old engine) { is_all_durable(engine) }
-
-    engine.poll()
-  }
+  while tasks.sleep(poll_interval) is :woke and not shutdown.is_asked_for() { engine.poll() }
 
   engine.poll()
 }
