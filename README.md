@@ -159,3 +159,5 @@ that is built into the program.
 - Such a version takes today's entries for lost writes. Run `recover` before going back to one.
 - If the real disk fails a sync, and the program is killed before it has written those blocks again
   or left a warning, or it can do neither, the next run may trust blocks that the system never saves.
+- A store that's named as `.`, or by a path that ends in `..`, doesn't have its folder's own name
+  synced. If you've just copied or moved the folder, open it once by its name.
