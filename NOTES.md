@@ -16,10 +16,18 @@
    committed after that one was known to be durable, I'm told, and nothing changes until I accept it.
 10. After one SIGTERM or Ctrl-C on a working drive, every transaction that I was told is ordered is
     kept, and no edit that I hadn't committed.
+11. After any power cut, my records and pages are exactly those of the last transaction kept. The
+    records have no gap, and a durable one only goes when it has to make room for newer ones that are
+    kept.
+12. No power cut makes a record that I was told is durable read as other text. Even after a loss is
+    accepted, no record reads under another's number.
+13. Rules 3, 4, 5 and 7 hold for the records' blocks too.
+14. In a store that was closed normally, one spoiled block, other than the label, costs only the
+    records that have bytes in it. The 8 bytes that a record costs beyond its text are among those.
 
 ## Other rules
 - A refused request ends the run. Its transaction is dropped, and the earlier ones are made durable.
-- Input that ends with uncommitted edits drops them, and exits with 1.
+- Input that ends with uncommitted edits or records drops them, and exits with 1.
 - Transactions are numbered from 1, and an empty one gets a number too. After a crash, the numbers of
   those that were lost are used again.
 - `add` takes the lowest page that's vacant. If only freed pages are left, it waits for a checkpoint.
@@ -31,12 +39,15 @@
   nobody reads the replies. Until then its cache is in the program's memory, so a signal that ends
   the program, other than SIGTERM or SIGINT, acts like a power cut.
 - After SIGTERM or SIGINT, the request in hand is finished, but its reply is dropped or cut short if
-  nobody reads it. A stream that fails or a request that's refused is no longer reported, and a
-  second signal doesn't cut the closing short.
+  nobody reads it. A `read` that has more than 4 KiB left to print stops after a whole line, with no
+  `end`. A stream that fails or a request that's refused is no longer reported, and a second signal
+  doesn't cut the closing short.
 - One command has a store at a time, and another fails at once as busy. `recover` and `dump` write to
   it too.
 - If `recover --accept-loss` is cut off before it prints `kept N`, it may have to be run again.
 - A page that fails its checksum is reported when it's read, and a `get` of it ends the run with 3.
+- A damaged record in a `read` doesn't end the run or change its exit code.
+- `read` takes numbers of any size, written in decimal digits alone, with one space before each.
 - Once the drive has refused a write, nothing more is sent to it. The command ends with 3, at the
   latest in its next commit.
 - If the real disk fails a sync, and what that lost can't be written again, the command leaves an
