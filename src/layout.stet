@@ -1,5 +1,5 @@
-// Where things are on the drive. In order: the label, two copies of the checkpoint, the log, and
-// the pages, which take a block each.
+// Where things are on the drive. In order: the label, two copies of the checkpoint, the log, the
+// pages, which take a block each, and the ring of the records' segments.
 import bytes { Bytes }
 import ./drive { Address, Place, block_bytes }
 import ./image { Image, reads_from }
@@ -7,7 +7,10 @@ import ./sealed
 
 pub const max_page_bytes = block_bytes - sealed.header_bytes
 
-// All of a checkpoint but its map of the pages fits in this.
+// How much of the records one block holds. The rest of it says which part that is.
+pub const segment_bytes = max_page_bytes - 48
+
+// All of a checkpoint fits in this, but for its map of the pages and a block for any records.
 const checkpoint_field_bytes = 128
 
 pub type Page = Size
@@ -15,9 +18,12 @@ pub type Page = Size
 // This allows 64 GiB of pages. The engine keeps a record of each page in memory.
 pub type BlockCount = Int where 1 <= it <= 1 << 24
 
+// What the records may cost in all.
+pub type Room = Int where 0 <= it <= 1 << 30
+
 pub type CheckpointCopy = first | second
 
-pub data Layout { pages: BlockCount, log_blocks: BlockCount }
+pub data Layout { pages: BlockCount, log_blocks: BlockCount, record_bytes: Room = 0 }
 pub Layout is Bytes { is_saved = true }
 
 // The layout is saved in the first block, which is never written again.
@@ -42,12 +48,18 @@ pub fn read_label() -> Layout? {
 }
 
 pub fn Layout.checkpoint_blocks(self) -> Size {
-  sealed.blocks_for(checkpoint_field_bytes + @pages.ceil_div(8))
+  for_records = if @record_bytes > 0 { 1 } else { 0 }
+  sealed.blocks_for(checkpoint_field_bytes + @pages.ceil_div(8)) + for_records
 }
+
+// The ring only takes full segments, and records that fill the room can't touch more than this
+// many.
+pub fn Layout.ring_blocks(self) -> Size { @record_bytes.ceil_div(segment_bytes) }
 
 pub fn Layout.log_start(self) -> Address { 1 + 2 * @checkpoint_blocks() }
 pub fn Layout.pages_start(self) -> Address { @log_start() + @log_blocks }
-pub fn Layout.total_blocks(self) -> Address { @pages_start() + @pages }
+pub fn Layout.ring_start(self) -> Address { @pages_start() + @pages }
+pub fn Layout.total_blocks(self) -> Address { @ring_start() + @ring_blocks() }
 
 pub fn Layout.checkpoint_place(self, which: CheckpointCopy) -> Place {
   claim 0 < result.start and result.start + result.size <= @log_start()
@@ -93,8 +105,22 @@ pub fn Layout.page_place(self, page: Page) -> Place {
   Place { start: @page_address(page), size: 1 }
 }
 
+// A segment's index counts all that have ever been filled, so it goes around the ring.
+pub fn Layout.segment_address(self, index: Size) -> Address {
+  require @record_bytes > 0
+
+  @ring_start() + index % @ring_blocks()
+}
+
+pub fn Layout.segment_place(self, index: Size) -> Place {
+  require @record_bytes > 0
+
+  Place { start: @segment_address(index), size: 1 }
+}
+
 test "every block has exactly one use" {
-  layout = Layout { pages: each(1, 5, 40_000), log_blocks: each(1, 3) }
+  record_bytes = each(0, 1, 10_000)
+  layout = Layout { pages: each(1, 5, 40_000), log_blocks: each(1, 3), record_bytes }
   var used: List<Int> = [0]
   for which in CheckpointCopy.all {
     for n in 0..layout.checkpoint_blocks() { used.push(layout.checkpoint_place(which).address(n)) }
@@ -102,5 +128,12 @@ test "every block has exactly one use" {
 
   for position in 7..7 + layout.log_blocks { used.push(layout.log_address(position)) }
   for page in 0..layout.pages { used.push(layout.page_address(page)) }
+  for index in 7..7 + layout.ring_blocks() { used.push(layout.segment_address(index)) }
   expect used.sorted() == List.filled_by(layout.total_blocks(), n => n)
+}
+
+test "room for records takes at most a tenth more than that, and 64 KiB" (record_bytes: Room) {
+  plain = Layout { pages: 16_384, log_blocks: 2048 }
+  more_blocks = Layout { ..plain, record_bytes }.total_blocks() - plain.total_blocks()
+  expect more_blocks * block_bytes <= record_bytes * 11 / 10 + 65_536
 }

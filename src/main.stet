@@ -5,7 +5,7 @@ import system
 import ./drive { Drive, DriveError }
 import ./engine { Engine }
 import ./journal { Journal }
-import ./layout { BlockCount, Layout }
+import ./layout { BlockCount, Layout, Room }
 import ./outbox { Outbox }
 import ./recovery { Damage }
 import ./session { BadLine }
@@ -38,6 +38,7 @@ type Command =
 data Sizes {
   pages: BlockCount = 16_384,     // how many pages the store can hold
   log_blocks: BlockCount = 2048,  // the size of the log, in blocks of 4 KiB
+  record_bytes: Room = 0,         // the room for records, each of which costs its length plus 8
 }
 
 data Simulation {
@@ -100,8 +101,8 @@ fn folder_of(store: cli.File) -> Path {
 
 fn carry_out(command: Command) {
   match command {
-    :create(store, Sizes { pages, log_blocks }) =>
-      store_folder.create(folder_of(store), Layout { pages, log_blocks })
+    :create(store, Sizes { pages, log_blocks, record_bytes }) =>
+      store_folder.create(folder_of(store), Layout { pages, log_blocks, record_bytes })
     :run(store, simulation) => run(folder_of(store), simulation)
     :recover(store, options) => inspect(folder_of(store), accepts_loss: options.accept_loss)
     :dump(store) => inspect(folder_of(store), shows_pages: true)

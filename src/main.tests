@@ -22,6 +22,16 @@ test "create makes a store, but never over another" with scenarios {
   })
 }
 
+test "create makes room for records, up to a limit" with scenarios {
+  on_empty_machine(() => {
+    expect run_command("{create_small} --record-bytes 10000") == CommandResult {}
+    expect read_file_bytes("s/drive")?.size == 16 * 4096
+    expect run_command("dump s") == CommandResult { stdout: "kept 0\n" }
+    expect run_command("create u --record-bytes {each(-1, 1_073_741_825)}")
+      is CommandResult { exit_code: 2, stdout: "", .. }
+  })
+}
+
 test "whatever fails, a store is created whole or not at all" with scenarios {
   on_empty_machine(() => check_all_or_nothing(create_small))
 }
