@@ -1,9 +1,10 @@
-// A checkpoint says that the pages on the drive are up to date as of some transaction, so that
-// recovery can start from there.
+// A checkpoint says that the pages and records on the drive are up to date as of some transaction,
+// so that recovery can start from there.
 import bytes { Bytes }
 import ./drive { block_bytes }
 import ./image { Image, reads_from }
 import ./layout { CheckpointCopy, Layout }
+import ./records { Summary, no_records }
 import ./sealed
 
 // Transactions are numbered from 1, and 0 stands for the empty store.
@@ -18,6 +19,7 @@ pub data Checkpoint {
   last: Number,
   log_position: Size,  // where the next transaction's entry starts
   in_use: List<u8>,    // a bit for each page
+  records: Summary = no_records,
 }
 
 pub Checkpoint is Bytes { is_saved = true }

@@ -6,7 +6,7 @@ import ./history { History, begins, extend }
 import ./image { Image, reads_from }
 import ./journal { Journal }
 import ./layout { Page }
-import ./recovery { Damage }
+import ./recovery { Damage, Recovered }
 import ./space { Space, Use }
 
 // A request that was turned down. The store and the open transaction are as they were.
@@ -70,6 +70,7 @@ pub fn Engine.open(accepts_loss: Bool = false) -> Engine {
   Drive.flush()
   recovered = recovery.recover()
   if not accepts_loss { recovery.check_for_loss(recovered) }
+  check_records(recovered)
   var space = Space(recovered.layout.pages, recovered.checkpoint.in_use)
   proof begins(recovered.history_of_first(0))
   for i, found in recovered.kept {
@@ -90,6 +91,18 @@ pub fn Engine.open(accepts_loss: Bool = false) -> Engine {
   while not journal.advance_checkpoint() { journal.listen(wait: true) }
   space.release(journal.checkpointed)
   Engine { journal, space }
+}
+
+// Fails unless the checkpoint's records fit the room, and each entry's follow on from them.
+fn check_records(recovered: Recovered) {
+  room = recovered.layout.record_bytes
+  var span = recovered.checkpoint.records.span
+  if not span.fits(room) { fail Damage.no_checkpoint }
+  for found in recovered.kept {
+    batch = found.entry.batch else continue
+    if not span.allows(batch, room) { fail Damage.impossible_entry(found.entry.number) }
+    span = batch.span
+  }
 }
 
 fn is_possible(space: Space, entry: Entry) -> Bool {

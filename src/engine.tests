@@ -2,6 +2,7 @@ import ./checkpoints { empty_store_header }
 import ./drive { DriveError }
 import ./fake_drive { FakeDrive }
 import ./layout { BlockCount, Layout }
+import ./records { Batch, Mark, Span, first_mark }
 
 fn empty_drive(pages: BlockCount, log_blocks: BlockCount) -> FakeDrive {
   FakeDrive.holding(empty_store_header(Layout { pages, log_blocks }))
@@ -157,5 +158,19 @@ test "a logged transaction that doesn't fit the pages in use is reported as dama
     var journal = copy engine.journal
     journal.append(journal.prepare(Map.of_pairs([(page, page_edit)])))
     expect Engine.open() fails Damage.impossible_entry(2)
+  }
+}
+
+test "a logged transaction whose records don't add up is reported as damage" {
+  (first, next) = each(
+    (first_mark, Mark { number: 3, position: 9 }),
+    (first_mark, Mark { number: 2, position: 10 }),
+    (Mark { number: 2, position: 9 }, Mark { number: 2, position: 9 }),
+  )
+  layout = Layout { pages: 2, log_blocks: 4, record_bytes: 50 }
+  with Drive = FakeDrive.holding(empty_store_header(layout)) {
+    var journal = copy Engine.open().journal
+    journal.append(journal.prepare(Map(), Batch { texts: [[1]], span: Span { first, next } }))
+    expect Engine.open() fails Damage.impossible_entry(1)
   }
 }

@@ -4,6 +4,7 @@ import ./checkpoints { Number, RunId }
 import ./drive { Drive, block_bytes }
 import ./image { Image, reads_from }
 import ./layout { Layout, Page, max_page_bytes }
+import ./records { Batch }
 import ./sealed
 
 pub type Contents = List<u8> where it.size <= max_page_bytes
@@ -42,6 +43,7 @@ pub data Entry {
   // The last transaction that was known to be durable when this one was committed. Older stores'
   // entries don't say.
   durable: Number = 0,
+  batch: Batch? = none,  // the records that it appends, if any
 }
 
 pub Entry is Bytes { is_saved = true }
@@ -98,14 +100,22 @@ pub spec fn is_recorded(page_edit: Edit?, change: Change?) -> Bool {
   }
 }
 
-pub fn prepare(run: RunId, number: Number, durable: Number, edits: Map<Page, Edit>) -> Prepared {
+pub fn prepare(
+  run: RunId,
+  number: Number,
+  durable: Number,
+  edits: Map<Page, Edit>,
+  take batch: Batch? = none,
+) -> Prepared {
   claim every page, _ in result.new_pages { edits.get(page) is some(:add(_)) }
   claim result.entry.run == run
     and result.entry.number == number
     and result.entry.durable == durable
+    and result.entry.batch == old batch
   claim every page: Page { is_recorded(edits.get(page), result.entry.changes.get(page)) }
 
-  var entry = Entry { run, number, changes: Map(), durable }, new_pages = Map<Page, Contents>()
+  var entry = Entry { run, number, changes: Map(), durable, batch }
+  var new_pages = Map<Page, Contents>()
   for page, page_edit in edits {
     entry.changes[page] = match page_edit {
       :add(contents) => :added(sealed.checksum(contents))

@@ -1,6 +1,7 @@
 // The log, and the order of the writes around it. Only this module writes to an open store.
-part held_pages, page_writes
+part held_pages, page_writes, segment_writes
 
+import ./backlog { Backlog }
 import ./checkpoints { Checkpoint, Number, Progress, RunId }
 import ./drive { Address }
 import ./entries { Change, Contents, Edit, Entry, Prepared }
@@ -8,6 +9,7 @@ import ./history { History, Step, extend, keeps_data_until }
 import ./image { Image, reads_from }
 import ./layout { CheckpointCopy, Layout, Page }
 import ./outbox { Outbox }
+import ./records { Batch, Span }
 import ./recovery { Recovered }
 import ./safety { State }
 import ./sealed
@@ -29,6 +31,8 @@ pub type Journal {
   tail: Size,                           // where the first of those starts
   head: Size,                           // where the next will start
   held: Map<Page, Held> = Map(),
+  pub readonly backlog: Backlog,
+  pub readonly durable_span: Span,  // the records as of the last durable transaction
   copy_order: [CheckpointCopy; 2],
   progress: Progress? = none,
   pub readonly history: ProofOnly<History>,
@@ -102,7 +106,7 @@ pub fn Journal.resume(recovered: Recovered, run: RunId) -> Journal {
   claim result.layout == recovered.layout and result.checkpointed == recovered.checkpoint.last
 
   log = recovered.kept.map(found => Logged { entry: found.entry, end: found.end, writes: 0 })
-  var held = Map<Page, Held>()
+  var held = Map<Page, Held>(), backlog = Backlog(recovered.checkpoint.records)
   spec history = recovered.history()
   for i, logged in log {
     invariant holds_replacements(
@@ -113,6 +117,7 @@ pub fn Journal.resume(recovered: Recovered, run: RunId) -> Journal {
     )
 
     hold_back(edit held, logged.entry)
+    if logged.entry.batch is some(batch) { backlog.add(batch) }
   }
 
   // The copy that recovery didn't read may be torn, so that one is written first.
@@ -146,6 +151,8 @@ pub fn Journal.resume(recovered: Recovered, run: RunId) -> Journal {
     head: log.last()?.end else tail,
     log,
     held,
+    durable_span: backlog.span,
+    backlog,
     copy_order,
     history: proof_only(history),
     landed: proof_only(recovered.checkpoint),
@@ -156,8 +163,8 @@ pub fn Journal.committed(self) -> Number { @checkpointed + @log.size }
 pub fn Journal.durable(self) -> Number { @checkpointed + @safe_count }
 pub fn Journal.held_pages(self) -> Size { @held.size }
 
-pub fn Journal.prepare(self, edits: Map<Page, Edit>) -> Prepared {
-  entries.prepare(@run, @committed() + 1, @durable(), edits)
+pub fn Journal.prepare(self, edits: Map<Page, Edit>, batch: Batch? = none) -> Prepared {
+  entries.prepare(@run, @committed() + 1, @durable(), edits, batch)
 }
 
 pub fn Journal.has_room_for(self, transaction: Prepared) -> Bool {
@@ -208,6 +215,7 @@ pub fn Journal.append(edit self, take transaction: Prepared) {
   @head += transaction.log_blocks()
   spec held = @held
   hold_back(edit @held, transaction.entry)
+  if transaction.entry.batch is some(batch) { @backlog.add(batch) }
 
   spec step = Step {
     entry: transaction.entry,
@@ -227,7 +235,11 @@ pub fn Journal.append(edit self, take transaction: Prepared) {
 pub fn Journal.listen(edit self, wait: Bool) {
   spec before = @state()
   @outbox.listen(wait)
-  while @log.get(@safe_count) is some(next) and next.writes <= @outbox.safe { @safe_count += 1 }
+  while @log.get(@safe_count) is some(next) and next.writes <= @outbox.safe {
+    if next.entry.batch is some(batch) { @durable_span = batch.span }
+    @safe_count += 1
+  }
+
   proof safety.takes_notices(before, @outbox, @checkpointed + @safe_count)
 }
 
@@ -251,7 +263,14 @@ pub fn Journal.begin_checkpoint(edit self, take in_use: List<u8>) {
     and progress.copies_sent == 0
     and progress.writes == @outbox.sent
 
-  checkpoint = Checkpoint { run: @run, last: @durable(), log_position: @durable_end(), in_use }
+  checkpoint = Checkpoint {
+    run: @run,
+    last: @durable(),
+    log_position: @durable_end(),
+    in_use,
+    records: @backlog.summary(@durable_span),
+  }
+
   spec before = @state()
   prove every page: Page {
     latest_change(@log[..@safe_count], 0, page)
@@ -262,6 +281,7 @@ pub fn Journal.begin_checkpoint(edit self, take in_use: List<u8>) {
 
   proof safety.may_overwrite(before)
   overwrite_pages(edit @outbox, @layout, @log[..@safe_count])
+  write_segments(edit @outbox, @layout, @backlog, @durable_span)
   progress = Progress { checkpoint, covers: @safe_count, copies_sent: 0, writes: @outbox.sent }
   proof safety.overwrites(before, @outbox, progress)
   @progress = progress
@@ -312,6 +332,7 @@ pub fn Journal.advance_checkpoint(edit self) -> Bool {
   @landed = proof_only(progress.checkpoint)
   @is_open = proof_only(true)
   let_go(edit @held, @checkpointed)
+  @backlog.let_go(progress.checkpoint.records.unfinished.index)
   @progress = none
   true
 }

@@ -1,5 +1,6 @@
 import ./drive { Drive }
 import ./fake_drive { FakeDrive }
+import ./records { RecordText, read_segment }
 
 const small = Layout { pages: 8, log_blocks: 4 }
 
@@ -90,4 +91,48 @@ test "a checkpoint overwrites only what's durable, then saves each copy, then fr
   expect entries.read_page(small, 0) == "three".bytes and journal.read(0) == "four".bytes
   expect checkpoints.read(small, each(CheckpointCopy.all))
     == Checkpoint { run: 1, last: 3, log_position: 3, in_use: [1] }
+}
+
+const with_ring = Layout { pages: 8, log_blocks: 8, record_bytes: 8064 }
+
+fn journal_with_ring() -> Journal {
+  checkpoint = Checkpoint { run: 1, last: 0, log_position: 0, in_use: [0] }
+  Journal.resume(Recovered { layout: with_ring, checkpoint, source: :first, kept: [] }, 1)
+}
+
+// Commits a record that costs 3,008 bytes, and drops all the others.
+fn Journal.replace_records(edit self) {
+  first = @backlog.span.next
+  texts: List<RecordText> = [List.filled(3000, u8(first.number))]
+  @append(@prepare(Map(), Batch { texts, span: Span { first, next: first.after(3000) } }))
+}
+
+test "a checkpoint writes the full segments that its own records need, and carries the rest"
+    with Drive = FakeDrive {} {
+  var journal = journal_with_ring()
+  for _ in 0..5 { journal.replace_records() }
+  Drive.land(_ => true)
+  journal.listen(wait: false)
+  span = journal.backlog.span
+  for _ in 0..2 { journal.replace_records() }
+  expect journal.durable_span == span
+  expect Drive.history.all(drive => drive.pending.all(write => write.at < with_ring.pages_start()))
+
+  // Record 5 starts in segment 2, and ends in segment 3.
+  journal.begin_checkpoint([0])
+  expect Drive.now.pending
+      .filter(write => write.at >= with_ring.pages_start())
+      .map(write => write.at)
+    == [with_ring.segment_address(2)]
+  expect read_segment(with_ring, 2) == journal.backlog.full_segment(2)
+
+  while not journal.advance_checkpoint() {
+    expect journal.backlog.from == 0
+    journal.listen(wait: true)
+  }
+
+  expect journal.backlog.from == 3
+  expect checkpoints.read(with_ring, each(CheckpointCopy.all)) is some(saved)
+    and saved.records.span == span
+    and saved.records.unfinished.bytes == List.filled(5 * 3008 - 3 * 4032, u8(5))
 }

@@ -20,6 +20,7 @@ claim never uses Drive.flush except [Engine.open]
 claim never uses Drive.write except [
   Journal.append,
   journal.overwrite_pages,
+  journal.write_segments,
   Journal.advance_checkpoint,
 ]
 
