@@ -42,6 +42,11 @@ test "a segment reads back from the ring, but not as one of another lap" {
 
 test "the largest segment fits in a block" {
   mark = Mark { number: 1 << 56, position: 1 << 56 }
-  largest = Segment { index: 1 << 56, mark, bytes: List.filled(segment_bytes, u8(255)) }
+  largest = Segment {
+    index: (1 << 56) / segment_bytes,
+    mark,
+    bytes: List.filled(segment_bytes, u8(255)),
+  }
+
   expect largest.seal().size == block_bytes
 }

@@ -53,6 +53,8 @@ pub fn Span.allows(self, batch: Batch, room: Size) -> Bool {
 // The mark is that of the first record that starts in this segment or after it. So a reader can
 // start at any segment, whatever has become of the others.
 pub data Segment { index: Size, mark: Mark, bytes: List<u8> }
+  where index * segment_bytes <= mark.position
+
 pub Segment is Bytes { is_saved = true }
 
 pub fn Segment.seal(self) -> List<u8> { sealed.seal(bytes.encode(self)) }
