@@ -1,4 +1,5 @@
-// The storage engine: numbered pages, changed by transactions that are kept in order.
+// The storage engine: numbered pages and a rolling history of records, changed by transactions that
+// are kept in order.
 import ./checkpoints { Number, RunId }
 import ./drive { Drive, DriveError }
 import ./entries { Change, Contents, Edit, Entry, Prepared, is_recorded }
@@ -6,11 +7,17 @@ import ./history { History, begins, extend }
 import ./image { Image, reads_from }
 import ./journal { Journal }
 import ./layout { Page }
+import ./reader { Cursor, Reader }
+import ./records { Batch, RecordNumber, RecordText, Span }
 import ./recovery { Damage, Recovered }
 import ./space { Space, Use }
 
 // A request that was turned down. The store and the open transaction are as they were.
-pub type Refusal = no_such_page(Page) | full | too_large_for_log(blocks: Size)
+pub type Refusal =
+  | no_such_page(Page)
+  | full
+  | too_large_for_log(blocks: Size)
+  | too_large_for_room(bytes: Size)
 
 pub Refusal is Shown {
   fn text(self) -> LogLine {
@@ -18,6 +25,7 @@ pub Refusal is Shown {
       :no_such_page(page) => "page {page} isn't in use"
       :full => "the store is full"
       :too_large_for_log(blocks) => "the transaction needs {blocks} blocks, and the log has fewer"
+      :too_large_for_room(bytes) => "the transaction's records would cost {bytes} bytes, and the store's room for records is less"
     }
   }
 }
@@ -26,6 +34,8 @@ pub type Engine {
   pub readonly journal: Journal,
   space: Space,
   draft: Map<Page, Edit> = Map(),  // the open transaction
+  batch: Batch? = none,            // and its records
+  oldest: Reader = Reader(),       // for the records that roll off
 }
   claim every page, drafted in @draft {
     if drafted is :add(_) {
@@ -152,7 +162,7 @@ pub fn Engine.has(self, page: Page) -> Bool {
   if @draft.get(page) is some(drafted) { drafted is not :free } else { @space.is_live(page) }
 }
 
-pub fn Engine.has_uncommitted_edits(self) -> Bool { not @draft.is_empty() }
+pub fn Engine.has_uncommitted_edits(self) -> Bool { not @draft.is_empty() or @batch is not none }
 
 // Returns the page as the open transaction sees it, or none if it isn't in use.
 pub fn Engine.get(self, page: Page) -> List<u8>? {
@@ -211,7 +221,36 @@ pub fn Engine.free(edit self, page: Page) {
   }
 }
 
+// The records that are held, as the open transaction sees them.
+pub fn Engine.span(self) -> Span { @batch?.span else @journal.backlog.span }
+
+// Adds a record, and drops the fewest of the oldest that make room for it.
+pub fn Engine.append_record(edit self, take text: RecordText) -> RecordNumber {
+  held = @span()
+  next = held.next.after(text.size)
+  own_cost = next.position - @journal.backlog.span.next.position
+  if own_cost > @journal.layout.record_bytes { fail Refusal.too_large_for_room(own_cost) }
+
+  span = @oldest.roll(@journal.layout, @journal.backlog, Span { first: held.first, next })
+  var texts = if @batch.take() is some(batch) { take batch.texts } else { [] }
+  texts.push(text)
+  @batch = Batch { texts, span }
+  held.next.number
+}
+
+// Starts at this record, or at the oldest if it has gone. An edit or a commit ends a cursor's use.
+pub fn Engine.cursor(self, from: RecordNumber) -> Cursor {
+  Cursor(@journal.layout, @journal.backlog, max(from, @span().first.number))
+}
+
+// Returns the text of the record that the cursor is at, or none if that's damaged.
+pub fn Engine.next_record(self, edit cursor: Cursor) -> List<u8>? {
+  drafted = if @batch is some(batch) { batch.texts[..] } else { [] }
+  cursor.next(@journal.layout, @journal.backlog, drafted)
+}
+
 pub fn Engine.abort(edit self) {
+  @batch = none
   for page, drafted in replace(edit @draft, Map()) {
     if drafted is :add(_) { @space.cancel_reservation(page) }
   }
@@ -247,7 +286,7 @@ fn Engine.prepare_to_fit(edit self) -> Prepared {
   loop {
     invariant identical(@journal.history, old @journal.history) and identical(@draft, old @draft)
 
-    transaction = @journal.prepare(@draft)
+    transaction = @journal.prepare(@draft, @batch)
     blocks = transaction.log_blocks()
     if blocks > @journal.layout.log_blocks { fail Refusal.too_large_for_log(blocks) }
     if @journal.has_room_for(transaction) { return transaction }
@@ -275,6 +314,7 @@ fn Engine.append(edit self, take transaction: Prepared) {
 
   apply(edit @space, transaction.entry)
   @draft.clear()
+  @batch = none
   @journal.append(transaction)
 }
 

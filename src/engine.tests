@@ -1,8 +1,8 @@
 import ./checkpoints { empty_store_header }
 import ./drive { DriveError }
 import ./fake_drive { FakeDrive }
-import ./layout { BlockCount, Layout }
-import ./records { Batch, Mark, Span, first_mark }
+import ./layout { BlockCount, Layout, Room }
+import ./records { Mark, first_mark }
 
 fn empty_drive(pages: BlockCount, log_blocks: BlockCount) -> FakeDrive {
   FakeDrive.holding(empty_store_header(Layout { pages, log_blocks }))
@@ -173,4 +173,50 @@ test "a logged transaction whose records don't add up is reported as damage" {
     journal.append(journal.prepare(Map(), Batch { texts: [[1]], span: Span { first, next } }))
     expect Engine.open() fails Damage.impossible_entry(1)
   }
+}
+
+fn drive_with_room(record_bytes: Room, log_blocks: BlockCount = 8) -> FakeDrive {
+  FakeDrive.holding(empty_store_header(Layout { pages: 2, log_blocks, record_bytes }))
+}
+
+fn Engine.all_records(self) -> List<Text> {
+  var cursor = @cursor(0), lines = List<Text>()
+  while cursor.number < @span().next.number {
+    number = cursor.number
+    contents = @next_record(edit cursor) else panic("record {number} is damaged")
+    lines.push("{number}: {contents.utf8_lossy()}")
+  }
+
+  lines
+}
+
+test "an append drops the fewest records that make room, and an abort brings them back"
+    with Drive = drive_with_room(30) {
+  var engine = Engine.open()
+  for n, contents in ["ab", "cd", "ef"] { expect engine.append_record(text(contents)) == n + 1 }
+  expect engine.has_uncommitted_edits() and engine.commit() == 1
+  expect engine.append_record(text("gh")) == 4
+  expect engine.all_records() == ["2: cd", "3: ef", "4: gh"]
+  expect engine.append_record(text("ijk")) == 5 and engine.all_records() == ["4: gh", "5: ijk"]
+  engine.abort()
+  expect engine.all_records() == ["1: ab", "2: cd", "3: ef"] and not engine.has_uncommitted_edits()
+  expect engine.append_record(text("")) == 4
+}
+
+test "a transaction's own records may fill the room, but not exceed it"
+    with Drive = drive_with_room(20) {
+  var engine = Engine.open()
+  expect engine.append_record(text("old")) == 1 and engine.commit() == 1
+  expect engine.append_record(text("ab")) == 2
+  expect engine.append_record(text("cde")) fails Refusal.too_large_for_room(21)
+  expect engine.append_record(text("cd")) == 3 and engine.commit() == 2
+  engine.close()
+  expect Engine.open().all_records() == ["2: ab", "3: cd"]
+}
+
+test "a transaction's records have to fit in the log" with Drive = drive_with_room(10_000, 1) {
+  var engine = Engine.open()
+  expect engine.append_record(text("x".repeat(4000))) == 1 and engine.commit() == 1
+  expect engine.append_record(text("x".repeat(4080))) == 2
+  expect engine.commit() fails Refusal.too_large_for_log(2)
 }

@@ -1,7 +1,7 @@
 // Finds records in the stream, whether they're in the ring or still in the backlog.
 import ./backlog { Backlog }
 import ./layout { Layout, max_page_bytes, segment_bytes }
-import ./records { Mark, RecordNumber, Segment, length_bytes, read_segment }
+import ./records { Mark, RecordNumber, RecordText, Segment, Span, length_bytes, read_segment }
 
 // It keeps the last segment that it read from the ring. A full segment never changes.
 pub type Reader { cached: Segment? = none }
@@ -50,12 +50,20 @@ fn Reader.first_mark(edit self, layout: Layout, backlog: Backlog, from: Size, to
 }
 
 // Steps over one record. If its length is damaged, that takes the others in the damage with it.
-pub fn Reader.skip(edit self, layout: Layout, backlog: Backlog, mark: Mark) -> Mark {
+fn Reader.skip(edit self, layout: Layout, backlog: Backlog, mark: Mark) -> Mark {
   require mark.number < backlog.span.next.number
 
   if @following(layout, backlog, mark) is some(next) { return next }
   end = backlog.span.next
   @first_mark(layout, backlog, mark.segment() + 1, end.segment() + 1) else end
+}
+
+// Drops the fewest of the span's oldest records that make it fit the room. Those after the
+// backlog's have to fit by themselves.
+pub fn Reader.roll(edit self, layout: Layout, backlog: Backlog, span: Span) -> Span {
+  var rolled = span
+  while rolled.cost() > layout.record_bytes { rolled.first = @skip(layout, backlog, rolled.first) }
+  rolled
 }
 
 // Returns the last mark that a segment has for this record or an earlier one, by a binary search.
@@ -88,12 +96,18 @@ pub fn Cursor.new(layout: Layout, backlog: Backlog, number: RecordNumber) -> Cur
   Cursor { number, mark, reader }
 }
 
-// Returns the next record's text, or none if it's damaged.
-pub fn Cursor.next(edit self, layout: Layout, backlog: Backlog) -> List<u8>? {
-  require @number < backlog.span.next.number
+// Returns the next record's text, or none if it's damaged. The drafted ones follow the backlog's.
+pub fn Cursor.next(
+  edit self,
+  layout: Layout,
+  backlog: Backlog,
+  drafted: [RecordText],
+) -> List<u8>? {
+  require @number < backlog.span.next.number + drafted.size
 
   wanted = @number
   @number += 1
+  if drafted.get(wanted - backlog.span.next.number) is some(text) { return copy text }
   while @mark.number < wanted { @mark = @reader.skip(layout, backlog, @mark) }
   if @mark.number > wanted { return none }
   start = @mark.position + length_bytes

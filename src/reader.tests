@@ -1,7 +1,7 @@
 import random
 import ./drive { Drive }
 import ./fake_drive { FakeDrive }
-import ./records { Batch, RecordText, Span, first_mark, no_records }
+import ./records { Batch, first_mark, no_records }
 
 const roomy = Layout { pages: 1, log_blocks: 1, record_bytes: 1 << 20 }
 
@@ -46,7 +46,7 @@ test "from any record on, damage costs just those that have bytes in it" (seed: 
       for n in from..sample.texts.size {
         (start, end) = (sample.marks[n].position, sample.marks[n + 1].position)
         is_hit = spoiled.any(index => start < (index + 1) * 4032 and end > index * 4032)
-        expect cursor.next(roomy, sample.backlog)
+        expect cursor.next(roomy, sample.backlog, [])
           == if is_hit { none } else { some(sample.texts[n]) }
       }
     }
@@ -58,11 +58,14 @@ test "finding a record reads few segments, and going on reads each one once" {
   from = each(1, 10_000, 19_000)
   with Drive = copy sample.drive {
     var cursor = Cursor(roomy, sample.backlog, from)
-    expect cursor.next(roomy, sample.backlog) == sample.texts[from - 1]
+    expect cursor.next(roomy, sample.backlog, []) == sample.texts[from - 1]
     to_find = Drive.read.calls.size
     expect to_find <= 10
 
-    for text in sample.texts[from..from + 840] { expect cursor.next(roomy, sample.backlog) == text }
+    for text in sample.texts[from..from + 840] {
+      expect cursor.next(roomy, sample.backlog, []) == text
+    }
+
     expect Drive.read.calls.size - to_find == 10
   }
 }
