@@ -27,14 +27,15 @@ claim never uses Drive.write except [
 // The outbox only sends a block once its last write has been announced.
 claim never uses Drive.write except [Outbox.send_block]
 
-// A journaled store of pages that stays consistent without waiting for its drive to flush.
+// A journaled store of pages and records that stays consistent without waiting for its drive to
+// flush.
 type Command =
   | create(store: cli.File, Sizes)  // make an empty store in the folder STORE
   // recover the store, and carry out requests from standard input
   | run(store: cli.File, Simulation)
   // recover the store, and print the last transaction kept
   | recover(store: cli.File, Recovery)
-  | dump(store: cli.File)  // do the same, and then print every page that's in use
+  | dump(store: cli.File)  // do the same, and then print every page that's in use, and the records
 
 data Sizes {
   pages: BlockCount = 16_384,     // how many pages the store can hold
@@ -77,20 +78,21 @@ fn run(folder: Path, simulation: Simulation) {
   })
 }
 
-fn inspect(folder: Path, shows_pages: Bool = false, accepts_loss: Bool = false) {
+fn inspect(folder: Path, shows_contents: Bool = false, accepts_loss: Bool = false) {
   defaults = Simulation {}
   store_folder.with_drive(folder, defaults.cache, defaults.seed, (edit simulated) => {
     with Drive = edit simulated {
       engine = Engine.open(accepts_loss)
       session.report_recovery(engine)
-      if shows_pages { show_pages(engine) }
+      if shows_contents { show_contents(engine) }
     }
   })
 }
 
-fn show_pages(engine: Engine) {
+fn show_contents(engine: Engine) {
   var exit_code: u8 = 0
   session.show_every_page(engine, damage => { exit_code = report(store_failed, "{damage}") })
+  session.show_every_record(engine, damage => { exit_code = report(store_failed, "{damage}") })
   if exit_code != 0 { fail AlreadyReported { exit_code } }
 }
 
@@ -106,7 +108,7 @@ fn carry_out(command: Command) {
       store_folder.create(folder_of(store), Layout { pages, log_blocks, record_bytes })
     :run(store, simulation) => run(folder_of(store), simulation)
     :recover(store, options) => inspect(folder_of(store), accepts_loss: options.accept_loss)
-    :dump(store) => inspect(folder_of(store), shows_pages: true)
+    :dump(store) => inspect(folder_of(store), shows_contents: true)
   }
 }
 

@@ -8,6 +8,7 @@ import ./history { History, Step }
 import ./image { Image, reads_from }
 import ./layout { CheckpointCopy, Layout, Page, read_label }
 import ./promise { Promise }
+import ./records { RecordNumber }
 import ./sealed
 
 // Something that no power cut could have caused.
@@ -17,6 +18,7 @@ pub type Damage =
   | impossible_entry(Number)
   | lost_transaction(Number)
   | bad_page(Page)
+  | bad_record(RecordNumber)
 
 pub Damage is Shown {
   fn text(self) -> LogLine {
@@ -26,6 +28,7 @@ pub Damage is Shown {
       :impossible_entry(number) => "transaction {number} doesn't fit the store"
       :lost_transaction(number) => "durable transaction {number} is damaged; to drop it and all that follow, run `cabinet recover STORE --accept-loss`"
       :bad_page(page) => "page {page} is damaged"
+      :bad_record(number) => "record {number} is damaged"
     }
   }
 }

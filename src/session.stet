@@ -8,6 +8,7 @@ import ./drive { DriveError }
 import ./engine { Engine, Refusal }
 import ./journal { Journal }
 import ./layout { Page, max_page_bytes }
+import ./records { RecordNumber }
 import ./recovery { Damage }
 import ./requests { Mistake, Request }
 import ./shutdown { Shutdown }
@@ -17,6 +18,10 @@ const max_line_bytes = max_page_bytes + 64
 
 const chunk_bytes = 1 << 16
 const poll_interval = 250ms
+
+// Records are printed as many lines at a time as fit in this. A pipe takes that whole or not at
+// all.
+const piece_bytes = 4096
 
 pub data BadLine { number: Size, reason: LogLine }
 
@@ -109,6 +114,12 @@ fn carry_out(edit engine: Engine, edit shutdown: Shutdown, request: Request) -> 
     :set(page, contents) => engine.set(page, contents)
     :free(page) => engine.free(page)
     :get(page) => reply(edit engine, edit shutdown, page_line(engine, page))
+    :append(text) => {
+      number = engine.append_record(text)
+      reply(edit engine, edit shutdown, "record {number}")
+    }
+    :read(from, count) => reply_with_records(edit engine, edit shutdown, from, count)
+    :records => reply(edit engine, edit shutdown, records_line(engine))
     :commit => {
       number = engine.commit()
       reply(edit engine, edit shutdown, "ordered {number}")
@@ -143,6 +154,65 @@ pub fn show_every_page(engine: Engine, on_damage: fn(Damage)) {
 fn page_line(engine: Engine, page: Page) -> List<u8> {
   contents = engine.get(page) else return concat(["{page} is unused"])
   concat(["{page}: ", contents])
+}
+
+// Goes on past a damaged record too.
+pub fn show_every_record(engine: Engine, on_damage: fn(Damage)) {
+  var cursor = engine.cursor(0), piece = List<u8>()
+  for number in cursor.number..engine.span().next.number {
+    if engine.next_record(edit cursor) is some(text) {
+      if add_line(edit piece, record_line(number, text)) is some(full) { print_line(full) }
+    } else {
+      if not piece.is_empty() { print_line(replace(edit piece, [])) }
+      on_damage(:bad_record(number))
+    }
+  }
+
+  if not piece.is_empty() { print_line(piece) }
+}
+
+// A signal cuts a long reply short, or else the reader could hold up a shutdown for hours.
+fn reply_with_records(
+  edit engine: Engine,
+  edit shutdown: Shutdown,
+  from: RecordNumber,
+  count: Size?,
+) {
+  var cursor = engine.cursor(from), piece = List<u8>()
+  next = engine.span().next.number
+  end = if count is some(most) { min(cursor.number + most, next) } else { next }
+  for number in cursor.number..end {
+    line = match engine.next_record(edit cursor) {
+      some(text) => record_line(number, text)
+      none => concat(["{Damage.bad_record(number)}"])
+    }
+
+    full = add_line(edit piece, line) else continue
+    reply(edit engine, edit shutdown, full)
+    if shutdown.is_asked_for() { return }
+  }
+
+  if add_line(edit piece, "end") is some(full) { reply(edit engine, edit shutdown, full) }
+  reply(edit engine, edit shutdown, piece)
+}
+
+// If the line doesn't fit, this starts a new piece with it, and returns the full one.
+fn add_line(edit piece: List<u8>, line: [u8]) -> List<u8>? {
+  if not piece.is_empty() {
+    if piece.size + line.size + 2 > piece_bytes { return replace(edit piece, copy line) }
+    piece.push('\n')
+  }
+
+  piece.extend(line)
+  none
+}
+
+fn record_line(number: RecordNumber, text: [u8]) -> List<u8> { concat(["record {number}: ", text]) }
+
+fn records_line(engine: Engine) -> Text {
+  span = engine.span()
+  durable = engine.journal.durable_span.next.number - 1
+  "first {span.first.number}, next {span.next.number}, durable {durable}"
 }
 
 fn status_line(journal: Journal) -> Text {

@@ -51,6 +51,9 @@ table Ask        | line: Str {
   commit         | "commit"
   commit_durable | "commit durable"
   add            | "add a\nabort"
+  append         | "append a\nabort"
+  read           | "read 0"
+  records        | "records"
   sync           | "sync"
   status         | "status"
 }
@@ -67,7 +70,7 @@ test "however slow its input and its reader are, a session keeps listening to th
   }
 
   reader = SlowReader { pauses: exchanges.map(exchange => exchange.before_reply) }
-  fake = FakeDrive.holding(empty_store_header(Layout { pages: 2, log_blocks: 16 }))
+  fake = FakeDrive.holding(empty_store_header(Layout { pages: 2, log_blocks: 16, record_bytes: 9 }))
   with Stdin = take input, Stdout = take reader, Drive = take fake {
     with Drive = WatchedDrive { listened_at: Clock.monotonic() } {
       var engine = Engine.open()
