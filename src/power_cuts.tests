@@ -1,28 +1,38 @@
 // Runs the engine beside a plain model, and cuts the power at every moment of the run.
+import bytes as binary
 import random
 import ./checkpoints { Checkpoint, empty_store_header }
 import ./drive { Drive, block_bytes }
 import ./engine { Engine, Refusal }
 import ./entries
 import ./fake_drive { FakeDrive, Fate, Snapshot, Write }
-import ./layout { Layout, Page }
+import ./layout { Layout, Page, segment_bytes }
+import ./records { Segment }
 import ./recovery { Damage }
+import ./sealed
 
 type Pages = Map<Size, List<u8>>
 type Slot = Int where 0 <= it < 4
+type Length = Int where 0 <= it <= 4080
 
 type Step =
   | add(is_large: Bool)
   | set(Slot, is_large: Bool)
   | free(Slot)
+  | append(Length)
   | commit
   | commit_durably
   | abort
 
-// What a user knows: the pages after each transaction, and which was last called durable.
+// The pages, and every record that has been appended, of which the first `dropped` have rolled off.
+data Store { pages: Pages = Pages(), records: List<Frozen<List<u8>>> = [], dropped: Int = 0 }
+
+fn cost_of(texts: [Frozen<List<u8>>]) -> Int { texts.sum(text => text.value.size + 8) }
+
+// What a user knows: the store after each transaction, and which was last called durable.
 data Model {
   usable: List<Page>,  // The steps only touch these. Any others are in use from the start.
-  states: List<Frozen<Pages>> = [Frozen.of(Pages())],
+  states: List<Frozen<Store>> = [Frozen.of(Store {})],
   promised: Int = 0,
 }
 
@@ -39,13 +49,19 @@ fn contents(kind: u8, number: Int, step: Int, is_large: Bool) -> List<u8> {
   bytes
 }
 
-fn pages_of(engine: Engine, model: Model) -> Pages {
+fn expect_store(engine: Engine, model: Model, expected: Store) {
   var pages = Pages()
   for page in model.usable {
-    if engine.get(page) is some(bytes) { pages[page] = bytes }
+    if engine.get(page) is some(found) { pages[page] = found }
   }
 
-  pages
+  expect pages == expected.pages
+  var cursor = engine.cursor(0)
+  expect cursor.number == expected.dropped + 1
+  expect engine.span().next.number == expected.records.size + 1
+  for text in expected.records[expected.dropped..] {
+    expect engine.next_record(edit cursor) == text.value
+  }
 }
 
 // Opens the store, and checks that it holds a prefix with every transaction that was promised.
@@ -53,7 +69,7 @@ fn open_and_check(model: Model) -> Engine {
   engine = Engine.open()
   kept = engine.journal.committed()
   expect model.promised <= kept < model.states.size
-  expect pages_of(engine, model) == model.states[kept].value
+  expect_store(engine, model, model.states[kept].value)
   for page in 0..engine.journal.layout.pages {
     if not engine.has(page) { expect model.usable.has(page) }
   }
@@ -61,38 +77,50 @@ fn open_and_check(model: Model) -> Engine {
   engine
 }
 
-fn take_step(edit engine: Engine, edit model: Model, edit draft: Pages, step: Step, index: Int) {
+fn take_step(edit engine: Engine, edit model: Model, edit draft: Store, step: Step, index: Int) {
   number = model.states.size
   committed = copy model.states[number - 1].value
   match step {
     :add(is_large) => {
       bytes = contents('a', number, index, is_large)
       page = engine.add(bytes) catch Refusal.full {
-        expect Set.of(draft.keys() + committed.keys()).size == model.usable.size
+        expect Set.of(draft.pages.keys() + committed.pages.keys()).size == model.usable.size
         return
       }
 
-      expect not draft.has(page) and not committed.has(page)
-      draft[page] = bytes
+      expect not draft.pages.has(page) and not committed.pages.has(page)
+      draft.pages[page] = bytes
     }
     :set(slot, is_large) => {
       page = model.usable[slot]
-      bytes = contents(if committed.has(page) { 's' } else { 'a' }, number, index, is_large)
-      if not draft.has(page) {
+      bytes = contents(if committed.pages.has(page) { 's' } else { 'a' }, number, index, is_large)
+      if not draft.pages.has(page) {
         expect engine.set(page, bytes) fails Refusal.no_such_page(_)
         return
       }
 
       engine.set(page, bytes)
-      draft[page] = bytes
+      draft.pages[page] = bytes
     }
     :free(slot) => {
       page = model.usable[slot]
-      if draft.swap_remove(page) is none {
+      if draft.pages.swap_remove(page) is none {
         expect engine.free(page) fails Refusal.no_such_page(_)
       } else {
         engine.free(page)
       }
+    }
+    :append(length) => {
+      var rng = random.new(1000 * number + index)
+      (text, room) = (rng.bytes(length), engine.journal.layout.record_bytes)
+      if cost_of(draft.records[committed.records.size..]) + length + 8 > room {
+        expect engine.append_record(text) fails Refusal.too_large_for_room(_)
+        return
+      }
+
+      draft.records.push(Frozen.of(text))
+      while cost_of(draft.records[draft.dropped..]) > room { draft.dropped += 1 }
+      expect engine.append_record(text) == draft.records.size
     }
     :commit | :commit_durably => {
       expect engine.commit() == number
@@ -126,11 +154,12 @@ fn run(take fake: FakeDrive, take model: Model, steps: [Step]) -> List<Instant> 
   for index, step in steps {
     with Drive = edit fake {
       take_step(edit engine, edit model, edit draft, step, index)
-      expect pages_of(engine, model) == draft
+      expect_store(engine, model, draft)
     }
 
     note_history(edit instants, edit fake, model)
     model.promised = engine.journal.durable()
+    expect engine.journal.durable_span.next.number - 1 == model.states[model.promised].records.size
     instants.push(Instant { drive: fake.now, model })
   }
 
@@ -148,18 +177,33 @@ fn kept_after_cut(instant: Instant, fate: fn(Int) -> Fate) -> Int {
   }
 }
 
-// Checks each write to a page that's on its way, against what's kept if nothing more lands.
-fn check_pending_page_writes(layout: Layout, instant: Instant) {
+// Checks each write to a page or the ring that's on its way, against what's kept if nothing more
+// lands.
+fn check_pending_writes(layout: Layout, instant: Instant) {
   safe = kept_after_cut(instant, _ => :lost)
   for write in instant.drive.pending.filter(write => write.at >= layout.pages_start()) {
+    if write.at >= layout.ring_start() {
+      check_segment_write(layout, write, instant.model.states[safe].value)
+      continue
+    }
+
     page = write.at - layout.pages_start()
     (kind, number) = (write.block[16], Int(write.block[17]))
     if kind == 's' {
       expect number <= safe
     } else if safe < number {
-      expect instant.model.states[safe..number].all(pages => not pages.has(page))
+      expect instant.model.states[safe..number].all(store => not store.pages.has(page))
     }
   }
+}
+
+// It only has records that are safe, and what it goes over can't come back.
+fn check_segment_write(layout: Layout, write: Write, safe: Store) {
+  payload = write.block[sealed.header_bytes..sealed.header_bytes + Int(write.block.load_le64(8))]
+  segment = binary.try_decode<Segment>(payload) else panic("that isn't a segment")
+  end = (segment.index + 1) * segment_bytes
+  expect end <= cost_of(safe.records)
+  expect end - layout.ring_blocks() * segment_bytes <= cost_of(safe.records[..safe.dropped])
 }
 
 fn empty_drive(layout: Layout, eagerness: F64, seed: Int) -> FakeDrive {
@@ -177,15 +221,17 @@ fn any_fate(edit rng: random.Rng) -> Fate {
 
 // The log has room for the largest transaction that the steps can make.
 const small = Layout { pages: 4, log_blocks: 4 }
+const small_with_room = Layout { pages: 4, log_blocks: 6, record_bytes: 2 * segment_bytes }
 
-test "any steps survive a power cut at any moment" (steps: [Step; 12], seed: u8, is_eager: Bool) {
+test "any steps survive a power cut at any moment" (steps: [Step; 14], seed: u8, is_eager: Bool) {
   var rng = random.new(seed)
+  layout = each(small, small_with_room)
   for instant in run(
-    empty_drive(small, if is_eager { 0.7 } else { 0.0 }, seed),
-    Model(small),
+    empty_drive(layout, if is_eager { 0.7 } else { 0.0 }, seed),
+    Model(layout),
     steps,
   ) {
-    check_pending_page_writes(small, instant)
+    check_pending_writes(layout, instant)
     _ = kept_after_cut(instant, _ => any_fate(edit rng))
   }
 }
@@ -236,6 +282,23 @@ test "every mix of a write's old and new sectors leaves a prefix" {
   }
 }
 
+// The ring has two blocks, and these records take it around twice.
+test "every combination of lost, landed and damaged writes leaves the records whole" {
+  set_time_limit(120s)
+  layout = Layout { pages: 1, log_blocks: 4, record_bytes: 2 * segment_bytes }
+  steps =
+    [3000, 40, 4080, 3000, 0, 4080, 3000].flat_map(length => [Step.append(length), Step.commit])
+  damaged = each(Fate.garbled, Fate.torn(0b0000_1111), Fate.torn(0b1111_1110))
+  instants = run(empty_drive(layout, 0.0, each(0..3)), Model(layout), steps)
+  expect instants.any(
+    instant => instant.drive.pending.any(write => write.at >= layout.ring_start())
+  )
+  for instant in instants {
+    check_pending_writes(layout, instant)
+    cut_in_every_way(instant, [:lost, :landed, damaged])
+  }
+}
+
 // The next run reads the dead one's pending writes as if they had landed, and reports them as kept.
 test "what's kept after a kill survives a power cut, though it was still in the drive's cache" {
   set_time_limit(120s)
@@ -248,7 +311,11 @@ test "what's kept after a kill survives a power cut, though it was still in the 
   }
 }
 
-fn any_step(edit rng: random.Rng) -> Step {
+fn any_step(edit rng: random.Rng, layout: Layout) -> Step {
+  if layout.record_bytes > 0 and rng.chance(0.4) {
+    return :append(if rng.chance(0.2) { 4024 } else { rng.below(min(layout.record_bytes, 4081)) })
+  }
+
   (slot, is_large) = (rng.below(4), rng.chance(0.3))
   match rng.below(20) {
     0..=3 => :add(is_large)
@@ -262,16 +329,27 @@ fn any_step(edit rng: random.Rng) -> Step {
 
 test "a store survives one power cut or kill after another, even during recovery" {
   set_time_limit(120s)
-  kill_chance = each(0.0, 0.5)
-  var rng = random.new(each(0..20))
   layout = Layout { pages: each(4, 12), log_blocks: each(4, 13) }
+  cut_again_and_again(layout, kill_chance: each(0.0, 0.5), seed: each(0..20))
+}
+
+test "so do its records, whether the ring has one block or several, and is tight or not" {
+  set_time_limit(120s)
+  record_bytes = each(100, segment_bytes, 2 * segment_bytes + 1, 4 * segment_bytes)
+  layout = Layout { pages: 4, log_blocks: each(8, 30), record_bytes }
+  cut_again_and_again(layout, kill_chance: 0.3, seed: each(0..8))
+}
+
+fn cut_again_and_again(layout: Layout, kill_chance: F64, seed: Int) {
+  var rng = random.new(seed)
   var fake = empty_drive(layout, 0.0, 0), model = Model(layout)
   for _ in 0..12 {
     fake.eagerness = rng.float() * 0.6
     fake.rng = random.new(rng.below(1000))
-    instants = run(fake, model, List.filled_by(any_length(edit rng), _ => any_step(edit rng)))
+    instants =
+      run(fake, model, List.filled_by(any_length(edit rng), _ => any_step(edit rng, layout)))
     for instant in instants {
-      check_pending_page_writes(layout, instant)
+      check_pending_writes(layout, instant)
       _ = kept_after_cut(instant, _ => any_fate(edit rng))
     }
 
@@ -322,7 +400,7 @@ test "a checkpoint of several blocks survives a power cut, and then one during r
   fill_all: List<Step> = [:add(false), :add(false), :add(false), :commit_durably]
   steps = fill_all + [:set(0, true), :free(1), :free(2), :commit, :add(false), :commit]
   for instant in run(nearly_full_drive(layout, usable, rng.below(1000)), Model { usable }, steps) {
-    check_pending_page_writes(layout, instant)
+    check_pending_writes(layout, instant)
     if instant.drive.pending.all(write => write.at >= layout.log_start()) { continue }
     cut_in_every_way(instant, [:lost, :landed])
     cut = instant.drive.after_power_cut(_ => any_fate(edit rng))
@@ -382,7 +460,7 @@ test "whichever block is spoiled at any moment, a loss that the log shows is ref
   var rng = random.new(each(0..12))
   layout = Layout { pages: 4, log_blocks: each(4, 13) }
   fake = empty_drive(layout, each(0.0, 0.5), rng.below(1000))
-  instants = run(fake, Model(layout), List.filled_by(50, _ => any_step(edit rng)))
+  instants = run(fake, Model(layout), List.filled_by(50, _ => any_step(edit rng, layout)))
   seen = entries_seen(layout, instants)
   for instant in instants {
     for at in 1..layout.total_blocks() {
