@@ -678,3 +678,69 @@ test "a record isn't called durable until its transaction is, even once it has r
     )
   })
 }
+
+// Each of these costs 1,008 bytes, so a block of the ring holds just four.
+fn reading(number: Int) -> Text { "{number}".pad_start(1000, '.') }
+
+// Runs the scene on a closed store with one page, and records 6 to 18. Its blocks are the label, 4
+// of checkpoints, 4 of log, 4 of pages and 4 of ring, where record 13 is the last block's first.
+fn with_readings(scene: fn()) {
+  on_empty_machine(() => {
+    expect run_command("{create_small} --record-bytes {13 * 1008}") == CommandResult {}
+    var script = "add page\n"
+    for number in 1..=18 { script.add("append {reading(number)}\ncommit\n") }
+    expect run_command("run s", input: script).exit_code == 0
+    scene()
+  })
+}
+
+test "a spoiled block costs just its own records, and the store goes on" with scenarios {
+  set_time_limit(120s)
+  block = each(1..17)
+  is_damaged =
+    List.filled_by(19, number => block >= 13 and (number + 3) / 4 == block - 12 and number > 4)
+  with_readings(() => {
+    spoil(block * 4096 + each(0, 9, 19))
+    var listed = List<Text>(), dumped = CommandResult { stdout: "kept 18\n0: page\n" }
+    if block == 9 {
+      dumped = CommandResult {
+        exit_code: 3,
+        stdout: "kept 18\n",
+        stderr: "cabinet: page 0 is damaged\n",
+      }
+    }
+
+    for number in 6..=18 {
+      if is_damaged[number] {
+        listed.push("record {number} is damaged\n")
+        dumped.stderr.add("cabinet: record {number} is damaged\n")
+        dumped.exit_code = 3
+      } else {
+        listed.push("record {number}: {reading(number)}\n")
+        dumped.stdout.add("record {number}: {reading(number)}\n")
+      }
+    }
+
+    expect run_command("dump s") == dumped
+    expect replies_to(["read 0", "read 7 3", "add more", "append", "commit"])
+      == (
+        0,
+        "kept 18\n{listed.join("")}end\n{listed[1..4].join("")}end\npage 1\nrecord 19\nordered 19\ndurable 19\n",
+      )
+  })
+}
+
+test "damaged records roll off together, but not before they're the oldest" with scenarios {
+  with_readings(() => {
+    spoil(15 * 4096)  // This block has records 9 to 12.
+    var script = List<Text>()
+    for number in 19..=27 {
+      script.extend(["append {reading(number)}", "commit", "records"])
+    }
+
+    replies = run_command("run s", input: script.join("\n")).stdout.lines()
+    firsts = replies.filter_map(line => line.strip_prefix("first ")?.cut(',').0.to_int())
+    expect firsts == [7, 8, 9, 13, 13, 13, 13, 14, 15]
+    expect run_command("dump s").exit_code == 0
+  })
+}

@@ -440,7 +440,7 @@ fn SeenEntry.is_whole(self, layout: Layout) -> Bool {
 }
 
 // The store is refused just if an entry that's still whole came after a lost transaction's notices.
-fn check_spoiled_drive(layout: Layout, take fake: FakeDrive, seen: [SeenEntry]) {
+fn check_spoiled_drive(layout: Layout, take fake: FakeDrive, model: Model, seen: [SeenEntry]) {
   with Drive = take fake {
     // The spoiled block may be in one copy of the checkpoint, while the cut tore the other.
     recovered = recovery.recover() catch Damage.no_checkpoint { return }
@@ -451,14 +451,37 @@ fn check_spoiled_drive(layout: Layout, take fake: FakeDrive, seen: [SeenEntry]) 
       expect Engine.open(accepts_loss: true).journal.committed() == kept
     }
 
-    expect Engine.open().journal.committed() == kept
+    var engine = Engine.open()
+    expect engine.journal.committed() == kept
+    if layout.record_bytes > 0 { check_damaged_records(edit engine, model.states[kept].value) }
+  }
+}
+
+// Each record is damaged or has its own text, and appending goes on until they've all rolled off.
+fn check_damaged_records(edit engine: Engine, kept: Store) {
+  var cursor = engine.cursor(0)
+  expect cursor.number == kept.dropped + 1
+  for text in kept.records[kept.dropped..] {
+    if engine.next_record(edit cursor) is some(found) { expect found == text.value }
+  }
+
+  for n in 1..=6 {
+    expect engine.append_record(List.filled(2008, u8(n))) == kept.records.size + n
+    _ = engine.commit()
+  }
+
+  engine.close()
+  cursor = engine.cursor(0)
+  expect cursor.number == kept.records.size + 3
+  for n in 3..=6 {
+    expect engine.next_record(edit cursor) == List.filled(2008, u8(n))
   }
 }
 
 test "whichever block is spoiled at any moment, a loss that the log shows is refused" {
   set_time_limit(120s)
   var rng = random.new(each(0..12))
-  layout = Layout { pages: 4, log_blocks: each(4, 13) }
+  layout = each(small, Layout { ..small, log_blocks: 13 }, small_with_room)
   fake = empty_drive(layout, each(0.0, 0.5), rng.below(1000))
   instants = run(fake, Model(layout), List.filled_by(50, _ => any_step(edit rng, layout)))
   seen = entries_seen(layout, instants)
@@ -466,7 +489,7 @@ test "whichever block is spoiled at any moment, a loss that the log shows is ref
     for at in 1..layout.total_blocks() {
       var cut = instant.drive.after_power_cut(_ => any_fate(edit rng))
       cut.spoil(at, rng.below(32))
-      check_spoiled_drive(layout, cut, seen)
+      check_spoiled_drive(layout, cut, instant.model, seen)
     }
   }
 }
