@@ -220,3 +220,48 @@ test "a transaction's records have to fit in the log" with Drive = drive_with_ro
   expect engine.append_record(text("x".repeat(4080))) == 2
   expect engine.commit() fails Refusal.too_large_for_log(2)
 }
+
+// Commits 6,000 readings with the default log, and returns how many blocks that sent.
+fn blocks_sent(record_bytes: Room, uses_pages: Bool = false) -> Int {
+  header = empty_store_header(Layout { pages: 16_384, log_blocks: 2048, record_bytes })
+  with Drive = FakeDrive { ..FakeDrive.holding(header), keeps_history: false, eagerness: 0.9 } {
+    var engine = Engine.open()
+    for _ in 0..6000 {
+      reading = text("x".repeat(40))
+      _ = if uses_pages { engine.add(reading) } else { engine.append_record(reading) }
+      _ = engine.commit()
+    }
+
+    engine.close()
+    engine.journal.outbox.sent
+  }
+}
+
+test "appending a reading sends the drive fewer blocks than adding it, full or not" {
+  set_time_limit(120s)
+  appended = blocks_sent(each(48, 20_000, 1 << 20))
+  expect appended < blocks_sent(0, uses_pages: true)
+  expect appended < 6200
+}
+
+test "opening reads none of the records, and rolling reads each block once"
+    with Drive = FakeDrive { ..drive_with_room(48 * 8400), keeps_history: false } {
+  var engine = Engine.open()
+  for _ in 0..100 { commit_readings(edit engine, 84) }
+  engine.close()
+
+  // Opening does read the drive's last block, to see that it's there.
+  earlier = Drive.read.calls.size
+  engine = Engine.open()
+  ring_start = engine.journal.layout.ring_start()
+  expect Drive.read.calls[earlier..].count(call => call.args.at >= ring_start) == 1
+
+  opened = Drive.read.calls.size
+  for _ in 0..840 { commit_readings(edit engine, 1) }
+  expect Drive.read.calls.size - opened == 10
+}
+
+fn commit_readings(edit engine: Engine, count: Int) {
+  for _ in 0..count { _ = engine.append_record(text("x".repeat(40))) }
+  _ = engine.commit()
+}

@@ -520,9 +520,22 @@ const old_store: List<(Int, Text)> = [
   (20, "66616e206f6e"),
 ]
 
-test "a crashed store with the older kind of entry still opens" with scenarios {
+// The same, from after that and before there were records.
+const store_before_records: List<(Int, Text)> = [
+  (0, "8225322f3e1004"),
+  (1, "840764da95f8bb38d31f4fe739c44996c48700004100"),
+  (2, "840764da95f8bb38d31f4fe739c44996c48700004100"),
+  (3, "840764766be17063ec1f4fe739c44996c48701006200c1c35d1f04a5520192559027"),
+  (4, "840764766be17063ec1f4fe739c44996c48702016201c1c35d1fd2b80caba54dec5d"),
+  (5, "840764766be17063ec1f4fe739c44996c48703026200c11da049646f6f722073687574"),
+  (19, "646f6f72206f70656e"),
+  (20, "66616e206f6e"),
+]
+
+test "a crashed store with an older kind of entry still opens, with no room for records"
+    with scenarios {
   var bytes = List.filled(23 * 4096, u8(0))
-  for (at, hex) in old_store {
+  for (at, hex) in each(old_store, store_before_records) {
     payload = codec.from_hex(hex) else panic("that isn't hex")
     bytes[at * 4096..(at + 1) * 4096].copy_from(sealed.seal(payload))
   }
@@ -530,6 +543,7 @@ test "a crashed store with the older kind of entry still opens" with scenarios {
   with_store(() => {
     write_file("s/drive", bytes)
     expect run_command("dump s") == CommandResult { stdout: "kept 3\n0: door shut\n1: fan on\n" }
+    expect replies_to(["records", "append"]) == (1, "kept 3\nfirst 1, next 1, durable 0\n")
   })
 }
 
