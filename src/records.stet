@@ -2,8 +2,10 @@
 // text, so the distance between two of them is just what those in between cost. The stream is cut
 // into segments, which take a block each.
 import bytes { Bytes }
+import ./image { Image, reads_from }
 import ./layout { Layout, max_page_bytes, segment_bytes }
 import ./sealed
+import ./tape { Tape }
 
 pub const length_bytes = 8
 
@@ -41,10 +43,15 @@ pub fn Span.fits(self, room: Size) -> Bool { @first.is_at_most(@next) and @cost(
 // The records that a transaction appends, and the span that it leaves once the oldest have gone.
 pub data Batch { texts: List<RecordText>, span: Span }
 
+// Whether the batch's records reach from here to the end of its span.
+pub fn Mark.leads_to(self, batch: Batch) -> Bool {
+  batch.span.next.number == @number + batch.texts.size
+    and batch.span.next.position == @position + batch.texts.sum(text => cost(text))
+}
+
 // Whether a transaction could append this batch, when these records are held.
 pub fn Span.allows(self, batch: Batch, room: Size) -> Bool {
-  batch.span.next.number == @next.number + batch.texts.size
-    and batch.span.next.position == @next.position + batch.texts.sum(text => cost(text))
+  @next.leads_to(batch)
     and @first.is_at_most(batch.span.first)
     and batch.span.first.is_at_most(@next)
     and batch.span.fits(room)
@@ -57,10 +64,24 @@ pub data Segment { index: Size, mark: Mark, bytes: List<u8> }
 
 pub Segment is Bytes { is_saved = true }
 
-pub fn Segment.seal(self) -> List<u8> { sealed.seal(bytes.encode(self)) }
+pub fn Segment.seal(self) -> List<u8> {
+  claim sealed.is_sealed(result) and bytes.spells(sealed.payload_of(result), self)
+
+  sealed.seal(bytes.encode(self))
+}
 
 // Returns a full segment from the ring, unless it's damaged or another has taken its place.
 pub fn read_segment(layout: Layout, index: Size) -> Segment? {
+  claim if succeeds and result is some(found) {
+    found.index == index and found.bytes.size == segment_bytes
+  }
+
+  claim every tape: Tape, image: Image {
+    if succeeds and reads_from(image) and tape.is_in_ring(image, layout, index) {
+      result is some(found) and tape.has_segment(found)
+    }
+  }
+
   segment = try bytes.try_decode<Segment>(try sealed.read(layout.segment_place(index)))
   if segment.index == index and segment.bytes.size == segment_bytes { segment } else { none }
 }
