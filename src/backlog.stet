@@ -1,5 +1,7 @@
 // The end of the records' stream, which is kept in memory until a checkpoint has put it in the
 // ring.
+import ./checkpoints { Checkpoint }
+import ./history { History }
 import ./image { Image }
 import ./layout { Layout, segment_bytes }
 import ./records { Batch, Mark, RecordText, Segment, Span, Summary, cost }
@@ -20,6 +22,13 @@ pub spec fn Backlog.follows(self, tape: Tape) -> Bool {
   tape.has_span(@span)
     and tape.has_bytes(@from * segment_bytes, @bytes)
     and every mark in @marks { tape.has_mark(mark) }
+}
+
+// It has what the whole history has appended, from where this checkpoint's part of the ring ends.
+pub spec fn Backlog.is_left_by(self, history: History, checkpoint: Checkpoint) -> Bool {
+  @span == history.span(history.last()) and @from == checkpoint.ring_end() and every tape: Tape {
+    if history.is_on(tape) { @follows(tape) }
+  }
 }
 
 // With the segments in this image's ring, it has every record in its span.

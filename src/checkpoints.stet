@@ -24,6 +24,9 @@ pub data Checkpoint {
 
 pub Checkpoint is Bytes { is_saved = true }
 
+// The index of the first segment that it doesn't look for in the ring.
+pub fn Checkpoint.ring_end(self) -> Size { @records.unfinished.index }
+
 // A checkpoint goes out in stages, and each waits for the notices of the one before: first the
 // overwrites, then one copy, and then the other. So one copy is always whole.
 pub data Progress {

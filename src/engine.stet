@@ -9,7 +9,7 @@ import ./journal { Journal }
 import ./layout { Page }
 import ./reader { Cursor, Reader }
 import ./records { Batch, RecordNumber, RecordText, Span }
-import ./recovery { Damage, Recovered }
+import ./recovery { Damage }
 import ./space { Space, Use }
 
 // A request that was turned down. The store and the open transaction are as they were.
@@ -80,7 +80,6 @@ pub fn Engine.open(accepts_loss: Bool = false) -> Engine {
   Drive.flush()
   recovered = recovery.recover()
   if not accepts_loss { recovery.check_for_loss(recovered) }
-  check_records(recovered)
   var space = Space(recovered.layout.pages, recovered.checkpoint.in_use)
   proof begins(recovered.history_of_first(0))
   for i, found in recovered.kept {
@@ -101,18 +100,6 @@ pub fn Engine.open(accepts_loss: Bool = false) -> Engine {
   while not journal.advance_checkpoint() { journal.listen(wait: true) }
   space.release(journal.checkpointed)
   Engine { journal, space }
-}
-
-// Fails unless the checkpoint's records fit the room, and each entry's follow on from them.
-fn check_records(recovered: Recovered) {
-  room = recovered.layout.record_bytes
-  var span = recovered.checkpoint.records.span
-  if not span.fits(room) { fail Damage.no_checkpoint }
-  for found in recovered.kept {
-    batch = found.entry.batch else continue
-    if not span.allows(batch, room) { fail Damage.impossible_entry(found.entry.number) }
-    span = batch.span
-  }
 }
 
 fn is_possible(space: Space, entry: Entry) -> Bool {
@@ -300,6 +287,8 @@ fn Engine.prepare_to_fit(edit self) -> Prepared {
 
 fn Engine.append(edit self, take transaction: Prepared) {
   require @journal.has_room_for(transaction)
+  require transaction.entry.batch is not some(batch)
+    or @journal.backlog.span.allows(batch, @journal.layout.record_bytes)
   proved require transaction.entry.run == @journal.run
   proved require transaction.entry.number == @journal.committed() + 1
   proved require transaction.entry.durable == @journal.durable()

@@ -1,9 +1,14 @@
 // For claims: the checkpoint that recovery read, and every transaction since, including those that
 // have left the log. It says what the store should be like as of any of them.
+part record_history
+
 import ./checkpoints { Checkpoint }
 import ./entries { Change, Entry }
 import ./layout { Page }
+import ./records { Batch, Span }
+import ./sealed
 import ./space { is_marked }
+import ./tape { Tape }
 
 pub spec data History { start: Checkpoint, steps: List<Step> }
 

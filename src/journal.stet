@@ -5,15 +5,17 @@ import ./backlog { Backlog }
 import ./checkpoints { Checkpoint, Number, Progress, RunId }
 import ./drive { Address }
 import ./entries { Change, Contents, Edit, Entry, Prepared }
-import ./history { History, Step, extend, keeps_data_until }
+import ./history { History, Step, extend, extend_records, keeps_data_until }
 import ./image { Image, reads_from }
-import ./layout { CheckpointCopy, Layout, Page }
+import ./layout { CheckpointCopy, Layout, Page, keeps_segments_apart }
 import ./outbox { Outbox }
 import ./records { Batch, Span }
 import ./recovery { Recovered }
+import ./ring_safety
 import ./safety { State }
 import ./sealed
 import ./space { is_marked }
+import ./tape { Tape }
 
 pub data Logged {
   entry: Entry,
@@ -65,6 +67,8 @@ pub type Journal {
       and @history.has_checkpoint(progress.checkpoint, @layout.pages)
   }
   claim holds_replacements(@held, @history, @checkpointed, @history.last())
+  claim @backlog.is_left_by(@history, @landed)
+  claim @durable_span == @history.span(@checkpointed + @safe_count)
   // The store is safe from a power cut, whichever pending writes it loses.
   claim State {
     layout: @layout,
@@ -76,7 +80,7 @@ pub type Journal {
     run: @run,
     is_open: @is_open,
     copy_order: @copy_order,
-  }.is_safe()
+  }.keeps_all_safe()
   // No transaction is rewritten, and none stops being durable.
   claim every method {
     @history.follows_on(old @history)
@@ -102,11 +106,14 @@ pub spec fn Journal.state(self) -> State {
 pub fn Journal.resume(recovered: Recovered, run: RunId) -> Journal {
   proved require recovered.is_sound()
   proved require recovered.history().adds_only_unused(recovered.checkpoint.last)
-  claim identical(result.history, recovered.history())
-  claim result.layout == recovered.layout and result.checkpointed == recovered.checkpoint.last
+  claim if succeeds { identical(result.history, recovered.history()) }
+  claim if succeeds {
+    result.layout == recovered.layout and result.checkpointed == recovered.checkpoint.last
+  }
 
   log = recovered.kept.map(found => Logged { entry: found.entry, end: found.end, writes: 0 })
-  var held = Map<Page, Held>(), backlog = Backlog(recovered.checkpoint.records)
+  backlog = recovered.backlog()
+  var held = Map<Page, Held>()
   spec history = recovered.history()
   for i, logged in log {
     invariant holds_replacements(
@@ -117,7 +124,6 @@ pub fn Journal.resume(recovered: Recovered, run: RunId) -> Journal {
     )
 
     hold_back(edit held, logged.entry)
-    if logged.entry.batch is some(batch) { backlog.add(batch) }
   }
 
   // The copy that recovery didn't read may be torn, so that one is written first.
@@ -129,7 +135,7 @@ pub fn Journal.resume(recovered: Recovered, run: RunId) -> Journal {
 
   tail = recovered.checkpoint.log_position
   outbox = Outbox()
-  proof safety.resumes(State {
+  spec state = State {
     layout: recovered.layout,
     outbox,
     history,
@@ -139,7 +145,10 @@ pub fn Journal.resume(recovered: Recovered, run: RunId) -> Journal {
     run,
     is_open: false,
     copy_order,
-  })
+  }
+
+  proof safety.resumes(state)
+  proof ring_safety.resumes(state)
 
   Journal {
     layout: recovered.layout,
@@ -178,6 +187,7 @@ pub fn Journal.append(edit self, take transaction: Prepared) {
   proved require transaction.entry.number == @committed() + 1
   proved require transaction.entry.durable == @durable()
   proved require @history.allows(transaction.entry, @landed.last, @layout.pages)
+  proved require @history.allows_batch(transaction.entry, @layout.record_bytes)
 
   // It never writes over an entry that's still in the log.
   claim before Outbox.send_block(_, at, _) {
@@ -225,8 +235,10 @@ pub fn Journal.append(edit self, take transaction: Prepared) {
   }
 
   proof extend(@history, step)
+  proof extend_records(@history, step)
   proof holds_one_more(held, @held, @history, @checkpointed, step)
   proof safety.commits(before, @outbox, step)
+  proof ring_safety.commits(before, @outbox, step)
   @history = proof_only(@history.then(step))
   @log.push(Logged { entry: transaction.entry, end: @head, writes: @outbox.sent })
 }
@@ -236,11 +248,14 @@ pub fn Journal.listen(edit self, wait: Bool) {
   spec before = @state()
   @outbox.listen(wait)
   while @log.get(@safe_count) is some(next) and next.writes <= @outbox.safe {
+    invariant @durable_span == @history.span(@checkpointed + @safe_count)
+
     if next.entry.batch is some(batch) { @durable_span = batch.span }
     @safe_count += 1
   }
 
   proof safety.takes_notices(before, @outbox, @checkpointed + @safe_count)
+  proof ring_safety.takes_notices(before, @outbox, @checkpointed + @safe_count)
 }
 
 pub fn Journal.is_checkpointing(self) -> Bool { @progress is not none }
@@ -280,10 +295,12 @@ pub fn Journal.begin_checkpoint(edit self, take in_use: List<u8>) {
   }
 
   proof safety.may_overwrite(before)
+  proof ring_safety.may_write_segments(before)
   overwrite_pages(edit @outbox, @layout, @log[..@safe_count])
   write_segments(edit @outbox, @layout, @backlog, @durable_span)
   progress = Progress { checkpoint, covers: @safe_count, copies_sent: 0, writes: @outbox.sent }
   proof safety.overwrites(before, @outbox, progress)
+  proof ring_safety.writes_segments(before, @outbox, progress)
   @progress = progress
 }
 
@@ -319,12 +336,14 @@ pub fn Journal.advance_checkpoint(edit self) -> Bool {
     proof safety.may_send_copy(before)
     @outbox.send(progress.checkpoint.seal(), @layout.checkpoint_place(which))
     proof safety.sends_copy(before, @outbox, progress)
+    proof ring_safety.sends_copy(before, @outbox, progress)
     progress.copies_sent += 1
     progress.writes = @outbox.sent
     return false
   }
 
   proof safety.finishes(before, progress)
+  proof ring_safety.finishes(before, progress)
   @log.remove_range(0, progress.covers)
   @safe_count -= progress.covers
   @checkpointed = progress.checkpoint.last
@@ -332,7 +351,7 @@ pub fn Journal.advance_checkpoint(edit self) -> Bool {
   @landed = proof_only(progress.checkpoint)
   @is_open = proof_only(true)
   let_go(edit @held, @checkpointed)
-  @backlog.let_go(progress.checkpoint.records.unfinished.index)
+  @backlog.let_go(progress.checkpoint.ring_end())
   @progress = none
   true
 }

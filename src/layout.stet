@@ -108,8 +108,18 @@ pub fn Layout.page_place(self, page: Page) -> Place {
 // A segment's index counts all that have ever been filled, so it goes around the ring.
 pub fn Layout.segment_address(self, index: Size) -> Address {
   require @record_bytes > 0
+  claim result >= @ring_start()
 
   @ring_start() + index % @ring_blocks()
+}
+
+// Segments that are less than a lap apart have different blocks.
+pub proof fn keeps_segments_apart(layout: Layout) {
+  claim every earlier: Size, later: Size {
+    if earlier < later < earlier + layout.ring_blocks() {
+      layout.segment_address(earlier) != layout.segment_address(later)
+    }
+  }
 }
 
 pub fn Layout.segment_place(self, index: Size) -> Place {

@@ -1,15 +1,17 @@
 // Works out which transactions a drive has kept. It only reads.
 part recovery_rules
 
+import ./backlog { Backlog }
 import ./checkpoints { Checkpoint, Number }
 import ./drive { Drive, DriveError }
 import ./entries { Entry }
-import ./history { History, Step }
+import ./history { History, Step, extend_records }
 import ./image { Image, reads_from }
 import ./layout { CheckpointCopy, Layout, Page, read_label }
 import ./promise { Promise }
 import ./records { RecordNumber }
 import ./sealed
+import ./tape { Tape }
 
 // Something that no power cut could have caused.
 pub type Damage =
@@ -68,6 +70,30 @@ pub spec fn Recovered.history_of_first(self, count: Size) -> History {
 
   found = @kept.get(count - 1) else return History { start: @checkpoint, steps: [] }
   @history_of_first(count - 1).then(found.step())
+}
+
+// The records that the kept transactions leave. It fails unless they add up.
+pub fn Recovered.backlog(self) -> Backlog {
+  claim succeeds == @history().rolls_within(@layout.record_bytes)
+  claim if succeeds { result.is_left_by(@history(), @checkpoint) }
+
+  if not @checkpoint.records.span.fits(@layout.record_bytes) { fail Damage.no_checkpoint }
+  var backlog = Backlog(@checkpoint.records)
+  for i, found in @kept {
+    invariant @history_of_first(i).rolls_within(@layout.record_bytes)
+    invariant backlog.is_left_by(@history_of_first(i), @checkpoint)
+
+    proof extend_records(@history_of_first(i), found.step())
+    batch = found.entry.batch else continue
+    if not backlog.span.allows(batch, @layout.record_bytes) {
+      proof stays_broken(self, i + 1, @kept.size)
+      fail Damage.impossible_entry(found.entry.number)
+    }
+
+    backlog.add(batch)
+  }
+
+  backlog
 }
 
 pub fn recover() -> Recovered {

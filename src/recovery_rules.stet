@@ -70,3 +70,15 @@ proof fn durable_prefix_is_whole(log: [Found], promise: Promise) {
     }
   }
 }
+
+proof fn stays_broken(recovered: Recovered, count: Size, more: Size) {
+  require count <= more <= recovered.kept.size
+  require not recovered.history_of_first(count).rolls_within(recovered.layout.record_bytes)
+  claim not recovered.history_of_first(more).rolls_within(recovered.layout.record_bytes)
+  decreases more
+
+  if count < more {
+    stays_broken(recovered, count, more - 1)
+    extend_records(recovered.history_of_first(more - 1), recovered.kept[more - 1].step())
+  }
+}

@@ -9,6 +9,7 @@ import ./history { History, Step, extend, finds_latest, keeps_data_until }
 import ./image { Image }
 import ./layout { CheckpointCopy, Layout, Page, keeps_positions_apart }
 import ./outbox { Outbox }
+import ./ring_safety { keeps_records }
 import ./sealed
 import ./drive { Address, Place, block_bytes }
 
@@ -23,6 +24,8 @@ pub spec data State {
   is_open: Bool,  // whether this run has finished a checkpoint
   copy_order: [CheckpointCopy; 2],
 }
+
+pub spec fn State.keeps_all_safe(self) -> Bool { @is_safe() and keeps_records(self) }
 
 pub spec fn State.is_safe(self) -> Bool {
   opaque
@@ -157,7 +160,7 @@ spec fn State.checkpoint_awaits(self, at: Address) -> Bool {
     and if @layout.page_at(at) is some(page) {
       @history.has_data(progress.checkpoint.last, page)
     } else {
-      at < @layout.log_start()
+      at < @layout.log_start() or at >= @layout.ring_start()
     }
 }
 

@@ -192,7 +192,7 @@ pub proof fn overwrites(before: State, outbox: Outbox, progress: Progress) {
         and change is :replaced(_) {
       is_result_of(outbox.image.block(at), change) and outbox.wrote_within(at, outbox.sent)
     } else {
-      outbox.agrees_with(before.outbox, at)
+      at >= before.layout.ring_start() or outbox.agrees_with(before.outbox, at)
     }
   }
 
@@ -287,6 +287,12 @@ pub proof fn may_append(state: State, entry: Entry, count: Size) {
 
 pub proof fn may_overwrite(state: State) {
   require state.is_safe() and state.progress is none
+  claim every at: Address {
+    at < state.layout.ring_start() or state.outbox.is_settled(at)
+  } by {
+    prove state.awaits(at)
+  }
+
   claim every page in 0..state.layout.pages {
     state.history.latest_change(page, state.landed.last, state.durable) is not some(:replaced(_))
       or state.outbox.is_settled(state.layout.page_address(page))

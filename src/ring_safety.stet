@@ -1,0 +1,179 @@
+// For claims: the rules that keep the records safe from a power cut, and a lemma for each of the
+// journal's steps.
+import ./checkpoints { Checkpoint, Progress }
+import ./drive { Address }
+import ./history { History, Step, extend_records, rolls_forward }
+import ./layout { Layout, keeps_segments_apart }
+import ./outbox { Outbox }
+import ./records { Span }
+import ./safety { State }
+import ./sealed
+import ./tape { Tape }
+
+pub spec fn keeps_records(state: State) -> Bool {
+  opaque
+  state.history.rolls_within(state.layout.record_bytes)
+    and state.history.start.last
+      <= state.landed.last
+      <= next_checkpoint(state).last
+      <= state.durable
+    and state.history.has_summary(state.landed)
+    and state.history.has_summary(next_checkpoint(state))
+    and spares_earlier_runs(state)
+    and has_segments_placed(state)
+}
+
+// The checkpoint that's on its way, or else the one that has landed.
+pub spec fn next_checkpoint(state: State) -> Checkpoint {
+  if state.progress is some(progress) { progress.checkpoint } else { state.landed }
+}
+
+// No power cut can bring back the records before this segment.
+pub spec fn oldest_needed(state: State) -> Size {
+  state.history.span(state.durable).first.segment()
+}
+
+// What an earlier run put in the ring is left alone for as long as it's needed.
+spec fn spares_earlier_runs(state: State) -> Bool {
+  every index: Size {
+    if oldest_needed(state) <= index < state.history.start.ring_end() {
+      state.layout.record_bytes > 0
+        and state.outbox.last_write(state.layout.segment_address(index)) == 0
+    }
+  }
+}
+
+// Each later segment that's needed is in its place before a checkpoint relies on it, and stays
+// there.
+spec fn has_segments_placed(state: State) -> Bool {
+  every index: Size {
+    if max(oldest_needed(state), state.history.start.ring_end())
+        <= index
+        < next_checkpoint(state).ring_end() {
+      has_put_segment(state.outbox, state.layout, state.history, index, placed_within(state, index))
+    }
+  }
+}
+
+// How many writes have to be safe for this segment to be in its place.
+spec fn placed_within(state: State, index: Size) -> Size {
+  if index >= state.landed.ring_end()
+      and state.progress is some(progress)
+      and progress.copies_sent == 0 {
+    progress.writes
+  } else {
+    state.outbox.safe
+  }
+}
+
+// Its block was last sent this segment, among the first `writes` writes.
+pub spec fn has_put_segment(
+  outbox: Outbox,
+  layout: Layout,
+  history: History,
+  index: Size,
+  writes: Size,
+) -> Bool {
+  layout.record_bytes > 0
+    and outbox.wrote_within(layout.segment_address(index), writes)
+    and history.has_segment(outbox.image.block(layout.segment_address(index)), index)
+}
+
+pub proof fn resumes(state: State) {
+  require state.landed == state.history.start and state.progress is none
+  require state.durable == state.history.last()
+    and state.history.rolls_within(state.layout.record_bytes)
+  require every at: Address { state.outbox.last_write(at) == 0 }
+  claim keeps_records(state)
+
+  rolls_forward(state.history, state.layout.record_bytes, state.landed.last, state.durable)
+}
+
+pub proof fn commits(before: State, outbox: Outbox, step: Step) {
+  after = before.after_commit(outbox, step)
+
+  require keeps_records(before) and before.durable <= before.history.last()
+  require before.history.allows_batch(step.entry, before.layout.record_bytes)
+  require leaves_ring_alone(before, outbox)
+
+  claim keeps_records(after)
+
+  extend_records(before.history, step)
+}
+
+pub spec fn leaves_ring_alone(before: State, outbox: Outbox) -> Bool {
+  outbox.safe >= before.outbox.safe and every at: Address {
+    at < before.layout.ring_start() or outbox.agrees_with(before.outbox, at)
+  }
+}
+
+pub proof fn takes_notices(before: State, outbox: Outbox, durable: Int) {
+  require keeps_records(before) and leaves_ring_alone(before, outbox) and before.durable <= durable
+  claim keeps_records(State { ..before, outbox, durable })
+
+  rolls_forward(before.history, before.layout.record_bytes, before.durable, durable)
+}
+
+// A checkpoint at the last durable transaction writes this segment.
+pub spec fn is_due(state: State, index: Int) -> Bool {
+  max(oldest_needed(state), state.landed.ring_end())
+    <= index
+    < state.history.span(state.durable).next.segment()
+}
+
+pub proof fn may_write_segments(state: State) {
+  require keeps_records(state)
+  claim state.history.span(state.durable).fits(state.layout.record_bytes)
+  claim state.landed.ring_end() <= state.history.span(state.durable).next.segment()
+
+  rolls_forward(state.history, state.layout.record_bytes, state.landed.last, state.durable)
+}
+
+pub proof fn writes_segments(before: State, outbox: Outbox, progress: Progress) {
+  after = State { ..before, outbox, progress }
+
+  require keeps_records(before) and before.progress is none
+  require progress.checkpoint.last == before.durable
+    and before.history.has_summary(progress.checkpoint)
+  require progress.copies_sent == 0 and outbox.safe == before.outbox.safe
+  require every index: Size {
+    if is_due(before, index) {
+      has_put_segment(outbox, before.layout, before.history, index, progress.writes)
+    } else if oldest_needed(before) <= index < before.landed.ring_end()
+        and before.layout.record_bytes > 0 {
+      outbox.agrees_with(before.outbox, before.layout.segment_address(index))
+    }
+  }
+
+  claim keeps_records(after)
+
+  rolls_forward(
+    before.history, before.layout.record_bytes, before.history.start.last, before.landed.last,
+  )
+}
+
+pub proof fn sends_copy(before: State, outbox: Outbox, progress: Progress) {
+  after = State {
+    ..before,
+    outbox,
+    progress: Progress { ..progress, copies_sent: progress.copies_sent + 1, writes: outbox.sent },
+  }
+
+  require keeps_records(before) and leaves_ring_alone(before, outbox)
+  require identical(before.progress, some(progress)) and progress.writes <= before.outbox.safe
+  require progress.copies_sent < 2
+
+  claim keeps_records(after)
+}
+
+pub proof fn finishes(before: State, progress: Progress) {
+  require keeps_records(before)
+    and identical(before.progress, some(progress))
+    and progress.copies_sent >= 2
+  claim keeps_records(State {
+    ..before,
+    landed: progress.checkpoint,
+    progress: none,
+    is_open: true,
+  })
+}
