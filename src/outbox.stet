@@ -53,6 +53,13 @@ pub spec fn Outbox.is_shown_by(self, image: Image) -> Bool {
   every at: Address { @last_write(at) == 0 or image.block(at) == @image.block(at) }
 }
 
+// The image has each block whose last write has been announced, as a power cut leaves it.
+pub spec fn Outbox.is_kept_by(self, image: Image) -> Bool {
+  every at: Address {
+    if @wrote_within(at, @safe) { image.block(at) == @image.block(at) }
+  }
+}
+
 pub spec fn Outbox.agrees_with(self, earlier: Outbox, at: Address) -> Bool {
   @last_write(at) == earlier.last_write(at) and @image.block(at) == earlier.image.block(at)
 }

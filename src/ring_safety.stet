@@ -3,9 +3,9 @@
 import ./checkpoints { Checkpoint, Progress }
 import ./drive { Address }
 import ./history { History, Step, extend_records, rolls_forward }
-import ./layout { Layout, keeps_segments_apart }
+import ./image { Image }
+import ./layout { Layout }
 import ./outbox { Outbox }
-import ./records { Span }
 import ./safety { State }
 import ./sealed
 import ./tape { Tape }
@@ -176,4 +176,55 @@ pub proof fn finishes(before: State, progress: Progress) {
     progress: none,
     is_open: true,
   })
+}
+
+// What's assumed of earlier runs: the segments that they left in the ring are the tape's, and the
+// image still has each one that this run hasn't written over.
+pub spec fn has_earlier_segments(state: State, tape: Tape, image: Image) -> Bool {
+  every index: Size {
+    if state.history.start.records.span.first.segment() <= index < state.history.start.ring_end()
+        and state.layout.record_bytes > 0
+        and state.outbox.last_write(state.layout.segment_address(index)) == 0 {
+      tape.is_in_ring(image, state.layout, index)
+    }
+  }
+}
+
+// The ring has every segment that this checkpoint relies on, but for those that can't come back.
+pub spec fn has_ring(state: State, checkpoint: Checkpoint, image: Image) -> Bool {
+  every tape: Tape, index: Size {
+    if state.history.is_on(tape)
+        and has_earlier_segments(state, tape, image)
+        and oldest_needed(state) <= index < checkpoint.ring_end() {
+      tape.is_in_ring(image, state.layout, index)
+    }
+  }
+}
+
+// That's so of any checkpoint that recovery could read, whatever becomes of the pending writes.
+pub proof fn leaves_ring(state: State, checkpoint: Checkpoint, image: Image) {
+  require keeps_records(state) and state.outbox.is_kept_by(image)
+  require checkpoint == state.landed
+    or (state.progress is some(progress)
+      and progress.copies_sent > 0
+      and checkpoint == progress.checkpoint)
+  claim state.history.has_summary(checkpoint)
+  claim has_ring(state, checkpoint, image)
+
+  room = state.layout.record_bytes
+  rolls_forward(state.history, room, state.history.start.last, state.durable)
+  rolls_forward(state.history, room, state.landed.last, next_checkpoint(state).last)
+  prove every tape: Tape, index: Size {
+    if state.history.is_on(tape)
+        and has_earlier_segments(state, tape, image)
+        and oldest_needed(state) <= index < checkpoint.ring_end() {
+      tape.is_in_ring(image, state.layout, index)
+    }
+  } by {
+    if index >= state.history.start.ring_end() {
+      prove has_put_segment(state.outbox, state.layout, state.history, index, state.outbox.safe)
+      block = state.outbox.image.block(state.layout.segment_address(index))
+      sealed.reads_back(image, state.layout.segment_place(index), block)
+    }
+  }
 }

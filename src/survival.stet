@@ -1,33 +1,34 @@
 // The store's main promise, proved from the journal's rules and recovery's claims. Nothing calls
 // it.
+part record_survival
+
 import ./checkpoints { Checkpoint, is_damaged }
-import ./drive { Address, DriveError, Place, block_bytes }
+import ./drive { DriveError, Place, block_bytes }
 import ./engine { Engine }
 import ./entries { Entry }
+import ./history { extend_records, has_spans, rolls_forward }
 import ./image { Image, reads_from }
 import ./layout { CheckpointCopy }
 import ./outbox { Outbox }
 import ./promise { Promise }
+import ./reader { Cursor }
+import ./records { RecordNumber, Span }
 import ./recovery { Damage, Found, Recovered }
+import ./ring_safety { has_earlier_segments, has_ring, leaves_ring }
 import ./safety { State, has_saved }
 import ./sealed
+import ./tape { Tape }
 
 // What's assumed of the drive after a power cut. A block whose last write hasn't been announced may
 // hold anything at all, with one exception, which is what the checksums are for.
 spec fn may_leave(state: State, image: Image) -> Bool {
   state.layout.is_label_of(image)
-    and keeps_announced(state.outbox, image)
+    and state.outbox.is_kept_by(image)
     and (if state.progress is some(progress) and state.is_writing(:first) {
       is_damaged(image, state.layout, :first)
         or state.landed.is_in(image, state.layout, :first)
         or progress.checkpoint.is_in(image, state.layout, :first)
     })
-}
-
-spec fn keeps_announced(outbox: Outbox, image: Image) -> Bool {
-  every at: Address {
-    if outbox.wrote_within(at, outbox.safe) { image.block(at) == outbox.image.block(at) }
-  }
 }
 
 // Recovers from whatever a power cut leaves of this engine's store.
@@ -42,6 +43,8 @@ pub fn recover_after_power_cut(engine: Engine) -> Recovered {
           and state.history.has_checkpoint(result.checkpoint, state.layout.pages)
           and keeps_durable(state, result.checkpoint, result.kept)
           and has_covered_pages(state, result.checkpoint, image)
+          and state.history.has_summary(result.checkpoint)
+          and has_ring(state, result.checkpoint, image)
       } else {
         fails DriveError or (fails Damage.impossible_entry(number) and number > state.durable)
       }
@@ -129,10 +132,12 @@ spec fn leaves(state: State, image: Image, promise: Promise) -> Bool {
     and promise.checkpoint.run == state.run
     and state.history.has_checkpoint(promise.checkpoint, state.layout.pages)
     and has_covered_pages(state, promise.checkpoint, image)
+    and state.history.has_summary(promise.checkpoint)
+    and has_ring(state, promise.checkpoint, image)
 }
 
 spec fn is_running(state: State) -> Bool {
-  state.is_safe()
+  state.keeps_all_safe()
     and state.is_open
     and state.history.has_checkpoint(state.landed, state.layout.pages)
     and (if state.progress is some(progress) {
@@ -148,6 +153,7 @@ proof fn power_cut_leaves(state: State, image: Image) {
   claim leaves(state, image, promise)
 
   leaves_a_checkpoint(state, image)
+  leaves_ring(state, promise.checkpoint, image)
   prove every number: Size {
     if promise.checkpoint.last < number <= promise.durable { promise.has_entry(number) }
   } by {
@@ -183,7 +189,7 @@ proof fn power_cut_leaves(state: State, image: Image) {
 }
 
 proof fn leaves_value(outbox: Outbox, image: Image, place: Place, blocks: [u8], writes: Int) {
-  require keeps_announced(outbox, image)
+  require outbox.is_kept_by(image)
     and outbox.has_sent(place, blocks, writes)
     and writes <= outbox.safe
   require sealed.is_sealed(blocks)
@@ -195,7 +201,7 @@ proof fn leaves_value(outbox: Outbox, image: Image, place: Place, blocks: [u8], 
 }
 
 proof fn leaves_copies(state: State, image: Image, checkpoint: Checkpoint) {
-  require keeps_announced(state.outbox, image)
+  require state.outbox.is_kept_by(image)
     and checkpoint.in_use.size == state.layout.pages.ceil_div(8)
   claim every which: CheckpointCopy, writes: Size {
     if writes <= state.outbox.safe
@@ -225,7 +231,7 @@ proof fn leaves_a_checkpoint(state: State, image: Image) {
 }
 
 proof fn leaves_entry(state: State, image: Image, number: Size) {
-  require is_running(state) and keeps_announced(state.outbox, image)
+  require is_running(state) and state.outbox.is_kept_by(image)
   require state.landed.last < number <= state.durable
   claim promise_of(state, image).has_entry(number)
 
@@ -238,7 +244,7 @@ proof fn leaves_entry(state: State, image: Image, number: Size) {
 }
 
 proof fn leaves_page(state: State, image: Image, number: Size, page: Size) {
-  require state.is_safe() and keeps_announced(state.outbox, image) and page < state.layout.pages
+  require state.is_safe() and state.outbox.is_kept_by(image) and page < state.layout.pages
   claim if state.history.step(number) is some(step)
       and step.entry.changes.get(page) is some(change)
       and state.placed_within(number, step, change) is some(writes)
