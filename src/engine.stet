@@ -1,16 +1,20 @@
 // The storage engine: numbered pages and a rolling history of records, changed by transactions that
 // are kept in order.
+part engine_records
+
 import ./checkpoints { Number, RunId }
 import ./drive { Drive, DriveError }
 import ./entries { Change, Contents, Edit, Entry, Prepared, is_recorded }
-import ./history { History, begins, extend }
+import ./history { History, begins, extend, rolls_forward }
 import ./image { Image, reads_from }
 import ./journal { Journal }
 import ./layout { Page }
 import ./reader { Cursor, Reader }
 import ./records { Batch, RecordNumber, RecordText, Span }
 import ./recovery { Damage }
+import ./ring_safety { has_earlier_segments, leaves_ring }
 import ./space { Space, Use }
+import ./tape { Tape, moves_on }
 
 // A request that was turned down. The store and the open transaction are as they were.
 pub type Refusal =
@@ -208,34 +212,6 @@ pub fn Engine.free(edit self, page: Page) {
   }
 }
 
-// The records that are held, as the open transaction sees them.
-pub fn Engine.span(self) -> Span { @batch?.span else @journal.backlog.span }
-
-// Adds a record, and drops the fewest of the oldest that make room for it.
-pub fn Engine.append_record(edit self, take text: RecordText) -> RecordNumber {
-  held = @span()
-  next = held.next.after(text.size)
-  own_cost = next.position - @journal.backlog.span.next.position
-  if own_cost > @journal.layout.record_bytes { fail Refusal.too_large_for_room(own_cost) }
-
-  span = @oldest.roll(@journal.layout, @journal.backlog, Span { first: held.first, next })
-  var texts = if @batch.take() is some(batch) { take batch.texts } else { [] }
-  texts.push(text)
-  @batch = Batch { texts, span }
-  held.next.number
-}
-
-// Starts at this record, or at the oldest if it has gone. An edit or a commit ends a cursor's use.
-pub fn Engine.cursor(self, from: RecordNumber) -> Cursor {
-  Cursor(@journal.layout, @journal.backlog, max(from, @span().first.number))
-}
-
-// Returns the text of the record that the cursor is at, or none if that's damaged.
-pub fn Engine.next_record(self, edit cursor: Cursor) -> List<u8>? {
-  drafted = if @batch is some(batch) { batch.texts[..] } else { [] }
-  cursor.next(@journal.layout, @journal.backlog, drafted)
-}
-
 pub fn Engine.abort(edit self) {
   @batch = none
   for page, drafted in replace(edit @draft, Map()) {
@@ -260,6 +236,15 @@ pub fn Engine.commit(edit self) -> Number {
       }
   }
 
+  // It has just its records too, and they stay as they were given.
+  claim if succeeds {
+    @journal.history.batch(result) == old @batch and @batch is none
+  }
+
+  claim every tape: Tape {
+    if succeeds and (old self).is_on(tape) { @is_on(tape) }
+  }
+
   transaction = @prepare_to_fit()
   number = transaction.entry.number
   @append(transaction)
@@ -272,6 +257,7 @@ pub fn Engine.commit(edit self) -> Number {
 fn Engine.prepare_to_fit(edit self) -> Prepared {
   loop {
     invariant identical(@journal.history, old @journal.history) and identical(@draft, old @draft)
+    invariant @batch == old @batch and @oldest == old @oldest
 
     transaction = @journal.prepare(@draft, @batch)
     blocks = transaction.log_blocks()
@@ -279,6 +265,7 @@ fn Engine.prepare_to_fit(edit self) -> Prepared {
     if @journal.has_room_for(transaction) { return transaction }
     while not @journal.has_room_for(transaction) {
       invariant identical(@journal.history, old @journal.history) and identical(@draft, old @draft)
+      invariant @batch == old @batch and @oldest == old @oldest
 
       @work_toward_checkpoint()
     }
@@ -301,6 +288,10 @@ fn Engine.append(edit self, take transaction: Prepared) {
     @journal.history.change(transaction.entry.number, page) == transaction.entry.changes.get(page)
   }
 
+  claim @journal.history.batch(transaction.entry.number) == transaction.entry.batch
+  claim @batch is none and @oldest == old @oldest
+  claim @journal.history.takes_in(old @journal.history, transaction.entry)
+
   apply(edit @space, transaction.entry)
   @draft.clear()
   @batch = none
@@ -320,6 +311,7 @@ pub fn Engine.wait_until_durable(edit self, number: Number) {
 pub fn Engine.poll(edit self) {
   claim @journal.durable() >= (old @journal).durable()
   claim identical(@journal.history, old @journal.history)
+  claim @batch == old @batch and @oldest == old @oldest
 
   @listen(wait: false)
 
@@ -342,6 +334,7 @@ fn Engine.work_toward_checkpoint(edit self) {
   claim identical(@journal.history, old @journal.history)
     and identical(@draft, old @draft)
     and @journal.run == old @journal.run
+  claim @batch == old @batch and @oldest == old @oldest
 
   if not @journal.is_checkpointing() and @journal.safe_count > 0 {
     @begin_checkpoint()

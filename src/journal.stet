@@ -215,6 +215,7 @@ pub fn Journal.append(edit self, take transaction: Prepared) {
 
   claim @log.size == old @log.size + 1 and @log[@log.size - 1].writes == @outbox.sent
   claim @history.extends(old @history, transaction.entry)
+  claim @history.takes_in(old @history, transaction.entry)
   claim @history.step(@history.last()) is some(step) and identical(step.entry, transaction.entry)
   claim @layout == old @layout and @checkpointed == old @checkpointed and @is_open
 
@@ -277,6 +278,9 @@ pub fn Journal.begin_checkpoint(edit self, take in_use: List<u8>) {
   claim @progress is some(progress)
     and progress.copies_sent == 0
     and progress.writes == @outbox.sent
+
+  // The ring only gets the records of durable transactions.
+  claim before write_segments(_, _, _, span) { span == (old @history).span((old self).durable()) }
 
   checkpoint = Checkpoint {
     run: @run,

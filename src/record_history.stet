@@ -69,6 +69,14 @@ pub spec fn History.has_segment(self, block: [u8], index: Size) -> Bool {
   }
 }
 
+// It agrees with just those tapes that the earlier history did, and that have this entry's records.
+pub spec fn History.takes_in(self, earlier: History, entry: Entry) -> Bool {
+  every tape: Tape {
+    @is_on(tape)
+      == (earlier.is_on(tape) and if entry.batch is some(batch) { tape.has_batch(batch) })
+  }
+}
+
 // One more transaction leaves the records' past as it was.
 pub proof fn extend_records(history: History, step: Step) {
   after = history.then(step)
@@ -89,10 +97,7 @@ pub proof fn extend_records(history: History, step: Step) {
       == (history.rolls_within(room) and history.allows_batch(step.entry, room))
   }
 
-  claim every tape: Tape {
-    after.is_on(tape)
-      == (history.is_on(tape) and if step.entry.batch is some(batch) { tape.has_batch(batch) })
-  }
+  claim after.takes_in(history, step.entry)
 }
 
 proof fn extend_span(history: History, step: Step, number: Int) {
