@@ -274,6 +274,8 @@ fn Engine.prepare_to_fit(edit self) -> Prepared {
 
 fn Engine.append(edit self, take transaction: Prepared) {
   require @journal.has_room_for(transaction)
+
+  // allow(slow-guard): It's one pass over the records that are about to be written.
   require transaction.entry.batch is not some(batch)
     or @journal.backlog.span.allows(batch, @journal.layout.record_bytes)
   proved require transaction.entry.run == @journal.run
