@@ -34,7 +34,7 @@
   A page that the open transaction frees isn't available to that transaction.
 - An ordered commit waits for the drive only when the log is full.
 - A transaction's entry has to fit in the log. A replaced page takes its size there, and a new or
-  freed page a few bytes. The entry's own fields take about 40 bytes.
+  freed page a few bytes. The entry's own fields take about 45 bytes.
 - The simulated drive catches up on its own after about a second, even if the input is quiet or
   nobody reads the replies. Until then its cache is in the program's memory, so a signal that ends
   the program, other than SIGTERM or SIGINT, acts like a power cut.

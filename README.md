@@ -1,9 +1,9 @@
 # cabinet
 
-A journaled store of pages that stays consistent without waiting for its drive to flush. A commit
-returns at once, and a power cut can only lose the last few transactions, never one that was
-confirmed as durable. The drive is simulated on a file: it lands writes in a random order, and
-announces later which are safe.
+A journaled store of pages and numbered records that stays consistent without waiting for its drive
+to flush. A commit returns at once, and a power cut can only lose the last few transactions, never
+one that was confirmed as durable. The drive is simulated on a file: it lands writes in a random
+order, and announces later which are safe.
 
 Build it with `stet build`, which writes `tmp/main`. That's called `cabinet` below.
 
@@ -30,9 +30,9 @@ Another seed may keep transaction 2 as well, but never half of it.
 ## Commands
 | Command | What it does |
 |-|-|
-| `create STORE [--pages N] [--log-blocks N]` | Makes an empty store in that folder. The defaults are 16,384 pages and 2,048 blocks of log, at 4 KiB each |
+| `create STORE [--pages N] [--log-blocks N] [--record-bytes N]` | Makes an empty store in that folder. The defaults are 16,384 pages and 2,048 blocks of log, at 4 KiB each, and no room for records |
 | `recover STORE [--accept-loss]` | Recovers the store, and prints `kept N`, the last transaction kept. The option is for a damaged store (see below) |
-| `dump STORE` | Recovers the store, and prints `kept N` and every page that's in use. It names each damaged one on standard error, goes on, and exits with 3 |
+| `dump STORE` | Recovers the store, and prints `kept N`, every page that's in use, and the records. It names each damaged one on standard error, goes on, and exits with 3 |
 | `run STORE [--cache N] [--seed N]` | Recovers the store, and reads requests from standard input. The options are for the simulated drive: how many writes it may hold, and its luck |
 
 | Request | Reply | |
@@ -40,6 +40,9 @@ Another seed may keep transaction 2 as well, but never half of it.
 | `add TEXT` | `page N` | Puts up to 4,080 bytes in an unused page |
 | `set N TEXT`, `free N` | | Replaces or frees a page |
 | `get N` | `N: TEXT` or `N is unused` | Sees the open transaction's edits too |
+| `append TEXT` | `record N` | Adds a record of up to 4,080 bytes |
+| `read FROM [COUNT]` | `record N: TEXT` for each, then `end` | The records numbered FROM or higher, oldest first, and COUNT at most |
+| `records` | `first F, next N, durable D` | The oldest record held (or N if there's none), the next number, and the last record that's known to be durable (or 0). It's safe to forward up to D |
 | `commit` | `ordered N` | Ends the transaction. It will be kept whole and in order, or not at all |
 | `commit durable` | `durable N` | Also waits for the drive's notices |
 | `sync` | `durable N` | Waits for every committed transaction, as the end of the input does |
@@ -49,6 +52,24 @@ Another seed may keep transaction 2 as well, but never half of it.
 
 The exit code is 1 for a refused request, 2 for a wrong command line, and 3 if the store or a stream
 fails.
+
+## Records
+`--record-bytes` gives a store room for a rolling history, beside its pages. It goes up to
+1,073,741,824, and can't be changed later. The store grows by 1.6% more than that, plus 12 KiB at
+most.
+
+Records are numbered from 1, and only an aborted or lost record's number is used again. An append is
+an edit of the open transaction, so it's kept or dropped along with the page edits. `read`, F and N
+see it at once.
+
+A record costs its length plus 8 bytes. When an append takes the total over the room, the fewest
+oldest records that make it fit are dropped. An abort, or a power cut that loses the transaction,
+brings them back. An append is refused if the open transaction's own records would cost more than the
+room.
+
+**In the log,** each record takes its length plus 1 to 3 bytes, and a transaction that has any takes
+about 40 bytes more, and 65 at most. Dropping records takes nothing. The whole transaction has to fit
+in the log, or its commit is refused, however large the room is.
 
 ## Stopping a run
 On SIGTERM or SIGINT (Ctrl-C), `run` starts no further request. It drops the open transaction, makes
@@ -61,19 +82,30 @@ drive's bytes alone and exit with 3, saying `durable transaction N is damaged`. 
 can't be kept. They can tell as long as the log has whole the entry of some transaction that was
 committed after that one was known to be durable (see Limits).
 
-To go on, `recover STORE --accept-loss` keeps the transactions before N, and drops the rest for good.
-**Their overwrites may already have reached a page,** so a page that's kept may hold what a dropped
-transaction put there, or be damaged. Copy the store first if you may want to look into it.
+To go on, `recover STORE --accept-loss` keeps the transactions before N, and drops the rest for
+good. **Their overwrites may already have reached a page,** so a page that's kept may hold what a
+dropped transaction put there, or be damaged. The oldest records may be damaged in the same way, but
+none reads under another's number, and appending goes on. Copy the store first if you may want to
+look into it.
+
+In a store that was closed normally, one spoiled block, other than the label, costs only the records
+that have bytes in it. `read` prints `record N is damaged` in each one's place, counts it toward
+COUNT and goes on. Damaged records may roll off together once they're the oldest.
 
 ## How it works
 - **Commit** (src/journal.stet) sends a checksummed entry to the log, and new pages straight to their
-  places. The entry holds the new pages' checksums, the contents of replaced pages, and the number of
-  the last transaction that's known to be durable.
+  places. The entry holds the new pages' checksums, the contents of replaced pages, any records,
+  and the number of the last transaction that's known to be durable.
 - **Notices** (src/outbox.stet) make a transaction durable once they cover all of its writes and
   every earlier write.
 - **A checkpoint** overwrites the pages that durable transactions replaced, and then saves its two
   copies, each stage after the notices for the last. Only then are the log's blocks and the freed
   pages (src/space.stet) used again.
+- **Records** (src/records.stet) lie end to end in a stream, which is cut into segments of a block
+  each. A checkpoint writes the full ones to a ring, over records that durable transactions have
+  dropped, and carries the unfinished one itself. Until then they're in the log and in memory
+  (src/backlog.stet). Each segment says where a record starts and what its number is, so a read
+  (src/reader.stet) finds its place by a binary search, and can go on past damage.
 - **Recovery** (src/recovery.stet) follows the log from the checkpoint, and keeps the longest prefix
   whose entries and new pages all pass their checksums. It then searches the whole log for an entry
   which says that more than that was durable.
@@ -98,6 +130,12 @@ pending block may hold anything. It stops in these places:
 - A new page's contents are known by their checksum.
 - It's about one run, and ends where recovery has returned what it found. Power cuts during opening,
   and what's carried from one run to the next, are only tested.
+
+**For records,** it's proved as far as reading one (src/record_survival.stet). After such a power
+cut, the records that are held are those of the last transaction kept, with no gap, and each reads
+as the text that it was given. This also assumes that any transactions kept beyond the durable ones
+are those that were committed, that earlier runs left their records in the ring whole, and that the
+drive keeps the blocks that this run hasn't written.
 
 Also proved:
 - Such a power cut is never taken for the loss of a durable transaction. This assumes as well that
@@ -126,19 +164,32 @@ Also proved:
   those that the prefix changes again.
 - A page that this run has written reads as it was last written, landed or not, provided that the
   drive returns what it was last sent.
+- An append gets the next number, leaves the records within the room, and is refused just if the
+  transaction's own wouldn't fit. A commit logs just the open transaction's records.
+- On a drive with no damage, a transaction only drops a record if that wouldn't fit along with the
+  newer ones, and a record reads as it was appended, whether or not it has been committed or landed.
+- The ring is only sent the records of durable transactions, and never over a record that a power cut
+  could bring back.
 
-Checked as it runs: that a checkpoint or an entry fits in its place, that the drive returns whole
-blocks, and that the recovered entries make sense for the pages in use.
+Checked as it runs: that a checkpoint, an entry or a segment fits in its place, that the drive
+returns whole blocks, that the recovered entries make sense for the pages in use, and that each
+transaction's records follow on from the last's.
 
 Only tested:
-- The whole promise, across runs: after any power cut, the pages are exactly those of some prefix,
-  with every durable transaction. The engine runs beside a plain model, and the power is cut at
-  every write, during recovery too. A pending write is lost, lands, is garbled, or is torn into old
-  and new sectors, and one short run tries every mix of lost, landed and damaged writes. The tests
-  also reopen a store whose drive still holds a killed run's writes, and cut the power under a
-  checkpoint of three blocks.
-- A spoiled block, from start to finish: each block but the label is spoiled after a power cut at each
-  moment of random runs. Also that dropped transactions never return, and that older stores open.
+- The whole promise, across runs: after any power cut, the pages and records are exactly those of
+  some prefix, with every durable transaction. The engine runs beside a plain model, and the power
+  is cut at every write, during recovery too. A pending write is lost, lands, is garbled, or is torn
+  into old and new sectors, and one short run tries every mix of lost, landed and damaged writes.
+  The tests also reopen a store whose drive still holds a killed run's writes, and cut the power
+  under a checkpoint of three blocks.
+- A spoiled block, from start to finish: each block but the label is spoiled after a power cut at
+  each moment of random runs. Also that dropped transactions never return, and that older stores
+  open.
+- Damaged records: which ones a spoiled block costs, how they roll off, and that none reads under
+  another's number once a loss is accepted.
+- That an append sends the drive fewer blocks than an add, that opening and short reads don't read
+  all the records, and that a long read takes little memory.
+- What `read`, `records` and `dump` print, including which records a `read` lists.
 - That a signal is noticed, and no request starts after it. It's sent at every byte of an input, in
   a flood, behind a stalled reader and before a failed sync.
 - That waits end, that valid requests are accepted, that `add`, `set` and `free` draft the right
@@ -147,8 +198,8 @@ Only tested:
   one run after another, beside another run, behind a stalled reader, and under SIGKILL.
 
 The proofs' terms are in src/history.stet (the transactions so far), src/image.stet (a drive's
-blocks), src/safety.stet (the journal's rules) and src/promise.stet (what recovery needs). None of
-that is built into the program.
+blocks), src/tape.stet (the records' texts), src/safety.stet and src/ring_safety.stet (the journal's
+rules) and src/promise.stet (what recovery needs). None of that is built into the program.
 
 ## Limits
 - The checksums have 64 bits, so garbage could in principle pass, and contents can be crafted to.
@@ -156,7 +207,8 @@ that is built into the program.
   the prefix there without a word, even at a durable transaction, unless a whole entry was committed
   after that one was known to be durable. So the last transactions before a crash aren't protected,
   and nor are those logged by a version that has no `--accept-loss`.
-- Such a version takes today's entries for lost writes. Run `recover` before going back to one.
+- A version that has no records takes a store for damaged once this one has made or opened it, so
+  there's no going back to one.
 - If the real disk fails a sync, and the program is killed before it has written those blocks again
   or left a warning, or it can do neither, the next run may trust blocks that the system never saves.
 - A store that's named as `.`, or by a path that ends in `..`, doesn't have its folder's own name
