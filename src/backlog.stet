@@ -72,9 +72,6 @@ pub fn Backlog.add(edit self, batch: Batch) {
     invariant @from == old @from and @span.next.number == old @span.next.number + i
     invariant @span.next.position
       == old @span.next.position + batch.texts[..i].sum(earlier => cost(earlier))
-    invariant every tape: Tape {
-      if (old self).follows(tape) and tape.has_batch(batch) { @follows(tape) }
-    }
 
     @push(text)
   }

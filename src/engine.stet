@@ -14,7 +14,7 @@ import ./records { Batch, RecordNumber, RecordText, Span }
 import ./recovery { Damage }
 import ./ring_safety { has_earlier_segments, leaves_ring }
 import ./space { Space, Use }
-import ./tape { Tape, moves_on }
+import ./tape { Tape }
 
 // A request that was turned down. The store and the open transaction are as they were.
 pub type Refusal =

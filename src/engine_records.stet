@@ -112,6 +112,5 @@ proof fn shows_records(engine: Engine) {
   } by {
     leaves_ring(state, state.landed, image)
     rolls_forward(state.history, state.layout.record_bytes, state.durable, state.history.last())
-    moves_on(tape, journal.backlog.span.first.number, engine.span().first.number)
   }
 }

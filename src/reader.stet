@@ -3,7 +3,7 @@ import ./backlog { Backlog }
 import ./image { Image, reads_from }
 import ./layout { Layout, max_page_bytes, segment_bytes }
 import ./records { Mark, RecordNumber, RecordText, Segment, Span, length_bytes, read_segment }
-import ./tape { Tape, has_length, has_text, moves_on }
+import ./tape { Tape, has_length, has_text }
 
 // It keeps the last segment that it read from the ring. A full segment never changes.
 pub type Reader { cached: Segment? = none }
@@ -50,11 +50,6 @@ fn Reader.bytes(edit self, layout: Layout, backlog: Backlog, start: Size, end: S
   var bytes = List<u8>(), at = start
   while at < min(end, backlog.start()) {
     invariant at == start + bytes.size and at <= end
-    invariant every tape: Tape, image: Image {
-      if (old self).sees(tape, image, layout, backlog) and start >= backlog.span.first.position {
-        @follows(tape) and tape.has_bytes(start, bytes)
-      }
-    }
 
     @load(layout, at / segment_bytes)
     segment = try @cached
@@ -110,12 +105,6 @@ fn Reader.first_mark(edit self, layout: Layout, backlog: Backlog, from: Size, to
   }
 
   for index in from..to {
-    invariant every tape: Tape, image: Image {
-      if (old self).sees(tape, image, layout, backlog) and from > backlog.span.first.segment() {
-        @follows(tape)
-      }
-    }
-
     if index >= backlog.from { return backlog.mark(index) }
     @load(layout, index)
     if @cached is some(segment) { return segment.mark }
@@ -154,18 +143,7 @@ pub fn Reader.roll(edit self, layout: Layout, backlog: Backlog, span: Span) -> S
   }
 
   var rolled = span
-  while rolled.cost() > layout.record_bytes {
-    invariant rolled.next == span.next
-    invariant every tape: Tape, image: Image {
-      if (old self).sees(tape, image, layout, backlog) and is_held(span.first, tape, backlog) {
-        @follows(tape)
-          and is_held(rolled.first, tape, backlog)
-          and tape.drops_only_for_room(span, rolled.first, layout.record_bytes)
-      }
-    }
-
-    rolled.first = @skip(layout, backlog, rolled.first)
-  }
+  while rolled.cost() > layout.record_bytes { rolled.first = @skip(layout, backlog, rolled.first) }
 
   rolled
 }
@@ -182,12 +160,6 @@ fn Reader.seek(edit self, layout: Layout, backlog: Backlog, number: RecordNumber
 
   var best = backlog.span.first, high = backlog.span.next.segment() + 1
   while best.segment() + 1 < high {
-    invariant every tape: Tape, image: Image {
-      if (old self).sees(tape, image, layout, backlog) {
-        @follows(tape) and is_held(best, tape, backlog)
-      }
-    }
-
     middle = (best.segment() + 1 + high) / 2
     if @first_mark(layout, backlog, middle, high) is some(mark) and mark.number <= number {
       best = mark
@@ -247,7 +219,6 @@ pub fn Cursor.next(
   @number += 1
   if drafted.get(wanted - backlog.span.next.number) is some(text) { return copy text }
   while @mark.number < wanted {
-    invariant @number == wanted + 1
     invariant every tape: Tape, image: Image {
       if reads_from(image)
           and backlog.completes(tape, image, layout)

@@ -47,14 +47,6 @@ pub spec fn History.is_on(self, tape: Tape) -> Bool {
   }
 }
 
-pub proof fn has_spans(history: History, tape: Tape, number: Int) {
-  require history.is_on(tape)
-  claim tape.has_span(history.span(number))
-  decreases max(number - history.start.last, 0)
-
-  if number > history.start.last { has_spans(history, tape, number - 1) }
-}
-
 // The checkpoint's records are those of its own transaction.
 pub spec fn History.has_summary(self, checkpoint: Checkpoint) -> Bool {
   checkpoint.records.span == @span(checkpoint.last) and every tape: Tape {

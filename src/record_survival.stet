@@ -84,10 +84,5 @@ proof fn replays(state: State, recovered: Recovered, count: Size) {
     extend_records(recovered.history_of_first(count - 1), recovered.kept[count - 1].step())
   } else {
     rolls_forward(state.history, room, recovered.checkpoint.last, recovered.checkpoint.last)
-    prove every tape: Tape {
-      if state.history.is_on(tape) { tape.has_span(state.history.span(recovered.checkpoint.last)) }
-    } by {
-      has_spans(state.history, tape, recovered.checkpoint.last)
-    }
   }
 }

@@ -223,8 +223,6 @@ pub proof fn leaves_ring(state: State, checkpoint: Checkpoint, image: Image) {
   } by {
     if index >= state.history.start.ring_end() {
       prove has_put_segment(state.outbox, state.layout, state.history, index, state.outbox.safe)
-      block = state.outbox.image.block(state.layout.segment_address(index))
-      sealed.reads_back(image, state.layout.segment_place(index), block)
     }
   }
 }

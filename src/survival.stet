@@ -6,7 +6,7 @@ import ./checkpoints { Checkpoint, is_damaged }
 import ./drive { DriveError, Place, block_bytes }
 import ./engine { Engine }
 import ./entries { Entry }
-import ./history { extend_records, has_spans, rolls_forward }
+import ./history { extend_records, rolls_forward }
 import ./image { Image, reads_from }
 import ./layout { CheckpointCopy }
 import ./outbox { Outbox }

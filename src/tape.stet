@@ -24,17 +24,6 @@ pub spec fn Tape.position(self, number: Int) -> Int {
   if number <= 1 { 0 } else { @position(number - 1) + 8 + @text(number - 1).size }
 }
 
-pub proof fn moves_on(tape: Tape, earlier: Int, later: Int) {
-  require 1 <= earlier
-  claim if earlier < later {
-    tape.position(earlier) + 8 + tape.text(earlier).size <= tape.position(later)
-  }
-
-  decreases max(later, 0)
-
-  if earlier < later - 1 { moves_on(tape, earlier, later - 1) }
-}
-
 spec fn Tape.byte(self, position: Int) -> Int {
   opaque
   @byte_from(1, position)
