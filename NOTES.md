@@ -24,6 +24,9 @@
 13. Rules 3, 4, 5 and 7 hold for the records' blocks too.
 14. In a store that was closed normally, one spoiled block, other than the label, costs only the
     records that have bytes in it. The 8 bytes that a record costs beyond its text are among those.
+15. After `put N TEXT`, page N reads as TEXT, and no other page has changed.
+16. A well-formed `put` to one of the store's pages is never refused.
+17. `add` never gives me a page that's in use because of a `put`.
 
 ## Other rules
 - A refused request ends the run. Its transaction is dropped, and the earlier ones are made durable.
@@ -31,7 +34,12 @@
 - Transactions are numbered from 1, and an empty one gets a number too. After a crash, the numbers of
   those that were lost are used again.
 - `add` takes the lowest page that's vacant. If only freed pages are left, it waits for a checkpoint.
-  A page that the open transaction frees isn't available to that transaction.
+  A page that the open transaction frees isn't available to that transaction's adds.
+- A `put` to a page that an earlier transaction freed waits, if need be, for the checkpoint that
+  makes the page vacant (rule 4). If the open transaction freed it, the `put` takes the place of that
+  `free`, and the page counts as replaced.
+- A `put` beyond the store's pages is told the highest page, even if its number is too large for `set`
+  to read.
 - An ordered commit waits for the drive only when the log is full.
 - A transaction's entry has to fit in the log. A replaced page takes its size there, and a new or
   freed page a few bytes. The entry's own fields take about 45 bytes.
