@@ -19,6 +19,7 @@ import ./tape { Tape }
 // A request that was turned down. The store and the open transaction are as they were.
 pub type Refusal =
   | no_such_page(Page)
+  | beyond_last_page(highest: Page)
   | full
   | too_large_for_log(blocks: Size)
   | too_large_for_room(bytes: Size)
@@ -27,6 +28,7 @@ pub Refusal is Shown {
   fn text(self) -> LogLine {
     match self {
       :no_such_page(page) => "page {page} isn't in use"
+      :beyond_last_page(highest) => "the store's highest page is {highest}"
       :full => "the store is full"
       :too_large_for_log(blocks) => "the transaction needs {blocks} blocks, and the log has fewer"
       :too_large_for_room(bytes) => "the transaction's records would cost {bytes} bytes, and the store's room for records is less"
@@ -199,6 +201,16 @@ pub fn Engine.add(edit self, take contents: Contents) -> Page {
 
 pub fn Engine.set(edit self, page: Page, take contents: Contents) {
   if not @has(page) { fail Refusal.no_such_page(page) }
+  @draft[page] = if @space.is_live(page) { :replace(contents) } else { :add(contents) }
+}
+
+// Puts the contents in this page, in use or not. If an earlier transaction freed it, this waits
+// until no power cut could bring it back. A free by the open transaction just gives way to a
+// replacement.
+pub fn Engine.put(edit self, page: Page, take contents: Contents) {
+  if page >= @space.pages.size { fail Refusal.beyond_last_page(@space.pages.size - 1) }
+  while @space.pages[page] is :freed(_, _) { @work_toward_checkpoint() }
+  if @space.pages[page] is :vacant { @space.reserve_page(page) }
   @draft[page] = if @space.is_live(page) { :replace(contents) } else { :add(contents) }
 }
 

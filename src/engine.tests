@@ -57,6 +57,49 @@ test "a page that the open transaction frees isn't free for it" with Drive = emp
   expect engine.free(each(0, 1)) fails Refusal.no_such_page(_)
 }
 
+test "a put fills any page, add passes over it, and an abort undoes it"
+    with Drive = empty_drive(4, 8) {
+  var engine = Engine.open()
+  Drive.waits = 0
+  engine.put(1, text("a"))
+  expect engine.commit() == 1
+  engine.put(1, text("A"))
+  engine.put(0, text("b"))
+  engine.put(0, text("B"))
+  engine.put(3, text("c"))
+  expect engine.add(text("d")) == 2 and Drive.waits == 0
+  expect engine.add(text("e")) fails Refusal.full
+  expect engine.put(each(4, 1 << 56), text("e")) fails Refusal.beyond_last_page(3)
+  for page, contents in ["B", "A", "d", "c"] { expect engine.get(page) == text(contents) }
+  engine.abort()
+  expect engine.get(1) == text("a") and engine.get(3) is none and engine.add(text("f")) == 0
+}
+
+test "a put waits for a freed page, and the transaction's other edits stay"
+    with Drive = drive_with_room(30) {
+  var engine = Engine.open()
+  expect engine.add(text("a")) == 0 and engine.commit() == 1
+  engine.free(0)
+  expect engine.commit() == 2
+    and engine.add(text("b")) == 1
+    and engine.append_record(text("r")) == 1
+  engine.put(0, text("c"))
+  expect engine.journal.checkpointed == 2 and Drive.flushes == 1 and engine.commit() == 3
+  expect engine.get(0) == text("c")
+    and engine.get(1) == text("b")
+    and engine.all_records() == ["1: r"]
+}
+
+test "a put replaces a page that the open transaction freed" with Drive = empty_drive(1, 8) {
+  var engine = Engine.open()
+  Drive.waits = 0
+  expect engine.add(text("a")) == 0 and engine.commit() == 1
+  engine.free(0)
+  engine.put(0, text("b"))
+  expect engine.commit() == 2 and engine.get(0) == text("b")
+  expect engine.journal.held_pages() == 1 and Drive.waits == 0
+}
+
 test "a transaction may fill the log, but not exceed it" with Drive = empty_drive(2, 2) {
   var engine = Engine.open()
   large = text("x".repeat(4080))

@@ -95,6 +95,13 @@ pub fn Space.reserve(edit self) -> Page? {
   @search_from
 }
 
+pub fn Space.reserve_page(edit self, page: Page) {
+  require @pages.get(page) is some(:vacant)
+  claim @pages[page] is :reserved and @differs_only_at(old self, page)
+
+  @pages[page] = :reserved
+}
+
 pub fn Space.cancel_reservation(edit self, page: Page) {
   require @pages.get(page) is some(:reserved)
   claim @pages[page] is :vacant and @differs_only_at(old self, page)
