@@ -87,6 +87,8 @@ test "a blank line is skipped, even if it has spaces or tabs" with scenarios {
 test "a bad line ends the run, which keeps the transactions before its own" with scenarios {
   (line, message) = each(
     ("free 3", "line 4: page 3 isn't in use"),
+    ("put 4 a", "line 4: the store's highest page is 3"),
+    ("put 99999999999999999999 a", "line 4: the store's highest page is 3"),
     ("get x", "line 4: expected a page's number"),
     ("add " + "x".repeat(each(4081, 100_000)), "line 4: a page holds at most 4080 bytes"),
   )
@@ -756,5 +758,78 @@ test "damaged records roll off together, but not before they're the oldest" with
     firsts = replies.filter_map(line => line.strip_prefix("first ")?.cut(',').0.to_int())
     expect firsts == [7, 8, 9, 13, 13, 13, 13, 14, 15]
     expect run_command("dump s").exit_code == 0
+  })
+}
+
+test "put fills the page that it names, as an edit of the open transaction" with scenarios {
+  on_empty_machine(() => {
+    expect run_command("create s --pages 8 --log-blocks 16 --record-bytes 100") == CommandResult {}
+    expect_replies(
+      [
+        "put 5 fan 30", "put 0 site north", "get 5", "get 4", "add door open", "commit",
+        "put 5 fan 45", "append fan raised", "commit durable", "get 5",
+      ],
+      [
+        "kept 0", "5: fan 30", "4 is unused", "page 1", "ordered 1", "record 1", "durable 2",
+        "5: fan 45", "durable 2",
+      ],
+    )
+
+    expect_replies(
+      [
+        "put 2 draft",
+        "put 5 fan 99",
+        "abort",
+        "get 2",
+        "get 5",
+        "add link up",
+        "put 3 x",
+        "free 3",
+        "get 3",
+        "put 7",
+        "put 2 link down",
+        "put 4 a",
+        "set 4  b c",
+        "commit durable",
+        "put 6 never committed",
+        "crash",
+      ],
+      ["kept 2", "2 is unused", "5: fan 45", "page 2", "3 is unused", "durable 3"],
+    )
+
+    expect run_command("dump s") == CommandResult {
+      stdout: "kept 3\n0: site north\n1: door open\n2: link down\n4:  b c\n5: fan 45\n7: \n"
+        + "record 1: fan raised\n",
+    }
+
+    too_far = lines(["put 3 heater off", "commit", "put 6 dropped", "put 8 too far", "commit"])
+    expect run_command("run s", input: too_far) == CommandResult {
+      exit_code: 1,
+      stdout: "kept 3\nordered 4\n",
+      stderr: "cabinet: line 4: the store's highest page is 7\n",
+    }
+
+    expect replies_to(["get 3", "get 6", "set 6 x", "commit"])
+      == (1, "kept 4\n3: heater off\n6 is unused\n")
+  })
+}
+
+test "put fills far pages with more text than the log could hold" with scenarios {
+  on_empty_machine(() => {
+    expect run_command("create s --pages 9001 --log-blocks 1") == CommandResult {}
+    (far, near) = ("put 9000 " + "a".repeat(2100), "put 12 " + "b".repeat(2100))
+    expect_replies(
+      [
+        far,
+        near,
+        "put 0 site south",
+        "commit durable",
+        "add door open",
+        "commit",
+        "get 0",
+        "get 11",
+      ],
+      ["kept 0", "durable 1", "page 1", "ordered 2", "0: site south", "11 is unused", "durable 2"],
+    )
   })
 }

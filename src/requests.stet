@@ -6,6 +6,7 @@ import ./records { RecordNumber, RecordText }
 pub type Request =
   | add(Contents)
   | set(Page, Contents)
+  | put(Page, Contents)
   | free(Page)
   | get(Page)
   | append(RecordText)
@@ -29,7 +30,7 @@ pub type Mistake =
 pub Mistake is Shown {
   fn text(self) -> LogLine {
     match self {
-      :unknown_request => "expected add, set, free, get, append, read, records, commit, commit durable, sync, abort, status or crash"
+      :unknown_request => "expected add, set, put, free, get, append, read, records, commit, commit durable, sync, abort, status or crash"
       :bad_page_number => "expected a page's number"
       :bad_range => "expected a record's number, and perhaps a count"
       :too_long => "a page holds at most {max_page_bytes} bytes"
@@ -48,6 +49,12 @@ pub fn parse(line: [u8]) -> Request {
     "set" => {
       (number, contents) = rest.cut(' ')
       :set(page_of(number), contents_of(contents else []))
+    }
+    "put" => {
+      // A number that's too large for a Size is beyond every store, as is the largest that isn't.
+      (number, contents) = rest.cut(' ')
+      page = number.parse_size_clamped() else fail Mistake.bad_page_number
+      :put(page, contents_of(contents else []))
     }
     "free" => :free(page_of(rest))
     "get" => :get(page_of(rest))
@@ -96,6 +103,11 @@ expect parse("add " + "x".repeat(4081)) fails Mistake.too_long
 expect parse(
   each("get", "get -1", "free 1 2", "set x", "get 9223372036854775807")
 ) fails Mistake.bad_page_number
+
+expect parse("put 7  a b ") == :put(7, copy " a b ".bytes) and parse("put 007") == :put(7, [])
+expect parse("put 7 " + "x".repeat(4080)) is :put(7, _)
+expect parse("put 7 " + "x".repeat(4081)) fails Mistake.too_long
+expect parse(each("put", "put x", "put -1 a", "put +1 a", "put  1 a")) fails Mistake.bad_page_number
 
 expect parse("append  a b ") == :append(copy " a b ".bytes) and parse("append") == :append([])
 expect parse("append " + "x".repeat(4080)) is :append(_)

@@ -13,7 +13,7 @@ import ./recovery { Damage }
 import ./requests { Mistake, Request }
 import ./shutdown { Shutdown }
 
-// This leaves room for "set", a page's number and the spaces.
+// This leaves room for "set" or "put", a page's number and the spaces.
 const max_line_bytes = max_page_bytes + 64
 
 const chunk_bytes = 1 << 16
@@ -112,6 +112,7 @@ fn carry_out(edit engine: Engine, edit shutdown: Shutdown, request: Request) -> 
       reply(edit engine, edit shutdown, "page {page}")
     }
     :set(page, contents) => engine.set(page, contents)
+    :put(page, contents) => engine.put(page, contents)
     :free(page) => engine.free(page)
     :get(page) => reply(edit engine, edit shutdown, page_line(engine, page))
     :append(text) => {
