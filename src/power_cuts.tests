@@ -18,6 +18,7 @@ type Length = Int where 0 <= it <= 4080
 type Step =
   | add(is_large: Bool)
   | set(Slot, is_large: Bool)
+  | put(Slot, is_large: Bool)
   | free(Slot)
   | append(Length)
   | commit
@@ -100,6 +101,12 @@ fn take_step(edit engine: Engine, edit model: Model, edit draft: Store, step: St
       }
 
       engine.set(page, bytes)
+      draft.pages[page] = bytes
+    }
+    :put(slot, is_large) => {
+      page = model.usable[slot]
+      bytes = contents(if committed.pages.has(page) { 's' } else { 'a' }, number, index, is_large)
+      engine.put(page, bytes)
       draft.pages[page] = bytes
     }
     :free(slot) => {
@@ -282,6 +289,24 @@ test "every mix of a write's old and new sectors leaves a prefix" {
   }
 }
 
+// The puts find a page vacant, in use, freed by their own transaction, and freed by the one before.
+test "every combination of lost, landed and damaged writes leaves a prefix of the puts" {
+  set_time_limit(120s)
+  transactions: List<List<Step>> = [
+    [:put(1, true), :add(false)],
+    [:put(1, false), :free(0), :put(0, true)],
+    [:free(1)],
+    [:put(1, true)],
+  ]
+  steps = transactions.flat_map(edits => edits + [:commit])
+  layout = Layout { pages: 2, log_blocks: each(2, 16) }
+  damaged = each(Fate.garbled, Fate.torn(0b0000_1111))
+  for instant in run(empty_drive(layout, 0.0, each(0..3)), Model(layout), steps) {
+    check_pending_writes(layout, instant)
+    cut_in_every_way(instant, [:lost, :landed, damaged])
+  }
+}
+
 // The ring has two blocks, and these records take it around twice.
 test "every combination of lost, landed and damaged writes leaves the records whole" {
   set_time_limit(120s)
@@ -317,12 +342,13 @@ fn any_step(edit rng: random.Rng, layout: Layout) -> Step {
   }
 
   (slot, is_large) = (rng.below(4), rng.chance(0.3))
-  match rng.below(20) {
+  match rng.below(24) {
     0..=3 => :add(is_large)
     4..=8 => :set(slot, is_large)
     9..=11 => :free(slot)
     12 => :commit_durably
     13 => :abort
+    14..=16 => :put(slot, is_large)
     else => :commit
   }
 }
