@@ -42,7 +42,10 @@
   to read.
 - An ordered commit waits for the drive only when the log is full.
 - A transaction's entry has to fit in the log. A replaced page takes its size there, and a new or
-  freed page a few bytes. The entry's own fields take about 45 bytes.
+  freed page a few bytes. The entry's own fields take about 45 bytes. So a `put` that replaces a page
+  can have its commit refused, as a `set` can.
+- A new page takes 13 to 16 bytes in the log, more for a higher number. In a transaction that has a
+  `put`, each takes 11 if that saves a block.
 - The simulated drive catches up on its own after about a second, even if the input is quiet or
   nobody reads the replies. Until then its cache is in the program's memory, so a signal that ends
   the program, other than SIGTERM or SIGINT, acts like a power cut.

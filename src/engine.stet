@@ -41,6 +41,7 @@ pub type Engine {
   space: Space,
   draft: Map<Page, Edit> = Map(),  // the open transaction
   batch: Batch? = none,            // and its records
+  has_puts: Bool = false,          // whether it has named pages of its own
   oldest: Reader = Reader(),       // for the records that roll off
 }
   claim every page, drafted in @draft {
@@ -211,6 +212,7 @@ pub fn Engine.put(edit self, page: Page, take contents: Contents) {
   if page >= @space.pages.size { fail Refusal.beyond_last_page(@space.pages.size - 1) }
   while @space.pages[page] is :freed(_, _) { @work_toward_checkpoint() }
   if @space.pages[page] is :vacant { @space.reserve_page(page) }
+  @has_puts = true
   @draft[page] = if @space.is_live(page) { :replace(contents) } else { :add(contents) }
 }
 
@@ -226,6 +228,7 @@ pub fn Engine.free(edit self, page: Page) {
 
 pub fn Engine.abort(edit self) {
   @batch = none
+  @has_puts = false
   for page, drafted in replace(edit @draft, Map()) {
     if drafted is :add(_) { @space.cancel_reservation(page) }
   }
@@ -271,7 +274,7 @@ fn Engine.prepare_to_fit(edit self) -> Prepared {
     invariant identical(@journal.history, old @journal.history) and identical(@draft, old @draft)
     invariant @batch == old @batch and @oldest == old @oldest
 
-    transaction = @journal.prepare(@draft, @batch)
+    transaction = @journal.prepare(@draft, @batch, @has_puts)
     blocks = transaction.log_blocks()
     if blocks > @journal.layout.log_blocks { fail Refusal.too_large_for_log(blocks) }
     if @journal.has_room_for(transaction) { return transaction }
@@ -309,6 +312,7 @@ fn Engine.append(edit self, take transaction: Prepared) {
   apply(edit @space, transaction.entry)
   @draft.clear()
   @batch = none
+  @has_puts = false
   @journal.append(transaction)
 }
 

@@ -112,6 +112,29 @@ test "a transaction may fill the log, but not exceed it" with Drive = empty_driv
   expect engine.commit() == 3
 }
 
+// Fills a new store in one transaction, by adds or by puts to its highest pages. Returns how many
+// blocks that took in the log, and how many were sent in all.
+fn cost_of_filling(count: Size, uses_put: Bool) -> (Int, Int) {
+  with Drive = FakeDrive { ..empty_drive(70_000, 8), keeps_history: false } {
+    var engine = Engine.open()
+    for n in 0..count {
+      if uses_put { engine.put(69_999 - 3 * n, text("{n}")) } else { _ = engine.add(text("{n}")) }
+    }
+
+    _ = engine.commit()
+    logged = engine.journal.log[0].end
+    engine.close()
+    (logged, engine.journal.outbox.sent)
+  }
+}
+
+// The larger counts of adds nearly fill one, two and three blocks of the log.
+test "filling a new store by put costs no more than by add, however high the pages" {
+  count = each(1, 288, 560, 834)
+  (by_put, by_add) = (cost_of_filling(count, true), cost_of_filling(count, false))
+  expect by_put.0 <= by_add.0 and by_put.1 <= by_add.1
+}
+
 test "checkpoints keep up in the background, so that nobody waits" with Drive = empty_drive(1, 16) {
   var engine = Engine.open()
   _ = engine.add(text(""))

@@ -1,4 +1,6 @@
 // A transaction, and the entry that stands for it in the log.
+part entry_bytes
+
 import bytes { Bytes }
 import ./checkpoints { Number, RunId }
 import ./drive { Drive, block_bytes }
@@ -106,6 +108,7 @@ pub fn prepare(
   durable: Number,
   edits: Map<Page, Edit>,
   take batch: Batch? = none,
+  has_puts: Bool = false,
 ) -> Prepared {
   claim every page, _ in result.new_pages { edits.get(page) is some(:add(_)) }
   claim result.entry.run == run
@@ -126,7 +129,7 @@ pub fn prepare(
     if page_edit is :add(contents) { new_pages[page] = contents }
   }
 
-  sealed_entry = sealed.seal(bytes.encode(entry))
+  sealed_entry = sealed.seal(encode(entry, may_list: has_puts))
   Prepared { entry, sealed_entry, new_pages }
 }
 
@@ -149,7 +152,7 @@ pub fn read(layout: Layout, position: Size) -> (Entry, Size)? {
   claim if succeeds and result is some(found) { found.1 >= position }
 
   payload = try sealed.read(layout.log_place(position))
-  (try bytes.try_decode<Entry>(payload), position + sealed.blocks_for(payload.size))
+  (try decode(payload), position + sealed.blocks_for(payload.size))
 }
 
 // Looks for one of this run's entries at a position that may be in the middle of another. A page's

@@ -172,8 +172,13 @@ pub fn Journal.committed(self) -> Number { @checkpointed + @log.size }
 pub fn Journal.durable(self) -> Number { @checkpointed + @safe_count }
 pub fn Journal.held_pages(self) -> Size { @held.size }
 
-pub fn Journal.prepare(self, edits: Map<Page, Edit>, batch: Batch? = none) -> Prepared {
-  entries.prepare(@run, @committed() + 1, @durable(), edits, batch)
+pub fn Journal.prepare(
+  self,
+  edits: Map<Page, Edit>,
+  batch: Batch? = none,
+  has_puts: Bool = false,
+) -> Prepared {
+  entries.prepare(@run, @committed() + 1, @durable(), edits, batch, has_puts)
 }
 
 pub fn Journal.has_room_for(self, transaction: Prepared) -> Bool {

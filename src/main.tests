@@ -833,3 +833,25 @@ test "put fills far pages with more text than the log could hold" with scenarios
     )
   })
 }
+
+test "a dump of high pages goes into one transaction, if as many adds just could" with scenarios {
+  set_time_limit(120s)
+  on_empty_machine(() => {
+    var adds = "", puts = "", pages = ""
+    for n in 0..289 {
+      adds.add("add x{n}\n")
+      puts.add("put {700 + n} x{n}\n")
+      pages.add("{700 + n}: x{n}\n")
+    }
+
+    for store in ["s", "t"] {
+      expect run_command("create {store} --pages 1000 --log-blocks 1") == CommandResult {}
+    }
+
+    expect run_command("run t", input: adds + "add one more\ncommit\n").exit_code == 1
+    expect run_command("run t", input: adds + "commit\n").exit_code == 0
+    expect run_command("run s", input: puts + "commit durable\ncrash\n")
+      == CommandResult { stdout: "kept 0\ndurable 1\n" }
+    expect run_command("dump s") == CommandResult { stdout: "kept 1\n{pages}" }
+  })
+}

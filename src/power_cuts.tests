@@ -307,6 +307,31 @@ test "every combination of lost, landed and damaged writes leaves a prefix of th
   }
 }
 
+// Its entry only fits in the log because the new pages are listed.
+test "a transaction of many puts is kept whole or not at all" {
+  set_time_limit(120s)
+  pages = List.filled_by(600, n => 400 + n)
+  fake = empty_drive(Layout { pages: 1000, log_blocks: 2 }, 0.0, 0)
+  sent = with Drive = FakeDrive { ..fake, keeps_history: false } {
+    var engine = Engine.open()
+    for page in pages { engine.put(page, concat(["{page}"])) }
+    expect engine.commit() == 1
+    copy Drive.now
+  }
+
+  // The first page, another, the last, or either block of the entry.
+  unlucky = each(0, 300, 599, 600, 601)
+  fate = each(Fate.landed, Fate.lost, Fate.garbled)
+  with Drive = sent.after_power_cut(n => if n == unlucky { fate } else { :landed }) {
+    engine = Engine.open()
+    expect engine.journal.committed() == if fate is :landed { 1 } else { 0 }
+    for page in 0..1000 {
+      is_kept = fate is :landed and pages.has(page)
+      expect engine.get(page) == if is_kept { some(concat(["{page}"])) } else { none }
+    }
+  }
+}
+
 // The ring has two blocks, and these records take it around twice.
 test "every combination of lost, landed and damaged writes leaves the records whole" {
   set_time_limit(120s)
