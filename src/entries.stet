@@ -51,20 +51,19 @@ pub data Entry {
 pub Entry is Bytes { is_saved = true }
 
 pub spec fn Entry.is_sealed_as(self, blocks: [u8]) -> Bool {
-  sealed.is_sealed(blocks) and bytes.spells(sealed.payload_of(blocks), self)
+  sealed.is_sealed(blocks) and @is_written_as(sealed.payload_of(blocks))
 }
 
 // The image has this entry whole, between these two positions of the log.
 pub spec fn Entry.is_in(self, image: Image, layout: Layout, start: Size, end: Size) -> Bool {
   sealed.value_in(image, layout.log_place(start)) is some(payload)
-    and bytes.spells(payload, self)
+    and @is_written_as(payload)
     and end == start + (sealed.header_bytes + payload.size).ceil_div(block_bytes)
 }
 
 // What starts at this position passes its checksum and reads as this entry, whoever put it there.
 pub spec fn Entry.is_read_at(self, image: Image, layout: Layout, position: Size) -> Bool {
-  sealed.value_in(image, layout.log_place(position)) is some(payload)
-    and bytes.try_decode<Entry>(payload) == self
+  sealed.value_in(image, layout.log_place(position)) is some(payload) and decode(payload) == self
 }
 
 // The entry is whole at this position, with its run's name in its first block, as the format has
