@@ -41,7 +41,7 @@ pub type Engine {
   space: Space,
   draft: Map<Page, Edit> = Map(),  // the open transaction
   batch: Batch? = none,            // and its records
-  has_puts: Bool = false,          // whether it has named pages of its own
+  has_puts: Bool = false,          // whether a put is among its edits
   oldest: Reader = Reader(),       // for the records that roll off
 }
   claim every page, drafted in @draft {
@@ -189,6 +189,12 @@ pub fn Engine.get(self, page: Page) -> List<u8>? {
 
 // Puts the contents in an unused page. If only freed pages are left, it waits until one is safe.
 pub fn Engine.add(edit self, take contents: Contents) -> Page {
+  // It never takes a page that's in use, whether by a put or otherwise, committed or not.
+  claim if succeeds {
+    not (old @draft).has(result)
+      and not (old @journal.history).has_data(old @journal.history.last(), result)
+  }
+
   loop {
     if @space.reserve() is some(page) {
       @draft[page] = :add(contents)
@@ -209,6 +215,31 @@ pub fn Engine.set(edit self, page: Page, take contents: Contents) {
 // until no power cut could bring it back. A free by the open transaction just gives way to a
 // replacement.
 pub fn Engine.put(edit self, page: Page, take contents: Contents) {
+  // It's only refused if the store has no such page. Otherwise nothing but the drive can stop it.
+  claim if page < old @journal.layout.pages {
+    succeeds or fails DriveError
+  } else {
+    fails Refusal.beyond_last_page(highest) and highest == old @journal.layout.pages - 1
+  }
+
+  // It drafts the contents, which is what `get` then returns, and no other edit.
+  claim if succeeds {
+    @draft.get(page) is some(:add(drafted) | :replace(drafted)) and drafted == old contents
+  }
+
+  claim every other: Page {
+    (other == page and succeeds)
+      or (@draft.get(other) == (old @draft).get(other) and @has(other) == (old self).has(other))
+  }
+
+  claim identical(@journal.history, old @journal.history) and @batch == old @batch
+
+  // An unused page is filled as `add` fills one, so its contents stay out of the log.
+  claim if succeeds {
+    (@draft.get(page) is some(:add(_)))
+      == not @journal.history.has_data(@journal.history.last(), page)
+  }
+
   if page >= @space.pages.size { fail Refusal.beyond_last_page(@space.pages.size - 1) }
   while @space.pages[page] is :freed(_, _) { @work_toward_checkpoint() }
   if @space.pages[page] is :vacant { @space.reserve_page(page) }
@@ -353,6 +384,7 @@ fn Engine.work_toward_checkpoint(edit self) {
     and identical(@draft, old @draft)
     and @journal.run == old @journal.run
   claim @batch == old @batch and @oldest == old @oldest
+  claim every page: Page { @space.is_live(page) == (old @space).is_live(page) }
 
   if not @journal.is_checkpointing() and @journal.safe_count > 0 {
     @begin_checkpoint()
