@@ -1,5 +1,10 @@
 # Notes
 
+## Open question
+- Could a store that crashed after a large transaction of puts be opened next by a version that has no
+  `put`? I assumed not. That version would drop the transaction (README.md, Limits). Keeping to the
+  old form of entry would avoid that, but high pages would then take more of the log than adds do.
+
 ## Rules that must always hold
 1. After a power cut I get my transactions from the first up to some point, each one whole and with
    none skipped, and I'm told which is the last.

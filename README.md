@@ -39,6 +39,7 @@ Another seed may keep transaction 2 as well, but never half of it.
 |-|-|-|
 | `add TEXT` | `page N` | Puts up to 4,080 bytes in an unused page |
 | `set N TEXT`, `free N` | | Replaces or frees a page |
+| `put N TEXT` | | Makes TEXT the contents of page N, whether or not it's in use. N goes from 0 to one less than `--pages` |
 | `get N` | `N: TEXT` or `N is unused` | Sees the open transaction's edits too |
 | `append TEXT` | `record N` | Adds a record of up to 4,080 bytes |
 | `read FROM [COUNT]` | `record N: TEXT` for each, then `end` | The records numbered FROM or higher, oldest first, and COUNT at most |
@@ -52,6 +53,10 @@ Another seed may keep transaction 2 as well, but never half of it.
 
 The exit code is 1 for a refused request, 2 for a wrong command line, and 3 if the store or a stream
 fails.
+
+Filling a new store by `put` sends no more blocks than filling it by `add`, and takes no more of the
+log, however high the pages' numbers are. A `put` to a page that's in use costs what a `set` does,
+and one to a page that was freed lately may wait for a checkpoint.
 
 ## Records
 `--record-bytes` gives a store room for a rolling history, beside its pages. It goes up to
@@ -95,7 +100,8 @@ COUNT and goes on. Damaged records may roll off together once they're the oldest
 ## How it works
 - **Commit** (src/journal.stet) sends a checksummed entry to the log, and new pages straight to their
   places. The entry holds the new pages' checksums, the contents of replaced pages, any records,
-  and the number of the last transaction that's known to be durable.
+  and the number of the last transaction that's known to be durable. After a `put`, it lists the new
+  pages more compactly if that saves a block (src/entry_bytes.stet).
 - **Notices** (src/outbox.stet) make a transaction durable once they cover all of its writes and
   every earlier write.
 - **A checkpoint** overwrites the pages that durable transactions replaced, and then saves its two
@@ -159,11 +165,17 @@ Also proved:
   overwrites just the pages that its transactions replaced and didn't then free, with their latest
   contents, and those land before either copy is sent. The second copy waits for the first, and the
   log is only shortened once both have landed.
-- What was sealed reads back: the label, a checkpoint, an entry or a page.
+- What was sealed reads back: the label, a checkpoint, a page, or an entry in either form.
 - Recovery keeps the longest prefix of the entries it found whose new pages are in place, apart from
   those that the prefix changes again.
 - A page that this run has written reads as it was last written, landed or not, provided that the
   drive returns what it was last sent.
+- The engine refuses a `put` just if the store has no such page, and otherwise only a failing drive
+  can make one fail. The page then reads as its text. No other page gains or loses an edit, or goes
+  in or out of use, and the committed transactions and the records stay as they were. If the page was
+  unused as of the last commit, its text stays out of the log.
+- `add` never gives a page that's in use as of the last commit, or that the open transaction has an
+  edit for, whether by `put` or otherwise.
 - An append gets the next number, leaves the records within the room, and is refused just if the
   transaction's own wouldn't fit. A commit logs just the open transaction's records.
 - On a drive with no damage, a transaction only drops a record if that wouldn't fit along with the
@@ -189,6 +201,8 @@ Only tested:
   another's number once a loss is accepted.
 - That an append sends the drive fewer blocks than an add, that opening and short reads don't read
   all the records, and that a long read takes little memory.
+- That puts take no more blocks than as many adds, how a `put`'s line is read, and that pages from
+  earlier runs read the same after one.
 - What `read`, `records` and `dump` print, including which records a `read` lists.
 - That a signal is noticed, and no request starts after it. It's sent at every byte of an input, in
   a flood, behind a stalled reader and before a failed sync.
@@ -209,6 +223,9 @@ rules) and src/promise.stet (what recovery needs). None of that is built into th
   and nor are those logged by a version that has no `--accept-loss`.
 - A version that has no records takes a store for damaged once this one has made or opened it, so
   there's no going back to one.
+- A version that has no `put` can't read an entry's compact form, and takes it for a lost write, even
+  if it was durable. So if a run that used `put` has crashed, `recover` the store with this version
+  before you go back to one.
 - If the real disk fails a sync, and the program is killed before it has written those blocks again
   or left a warning, or it can do neither, the next run may trust blocks that the system never saves.
 - A store that's named as `.`, or by a path that ends in `..`, doesn't have its folder's own name
