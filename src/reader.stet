@@ -49,6 +49,7 @@ fn Reader.bytes(edit self, layout: Layout, backlog: Backlog, start: Size, end: S
 
   var bytes = List<u8>(), at = start
   while at < min(end, backlog.start()) {
+    // The bytes gathered so far run from `start` up to `at`.
     invariant at == start + bytes.size and at <= end
 
     @load(layout, at / segment_bytes)

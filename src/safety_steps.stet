@@ -280,6 +280,7 @@ pub proof fn may_append(state: State, entry: Entry, count: Size) {
   claim every n: Size {
     n >= count or state.outbox.is_settled(state.next_place().address(n))
   } by {
+    // Positions within one lap of the log are in different blocks.
     keeps_positions_apart(state.layout)
     prove state.awaits(state.next_place().address(n))
   }
