@@ -122,66 +122,70 @@ request that fills a batch waits for that sync, even if it's an ordered commit.
 
 ## What's proved and what's tested
 **The main promise** is proved for a power cut at any moment while the store is open
-(src/survival.stet). Recovery then reads a checkpoint and the entries after it, with none skipped.
-Every durable transaction is among those, exactly as it was committed, or is covered by the
-checkpoint. Each page that this run's covered transactions filled has their last contents, unless a
-kept transaction changes it again. Reading all that can only fail if the drive does, or over an entry
-that comes after the durable ones.
+(src/survival.stet):
+- Recovery finds a checkpoint and the transactions after it, with none skipped. Every durable
+  transaction is in that checkpoint, or follows it exactly as it was committed.
+- Each page that this run wrote, up to that checkpoint, has the last contents that it was given by
+  then, unless a kept transaction changes it again.
+- Reading all that can only fail if the drive does, or over an entry that comes after the durable ones.
+- The power cut is never taken for the loss of a durable transaction.
+- The records are those of the last transaction kept, with no gap, and each reads as the text that it
+  was given (src/record_survival.stet).
 
-That proof assumes that the drive keeps the label and each write that it has announced, and that a
-half-written copy of the checkpoint fails its checksum or reads as the old or the new one. Any other
-pending block may hold anything. It stops in these places:
-- The transactions that are kept beyond the durable ones are proved to be consecutive, of this run,
-  and to pass their checksums. That they're the ones that were committed rests on the checksums.
-- A new page's contents are known by their checksum.
-- It's about one run, and ends where recovery has returned what it found. Power cuts during opening,
-  and what's carried from one run to the next, are only tested.
+Where the proofs stop:
+- **The main promise assumes that no block is spoiled.** The drive keeps each write that it has
+  announced, and each block that this run hasn't written. A pending write may leave anything in its
+  block.
+- **They trust the checksums.** A new page's contents are only known by their checksum. A half-written
+  checkpoint is assumed to fail its checksum, or read as the old or the new one. An entry of this run
+  that passes its checksum is assumed to be one that the run sent, so it's on trust that any
+  transactions kept beyond the durable ones are the ones that were committed.
+- **They're about one run,** and assume that earlier runs left their records whole. The main promise
+  ends where recovery has returned what it found. Power cuts during opening, and what's carried from
+  one run to the next, are only tested.
 
-**For records,** it's proved as far as reading one (src/record_survival.stet). After such a power
-cut, the records that are held are those of the last transaction kept, with no gap, and each reads
-as the text that it was given. This also assumes that any transactions kept beyond the durable ones
-are those that were committed, that earlier runs left their records in the ring whole, and that the
-drive keeps the blocks that this run hasn't written.
-
-Also proved:
-- Such a power cut is never taken for the loss of a durable transaction. This assumes as well that
-  whatever passes its checksum as one of the run's entries was sent by that run.
-- The search of the log only reports a loss that a whole entry of the checkpoint's run shows, and
-  names the first transaction that wasn't kept. It misses no such entry, provided that an entry's
-  first block has its run's name, which is only tested. Opening sends the drive no write until that
-  search has passed, unless the loss is accepted.
-- When a session closes the store without a failure, at a signal or the end of its input, every
-  committed transaction is durable.
-- Only opening a store flushes the drive, once, and before recovery reads it.
-- A write only counts as safe if the drive has announced it. A transaction only counts as durable,
-  and its overwrites are only sent, once every write up to the end of its commit is safe. Those that
-  recovery keeps count as safe because of the flush. The reply `durable N` waits for every committed
-  transaction.
-- Within a run, a block never has two writes waiting for their notices.
-- A commit gets the next number, and logs just the open transaction's edits. It never writes over an
-  entry that's still in the log, or to a page that has data as of the last checkpoint that landed or
-  any transaction since. So a freed page isn't reused while a power cut could bring it back.
-- A checkpoint's number, position in the log and map of the pages belong to one transaction. It
-  overwrites just the pages that its transactions replaced and didn't then free, with their latest
-  contents, and those land before either copy is sent. The second copy waits for the first, and the
-  log is only shortened once both have landed.
-- What was sealed reads back: the label, a checkpoint, a page, or an entry in either form.
-- Recovery keeps the longest prefix of the entries it found whose new pages are in place, apart from
-  those that the prefix changes again.
+Also proved, about requests:
+- The reply `durable N` waits for every committed transaction. They're all durable too once a run has
+  closed the store without a failure, at a signal or the end of its input.
+- A commit gets the next number, and logs just the open transaction's edits and records.
 - A page that this run has written reads as it was last written, landed or not, provided that the
   drive returns what it was last sent.
-- The engine refuses a `put` just if the store has no such page, and otherwise only a failing drive
-  can make one fail. The page then reads as its text. No other page gains or loses an edit, or goes
-  in or out of use, and the committed transactions and the records stay as they were. If the page was
-  unused as of the last commit, its text stays out of the log.
-- `add` never gives a page that's in use as of the last commit, or that the open transaction has an
-  edit for, whether by `put` or otherwise.
-- An append gets the next number, leaves the records within the room, and is refused just if the
-  transaction's own wouldn't fit. A commit logs just the open transaction's records.
+- A `put` is refused just if the store has no such page, and otherwise only a failing drive can make
+  it fail. Its commit can still be refused, if the transaction doesn't fit in the log.
+- After a `put`, the page reads as its text. No other page gains or loses an edit, or goes in or out
+  of use, and the committed transactions and the records stay as they were. If the page was unused as
+  of the last commit, its text stays out of the log.
+- `add` never gives a page that's in use as of the last commit, or that the open transaction has
+  edited, whether by `put` or otherwise.
+- An append gets the next number, and leaves the records within the room. A text that isn't too long
+  is refused just if the transaction's own records wouldn't fit the room.
 - On a drive with no damage, a transaction only drops a record if that wouldn't fit along with the
   newer ones, and a record reads as it was appended, whether or not it has been committed or landed.
+
+About what's sent to the drive:
+- Only opening a store flushes the drive, once, and before recovery reads it. The simulated drive
+  still syncs its own file during a run, as above.
+- A write only counts as safe if the drive has announced it. A transaction only counts as durable,
+  and its overwrites are only sent, once every write up to the end of its commit is safe. Those that
+  recovery keeps count as safe because of the flush.
+- Within a run, a block never has two writes waiting for their notices.
+- A commit never writes over an entry that's still in the log, or over a page that a power cut could
+  bring back, even a freed one.
+- A checkpoint describes the store as of one transaction. It overwrites just the pages that its
+  transactions replaced and didn't then free, with their latest contents. Those land before its first
+  copy is sent, and the first before the second. The log is only shortened once both have landed.
 - The ring is only sent the records of durable transactions, and never over a record that a power cut
   could bring back.
+
+About opening a store:
+- The label (the store's sizes), a checkpoint, a page, or an entry in either form reads back as it was
+  written, if its blocks are whole.
+- Of the entries that it finds, recovery keeps the longest prefix whose new pages are in place. It
+  doesn't look for a page that the prefix changes again.
+- A loss is only reported if a whole entry of the checkpoint's run shows it, and the report names the
+  first transaction that wasn't kept. No such entry is missed, provided that its first block has its
+  run's name, which is only tested. Nothing is written until the log has been searched for a loss,
+  unless that's accepted.
 
 Checked as it runs: that a checkpoint, an entry or a segment fits in its place, that the drive
 returns whole blocks, that the recovered entries make sense for the pages in use, and that each
@@ -206,8 +210,8 @@ Only tested:
 - What `read`, `records` and `dump` print, including which records a `read` lists.
 - That a signal is noticed, and no request starts after it. It's sent at every byte of an input, in
   a flood, behind a stalled reader and before a failed sync.
-- That waits end, that valid requests are accepted, that `add`, `set` and `free` draft the right
-  edits, and that the checksum notices damage.
+- That waits end, that valid requests are accepted, that `add`, `set` and `free` make the right edits,
+  that `abort` undoes them, and that the checksum notices damage.
 - Creating a store, the simulated drive, and the command, which also runs on a disk that fails in
   one run after another, beside another run, behind a stalled reader, and under SIGKILL.
 
@@ -220,7 +224,9 @@ rules) and src/promise.stet (what recovery needs). None of that is built into th
 - Damage to a log entry or a new page that no checkpoint covers can look like a lost write. It ends
   the prefix there without a word, even at a durable transaction, unless a whole entry was committed
   after that one was known to be durable. So the last transactions before a crash aren't protected,
-  and nor are those logged by a version that has no `--accept-loss`.
+  and nor are those logged by a version that has no `--accept-loss`. If a checkpoint was under way, a
+  page may also keep what a dropped transaction put there, with no warning. That's an open bug
+  (REVIEWS.md).
 - A version that has no records takes a store for damaged once this one has made or opened it, so
   there's no going back to one.
 - A version that has no `put` can't read an entry's compact form, and takes it for a lost write, even
