@@ -57,3 +57,70 @@ I saw each of these. The first two are in README.md's Limits.
   Transactions of 500,000 puts and of 1,000,000 records took under 3 s.
 - Not tried: text crafted to collide in the checksum, a kill just after a failed sync, and a cut of the
   real machine's power.
+
+## 2027-01-09, a second review, at ee66293
+No new bug. I looked where the review above didn't, and its bug is still open.
+
+### That bug doesn't need a spoiled log
+A spoiled new page does it too, so try this on any fix:
+
+    cabinet create s --pages 3 --log-blocks 4
+    printf 'put 0 old\nput 1 old\ncommit\n' | cabinet run s
+    printf 'set 0 new\nset 1 new\nadd x\ncommit\nsync\nstatus\ncrash\n' | cabinet run s --seed 3
+    printf X | dd of=s/drive bs=1 seek=36880 conv=notrunc   # one byte of page 2
+    cabinet dump s
+
+It printed `kept 1`, `0: new` and `1: old`, and exited with 0. The right answers are as above.
+
+### For the owner to decide
+I saw each of these, and the worst come first. The first four aren't in README.md's Limits.
+1. **A backup of a running store can hold half transactions, and open as healthy.** I ran `cp -r` on a
+   default store while a flood of transactions each set two pages. All 40 copies dumped with exit code
+   0, but 17 had text from after their `kept N`, and 16 of those had half of a transaction. `dump` is
+   refused as busy during a run, so copying is what an operator would try, and nothing warns against
+   it.
+2. **One unreadable block does much more harm than one of garbage.** A bad sector usually fails the
+   read (EIO). I made that happen to each block but the label in turn, in a store that was closed
+   normally. Each failure exits with 3 and "the system reported an error", and doesn't name the block.
+   - The store won't open if it's any block of the log (though none is needed), the first block of the
+     checkpoint's first copy (though the second is whole), or the file's last block.
+     `recover --accept-loss` gets past most of the log's, but the next command fails again.
+   - If it's a page or a segment, `dump` stops there and hides the rest. If it's the oldest segment,
+     an `append` that has to drop its records fails.
+   - README.md's promise about "one spoiled block" holds only if that means a block that can be read.
+     To see it, run `strace -f -P "$PWD/s/drive" -e inject=preadv2:error=EIO:when=8 cabinet dump s`.
+3. **A whole block that's out of date, or in the wrong place, is believed.** That takes a disk which
+   loses or misdirects a write that it has synced. In closed stores of `--pages 4 --log-blocks 8`, each
+   of these dumped with exit code 0 and no warning:
+   - With block 12 copied over block 11, page 0 read as page 1's text.
+   - With block 11 as it was one run earlier, page 0 had its old text beside page 1's new.
+   - With block 1 as it was one run earlier, a durable transaction's new page and record were gone
+     and its overwrite stayed, though the checkpoint's second copy was whole and up to date.
+4. **A file of my own that's named `unsaved` is deleted.** After `mkdir s; echo draft > s/unsaved`,
+   `create s` succeeds, and `dump s` removes the file without a word, though it isn't empty as the
+   program's own is. It does so even if the folder's `drive` turns out not to be a store.
+5. **Closing the terminal can lose the last second's ordered commits,** as NOTES.md allows. After
+   `put 0 a`, `commit`, `ordered 1` and SIGHUP, `dump` printed `kept 0`.
+6. **The two limits that you've already accepted are real.** Given a freed page's text of 16 bytes, a
+   few lines of arithmetic give another with its checksum. After a `put` of that, `commit` and `crash`,
+   5 seeds of 12 kept the transaction with the freed text in the page. And after a kill just after a
+   failed sync, the next run said `kept 1` and `durable 2` without writing transaction 1's page again.
+
+### What I tried
+- Power cuts of the real machine, replayed from the built program's system calls. At each sync, the
+  writes since the last one were kept, lost or torn by sector, and later runs went on from such a cut.
+  All of about 184,000 cuts left exactly a prefix of the pages and records, with all that was durable.
+- Going on with a damaged store: 3,800 stores of 25 runs each beside a model, with up to 4 blocks
+  spoiled at a time (not the label or checkpoints) and left so, and 2,900 losses accepted. But for the
+  known bug and limit, all matched. Appends kept their numbers, no record read as other text, and
+  `read`, `records` and `dump` agreed.
+- Upgrades: 600 stores that builds of 2ef4280, 9835139 and ecf0723 had made, and then crashed or been
+  killed in, all opened with the right pages. The first two builds refuse a new store and leave it
+  alone.
+- Time and memory: 3,000,000 commits of a record and a put stayed at 13 MB. Nothing was slow among
+  small commits after one of 300,000 puts, freeing and refilling a full store, reads inside a large
+  transaction, and a cache of 1,000,000 writes. A crashed run with 250 MB in its log took 570 MB of
+  memory to recover.
+- A folder renamed during a run, a store inside another, paths with `/./`, lines that arrive in pieces
+  (even between CR and LF), extreme options, and SIGTERM to a stopped run.
+- Not tried: a really full disk, and a user who isn't root.
