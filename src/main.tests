@@ -855,3 +855,32 @@ test "a dump of high pages goes into one transaction, if as many adds just could
     expect run_command("dump s") == CommandResult { stdout: "kept 1\n{pages}" }
   })
 }
+
+const line_too_long = "the line is too long; a page or a record holds at most 4080 bytes"
+
+test "an overlong append or read is told that its line is too long" with scenarios {
+  on_empty_machine(() => {
+    expect run_command("create s --pages 2 --log-blocks 4 --record-bytes 9000") == CommandResult {}
+    script = "put 0 old\nput 1 old\ncommit durable\nset 0 new\nset 1 new\ncommit\nsync\ncrash\n"
+    expect run_command("run s --seed 1", input: script)
+      == CommandResult { stdout: "kept 0\ndurable 1\nordered 2\ndurable 2\n" }
+
+    append = "append " + "a".repeat(5000)
+    requests = ["get 0", "get 1", "append door open", "commit", "set 0 dropped", append, "commit"]
+    expect run_command("run s", input: lines(requests)) == CommandResult {
+      exit_code: 1,
+      stdout: "kept 2\n0: new\n1: new\nrecord 1\nordered 3\n",
+      stderr: "cabinet: line 6: {line_too_long}\n",
+    }
+
+    expect run_command("run s", input: lines(["read 1", "read " + "1".repeat(4200), "records"]))
+      == CommandResult {
+        exit_code: 1,
+        stdout: "kept 3\nrecord 1: door open\nend\n",
+        stderr: "cabinet: line 2: {line_too_long}\n",
+      }
+
+    expect run_command("dump s")
+      == CommandResult { stdout: "kept 3\n0: new\n1: new\nrecord 1: door open\n" }
+  })
+}
