@@ -884,3 +884,23 @@ test "an overlong append or read is told that its line is too long" with scenari
       == CommandResult { stdout: "kept 3\n0: new\n1: new\nrecord 1: door open\n" }
   })
 }
+
+test "any line of over 4,144 bytes is too long, and a shorter one is answered as its request"
+    with scenarios {
+  (start, otherwise) = each(
+    ("add ", "a page holds at most 4080 bytes"),
+    ("set 0 ", "a page holds at most 4080 bytes"),
+    ("put 0 ", "a page holds at most 4080 bytes"),
+    ("append ", "a record holds at most 4080 bytes"),
+    ("read ", "expected a record's number, and perhaps a count"),
+    ("get ", "expected a page's number"),
+    ("free ", "expected a page's number"),
+  )
+  (size, ending) = (each(4144, 4145, 100_000), each("\n", "\r\n", ""))
+  line = start.pad_end(size - ending.size, 'x') + ending
+  message = if size > 4144 { line_too_long } else { otherwise }
+  with_store(() => {
+    expect run_command("run s", input: line)
+      == CommandResult { exit_code: 1, stdout: "kept 0\n", stderr: "cabinet: line 1: {message}\n" }
+  })
+}
