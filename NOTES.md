@@ -72,3 +72,4 @@
   safe to remove `unsaved` by hand.
 - `--pages` and `--log-blocks` go up to 16,777,216, and can't be changed later.
 - Blank lines are skipped, and a line may end with CR LF.
+- A line of over 4,144 bytes, counting its ending, is refused as too long, whatever it asks for.

@@ -90,7 +90,8 @@ test "a bad line ends the run, which keeps the transactions before its own" with
     ("put 4 a", "line 4: the store's highest page is 3"),
     ("put 99999999999999999999 a", "line 4: the store's highest page is 3"),
     ("get x", "line 4: expected a page's number"),
-    ("add " + "x".repeat(each(4081, 100_000)), "line 4: a page holds at most 4080 bytes"),
+    ("add " + "x".repeat(4081), "line 4: a page holds at most 4080 bytes"),
+    ("add " + "x".repeat(100_000), "line 4: {line_too_long}"),
   )
   with_store(() => {
     expect run_command("run s", input: lines(["add a", "commit", "set 0 b", line, "commit"]))

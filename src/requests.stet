@@ -25,6 +25,7 @@ pub type Mistake =
   | bad_range
   | too_long
   | record_too_long
+  | line_too_long
   | uncommitted
 
 pub Mistake is Shown {
@@ -35,6 +36,8 @@ pub Mistake is Shown {
       :bad_range => "expected a record's number, and perhaps a count"
       :too_long => "a page holds at most {max_page_bytes} bytes"
       :record_too_long => "a record holds at most {max_page_bytes} bytes"
+      :line_too_long =>
+        "the line is too long; a page or a record holds at most {max_page_bytes} bytes"
       :uncommitted => "the input ended before a commit, so its last edits were dropped"
     }
   }

@@ -61,7 +61,7 @@ fn serve_and_close(edit engine: Engine, edit shutdown: Shutdown) -> Ending {
       Refusal(refusal) => fail BadLine { number: lines.number, reason: "{refusal}" }
       streams.LineTooLong(line) => fail BadLine {
         number: line.number,
-        reason: "{Mistake.too_long}",
+        reason: "{Mistake.line_too_long}",
       }
       else => fail e
     }
