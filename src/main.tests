@@ -905,3 +905,20 @@ test "any line of over 4,144 bytes is too long, and a shorter one is answered as
       == CommandResult { exit_code: 1, stdout: "kept 0\n", stderr: "cabinet: line 1: {message}\n" }
   })
 }
+
+fn in_the_way(store: Str) -> CommandResult {
+  CommandResult {
+    exit_code: 3,
+    stderr: "cabinet: {store}/unsaved: this isn't the empty file that cabinet leaves; move it away\n",
+  }
+}
+
+test "my own file named unsaved is reported, and not deleted" with scenarios {
+  with_store(() => {
+    for store in ["s", "t"] { write_file("{store}/unsaved", "draft\n") }
+    expect run_command("dump s") == in_the_way("s")
+    expect run_command("recover s --accept-loss") == in_the_way("s")
+    expect run_command("create t --pages 2 --log-blocks 4") == in_the_way("t")
+    expect read_file("s/unsaved") == "draft\n" and read_file("t/unsaved") == "draft\n"
+  })
+}
