@@ -70,6 +70,8 @@
   empty file `unsaved` in the store. The next one replaces the drive's file with a copy, and removes
   `unsaved`. It fails with 3 until there's room for the copy. Once the machine has restarted, it's
   safe to remove `unsaved` by hand.
+- If `unsaved` is anything but an empty file, even a link to one, every command names it, changes
+  nothing and exits with 3. It's never removed or overwritten.
 - `--pages` and `--log-blocks` go up to 16,777,216, and can't be changed later.
 - Blank lines are skipped, and a line may end with CR LF.
 - A line of over 4,144 bytes, counting its ending, is refused as too long, whatever it asks for.

@@ -11,7 +11,7 @@ import ./recovery { Damage }
 import ./session { BadLine }
 import ./shutdown { watching_signals }
 import ./simulated_drive { CacheSize }
-import ./store_folder
+import ./store_folder { NotOurWarning }
 
 // Only recovery forces a flush.
 claim never uses Drive.flush except [Engine.open]
@@ -124,6 +124,7 @@ fn main() -> u8 {
       BadLine(line) => report(bad_request, "line {line.number}: {line.reason}")
       Damage(damage) => report(store_failed, "{damage}")
       DriveError(error) => report(store_failed, error.message)
+      NotOurWarning(found) => report(store_failed, "{found}")
       io.Error(error) => report(store_failed, error.unquoted())
     }
   }

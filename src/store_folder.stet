@@ -1,4 +1,5 @@
 // A store is a folder, with the simulated drive's blocks in one file.
+import file_details
 import io
 import ./checkpoints
 import ./drive { block_bytes }
@@ -10,8 +11,32 @@ fn drive_file(folder: Path) -> Path { "{folder}/drive" }
 // This empty file warns the next run that the disk may lack blocks which the drive's file shows.
 fn warning_file(folder: Path) -> Path { "{folder}/unsaved" }
 
+// Something else has the warning's name. It's somebody's own, so it's left alone.
+pub data NotOurWarning { path: Text }
+
+pub NotOurWarning is Shown {
+  fn text(self) -> Text {
+    "{@path}: this isn't the empty file that cabinet leaves; move it away"
+  }
+}
+
+fn has_warning(folder: Path) -> Bool {
+  found = file_details.metadata(warning_file(folder), follow: false) else return false
+  if found.kind is not :file or found.size > 0 {
+    fail NotOurWarning { path: "{warning_file(folder)}" }
+  }
+
+  true
+}
+
+// It needs no sync, since a power cut ends the danger.
+fn leave_warning(folder: Path) {
+  if not has_warning(folder) { _ = io.open_to_write(warning_file(folder), durable: false) }
+}
+
 // Writes out every block, so that the real disk has given the store all the room it will need.
 pub fn create(folder: Path, layout: Layout) {
+  _ = has_warning(folder)  // This fails if something else has its name.
   io.make_folders(folder)
   _lock = io.lock("{folder}/", wait: 0s)
   if io.exists(drive_file(folder)) { fail io.error(drive_file(folder), :exists) }
@@ -30,7 +55,7 @@ pub fn with_drive<E>(
   use: fn(edit SimulatedDrive) fails E | io.Error,
 ) {
   _lock = io.lock("{folder}/", wait: 0s)
-  if io.exists(warning_file(folder)) { save_afresh(folder) }
+  if has_warning(folder) { save_afresh(folder) }
   var simulated = SimulatedDrive.open(drive_file(folder), cache_size, seed)
 
   // Whoever made or moved the store may not have synced its names, and it would go with them.
@@ -38,10 +63,9 @@ pub fn with_drive<E>(
   io.sync_parent(folder)
 
   use(edit simulated) catch e {
-    // The warning needs no sync, since a power cut ends the danger. If it can't be written, the
-    // first failure is still the one to report.
+    // If the warning can't be written, the first failure is still the one to report.
     if simulated.has_lost_blocks {
-      io.save(warning_file(folder), "", durable: false) catch _ {}
+      leave_warning(folder) catch _ {}
     }
 
     fail e
@@ -54,5 +78,7 @@ fn save_afresh(folder: Path) {
   file = io.open_to_write(drive_file(folder), create: false)
   file.lock(wait: 0s)
   io.save_with(drive_file(folder), add => file.read_with(add))
-  io.remove(warning_file(folder))
+
+  // Copying takes long enough for somebody to have written to it.
+  if has_warning(folder) { io.remove(warning_file(folder)) }
 }
