@@ -6,6 +6,9 @@ import server/scenarios {
   power_loss, read_file, read_file_bytes, run_command, start_command, wait, write_file,
 }
 import unix { SignalKind }
+import ./fake_drive { FakeDrive }
+import ./layout { read_label }
+import ./older_versions { older_version_opens }
 import ./sealed
 
 const create_small = "create s --pages 4 --log-blocks 4"
@@ -965,5 +968,24 @@ test "a warning of lost blocks isn't written over something that has taken its n
     process.type_text("add b\ncommit durable\n")
     expect process.wait_for_exit(1m) == 3 and read_file("s/missing") is none
     expect run_command("dump s") == in_the_way("s")
+  })
+}
+
+fn older_version_opens_store() -> Bool {
+  bytes = read_file_bytes("s/drive") else panic("the store has no drive")
+  with Drive = FakeDrive.holding(bytes) {
+    older_version_opens(read_label() else panic("the store has no label"))
+  }
+}
+
+test "an older version doesn't open a store whose puts it would drop" with scenarios {
+  set_time_limit(120s)
+  on_empty_machine(() => {
+    expect run_command("create s --pages 9300 --log-blocks 16") == CommandResult {}
+    puts = List.filled_by(300, n => "put {9000 + n} x\n").join("")
+    expect run_command("run s", input: puts + "commit durable\ncrash\n")
+      == CommandResult { stdout: "kept 0\ndurable 1\n" }
+    expect not older_version_opens_store()
+    expect run_command("recover s") == CommandResult { stdout: "kept 1\n" }
   })
 }
