@@ -1,10 +1,5 @@
 # Notes
 
-## Open question
-- Could a store that crashed after a large transaction of puts be opened next by a version that has no
-  `put`? I assumed not. That version would drop the transaction (README.md, Limits). Keeping to the
-  old form of entry would avoid that, but high pages would then take more of the log than adds do.
-
 ## Rules that must always hold
 1. After a power cut I get my transactions from the first up to some point, each one whole and with
    none skipped, and I'm told which is the last.
@@ -32,6 +27,8 @@
 15. After `put N TEXT`, page N reads as TEXT, and no other page has changed.
 16. A well-formed `put` to one of the store's pages is never refused.
 17. `add` never gives me a page that's in use because of a `put`.
+18. Once this version has made or opened a store, an older one either keeps all of its durable
+    transactions, or exits with 3 and changes nothing.
 
 ## Other rules
 - A refused request ends the run. Its transaction is dropped, and the earlier ones are made durable.

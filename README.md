@@ -227,11 +227,9 @@ rules) and src/promise.stet (what recovery needs). None of that is built into th
   and nor are those logged by a version that has no `--accept-loss`. If a checkpoint was under way, a
   page may also keep what a dropped transaction put there, with no warning. That's an open bug
   (REVIEWS.md).
-- A version that has no records takes a store for damaged once this one has made or opened it, so
-  there's no going back to one.
-- A version that has no `put` can't read an entry's compact form, and takes it for a lost write, even
-  if it was durable. So if a run that used `put` has crashed, `recover` the store with this version
-  before you go back to one.
+- There's no going back. Once this version has made or opened a store, every older one always refuses
+  it: it says that the label or both copies of the checkpoint are damaged, changes nothing and exits
+  with 3. This version still opens it, as it does the older ones' stores.
 - If the real disk fails a sync, and the program is killed before it has written those blocks again
   or left a warning, or it can do neither, the next run may trust blocks that the system never saves.
 - A store that's named as `.`, or by a path that ends in `..`, doesn't have its folder's own name

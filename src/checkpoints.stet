@@ -20,6 +20,10 @@ pub data Checkpoint {
   log_position: Size,  // where the next transaction's entry starts
   in_use: List<u8>,    // a bit for each page
   records: Summary = no_records,
+
+  // A transaction that's known to be durable, so recovery has to get that far. Older stores don't
+  // say. Older versions can't read this field, which keeps them from a log that they might misread.
+  durable: Number = 0,
 }
 
 pub Checkpoint is Bytes { is_saved = true }

@@ -18,7 +18,14 @@ test "an empty store has its label and both checkpoints" {
 test "the largest checkpoint fits in its place" {
   layout = Layout { pages: each(1, 31_616, 31_617, 64_384), log_blocks: 4 }
   in_use = List.filled(layout.pages.ceil_div(8), u8(255))
-  largest = Checkpoint { run: u64.max_value(), last: 1 << 56, log_position: 1 << 56, in_use }
+  largest = Checkpoint {
+    run: u64.max_value(),
+    last: 1 << 56,
+    log_position: 1 << 56,
+    in_use,
+    durable: 1 << 56,
+  }
+
   expect largest.seal().size <= layout.checkpoint_blocks() * block_bytes
 }
 
@@ -33,6 +40,7 @@ test "the largest checkpoint with records fits in its place" {
     log_position: 1 << 56,
     in_use: List.filled(layout.pages.ceil_div(8), u8(255)),
     records: Summary { span: Span { first: mark, next: mark }, unfinished },
+    durable: 1 << 56,
   }
 
   expect largest.seal().size <= layout.checkpoint_blocks() * block_bytes

@@ -293,6 +293,7 @@ pub fn Journal.begin_checkpoint(edit self, take in_use: List<u8>) {
     log_position: @durable_end(),
     in_use,
     records: @backlog.summary(@durable_span),
+    durable: @durable(),
   }
 
   spec before = @state()

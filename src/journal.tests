@@ -90,7 +90,7 @@ test "a checkpoint overwrites only what's durable, then saves each copy, then fr
   expect journal.checkpointed == 3 and journal.durable() == 4
   expect entries.read_page(small, 0) == "three".bytes and journal.read(0) == "four".bytes
   expect checkpoints.read(small, each(CheckpointCopy.all))
-    == Checkpoint { run: 1, last: 3, log_position: 3, in_use: [1] }
+    == Checkpoint { run: 1, last: 3, log_position: 3, in_use: [1], durable: 3 }
 }
 
 const with_ring = Layout { pages: 8, log_blocks: 8, record_bytes: 8064 }
