@@ -1023,3 +1023,21 @@ test "no older version opens a store once this one has made it, or opened it in 
     expect not older_version_opens_store()
   })
 }
+
+test "a crash and a spoiled entry or new page don't show half of a transaction" with scenarios {
+  (pages, seed, addition, byte) = each((2, 1, "", 16_400), (3, 3, "add x\n", 36_880))
+  on_empty_machine(() => {
+    expect run_command("create s --pages {pages} --log-blocks 4") == CommandResult {}
+    expect run_command("run s", input: "put 0 old\nput 1 old\ncommit\n").exit_code == 0
+    script = "set 0 new\nset 1 new\n{addition}commit\nsync\nstatus\ncrash\n"
+    expect last_confirmed(run_command("run s --seed {seed}", input: script).stdout) == 2
+    spoil(byte)
+    found = run_command("dump s")
+    expect found == CommandResult { stdout: "kept 1\n0: old\n1: old\n" }
+      or found == CommandResult {
+        exit_code: 3,
+        stderr: "cabinet: durable transaction 2 is damaged; "
+          + "to drop it and all that follow, run `cabinet recover STORE --accept-loss`\n",
+      }
+  })
+}
