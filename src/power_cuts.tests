@@ -544,3 +544,77 @@ test "whichever block is spoiled at any moment, a loss that the log shows is ref
     }
   }
 }
+
+// Each page and record is as the last transaction kept left it, or is reported as damaged.
+fn expect_store_or_damage(engine: Engine, model: Model, expected: Store) {
+  for page in model.usable {
+    found = engine.get(page) catch Damage.bad_page(_) { continue }
+    expect found == expected.pages.get(page)
+  }
+
+  var cursor = engine.cursor(0)
+  expect cursor.number == expected.dropped + 1
+  expect engine.span().next.number == expected.records.size + 1
+  for text in expected.records[expected.dropped..] {
+    if engine.next_record(edit cursor) is some(found) { expect found == text.value }
+  }
+}
+
+// The later run takes the numbers of any transactions that were dropped.
+fn expect_whole_now_and_later(take engine: Engine, model: Model) {
+  var first = engine
+  kept = model.states[first.journal.committed()].value
+  expect_store_or_damage(first, model, kept)
+  while first.journal.committed() < model.states.size { _ = first.commit() }
+  first.close()
+  expect_store_or_damage(Engine.open(), model, kept)
+}
+
+fn is_in_checkpoint(layout: Layout, at: Int) -> Bool { 0 < at < layout.log_start() }
+
+// Some moments of a random run, and then of recovering from a power cut at each of those.
+fn moments_with_recoveries(layout: Layout, edit rng: random.Rng) -> List<Instant> {
+  fake = empty_drive(layout, rng.float() * 0.6, rng.below(1000))
+  instants = run(fake, Model(layout), List.filled_by(30, _ => any_step(edit rng, layout)))
+  var moments = copy instants
+  for instant in instants.filter(_ => rng.chance(0.25)) {
+    moments.append(run(instant.drive.after_power_cut(_ => any_fate(edit rng)), instant.model, []))
+  }
+
+  moments
+}
+
+test "no power cut and one spoiled block show half a transaction, in the next run or later" {
+  set_time_limit(120s)
+  var rng = random.new(each(0..8))
+  layout = each(small, Layout { ..small, log_blocks: 13 }, small_with_room)
+  for instant in moments_with_recoveries(layout, edit rng) {
+    cut = instant.drive.after_power_cut(_ => any_fate(edit rng))
+    for at in 1..layout.total_blocks() {
+      with Drive = copy cut {
+        Drive.spoil(at, rng.below(32))
+        engine = Engine.open() catch Damage(damage) {
+          expect Drive.history.is_empty()
+          if damage is :lost_transaction(first) {
+            expect Engine.open(accepts_loss: true).journal.committed() == first - 1
+            expect Engine.open().journal.committed() == first - 1
+          } else {
+            // The block is in one copy of the checkpoint, and the cut tore the other.
+            expect damage is :no_checkpoint and is_in_checkpoint(layout, at)
+            expect checkpoint_is_torn(layout, cut)
+          }
+
+          continue
+        }
+
+        expect_whole_now_and_later(engine, instant.model)
+      }
+    }
+  }
+}
+
+fn checkpoint_is_torn(layout: Layout, fake: FakeDrive) -> Bool {
+  with Drive = copy fake {
+    checkpoints.read(layout, :first) is none or checkpoints.read(layout, :second) is none
+  }
+}
