@@ -31,6 +31,20 @@ pub Checkpoint is Bytes { is_saved = true }
 // The index of the first segment that it doesn't look for in the ring.
 pub fn Checkpoint.ring_end(self) -> Size { @records.unfinished.index }
 
+fn Checkpoint.is_later_than(self, other: Checkpoint) -> Bool {
+  @last > other.last or (@last == other.last and @durable > other.durable)
+}
+
+// Either copy will do, since the log keeps what the older one needs until both have been replaced.
+// But only the later one may know that pages have been overwritten.
+pub fn choose(first: Checkpoint?, second: Checkpoint?) -> (Checkpoint, CheckpointCopy)? {
+  if first is some(one) and not (second is some(other) and other.is_later_than(one)) {
+    (one, CheckpointCopy.first)
+  } else {
+    (try second, CheckpointCopy.second)
+  }
+}
+
 // A checkpoint goes out in stages, and each waits for the notices of the one before: first the
 // overwrites, then one copy, and then the other. So one copy is always whole.
 pub data Progress {

@@ -137,12 +137,13 @@ pub fn recover() -> Recovered {
   Recovered { layout, checkpoint, source, kept }
 }
 
-// Fails if an entry shows that a transaction which recovery didn't keep was durable. Where a
-// damaged entry ends isn't known, so this tries every block of the log.
+// Fails if the checkpoint or an entry shows that a transaction which recovery didn't keep was
+// durable. Where a damaged entry ends isn't known, so this tries every block of the log.
 pub fn check_for_loss(recovered: Recovered) {
   claim never uses Drive except [Drive.read]
 
-  // It never lets a loss pass that a whole entry shows.
+  // It never lets a loss pass that the checkpoint or a whole entry shows.
+  claim if succeeds { recovered.checkpoint.durable <= recovered.last() }
   claim every image: Image, entry: Entry, position: Size {
     if succeeds
         and reads_from(image)
@@ -152,24 +153,25 @@ pub fn check_for_loss(recovered: Recovered) {
     }
   }
 
-  // It only refuses because of such an entry, and names the first transaction that wasn't kept.
+  // It only refuses because of one of those, and names the first transaction that wasn't kept.
   claim every image: Image {
     if reads_from(image) and fails Damage(damage) {
       damage is :lost_transaction(number)
         and number == recovered.last() + 1
-        and any entry: Entry, position: Size {
+        and (recovered.checkpoint.durable > recovered.last() or any entry: Entry, position: Size {
           entry.is_read_at(image, recovered.layout, position) and shows_loss(entry, recovered)
-        }
+        })
     }
   }
 
+  loss = Damage.lost_transaction(recovered.last() + 1)
+  if recovered.checkpoint.durable > recovered.last() { fail loss }
   for position in 0..recovered.layout.log_blocks {
     entry = entries.search_at(recovered.layout, position, recovered.checkpoint.run) else continue
-    if entry.durable > recovered.last() { fail Damage.lost_transaction(recovered.last() + 1) }
+    if entry.durable > recovered.last() { fail loss }
   }
 }
 
-// Either copy will do, since the log keeps what the older one needs until both have been replaced.
 fn read_checkpoint(layout: Layout) -> (Checkpoint, CheckpointCopy) {
   claim if succeeds { result.0.in_use.size == layout.pages.ceil_div(8) }
   claim every promise: Promise {
@@ -178,11 +180,9 @@ fn read_checkpoint(layout: Layout) -> (Checkpoint, CheckpointCopy) {
     }
   }
 
-  for source in CheckpointCopy.all {
-    if checkpoints.read(layout, source) is some(checkpoint) { return (checkpoint, source) }
-  }
-
-  fail Damage.no_checkpoint
+  first = checkpoints.read(layout, :first)
+  second = checkpoints.read(layout, :second)
+  checkpoints.choose(first, second) else fail Damage.no_checkpoint
 }
 
 // The entries follow on from the checkpoint, in its run, with no number skipped.

@@ -80,6 +80,30 @@ test "one copy of the checkpoint is enough" {
   expect image.kept() == [1, 2, 3]
 }
 
+fn Handmade.save(edit self, which: CheckpointCopy, checkpoint: Checkpoint) {
+  @put(small.checkpoint_place(which).start, checkpoint.seal())
+}
+
+test "the later copy of the checkpoint is used, whichever it is" {
+  var image = three_additions()
+  later = Checkpoint { run: 0, last: 2, log_position: 2, in_use: [3], durable: 2 }
+  image.save(each(CheckpointCopy.all), later)
+  image.lose(small.log_address(0))
+  expect image.kept() == [3]
+}
+
+test "a loss is shown by either copy of the checkpoint" {
+  var image = three_additions()
+  noted = Checkpoint { run: 0, last: 0, log_position: 0, in_use: [0], durable: 2 }
+  image.save(each(CheckpointCopy.all), noted)
+  image.lose(small.log_address(2))
+  with Drive = FakeDrive.holding(image.bytes) { check_for_loss(recover()) }
+  image.lose(small.page_address(1))
+  with Drive = FakeDrive.holding(image.bytes) {
+    expect check_for_loss(recover()) fails Damage.lost_transaction(2)
+  }
+}
+
 test "damage is reported, and not taken for an empty store" {
   var image = Handmade()
   image.log(0, 1, 4, :free)
