@@ -12,8 +12,9 @@
 6. I read what I last wrote, whether or not it has landed.
 7. A block is never written while an earlier write to it is waiting for its notice.
 8. A power cut or a kill alone never makes a store refuse to open.
-9. If a spoiled block has cost a durable transaction, and the log still has whole an entry that was
-   committed after that one was known to be durable, I'm told, and nothing changes until I accept it.
+9. If a spoiled block has cost a durable transaction, and a checkpoint had noted it or the log still
+   has whole an entry that was committed after it was known to be durable, I'm told, and nothing
+   changes until I accept it.
 10. After one SIGTERM or Ctrl-C on a working drive, every transaction that I was told is ordered is
     kept, and no edit that I hadn't committed.
 11. After any power cut, my records and pages are exactly those of the last transaction kept. The
@@ -29,6 +30,9 @@
 17. `add` never gives me a page that's in use because of a `put`.
 18. Once this version has made or opened a store, an older one either keeps all of its durable
     transactions, or exits with 3 and changes nothing.
+19. After any power cut and one spoiled block, each page and record reads as of `kept N` or is
+    reported as damaged, in later runs too, unless I've accepted a loss. A store that crashed under
+    an older version doesn't have this protection.
 
 ## Other rules
 - A refused request ends the run. Its transaction is dropped, and the earlier ones are made durable.

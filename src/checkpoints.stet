@@ -45,13 +45,23 @@ pub fn choose(first: Checkpoint?, second: Checkpoint?) -> (Checkpoint, Checkpoin
   }
 }
 
-// A checkpoint goes out in stages, and each waits for the notices of the one before: first the
-// overwrites, then one copy, and then the other. So one copy is always whole.
+// A checkpoint goes out in stages, and each waits for the notices of the one before. So one copy is
+// always whole.
+//
+// The note is the last checkpoint over again, saying that the next one's transactions are durable.
+// It's in the copy that's replaced last. So for as long as the pages may be ahead of the
+// checkpoint, recovery can tell if a spoiled block has stopped it short of them.
+pub type Stage = note | overwrites | one_copy | both_copies
+
 pub data Progress {
   checkpoint: Checkpoint,
   covers: Size,  // how many of the log's transactions
-  copies_sent: Size,
-  writes: Size,  // how many writes had been sent at the end of the latest stage
+  stage: Stage,  // the latest that has been sent
+  writes: Size,  // how many writes had been sent at the end of that
+}
+
+pub fn Checkpoint.note_for(self, next: Checkpoint) -> Checkpoint {
+  Checkpoint { ..self, durable: next.last }
 }
 
 pub spec fn Checkpoint.is_sealed_as(self, blocks: [u8]) -> Bool {

@@ -2,7 +2,7 @@
 part held_pages, page_writes, segment_writes
 
 import ./backlog { Backlog }
-import ./checkpoints { Checkpoint, Number, Progress, RunId }
+import ./checkpoints { Checkpoint, Number, Progress, RunId, Stage }
 import ./drive { Address }
 import ./entries { Change, Contents, Edit, Entry, Prepared }
 import ./history { History, Step, extend, extend_records, keeps_data_until }
@@ -36,9 +36,9 @@ pub type Journal {
   pub readonly backlog: Backlog,
   pub readonly durable_span: Span,  // the records as of the last durable transaction
   copy_order: [CheckpointCopy; 2],
+  pub readonly landed: Checkpoint,  // the last checkpoint that was finished or recovered
   progress: Progress? = none,
   pub readonly history: ProofOnly<History>,
-  pub readonly landed: ProofOnly<Checkpoint>,  // the last checkpoint that was finished or recovered
   pub readonly is_open: ProofOnly<Bool> = proof_only(false),  // whether this run has finished one
 }
   // A transaction only counts as durable once its writes, and all before them, have been announced.
@@ -61,8 +61,10 @@ pub type Journal {
   }
   // A checkpoint's number, position in the log and map of the pages belong to one transaction.
   claim @history.has_checkpoint(@landed, @layout.pages)
+  claim if @is_open { @landed.durable == @landed.last }
   claim if @progress is some(progress) {
     progress.checkpoint.last == @checkpointed + progress.covers
+      and progress.checkpoint.durable == progress.checkpoint.last
       and progress.checkpoint.run == @run
       and @history.has_checkpoint(progress.checkpoint, @layout.pages)
   }
@@ -126,8 +128,9 @@ pub fn Journal.resume(recovered: Recovered, run: RunId) -> Journal {
     hold_back(edit held, logged.entry)
   }
 
-  // The copy that recovery didn't read may be torn, so that one is written first.
-  copy_order: [CheckpointCopy; 2] = if recovered.source is :first {
+  // The copy that recovery didn't use may be torn, so that one is written first. If there's a log
+  // to cover, that first write is the note, which goes in the copy that's replaced last.
+  copy_order: [CheckpointCopy; 2] = if (recovered.source is :first) == log.is_empty() {
     [:second, :first]
   } else {
     [:first, :second]
@@ -164,7 +167,7 @@ pub fn Journal.resume(recovered: Recovered, run: RunId) -> Journal {
     backlog,
     copy_order,
     history: proof_only(history),
-    landed: proof_only(recovered.checkpoint),
+    landed: recovered.checkpoint,
   }
 }
 
@@ -280,12 +283,10 @@ pub fn Journal.begin_checkpoint(edit self, take in_use: List<u8>) {
     is_marked(in_use, page) == @history.has_data(@durable(), page)
   }
 
-  claim @progress is some(progress)
-    and progress.copies_sent == 0
-    and progress.writes == @outbox.sent
+  claim @progress is some(progress) and progress.stage is :note and progress.writes == @outbox.sent
 
-  // The ring only gets the records of durable transactions.
-  claim before write_segments(_, _, _, span) { span == (old @history).span((old self).durable()) }
+  // It only writes to a copy of the checkpoint.
+  claim before Outbox.send_block(_, at, _) { at < old @layout.log_start() }
 
   checkpoint = Checkpoint {
     run: @run,
@@ -297,29 +298,79 @@ pub fn Journal.begin_checkpoint(edit self, take in_use: List<u8>) {
   }
 
   spec before = @state()
-  prove every page: Page {
-    latest_change(@log[..@safe_count], 0, page)
-      == @history.latest_change(page, @checkpointed, before.durable)
-  } by {
-    log_agrees_with_history(self, page, 0)
+  proof safety.may_send_copy(before)
+
+  // A checkpoint that covers nothing overwrites nothing, and needs no note.
+  if @safe_count > 0 {
+    @outbox.send(@landed.note_for(checkpoint).seal(), @layout.checkpoint_place(@copy_order[1]))
   }
 
-  proof safety.may_overwrite(before)
-  proof ring_safety.may_write_segments(before)
-  overwrite_pages(edit @outbox, @layout, @log[..@safe_count])
-  write_segments(edit @outbox, @layout, @backlog, @durable_span)
-  progress = Progress { checkpoint, covers: @safe_count, copies_sent: 0, writes: @outbox.sent }
-  proof safety.overwrites(before, @outbox, progress)
-  proof ring_safety.writes_segments(before, @outbox, progress)
+  progress = Progress { checkpoint, covers: @safe_count, stage: :note, writes: @outbox.sent }
+  proof safety.sends_note(before, @outbox, progress)
+  proof ring_safety.sends_note(before, @outbox, progress)
   @progress = progress
 }
 
-// Moves a checkpoint on to its next stage, if the notices allow. Returns true if that finished it.
+// Moves a checkpoint on, as far as the notices allow. Returns true if that finished it.
 pub fn Journal.advance_checkpoint(edit self) -> Bool {
+  claim result or identical(@landed, old @landed)
+  claim @is_open == (result or old @is_open) and @run == old @run
+  claim identical(@history, old @history)
+    and @layout == old @layout
+    and @checkpointed >= old @checkpointed
+
+  @send_overwrites()
+  @save_copies()
+}
+
+// Puts what the checkpoint covers in the pages and the ring, once its note has landed.
+fn Journal.send_overwrites(edit self) {
+  // It writes nothing until the note has landed.
+  claim before Outbox.send_block(_, _, _) {
+    old @progress is some(progress)
+      and progress.stage is :note
+      and progress.writes <= old @outbox.safe
+  }
+
+  // The ring only gets the records of durable transactions.
+  claim before write_segments(_, _, _, span) {
+    old @progress is some(progress)
+      and progress.checkpoint.last <= (old self).durable()
+      and span == (old @history).span(progress.checkpoint.last)
+  }
+
+  // The next stage will wait for all that this one sends.
+  claim identical(self, old self)
+    or (@progress is some(progress)
+      and progress.stage is :overwrites
+      and progress.writes == @outbox.sent)
+
+  spec before = @state()
+  progress = @progress else return
+  if progress.stage is not :note or progress.writes > @outbox.safe { return }
+  prove every page: Page {
+    latest_change(@log[..progress.covers], 0, page)
+      == @history.latest_change(page, @checkpointed, progress.checkpoint.last)
+  } by {
+    log_agrees_with_history(self, page, 0, progress.covers)
+  }
+
+  proof safety.may_overwrite(before, progress)
+  proof ring_safety.may_write_segments(before, progress)
+  overwrite_pages(edit @outbox, @layout, @log[..progress.covers])
+  write_segments(edit @outbox, @layout, @backlog, progress.checkpoint.records.span)
+  proof safety.overwrites(before, @outbox, progress)
+  proof ring_safety.writes_segments(before, @outbox, progress)
+  @progress = Progress { ..progress, stage: :overwrites, writes: @outbox.sent }
+}
+
+// Sends the next copy once the stage before has landed. Returns true if both have.
+fn Journal.save_copies(edit self) -> Bool {
   // It writes no page, and writes nothing until the stage before has landed.
   claim before Outbox.send_block(_, at, _) {
     at < old @layout.log_start()
       and old @progress is some(progress)
+      and progress.stage is not :note
       and progress.writes <= old @outbox.safe
   }
 
@@ -328,26 +379,33 @@ pub fn Journal.advance_checkpoint(edit self) -> Bool {
     @progress is some(progress) and progress.writes == @outbox.sent
   }
 
-  // Nothing leaves the log until both copies have landed.
   claim result or identical(@landed, old @landed)
   claim @is_open == (result or old @is_open) and @run == old @run
   claim identical(@history, old @history)
     and @layout == old @layout
     and @checkpointed >= old @checkpointed
+
+  // Nothing leaves the log until both copies have landed.
   claim (@checkpointed == old @checkpointed and @tail == old @tail)
     or (old @progress is some(progress)
-      and progress.copies_sent >= 2
+      and progress.stage is :both_copies
       and progress.writes <= @outbox.safe)
 
   spec before = @state()
   edit progress = @progress else return false
-  if progress.writes > @outbox.safe { return false }
-  if @copy_order.get(progress.copies_sent) is some(which) {
+  if progress.stage is :note or progress.writes > @outbox.safe { return false }
+  if progress.stage is not :both_copies {
+    (which, stage) = if progress.stage is :overwrites {
+      (@copy_order[0], Stage.one_copy)
+    } else {
+      (@copy_order[1], Stage.both_copies)
+    }
+
     proof safety.may_send_copy(before)
     @outbox.send(progress.checkpoint.seal(), @layout.checkpoint_place(which))
-    proof safety.sends_copy(before, @outbox, progress)
-    proof ring_safety.sends_copy(before, @outbox, progress)
-    progress.copies_sent += 1
+    proof safety.sends_copy(before, @outbox, progress, stage)
+    proof ring_safety.sends_copy(before, @outbox, progress, stage)
+    progress.stage = stage
     progress.writes = @outbox.sent
     return false
   }
@@ -358,7 +416,7 @@ pub fn Journal.advance_checkpoint(edit self) -> Bool {
   @safe_count -= progress.covers
   @checkpointed = progress.checkpoint.last
   @tail = progress.checkpoint.log_position
-  @landed = proof_only(progress.checkpoint)
+  @landed = progress.checkpoint
   @is_open = proof_only(true)
   let_go(edit @held, @checkpointed)
   @backlog.let_go(progress.checkpoint.ring_end())

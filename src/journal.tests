@@ -62,7 +62,7 @@ test "an entry reads back across the end of the ring" with Drive = FakeDrive {} 
   expect journal.log[0].entry.number == 7
 }
 
-test "a checkpoint overwrites only what's durable, then saves each copy, then frees the log"
+test "a checkpoint sends its note, the durable overwrites and each copy, and then frees the log"
     with Drive = FakeDrive {} {
   var journal = empty_journal()
   for page_edit in [add("one"), put("two"), put("three"), put("four")] {
@@ -74,7 +74,12 @@ test "a checkpoint overwrites only what's durable, then saves each copy, then fr
   journal.listen(wait: false)
   journal.begin_checkpoint([1])
 
+  expect checkpoints.read(small, :first)
+    == Checkpoint { run: 1, last: 0, log_position: 0, in_use: [0], durable: 3 }
+
+  // Transaction 4 becomes durable along with the note, which is too late for this checkpoint.
   for stage in [
+    small.checkpoint_place(:first).start,
     small.page_address(0),
     small.checkpoint_place(:second).start,
     small.checkpoint_place(:first).start,
@@ -120,6 +125,9 @@ test "a checkpoint writes the full segments that its own records need, and carri
 
   // Record 5 starts in segment 2, and ends in segment 3.
   journal.begin_checkpoint([0])
+  Drive.land(_ => true)
+  journal.listen(wait: false)
+  expect not journal.advance_checkpoint()
   expect Drive.now.pending
       .filter(write => write.at >= with_ring.pages_start())
       .map(write => write.at)

@@ -19,9 +19,9 @@ claim never uses Drive.flush except [Engine.open]
 // Each of these has its own claims about what it may write, and when.
 claim never uses Drive.write except [
   Journal.append,
-  journal.overwrite_pages,
-  journal.write_segments,
-  Journal.advance_checkpoint,
+  Journal.begin_checkpoint,
+  Journal.send_overwrites,
+  Journal.save_copies,
 ]
 
 // The outbox only sends a block once its last write has been announced.

@@ -102,15 +102,11 @@ proof fn stays_latest(log: [Logged], from: Int, page: Page) {
   if from > 0 { stays_latest(log, from - 1, page) }
 }
 
-proof fn log_agrees_with_history(journal: Journal, page: Page, from: Int) {
-  require 0 <= from <= journal.safe_count
-  claim latest_change(journal.log[..journal.safe_count], from, page)
-    == journal.history.latest_change(
-      page,
-      journal.checkpointed + from,
-      journal.checkpointed + journal.safe_count,
-    )
-  decreases journal.safe_count - from
+proof fn log_agrees_with_history(journal: Journal, page: Page, from: Int, to: Size) {
+  require 0 <= from <= to <= journal.log.size
+  claim latest_change(journal.log[..to], from, page)
+    == journal.history.latest_change(page, journal.checkpointed + from, journal.checkpointed + to)
+  decreases to - from
 
-  if from < journal.safe_count { log_agrees_with_history(journal, page, from + 1) }
+  if from < to { log_agrees_with_history(journal, page, from + 1, to) }
 }

@@ -6,7 +6,7 @@ import ./drive { Drive, block_bytes }
 import ./engine { Engine, Refusal }
 import ./entries
 import ./fake_drive { FakeDrive, Fate, Snapshot, Write }
-import ./layout { Layout, Page, segment_bytes }
+import ./layout { CheckpointCopy, Layout, Page, segment_bytes }
 import ./records { Segment }
 import ./recovery { Damage }
 import ./sealed
@@ -490,13 +490,21 @@ fn SeenEntry.is_whole(self, layout: Layout) -> Bool {
   entries.read(layout, position) is some((entry, _)) and entry.number == @number
 }
 
-// The store is refused just if an entry that's still whole came after a lost transaction's notices.
+fn is_noted_in_checkpoint(layout: Layout, number: Int) -> Bool {
+  CheckpointCopy.all.any(
+    which => checkpoints.read(layout, which) is some(saved) and saved.durable >= number
+  )
+}
+
+// The store is refused just if an entry that's still whole came after a lost transaction's notices,
+// or a checkpoint had noted that transaction.
 fn check_spoiled_drive(layout: Layout, take fake: FakeDrive, model: Model, seen: [SeenEntry]) {
   with Drive = take fake {
     // The spoiled block may be in one copy of the checkpoint, while the cut tore the other.
     recovered = recovery.recover() catch Damage.no_checkpoint { return }
     kept = recovered.checkpoint.last + recovered.kept.size
-    if seen.any(entry => entry.announced > kept and entry.is_whole(layout)) {
+    if seen.any(entry => entry.announced > kept and entry.is_whole(layout))
+        or is_noted_in_checkpoint(layout, kept + 1) {
       expect Engine.open() fails Damage.lost_transaction(first) and first == kept + 1
       expect Drive.history.is_empty()
       expect Engine.open(accepts_loss: true).journal.committed() == kept
@@ -562,11 +570,10 @@ fn expect_store_or_damage(engine: Engine, model: Model, expected: Store) {
 
 // The later run takes the numbers of any transactions that were dropped.
 fn expect_whole_now_and_later(take engine: Engine, model: Model) {
-  var first = engine
-  kept = model.states[first.journal.committed()].value
-  expect_store_or_damage(first, model, kept)
-  while first.journal.committed() < model.states.size { _ = first.commit() }
-  first.close()
+  kept = model.states[engine.journal.committed()].value
+  expect_store_or_damage(engine, model, kept)
+  while engine.journal.committed() < model.states.size { _ = engine.commit() }
+  engine.close()
   expect_store_or_damage(Engine.open(), model, kept)
 }
 
@@ -615,6 +622,6 @@ test "no power cut and one spoiled block show half a transaction, in the next ru
 
 fn checkpoint_is_torn(layout: Layout, fake: FakeDrive) -> Bool {
   with Drive = copy fake {
-    checkpoints.read(layout, :first) is none or checkpoints.read(layout, :second) is none
+    CheckpointCopy.all.any(which => checkpoints.read(layout, which) is none)
   }
 }

@@ -1,6 +1,6 @@
 // For claims: the rules that keep the records safe from a power cut, and a lemma for each of the
 // journal's steps.
-import ./checkpoints { Checkpoint, Progress }
+import ./checkpoints { Checkpoint, Progress, Stage }
 import ./drive { Address }
 import ./history { History, Step, extend_records, rolls_forward }
 import ./image { Image }
@@ -47,19 +47,23 @@ spec fn spares_earlier_runs(state: State) -> Bool {
 // there.
 spec fn has_segments_placed(state: State) -> Bool {
   every index: Size {
-    if max(oldest_needed(state), state.history.start.ring_end())
-        <= index
-        < next_checkpoint(state).ring_end() {
+    if max(oldest_needed(state), state.history.start.ring_end()) <= index < sent_end(state) {
       has_put_segment(state.outbox, state.layout, state.history, index, placed_within(state, index))
     }
   }
+}
+
+// The index of the first segment that hasn't been sent.
+spec fn sent_end(state: State) -> Size {
+  is_noting = state.progress is some(progress) and progress.stage is :note
+  if is_noting { state.landed.ring_end() } else { next_checkpoint(state).ring_end() }
 }
 
 // How many writes have to be safe for this segment to be in its place.
 spec fn placed_within(state: State, index: Size) -> Size {
   if index >= state.landed.ring_end()
       and state.progress is some(progress)
-      and progress.copies_sent == 0 {
+      and progress.stage is :overwrites {
     progress.writes
   } else {
     state.outbox.safe
@@ -114,62 +118,64 @@ pub proof fn takes_notices(before: State, outbox: Outbox, durable: Int) {
   rolls_forward(before.history, before.layout.record_bytes, before.durable, durable)
 }
 
-// A checkpoint at the last durable transaction writes this segment.
-pub spec fn is_due(state: State, index: Int) -> Bool {
-  max(oldest_needed(state), state.landed.ring_end())
-    <= index
-    < state.history.span(state.durable).next.segment()
+pub proof fn sends_note(before: State, outbox: Outbox, progress: Progress) {
+  require keeps_records(before) and leaves_ring_alone(before, outbox) and before.progress is none
+  require progress.checkpoint.last == before.durable
+    and before.history.has_summary(progress.checkpoint)
+  require progress.stage is :note
+  claim keeps_records(State { ..before, outbox, progress })
 }
 
-pub proof fn may_write_segments(state: State) {
-  require keeps_records(state)
-  claim state.history.span(state.durable).fits(state.layout.record_bytes)
-  claim state.landed.ring_end() <= state.history.span(state.durable).next.segment()
+// The checkpoint that's on its way has to write this segment.
+pub spec fn is_due(state: State, index: Int) -> Bool {
+  max(oldest_needed(state), state.landed.ring_end()) <= index < next_checkpoint(state).ring_end()
+}
 
-  rolls_forward(state.history, state.layout.record_bytes, state.landed.last, state.durable)
+pub proof fn may_write_segments(state: State, progress: Progress) {
+  span = progress.checkpoint.records.span
+
+  require keeps_records(state) and state.has_landed(progress)
+
+  claim span == state.history.span(progress.checkpoint.last)
+  claim span.fits(state.layout.record_bytes) and span.first.segment() <= oldest_needed(state)
+  claim state.landed.ring_end() <= span.next.segment()
+
+  rolls_forward(
+    state.history, state.layout.record_bytes, state.landed.last, progress.checkpoint.last,
+  )
+  rolls_forward(state.history, state.layout.record_bytes, progress.checkpoint.last, state.durable)
 }
 
 pub proof fn writes_segments(before: State, outbox: Outbox, progress: Progress) {
-  after = State { ..before, outbox, progress }
-
-  require keeps_records(before) and before.progress is none
-  require progress.checkpoint.last == before.durable
-    and before.history.has_summary(progress.checkpoint)
-  require progress.copies_sent == 0 and outbox.safe == before.outbox.safe
+  require keeps_records(before) and before.has_landed(progress) and progress.stage is :note
+  require outbox.safe == before.outbox.safe
   require every index: Size {
     if is_due(before, index) {
-      has_put_segment(outbox, before.layout, before.history, index, progress.writes)
+      has_put_segment(outbox, before.layout, before.history, index, outbox.sent)
     } else if oldest_needed(before) <= index < before.landed.ring_end()
         and before.layout.record_bytes > 0 {
       outbox.agrees_with(before.outbox, before.layout.segment_address(index))
     }
   }
 
-  claim keeps_records(after)
+  claim keeps_records(before.after_stage(outbox, progress, :overwrites))
 
   rolls_forward(
     before.history, before.layout.record_bytes, before.history.start.last, before.landed.last,
   )
 }
 
-pub proof fn sends_copy(before: State, outbox: Outbox, progress: Progress) {
-  after = State {
-    ..before,
-    outbox,
-    progress: Progress { ..progress, copies_sent: progress.copies_sent + 1, writes: outbox.sent },
-  }
-
+pub proof fn sends_copy(before: State, outbox: Outbox, progress: Progress, stage: Stage) {
   require keeps_records(before) and leaves_ring_alone(before, outbox)
-  require identical(before.progress, some(progress)) and progress.writes <= before.outbox.safe
-  require progress.copies_sent < 2
-
-  claim keeps_records(after)
+  require before.has_landed(progress) and progress.stage is not :note
+  require stage is :one_copy | :both_copies
+  claim keeps_records(before.after_stage(outbox, progress, stage))
 }
 
 pub proof fn finishes(before: State, progress: Progress) {
   require keeps_records(before)
     and identical(before.progress, some(progress))
-    and progress.copies_sent >= 2
+    and progress.stage is :both_copies
   claim keeps_records(State {
     ..before,
     landed: progress.checkpoint,
@@ -204,9 +210,9 @@ pub spec fn has_ring(state: State, checkpoint: Checkpoint, image: Image) -> Bool
 // That's so of any checkpoint that recovery could read, whatever becomes of the pending writes.
 pub proof fn leaves_ring(state: State, checkpoint: Checkpoint, image: Image) {
   require keeps_records(state) and state.outbox.is_kept_by(image)
-  require checkpoint == state.landed
+  require (checkpoint.last == state.landed.last and checkpoint.records == state.landed.records)
     or (state.progress is some(progress)
-      and progress.copies_sent > 0
+      and progress.stage is :one_copy | :both_copies
       and checkpoint == progress.checkpoint)
   claim state.history.has_summary(checkpoint)
   claim has_ring(state, checkpoint, image)

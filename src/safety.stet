@@ -3,7 +3,7 @@
 // steps has a lemma in safety_steps.stet.
 part safety_steps
 
-import ./checkpoints { Checkpoint, Progress, RunId }
+import ./checkpoints { Checkpoint, Progress, RunId, Stage }
 import ./entries { Change, Entry, is_result_of }
 import ./history { History, Step, extend, finds_latest, keeps_data_until }
 import ./image { Image }
@@ -76,27 +76,63 @@ pub spec fn State.has_logged(self, number: Size) -> Bool {
     and every page, _ in step.entry.changes { page < @layout.pages }
 }
 
-// Each copy has the checkpoint that has landed or the next one, and at most one is on its way. The
-// label is never written.
+// Each copy has the checkpoint that has landed, the note or the next checkpoint, and at most one is
+// on its way. The label is never written.
 pub spec fn State.has_copies_saved(self) -> Bool {
   opaque
-  @copy_order[0] != @copy_order[1] and @has_copy(0) and @has_copy(1) and @outbox.last_write(0) == 0
+  @copy_order[0] != @copy_order[1]
+    and @has_copy(@copy_order[0])
+    and @has_copy(@copy_order[1])
+    and @outbox.last_write(0) == 0
 }
 
-spec fn State.has_copy(self, turn: Int) -> Bool {
-  place = @layout.checkpoint_place(if turn == 0 { @copy_order[0] } else { @copy_order[1] })
-  if @progress is some(progress) and progress.copies_sent > turn {
-    writes = if progress.copies_sent == turn + 1 { progress.writes } else { @outbox.safe }
-    has_saved(@outbox, progress.checkpoint, place, writes)
+pub spec fn State.has_copy(self, which: CheckpointCopy) -> Bool {
+  writes = if @is_latest_stage(which) and @progress is some(progress) {
+    progress.writes
   } else {
-    not @is_open or has_saved(@outbox, @landed, place, @outbox.safe)
+    @outbox.safe
+  }
+
+  (not @is_open and not @is_replaced(which))
+    or has_saved(@outbox, @last_sent(which), @layout.checkpoint_place(which), writes)
+}
+
+// Whether this copy has been sent the checkpoint that's on its way.
+pub spec fn State.is_replaced(self, which: CheckpointCopy) -> Bool {
+  progress = @progress else return false
+  progress.stage is :both_copies or (progress.stage is :one_copy and which == @copy_order[0])
+}
+
+// What this copy was last sent.
+pub spec fn State.last_sent(self, which: CheckpointCopy) -> Checkpoint {
+  progress = @progress else return @landed
+  if @is_replaced(which) { progress.checkpoint } else { @before_replacing(which) }
+}
+
+// What this copy has while a checkpoint's overwrites are on their way.
+pub spec fn State.before_replacing(self, which: CheckpointCopy) -> Checkpoint {
+  if @progress is some(progress)
+      and progress.checkpoint.last > @landed.last
+      and which == @copy_order[1] {
+    @landed.note_for(progress.checkpoint)
+  } else {
+    @landed
+  }
+}
+
+// Whether the latest stage is the one that writes to this copy.
+pub spec fn State.is_latest_stage(self, which: CheckpointCopy) -> Bool {
+  progress = @progress else return false
+  match progress.stage {
+    :overwrites => false
+    :one_copy => which == @copy_order[0]
+    :note | :both_copies => which == @copy_order[1]
   }
 }
 
 // Whether this copy has writes that may still be waiting for their notices.
 pub spec fn State.is_writing(self, which: CheckpointCopy) -> Bool {
-  progress = @progress else return false
-  progress.writes > @outbox.safe and @copy_order.get(progress.copies_sent - 1) == which
+  @is_latest_stage(which) and @progress is some(progress) and progress.writes > @outbox.safe
 }
 
 pub spec fn has_saved(outbox: Outbox, checkpoint: Checkpoint, place: Place, writes: Size) -> Bool {
@@ -135,8 +171,8 @@ pub spec fn State.placed_within(self, number: Int, step: Step, change: Change) -
     :replaced(_) if number <= @landed.last => @outbox.safe
     :replaced(_) => {
       progress = @progress else return none
-      if number > progress.checkpoint.last { return none }
-      if progress.copies_sent == 0 { progress.writes } else { @outbox.safe }
+      if number > progress.checkpoint.last or progress.stage is :note { return none }
+      if progress.stage is :overwrites { progress.writes } else { @outbox.safe }
     }
   }
 }

@@ -177,18 +177,57 @@ pub proof fn takes_notices(before: State, outbox: Outbox, durable: Int) {
   prove every at: Address { after.awaits(at) } by { prove before.awaits(at) }
 }
 
-pub proof fn overwrites(before: State, outbox: Outbox, progress: Progress) {
+pub proof fn sends_note(before: State, outbox: Outbox, progress: Progress) {
   after = State { ..before, outbox, progress }
+  place = before.layout.checkpoint_place(before.copy_order[1])
 
   require before.is_safe()
     and before.progress is none
     and progress.checkpoint.last == before.durable
   require progress.checkpoint.run == before.run
-  require progress.copies_sent == 0 and progress.writes == outbox.sent
+  require progress.stage is :note and progress.writes == outbox.sent
+  require outbox.safe == before.outbox.safe
+  require if before.durable > before.landed.last {
+    has_saved(outbox, before.landed.note_for(progress.checkpoint), place, outbox.sent)
+  } else {
+    identical(outbox, before.outbox)
+  }
+
+  require every at: Address {
+    place.start <= at < place.start + place.size or outbox.agrees_with(before.outbox, at)
+  }
+
+  claim after.is_safe()
+
+  prove after.has_copies_saved() by { keeps_copies(before, after) }
+  prove every number: Size {
+    every page in 0..after.layout.pages { after.has_placed(number, page) }
+  } by {
+    prove before.has_placed(number, page)
+  }
+
+  prove every at: Address { after.awaits(at) } by { prove before.awaits(at) }
+}
+
+// The checkpoint's latest stage has landed.
+pub spec fn State.has_landed(self, progress: Progress) -> Bool {
+  identical(@progress, some(progress)) and progress.writes <= @outbox.safe
+}
+
+// The same store, once it has sent the checkpoint's next stage.
+pub spec fn State.after_stage(self, outbox: Outbox, progress: Progress, stage: Stage) -> State {
+  State { ..self, outbox, progress: Progress { ..progress, stage, writes: outbox.sent } }
+}
+
+pub proof fn overwrites(before: State, outbox: Outbox, progress: Progress) {
+  after = before.after_stage(outbox, progress, :overwrites)
+  last = progress.checkpoint.last
+
+  require before.is_safe() and before.has_landed(progress) and progress.stage is :note
   require outbox.safe == before.outbox.safe
   require every at: Address {
     if before.layout.page_at(at) is some(page)
-        and before.history.latest_change(page, before.landed.last, before.durable) is some(change)
+        and before.history.latest_change(page, before.landed.last, last) is some(change)
         and change is :replaced(_) {
       is_result_of(outbox.image.block(at), change) and outbox.wrote_within(at, outbox.sent)
     } else {
@@ -203,32 +242,25 @@ pub proof fn overwrites(before: State, outbox: Outbox, progress: Progress) {
     every page in 0..after.layout.pages { after.has_placed(number, page) }
   } by {
     prove before.has_placed(number, page)
-    finds_latest(before.history, page, before.landed.last, before.durable)
+    finds_latest(before.history, page, before.landed.last, last)
   }
 
   prove every at: Address { after.awaits(at) } by {
     prove before.awaits(at)
     if before.layout.page_at(at) is some(page) {
-      finds_latest(before.history, page, before.landed.last, before.durable)
+      finds_latest(before.history, page, before.landed.last, last)
     }
   }
 }
 
-pub proof fn sends_copy(before: State, outbox: Outbox, progress: Progress) {
-  after = State {
-    ..before,
-    outbox,
-    progress: Progress { ..progress, copies_sent: progress.copies_sent + 1, writes: outbox.sent },
-  }
-
+pub proof fn sends_copy(before: State, outbox: Outbox, progress: Progress, stage: Stage) {
+  after = before.after_stage(outbox, progress, stage)
   place = before.layout.checkpoint_place(
-    if progress.copies_sent == 0 { before.copy_order[0] } else { before.copy_order[1] }
+    if stage is :one_copy { before.copy_order[0] } else { before.copy_order[1] }
   )
 
-  require before.is_safe()
-    and identical(before.progress, some(progress))
-    and progress.writes <= before.outbox.safe
-  require progress.copies_sent < 2
+  require before.is_safe() and before.has_landed(progress)
+  require (progress.stage, stage) is (:overwrites, :one_copy) | (:one_copy, :both_copies)
   require outbox.safe == before.outbox.safe
   require has_saved(outbox, progress.checkpoint, place, outbox.sent)
   require every at: Address {
@@ -250,10 +282,7 @@ pub proof fn sends_copy(before: State, outbox: Outbox, progress: Progress) {
 pub proof fn finishes(before: State, progress: Progress) {
   after = State { ..before, landed: progress.checkpoint, progress: none, is_open: true }
 
-  require before.is_safe()
-    and identical(before.progress, some(progress))
-    and progress.writes <= before.outbox.safe
-  require progress.copies_sent >= 2
+  require before.is_safe() and before.has_landed(progress) and progress.stage is :both_copies
 
   claim after.is_safe()
 
@@ -286,8 +315,11 @@ pub proof fn may_append(state: State, entry: Entry, count: Size) {
   }
 }
 
-pub proof fn may_overwrite(state: State) {
-  require state.is_safe() and state.progress is none
+pub proof fn may_overwrite(state: State, progress: Progress) {
+  last = progress.checkpoint.last
+
+  require state.is_safe() and state.has_landed(progress)
+
   claim every at: Address {
     at < state.layout.ring_start() or state.outbox.is_settled(at)
   } by {
@@ -295,18 +327,17 @@ pub proof fn may_overwrite(state: State) {
   }
 
   claim every page in 0..state.layout.pages {
-    state.history.latest_change(page, state.landed.last, state.durable) is not some(:replaced(_))
+    state.history.latest_change(page, state.landed.last, last) is not some(:replaced(_))
       or state.outbox.is_settled(state.layout.page_address(page))
   } by {
-    finds_latest(state.history, page, state.landed.last, state.durable)
+    finds_latest(state.history, page, state.landed.last, last)
     prove state.awaits(state.layout.page_address(page))
   }
 }
 
 pub proof fn may_send_copy(state: State) {
   require state.is_safe()
-    and state.progress is some(progress)
-    and progress.writes <= state.outbox.safe
+  require if state.progress is some(progress) { progress.writes <= state.outbox.safe }
   claim every at: Address {
     at >= state.layout.log_start() or state.outbox.is_settled(at)
   }

@@ -107,7 +107,7 @@ spec fn has_covered_pages(state: State, checkpoint: Checkpoint, image: Image) ->
 
 spec fn promise_of(state: State, image: Image) -> Promise {
   is_new = state.progress is some(progress)
-    and progress.copies_sent > 0
+    and progress.stage is :one_copy | :both_copies
     and (progress.checkpoint.is_in(image, state.layout, :first)
       or (is_damaged(image, state.layout, :first)
         and progress.checkpoint.is_in(image, state.layout, :second)))
