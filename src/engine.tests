@@ -1,7 +1,7 @@
 import ./checkpoints { empty_store_header }
 import ./drive { DriveError }
 import ./fake_drive { FakeDrive }
-import ./layout { BlockCount, Layout, Room }
+import ./layout { BlockCount, CheckpointCopy, Layout, Room }
 import ./records { Mark, first_mark }
 
 fn empty_drive(pages: BlockCount, log_blocks: BlockCount) -> FakeDrive {
@@ -330,4 +330,24 @@ test "opening reads none of the records, and rolling reads each block once"
 fn commit_readings(edit engine: Engine, count: Int) {
   for _ in 0..count { _ = engine.append_record(text("x".repeat(40))) }
   _ = engine.commit()
+}
+
+test "a checkpoint's note takes one block, however large the store" {
+  layout = Layout { pages: each(2, 100_000), log_blocks: 8, record_bytes: each(0, 9000) }
+  with Drive = FakeDrive.holding(empty_store_header(layout)) {
+    var engine = Engine.open()
+    for _ in 0..3 {
+      _ = engine.add(text("a")) catch Refusal.full { 0 }
+      if layout.record_bytes > 0 { _ = engine.append_record(text("x".repeat(3000))) }
+      engine.wait_until_durable(engine.commit())
+      earlier = engine.journal.outbox.sent
+      engine.begin_checkpoint()
+      expect engine.journal.outbox.sent == earlier + 1
+      expect CheckpointCopy.all
+          .filter_map(which => checkpoints.read(layout, which)?.durable)
+          .sorted()
+        == [engine.journal.checkpointed, engine.journal.durable()]
+      engine.close()
+    }
+  }
 }

@@ -3,7 +3,7 @@ part held_pages, page_writes, segment_writes
 
 import ./backlog { Backlog }
 import ./checkpoints { Checkpoint, Number, Progress, RunId, Stage }
-import ./drive { Address }
+import ./drive { Address, Place, block_bytes }
 import ./entries { Change, Contents, Edit, Entry, Prepared }
 import ./history { History, Step, extend, extend_records, keeps_data_until }
 import ./image { Image, reads_from }
@@ -37,6 +37,7 @@ pub type Journal {
   pub readonly durable_span: Span,  // the records as of the last durable transaction
   copy_order: [CheckpointCopy; 2],
   pub readonly landed: Checkpoint,  // the last checkpoint that was finished or recovered
+  saved_blocks: List<u8> = [],      // what the copies were sent, unless an earlier run sent it
   progress: Progress? = none,
   pub readonly history: ProofOnly<History>,
   pub readonly is_open: ProofOnly<Bool> = proof_only(false),  // whether this run has finished one
@@ -67,6 +68,9 @@ pub type Journal {
       and progress.checkpoint.durable == progress.checkpoint.last
       and progress.checkpoint.run == @run
       and @history.has_checkpoint(progress.checkpoint, @layout.pages)
+  }
+  claim if @progress is not some(progress) or progress.stage is :both_copies {
+    @outbox.has_sent(@layout.checkpoint_place(@copy_order[1]), @saved_blocks, @outbox.sent)
   }
   claim holds_replacements(@held, @history, @checkpointed, @history.last())
   claim @backlog.is_left_by(@history, @landed)
@@ -302,13 +306,31 @@ pub fn Journal.begin_checkpoint(edit self, take in_use: List<u8>) {
 
   // A checkpoint that covers nothing overwrites nothing, and needs no note.
   if @safe_count > 0 {
-    @outbox.send(@landed.note_for(checkpoint).seal(), @layout.checkpoint_place(@copy_order[1]))
+    note = @landed.note_for(checkpoint).seal()
+    send_note(edit @outbox, note, @saved_blocks, @layout.checkpoint_place(@copy_order[1]))
   }
 
   progress = Progress { checkpoint, covers: @safe_count, stage: :note, writes: @outbox.sent }
   proof safety.sends_note(before, @outbox, progress)
   proof ring_safety.sends_note(before, @outbox, progress)
   @progress = progress
+}
+
+// The note usually differs from what's saved in its place only in the first block. The rest is the
+// map of the pages, which can be hundreds.
+fn send_note(edit outbox: Outbox, note: [u8], saved: [u8], place: Place) {
+  require block_bytes <= note.size <= place.size * block_bytes and note.size % block_bytes == 0
+  proved require outbox.has_sent(place, saved, outbox.sent)
+  proved require every n: Size { outbox.is_settled(place.address(n)) }
+
+  claim outbox.has_sent(place, note, outbox.sent)
+  claim outbox.safe == old outbox.safe and outbox.sent >= old outbox.sent
+  claim every at: Address {
+    place.start <= at < place.start + place.size or outbox.agrees_with(old outbox, at)
+  }
+
+  is_rest_saved = saved.size == note.size and saved[block_bytes..] == note[block_bytes..]
+  outbox.send(if is_rest_saved { note[..block_bytes] } else { note }, place)
 }
 
 // Moves a checkpoint on, as far as the notices allow. Returns true if that finished it.
@@ -402,7 +424,8 @@ fn Journal.save_copies(edit self) -> Bool {
     }
 
     proof safety.may_send_copy(before)
-    @outbox.send(progress.checkpoint.seal(), @layout.checkpoint_place(which))
+    @saved_blocks = progress.checkpoint.seal()
+    @outbox.send(@saved_blocks, @layout.checkpoint_place(which))
     proof safety.sends_copy(before, @outbox, progress, stage)
     proof ring_safety.sends_copy(before, @outbox, progress, stage)
     progress.stage = stage
