@@ -5,7 +5,9 @@ import server/scenarios {
   CommandResult, HostProcess, becomes_true, check_all_or_nothing, check_concurrent, main_host,
   power_loss, read_file, read_file_bytes, run_command, start_command, wait, write_file,
 }
+import system { Disk }
 import unix { SignalKind }
+import ./bad_sector { BadSector }
 import ./fake_drive { FakeDrive }
 import ./layout { read_label }
 import ./older_versions { older_version_opens }
@@ -1039,5 +1041,36 @@ test "a crash and a spoiled entry or new page don't show half of a transaction" 
         stderr: "cabinet: durable transaction 2 is damaged; "
           + "to drop it and all that follow, run `cabinet recover STORE --accept-loss`\n",
       }
+  })
+}
+
+fn main_with_bad_sector() -> u8 {
+  disk = BadSector() catch e { panic("{e}") }
+  with Disk = take disk { main() }
+}
+
+// Like `with_three_pages`, and then this block can't be read until it's written.
+fn with_bad_block(block: Int, last_line: Str, scene: fn()) {
+  scenarios.run(main_with_bad_sector, autostart: false, () => {
+    expect run_command("create s --pages 4 --log-blocks 16") == CommandResult {}
+    expect last_confirmed(run_command("run s", input: three_durable_pages + last_line).stdout) == 3
+    write_file(bad_sector.marker, "{block}")
+    scene()
+  })
+}
+
+const three_pages = CommandResult { stdout: "kept 3\n0: door open\n1: fan on\n2: link up\n" }
+
+test "a bad sector that holds nothing that's needed doesn't shut the store" with scenarios {
+  with_bad_block(each(1, 10, 22), "", () => { expect run_command("dump s") == three_pages })
+}
+
+test "a page that can't be read is damaged, and hides no other" with scenarios {
+  with_bad_block(20, "", () => {
+    expect run_command("dump s") == CommandResult {
+      exit_code: 3,
+      stdout: "kept 3\n0: door open\n2: link up\n",
+      stderr: "cabinet: page 1 is damaged\n",
+    }
   })
 }
