@@ -1074,3 +1074,98 @@ test "a page that can't be read is damaged, and hides no other" with scenarios {
     }
   })
 }
+
+fn cannot_read(block: Int) -> CommandResult {
+  CommandResult {
+    exit_code: 3,
+    stderr: "cabinet: block {block} can't be read; try again, or to drop any transaction that needs it "
+      + "and all that follow, run `cabinet recover STORE --accept-loss`\n",
+  }
+}
+
+fn expect_refusal(expected: CommandResult) {
+  before = read_file_bytes("s/drive")
+  for command in ["run s", "recover s", "dump s"] {
+    expect run_command(command, input: "commit\n") == expected
+    expect read_file_bytes("s/drive") == before
+  }
+}
+
+// Wherever the log comes to end, the block doesn't shut the store again.
+fn expect_to_go_on(kept: Int) {
+  for number in kept + 1..=kept + 16 {
+    expect run_command("run s", input: "commit durable\ncrash\n")
+      == CommandResult { stdout: "kept {number - 1}\ndurable {number}\n" }
+  }
+}
+
+// The entries are in blocks 3 to 5, a fourth would be in 6, and the pages are in 19 to 21.
+test "whichever block can't be read, no transaction is dropped without my consent" with scenarios {
+  set_time_limit(120s)
+  (block, has_crashed) = (each(1..23), each(false, true))
+  needed_by: Int? = match block {
+    3..=5 if has_crashed => block - 2
+    6 => 4
+    19..=21 if has_crashed => block - 18
+    else => none
+  }
+
+  with_bad_block(block, if has_crashed { "crash" } else { "" }, () => {
+    kept = (needed_by else 4) - 1
+    if needed_by is not none {
+      expect_refusal(cannot_read(block))
+      expect run_command("recover s --accept-loss") == CommandResult { stdout: "kept {kept}\n" }
+    }
+
+    var expected = CommandResult { stdout: "kept {kept}\n" }
+    for page, contents in ["door open", "fan on", "link up"][..kept] {
+      if block == 19 + page {
+        expected.stderr.add("cabinet: page {page} is damaged\n")
+        expected.exit_code = 3
+      } else {
+        expected.stdout.add("{page}: {contents}\n")
+      }
+    }
+
+    expect run_command("dump s") == expected
+    expect_to_go_on(kept)
+  })
+}
+
+test "if the next read works, nothing has been lost" with scenarios {
+  block = each(3, 5, 6, 20)
+  with_bad_block(block, "crash", () => {
+    expect_refusal(cannot_read(block))
+    write_file(bad_sector.marker, "")
+    expect run_command("dump s") == three_pages
+  })
+}
+
+fn cannot_open_without(block: Int) -> CommandResult {
+  CommandResult {
+    exit_code: 3,
+    stderr: "cabinet: block {block} can't be read, and the store can't be opened without it; "
+      + "try again, or use a backup\n",
+  }
+}
+
+test "a store doesn't open without its label, or its only whole checkpoint" with scenarios {
+  block = each(0, 1)
+  with_bad_block(block, "", () => {
+    spoil(2 * 4096)
+    expect_refusal(cannot_open_without(block))
+    expect run_command("recover s --accept-loss") == cannot_open_without(block)
+  })
+}
+
+test "a drive that's cut short fails, even if what's left of its last block can't be read"
+    with scenarios {
+  with_bad_block(22, "", () => {
+    whole = read_file_bytes("s/drive") else panic("the store has no drive")
+    write_file("s/drive", whole[..whole.size - 1])
+    expect_refusal(CommandResult {
+      exit_code: 3,
+      stderr: "cabinet: s/drive: the file has been cut short\n",
+    })
+  })
+}
