@@ -31,9 +31,10 @@ pub data DriveError { message: Text }
 // Until a write has been announced, a power cut may keep it, lose it or leave garbage in its block.
 // Once a call has failed, the drive announces nothing more.
 pub port Drive {
-  // Returns the block as it was last written, even if that write hasn't landed.
-  read(at: Address) readonly -> List<u8> fails DriveError
-    guarded claim if succeeds { result.size == block_bytes }
+  // Returns the block as it was last written, even if that write hasn't landed. It returns none if
+  // the block can't be read this time, which says nothing of the other blocks or of the next try.
+  read(at: Address) readonly -> List<u8>? fails DriveError
+    guarded claim if succeeds and result is some(block) { block.size == block_bytes }
 
   // No earlier write to the same block may be waiting for its notice, as the two could swap.
   write(tag: Tag, at: Address, block: [u8]) keeps fails DriveError

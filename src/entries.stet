@@ -172,7 +172,7 @@ pub fn search_at(layout: Layout, position: Size, run: RunId) -> Entry? {
     }
   }
 
-  if not Drive.read(layout.log_address(position)).contains(bytes.encode(run)) { return none }
+  if not sealed.read_block(layout.log_address(position)).contains(bytes.encode(run)) { return none }
   (entry, _) = try read(layout, position)
   if entry.run == run { entry } else { none }
 }

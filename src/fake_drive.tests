@@ -62,6 +62,7 @@ pub data FakeDrive {
   eagerness: F64 = 0.0,  // The chance of landing one more write, at each look for notices.
   rng: random.Rng = random.new(0),
   refuses: Tag? = none,  // It fails this one write, and carries on as if nothing had happened.
+  unreadable: Address? = none,  // Reads of this block fail until it's written.
   waits: Int = 0,
   flushes: Int = 0,
 }
@@ -94,7 +95,8 @@ fn FakeDrive.land_any(edit self) {
 }
 
 pub FakeDrive is Drive {
-  fn read(self, at: Address) -> List<u8> {
+  fn read(self, at: Address) -> List<u8>? {
+    if @unreadable == at { return none }
     if @now.pending.first_where(write => write.at == at) is some(write) { return copy write.block }
     @now.safe_block(at)
   }
@@ -102,6 +104,7 @@ pub FakeDrive is Drive {
   fn write(edit self, tag: Tag, at: Address, block: [u8]) {
     if @refuses == tag { fail DriveError { message: "refused" } }
     if @now.pending.any(write => write.at == at) { panic("two writes to block {at} could swap") }
+    if @unreadable == at { @unreadable = none }
     @now.pending.push(Write { tag, at, block: Frozen.of(copy block) })
     if @keeps_history { @history.push(@now) }
   }

@@ -4,7 +4,7 @@ part of journal
 // A page's latest contents, which so far are only in the log.
 data Held { number: Number, contents: Contents }
 
-// Returns a live page's contents, or none if they're damaged.
+// Returns a live page's contents, or none if they're damaged or can't be read.
 pub fn Journal.read(self, page: Page) -> List<u8>? {
   // It's what the page was last given, whether or not that has landed.
   claim every image: Image, number: Number {
@@ -30,7 +30,8 @@ pub fn Journal.read(self, page: Page) -> List<u8>? {
   proof keeps_data_until(@history, @checkpointed)
   prove if @held.get(page) is some(held) { @history.has_data(held.number, page) }
 
-  if @held.get(page) is some(held) { copy held.contents } else { entries.read_page(@layout, page) }
+  if @held.get(page) is some(held) { return copy held.contents }
+  entries.read_page(@layout, page) catch sealed.Unreadable { .. } { none }
 }
 
 // Each page is held with the contents of its last replacement after `from`, up to `to`.

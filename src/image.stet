@@ -10,9 +10,10 @@ pub spec fn Image.block(self, at: Address) -> [u8] {
   if block.size == block_bytes { block } else { repeated_byte(0, block_bytes) }
 }
 
-// Every read so far has agreed with the image. It only makes sense of code that never writes.
+// Every read so far has worked, and agreed with the image. It only makes sense of code that never
+// writes.
 pub spec fn reads_from(image: Image) -> Bool {
-  every Drive.read(at) returned block { block == image.block(at) }
+  every Drive.read(at) returned answer { answer is some(block) and block == image.block(at) }
 }
 
 // The first `count` blocks of a place, end to end.

@@ -8,6 +8,7 @@ import ./journal { Journal }
 import ./layout { BlockCount, Layout, Room }
 import ./outbox { Outbox }
 import ./recovery { Damage }
+import ./sealed { Unreadable }
 import ./session { BadLine }
 import ./shutdown { watching_signals }
 import ./simulated_drive { CacheSize }
@@ -125,6 +126,7 @@ fn main() -> u8 {
       Damage(damage) => report(store_failed, "{damage}")
       DriveError(error) => report(store_failed, error.message)
       NotOurWarning(found) => report(store_failed, "{found}")
+      Unreadable(block) => report(store_failed, "{block}")
       io.Error(error) => report(store_failed, error.unquoted())
     }
   }

@@ -53,6 +53,31 @@ test "from any record on, damage costs just those that have bytes in it" (seed: 
   }
 }
 
+test "a segment that can't be read costs just what a spoiled one does" (seed: u16) {
+  var rng = random.new(seed)
+  sample = Sample(any_lengths(edit rng), in_ring: 10)
+  for index in 0..sample.backlog.from {
+    var spoiled = copy sample.drive
+    spoiled.spoil(roomy.segment_address(index), 0)
+    unreadable = FakeDrive { ..sample.drive, unreadable: roomy.segment_address(index) }
+    expect sample.read_and_roll(unreadable) == sample.read_and_roll(spoiled)
+  }
+}
+
+// Every record's text, and what's left of them in half of their room.
+fn Sample.read_and_roll(self, take drive: FakeDrive) -> (List<List<u8>?>, Span) {
+  with Drive = take drive {
+    var cursor = Cursor(roomy, @backlog, 1), reader = Reader()
+    texts = @texts.map(_ => cursor.next(roomy, @backlog, []))
+    var span = @backlog.span
+    while span.cost() > @backlog.span.cost() / 2 {
+      span.first = reader.skip(roomy, @backlog, span.first)
+    }
+
+    (texts, span)
+  }
+}
+
 test "finding a record reads few segments, and going on reads each one once" {
   sample = Sample(List.filled(20_000, 40), in_ring: 238)
   from = each(1, 10_000, 19_000)

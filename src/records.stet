@@ -70,7 +70,8 @@ pub fn Segment.seal(self) -> List<u8> {
   sealed.seal(bytes.encode(self))
 }
 
-// Returns a full segment from the ring, unless it's damaged or another has taken its place.
+// Returns a full segment from the ring, unless it's damaged or unreadable, or another has taken its
+// place.
 pub fn read_segment(layout: Layout, index: Size) -> Segment? {
   claim if succeeds and result is some(found) {
     found.index == index and found.bytes.size == segment_bytes
@@ -82,7 +83,8 @@ pub fn read_segment(layout: Layout, index: Size) -> Segment? {
     }
   }
 
-  segment = try bytes.try_decode<Segment>(try sealed.read(layout.segment_place(index)))
+  payload = sealed.read(layout.segment_place(index)) catch sealed.Unreadable { .. } { none }
+  segment = try bytes.try_decode<Segment>(try payload)
   if segment.index == index and segment.bytes.size == segment_bytes { segment } else { none }
 }
 

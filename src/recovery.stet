@@ -3,14 +3,14 @@ part recovery_rules
 
 import ./backlog { Backlog }
 import ./checkpoints { Checkpoint, Number }
-import ./drive { Drive, DriveError }
+import ./drive { Address, Drive, DriveError }
 import ./entries { Entry }
 import ./history { History, Step, extend_records }
 import ./image { Image, reads_from }
 import ./layout { CheckpointCopy, Layout, Page, read_label }
 import ./promise { Promise }
 import ./records { RecordNumber }
-import ./sealed
+import ./sealed { Unreadable }
 import ./tape { Tape }
 
 // Something that no power cut could have caused.
@@ -122,7 +122,7 @@ pub fn recover() -> Recovered {
 
   layout = read_label() else fail Damage.no_label
 
-  // This fails if the drive is smaller than its label says.
+  // This fails if the drive is smaller than its label says, but not if the block is unreadable.
   _ = Drive.read(layout.total_blocks() - 1)
   (checkpoint, source) = read_checkpoint(layout)
   found = read_log(layout, checkpoint)
@@ -180,9 +180,20 @@ fn read_checkpoint(layout: Layout) -> (Checkpoint, CheckpointCopy) {
     }
   }
 
-  first = checkpoints.read(layout, :first)
-  second = checkpoints.read(layout, :second)
-  checkpoints.choose(first, second) else fail Damage.no_checkpoint
+  var unreadable: Unreadable? = none
+  first = checkpoints.read(layout, :first) catch Unreadable(block) {
+    unreadable = block
+    none
+  }
+
+  second = checkpoints.read(layout, :second) catch Unreadable(block) {
+    unreadable = block
+    none
+  }
+
+  if checkpoints.choose(first, second) is some(chosen) { return chosen }
+  if unreadable is some(block) { fail block }
+  fail Damage.no_checkpoint
 }
 
 // The entries follow on from the checkpoint, in its run, with no number skipped.

@@ -2,7 +2,7 @@
 // told from a whole one. A sealed value is its checksum, its size, its bytes, and then zeros up to
 // the end of a block. No two values share a block, so writing one can't tear another.
 import xxh
-import ./drive { Drive, Place, block_bytes }
+import ./drive { Address, Drive, Place, block_bytes }
 import ./image { Image, gathers_what_it_has, reads_from }
 
 const checksum_bytes = 8
@@ -66,13 +66,24 @@ pub fn seal(payload: [u8]) -> List<u8> {
   blocks
 }
 
+// The next read of this block may work, so whoever can do without it has to say so.
+pub data Unreadable { at: Address }
+
+pub Unreadable is Shown {
+  fn text(self) -> LogLine {
+    "block {@at} can't be read, and the store can't be opened without it; try again, or use a backup"
+  }
+}
+
+pub fn read_block(at: Address) -> List<u8> { Drive.read(at) else fail Unreadable { at } }
+
 // Returns none unless the value is whole, and fits in its place.
 pub fn read(place: Place) -> List<u8>? {
   claim every image: Image {
     if succeeds and reads_from(image) { result == value_in(image, place) }
   }
 
-  var blocks = Drive.read(place.address(0))
+  var blocks = read_block(place.address(0))
   size = try Size.of(blocks.load_le64(checksum_bytes))
   if blocks_for(size) > place.size { return none }
   for n in 1..blocks_for(size) {
@@ -80,7 +91,7 @@ pub fn read(place: Place) -> List<u8>? {
       if reads_from(image) { blocks == image.gather(place, n) }
     }
 
-    blocks.append(Drive.read(place.address(n)))
+    blocks.append(read_block(place.address(n)))
   }
 
   payload = blocks[header_bytes..header_bytes + size]

@@ -39,13 +39,9 @@ pub fn SimulatedDrive.open(path: Path, cache_size: CacheSize, seed: Int) -> Simu
 }
 
 pub SimulatedDrive is Drive {
-  fn read(self, at: Address) -> List<u8> {
+  fn read(self, at: Address) -> List<u8>? {
     if @cached.first_where(write => write.at == at) is some(write) { return write.block }
-    block = @file.read_exact(at * block_bytes, block_bytes) catch e {
-      fail DriveError { message: e.unquoted() }
-    }
-
-    block else fail DriveError { message: "{@file.name}: the file has been cut short" }
+    @read_from_file(at) catch io.Error(e) { fail DriveError { message: e.unquoted() } }
   }
 
   fn write(edit self, tag: Tag, at: Address, block: [u8]) {
@@ -92,6 +88,20 @@ pub fn SimulatedDrive.cut_power(edit self) {
 
   @sync()
   @failure = DriveError { message: "the power is off" }
+}
+
+fn SimulatedDrive.read_from_file(self, at: Address) -> List<u8>? {
+  block = @file.read_exact(at * block_bytes, block_bytes) catch io.Error { reason: :other, .. } {
+    // That's how a bad sector fails.
+    if @file.size() >= (at + 1) * block_bytes { return none }
+    none
+  }
+
+  if block is none {
+    fail DriveError { message: "{@file.name}: the file has been cut short" }
+  }
+
+  block
 }
 
 fn SimulatedDrive.batch_size(self) -> Int { @cache_size.ceil_div(2) }

@@ -92,7 +92,7 @@ test "what the next run reads after a failed sync is saved by its flush" {
 
   with Drive = SimulatedDrive.open("drive", 4, 1) {
     Drive.flush()
-    seen = Drive.read(0)
+    seen = Drive.read(0) else panic("the block can't be read")
     Disk.restart(each(0..4))
     expect in_file(0) == seen
   }
