@@ -74,8 +74,9 @@ spec fn follows(space: Space, history: History, from: Number) -> Bool {
     }
 }
 
-// Recovers the store. The last transaction that it kept is `journal.committed()`. If the log shows
-// that a durable one is lost, it fails and changes nothing, unless that's accepted.
+// Recovers the store. The last transaction that it kept is `journal.committed()`. If a durable one
+// is known to be lost, or a failed read may have cost any, it fails and changes nothing, unless
+// that's accepted.
 pub fn Engine.open(accepts_loss: Bool = false) -> Engine {
   // An earlier run's writes may still be in a cache, and their notices went with that run.
   claim before recovery.recover() { Drive.flush returned _ }

@@ -177,6 +177,13 @@ pub fn search_at(layout: Layout, position: Size, run: RunId) -> Entry? {
   if entry.run == run { entry } else { none }
 }
 
+// Whether this transaction's entry may start at this position, going by the first block alone. The
+// format has an entry's number just after its run's name.
+pub fn may_start_at(layout: Layout, position: Size, run: RunId, number: Number) -> Bool {
+  block = Drive.read(layout.log_address(position)) else return true
+  block.contains(bytes.encode(run) + bytes.encode(number))
+}
+
 // Returns what a page holds in its place on the drive, if that's whole.
 pub fn read_page(layout: Layout, page: Page) -> List<u8>? {
   require page < layout.pages

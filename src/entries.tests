@@ -1,3 +1,4 @@
+import ./fake_drive { FakeDrive }
 import ./records { Mark, Span, first_mark }
 
 type AnyPage = Int where 0 <= it < 1 << 24
@@ -28,4 +29,16 @@ test "an entry stays plain unless a list is allowed, and saves a block" {
   (count, may_list) = (each(1, 300, 400), each(false, true))
   entry = entry_adding(List.filled_by(count, n => n))
   expect (encode(entry, may_list) != bytes.encode(entry)) == (may_list and count == 300)
+}
+
+test "an entry's first block says whose it is" (run: RunId, number: Number, may_list: Bool) {
+  layout = Layout { pages: 1000, log_blocks: 4 }
+  span = Span { first: first_mark, next: Mark { number: 2, position: 4088 } }
+  batch = Batch { texts: [List.filled(4080, u8(1))], span }
+  entry = Entry { ..entry_adding(List.filled_by(600, n => n)), run, number, batch }
+  first_block = sealed.seal(encode(entry, may_list))[..block_bytes].map(byte => byte)
+  with Drive = FakeDrive {} {
+    Drive.now.safe[layout.log_address(0)] = Frozen.of(first_block)
+    expect may_start_at(layout, 0, run, number)
+  }
 }

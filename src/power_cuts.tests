@@ -2,14 +2,14 @@
 import bytes as binary
 import random
 import ./checkpoints { Checkpoint, empty_store_header }
-import ./drive { Drive, block_bytes }
+import ./drive { Address, Drive, block_bytes }
 import ./engine { Engine, Refusal }
 import ./entries
 import ./fake_drive { FakeDrive, Fate, Snapshot, Write }
 import ./layout { CheckpointCopy, Layout, Page, segment_bytes }
 import ./records { Segment }
 import ./recovery { Damage }
-import ./sealed
+import ./sealed { Unreadable }
 
 type Pages = Map<Size, List<u8>>
 type Slot = Int where 0 <= it < 4
@@ -624,4 +624,85 @@ fn checkpoint_is_torn(layout: Layout, fake: FakeDrive) -> Bool {
   with Drive = copy fake {
     CheckpointCopy.all.any(which => checkpoints.read(layout, which) is none)
   }
+}
+
+// Fails one read, and then works again.
+type FlakyDrive { failing: Int?, reads: Int = 0 }
+
+FlakyDrive is Drive {
+  forward write, notices, flush
+
+  fn read(edit self, at: Address) -> List<u8>? {
+    @reads += 1
+    if @failing == @reads { none } else { Drive.read(at) }
+  }
+}
+
+// Opening either keeps all that it would have if every read worked, or names the block.
+fn opens_in_full(layout: Layout, model: Model, kept: Int, bad: Address) -> Bool {
+  engine = Engine.open() catch e {
+    match e {
+      Damage(:unreadable_block(at)) => expect at == bad and at >= layout.log_start()
+      Unreadable(block) => expect block.at == bad and bad < layout.log_start()
+      else => fail e
+    }
+
+    return false
+  }
+
+  expect engine.journal.committed() == kept
+  expect_whole_now_and_later(engine, model)
+  true
+}
+
+test "after any power cut, no unreadable block costs a transaction until that's accepted" {
+  set_time_limit(120s)
+  var rng = random.new(each(0..6))
+  layout = each(small, Layout { ..small, log_blocks: 13 }, small_with_room)
+  for instant in moments_with_recoveries(layout, edit rng) {
+    cut = instant.drive.after_power_cut(_ => any_fate(edit rng))
+    kept = with Drive = copy cut { Engine.open().journal.committed() }
+    for at in 1..layout.total_blocks() {
+      with Drive = FakeDrive { ..cut, unreadable: at } {
+        if opens_in_full(layout, instant.model, kept, at) { continue }
+        expect Drive.history.is_empty()
+        if is_in_checkpoint(layout, at) {
+          expect checkpoint_is_torn(layout, cut)
+          continue
+        }
+
+        accepted = Engine.open(accepts_loss: true).journal.committed()
+        expect accepted <= kept
+      }
+    }
+  }
+}
+
+test "nor does a read that fails just once, whichever it is" {
+  set_time_limit(120s)
+  var rng = random.new(each(0..3))
+  layout = each(small, small_with_room)
+  for instant in moments_with_recoveries(layout, edit rng) {
+    cut = instant.drive.after_power_cut(_ => any_fate(edit rng))
+    (kept, reads) = with Drive = copy cut {
+      with Drive = FlakyDrive { failing: none } { (Engine.open().journal.committed(), Drive.reads) }
+    }
+
+    for failing in 1..=reads {
+      with Drive = copy cut {
+        has_opened = with Drive = FlakyDrive { failing } { is_opened() }
+        if not has_opened { expect Drive.history.is_empty() }
+        expect open_and_check(instant.model).journal.committed() == kept
+      }
+    }
+  }
+}
+
+fn is_opened() -> Bool {
+  _ = Engine.open() catch e {
+    expect e is Damage(:unreadable_block(_)) | Unreadable(_)
+    return false
+  }
+
+  true
 }

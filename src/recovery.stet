@@ -19,6 +19,7 @@ pub type Damage =
   | no_checkpoint
   | impossible_entry(Number)
   | lost_transaction(Number)
+  | unreadable_block(Address)
   | bad_page(Page)
   | bad_record(RecordNumber)
 
@@ -29,6 +30,7 @@ pub Damage is Shown {
       :no_checkpoint => "both copies of the checkpoint are damaged"
       :impossible_entry(number) => "transaction {number} doesn't fit the store"
       :lost_transaction(number) => "durable transaction {number} is damaged; to drop it and all that follow, run `cabinet recover STORE --accept-loss`"
+      :unreadable_block(at) => "block {at} can't be read; try again, or to drop any transaction that needs it and all that follow, run `cabinet recover STORE --accept-loss`"
       :bad_page(page) => "page {page} is damaged"
       :bad_record(number) => "record {number} is damaged"
     }
@@ -49,6 +51,15 @@ pub data Recovered {
   checkpoint: Checkpoint,
   source: CheckpointCopy,
   kept: List<Found>,  // the transactions after the checkpoint
+
+  // A block that couldn't be read, and may hold part of a transaction that would have been kept.
+  stopped_by: Address? = none,
+}
+
+// What couldn't be read while following the log.
+data Unread {
+  pages: Set<Page> = Set(),  // These are new pages, and they count as lost.
+  next_entry: Address? = none,
 }
 
 pub fn Recovered.last(self) -> Int { @checkpoint.last + @kept.size }
@@ -125,7 +136,8 @@ pub fn recover() -> Recovered {
   // This fails if the drive is smaller than its label says, but not if the block is unreadable.
   _ = Drive.read(layout.total_blocks() - 1)
   (checkpoint, source) = read_checkpoint(layout)
-  found = read_log(layout, checkpoint)
+  var unread = Unread {}
+  found = read_log(layout, checkpoint, edit unread)
   count = longest_whole_prefix(found)
   kept = copy found[..count]
   prove every promise: Promise {
@@ -134,13 +146,28 @@ pub fn recover() -> Recovered {
     durable_prefix_is_whole(found, promise)
   }
 
-  Recovered { layout, checkpoint, source, kept }
+  page = unread_page_in_the_way(found[count..], unread.pages)
+  stopped_by = page.map(unreadable => layout.page_address(unreadable)) else unread.next_entry
+  Recovered { layout, checkpoint, source, kept, stopped_by }
 }
 
-// Fails if the checkpoint or an entry shows that a transaction which recovery didn't keep was
-// durable. Where a damaged entry ends isn't known, so this tries every block of the log.
+// If only unreadable pages keep some of these dropped transactions from being whole, returns one.
+fn unread_page_in_the_way(dropped: [Found], unread: Set<Page>) -> Page? {
+  var missing = Set<Page>()
+  for found in dropped {
+    update_missing(edit missing, found)
+    if unread.has_all(missing) { return missing.keys().first() }
+  }
+
+  none
+}
+
+// Fails if a failed read may have cost a transaction, or if the checkpoint or an entry shows that
+// one which recovery didn't keep was durable. Where a damaged entry ends isn't known, so this tries
+// every block of the log.
 pub fn check_for_loss(recovered: Recovered) {
   claim never uses Drive except [Drive.read]
+  claim if recovered.stopped_by is some(at) { fails Damage.unreadable_block(named) and named == at }
 
   // It never lets a loss pass that the checkpoint or a whole entry shows.
   claim if succeeds { recovered.checkpoint.durable <= recovered.last() }
@@ -153,9 +180,9 @@ pub fn check_for_loss(recovered: Recovered) {
     }
   }
 
-  // It only refuses because of one of those, and names the first transaction that wasn't kept.
+  // Otherwise it only refuses because of those, and names the first transaction that wasn't kept.
   claim every image: Image {
-    if reads_from(image) and fails Damage(damage) {
+    if reads_from(image) and recovered.stopped_by is none and fails Damage(damage) {
       damage is :lost_transaction(number)
         and number == recovered.last() + 1
         and (recovered.checkpoint.durable > recovered.last() or any entry: Entry, position: Size {
@@ -164,11 +191,17 @@ pub fn check_for_loss(recovered: Recovered) {
     }
   }
 
+  if recovered.stopped_by is some(at) { fail Damage.unreadable_block(at) }
   loss = Damage.lost_transaction(recovered.last() + 1)
   if recovered.checkpoint.durable > recovered.last() { fail loss }
   for position in 0..recovered.layout.log_blocks {
-    entry = entries.search_at(recovered.layout, position, recovered.checkpoint.run) else continue
-    if entry.durable > recovered.last() { fail loss }
+    found = entries.search_at(
+      recovered.layout, position, recovered.checkpoint.run,
+    ) catch Unreadable { .. } {
+      none
+    }
+
+    if found is some(entry) and entry.durable > recovered.last() { fail loss }
   }
 }
 
@@ -206,7 +239,7 @@ spec fn is_unbroken(log: [Found], checkpoint: Checkpoint) -> Bool {
   }
 }
 
-fn read_log(layout: Layout, checkpoint: Checkpoint) -> List<Found> {
+fn read_log(layout: Layout, checkpoint: Checkpoint, edit unread: Unread) -> List<Found> {
   claim if succeeds { is_unbroken(result, checkpoint) }
   claim every image: Image {
     if succeeds and reads_from(image) {
@@ -225,7 +258,7 @@ fn read_log(layout: Layout, checkpoint: Checkpoint) -> List<Found> {
   }
 
   var log = List<Found>(), position = checkpoint.log_position
-  while entries.read(layout, position) is some((entry, end)) {
+  loop {
     invariant is_unbroken(log, checkpoint)
       and position == (log.last()?.end else checkpoint.log_position)
     invariant every image: Image {
@@ -243,8 +276,15 @@ fn read_log(layout: Layout, checkpoint: Checkpoint) -> List<Found> {
       }
     }
 
-    if entry.run != checkpoint.run or entry.number != checkpoint.last + log.size + 1 { break }
-    lost_pages = lost_pages_of(layout, entry)
+    number = checkpoint.last + log.size + 1
+    next = entries.read(layout, position) catch Unreadable { at } {
+      if entries.may_start_at(layout, position, checkpoint.run, number) { unread.next_entry = at }
+      none
+    }
+
+    (entry, end) = next else break
+    if entry.run != checkpoint.run or entry.number != number { break }
+    lost_pages = lost_pages_of(layout, entry, edit unread.pages)
     log.push(Found { entry, end, lost_pages })
     position = end
   }
@@ -252,7 +292,7 @@ fn read_log(layout: Layout, checkpoint: Checkpoint) -> List<Found> {
   log
 }
 
-fn lost_pages_of(layout: Layout, entry: Entry) -> List<Page> {
+fn lost_pages_of(layout: Layout, entry: Entry, edit unread: Set<Page>) -> List<Page> {
   claim every image: Image {
     if succeeds and reads_from(image) {
       every page: Page { result.has(page) == is_lost(entry, page, image, layout) }
@@ -275,7 +315,12 @@ fn lost_pages_of(layout: Layout, entry: Entry) -> List<Page> {
 
     if page >= layout.pages { fail Damage.impossible_entry(entry.number) }
     :added(checksum) = change else continue
-    is_there = entries.read_page(layout, page) is some(found) and sealed.checksum(found) == checksum
+    contents = entries.read_page(layout, page) catch Unreadable { .. } {
+      _ = unread.add(page)
+      none
+    }
+
+    is_there = contents is some(found) and sealed.checksum(found) == checksum
     if not is_there { lost.push(page) }
   }
 

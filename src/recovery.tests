@@ -147,3 +147,33 @@ test "contents that read as a large size don't make the search go over the log a
     expect Drive.read.calls.size - earlier_reads == small.log_blocks
   }
 }
+
+fn Handmade.stopped_by(self, unreadable: Address) -> Address? {
+  with Drive = FakeDrive { ..FakeDrive.holding(@bytes), unreadable } { recover().stopped_by }
+}
+
+test "an unreadable new page only stops recovery if more would be kept with it" {
+  var image = three_additions()
+  (second, third) = (small.page_address(1), small.page_address(2))
+  expect image.stopped_by(second) == second and image.stopped_by(third) == third
+  image.lose(second)
+  expect image.stopped_by(third) is none
+
+  // Transaction 4 makes up for the lost page, so it's just the unreadable one that's in the way.
+  image.log(3, 4, 1, :free)
+  expect image.stopped_by(third) == third and image.stopped_by(second) is none
+}
+
+test "the unreadable end of an entry only stops recovery if that's the next entry" {
+  var image = Handmade()
+  (ours, another) = (u64(0x4bbb_faf8_0711_ad0b), u64(0x87c4_9649_c439_e74f))
+  image.save(:first, Checkpoint { run: ours, last: 8, log_position: 3, in_use: [1] })
+  (run, number) = (each(ours, another), each(6, 9))
+  edits = Map.of_pairs([(Page(0), Edit.replace(List.filled(4080, u8(2))))])
+  for n, block in entries.prepare(run, number, 0, edits).sealed_entry.chunks(block_bytes) {
+    image.put(small.log_address(3 + n), block)
+  }
+
+  expect (image.stopped_by(small.log_address(4)) is not none) == (run == ours and number == 9)
+  expect image.stopped_by(small.log_address(6)) is none
+}
