@@ -33,6 +33,8 @@
 19. After any power cut and one spoiled block, each page and record reads as of `kept N` or is
     reported as damaged, in later runs too, unless I've accepted a loss. A store that crashed under
     an older version doesn't have this protection.
+20. A block that can't be read counts as spoiled, but never costs a transaction unless I accept that.
+    Until then, if it may hold part of one that would otherwise be kept, nothing changes.
 
 ## Other rules
 - A refused request ends the run. Its transaction is dropped, and the earlier ones are made durable.

@@ -87,7 +87,12 @@ pub fn Engine.open(accepts_loss: Bool = false) -> Engine {
 
   Drive.flush()
   recovered = recovery.recover()
-  if not accepts_loss { recovery.check_for_loss(recovered) }
+  unreadable = if accepts_loss {
+    recovery.unreadable_log_blocks(recovered.layout)
+  } else {
+    recovery.check_for_loss(recovered)
+  }
+
   var space = Space(recovered.layout.pages, recovered.checkpoint.in_use)
   proof begins(recovered.history_of_first(0))
   for i, found in recovered.kept {
@@ -104,6 +109,7 @@ pub fn Engine.open(accepts_loss: Bool = false) -> Engine {
   // save.
   run: RunId = Random.bytes(8).load_le64(0)
   var journal = Journal.resume(recovered, run)
+  if not unreadable.is_empty() { journal.blank_spare_blocks(unreadable) }
   journal.begin_checkpoint(space.in_use_at(journal.durable()))
   while not journal.advance_checkpoint() { journal.listen(wait: true) }
   space.release(journal.checkpointed)

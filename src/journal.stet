@@ -7,7 +7,7 @@ import ./drive { Address, Place, block_bytes }
 import ./entries { Change, Contents, Edit, Entry, Prepared }
 import ./history { History, Step, extend, extend_records, keeps_data_until }
 import ./image { Image, reads_from }
-import ./layout { CheckpointCopy, Layout, Page, keeps_segments_apart }
+import ./layout { CheckpointCopy, Layout, Page, keeps_positions_apart, keeps_segments_apart }
 import ./outbox { Outbox }
 import ./records { Batch, Span }
 import ./recovery { Recovered }
@@ -114,6 +114,10 @@ pub fn Journal.resume(recovered: Recovered, run: RunId) -> Journal {
   proved require recovered.history().adds_only_unused(recovered.checkpoint.last)
   claim if succeeds { identical(result.history, recovered.history()) }
   claim if succeeds {
+    result.outbox.sent == 0 and not result.is_open and not result.is_checkpointing()
+  }
+
+  claim if succeeds {
     result.layout == recovered.layout and result.checkpointed == recovered.checkpoint.last
   }
 
@@ -173,6 +177,35 @@ pub fn Journal.resume(recovered: Recovered, run: RunId) -> Journal {
     history: proof_only(history),
     landed: recovered.checkpoint,
   }
+}
+
+// Writes zeros to any of these blocks of the log that hold no kept entry, since a drive mends a bad
+// sector when it's written. Otherwise a later recovery that came to one would have to refuse.
+pub fn Journal.blank_spare_blocks(edit self, blocks: Set<Address>) {
+  proved require @outbox.sent == 0 and not @is_open and not @is_checkpointing()
+
+  // It only writes to the log, and never over an entry that's still there.
+  claim before Outbox.send_block(_, at, _) {
+    old @layout.log_start() <= at < old @layout.pages_start() and every position: Size {
+      if old @tail <= position < old @head { at != (old @layout).log_address(position) }
+    }
+  }
+
+  spec before = @state()
+  proof keeps_positions_apart(@layout)
+  for position in @head..@tail + @layout.log_blocks {
+    invariant @outbox.safe == before.outbox.safe
+    invariant every at: Address {
+      @outbox.agrees_with(before.outbox, at)
+        or any done: Size { @head <= done < position and at == @layout.log_address(done) }
+    }
+
+    at = @layout.log_address(position)
+    if blocks.has(at) { @outbox.send_block(at, [u8(0); block_bytes]) }
+  }
+
+  proof safety.blanks_log(before, @outbox)
+  proof ring_safety.takes_notices(before, @outbox, before.durable)
 }
 
 pub fn Journal.committed(self) -> Number { @checkpointed + @log.size }

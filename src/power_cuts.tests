@@ -672,7 +672,7 @@ test "after any power cut, no unreadable block costs a transaction until that's 
         }
 
         accepted = Engine.open(accepts_loss: true).journal.committed()
-        expect accepted <= kept
+        expect accepted <= kept and Engine.open().journal.committed() == accepted
       }
     }
   }
@@ -684,10 +684,7 @@ test "nor does a read that fails just once, whichever it is" {
   layout = each(small, small_with_room)
   for instant in moments_with_recoveries(layout, edit rng) {
     cut = instant.drive.after_power_cut(_ => any_fate(edit rng))
-    (kept, reads) = with Drive = copy cut {
-      with Drive = FlakyDrive { failing: none } { (Engine.open().journal.committed(), Drive.reads) }
-    }
-
+    (kept, reads) = count_opening_reads(cut)
     for failing in 1..=reads {
       with Drive = copy cut {
         has_opened = with Drive = FlakyDrive { failing } { is_opened() }
@@ -705,4 +702,30 @@ fn is_opened() -> Bool {
   }
 
   true
+}
+
+test "a power cut while opening mends the log costs nothing" {
+  set_time_limit(120s)
+  var rng = random.new(each(0..3))
+  layout = Layout { ..small, log_blocks: 13 }
+  for instant in moments_with_recoveries(layout, edit rng) {
+    cut = instant.drive.after_power_cut(_ => any_fate(edit rng))
+    (kept, reads) = count_opening_reads(cut)
+
+    // Opening ends its reads with a search of the whole log, kept entries and all.
+    with Drive = copy cut {
+      failing = reads - rng.below(layout.log_blocks)
+      with Drive = FlakyDrive { failing } { expect is_opened() }
+      for drive in Drive.history {
+        expect kept_after_cut(Instant { ..instant, drive }, _ => any_fate(edit rng)) == kept
+      }
+    }
+  }
+}
+
+// Returns the last transaction that opening keeps, and how many reads it makes.
+fn count_opening_reads(fake: FakeDrive) -> (Int, Int) {
+  with Drive = copy fake {
+    with Drive = FlakyDrive { failing: none } { (Engine.open().journal.committed(), Drive.reads) }
+  }
 }

@@ -164,8 +164,8 @@ fn unread_page_in_the_way(dropped: [Found], unread: Set<Page>) -> Page? {
 
 // Fails if a failed read may have cost a transaction, or if the checkpoint or an entry shows that
 // one which recovery didn't keep was durable. Where a damaged entry ends isn't known, so this tries
-// every block of the log.
-pub fn check_for_loss(recovered: Recovered) {
+// every block of the log. It returns those that couldn't be read.
+pub fn check_for_loss(recovered: Recovered) -> Set<Address> {
   claim never uses Drive except [Drive.read]
   claim if recovered.stopped_by is some(at) { fails Damage.unreadable_block(named) and named == at }
 
@@ -194,15 +194,28 @@ pub fn check_for_loss(recovered: Recovered) {
   if recovered.stopped_by is some(at) { fail Damage.unreadable_block(at) }
   loss = Damage.lost_transaction(recovered.last() + 1)
   if recovered.checkpoint.durable > recovered.last() { fail loss }
+  var unreadable = Set<Address>()
   for position in 0..recovered.layout.log_blocks {
     found = entries.search_at(
       recovered.layout, position, recovered.checkpoint.run,
-    ) catch Unreadable { .. } {
+    ) catch Unreadable { at } {
+      _ = unreadable.add(at)
       none
     }
 
     if found is some(entry) and entry.durable > recovered.last() { fail loss }
   }
+
+  unreadable
+}
+
+pub fn unreadable_log_blocks(layout: Layout) -> Set<Address> {
+  var unreadable = Set<Address>()
+  for at in layout.log_start()..layout.pages_start() {
+    if Drive.read(at) is none { _ = unreadable.add(at) }
+  }
+
+  unreadable
 }
 
 fn read_checkpoint(layout: Layout) -> (Checkpoint, CheckpointCopy) {

@@ -97,7 +97,7 @@ test "a loss is shown by either copy of the checkpoint" {
   noted = Checkpoint { run: 0, last: 0, log_position: 0, in_use: [0], durable: 2 }
   image.save(each(CheckpointCopy.all), noted)
   image.lose(small.log_address(2))
-  with Drive = FakeDrive.holding(image.bytes) { check_for_loss(recover()) }
+  with Drive = FakeDrive.holding(image.bytes) { _ = check_for_loss(recover()) }
   image.lose(small.page_address(1))
   with Drive = FakeDrive.holding(image.bytes) {
     expect check_for_loss(recover()) fails Damage.lost_transaction(2)
@@ -127,7 +127,7 @@ test "a loss is shown by an entry of any size, anywhere in the ring, but only by
   with Drive = FakeDrive.holding(image.bytes) {
     var recovered = recover()
     recovered.checkpoint.run = 2
-    check_for_loss(recovered)
+    _ = check_for_loss(recovered)
     recovered.checkpoint.run = run
     expect check_for_loss(recovered) fails Damage.lost_transaction(1)
   }
@@ -143,7 +143,7 @@ test "contents that read as a large size don't make the search go over the log a
     // A run's name is random. Only a new store's is 0, and its log is blank.
     recovered.checkpoint.run = 0x4bbb_faf8_0711_ad0b
     earlier_reads = Drive.read.calls.size
-    check_for_loss(recovered)
+    _ = check_for_loss(recovered)
     expect Drive.read.calls.size - earlier_reads == small.log_blocks
   }
 }

@@ -187,6 +187,7 @@ spec fn State.awaits_every_write(self) -> Bool {
 spec fn State.awaits(self, at: Address) -> Bool {
   @outbox.is_settled(at)
     or @checkpoint_awaits(at)
+    or @opening_awaits(at)
     or any number: Size { @commit_awaits(number, at) }
 }
 
@@ -198,6 +199,13 @@ spec fn State.checkpoint_awaits(self, at: Address) -> Bool {
     } else {
       at < @layout.log_start() or at >= @layout.ring_start()
     }
+}
+
+// Opening may blank some of the log. Its checkpoint waits for that, and so every commit does.
+spec fn State.opening_awaits(self, at: Address) -> Bool {
+  not @is_open
+    and @layout.log_start() <= at < @layout.pages_start()
+    and if @progress is some(progress) { @outbox.last_write(at) <= progress.writes }
 }
 
 spec fn State.commit_awaits(self, number: Size, at: Address) -> Bool {

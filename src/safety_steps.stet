@@ -12,6 +12,27 @@ pub proof fn resumes(state: State) {
   claim state.is_safe()
 }
 
+pub proof fn blanks_log(before: State, outbox: Outbox) {
+  after = State { ..before, outbox }
+
+  require before.is_safe() and not before.is_open and before.progress is none
+  require outbox.safe == before.outbox.safe
+  require every at: Address {
+    before.layout.log_start() <= at < before.layout.pages_start()
+      or outbox.agrees_with(before.outbox, at)
+  }
+
+  claim after.is_safe()
+
+  prove every number: Size {
+    every page in 0..after.layout.pages { after.has_placed(number, page) }
+  } by {
+    prove before.has_placed(number, page)
+  }
+
+  prove every at: Address { after.awaits(at) } by { prove before.awaits(at) }
+}
+
 // What a commit may send: its new pages, and its entry at the head of the log.
 pub spec fn State.may_commit(self, outbox: Outbox, step: Step) -> Bool {
   count = step.blocks.size / block_bytes
@@ -298,7 +319,7 @@ pub proof fn finishes(before: State, progress: Progress) {
 
 // The blocks that each step writes to have no write waiting for its notice.
 pub proof fn may_append(state: State, entry: Entry, count: Size) {
-  require state.is_safe() and state.has_room_for(count)
+  require state.is_safe() and state.is_open and state.has_room_for(count)
   require state.history.allows(entry, state.landed.last, state.layout.pages)
   claim every page, change in entry.changes {
     change is not :added(_) or state.outbox.is_settled(state.layout.page_address(page))

@@ -70,7 +70,7 @@ pub fn check_after_power_cut(engine: Engine) {
     }
   }
 
-  recovery.check_for_loss(recover_after_power_cut(engine))
+  _ = recovery.check_for_loss(recover_after_power_cut(engine))
 }
 
 // What's also assumed for that: whatever passes its checksum as an entry with this run's random
