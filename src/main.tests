@@ -1065,14 +1065,14 @@ test "a bad sector that holds nothing that's needed doesn't shut the store" with
   with_bad_block(each(1, 10, 22), "", () => { expect run_command("dump s") == three_pages })
 }
 
+const all_but_page_1 = CommandResult {
+  exit_code: 3,
+  stdout: "kept 3\n0: door open\n2: link up\n",
+  stderr: "cabinet: page 1 is damaged\n",
+}
+
 test "a page that can't be read is damaged, and hides no other" with scenarios {
-  with_bad_block(20, "", () => {
-    expect run_command("dump s") == CommandResult {
-      exit_code: 3,
-      stdout: "kept 3\n0: door open\n2: link up\n",
-      stderr: "cabinet: page 1 is damaged\n",
-    }
-  })
+  with_bad_block(20, "", () => { expect run_command("dump s") == all_but_page_1 })
 }
 
 fn cannot_read(block: Int) -> CommandResult {
@@ -1150,8 +1150,9 @@ fn cannot_open_without(block: Int) -> CommandResult {
 }
 
 test "a store doesn't open without its label, or its only whole checkpoint" with scenarios {
-  block = each(0, 1)
+  (block, needs_copying) = (each(0, 1), each(false, true))
   with_bad_block(block, "", () => {
+    if needs_copying { write_file("s/unsaved", "") }
     spoil(2 * 4096)
     expect_refusal(cannot_open_without(block))
     expect run_command("recover s --accept-loss") == cannot_open_without(block)
@@ -1167,5 +1168,17 @@ test "a drive that's cut short fails, even if what's left of its last block can'
       exit_code: 3,
       stderr: "cabinet: s/drive: the file has been cut short\n",
     })
+  })
+}
+
+test "a store that has to be copied only loses an unreadable block with my consent" with scenarios {
+  block = each(1, 10, 20)
+  with_bad_block(block, "", () => {
+    write_file("s/unsaved", "")
+    expect_refusal(cannot_read(block))
+    expect read_file("s/unsaved") == ""
+    expect run_command("recover s --accept-loss") == CommandResult { stdout: "kept 3\n" }
+    expect read_file("s/unsaved") is none
+    expect run_command("dump s") == if block == 20 { all_but_page_1 } else { three_pages }
   })
 }

@@ -3,7 +3,7 @@ part recovery_rules
 
 import ./backlog { Backlog }
 import ./checkpoints { Checkpoint, Number }
-import ./drive { Address, Drive, DriveError }
+import ./drive { Address, Drive, DriveError, block_bytes }
 import ./entries { Entry }
 import ./history { History, Step, extend_records }
 import ./image { Image, reads_from }
@@ -216,6 +216,19 @@ pub fn unreadable_log_blocks(layout: Layout) -> Set<Address> {
   }
 
   unreadable
+}
+
+// A copy loses an unreadable block for good, so that has to be accepted, and can't be if the store
+// would never open again.
+pub fn Recovered.block_to_copy(self, at: Address, accepts_loss: Bool) -> List<u8> {
+  if Drive.read(at) is some(block) { return block }
+  checkpoint = @layout.checkpoint_place(@source)
+  if at == 0 or checkpoint.start <= at < checkpoint.start + checkpoint.size {
+    fail Unreadable { at }
+  }
+
+  if not accepts_loss { fail Damage.unreadable_block(at) }
+  List.filled(block_bytes, 0)
 }
 
 fn read_checkpoint(layout: Layout) -> (Checkpoint, CheckpointCopy) {

@@ -2,8 +2,9 @@
 import file_details
 import io
 import ./checkpoints
-import ./drive { block_bytes }
+import ./drive { Drive, block_bytes }
 import ./layout { Layout }
+import ./recovery
 import ./simulated_drive { CacheSize, SimulatedDrive }
 
 fn drive_file(folder: Path) -> Path { "{folder}/drive" }
@@ -52,10 +53,11 @@ pub fn with_drive<E>(
   folder: Path,
   cache_size: CacheSize,
   seed: Int,
+  accepts_loss: Bool,
   use: fn(edit SimulatedDrive) fails E | io.Error,
 ) {
   _lock = io.lock("{folder}/", wait: 0s)
-  if has_warning(folder) { save_afresh(folder) }
+  if has_warning(folder) { save_afresh(folder, accepts_loss) }
   var simulated = SimulatedDrive.open(drive_file(folder), cache_size, seed)
 
   // Whoever made or moved the store may not have synced its names, and it would go with them.
@@ -74,10 +76,15 @@ pub fn with_drive<E>(
 
 // Replaces the drive's file with a copy, so that the disk has all that it shows. Writing it again
 // in place would let a power cut tear blocks that have been announced.
-fn save_afresh(folder: Path) {
-  file = io.open_to_write(drive_file(folder), create: false)
-  file.lock(wait: 0s)
-  io.save_with(drive_file(folder), add => file.read_with(add))
+fn save_afresh(folder: Path, accepts_loss: Bool) {
+  with Drive = SimulatedDrive.open(drive_file(folder), cache_size: 1, seed: 0) {
+    recovered = recovery.recover()
+    io.save_with(drive_file(folder), add => {
+      for at in 0..recovered.layout.total_blocks() {
+        add(recovered.block_to_copy(at, accepts_loss))
+      }
+    })
+  }
 
   // Copying takes long enough for somebody to have written to it.
   if has_warning(folder) { io.remove(warning_file(folder)) }
