@@ -85,6 +85,7 @@ pub spec fn is_damaged(image: Image, layout: Layout, which: CheckpointCopy) -> B
 }
 
 pub fn read(layout: Layout, which: CheckpointCopy) -> Checkpoint? {
+  claim every image: Image { not (reads_from(image) and fails sealed.Unreadable) }
   claim every image: Image, saved: Checkpoint {
     if succeeds and reads_from(image) and saved.is_in(image, layout, which) { result == saved }
   }

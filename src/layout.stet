@@ -40,6 +40,7 @@ pub spec fn Layout.is_label_of(self, image: Image) -> Bool {
 }
 
 pub fn read_label() -> Layout? {
+  claim every image: Image { not (reads_from(image) and fails sealed.Unreadable) }
   claim every image: Image, layout: Layout {
     if succeeds and reads_from(image) and layout.is_label_of(image) { result == layout }
   }

@@ -1,15 +1,17 @@
 // For claims: what a power cut has to leave on a drive for recovery to keep the durable
 // transactions. recovery.stet proves that it's enough, and survival.stet that it's always left.
-import ./checkpoints { Checkpoint, is_damaged }
+import ./checkpoints { Checkpoint, choose, is_damaged }
 import ./entries { Entry }
 import ./history { History }
 import ./image { Image }
-import ./layout { Layout }
+import ./layout { CheckpointCopy, Layout }
 
 pub spec data Promise {
   image: Image,
   layout: Layout,
-  checkpoint: Checkpoint,  // the one that recovery will read
+  first: Checkpoint?,  // what each copy holds, unless it's damaged
+  second: Checkpoint?,
+  checkpoint: Checkpoint,  // the one that recovery will use
   history: History,
   durable: Size,
 }
@@ -19,8 +21,18 @@ pub spec fn Promise.is_kept(self) -> Bool {
 }
 
 pub spec fn Promise.has_checkpoint(self) -> Bool {
-  @checkpoint.is_in(@image, @layout, :first)
-    or (is_damaged(@image, @layout, :first) and @checkpoint.is_in(@image, @layout, :second))
+  shows_copy(@image, @layout, :first, @first)
+    and shows_copy(@image, @layout, :second, @second)
+    and choose(@first, @second) is some((chosen, _))
+    and chosen == @checkpoint
+}
+
+spec fn shows_copy(image: Image, layout: Layout, which: CheckpointCopy, held: Checkpoint?) -> Bool {
+  if held is some(whole) {
+    whole.is_in(image, layout, which)
+  } else {
+    is_damaged(image, layout, which)
+  }
 }
 
 pub spec fn Promise.has_log(self) -> Bool {

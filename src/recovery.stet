@@ -118,6 +118,10 @@ pub fn recover() -> Recovered {
     if succeeds and reads_from(image) { has_new_pages(result.kept, image, result.layout) }
   }
 
+  claim every image: Image {
+    if succeeds and reads_from(image) { result.stopped_by is none }
+  }
+
   // It keeps every durable transaction, and never takes one of them for damage.
   claim every promise: Promise {
     if reads_from(promise.image) and promise.is_kept() {
@@ -153,6 +157,8 @@ pub fn recover() -> Recovered {
 
 // If only unreadable pages keep some of these dropped transactions from being whole, returns one.
 fn unread_page_in_the_way(dropped: [Found], unread: Set<Page>) -> Page? {
+  claim if result is some(page) { unread.has(page) }
+
   var missing = Set<Page>()
   for found in dropped {
     update_missing(edit missing, found)
@@ -268,6 +274,10 @@ spec fn is_unbroken(log: [Found], checkpoint: Checkpoint) -> Bool {
 fn read_log(layout: Layout, checkpoint: Checkpoint, edit unread: Unread) -> List<Found> {
   claim if succeeds { is_unbroken(result, checkpoint) }
   claim every image: Image {
+    if reads_from(image) { identical(unread, old unread) }
+  }
+
+  claim every image: Image {
     if succeeds and reads_from(image) {
       every found in result { found.was_checked(image, layout) }
     }
@@ -289,7 +299,7 @@ fn read_log(layout: Layout, checkpoint: Checkpoint, edit unread: Unread) -> List
       and position == (log.last()?.end else checkpoint.log_position)
     invariant every image: Image {
       if reads_from(image) {
-        every found in log { found.was_checked(image, layout) }
+        identical(unread, old unread) and every found in log { found.was_checked(image, layout) }
       }
     }
 
@@ -310,6 +320,14 @@ fn read_log(layout: Layout, checkpoint: Checkpoint, edit unread: Unread) -> List
 
     (entry, end) = next else break
     if entry.run != checkpoint.run or entry.number != number { break }
+
+    // This is how it's known that no durable entry is impossible.
+    prove every promise: Promise {
+      if is_reading(promise, layout, checkpoint) and number <= promise.durable {
+        every page, _ in entry.changes { page < layout.pages }
+      }
+    }
+
     lost_pages = lost_pages_of(layout, entry, edit unread.pages)
     log.push(Found { entry, end, lost_pages })
     position = end
@@ -319,6 +337,10 @@ fn read_log(layout: Layout, checkpoint: Checkpoint, edit unread: Unread) -> List
 }
 
 fn lost_pages_of(layout: Layout, entry: Entry, edit unread: Set<Page>) -> List<Page> {
+  claim every image: Image {
+    if reads_from(image) { identical(unread, old unread) }
+  }
+
   claim every image: Image {
     if succeeds and reads_from(image) {
       every page: Page { result.has(page) == is_lost(entry, page, image, layout) }
@@ -333,7 +355,7 @@ fn lost_pages_of(layout: Layout, entry: Entry, edit unread: Set<Page>) -> List<P
   for page, change in entry.changes {
     invariant every image: Image {
       if reads_from(image) {
-        every other: Page {
+        identical(unread, old unread) and every other: Page {
           lost.has(other) == (not _rest.has(other) and is_lost(entry, other, image, layout))
         }
       }

@@ -109,8 +109,13 @@ pub spec fn State.last_sent(self, which: CheckpointCopy) -> Checkpoint {
   if @is_replaced(which) { progress.checkpoint } else { @before_replacing(which) }
 }
 
+// What it had before the checkpoint that's on its way last wrote to it.
+pub spec fn State.sent_before(self, which: CheckpointCopy) -> Checkpoint {
+  if @is_replaced(which) { @before_replacing(which) } else { @landed }
+}
+
 // What this copy has while a checkpoint's overwrites are on their way.
-pub spec fn State.before_replacing(self, which: CheckpointCopy) -> Checkpoint {
+spec fn State.before_replacing(self, which: CheckpointCopy) -> Checkpoint {
   if @progress is some(progress)
       and progress.checkpoint.last > @landed.last
       and which == @copy_order[1] {
@@ -126,7 +131,8 @@ pub spec fn State.is_latest_stage(self, which: CheckpointCopy) -> Bool {
   match progress.stage {
     :overwrites => false
     :one_copy => which == @copy_order[0]
-    :note | :both_copies => which == @copy_order[1]
+    :note => progress.checkpoint.last > @landed.last and which == @copy_order[1]
+    :both_copies => which == @copy_order[1]
   }
 }
 

@@ -79,6 +79,7 @@ pub fn read_block(at: Address) -> List<u8> { Drive.read(at) else fail Unreadable
 
 // Returns none unless the value is whole, and fits in its place.
 pub fn read(place: Place) -> List<u8>? {
+  claim every image: Image { not (reads_from(image) and fails Unreadable) }
   claim every image: Image {
     if succeeds and reads_from(image) { result == value_in(image, place) }
   }

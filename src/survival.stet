@@ -2,7 +2,7 @@
 // it.
 part record_survival
 
-import ./checkpoints { Checkpoint, is_damaged }
+import ./checkpoints { Checkpoint, choose, is_damaged }
 import ./drive { DriveError, Place, block_bytes }
 import ./engine { Engine }
 import ./entries { Entry }
@@ -24,11 +24,13 @@ import ./tape { Tape }
 spec fn may_leave(state: State, image: Image) -> Bool {
   state.layout.is_label_of(image)
     and state.outbox.is_kept_by(image)
-    and (if state.progress is some(progress) and state.is_writing(:first) {
-      is_damaged(image, state.layout, :first)
-        or state.landed.is_in(image, state.layout, :first)
-        or progress.checkpoint.is_in(image, state.layout, :first)
-    })
+    and every which: CheckpointCopy {
+      if state.is_writing(which) {
+        is_damaged(image, state.layout, which)
+          or state.last_sent(which).is_in(image, state.layout, which)
+          or state.sent_before(which).is_in(image, state.layout, which)
+      }
+    }
 }
 
 // Recovers from whatever a power cut leaves of this engine's store.
@@ -40,6 +42,8 @@ pub fn recover_after_power_cut(engine: Engine) -> Recovered {
       if succeeds {
         result.layout == state.layout
           and result.checkpoint.run == state.run
+          and result.checkpoint.durable <= state.durable
+          and result.stopped_by is none
           and state.history.has_checkpoint(result.checkpoint, state.layout.pages)
           and keeps_durable(state, result.checkpoint, result.kept)
           and has_covered_pages(state, result.checkpoint, image)
@@ -105,22 +109,21 @@ spec fn has_covered_pages(state: State, checkpoint: Checkpoint, image: Image) ->
   }
 }
 
-spec fn promise_of(state: State, image: Image) -> Promise {
-  is_new = state.progress is some(progress)
-    and progress.stage is :one_copy | :both_copies
-    and (progress.checkpoint.is_in(image, state.layout, :first)
-      or (is_damaged(image, state.layout, :first)
-        and progress.checkpoint.is_in(image, state.layout, :second)))
-  checkpoint = if is_new and state.progress is some(progress) {
-    progress.checkpoint
-  } else {
-    state.landed
-  }
+// What the power cut has left in this copy.
+spec fn left_in(state: State, image: Image, which: CheckpointCopy) -> Checkpoint? {
+  if state.last_sent(which).is_in(image, state.layout, which) { return state.last_sent(which) }
+  if state.sent_before(which).is_in(image, state.layout, which) { return state.sent_before(which) }
+  none
+}
 
+spec fn promise_of(state: State, image: Image) -> Promise {
+  (first, second) = (left_in(state, image, :first), left_in(state, image, :second))
   Promise {
     image,
     layout: state.layout,
-    checkpoint,
+    first,
+    second,
+    checkpoint: if choose(first, second) is some((chosen, _)) { chosen } else { state.landed },
     history: state.history,
     durable: Size.of(state.durable) else 0,
   }
@@ -130,6 +133,7 @@ spec fn leaves(state: State, image: Image, promise: Promise) -> Bool {
   promise.is_kept()
     and promise.durable == state.durable
     and promise.checkpoint.run == state.run
+    and promise.checkpoint.durable <= state.durable
     and state.history.has_checkpoint(promise.checkpoint, state.layout.pages)
     and has_covered_pages(state, promise.checkpoint, image)
     and state.history.has_summary(promise.checkpoint)
@@ -140,8 +144,10 @@ spec fn is_running(state: State) -> Bool {
   state.keeps_all_safe()
     and state.is_open
     and state.history.has_checkpoint(state.landed, state.layout.pages)
+    and state.landed.durable == state.landed.last
     and (if state.progress is some(progress) {
-      state.history.has_checkpoint(progress.checkpoint, state.layout.pages)
+      progress.checkpoint.durable == progress.checkpoint.last
+        and state.history.has_checkpoint(progress.checkpoint, state.layout.pages)
     })
 }
 
@@ -226,8 +232,8 @@ proof fn leaves_a_checkpoint(state: State, image: Image) {
 
   prove state.has_copies_saved()
 
-  leaves_copies(state, image, state.landed)
-  if state.progress is some(progress) { leaves_copies(state, image, progress.checkpoint) }
+  leaves_copies(state, image, state.last_sent(:first))
+  leaves_copies(state, image, state.last_sent(:second))
 }
 
 proof fn leaves_entry(state: State, image: Image, number: Size) {
