@@ -1,5 +1,13 @@
 # Notes
 
+## Open questions
+- Should `--accept-loss` get past a spoiled label, or a spoiled copy of the checkpoint when a power cut
+  has torn the other? I assumed not. Such a store shows nothing and stays shut, since nothing else says
+  how large it is or which pages are in use. A third copy would need blocks that today's stores lack.
+- Should a store that was closed normally open even if the block where its next entry would go can't
+  be read? I assumed not. Nothing on the drive says that it was closed, so that block may hold a
+  transaction, and I have to accept a loss, though there's none.
+
 ## Rules that must always hold
 1. After a power cut I get my transactions from the first up to some point, each one whole and with
    none skipped, and I'm told which is the last.
@@ -65,6 +73,8 @@
   it too.
 - If `recover --accept-loss` is cut off before it prints `kept N`, it may have to be run again.
 - A page that fails its checksum is reported when it's read, and a `get` of it ends the run with 3.
+- A page or a record that can't be read is called damaged, just as if it were spoiled. So if the oldest
+  records can't be read when an `append` needs their room, they roll off together.
 - A damaged record in a `read` doesn't end the run or change its exit code.
 - `read` takes numbers of any size, written in decimal digits alone, with one space before each.
 - Once the drive has refused a write, nothing more is sent to it. The command ends with 3, at the
@@ -73,6 +83,8 @@
   empty file `unsaved` in the store. The next one replaces the drive's file with a copy, and removes
   `unsaved`. It fails with 3 until there's room for the copy. Once the machine has restarted, it's
   safe to remove `unsaved` by hand.
+- That copy would lose any block that can't be read, so it fails with 3 until I accept the loss,
+  whatever the block holds.
 - If `unsaved` is anything but an empty file, even a link to one, every command names it, changes
   nothing and exits with 3. It's never removed or overwritten.
 - `--pages` and `--log-blocks` go up to 16,777,216, and can't be changed later.

@@ -84,8 +84,10 @@ fails meanwhile, it says so and exits with 3.
 ## A damaged store
 If a spoiled block costs a durable transaction, `run`, `recover` and `dump` print nothing, leave the
 drive's bytes alone and exit with 3, saying `durable transaction N is damaged`. N is the first that
-can't be kept. They can tell as long as the log has whole the entry of some transaction that was
-committed after that one was known to be durable (see Limits).
+can't be kept. They can tell if a checkpoint had begun to overwrite pages for it, or if the log has
+whole the entry of some transaction that was committed after it was known to be durable (see Limits).
+So after a power cut and one spoiled block, a store that opens never shows half a transaction: each
+page and record reads as of `kept N`, or is reported as damaged.
 
 To go on, `recover STORE --accept-loss` keeps the transactions before N, and drops the rest for
 good. **Their overwrites may already have reached a page,** so a page that's kept may hold what a
@@ -97,6 +99,22 @@ In a store that was closed normally, one spoiled block, other than the label, co
 that have bytes in it. `read` prints `record N is damaged` in each one's place, counts it toward
 COUNT and goes on. Damaged records may roll off together once they're the oldest.
 
+**A block that can't be read,** such as a bad sector, counts as spoiled. But the next read may work,
+so if it may hold part of a transaction that would otherwise be kept, the commands print nothing,
+change nothing and exit with 3, saying `block N can't be read`. Try again, or else go on without that
+transaction and any later ones by `recover STORE --accept-loss`. The block where the log's next entry
+would start always counts as one that may, even in a store that was closed normally, where accepting
+loses nothing. Opening writes over the log's unreadable blocks, which mends them on most drives.
+
+## Backing up
+Only copy a store while no command has it. Stop the run, and then:
+
+    flock -n STORE cp -r STORE BACKUP
+
+That takes the store's own lock, so it copies nothing and fails if the store is in use, and no command
+can start until it's done. The store needn't have been closed normally. The copy is a store too, and
+`cabinet dump BACKUP` checks it and syncs it to its disk.
+
 ## How it works
 - **Commit** (src/journal.stet) sends a checksummed entry to the log, and new pages straight to their
   places. The entry holds the new pages' checksums, the contents of replaced pages, any records,
@@ -104,17 +122,18 @@ COUNT and goes on. Damaged records may roll off together once they're the oldest
   pages more compactly if that saves a block (src/entry_bytes.stet).
 - **Notices** (src/outbox.stet) make a transaction durable once they cover all of its writes and
   every earlier write.
-- **A checkpoint** overwrites the pages that durable transactions replaced, and then saves its two
-  copies, each stage after the notices for the last. Only then are the log's blocks and the freed
-  pages (src/space.stet) used again.
+- **A checkpoint** (src/checkpoints.stet) notes in one copy of the last checkpoint which transactions
+  are durable, overwrites the pages that those replaced, and then saves its two copies, each stage
+  after the notices for the last. Only then are the log's blocks and the freed pages (src/space.stet)
+  used again. The note nearly always takes one block, but a whole copy when recovering from a crash.
 - **Records** (src/records.stet) lie end to end in a stream, which is cut into segments of a block
   each. A checkpoint writes the full ones to a ring, over records that durable transactions have
   dropped, and carries the unfinished one itself. Until then they're in the log and in memory
   (src/backlog.stet). Each segment says where a record starts and what its number is, so a read
   (src/reader.stet) finds its place by a binary search, and can go on past damage.
-- **Recovery** (src/recovery.stet) follows the log from the checkpoint, and keeps the longest prefix
-  whose entries and new pages all pass their checksums. It then searches the whole log for an entry
-  which says that more than that was durable.
+- **Recovery** (src/recovery.stet) follows the log from the later copy of the checkpoint, and keeps
+  the longest prefix whose entries and new pages all pass their checksums. It then looks for a note,
+  or an entry anywhere in the log, which says that more than that was durable.
 
 The engine (src/engine.stet) reaches the drive only through the port in src/drive.stet. The simulated
 drive syncs its own file before each batch of notices, so `durable` is true of the real disk too. The
@@ -133,9 +152,9 @@ request that fills a batch waits for that sync, even if it's an ordered commit.
   was given (src/record_survival.stet).
 
 Where the proofs stop:
-- **The main promise assumes that no block is spoiled.** The drive keeps each write that it has
-  announced, and each block that this run hasn't written. A pending write may leave anything in its
-  block.
+- **The main promise assumes that no block is spoiled or unreadable,** as does all that's proved about
+  what's read back. The drive keeps each write that it has announced, and each block that this run
+  hasn't written. A pending write may leave anything in its block.
 - **They trust the checksums.** A new page's contents are only known by their checksum. A half-written
   checkpoint is assumed to fail its checksum, or read as the old or the new one. An entry of this run
   that passes its checksum is assumed to be one that the run sent, so it's on trust that any
@@ -170,10 +189,11 @@ About what's sent to the drive:
   recovery keeps count as safe because of the flush.
 - Within a run, a block never has two writes waiting for their notices.
 - A commit never writes over an entry that's still in the log, or over a page that a power cut could
-  bring back, even a freed one.
+  bring back, even a freed one. Nor does mending the log's unreadable blocks.
 - A checkpoint describes the store as of one transaction. It overwrites just the pages that its
-  transactions replaced and didn't then free, with their latest contents. Those land before its first
-  copy is sent, and the first before the second. The log is only shortened once both have landed.
+  transactions replaced and didn't then free, with their latest contents. Its note lands before those
+  are sent, they land before its first copy is sent, and the first before the second. The log is only
+  shortened once both have landed.
 - The ring is only sent the records of durable transactions, and never over a record that a power cut
   could bring back.
 
@@ -182,10 +202,12 @@ About opening a store:
   written, if its blocks are whole.
 - Of the entries that it finds, recovery keeps the longest prefix whose new pages are in place. It
   doesn't look for a page that the prefix changes again.
-- A loss is only reported if a whole entry of the checkpoint's run shows it, and the report names the
-  first transaction that wasn't kept. No such entry is missed, provided that its first block has its
-  run's name, which is only tested. Nothing is written until the log has been searched for a loss,
+- A loss is only reported if the checkpoint or a whole entry of its run shows it, and the report names
+  the first transaction that wasn't kept. Neither is missed, provided that an entry's first block has
+  its run's name, which is only tested. Nothing is written until the log has been searched for a loss,
   unless that's accepted.
+- Once recovery has found that an unreadable block may have cost a transaction, the store is refused
+  until that's accepted. Finding that out is only tested.
 
 Checked as it runs: that a checkpoint, an entry or a segment fits in its place, that the drive
 returns whole blocks, that the recovered entries make sense for the pages in use, and that each
@@ -199,8 +221,10 @@ Only tested:
   The tests also reopen a store whose drive still holds a killed run's writes, and cut the power
   under a checkpoint of three blocks.
 - A spoiled block, from start to finish: each block but the label is spoiled after a power cut at
-  each moment of random runs. Also that dropped transactions never return, and that older stores
-  open.
+  each moment of random runs and of their recoveries, and no half of a transaction shows, then or in a
+  later run. Also that dropped transactions never return.
+- An unreadable block, in the same way, and a read that fails just once.
+- That older stores open, and that an older version's type of checkpoint can't read this one's.
 - Damaged records: which ones a spoiled block costs, how they roll off, and that none reads under
   another's number once a loss is accepted.
 - That an append sends the drive fewer blocks than an add, that opening and short reads don't read
@@ -212,8 +236,9 @@ Only tested:
   a flood, behind a stalled reader and before a failed sync.
 - That waits end, that valid requests are accepted, that `add`, `set` and `free` make the right edits,
   that `abort` undoes them, and that the checksum notices damage.
-- Creating a store, the simulated drive, and the command, which also runs on a disk that fails in
-  one run after another, beside another run, behind a stalled reader, and under SIGKILL.
+- Creating a store, backing it up, the simulated drive, and the command, which also runs on a disk
+  that fails in one run after another, beside another run or somebody's own `unsaved`, behind a
+  stalled reader, and under SIGKILL.
 
 The proofs' terms are in src/history.stet (the transactions so far), src/image.stet (a drive's
 blocks), src/tape.stet (the records' texts), src/safety.stet and src/ring_safety.stet (the journal's
@@ -221,12 +246,18 @@ rules) and src/promise.stet (what recovery needs). None of that is built into th
 
 ## Limits
 - The checksums have 64 bits, so garbage could in principle pass, and contents can be crafted to.
-- Damage to a log entry or a new page that no checkpoint covers can look like a lost write. It ends
+- Damage to a log entry or a new page that no checkpoint has noted can look like a lost write. It ends
   the prefix there without a word, even at a durable transaction, unless a whole entry was committed
   after that one was known to be durable. So the last transactions before a crash aren't protected,
-  and nor are those logged by a version that has no `--accept-loss`. If a checkpoint was under way, a
-  page may also keep what a dropped transaction put there, with no warning. That's an open bug
-  (REVIEWS.md).
+  and nor are those logged by a version that has no `--accept-loss`.
+- If a store crashed under an older version, a spoiled block can still leave a page with what a
+  dropped transaction put there, with no warning.
+- **A whole block that's out of date or misplaced is believed,** since it passes its checksum. If a
+  disk loses or misdirects a write that it has synced, a page can read as its old text or as another
+  page's, and half of a transaction can show, with no warning.
+- **A copy made during a run can hold half of a transaction,** and open as healthy. See Backing up.
+- A store can't be opened, even with `--accept-loss`, if its label is spoiled or unreadable, or if one
+  copy of its checkpoint is and a power cut tore the other.
 - There's no going back. Once this version has made or opened a store, every older one always refuses
   it: it says that the label or both copies of the checkpoint are damaged, changes nothing and exits
   with 3. This version still opens it, as it does the older ones' stores.
