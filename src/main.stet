@@ -65,25 +65,19 @@ const store_failed: u8 = 3
 data AlreadyReported { exit_code: u8 }
 
 fn run(folder: Path, simulation: Simulation) {
-  store_folder.with_drive(
-    folder,
-    simulation.cache,
-    simulation.seed,
-    accepts_loss: false,
-    (edit simulated) => {
-      ending = with Drive = edit simulated {
-        var engine = Engine.open()
-        session.report_recovery(engine)
-        watching_signals((edit shutdown) => session.run(edit engine, edit shutdown))
-      }
+  store_folder.with_drive(folder, simulation.cache, simulation.seed, (edit simulated) => {
+    ending = with Drive = edit simulated {
+      var engine = Engine.open()
+      session.report_recovery(engine)
+      watching_signals((edit shutdown) => session.run(edit engine, edit shutdown))
+    }
 
-      match ending {
-        :closed => {}
-        :power_cut => simulated.cut_power()
-        :signaled(signal) => Signals.exit_with_signal(signal)
-      }
-    },
-  )
+    match ending {
+      :closed => {}
+      :power_cut => simulated.cut_power()
+      :signaled(signal) => Signals.exit_with_signal(signal)
+    }
+  })
 }
 
 fn inspect(folder: Path, shows_contents: Bool = false, accepts_loss: Bool = false) {

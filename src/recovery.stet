@@ -224,17 +224,20 @@ pub fn unreadable_log_blocks(layout: Layout) -> Set<Address> {
   unreadable
 }
 
-// A copy loses an unreadable block for good, so that has to be accepted, and can't be if the store
-// would never open again.
-pub fn Recovered.block_to_copy(self, at: Address, accepts_loss: Bool) -> List<u8> {
-  if Drive.read(at) is some(block) { return block }
-  checkpoint = @layout.checkpoint_place(@source)
-  if at == 0 or checkpoint.start <= at < checkpoint.start + checkpoint.size {
-    fail Unreadable { at }
-  }
+// Passes on each of the store's blocks. A copy loses an unreadable one for good, so that has to be
+// accepted, and can't be if the store would never open again.
+pub fn copy_blocks<E>(accepts_loss: Bool, add: fn([u8]) fails E) {
+  layout = read_label() else fail Damage.no_label
+  checkpoint = layout.checkpoint_place(read_checkpoint(layout).1)
+  for at in 0..layout.total_blocks() {
+    block = sealed.read_block(at) catch Unreadable(unreadable) {
+      if at == 0 or checkpoint.start <= at < checkpoint.start + checkpoint.size { fail unreadable }
+      if not accepts_loss { fail Damage.unreadable_block(at) }
+      List.filled(block_bytes, u8(0))
+    }
 
-  if not accepts_loss { fail Damage.unreadable_block(at) }
-  List.filled(block_bytes, 0)
+    add(block)
+  }
 }
 
 fn read_checkpoint(layout: Layout) -> (Checkpoint, CheckpointCopy) {

@@ -53,7 +53,7 @@ pub fn with_drive<E>(
   folder: Path,
   cache_size: CacheSize,
   seed: Int,
-  accepts_loss: Bool,
+  accepts_loss: Bool = false,
   use: fn(edit SimulatedDrive) fails E | io.Error,
 ) {
   _lock = io.lock("{folder}/", wait: 0s)
@@ -78,12 +78,7 @@ pub fn with_drive<E>(
 // in place would let a power cut tear blocks that have been announced.
 fn save_afresh(folder: Path, accepts_loss: Bool) {
   with Drive = SimulatedDrive.open(drive_file(folder), cache_size: 1, seed: 0) {
-    recovered = recovery.recover()
-    io.save_with(drive_file(folder), add => {
-      for at in 0..recovered.layout.total_blocks() {
-        add(recovered.block_to_copy(at, accepts_loss))
-      }
-    })
+    io.save_with(drive_file(folder), add => recovery.copy_blocks(accepts_loss, add))
   }
 
   // Copying takes long enough for somebody to have written to it.
