@@ -23,14 +23,6 @@ pub proof fn blanks_log(before: State, outbox: Outbox) {
   }
 
   claim after.is_safe()
-
-  prove every number: Size {
-    every page in 0..after.layout.pages { after.has_placed(number, page) }
-  } by {
-    prove before.has_placed(number, page)
-  }
-
-  prove every at: Address { after.awaits(at) } by { prove before.awaits(at) }
 }
 
 // What a commit may send: its new pages, and its entry at the head of the log.
@@ -343,8 +335,6 @@ pub proof fn may_overwrite(state: State, progress: Progress) {
 
   claim every at: Address {
     at < state.layout.ring_start() or state.outbox.is_settled(at)
-  } by {
-    prove state.awaits(at)
   }
 
   claim every page in 0..state.layout.pages {
