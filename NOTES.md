@@ -1,48 +1,38 @@
 # Notes
 
-## Open questions
-- Should `--accept-loss` get past a spoiled label, or a spoiled copy of the checkpoint when a power cut
-  has torn the other? I assumed not. Such a store shows nothing and stays shut, since nothing else says
-  how large it is or which pages are in use. A third copy would need blocks that today's stores lack.
-- Should a store that was closed normally open even if the block where its next entry would go can't
-  be read? I assumed not. Nothing on the drive says that it was closed, so that block may hold a
-  transaction, and I have to accept a loss, though there's none.
-
 ## Rules that must always hold
 1. After a power cut I get my transactions from the first up to some point, each one whole and with
-   none skipped, and I'm told which is the last.
-2. A transaction that I was told is durable is never lost.
-3. A page is overwritten only after its own log entry and every earlier one are known to be safe.
-   Filling an unused page isn't an overwrite.
-4. A page that I freed isn't used again while a power cut could still bring it back.
-5. Once the store is open, the drive is never forced to flush. The flush at opening isn't normal
-   work.
-6. I read what I last wrote, whether or not it has landed.
-7. A block is never written while an earlier write to it is waiting for its notice.
-8. A power cut or a kill alone never makes a store refuse to open.
-9. If a spoiled block has cost a durable transaction, and a checkpoint had noted it or the log still
-   has whole an entry that was committed after it was known to be durable, I'm told, and nothing
-   changes until I accept it.
+   none skipped, and I'm told which is the last. My pages and records are exactly as that one left
+   them, so the records have no gap.
+2. A transaction that I was told is durable is never lost. No power cut makes one of its records read
+   as other text, and such a record only goes to make room for newer ones that are kept.
+3. A page or a block of records is overwritten only after its own log entry and every earlier one are
+   known to be safe. Filling an unused page isn't an overwrite.
+4. A page that I freed, or a block whose records have rolled off, isn't used again while a power cut
+   could still bring back what it held.
+5. Once the store is open, the drive is never forced to flush, for pages or for records. The flush at
+   opening isn't normal work.
+6. No block, whatever it holds, is written while an earlier write to it is waiting for its notice.
+7. I read what I last wrote, whether or not it has landed.
+8. A well-formed `put N TEXT` to one of the store's pages is never refused. Page N then reads as TEXT,
+   no other page has changed, and `add` never gives me page N while it's in use.
+9. A power cut or a kill alone never makes a store refuse to open.
 10. After one SIGTERM or Ctrl-C on a working drive, every transaction that I was told is ordered is
     kept, and no edit that I hadn't committed.
-11. After any power cut, my records and pages are exactly those of the last transaction kept. The
-    records have no gap, and a durable one only goes when it has to make room for newer ones that are
-    kept.
-12. No power cut makes a record that I was told is durable read as other text. Even after a loss is
-    accepted, no record reads under another's number.
-13. Rules 3, 4, 5 and 7 hold for the records' blocks too.
-14. In a store that was closed normally, one spoiled block, other than the label, costs only the
+11. Damage isn't hidden from me. A block that can't be read counts as spoiled.
+    - After any power cut and one spoiled block, each page and record reads as of `kept N` or is
+      reported as damaged, in later runs too, unless I've accepted a loss. A store that crashed under
+      an older version doesn't have this protection.
+    - If a spoiled block has cost a durable transaction, I'm told, and nothing changes until I accept
+      the loss. That takes a checkpoint that had noted the transaction, or a whole entry in the log
+      that was committed after it was known to be durable.
+    - A block that can't be read never costs any transaction unless I accept that. Until then, if it
+      may hold part of one that would otherwise be kept, nothing changes.
+    - Even after a loss is accepted, no record reads under another's number.
+12. In a store that was closed normally, one spoiled block, other than the label, costs only the
     records that have bytes in it. The 8 bytes that a record costs beyond its text are among those.
-15. After `put N TEXT`, page N reads as TEXT, and no other page has changed.
-16. A well-formed `put` to one of the store's pages is never refused.
-17. `add` never gives me a page that's in use because of a `put`.
-18. Once this version has made or opened a store, an older one either keeps all of its durable
+13. Once this version has made or opened a store, an older one either keeps all of its durable
     transactions, or exits with 3 and changes nothing.
-19. After any power cut and one spoiled block, each page and record reads as of `kept N` or is
-    reported as damaged, in later runs too, unless I've accepted a loss. A store that crashed under
-    an older version doesn't have this protection.
-20. A block that can't be read counts as spoiled, but never costs a transaction unless I accept that.
-    Until then, if it may hold part of one that would otherwise be kept, nothing changes.
 
 ## Other rules
 - A refused request ends the run. Its transaction is dropped, and the earlier ones are made durable.

@@ -258,6 +258,9 @@ rules) and src/promise.stet (what recovery needs). None of that is built into th
 - **A copy made during a run can hold half of a transaction,** and open as healthy. See Backing up.
 - A store can't be opened, even with `--accept-loss`, if its label is spoiled or unreadable, or if one
   copy of its checkpoint is and a power cut tore the other.
+- If the block where the log's next entry would go can't be read, the store is refused until a loss is
+  accepted. That's so even if it was closed normally and nothing is lost, since nothing on the drive
+  says that it was closed.
 - There's no going back. Once this version has made or opened a store, every older one always refuses
   it: it says that the label or both copies of the checkpoint are damaged, changes nothing and exits
   with 3. This version still opens it, as it does the older ones' stores.
