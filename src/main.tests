@@ -6,16 +6,15 @@ import server/scenarios {
   power_loss, read_file, read_file_bytes, run_command, start_command, wait, write_file,
 }
 import system { Disk }
-import unix { SignalKind }
 import ./bad_sector { BadSector }
+import ./end_to_end/machine {
+  create_small, on_empty_machine, with_store, lines, expect_replies, replies_to, wait_for_reply,
+  last_confirmed,
+}
 import ./fake_drive { FakeDrive }
 import ./layout { read_label }
 import ./older_versions { older_version_opens }
 import ./sealed
-
-const create_small = "create s --pages 4 --log-blocks 4"
-
-fn on_empty_machine(scene: fn()) { scenarios.run(main, autostart: false, scene) }
 
 test "create makes a store, but never over another" with scenarios {
   on_empty_machine(() => {
@@ -39,23 +38,6 @@ test "create makes room for records, up to a limit" with scenarios {
 
 test "whatever fails, a store is created whole or not at all" with scenarios {
   on_empty_machine(() => check_all_or_nothing(create_small))
-}
-
-fn with_store(scene: fn()) {
-  on_empty_machine(() => {
-    expect run_command(create_small) == CommandResult {}
-    scene()
-  })
-}
-
-fn lines(each_line: [Str]) -> Text { each_line.join("\n") + "\n" }
-
-fn expect_replies(requests: [Str], replies: [Str]) {
-  expect run_command("run s", input: lines(requests)) == CommandResult { stdout: lines(replies) }
-}
-
-fn wait_for_reply(process: HostProcess, reply: Str) {
-  expect becomes_true(500ms, () => process.stdout().lines().has(reply))
 }
 
 test "each request gets its reply, and the next run finds what was committed" with scenarios {
@@ -118,18 +100,6 @@ test "edits that were never committed are dropped, and reported" with scenarios 
   })
 }
 
-test "a crash keeps what's durable, and some prefix of the rest" with scenarios {
-  with_store(() => {
-    script = lines([
-      "add 1", "commit durable", "set 0 2", "commit", "set 0 3", "commit", "crash", "commit",
-    ])
-    expect run_command("run s --seed {each(0..8)}", input: script)
-      == CommandResult { stdout: "kept 0\npage 0\ndurable 1\nordered 2\nordered 3\n" }
-    after = run_command("run s", input: "get 0").stdout
-    expect [1, 2, 3].any(n => after == "kept {n}\n0: {n}\ndurable {n}\n")
-  })
-}
-
 test "recover reports the last transaction kept, and dump the pages too" with scenarios {
   with_store(() => {
     expect run_command("dump s") == CommandResult { stdout: "kept 0\n" }
@@ -168,10 +138,6 @@ test "two runs at once act as if one ran after the other" with scenarios {
   })
 }
 
-fn last_confirmed(replies: Str) -> Int {
-  replies.lines().filter_map(line => line.strip_prefix("durable ")?.to_int()).max() else 0
-}
-
 // Each transaction puts its own number in both pages. The log is short enough to go around.
 test "whatever the real disk does, a prefix is kept with all that was confirmed" with scenarios {
   set_time_limit(120s)
@@ -191,31 +157,6 @@ test "whatever the real disk does, a prefix is kept with all that was confirmed"
       )
     power_loss()
     expect run_command("dump s") == found
-  })
-}
-
-test "after a lull, even a power cut of the whole machine loses nothing" with scenarios {
-  with_store(() => {
-    process = start_command("run s")
-    process.type_text("add a\ncommit\nsta")
-    wait(1500ms)
-    process.type_text("tus\n")
-    wait(10ms)
-    expect process.stdout().contains("ordered 1\ncommitted 1, durable 1,")
-    power_loss()
-    expect run_command("dump s") == CommandResult { stdout: "kept 1\n0: a\n" }
-  })
-}
-
-test "a reader that goes away ends the run, which still saves what was committed" with scenarios {
-  with_store(() => {
-    process = start_command("run s")
-    process.type_text("add a\ncommit\n")
-    wait_for_reply(process, "ordered 1")
-    process.close_output()
-    process.type_text("add b\ncommit\n")
-    expect process.wait_for_exit(1m) == 3
-    expect run_command("dump s") == CommandResult { stdout: "kept 1\n0: a\n" }
   })
 }
 
@@ -442,63 +383,6 @@ test "whichever pages are damaged, dump lists the rest and names each of those" 
   })
 }
 
-test "SIGTERM keeps a transaction that was only ordered" with scenarios {
-  with_store(() => {
-    process = start_command("run s")
-    process.type_text("add door open\ncommit\n")
-    wait_for_reply(process, "ordered 1")
-    process.signal(:term)
-    expect process.wait_for_exit(1s) == 143
-    expect process.stdout() == "kept 0\npage 0\nordered 1\n" and process.stderr() == ""
-    expect run_command("dump s") == CommandResult { stdout: "kept 1\n0: door open\n" }
-  })
-}
-
-// What else befalls a run as it gets its signal. Ctrl-C ends its neighbors in a pipeline too.
-type Aftermath = quiet | more_input | input_ends | reader_leaves
-
-test "wherever a signal cuts the input, just what was committed by then is kept" with scenarios {
-  set_time_limit(120s)
-  script = "add 1\ncommit\nset 0 2\ncommit durable\nset 0 3\ncommit\ncrash\n"
-  cut = each(0..script.size)
-  (signal, exit_code) = each((SignalKind.term, 143), (SignalKind.int, 130))
-  aftermath = each(Aftermath.all)
-  with_store(() => {
-    process = start_command("run s")
-    process.type_text(script[..cut])
-    wait(400ms)
-    replies = process.stdout()
-    process.signal(signal)
-    match aftermath {
-      :quiet => {}
-      :more_input => process.type_text(script[cut..])
-      :input_ends => process.close_input()
-      :reader_leaves => process.close_output()
-    }
-
-    expect process.wait_for_exit(1s) == exit_code
-    expect process.stdout() == replies and process.stderr() == ""
-
-    power_loss()
-    kept = script[..cut].count("commit\n") + script[..cut].count("commit durable\n")
-    pages = if kept == 0 { "" } else { "0: {kept}\n" }
-    expect run_command("dump s") == CommandResult { stdout: "kept {kept}\n{pages}" }
-  })
-}
-
-test "a drive that fails at any stage of a shutdown is reported" with scenarios {
-  (signal, good_syncs) = (each(SignalKind.term, SignalKind.int), each(0..4))
-  with_store(() => {
-    process = start_command("run s")
-    process.type_text("add a\ncommit\nset 0 b\ncommit\n")
-    wait_for_reply(process, "ordered 2")
-    main_host().edit_disk(disk => { disk.syncs_before_failure = good_syncs })
-    process.signal(signal)
-    expect process.wait_for_exit(1s) == 3 and process.stderr().starts_with("cabinet: s/drive: ")
-    expect last_confirmed(process.stdout()) == 0
-  })
-}
-
 test "a store that has lost a durable transaction is refused and left alone" with scenarios {
   with_three_pages("crash", () => {
     first_entry = 12_305
@@ -604,11 +488,6 @@ test "--accept-loss is only for recover, and makes no difference without a loss"
     write_file("s/drive", "not a store\n")
     expect run_command("recover s --accept-loss") is CommandResult { exit_code: 3, stdout: "", .. }
   })
-}
-
-fn replies_to(requests: [Str], store: Str = "s") -> (Int, Text) {
-  result = run_command("run {store}", input: lines(requests))
-  (result.exit_code, result.stdout)
 }
 
 test "records roll off, come back and are refused, along with their transactions" with scenarios {
