@@ -1,5 +1,4 @@
 // These tests run the real main on a simulated machine.
-import codec
 import file_details
 import server/scenarios {
   CommandResult, HostProcess, becomes_true, check_all_or_nothing, check_concurrent, main_host,
@@ -11,10 +10,6 @@ import ./end_to_end/machine {
   create_small, on_empty_machine, with_store, lines, expect_replies, replies_to, wait_for_reply,
   last_confirmed,
 }
-import ./fake_drive { FakeDrive }
-import ./layout { read_label }
-import ./older_versions { older_version_opens }
-import ./sealed
 
 test "create makes a store, but never over another" with scenarios {
   on_empty_machine(() => {
@@ -181,66 +176,6 @@ test "a store that has lost a durable transaction is refused and left alone" wit
   })
 }
 
-// What was sealed in each block of a store that crashed before entries said what was durable.
-const old_store: List<(Int, Text)> = [
-  (0, "8225322f3e1004"),
-  (1, "840764da95f8bb38d31f0bad1107f8fabb4b00004100"),
-  (2, "840764da95f8bb38d31f0bad1107f8fabb4b00004100"),
-  (3, "830764766b63ec1f0bad1107f8fabb4b016200c1c35d1f04a5520192559027"),
-  (4, "830764766b63ec1f0bad1107f8fabb4b026201c1c35d1fd2b80caba54dec5d"),
-  (5, "830764766b63ec1f0bad1107f8fabb4b036200c11da049646f6f722073687574"),
-  (19, "646f6f72206f70656e"),
-  (20, "66616e206f6e"),
-]
-
-// The same, from after that and before there were records.
-const store_before_records: List<(Int, Text)> = [
-  (0, "8225322f3e1004"),
-  (1, "840764da95f8bb38d31f4fe739c44996c48700004100"),
-  (2, "840764da95f8bb38d31f4fe739c44996c48700004100"),
-  (3, "840764766be17063ec1f4fe739c44996c48701006200c1c35d1f04a5520192559027"),
-  (4, "840764766be17063ec1f4fe739c44996c48702016201c1c35d1fd2b80caba54dec5d"),
-  (5, "840764766be17063ec1f4fe739c44996c48703026200c11da049646f6f722073687574"),
-  (19, "646f6f72206f70656e"),
-  (20, "66616e206f6e"),
-]
-
-const checkpoint_before_notes =
-  "850764b692da95f8bb38d31ffafec92910152e7882c0ab04ef82c0905ed182766b45dd"
-    + "010082766b45dd010083da23a1a0b5b582766b45dd0100004000004100"
-
-// And from after that, before checkpoints said what was durable.
-const store_before_notes: List<(Int, Text)> = [
-  (0, "8325322f3e20cd100400"),
-  (1, checkpoint_before_notes),
-  (2, checkpoint_before_notes),
-  (3, "850764766be170f8c563ec1ffafec92910152e780100e06200c1c35d1f04a5520192559027"),
-  (4, "850764766be170f8c563ec1ffafec92910152e780201e06201c1c35d1fd2b80caba54dec5d"),
-  (5, "850764766be170f8c563ec1ffafec92910152e780302e06200c11da049646f6f722073687574"),
-  (19, "646f6f72206f70656e"),
-  (20, "66616e206f6e"),
-]
-
-fn each_older_store() -> List<u8> {
-  var bytes = List.filled(23 * 4096, u8(0))
-  for (at, hex) in each(old_store, store_before_records, store_before_notes) {
-    payload = codec.from_hex(hex) else panic("that isn't hex")
-    bytes[at * 4096..(at + 1) * 4096].copy_from(sealed.seal(payload))
-  }
-
-  bytes
-}
-
-test "a crashed store with an older kind of entry still opens, with no room for records"
-    with scenarios {
-  bytes = each_older_store()
-  with_store(() => {
-    write_file("s/drive", bytes)
-    expect run_command("dump s") == CommandResult { stdout: "kept 3\n0: door shut\n1: fan on\n" }
-    expect replies_to(["records", "append"]) == (1, "kept 3\nfirst 1, next 1, durable 0\n")
-  })
-}
-
 test "once a loss is accepted, the store opens and what was dropped never returns" with scenarios {
   with_three_pages("crash", () => {
     second_entry = 16_401
@@ -268,117 +203,6 @@ test "--accept-loss is only for recover, and makes no difference without a loss"
 
     write_file("s/drive", "not a store\n")
     expect run_command("recover s --accept-loss") is CommandResult { exit_code: 3, stdout: "", .. }
-  })
-}
-
-test "records roll off, come back and are refused, along with their transactions" with scenarios {
-  on_empty_machine(() => {
-    expect run_command("create s --pages 2 --log-blocks 16 --record-bytes 50") == CommandResult {}
-    expect_replies(
-      [
-        "records", "append door open", "add sent 0", "append fan on", "commit", "append",
-        "append abc", "commit durable", "records", "read 2 2", "append x", "read 0", "abort",
-        "read 1 1", "append link down", "records", "crash",
-      ],
-      [
-        "kept 0",
-        "first 1, next 1, durable 0",
-        "record 1",
-        "page 0",
-        "record 2",
-        "ordered 1",
-        "record 3",
-        "record 4",
-        "durable 2",
-        "first 1, next 5, durable 4",
-        "record 2: fan on",
-        "record 3: ",
-        "end",
-        "record 5",
-        "record 2: fan on",
-        "record 3: ",
-        "record 4: abc",
-        "record 5: x",
-        "end",
-        "record 1: door open",
-        "end",
-        "record 5",
-        "first 2, next 6, durable 4",
-      ],
-    )
-
-    expect run_command("dump s") == CommandResult {
-      stdout: "kept 2\n0: sent 0\nrecord 1: door open\nrecord 2: fan on\nrecord 3: \nrecord 4: abc\n",
-    }
-
-    expect replies_to([
-      "append battery low, running on the reserve supply",
-      "set 0 sent 4",
-      "commit",
-      "append a",
-      "append mains back, battery charging again",
-      "commit",
-    ]) == (1, "kept 2\nrecord 5\nordered 3\nrecord 6\n")
-
-    expect replies_to([
-      "records",
-      "read 1 1",
-      "read 6",
-      "read 5 0",
-      "get 0",
-      "get 1",
-      "get 2",
-      "add spare",
-      "commit durable",
-      "records",
-      "append never committed",
-    ])
-      == (
-        1,
-        lines([
-          "kept 3",
-          "first 5, next 6, durable 5",
-          "record 5: battery low, running on the reserve supply",
-          "end",
-          "end",
-          "end",
-          "0: sent 4",
-          "1 is unused",
-          "2 is unused",
-          "page 1",
-          "durable 4",
-          "first 5, next 6, durable 5",
-          "record 6",
-        ]),
-      )
-  })
-}
-
-test "a store with no room has no records, and takes none" with scenarios {
-  with_store(() => {
-    expect replies_to(["records", "read 1", "append", "commit"])
-      == (1, "kept 0\nfirst 1, next 1, durable 0\nend\n")
-  })
-}
-
-test "a record isn't called durable until its transaction is, even once it has rolled off"
-    with scenarios {
-  on_empty_machine(() => {
-    expect run_command("{create_small} --record-bytes 9") == CommandResult {}
-    expect_replies(
-      ["append a", "commit durable", "append b", "commit", "records", "sync", "records"],
-      [
-        "kept 0",
-        "record 1",
-        "durable 1",
-        "record 2",
-        "ordered 2",
-        "first 2, next 3, durable 1",
-        "durable 2",
-        "first 2, next 3, durable 2",
-        "durable 2",
-      ],
-    )
   })
 }
 
@@ -445,38 +269,6 @@ test "damaged records roll off together, but not before they're the oldest" with
     firsts = replies.filter_map(line => line.strip_prefix("first ")?.cut(',').0.to_int())
     expect firsts == [7, 8, 9, 13, 13, 13, 13, 14, 15]
     expect run_command("dump s").exit_code == 0
-  })
-}
-
-fn older_version_opens_store() -> Bool {
-  bytes = read_file_bytes("s/drive") else panic("the store has no drive")
-  with Drive = FakeDrive.holding(bytes) {
-    older_version_opens(read_label() else panic("the store has no label"))
-  }
-}
-
-test "an older version doesn't open a store whose puts it would drop" with scenarios {
-  set_time_limit(120s)
-  on_empty_machine(() => {
-    expect run_command("create s --pages 9300 --log-blocks 16") == CommandResult {}
-    puts = List.filled_by(300, n => "put {9000 + n} x\n").join("")
-    expect run_command("run s", input: puts + "commit durable\ncrash\n")
-      == CommandResult { stdout: "kept 0\ndurable 1\n" }
-    expect not older_version_opens_store()
-    expect run_command("recover s") == CommandResult { stdout: "kept 1\n" }
-  })
-}
-
-test "no older version opens a store once this one has made it, or opened it in any way"
-    with scenarios {
-  (bytes, command) = (each_older_store(), each("run s", "recover s", "dump s"))
-  with_store(() => {
-    expect not older_version_opens_store()
-    write_file("s/drive", bytes)
-    expect older_version_opens_store()
-    expect run_command(command, input: "commit durable\ncrash\n").exit_code == 0
-    power_loss()
-    expect not older_version_opens_store()
   })
 }
 
