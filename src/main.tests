@@ -2,12 +2,11 @@
 // main.
 import file_details
 import server/scenarios {
-  CommandResult, HostProcess, becomes_true, check_all_or_nothing, check_concurrent, main_host,
-  power_loss, read_file, read_file_bytes, run_command, start_command, wait, write_file,
+  CommandResult, check_all_or_nothing, check_concurrent, main_host, power_loss, read_file_bytes,
+  run_command, start_command, write_file,
 }
 import ./end_to_end/machine {
-  create_small, on_empty_machine, with_store, lines, expect_replies, replies_to, wait_for_reply,
-  last_confirmed,
+  create_small, drive_bytes, lines, on_empty_machine, wait_for_reply, with_store,
 }
 
 test "create makes a store, but never over another" with scenarios {
@@ -47,7 +46,7 @@ test "a store that's missing, cut short or something else is refused and left al
     with scenarios {
   with_store(() => {
     expect run_command("recover nowhere").exit_code == 3
-    whole = read_file_bytes("s/drive") else panic("the store has no drive")
+    whole = drive_bytes()
     (bytes, message) = each(
       (copy whole[..whole.size - 1], "s/drive: the file has been cut short"),
       (List.filled(whole.size, u8('x')), "this isn't a store, or its label is damaged"),

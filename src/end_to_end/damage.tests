@@ -3,33 +3,78 @@ import system { Disk }
 import server/scenarios { CommandResult, read_file, read_file_bytes, run_command, write_file }
 import /src/bad_sector { BadSector }
 import /src/main
-import ./machine { create_small, last_confirmed, lines, on_empty_machine, replies_to }
+import ./machine { create_small, drive_bytes, last_confirmed, lines, on_empty_machine, replies_to }
 
-const three_durable_pages =
-  "add door open\ncommit durable\nadd fan on\ncommit durable\nadd link up\ncommit durable\n"
+// Where things are in the store of `with_three_pages`. That's written out here, and not asked of
+// src/layout.stet, so that the tests notice if it changes.
+const label_block = 0
+const first_checkpoint_block = 1
+const second_checkpoint_block = 2
+const log_blocks = 16
+const total_blocks = 23
 
-// Runs the scene on a store that has been given those pages, and then this last line.
-fn with_three_pages(last_line: Str, scene: fn()) {
-  on_empty_machine(() => {
-    expect run_command("create s --pages 4 --log-blocks 16") == CommandResult {}
-    script = three_durable_pages + last_line
+// Each transaction's entry takes one block.
+fn entry_block(number: Int) -> Int { 2 + number }
+fn page_block(page: Int) -> Int { 19 + page }
+
+const page_texts: List<Text> = ["door open", "fan on", "link up"]
+
+fn main_with_bad_sector() -> u8 {
+  disk = BadSector() catch e { panic("{e}") }
+  with Disk = take disk { main.main() }
+}
+
+// Runs the scene on a store with three durable transactions, each of which added a page.
+fn with_three_pages(has_crashed: Bool, scene: fn()) {
+  scenarios.run(main_with_bad_sector, autostart: false, () => {
+    expect run_command("create s --pages 4 --log-blocks {log_blocks}") == CommandResult {}
+    var script = page_texts.map(text => "add {text}\ncommit durable\n").join("")
+    if has_crashed { script.add("crash") }
     expect last_confirmed(run_command("run s", input: script).stdout) == 3
     scene()
   })
 }
 
-// A byte of this page's contents, in the drive of that store.
-fn byte_of_page(page: Int) -> Int { 77_841 + page * 4096 }
+// In that store, the block can't be read until it's written.
+fn make_unreadable(block: Int) { write_file(bad_sector.marker, "{block}") }
 
-fn spoil(byte: Int) {
-  var bytes = read_file_bytes("s/drive") else panic("the store has no drive")
-  bytes[byte] ^= 1
+// What `dump` says of that store.
+fn dump_of(kept: Int, damaged_pages: [Int] = []) -> CommandResult {
+  var dump = CommandResult { stdout: "kept {kept}\n" }
+  for page, text in page_texts[..kept] {
+    if damaged_pages.has(page) {
+      dump.stderr.add("cabinet: page {page} is damaged\n")
+      dump.exit_code = 3
+    } else {
+      dump.stdout.add("{page}: {text}\n")
+    }
+  }
+
+  dump
+}
+
+// Where each part of a sealed value starts in its first block.
+const checksum_start = 0
+const size_start = 8
+const payload_start = 16
+
+fn spoil(block: Int, byte: Int = payload_start + 1) {
+  var bytes = drive_bytes()
+  bytes[block * 4096 + byte] ^= 1
   write_file("s/drive", bytes)
 }
 
+fn lost_transaction(number: Int) -> CommandResult {
+  CommandResult {
+    exit_code: 3,
+    stderr: "cabinet: durable transaction {number} is damaged; "
+      + "to drop it and all that follow, run `cabinet recover STORE --accept-loss`\n",
+  }
+}
+
 test "dump goes on past a damaged page" with scenarios {
-  with_three_pages("", () => {
-    spoil(byte_of_page(1))
+  with_three_pages(has_crashed: false, () => {
+    spoil(page_block(1))
     expect run_command("dump s") == CommandResult {
       exit_code: 3,
       stdout: "kept 3\n0: door open\n2: link up\n",
@@ -40,44 +85,24 @@ test "dump goes on past a damaged page" with scenarios {
 
 test "whichever pages are damaged, dump lists the rest and names each of those" with scenarios {
   is_damaged = [each(false, true), each(false, true), each(false, true)]
-  with_three_pages("", () => {
-    var expected = CommandResult { stdout: "kept 3\n" }
-    for page, contents in ["door open", "fan on", "link up"] {
-      if is_damaged[page] {
-        spoil(byte_of_page(page))
-        expected.stderr.add("cabinet: page {page} is damaged\n")
-        expected.exit_code = 3
-      } else {
-        expected.stdout.add("{page}: {contents}\n")
-      }
-    }
-
-    spoil(byte_of_page(3))  // This one is unused.
-    expect run_command("dump s") == expected
+  damaged_pages = [0, 1, 2].filter(page => is_damaged[page])
+  with_three_pages(has_crashed: false, () => {
+    for page in damaged_pages { spoil(page_block(page)) }
+    spoil(page_block(3))  // This one is unused.
+    expect run_command("dump s") == dump_of(kept: 3, damaged_pages)
   })
 }
 
 test "a store that has lost a durable transaction is refused and left alone" with scenarios {
-  with_three_pages("crash", () => {
-    first_entry = 12_305
-    spoil(each(first_entry, byte_of_page(0)))
-    spoiled = read_file_bytes("s/drive")
-    for command in ["run s", "recover s", "dump s"] {
-      expect run_command(command, input: "commit\n") == CommandResult {
-        exit_code: 3,
-        stderr: "cabinet: durable transaction 1 is damaged; "
-          + "to drop it and all that follow, run `cabinet recover STORE --accept-loss`\n",
-      }
-
-      expect read_file_bytes("s/drive") == spoiled
-    }
+  with_three_pages(has_crashed: true, () => {
+    spoil(each(entry_block(1), page_block(0)))
+    expect_refusal(lost_transaction(1))
   })
 }
 
 test "once a loss is accepted, the store opens and what was dropped never returns" with scenarios {
-  with_three_pages("crash", () => {
-    second_entry = 16_401
-    spoil(each(second_entry, byte_of_page(1)))
+  with_three_pages(has_crashed: true, () => {
+    spoil(each(entry_block(2), page_block(1)))
     expect run_command("recover s").stderr.contains("durable transaction 2 is damaged")
     expect run_command("recover s --accept-loss") == CommandResult { stdout: "kept 1\n" }
 
@@ -89,7 +114,7 @@ test "once a loss is accepted, the store opens and what was dropped never return
 }
 
 test "--accept-loss is only for recover, and makes no difference without a loss" with scenarios {
-  with_three_pages("crash", () => {
+  with_three_pages(has_crashed: true, () => {
     expect run_command("recover s --accept-loss") == CommandResult { stdout: "kept 3\n" }
     script = lines(["set 1 fan off", "free 0", "commit durable", "set 2 link down", "crash"])
     expect run_command("run s", input: script) == CommandResult { stdout: "kept 3\ndurable 4\n" }
@@ -105,28 +130,32 @@ test "--accept-loss is only for recover, and makes no difference without a loss"
 }
 
 test "a crash and a spoiled entry or new page don't show half of a transaction" with scenarios {
-  (pages, seed, addition, byte) = each((2, 1, "", 16_400), (3, 3, "add x\n", 36_880))
+  page_2_block = 9  // This store's log is shorter, so its pages start at block 7.
+  (pages, seed, addition, block) = each((2, 1, "", entry_block(2)), (3, 3, "add x\n", page_2_block))
   on_empty_machine(() => {
     expect run_command("create s --pages {pages} --log-blocks 4") == CommandResult {}
     expect run_command("run s", input: "put 0 old\nput 1 old\ncommit\n").exit_code == 0
     script = "set 0 new\nset 1 new\n{addition}commit\nsync\nstatus\ncrash\n"
     expect last_confirmed(run_command("run s --seed {seed}", input: script).stdout) == 2
-    spoil(byte)
+    spoil(block, payload_start)
     found = run_command("dump s")
     expect found == CommandResult { stdout: "kept 1\n0: old\n1: old\n" }
-      or found == CommandResult {
-        exit_code: 3,
-        stderr: "cabinet: durable transaction 2 is damaged; "
-          + "to drop it and all that follow, run `cabinet recover STORE --accept-loss`\n",
-      }
+      or found == lost_transaction(2)
   })
 }
 
 // Each of these costs 1,008 bytes, so a block of the ring holds just four.
 fn reading(number: Int) -> Text { "{number}".pad_start(1000, '.') }
 
-// Runs the scene on a closed store with one page, and records 6 to 18. Its blocks are the label, 4
-// of checkpoints, 4 of log, 4 of pages and 4 of ring, where record 13 is the last block's first.
+// The blocks of the store below are the label, and then 4 each of checkpoints, log, pages and ring.
+const readings_page_block = 9
+const readings_total_blocks = 17
+
+// Records 1 to 4 are in the ring's first block, and so on. Records 17 and 18 haven't filled a
+// block, so they're still in the checkpoint, and this is past the end of the drive.
+fn ring_block_of(number: Int) -> Int { 13 + (number - 1) / 4 }
+
+// Runs the scene on a closed store with one page, and records 6 to 18.
 fn with_readings(scene: fn()) {
   on_empty_machine(() => {
     expect run_command("{create_small} --record-bytes {13 * 1008}") == CommandResult {}
@@ -139,13 +168,11 @@ fn with_readings(scene: fn()) {
 
 test "a spoiled block costs just its own records, and the store goes on" with scenarios {
   set_time_limit(120s)
-  block = each(1..17)
-  is_damaged =
-    List.filled_by(19, number => block >= 13 and (number + 3) / 4 == block - 12 and number > 4)
+  block = each(label_block + 1..readings_total_blocks)
   with_readings(() => {
-    spoil(block * 4096 + each(0, 9, 19))
+    spoil(block, each(checksum_start, size_start + 1, payload_start + 3))
     var listed = List<Text>(), dumped = CommandResult { stdout: "kept 18\n0: page\n" }
-    if block == 9 {
+    if block == readings_page_block {
       dumped = CommandResult {
         exit_code: 3,
         stdout: "kept 18\n",
@@ -154,7 +181,7 @@ test "a spoiled block costs just its own records, and the store goes on" with sc
     }
 
     for number in 6..=18 {
-      if is_damaged[number] {
+      if ring_block_of(number) == block {
         listed.push("record {number} is damaged\n")
         dumped.stderr.add("cabinet: record {number} is damaged\n")
         dumped.exit_code = 3
@@ -175,7 +202,7 @@ test "a spoiled block costs just its own records, and the store goes on" with sc
 
 test "damaged records roll off together, but not before they're the oldest" with scenarios {
   with_readings(() => {
-    spoil(15 * 4096)  // This block has records 9 to 12.
+    spoil(ring_block_of(9), checksum_start)  // That takes records 9 to 12.
     var script = List<Text>()
     for number in 19..=27 {
       script.extend(["append {reading(number)}", "commit", "records"])
@@ -188,35 +215,21 @@ test "damaged records roll off together, but not before they're the oldest" with
   })
 }
 
-fn main_with_bad_sector() -> u8 {
-  disk = BadSector() catch e { panic("{e}") }
-  with Disk = take disk { main.main() }
-}
+// No entry has come as far as this.
+const spare_log_block = entry_block(8)
 
-// Like `with_three_pages`, and then this block can't be read until it's written.
-fn with_bad_block(block: Int, last_line: Str, scene: fn()) {
-  scenarios.run(main_with_bad_sector, autostart: false, () => {
-    expect run_command("create s --pages 4 --log-blocks 16") == CommandResult {}
-    expect last_confirmed(run_command("run s", input: three_durable_pages + last_line).stdout) == 3
-    write_file(bad_sector.marker, "{block}")
-    scene()
+test "a bad sector that holds nothing that's needed doesn't shut the store" with scenarios {
+  with_three_pages(has_crashed: false, () => {
+    make_unreadable(each(first_checkpoint_block, spare_log_block, page_block(3)))
+    expect run_command("dump s") == dump_of(kept: 3)
   })
 }
 
-const three_pages = CommandResult { stdout: "kept 3\n0: door open\n1: fan on\n2: link up\n" }
-
-test "a bad sector that holds nothing that's needed doesn't shut the store" with scenarios {
-  with_bad_block(each(1, 10, 22), "", () => { expect run_command("dump s") == three_pages })
-}
-
-const all_but_page_1 = CommandResult {
-  exit_code: 3,
-  stdout: "kept 3\n0: door open\n2: link up\n",
-  stderr: "cabinet: page 1 is damaged\n",
-}
-
 test "a page that can't be read is damaged, and hides no other" with scenarios {
-  with_bad_block(20, "", () => { expect run_command("dump s") == all_but_page_1 })
+  with_three_pages(has_crashed: false, () => {
+    make_unreadable(page_block(1))
+    expect run_command("dump s") == dump_of(kept: 3, damaged_pages: [1])
+  })
 }
 
 fn cannot_read(block: Int) -> CommandResult {
@@ -226,6 +239,8 @@ fn cannot_read(block: Int) -> CommandResult {
       + "and all that follow, run `cabinet recover STORE --accept-loss`\n",
   }
 }
+
+fn pages_in(block: Int) -> List<Int> { [0, 1, 2].filter(page => page_block(page) == block) }
 
 fn expect_refusal(expected: CommandResult) {
   before = read_file_bytes("s/drive")
@@ -237,51 +252,46 @@ fn expect_refusal(expected: CommandResult) {
 
 // Wherever the log comes to end, the block doesn't shut the store again.
 fn expect_to_go_on(kept: Int) {
-  for number in kept + 1..=kept + 16 {
+  for number in kept + 1..=kept + log_blocks {
     expect run_command("run s", input: "commit durable\ncrash\n")
       == CommandResult { stdout: "kept {number - 1}\ndurable {number}\n" }
   }
 }
 
-// The entries are in blocks 3 to 5, a fourth would be in 6, and the pages are in 19 to 21.
 test "whichever block can't be read, no transaction is dropped without my consent" with scenarios {
   set_time_limit(120s)
-  (block, has_crashed) = (each(1..23), each(false, true))
-  needed_by: Int? = match block {
-    3..=5 if has_crashed => block - 2
-    6 => 4
-    19..=21 if has_crashed => block - 18
-    else => none
+  (block, has_crashed) = (each(label_block + 1..total_blocks), each(false, true))
+
+  // Even in a store that was closed, a fourth transaction's entry may be in the block.
+  needed_by: Int? = if block == entry_block(4) {
+    4
+  } else {
+    [1, 2, 3].first_where(
+      n => has_crashed and (block == entry_block(n) or block == page_block(n - 1))
+    )
   }
 
-  with_bad_block(block, if has_crashed { "crash" } else { "" }, () => {
+  with_three_pages(has_crashed, () => {
+    make_unreadable(block)
     kept = (needed_by else 4) - 1
     if needed_by is not none {
       expect_refusal(cannot_read(block))
       expect run_command("recover s --accept-loss") == CommandResult { stdout: "kept {kept}\n" }
     }
 
-    var expected = CommandResult { stdout: "kept {kept}\n" }
-    for page, contents in ["door open", "fan on", "link up"][..kept] {
-      if block == 19 + page {
-        expected.stderr.add("cabinet: page {page} is damaged\n")
-        expected.exit_code = 3
-      } else {
-        expected.stdout.add("{page}: {contents}\n")
-      }
-    }
-
-    expect run_command("dump s") == expected
+    expect run_command("dump s") == dump_of(kept, pages_in(block))
     expect_to_go_on(kept)
   })
 }
 
-test "if the next read works, nothing has been lost" with scenarios {
-  block = each(3, 5, 6, 20)
-  with_bad_block(block, "crash", () => {
+test "a store that was refused for an unreadable block loses nothing if the next read works"
+    with scenarios {
+  block = each(entry_block(1), entry_block(3), entry_block(4), page_block(1))
+  with_three_pages(has_crashed: true, () => {
+    make_unreadable(block)
     expect_refusal(cannot_read(block))
     write_file(bad_sector.marker, "")
-    expect run_command("dump s") == three_pages
+    expect run_command("dump s") == dump_of(kept: 3)
   })
 }
 
@@ -294,10 +304,11 @@ fn cannot_open_without(block: Int) -> CommandResult {
 }
 
 test "a store doesn't open without its label, or its only whole checkpoint" with scenarios {
-  (block, needs_copying) = (each(0, 1), each(false, true))
-  with_bad_block(block, "", () => {
+  (block, needs_copying) = (each(label_block, first_checkpoint_block), each(false, true))
+  with_three_pages(has_crashed: false, () => {
+    make_unreadable(block)
     if needs_copying { write_file("s/unsaved", "") }
-    spoil(2 * 4096)
+    spoil(second_checkpoint_block, checksum_start)
     expect_refusal(cannot_open_without(block))
     expect run_command("recover s --accept-loss") == cannot_open_without(block)
   })
@@ -305,8 +316,9 @@ test "a store doesn't open without its label, or its only whole checkpoint" with
 
 test "a drive that's cut short fails, even if what's left of its last block can't be read"
     with scenarios {
-  with_bad_block(22, "", () => {
-    whole = read_file_bytes("s/drive") else panic("the store has no drive")
+  with_three_pages(has_crashed: false, () => {
+    make_unreadable(total_blocks - 1)
+    whole = drive_bytes()
     write_file("s/drive", whole[..whole.size - 1])
     expect_refusal(CommandResult {
       exit_code: 3,
@@ -316,13 +328,14 @@ test "a drive that's cut short fails, even if what's left of its last block can'
 }
 
 test "a store that has to be copied only loses an unreadable block with my consent" with scenarios {
-  block = each(1, 10, 20)
-  with_bad_block(block, "", () => {
+  block = each(first_checkpoint_block, spare_log_block, page_block(1))
+  with_three_pages(has_crashed: false, () => {
+    make_unreadable(block)
     write_file("s/unsaved", "")
     expect_refusal(cannot_read(block))
     expect read_file("s/unsaved") == ""
     expect run_command("recover s --accept-loss") == CommandResult { stdout: "kept 3\n" }
     expect read_file("s/unsaved") is none
-    expect run_command("dump s") == if block == 20 { all_but_page_1 } else { three_pages }
+    expect run_command("dump s") == dump_of(kept: 3, pages_in(block))
   })
 }

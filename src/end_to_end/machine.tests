@@ -1,6 +1,6 @@
 // What the tests in this folder share. They run the real main on a simulated machine, and their
 // store is in the folder s.
-import server/scenarios { CommandResult, HostProcess, becomes_true, run_command }
+import server/scenarios { CommandResult, HostProcess, becomes_true, read_file_bytes, run_command }
 import /src/main
 
 pub const create_small = "create s --pages 4 --log-blocks 4"
@@ -12,6 +12,10 @@ pub fn with_store(scene: fn()) {
     expect run_command(create_small) == CommandResult {}
     scene()
   })
+}
+
+pub fn drive_bytes() -> List<u8> {
+  read_file_bytes("s/drive") else panic("the store has no drive")
 }
 
 pub fn lines(each_line: [Str]) -> Text { each_line.join("\n") + "\n" }

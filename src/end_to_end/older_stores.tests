@@ -1,12 +1,12 @@
 // Stores that older versions wrote, and what those versions make of this one's.
 import codec
-import server/scenarios { CommandResult, power_loss, read_file_bytes, run_command, write_file }
+import server/scenarios { CommandResult, power_loss, run_command, write_file }
 import /src/drive { Drive }
 import /src/fake_drive { FakeDrive }
 import /src/layout { read_label }
 import /src/older_versions { older_version_opens }
 import /src/sealed
-import ./machine { on_empty_machine, replies_to, with_store }
+import ./machine { drive_bytes, on_empty_machine, replies_to, with_store }
 
 // What was sealed in each block of a store that crashed before entries said what was durable.
 const old_store: List<(Int, Text)> = [
@@ -69,8 +69,7 @@ test "a crashed store with an older kind of entry still opens, with no room for 
 }
 
 fn older_version_opens_store() -> Bool {
-  bytes = read_file_bytes("s/drive") else panic("the store has no drive")
-  with Drive = FakeDrive.holding(bytes) {
+  with Drive = FakeDrive.holding(drive_bytes()) {
     older_version_opens(read_label() else panic("the store has no label"))
   }
 }
