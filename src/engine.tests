@@ -1,16 +1,14 @@
-import ./checkpoints { empty_store_header }
 import ./drive { DriveError }
-import ./fake_drive { FakeDrive }
-import ./layout { BlockCount, CheckpointCopy, Layout, Room }
+import ./fake_drive { FakeDrive, empty_drive }
+import ./layout { CheckpointCopy, Layout, Room }
 import ./records { Mark, first_mark }
 
-fn empty_drive(pages: BlockCount, log_blocks: BlockCount) -> FakeDrive {
-  FakeDrive.holding(empty_store_header(Layout { pages, log_blocks }))
-}
+const small = Layout { pages: 4, log_blocks: 8 }
+const two_pages = Layout { pages: 2, log_blocks: 8 }
 
 fn text(contents: Str) -> Contents { copy contents.bytes }
 
-test "a transaction sees its own edits, and an abort undoes them" with Drive = empty_drive(4, 8) {
+test "a transaction sees its own edits, and an abort undoes them" with Drive = empty_drive(small) {
   var engine = Engine.open()
   expect engine.add(text("a")) == 0 and engine.add(text("b")) == 1 and engine.commit() == 1
   engine.set(0, text("A"))
@@ -23,7 +21,7 @@ test "a transaction sees its own edits, and an abort undoes them" with Drive = e
 }
 
 test "an ordered commit doesn't wait, and a durable one doesn't flush"
-    with Drive = empty_drive(4, 8) {
+    with Drive = empty_drive(small) {
   var engine = Engine.open()
   Drive.waits = 0
   for _ in 0..3 {
@@ -39,7 +37,7 @@ test "an ordered commit doesn't wait, and a durable one doesn't flush"
 }
 
 test "a freed page is passed over while there's another, and then waited for"
-    with Drive = empty_drive(2, 8) {
+    with Drive = empty_drive(two_pages) {
   var engine = Engine.open()
   expect engine.add(text("a")) == 0 and engine.commit() == 1
   engine.free(0)
@@ -48,7 +46,8 @@ test "a freed page is passed over while there's another, and then waited for"
   expect engine.add(text("d")) fails Refusal.full
 }
 
-test "a page that the open transaction frees isn't free for it" with Drive = empty_drive(1, 8) {
+test "a page that the open transaction frees isn't free for it"
+    with Drive = empty_drive(Layout { pages: 1, log_blocks: 8 }) {
   var engine = Engine.open()
   expect engine.add(text("a")) == 0 and engine.commit() == 1
   engine.free(0)
@@ -58,7 +57,7 @@ test "a page that the open transaction frees isn't free for it" with Drive = emp
 }
 
 test "a put fills any page, add passes over it, and an abort undoes it"
-    with Drive = empty_drive(4, 8) {
+    with Drive = empty_drive(small) {
   var engine = Engine.open()
   Drive.waits = 0
   engine.put(1, text("a"))
@@ -76,7 +75,7 @@ test "a put fills any page, add passes over it, and an abort undoes it"
 }
 
 test "a put waits for a freed page, and the transaction's other edits stay"
-    with Drive = drive_with_room(30) {
+    with Drive = empty_drive(Layout { ..two_pages, record_bytes: 30 }) {
   var engine = Engine.open()
   expect engine.add(text("a")) == 0 and engine.commit() == 1
   engine.free(0)
@@ -90,7 +89,8 @@ test "a put waits for a freed page, and the transaction's other edits stay"
     and engine.all_records() == ["1: r"]
 }
 
-test "a put replaces a page that the open transaction freed" with Drive = empty_drive(1, 8) {
+test "a put replaces a page that the open transaction freed"
+    with Drive = empty_drive(Layout { pages: 1, log_blocks: 8 }) {
   var engine = Engine.open()
   Drive.waits = 0
   expect engine.add(text("a")) == 0 and engine.commit() == 1
@@ -100,7 +100,8 @@ test "a put replaces a page that the open transaction freed" with Drive = empty_
   expect engine.journal.held_pages() == 1 and Drive.waits == 0
 }
 
-test "a transaction may fill the log, but not exceed it" with Drive = empty_drive(2, 2) {
+test "a transaction may fill the log, but not exceed it"
+    with Drive = empty_drive(Layout { pages: 2, log_blocks: 2 }) {
   var engine = Engine.open()
   large = text("x".repeat(4080))
   expect engine.add(large) == 0 and engine.add(large) == 1 and engine.commit() == 1
@@ -115,7 +116,10 @@ test "a transaction may fill the log, but not exceed it" with Drive = empty_driv
 // Fills a new store in one transaction, by adds or by puts to its highest pages. Returns how many
 // blocks that took in the log, and how many were sent in all.
 fn cost_of_filling(count: Size, uses_put: Bool) -> (Int, Int) {
-  with Drive = FakeDrive { ..empty_drive(70_000, 8), keeps_history: false } {
+  with Drive = FakeDrive {
+    ..empty_drive(Layout { pages: 70_000, log_blocks: 8 }),
+    keeps_history: false,
+  } {
     var engine = Engine.open()
     for n in 0..count {
       if uses_put { engine.put(69_999 - 3 * n, text("{n}")) } else { _ = engine.add(text("{n}")) }
@@ -135,7 +139,8 @@ test "filling a new store by put costs no more than by add, however high the pag
   expect by_put.0 <= by_add.0 and by_put.1 <= by_add.1
 }
 
-test "checkpoints keep up in the background, so that nobody waits" with Drive = empty_drive(1, 16) {
+test "checkpoints keep up in the background, so that nobody waits"
+    with Drive = empty_drive(Layout { pages: 1, log_blocks: 16 }) {
   var engine = Engine.open()
   _ = engine.add(text(""))
   Drive.waits = 0
@@ -148,7 +153,7 @@ test "checkpoints keep up in the background, so that nobody waits" with Drive = 
   expect Drive.waits == 0 and engine.get(0) == text("99")
 }
 
-test "a closed store opens with all of its transactions" with Drive = empty_drive(4, 8) {
+test "a closed store opens with all of its transactions" with Drive = empty_drive(small) {
   var engine = Engine.open()
   expect engine.add(text("a")) == 0 and engine.commit() == 1
   engine.set(0, text("b"))
@@ -166,7 +171,10 @@ test "a closed store opens with all of its transactions" with Drive = empty_driv
 test "a checkpoint of a whole default log writes every page that was replaced" {
   set_time_limit(120s)
   (count, per_transaction, is_cut_off) = (2048, each(1, 2048), each(false, true))
-  with Drive = FakeDrive { ..empty_drive(count, count), keeps_history: false } {
+  with Drive = FakeDrive {
+    ..empty_drive(Layout { pages: count, log_blocks: count }),
+    keeps_history: false,
+  } {
     var engine = Engine.open()
     for _ in 0..count { _ = engine.add(text("old")) }
     _ = engine.commit()
@@ -187,7 +195,7 @@ test "a checkpoint of a whole default log writes every page that was replaced" {
 
 test "after a refused write nothing more is sent, and the failure is reported" {
   refused = each(0..10)
-  with Drive = FakeDrive { ..empty_drive(2, 2), refuses: refused } {
+  with Drive = FakeDrive { ..empty_drive(Layout { pages: 2, log_blocks: 2 }), refuses: refused } {
     var durable = 0
     expect replace_a_page(edit durable) fails DriveError { message: "refused" }
     expect Drive.history.size == refused
@@ -217,7 +225,7 @@ fn replace_a_page(edit durable: Int) {
 
 test "a logged transaction that doesn't fit the pages in use is reported as damage" {
   (page, page_edit) = each((0, Edit.add([1])), (1, Edit.replace([1])), (1, Edit.free))
-  with Drive = empty_drive(2, 4) {
+  with Drive = empty_drive(Layout { pages: 2, log_blocks: 4 }) {
     var engine = Engine.open()
     expect engine.add([1]) == 0 and engine.commit() == 1
     engine.close()
@@ -234,15 +242,11 @@ test "a logged transaction whose records don't add up is reported as damage" {
     (Mark { number: 2, position: 9 }, Mark { number: 2, position: 9 }),
   )
   layout = Layout { pages: 2, log_blocks: 4, record_bytes: 50 }
-  with Drive = FakeDrive.holding(empty_store_header(layout)) {
+  with Drive = empty_drive(layout) {
     var journal = copy Engine.open().journal
     journal.append(journal.prepare(Map(), Batch { texts: [[1]], span: Span { first, next } }))
     expect Engine.open() fails Damage.impossible_entry(1)
   }
-}
-
-fn drive_with_room(record_bytes: Room, log_blocks: BlockCount = 8) -> FakeDrive {
-  FakeDrive.holding(empty_store_header(Layout { pages: 2, log_blocks, record_bytes }))
 }
 
 fn Engine.all_records(self) -> List<Text> {
@@ -257,7 +261,7 @@ fn Engine.all_records(self) -> List<Text> {
 }
 
 test "an append drops the fewest records that make room, and an abort brings them back"
-    with Drive = drive_with_room(30) {
+    with Drive = empty_drive(Layout { ..two_pages, record_bytes: 30 }) {
   var engine = Engine.open()
   for n, contents in ["ab", "cd", "ef"] { expect engine.append_record(text(contents)) == n + 1 }
   expect engine.has_uncommitted_edits() and engine.commit() == 1
@@ -270,7 +274,7 @@ test "an append drops the fewest records that make room, and an abort brings the
 }
 
 test "a transaction's own records may fill the room, but not exceed it"
-    with Drive = drive_with_room(20) {
+    with Drive = empty_drive(Layout { ..two_pages, record_bytes: 20 }) {
   var engine = Engine.open()
   expect engine.append_record(text("old")) == 1 and engine.commit() == 1
   expect engine.append_record(text("ab")) == 2
@@ -280,7 +284,8 @@ test "a transaction's own records may fill the room, but not exceed it"
   expect Engine.open().all_records() == ["2: ab", "3: cd"]
 }
 
-test "a transaction's records have to fit in the log" with Drive = drive_with_room(10_000, 1) {
+test "a transaction's records have to fit in the log"
+    with Drive = empty_drive(Layout { pages: 2, log_blocks: 1, record_bytes: 10_000 }) {
   var engine = Engine.open()
   expect engine.append_record(text("x".repeat(4000))) == 1 and engine.commit() == 1
   expect engine.append_record(text("x".repeat(4080))) == 2
@@ -289,8 +294,8 @@ test "a transaction's records have to fit in the log" with Drive = drive_with_ro
 
 // Commits 6,000 readings with the default log, and returns how many blocks that sent.
 fn blocks_sent(record_bytes: Room, uses_pages: Bool = false) -> Int {
-  header = empty_store_header(Layout { pages: 16_384, log_blocks: 2048, record_bytes })
-  with Drive = FakeDrive { ..FakeDrive.holding(header), keeps_history: false, eagerness: 0.9 } {
+  layout = Layout { pages: 16_384, log_blocks: 2048, record_bytes }
+  with Drive = FakeDrive { ..empty_drive(layout, eagerness: 0.9), keeps_history: false } {
     var engine = Engine.open()
     for _ in 0..6000 {
       reading = text("x".repeat(40))
@@ -311,7 +316,10 @@ test "appending a reading sends the drive fewer blocks than adding it, full or n
 }
 
 test "opening reads none of the records, and rolling reads each block once"
-    with Drive = FakeDrive { ..drive_with_room(48 * 8400), keeps_history: false } {
+    with Drive = FakeDrive {
+      ..empty_drive(Layout { ..two_pages, record_bytes: 48 * 8400 }),
+      keeps_history: false,
+    } {
   var engine = Engine.open()
   for _ in 0..100 { commit_readings(edit engine, 84) }
   engine.close()
@@ -334,7 +342,7 @@ fn commit_readings(edit engine: Engine, count: Int) {
 
 test "a checkpoint's note takes one block, however large the store" {
   layout = Layout { pages: each(2, 100_000), log_blocks: 8, record_bytes: each(0, 9000) }
-  with Drive = FakeDrive.holding(empty_store_header(layout)) {
+  with Drive = empty_drive(layout) {
     var engine = Engine.open()
     for _ in 0..3 {
       _ = engine.add(text("a")) catch Refusal.full { 0 }

@@ -1,7 +1,9 @@
 // A drive in memory for tests, which lands a write only when it's told to or waited for. It keeps
 // its whole history, so that a test can cut the power at any moment of a run.
 import random
+import ./checkpoints { empty_store_header }
 import ./drive { Address, Drive, DriveError, Tag, block_bytes }
+import ./layout { Layout }
 
 pub type Blocks = Map<Address, Frozen<List<u8>>>
 
@@ -71,6 +73,11 @@ pub fn FakeDrive.holding(bytes: [u8]) -> FakeDrive {
   var safe = Blocks()
   for block in bytes.chunks(block_bytes) { safe[safe.size] = Frozen.of(copy block) }
   FakeDrive { now: Snapshot { safe } }
+}
+
+// A store that has just been created.
+pub fn empty_drive(layout: Layout, eagerness: F64 = 0.0, seed: Int = 0) -> FakeDrive {
+  FakeDrive { ..FakeDrive.holding(empty_store_header(layout)), eagerness, rng: random.new(seed) }
 }
 
 // Lands the pending writes that are chosen, and has the next notices announce them.

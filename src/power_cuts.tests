@@ -1,11 +1,11 @@
 // Runs the engine beside a plain model, and cuts the power at every moment of the run.
 import bytes as binary
 import random
-import ./checkpoints { Checkpoint, empty_store_header }
+import ./checkpoints { Checkpoint }
 import ./drive { Address, Drive, block_bytes }
 import ./engine { Engine, Refusal }
 import ./entries
-import ./fake_drive { FakeDrive, Fate, Snapshot, Write }
+import ./fake_drive { FakeDrive, Fate, Snapshot, Write, empty_drive }
 import ./layout { CheckpointCopy, Layout, Page, segment_bytes }
 import ./records { Segment }
 import ./recovery { Damage }
@@ -50,18 +50,28 @@ fn contents(kind: u8, number: Int, step: Int, is_large: Bool) -> List<u8> {
   bytes
 }
 
-fn expect_store(engine: Engine, model: Model, expected: Store) {
-  var pages = Pages()
+// Each page and record is as expected. With `allows_damage`, it may be reported as damaged instead.
+fn expect_store(engine: Engine, model: Model, expected: Store, allows_damage: Bool = false) {
+  expect expected.pages.all((page, _) => model.usable.has(page))
   for page in model.usable {
-    if engine.get(page) is some(found) { pages[page] = found }
+    found = engine.get(page) catch Damage.bad_page(_) {
+      expect allows_damage
+      continue
+    }
+
+    expect found == expected.pages.get(page)
   }
 
-  expect pages == expected.pages
+  expect_records(engine, expected, allows_damage)
+}
+
+fn expect_records(engine: Engine, expected: Store, allows_damage: Bool) {
   var cursor = engine.cursor(0)
   expect cursor.number == expected.dropped + 1
   expect engine.span().next.number == expected.records.size + 1
   for text in expected.records[expected.dropped..] {
-    expect engine.next_record(edit cursor) == text.value
+    found = engine.next_record(edit cursor)
+    expect found == text.value or (allows_damage and found is none)
   }
 }
 
@@ -213,10 +223,6 @@ fn check_segment_write(layout: Layout, write: Write, safe: Store) {
   expect end - layout.ring_blocks() * segment_bytes <= cost_of(safe.records[..safe.dropped])
 }
 
-fn empty_drive(layout: Layout, eagerness: F64, seed: Int) -> FakeDrive {
-  FakeDrive { ..FakeDrive.holding(empty_store_header(layout)), eagerness, rng: random.new(seed) }
-}
-
 fn any_fate(edit rng: random.Rng) -> Fate {
   match rng.below(4) {
     0 => :lost
@@ -263,7 +269,7 @@ fn short_run(seed: Int) -> List<Instant> {
     :commit,
   ]
   layout = Layout { pages: 2, log_blocks: 5 }
-  run(empty_drive(layout, 0.0, seed), Model(layout), steps)
+  run(empty_drive(layout, seed: seed), Model(layout), steps)
 }
 
 // Cuts the power with each way of giving these fates to the pending writes.
@@ -301,7 +307,7 @@ test "every combination of lost, landed and damaged writes leaves a prefix of th
   steps = transactions.flat_map(edits => edits + [:commit])
   layout = Layout { pages: 2, log_blocks: each(2, 16) }
   damaged = each(Fate.garbled, Fate.torn(0b0000_1111))
-  for instant in run(empty_drive(layout, 0.0, each(0..3)), Model(layout), steps) {
+  for instant in run(empty_drive(layout, seed: each(0..3)), Model(layout), steps) {
     check_pending_writes(layout, instant)
     cut_in_every_way(instant, [:lost, :landed, damaged])
   }
@@ -311,7 +317,7 @@ test "every combination of lost, landed and damaged writes leaves a prefix of th
 test "a transaction of many puts is kept whole or not at all" {
   set_time_limit(120s)
   pages = List.filled_by(600, n => 400 + n)
-  fake = empty_drive(Layout { pages: 1000, log_blocks: 2 }, 0.0, 0)
+  fake = empty_drive(Layout { pages: 1000, log_blocks: 2 })
   sent = with Drive = FakeDrive { ..fake, keeps_history: false } {
     var engine = Engine.open()
     for page in pages { engine.put(page, concat(["{page}"])) }
@@ -339,7 +345,7 @@ test "every combination of lost, landed and damaged writes leaves the records wh
   steps =
     [3000, 40, 4080, 3000, 0, 4080, 3000].flat_map(length => [Step.append(length), Step.commit])
   damaged = each(Fate.garbled, Fate.torn(0b0000_1111), Fate.torn(0b1111_1110))
-  instants = run(empty_drive(layout, 0.0, each(0..3)), Model(layout), steps)
+  instants = run(empty_drive(layout, seed: each(0..3)), Model(layout), steps)
   expect instants.any(
     instant => instant.drive.pending.any(write => write.at >= layout.ring_start())
   )
@@ -384,7 +390,7 @@ test "a store survives one power cut or kill after another, even during recovery
   cut_again_and_again(layout, kill_chance: each(0.0, 0.5), seed: each(0..20))
 }
 
-test "so do its records, whether the ring has one block or several, and is tight or not" {
+test "records survive one power cut or kill after another, in a ring of any size" {
   set_time_limit(120s)
   record_bytes = each(100, segment_bytes, 2 * segment_bytes + 1, 4 * segment_bytes)
   layout = Layout { pages: 4, log_blocks: each(8, 30), record_bytes }
@@ -393,7 +399,7 @@ test "so do its records, whether the ring has one block or several, and is tight
 
 fn cut_again_and_again(layout: Layout, kill_chance: F64, seed: Int) {
   var rng = random.new(seed)
-  var fake = empty_drive(layout, 0.0, 0), model = Model(layout)
+  var fake = empty_drive(layout), model = Model(layout)
   for _ in 0..12 {
     fake.eagerness = rng.float() * 0.6
     fake.rng = random.new(rng.below(1000))
@@ -420,7 +426,7 @@ fn any_length(edit rng: random.Rng) -> Size {
 }
 
 test "a transaction that recovery dropped doesn't come back, even if the one before is redone" {
-  instants = run(empty_drive(small, 0.0, 0), Model(small), [:commit, :add(false), :commit])
+  instants = run(empty_drive(small), Model(small), [:commit, :add(false), :commit])
   cut = instants.first_where(instant => instant.drive.pending.size == 3)
     else panic("no such moment")
   only_second = cut.drive.after_power_cut(n => if n == 0 { :lost } else { :landed })
@@ -512,25 +518,22 @@ fn check_spoiled_drive(layout: Layout, take fake: FakeDrive, model: Model, seen:
 
     var engine = Engine.open()
     expect engine.journal.committed() == kept
-    if layout.record_bytes > 0 { check_damaged_records(edit engine, model.states[kept].value) }
+    if layout.record_bytes > 0 {
+      expect_records(engine, model.states[kept].value, allows_damage: true)
+      expect_appending_to_go_on(edit engine, model.states[kept].value)
+    }
   }
 }
 
-// Each record is damaged or has its own text, and appending goes on until they've all rolled off.
-fn check_damaged_records(edit engine: Engine, kept: Store) {
-  var cursor = engine.cursor(0)
-  expect cursor.number == kept.dropped + 1
-  for text in kept.records[kept.dropped..] {
-    if engine.next_record(edit cursor) is some(found) { expect found == text.value }
-  }
-
+// It goes on until the kept records have all rolled off, damaged or not.
+fn expect_appending_to_go_on(edit engine: Engine, kept: Store) {
   for n in 1..=6 {
     expect engine.append_record(List.filled(2008, u8(n))) == kept.records.size + n
     _ = engine.commit()
   }
 
   engine.close()
-  cursor = engine.cursor(0)
+  var cursor = engine.cursor(0)
   expect cursor.number == kept.records.size + 3
   for n in 3..=6 {
     expect engine.next_record(edit cursor) == List.filled(2008, u8(n))
@@ -553,28 +556,13 @@ test "whichever block is spoiled at any moment, a loss that the log shows is ref
   }
 }
 
-// Each page and record is as the last transaction kept left it, or is reported as damaged.
-fn expect_store_or_damage(engine: Engine, model: Model, expected: Store) {
-  for page in model.usable {
-    found = engine.get(page) catch Damage.bad_page(_) { continue }
-    expect found == expected.pages.get(page)
-  }
-
-  var cursor = engine.cursor(0)
-  expect cursor.number == expected.dropped + 1
-  expect engine.span().next.number == expected.records.size + 1
-  for text in expected.records[expected.dropped..] {
-    if engine.next_record(edit cursor) is some(found) { expect found == text.value }
-  }
-}
-
 // The later run takes the numbers of any transactions that were dropped.
 fn expect_whole_now_and_later(take engine: Engine, model: Model) {
   kept = model.states[engine.journal.committed()].value
-  expect_store_or_damage(engine, model, kept)
+  expect_store(engine, model, kept, allows_damage: true)
   while engine.journal.committed() < model.states.size { _ = engine.commit() }
   engine.close()
-  expect_store_or_damage(Engine.open(), model, kept)
+  expect_store(Engine.open(), model, kept, allows_damage: true)
 }
 
 fn is_in_checkpoint(layout: Layout, at: Int) -> Bool { 0 < at < layout.log_start() }
@@ -638,21 +626,20 @@ FlakyDrive is Drive {
   }
 }
 
-// Opening either keeps all that it would have if every read worked, or names the block.
-fn opens_in_full(layout: Layout, model: Model, kept: Int, bad: Address) -> Bool {
+type Opening = opened(Engine) | refused(unreadable: Address)
+
+// A refusal has to name a block that can't be read. Only one that comes before the log may be said
+// to shut the store for good.
+fn try_opening(layout: Layout) -> Opening {
   engine = Engine.open() catch e {
     match e {
-      Damage(:unreadable_block(at)) => expect at == bad and at >= layout.log_start()
-      Unreadable(block) => expect block.at == bad and bad < layout.log_start()
+      Damage(:unreadable_block(at)) if at >= layout.log_start() => return :refused(at)
+      Unreadable(block) if block.at < layout.log_start() => return :refused(block.at)
       else => fail e
     }
-
-    return false
   }
 
-  expect engine.journal.committed() == kept
-  expect_whole_now_and_later(engine, model)
-  true
+  :opened(engine)
 }
 
 test "after any power cut, no unreadable block costs a transaction until that's accepted" {
@@ -664,7 +651,14 @@ test "after any power cut, no unreadable block costs a transaction until that's 
     kept = with Drive = copy cut { Engine.open().journal.committed() }
     for at in 1..layout.total_blocks() {
       with Drive = FakeDrive { ..cut, unreadable: at } {
-        if opens_in_full(layout, instant.model, kept, at) { continue }
+        opening = try_opening(layout)
+        if opening is :opened(engine) {
+          expect engine.journal.committed() == kept
+          expect_whole_now_and_later(engine, instant.model)
+          continue
+        }
+
+        expect opening is :refused(named) and named == at
         expect Drive.history.is_empty()
         if is_in_checkpoint(layout, at) {
           expect checkpoint_is_torn(layout, cut)
@@ -678,7 +672,7 @@ test "after any power cut, no unreadable block costs a transaction until that's 
   }
 }
 
-test "nor does a read that fails just once, whichever it is" {
+test "after any power cut, no read that fails just once costs a transaction" {
   set_time_limit(120s)
   var rng = random.new(each(0..3))
   layout = each(small, small_with_room)
@@ -687,21 +681,12 @@ test "nor does a read that fails just once, whichever it is" {
     (kept, reads) = count_opening_reads(cut)
     for failing in 1..=reads {
       with Drive = copy cut {
-        has_opened = with Drive = FlakyDrive { failing } { is_opened() }
+        has_opened = with Drive = FlakyDrive { failing } { try_opening(layout) is :opened(_) }
         if not has_opened { expect Drive.history.is_empty() }
         expect open_and_check(instant.model).journal.committed() == kept
       }
     }
   }
-}
-
-fn is_opened() -> Bool {
-  _ = Engine.open() catch e {
-    expect e is Damage(:unreadable_block(_)) | Unreadable(_)
-    return false
-  }
-
-  true
 }
 
 test "a power cut while opening mends the log costs nothing" {
@@ -715,7 +700,7 @@ test "a power cut while opening mends the log costs nothing" {
     // Opening ends its reads with a search of the whole log, kept entries and all.
     with Drive = copy cut {
       failing = reads - rng.below(layout.log_blocks)
-      with Drive = FlakyDrive { failing } { expect is_opened() }
+      with Drive = FlakyDrive { failing } { expect try_opening(layout) is :opened(_) }
       for drive in Drive.history {
         expect kept_after_cut(Instant { ..instant, drive }, _ => any_fate(edit rng)) == kept
       }

@@ -1,9 +1,8 @@
 import sim
 import sockets { FakeSignals, Signals }
 import system { FakeStdin, Stdout }
-import ./checkpoints { empty_store_header }
 import ./drive { Drive, Tag }
-import ./fake_drive { FakeDrive }
+import ./fake_drive { empty_drive }
 import ./layout { Layout }
 import ./shutdown { watching_signals }
 
@@ -70,7 +69,7 @@ test "however slow its input and its reader are, a session keeps listening to th
   }
 
   reader = SlowReader { pauses: exchanges.map(exchange => exchange.before_reply) }
-  fake = FakeDrive.holding(empty_store_header(Layout { pages: 2, log_blocks: 16, record_bytes: 9 }))
+  fake = empty_drive(Layout { pages: 2, log_blocks: 16, record_bytes: 9 })
   with Stdin = take input, Stdout = take reader, Drive = take fake {
     with Drive = WatchedDrive { listened_at: Clock.monotonic() } {
       var engine = Engine.open()
