@@ -1,21 +1,21 @@
 // Runs the engine beside a plain model, and cuts the power at every moment of the run.
 import bytes as binary
 import random
-import ./checkpoints { Checkpoint }
-import ./drive { Address, Drive, block_bytes }
-import ./engine { Engine, Refusal }
-import ./entries
-import ./fake_drive { FakeDrive, Fate, Snapshot, Write, empty_drive }
-import ./layout { CheckpointCopy, Layout, Page, segment_bytes }
-import ./records { Segment }
-import ./recovery { Damage }
-import ./sealed { Unreadable }
+import /src/checkpoints { Checkpoint }
+import /src/drive { Drive, block_bytes }
+import /src/engine { Engine, Refusal }
+import /src/entries
+import /src/fake_drive { FakeDrive, Fate, Snapshot, Write, empty_drive }
+import /src/layout { Layout, Page, segment_bytes }
+import /src/records { Segment }
+import /src/recovery { Damage }
+import /src/sealed
 
-type Pages = Map<Size, List<u8>>
-type Slot = Int where 0 <= it < 4
-type Length = Int where 0 <= it <= 4080
+pub type Pages = Map<Size, List<u8>>
+pub type Slot = Int where 0 <= it < 4
+pub type Length = Int where 0 <= it <= 4080
 
-type Step =
+pub type Step =
   | add(is_large: Bool)
   | set(Slot, is_large: Bool)
   | put(Slot, is_large: Bool)
@@ -26,21 +26,21 @@ type Step =
   | abort
 
 // The pages, and every record that has been appended, of which the first `dropped` have rolled off.
-data Store { pages: Pages = Pages(), records: List<Frozen<List<u8>>> = [], dropped: Int = 0 }
+pub data Store { pages: Pages = Pages(), records: List<Frozen<List<u8>>> = [], dropped: Int = 0 }
 
 fn cost_of(texts: [Frozen<List<u8>>]) -> Int { texts.sum(text => text.value.size + 8) }
 
 // What a user knows: the store after each transaction, and which was last called durable.
-data Model {
+pub data Model {
   usable: List<Page>,  // The steps only touch these. Any others are in use from the start.
   states: List<Frozen<Store>> = [Frozen.of(Store {})],
   promised: Int = 0,
 }
 
-fn Model.new(layout: Layout) -> Model { Model { usable: List.filled_by(layout.pages, n => n) } }
+pub fn Model.new(layout: Layout) -> Model { Model { usable: List.filled_by(layout.pages, n => n) } }
 
 // A moment at which the power could fail.
-data Instant { drive: Snapshot, model: Model }
+pub data Instant { drive: Snapshot, model: Model }
 
 // Contents begin with how they were written, by which transaction, and in which step. Large ones
 // reach every sector of a block, and differ from the others in each, so that any tear shows.
@@ -51,7 +51,7 @@ fn contents(kind: u8, number: Int, step: Int, is_large: Bool) -> List<u8> {
 }
 
 // Each page and record is as expected. With `allows_damage`, it may be reported as damaged instead.
-fn expect_store(engine: Engine, model: Model, expected: Store, allows_damage: Bool = false) {
+pub fn expect_store(engine: Engine, model: Model, expected: Store, allows_damage: Bool = false) {
   expect expected.pages.all((page, _) => model.usable.has(page))
   for page in model.usable {
     found = engine.get(page) catch Damage.bad_page(_) {
@@ -65,7 +65,7 @@ fn expect_store(engine: Engine, model: Model, expected: Store, allows_damage: Bo
   expect_records(engine, expected, allows_damage)
 }
 
-fn expect_records(engine: Engine, expected: Store, allows_damage: Bool) {
+pub fn expect_records(engine: Engine, expected: Store, allows_damage: Bool) {
   var cursor = engine.cursor(0)
   expect cursor.number == expected.dropped + 1
   expect engine.span().next.number == expected.records.size + 1
@@ -76,7 +76,7 @@ fn expect_records(engine: Engine, expected: Store, allows_damage: Bool) {
 }
 
 // Opens the store, and checks that it holds a prefix with every transaction that was promised.
-fn open_and_check(model: Model) -> Engine {
+pub fn open_and_check(model: Model) -> Engine {
   engine = Engine.open()
   kept = engine.journal.committed()
   expect model.promised <= kept < model.states.size
@@ -160,7 +160,7 @@ fn note_history(edit instants: List<Instant>, edit fake: FakeDrive, model: Model
 }
 
 // Opens the store, takes the steps and closes it. Returns every moment of that, recovery included.
-fn run(take fake: FakeDrive, take model: Model, steps: [Step]) -> List<Instant> {
+pub fn run(take fake: FakeDrive, take model: Model, steps: [Step]) -> List<Instant> {
   var instants = List<Instant>()
   var engine = with Drive = edit fake { open_and_check(model) }
   note_history(edit instants, edit fake, model)
@@ -188,7 +188,7 @@ fn run(take fake: FakeDrive, take model: Model, steps: [Step]) -> List<Instant> 
   instants
 }
 
-fn kept_after_cut(instant: Instant, fate: fn(Int) -> Fate) -> Int {
+pub fn kept_after_cut(instant: Instant, fate: fn(Int) -> Fate) -> Int {
   with Drive = instant.drive.after_power_cut(fate) {
     open_and_check(instant.model).journal.committed()
   }
@@ -196,7 +196,7 @@ fn kept_after_cut(instant: Instant, fate: fn(Int) -> Fate) -> Int {
 
 // Checks each write to a page or the ring that's on its way, against what's kept if nothing more
 // lands.
-fn check_pending_writes(layout: Layout, instant: Instant) {
+pub fn check_pending_writes(layout: Layout, instant: Instant) {
   safe = kept_after_cut(instant, _ => :lost)
   for write in instant.drive.pending.filter(write => write.at >= layout.pages_start()) {
     if write.at >= layout.ring_start() {
@@ -223,7 +223,7 @@ fn check_segment_write(layout: Layout, write: Write, safe: Store) {
   expect end - layout.ring_blocks() * segment_bytes <= cost_of(safe.records[..safe.dropped])
 }
 
-fn any_fate(edit rng: random.Rng) -> Fate {
+pub fn any_fate(edit rng: random.Rng) -> Fate {
   match rng.below(4) {
     0 => :lost
     1 => :landed
@@ -233,8 +233,8 @@ fn any_fate(edit rng: random.Rng) -> Fate {
 }
 
 // The log has room for the largest transaction that the steps can make.
-const small = Layout { pages: 4, log_blocks: 4 }
-const small_with_room = Layout { pages: 4, log_blocks: 6, record_bytes: 2 * segment_bytes }
+pub const small = Layout { pages: 4, log_blocks: 4 }
+pub const small_with_room = Layout { pages: 4, log_blocks: 6, record_bytes: 2 * segment_bytes }
 
 test "any steps survive a power cut at any moment" (steps: [Step; 14], seed: u8, is_eager: Bool) {
   var rng = random.new(seed)
@@ -367,7 +367,7 @@ test "what's kept after a kill survives a power cut, though it was still in the 
   }
 }
 
-fn any_step(edit rng: random.Rng, layout: Layout) -> Step {
+pub fn any_step(edit rng: random.Rng, layout: Layout) -> Step {
   if layout.record_bytes > 0 and rng.chance(0.4) {
     return :append(if rng.chance(0.2) { 4024 } else { rng.below(min(layout.record_bytes, 4081)) })
   }
@@ -463,254 +463,5 @@ test "a checkpoint of several blocks survives a power cut, and then one during r
     cut = instant.drive.after_power_cut(_ => any_fate(edit rng))
     again = run(cut, instant.model, [])
     _ = kept_after_cut(again[rng.below(again.size)], _ => any_fate(edit rng))
-  }
-}
-
-// A transaction's entry as the drive saw it, and how many transactions it had announced by then.
-data SeenEntry { number: Int, writes: List<Write> = [], announced: Int }
-
-fn entries_seen(layout: Layout, instants: [Instant]) -> List<SeenEntry> {
-  var seen = List<SeenEntry>()
-  for instant in instants {
-    pending = instant.drive.pending
-    write = pending.last() else continue
-    is_new = not seen.any(entry => entry.writes.has(write))
-    if not (is_new and layout.log_start() <= write.at < layout.pages_start()) { continue }
-
-    number = instant.model.states.size - 1
-    if seen.size < number {
-      announced = seen.count(entry => entry.writes.all(sent => tag_of(sent) < tag_of(pending[0])))
-      seen.push(SeenEntry { number, announced })
-    }
-
-    seen[number - 1].writes.push(write)
-  }
-
-  seen
-}
-
-fn tag_of(write: Write) -> Int { write.tag else panic("an earlier run sent this write") }
-
-fn SeenEntry.is_whole(self, layout: Layout) -> Bool {
-  position = @writes[0].at - layout.log_start()
-  entries.read(layout, position) is some((entry, _)) and entry.number == @number
-}
-
-fn is_noted_in_checkpoint(layout: Layout, number: Int) -> Bool {
-  CheckpointCopy.all.any(
-    which => checkpoints.read(layout, which) is some(saved) and saved.durable >= number
-  )
-}
-
-// The store is refused just if an entry that's still whole came after a lost transaction's notices,
-// or a checkpoint had noted that transaction.
-fn check_spoiled_drive(layout: Layout, take fake: FakeDrive, model: Model, seen: [SeenEntry]) {
-  with Drive = take fake {
-    // The spoiled block may be in one copy of the checkpoint, while the cut tore the other.
-    recovered = recovery.recover() catch Damage.no_checkpoint { return }
-    kept = recovered.checkpoint.last + recovered.kept.size
-    if seen.any(entry => entry.announced > kept and entry.is_whole(layout))
-        or is_noted_in_checkpoint(layout, kept + 1) {
-      expect Engine.open() fails Damage.lost_transaction(first) and first == kept + 1
-      expect Drive.history.is_empty()
-      expect Engine.open(accepts_loss: true).journal.committed() == kept
-    }
-
-    var engine = Engine.open()
-    expect engine.journal.committed() == kept
-    if layout.record_bytes > 0 {
-      expect_records(engine, model.states[kept].value, allows_damage: true)
-      expect_appending_to_go_on(edit engine, model.states[kept].value)
-    }
-  }
-}
-
-// It goes on until the kept records have all rolled off, damaged or not.
-fn expect_appending_to_go_on(edit engine: Engine, kept: Store) {
-  for n in 1..=6 {
-    expect engine.append_record(List.filled(2008, u8(n))) == kept.records.size + n
-    _ = engine.commit()
-  }
-
-  engine.close()
-  var cursor = engine.cursor(0)
-  expect cursor.number == kept.records.size + 3
-  for n in 3..=6 {
-    expect engine.next_record(edit cursor) == List.filled(2008, u8(n))
-  }
-}
-
-test "whichever block is spoiled at any moment, a loss that the log shows is refused" {
-  set_time_limit(120s)
-  var rng = random.new(each(0..12))
-  layout = each(small, Layout { ..small, log_blocks: 13 }, small_with_room)
-  fake = empty_drive(layout, each(0.0, 0.5), rng.below(1000))
-  instants = run(fake, Model(layout), List.filled_by(50, _ => any_step(edit rng, layout)))
-  seen = entries_seen(layout, instants)
-  for instant in instants {
-    for at in 1..layout.total_blocks() {
-      var cut = instant.drive.after_power_cut(_ => any_fate(edit rng))
-      cut.spoil(at, rng.below(32))
-      check_spoiled_drive(layout, cut, instant.model, seen)
-    }
-  }
-}
-
-// The later run takes the numbers of any transactions that were dropped.
-fn expect_whole_now_and_later(take engine: Engine, model: Model) {
-  kept = model.states[engine.journal.committed()].value
-  expect_store(engine, model, kept, allows_damage: true)
-  while engine.journal.committed() < model.states.size { _ = engine.commit() }
-  engine.close()
-  expect_store(Engine.open(), model, kept, allows_damage: true)
-}
-
-fn is_in_checkpoint(layout: Layout, at: Int) -> Bool { 0 < at < layout.log_start() }
-
-// Some moments of a random run, and then of recovering from a power cut at each of those.
-fn moments_with_recoveries(layout: Layout, edit rng: random.Rng) -> List<Instant> {
-  fake = empty_drive(layout, rng.float() * 0.6, rng.below(1000))
-  instants = run(fake, Model(layout), List.filled_by(30, _ => any_step(edit rng, layout)))
-  var moments = copy instants
-  for instant in instants.filter(_ => rng.chance(0.25)) {
-    moments.append(run(instant.drive.after_power_cut(_ => any_fate(edit rng)), instant.model, []))
-  }
-
-  moments
-}
-
-test "no power cut and one spoiled block show half a transaction, in the next run or later" {
-  set_time_limit(120s)
-  var rng = random.new(each(0..8))
-  layout = each(small, Layout { ..small, log_blocks: 13 }, small_with_room)
-  for instant in moments_with_recoveries(layout, edit rng) {
-    cut = instant.drive.after_power_cut(_ => any_fate(edit rng))
-    for at in 1..layout.total_blocks() {
-      with Drive = copy cut {
-        Drive.spoil(at, rng.below(32))
-        engine = Engine.open() catch Damage(damage) {
-          expect Drive.history.is_empty()
-          if damage is :lost_transaction(first) {
-            expect Engine.open(accepts_loss: true).journal.committed() == first - 1
-            expect Engine.open().journal.committed() == first - 1
-          } else {
-            // The block is in one copy of the checkpoint, and the cut tore the other.
-            expect damage is :no_checkpoint and is_in_checkpoint(layout, at)
-            expect checkpoint_is_torn(layout, cut)
-          }
-
-          continue
-        }
-
-        expect_whole_now_and_later(engine, instant.model)
-      }
-    }
-  }
-}
-
-fn checkpoint_is_torn(layout: Layout, fake: FakeDrive) -> Bool {
-  with Drive = copy fake {
-    CheckpointCopy.all.any(which => checkpoints.read(layout, which) is none)
-  }
-}
-
-// Fails one read, and then works again.
-type FlakyDrive { failing: Int?, reads: Int = 0 }
-
-FlakyDrive is Drive {
-  forward write, notices, flush
-
-  fn read(edit self, at: Address) -> List<u8>? {
-    @reads += 1
-    if @failing == @reads { none } else { Drive.read(at) }
-  }
-}
-
-type Opening = opened(Engine) | refused(unreadable: Address)
-
-// A refusal has to name a block that can't be read. Only one that comes before the log may be said
-// to shut the store for good.
-fn try_opening(layout: Layout) -> Opening {
-  engine = Engine.open() catch e {
-    match e {
-      Damage(:unreadable_block(at)) if at >= layout.log_start() => return :refused(at)
-      Unreadable(block) if block.at < layout.log_start() => return :refused(block.at)
-      else => fail e
-    }
-  }
-
-  :opened(engine)
-}
-
-test "after any power cut, no unreadable block costs a transaction until that's accepted" {
-  set_time_limit(120s)
-  var rng = random.new(each(0..6))
-  layout = each(small, Layout { ..small, log_blocks: 13 }, small_with_room)
-  for instant in moments_with_recoveries(layout, edit rng) {
-    cut = instant.drive.after_power_cut(_ => any_fate(edit rng))
-    kept = with Drive = copy cut { Engine.open().journal.committed() }
-    for at in 1..layout.total_blocks() {
-      with Drive = FakeDrive { ..cut, unreadable: at } {
-        opening = try_opening(layout)
-        if opening is :opened(engine) {
-          expect engine.journal.committed() == kept
-          expect_whole_now_and_later(engine, instant.model)
-          continue
-        }
-
-        expect opening is :refused(named) and named == at
-        expect Drive.history.is_empty()
-        if is_in_checkpoint(layout, at) {
-          expect checkpoint_is_torn(layout, cut)
-          continue
-        }
-
-        accepted = Engine.open(accepts_loss: true).journal.committed()
-        expect accepted <= kept and Engine.open().journal.committed() == accepted
-      }
-    }
-  }
-}
-
-test "after any power cut, no read that fails just once costs a transaction" {
-  set_time_limit(120s)
-  var rng = random.new(each(0..3))
-  layout = each(small, small_with_room)
-  for instant in moments_with_recoveries(layout, edit rng) {
-    cut = instant.drive.after_power_cut(_ => any_fate(edit rng))
-    (kept, reads) = count_opening_reads(cut)
-    for failing in 1..=reads {
-      with Drive = copy cut {
-        has_opened = with Drive = FlakyDrive { failing } { try_opening(layout) is :opened(_) }
-        if not has_opened { expect Drive.history.is_empty() }
-        expect open_and_check(instant.model).journal.committed() == kept
-      }
-    }
-  }
-}
-
-test "a power cut while opening mends the log costs nothing" {
-  set_time_limit(120s)
-  var rng = random.new(each(0..3))
-  layout = Layout { ..small, log_blocks: 13 }
-  for instant in moments_with_recoveries(layout, edit rng) {
-    cut = instant.drive.after_power_cut(_ => any_fate(edit rng))
-    (kept, reads) = count_opening_reads(cut)
-
-    // Opening ends its reads with a search of the whole log, kept entries and all.
-    with Drive = copy cut {
-      failing = reads - rng.below(layout.log_blocks)
-      with Drive = FlakyDrive { failing } { expect try_opening(layout) is :opened(_) }
-      for drive in Drive.history {
-        expect kept_after_cut(Instant { ..instant, drive }, _ => any_fate(edit rng)) == kept
-      }
-    }
-  }
-}
-
-// Returns the last transaction that opening keeps, and how many reads it makes.
-fn count_opening_reads(fake: FakeDrive) -> (Int, Int) {
-  with Drive = copy fake {
-    with Drive = FlakyDrive { failing: none } { (Engine.open().journal.committed(), Drive.reads) }
   }
 }
