@@ -3,11 +3,8 @@ import random
 import /src/checkpoints
 import /src/drive { Drive }
 import /src/engine { Engine }
-import /src/entries
 import /src/fake_drive { FakeDrive, empty_drive }
 import /src/layout { CheckpointCopy, Layout }
-import /src/recovery
-import /src/sealed
 import ./model { Instant, Model, any_fate, any_step, expect_store, run }
 
 // Some moments of a random run, and then of recovering from a power cut at each of those.

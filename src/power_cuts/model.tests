@@ -1,10 +1,9 @@
-// Runs the engine beside a plain model, and cuts the power at every moment of the run.
+// Runs the engine beside a plain model, so that the tests in this folder can cut the power at every
+// moment of the run.
 import bytes as binary
 import random
-import /src/checkpoints { Checkpoint }
-import /src/drive { Drive, block_bytes }
+import /src/drive { Drive }
 import /src/engine { Engine, Refusal }
-import /src/entries
 import /src/fake_drive { FakeDrive, Fate, Snapshot, Write, empty_drive }
 import /src/layout { Layout, Page, segment_bytes }
 import /src/records { Segment }
@@ -236,21 +235,8 @@ pub fn any_fate(edit rng: random.Rng) -> Fate {
 pub const small = Layout { pages: 4, log_blocks: 4 }
 pub const small_with_room = Layout { pages: 4, log_blocks: 6, record_bytes: 2 * segment_bytes }
 
-test "any steps survive a power cut at any moment" (steps: [Step; 14], seed: u8, is_eager: Bool) {
-  var rng = random.new(seed)
-  layout = each(small, small_with_room)
-  for instant in run(
-    empty_drive(layout, if is_eager { 0.7 } else { 0.0 }, seed),
-    Model(layout),
-    steps,
-  ) {
-    check_pending_writes(layout, instant)
-    _ = kept_after_cut(instant, _ => any_fate(edit rng))
-  }
-}
-
 // A short run on two pages, which replaces, frees and reuses them, and goes around the log.
-fn short_run(seed: Int) -> List<Instant> {
+pub fn short_run(seed: Int) -> List<Instant> {
   steps: List<Step> = [
     :add(false),
     :commit,
@@ -273,97 +259,9 @@ fn short_run(seed: Int) -> List<Instant> {
 }
 
 // Cuts the power with each way of giving these fates to the pending writes.
-fn cut_in_every_way(instant: Instant, fates: [Fate]) {
+pub fn cut_in_every_way(instant: Instant, fates: [Fate]) {
   for combination in 0..fates.size.pow(instant.drive.pending.size) {
     _ = kept_after_cut(instant, n => fates[combination / fates.size.pow(n) % fates.size])
-  }
-}
-
-test "every combination of lost, landed and damaged writes leaves a prefix" {
-  set_time_limit(120s)
-  damaged = each(Fate.garbled, Fate.torn(0b0000_1111), Fate.torn(0b1111_1110))
-  for instant in short_run(each(0..3)) { cut_in_every_way(instant, [:lost, :landed, damaged]) }
-}
-
-test "every mix of a write's old and new sectors leaves a prefix" {
-  set_time_limit(120s)
-  for instant in short_run(0) {
-    latest = instant.drive.pending.size - 1
-    for sectors in 0..256 {
-      _ = kept_after_cut(instant, n => if n == latest { :torn(u8(sectors)) } else { :landed })
-    }
-  }
-}
-
-// The puts find a page vacant, in use, freed by their own transaction, and freed by the one before.
-test "every combination of lost, landed and damaged writes leaves a prefix of the puts" {
-  set_time_limit(120s)
-  transactions: List<List<Step>> = [
-    [:put(1, true), :add(false)],
-    [:put(1, false), :free(0), :put(0, true)],
-    [:free(1)],
-    [:put(1, true)],
-  ]
-  steps = transactions.flat_map(edits => edits + [:commit])
-  layout = Layout { pages: 2, log_blocks: each(2, 16) }
-  damaged = each(Fate.garbled, Fate.torn(0b0000_1111))
-  for instant in run(empty_drive(layout, seed: each(0..3)), Model(layout), steps) {
-    check_pending_writes(layout, instant)
-    cut_in_every_way(instant, [:lost, :landed, damaged])
-  }
-}
-
-// Its entry only fits in the log because the new pages are listed.
-test "a transaction of many puts is kept whole or not at all" {
-  set_time_limit(120s)
-  pages = List.filled_by(600, n => 400 + n)
-  fake = empty_drive(Layout { pages: 1000, log_blocks: 2 })
-  sent = with Drive = FakeDrive { ..fake, keeps_history: false } {
-    var engine = Engine.open()
-    for page in pages { engine.put(page, concat(["{page}"])) }
-    expect engine.commit() == 1
-    copy Drive.now
-  }
-
-  // The first page, another, the last, or either block of the entry.
-  unlucky = each(0, 300, 599, 600, 601)
-  fate = each(Fate.landed, Fate.lost, Fate.garbled)
-  with Drive = sent.after_power_cut(n => if n == unlucky { fate } else { :landed }) {
-    engine = Engine.open()
-    expect engine.journal.committed() == if fate is :landed { 1 } else { 0 }
-    for page in 0..1000 {
-      is_kept = fate is :landed and pages.has(page)
-      expect engine.get(page) == if is_kept { some(concat(["{page}"])) } else { none }
-    }
-  }
-}
-
-// The ring has two blocks, and these records take it around twice.
-test "every combination of lost, landed and damaged writes leaves the records whole" {
-  set_time_limit(120s)
-  layout = Layout { pages: 1, log_blocks: 4, record_bytes: 2 * segment_bytes }
-  steps =
-    [3000, 40, 4080, 3000, 0, 4080, 3000].flat_map(length => [Step.append(length), Step.commit])
-  damaged = each(Fate.garbled, Fate.torn(0b0000_1111), Fate.torn(0b1111_1110))
-  instants = run(empty_drive(layout, seed: each(0..3)), Model(layout), steps)
-  expect instants.any(
-    instant => instant.drive.pending.any(write => write.at >= layout.ring_start())
-  )
-  for instant in instants {
-    check_pending_writes(layout, instant)
-    cut_in_every_way(instant, [:lost, :landed, damaged])
-  }
-}
-
-// The next run reads the dead one's pending writes as if they had landed, and reports them as kept.
-test "what's kept after a kill survives a power cut, though it was still in the drive's cache" {
-  set_time_limit(120s)
-  killed = short_run(each(0..3)).filter(instant => not instant.drive.pending.is_empty())
-  expect not killed.is_empty()
-  for kill in killed {
-    for instant in run(kill.drive.after_kill(), kill.model, [:commit]) {
-      cut_in_every_way(instant, [:lost, :landed, :garbled])
-    }
   }
 }
 
@@ -381,87 +279,5 @@ pub fn any_step(edit rng: random.Rng, layout: Layout) -> Step {
     13 => :abort
     14..=16 => :put(slot, is_large)
     else => :commit
-  }
-}
-
-test "a store survives one power cut or kill after another, even during recovery" {
-  set_time_limit(120s)
-  layout = Layout { pages: each(4, 12), log_blocks: each(4, 13) }
-  cut_again_and_again(layout, kill_chance: each(0.0, 0.5), seed: each(0..20))
-}
-
-test "records survive one power cut or kill after another, in a ring of any size" {
-  set_time_limit(120s)
-  record_bytes = each(100, segment_bytes, 2 * segment_bytes + 1, 4 * segment_bytes)
-  layout = Layout { pages: 4, log_blocks: each(8, 30), record_bytes }
-  cut_again_and_again(layout, kill_chance: 0.3, seed: each(0..8))
-}
-
-fn cut_again_and_again(layout: Layout, kill_chance: F64, seed: Int) {
-  var rng = random.new(seed)
-  var fake = empty_drive(layout), model = Model(layout)
-  for _ in 0..12 {
-    fake.eagerness = rng.float() * 0.6
-    fake.rng = random.new(rng.below(1000))
-    instants =
-      run(fake, model, List.filled_by(any_length(edit rng), _ => any_step(edit rng, layout)))
-    for instant in instants {
-      check_pending_writes(layout, instant)
-      _ = kept_after_cut(instant, _ => any_fate(edit rng))
-    }
-
-    cut = instants[rng.below(instants.size)]
-    model = cut.model
-    fake = if rng.chance(kill_chance) {
-      cut.drive.after_kill()
-    } else {
-      cut.drive.after_power_cut(_ => any_fate(edit rng))
-    }
-  }
-}
-
-// With no steps, the cut is likely to come during recovery.
-fn any_length(edit rng: random.Rng) -> Size {
-  if rng.chance(0.3) { 0 } else { rng.below(40) }
-}
-
-test "a transaction that recovery dropped doesn't come back, even if the one before is redone" {
-  instants = run(empty_drive(small), Model(small), [:commit, :add(false), :commit])
-  cut = instants.first_where(instant => instant.drive.pending.size == 3)
-    else panic("no such moment")
-  only_second = cut.drive.after_power_cut(n => if n == 0 { :lost } else { :landed })
-  for instant in run(only_second, cut.model, [:commit]) {
-    _ = kept_after_cut(instant, _ => :landed)
-  }
-}
-
-// A store that's full but for these pages.
-fn nearly_full_drive(layout: Layout, vacant: [Page], seed: Int) -> FakeDrive {
-  var in_use = List.filled(layout.pages / 8, u8(255))
-  for page in vacant { in_use[page / 8] ^= u8(1) << (page % 8) }
-  checkpoint = Checkpoint { run: 0, last: 0, log_position: 0, in_use }.seal()
-  expect checkpoint.size == layout.checkpoint_blocks() * block_bytes
-  FakeDrive {
-    ..FakeDrive.holding(concat([layout.label(), checkpoint, checkpoint])),
-    rng: random.new(seed),
-  }
-}
-
-test "a checkpoint of several blocks survives a power cut, and then one during recovery" {
-  set_time_limit(120s)
-  var rng = random.new(each(0..2))
-
-  // Each of the checkpoint's three blocks has the bit of one usable page.
-  layout = Layout { pages: 66_000, log_blocks: 4 }
-  usable: List<Page> = [7, 40_000, 65_999]
-  fill_all: List<Step> = [:add(false), :add(false), :add(false), :commit_durably]
-  steps = fill_all + [:set(0, true), :free(1), :free(2), :commit, :add(false), :commit]
-  for instant in run(nearly_full_drive(layout, usable, rng.below(1000)), Model { usable }, steps) {
-    check_pending_writes(layout, instant)
-    if instant.drive.pending.all(write => write.at >= layout.log_start()) { continue }
-    cut_in_every_way(instant, [:lost, :landed])
-    cut = instant.drive.after_power_cut(_ => any_fate(edit rng))
-    again = run(cut, instant.model, [])
-    _ = kept_after_cut(again[rng.below(again.size)], _ => any_fate(edit rng))
   }
 }

@@ -7,7 +7,6 @@ import /src/entries
 import /src/fake_drive { FakeDrive, Write, empty_drive }
 import /src/layout { CheckpointCopy, Layout }
 import /src/recovery { Damage }
-import /src/sealed
 import ./damage {
   checkpoint_is_torn, expect_whole_now_and_later, is_in_checkpoint, moments_with_recoveries,
 }

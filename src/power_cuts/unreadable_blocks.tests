@@ -1,9 +1,7 @@
 // A power cut, and then a block that can't be read.
 import random
-import /src/checkpoints
 import /src/drive { Address, Drive }
 import /src/engine { Engine }
-import /src/entries
 import /src/fake_drive { FakeDrive }
 import /src/layout { Layout }
 import /src/recovery { Damage }
