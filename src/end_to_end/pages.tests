@@ -1,5 +1,5 @@
 // The requests about pages.
-import server/scenarios { CommandResult, run_command }
+import server/scenarios { CommandResult, run_command, write_file }
 import ./machine { expect_replies, lines, on_empty_machine, replies_to, with_store }
 
 test "each request gets its reply, and the next run finds what was committed" with scenarios {
@@ -116,5 +116,62 @@ test "a dump of high pages goes into one transaction, if as many adds just could
     expect run_command("run s", input: puts + "commit durable\ncrash\n")
       == CommandResult { stdout: "kept 0\ndurable 1\n" }
     expect run_command("dump s") == CommandResult { stdout: "kept 1\n{pages}" }
+  })
+}
+
+test "add waits for a freed page, put takes the place of a free, and a full store refuses"
+    with scenarios {
+  on_empty_machine(() => {
+    expect run_command("create s --pages 2 --log-blocks 2") == CommandResult {}
+    script = lines([
+      "commit\r", "", " \t", "add a\r", "add b", "commit durable", "get 0", "free 0", "commit",
+      "add c", "free 1", "put 1 d", "commit durable", "get 0", "get 1", "add e", "commit",
+    ])
+    expect run_command("run s", input: script) == CommandResult {
+      exit_code: 1,
+      stdout: "kept 0\nordered 1\npage 0\npage 1\ndurable 2\n0: a\nordered 3\npage 0\ndurable 4\n0: c\n1: d\n",
+      stderr: "cabinet: line 16: the store is full\n",
+    }
+
+    refused =
+      run_command("run s", input: lines(["status", "set 0 dropped", "commit now", "commit"]))
+    expect refused.exit_code == 1 and refused.stderr.starts_with("cabinet: line 3: expected add, ")
+    expect refused.stdout == "kept 4\ncommitted 4, durable 4, checkpointed 4, pages held back 0\n"
+
+    expect run_command("create s")
+      == CommandResult { exit_code: 3, stderr: "cabinet: s/drive: it already exists\n" }
+    write_file("s/unsaved", "")
+    expect run_command("dump s") == CommandResult { stdout: "kept 4\n0: c\n1: d\n" }
+  })
+}
+
+// One block of the log takes 288 new pages in a plain entry, and 368 in a list.
+const many_adds = "add x\n".repeat(330)
+
+fn replies_to_many_adds() -> Text { List.filled_by(330, page => "page {page}\n").join("") }
+
+test "adds that are too many for the log fit if their own transaction has a put" with scenarios {
+  on_empty_machine(() => {
+    expect run_command("create s --pages 400 --log-blocks 1") == CommandResult {}
+    expect run_command("run s", input: "put 399 y\nabort\n{many_adds}commit\n") == CommandResult {
+      exit_code: 1,
+      stdout: "kept 0\n{replies_to_many_adds()}",
+      stderr: "cabinet: line 333: the transaction needs 2 blocks, and the log has fewer\n",
+    }
+
+    expect replies_to(["put 399 y", many_adds, "commit", "get 329", "get 330", "get 399"])
+      == (
+        0,
+        "kept 0\n{replies_to_many_adds()}ordered 1\n329: x\n330 is unused\n399: y\ndurable 1\n",
+      )
+  })
+}
+
+test "a put makes room for adds even if its page is then freed, but not once it's committed"
+    with scenarios {
+  (after_put, exit_code) = each(("free 399", 0), ("commit", 1))
+  on_empty_machine(() => {
+    expect run_command("create s --pages 400 --log-blocks 1") == CommandResult {}
+    expect replies_to(["put 399 y", after_put, many_adds, "commit"]).0 == exit_code
   })
 }
