@@ -1,7 +1,7 @@
 // A checkpoint says that the pages and records on the drive are up to date as of some transaction,
 // so that recovery can start from there.
 import bytes { Bytes }
-import ./drive { block_bytes }
+import ./drive { Unreadable, block_bytes }
 import ./image { Image, reads_from }
 import ./layout { CheckpointCopy, Layout }
 import ./records { Summary, no_records }
@@ -85,7 +85,7 @@ pub spec fn is_damaged(image: Image, layout: Layout, which: CheckpointCopy) -> B
 }
 
 pub fn read(layout: Layout, which: CheckpointCopy) -> Checkpoint? {
-  claim every image: Image { not (reads_from(image) and fails sealed.Unreadable) }
+  claim every image: Image { not (reads_from(image) and fails Unreadable) }
   claim every image: Image, saved: Checkpoint {
     if succeeds and reads_from(image) and saved.is_in(image, layout, which) { result == saved }
   }

@@ -47,3 +47,10 @@ pub port Drive {
   // Forces every write to land before it returns, including those of an earlier run.
   flush() keeps fails DriveError
 }
+
+// One read has failed, as it does on a bad sector. The operator is never told this as it is, so
+// whoever needed the block has to catch it, and decide what its loss means.
+pub data Unreadable { at: Address }
+
+// Every read goes through here. So beyond the port, a failed read is always that failure.
+pub fn read_block(at: Address) -> List<u8> { Drive.read(at) else fail Unreadable { at } }

@@ -3,7 +3,7 @@ part entry_bytes
 
 import bytes { Bytes }
 import ./checkpoints { Number, RunId }
-import ./drive { Drive, block_bytes }
+import ./drive { Drive, Unreadable, block_bytes, read_block }
 import ./image { Image, reads_from }
 import ./layout { Layout, Page, max_page_bytes }
 import ./records { Batch }
@@ -136,7 +136,7 @@ pub fn Prepared.log_blocks(self) -> Size { @sealed_entry.size / block_bytes }
 
 // Returns the entry that starts at this position and the position after it, if it's whole.
 pub fn read(layout: Layout, position: Size) -> (Entry, Size)? {
-  claim every image: Image { not (reads_from(image) and fails sealed.Unreadable) }
+  claim every image: Image { not (reads_from(image) and fails Unreadable) }
   claim every image: Image, saved: Entry, end: Size {
     if succeeds and reads_from(image) and saved.is_in(image, layout, position, end) {
       result == (saved, end)
@@ -158,7 +158,7 @@ pub fn read(layout: Layout, position: Size) -> (Entry, Size)? {
 // Looks for one of this run's entries at a position that may be in the middle of another. A page's
 // contents there can read as a size as large as the log, so it first looks for the run's name.
 pub fn search_at(layout: Layout, position: Size, run: RunId) -> Entry? {
-  claim every image: Image { not (reads_from(image) and fails sealed.Unreadable) }
+  claim every image: Image { not (reads_from(image) and fails Unreadable) }
   claim every image: Image {
     if succeeds and reads_from(image) and result is some(found) {
       found.run == run and found.is_read_at(image, layout, position)
@@ -174,7 +174,7 @@ pub fn search_at(layout: Layout, position: Size, run: RunId) -> Entry? {
     }
   }
 
-  if not sealed.read_block(layout.log_address(position)).contains(bytes.encode(run)) { return none }
+  if not read_block(layout.log_address(position)).contains(bytes.encode(run)) { return none }
   (entry, _) = try read(layout, position)
   if entry.run == run { entry } else { none }
 }
@@ -182,14 +182,14 @@ pub fn search_at(layout: Layout, position: Size, run: RunId) -> Entry? {
 // Whether this transaction's entry may start at this position, going by the first block alone. The
 // format has an entry's number just after its run's name.
 pub fn may_start_at(layout: Layout, position: Size, run: RunId, number: Number) -> Bool {
-  block = Drive.read(layout.log_address(position)) else return true
+  block = read_block(layout.log_address(position)) catch Unreadable { .. } { return true }
   block.contains(bytes.encode(run) + bytes.encode(number))
 }
 
 // Returns what a page holds in its place on the drive, if that's whole.
 pub fn read_page(layout: Layout, page: Page) -> List<u8>? {
   require page < layout.pages
-  claim every image: Image { not (reads_from(image) and fails sealed.Unreadable) }
+  claim every image: Image { not (reads_from(image) and fails Unreadable) }
   claim every image: Image {
     if succeeds and reads_from(image) { result == sealed.value_in(image, layout.page_place(page)) }
   }

@@ -31,7 +31,7 @@ pub fn Journal.read(self, page: Page) -> List<u8>? {
   prove if @held.get(page) is some(held) { @history.has_data(held.number, page) }
 
   if @held.get(page) is some(held) { return copy held.contents }
-  entries.read_page(@layout, page) catch sealed.Unreadable { .. } { none }
+  entries.read_page(@layout, page) catch Unreadable { .. } { none }
 }
 
 // Each page is held with the contents of its last replacement after `from`, up to `to`.

@@ -3,7 +3,7 @@ part held_pages, page_writes, segment_writes
 
 import ./backlog { Backlog }
 import ./checkpoints { Checkpoint, Number, Progress, RunId, Stage }
-import ./drive { Address, Place, block_bytes }
+import ./drive { Address, Place, Unreadable, block_bytes }
 import ./entries { Change, Contents, Edit, Entry, Prepared }
 import ./history { History, Step, extend, extend_records, keeps_data_until }
 import ./image { Image, reads_from }

@@ -1,7 +1,7 @@
 // Where things are on the drive. In order: the label, two copies of the checkpoint, the log, the
 // pages, which take a block each, and the ring of the records' segments.
 import bytes { Bytes }
-import ./drive { Address, Place, block_bytes }
+import ./drive { Address, Place, Unreadable, block_bytes }
 import ./image { Image, reads_from }
 import ./sealed
 
@@ -40,7 +40,7 @@ pub spec fn Layout.is_label_of(self, image: Image) -> Bool {
 }
 
 pub fn read_label() -> Layout? {
-  claim every image: Image { not (reads_from(image) and fails sealed.Unreadable) }
+  claim every image: Image { not (reads_from(image) and fails Unreadable) }
   claim every image: Image, layout: Layout {
     if succeeds and reads_from(image) and layout.is_label_of(image) { result == layout }
   }

@@ -2,13 +2,12 @@ import cli
 import io
 import sockets { Signals }
 import system
-import ./drive { Drive, DriveError }
+import ./drive { Drive, DriveError, read_block }
 import ./engine { Engine }
 import ./journal { Journal }
 import ./layout { BlockCount, Layout, Room }
 import ./outbox { Outbox }
 import ./recovery { Damage }
-import ./sealed { Unreadable }
 import ./session { BadLine }
 import ./shutdown { watching_signals }
 import ./simulated_drive { CacheSize }
@@ -28,6 +27,9 @@ claim never uses Drive.write except [
 
 // The outbox only sends a block once its last write has been announced.
 claim never uses Drive.write except [Outbox.send_block]
+
+// A failed read always takes the same form.
+claim never uses Drive.read except [read_block]
 
 // A journaled store of pages and records that stays consistent without waiting for its drive to
 // flush.
@@ -127,7 +129,6 @@ fn main() -> u8 {
       Damage(damage) => report(store_failed, "{damage}")
       DriveError(error) => report(store_failed, error.message)
       NotOurWarning(found) => report(store_failed, "{found}")
-      Unreadable(block) => report(store_failed, "{block}")
       io.Error(error) => report(store_failed, error.unquoted())
     }
   }

@@ -2,6 +2,7 @@
 // text, so the distance between two of them is just what those in between cost. The stream is cut
 // into segments, which take a block each.
 import bytes { Bytes }
+import ./drive { Unreadable }
 import ./image { Image, reads_from }
 import ./layout { Layout, max_page_bytes, segment_bytes }
 import ./sealed
@@ -83,7 +84,7 @@ pub fn read_segment(layout: Layout, index: Size) -> Segment? {
     }
   }
 
-  payload = sealed.read(layout.segment_place(index)) catch sealed.Unreadable { .. } { none }
+  payload = sealed.read(layout.segment_place(index)) catch Unreadable { .. } { none }
   segment = try bytes.try_decode<Segment>(try payload)
   if segment.index == index and segment.bytes.size == segment_bytes { segment } else { none }
 }

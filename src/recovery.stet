@@ -3,14 +3,14 @@ part recovery_rules
 
 import ./backlog { Backlog }
 import ./checkpoints { Checkpoint, Number }
-import ./drive { Address, Drive, DriveError, block_bytes }
+import ./drive { Address, Drive, DriveError, Unreadable, block_bytes, read_block }
 import ./entries { Entry }
 import ./history { History, Step, extend_records }
 import ./image { Image, reads_from }
 import ./layout { CheckpointCopy, Layout, Page, read_label }
 import ./promise { Promise }
 import ./records { RecordNumber }
-import ./sealed { Unreadable }
+import ./sealed
 import ./tape { Tape }
 
 // Something that no power cut could have caused.
@@ -19,7 +19,8 @@ pub type Damage =
   | no_checkpoint
   | impossible_entry(Number)
   | lost_transaction(Number)
-  | unreadable_block(Address)
+  | unreadable_block(Address)   // The store can do without it, if the operator accepts the loss.
+  | unreadable_header(Address)  // It's in the label, or in the checkpoint's only whole copy.
   | bad_page(Page)
   | bad_record(RecordNumber)
 
@@ -31,6 +32,7 @@ pub Damage is Shown {
       :impossible_entry(number) => "transaction {number} doesn't fit the store"
       :lost_transaction(number) => "durable transaction {number} is damaged; to drop it and all that follow, run `cabinet recover STORE --accept-loss`"
       :unreadable_block(at) => "block {at} can't be read; try again, or to drop any transaction that needs it and all that follow, run `cabinet recover STORE --accept-loss`"
+      :unreadable_header(at) => "block {at} can't be read, and the store can't be opened without it; try again, or use a backup"
       :bad_page(page) => "page {page} is damaged"
       :bad_record(number) => "record {number} is damaged"
     }
@@ -135,10 +137,10 @@ pub fn recover() -> Recovered {
     }
   }
 
-  layout = read_label() else fail Damage.no_label
+  layout = read_layout()
 
   // This fails if the drive is smaller than its label says, but not if the block is unreadable.
-  _ = Drive.read(layout.total_blocks() - 1)
+  _ = read_block(layout.total_blocks() - 1) catch Unreadable { .. } { [] }
   (checkpoint, source) = read_checkpoint(layout)
   var unread = Unread {}
   found = read_log(layout, checkpoint, edit unread)
@@ -218,7 +220,10 @@ pub fn check_for_loss(recovered: Recovered) -> Set<Address> {
 pub fn unreadable_log_blocks(layout: Layout) -> Set<Address> {
   var unreadable = Set<Address>()
   for at in layout.log_start()..layout.pages_start() {
-    if Drive.read(at) is none { _ = unreadable.add(at) }
+    _ = read_block(at) catch Unreadable { .. } {
+      _ = unreadable.add(at)
+      []
+    }
   }
 
   unreadable
@@ -227,17 +232,25 @@ pub fn unreadable_log_blocks(layout: Layout) -> Set<Address> {
 // Passes on each of the store's blocks. A copy loses an unreadable one for good, so that has to be
 // accepted, and can't be if the store would never open again.
 pub fn copy_blocks<E>(accepts_loss: Bool, add: fn([u8]) fails E) {
-  layout = read_label() else fail Damage.no_label
+  layout = read_layout()
   checkpoint = layout.checkpoint_place(read_checkpoint(layout).1)
   for at in 0..layout.total_blocks() {
-    block = sealed.read_block(at) catch Unreadable(unreadable) {
-      if at == 0 or checkpoint.start <= at < checkpoint.start + checkpoint.size { fail unreadable }
+    block = read_block(at) catch Unreadable { .. } {
+      if at == 0 or checkpoint.start <= at < checkpoint.start + checkpoint.size {
+        fail Damage.unreadable_header(at)
+      }
+
       if not accepts_loss { fail Damage.unreadable_block(at) }
       List.filled(block_bytes, u8(0))
     }
 
     add(block)
   }
+}
+
+fn read_layout() -> Layout {
+  label = read_label() catch Unreadable { at } { fail Damage.unreadable_header(at) }
+  label else fail Damage.no_label
 }
 
 fn read_checkpoint(layout: Layout) -> (Checkpoint, CheckpointCopy) {
@@ -248,20 +261,18 @@ fn read_checkpoint(layout: Layout) -> (Checkpoint, CheckpointCopy) {
     }
   }
 
-  var unreadable: Unreadable? = none
-  first = checkpoints.read(layout, :first) catch Unreadable(block) {
-    unreadable = block
+  var damage = Damage.no_checkpoint
+  first = read_copy(layout, :first, edit damage)
+  second = read_copy(layout, :second, edit damage)
+  checkpoints.choose(first, second) else fail damage
+}
+
+// `damage` is what to report if neither copy is whole. A failed read is worth another try.
+fn read_copy(layout: Layout, which: CheckpointCopy, edit damage: Damage) -> Checkpoint? {
+  checkpoints.read(layout, which) catch Unreadable { at } {
+    damage = :unreadable_header(at)
     none
   }
-
-  second = checkpoints.read(layout, :second) catch Unreadable(block) {
-    unreadable = block
-    none
-  }
-
-  if checkpoints.choose(first, second) is some(chosen) { return chosen }
-  if unreadable is some(block) { fail block }
-  fail Damage.no_checkpoint
 }
 
 // The entries follow on from the checkpoint, in its run, with no number skipped.

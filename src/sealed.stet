@@ -2,7 +2,7 @@
 // told from a whole one. A sealed value is its checksum, its size, its bytes, and then zeros up to
 // the end of a block. No two values share a block, so writing one can't tear another.
 import xxh
-import ./drive { Address, Drive, Place, block_bytes }
+import ./drive { Drive, Place, Unreadable, block_bytes, read_block }
 import ./image { Image, gathers_what_it_has, reads_from }
 
 const checksum_bytes = 8
@@ -65,17 +65,6 @@ pub fn seal(payload: [u8]) -> List<u8> {
   blocks.grow_to(blocks_for(payload.size) * block_bytes, 0)
   blocks
 }
-
-// The next read of this block may work, so whoever can do without it has to say so.
-pub data Unreadable { at: Address }
-
-pub Unreadable is Shown {
-  fn text(self) -> LogLine {
-    "block {@at} can't be read, and the store can't be opened without it; try again, or use a backup"
-  }
-}
-
-pub fn read_block(at: Address) -> List<u8> { Drive.read(at) else fail Unreadable { at } }
 
 // Returns none unless the value is whole, and fits in its place.
 pub fn read(place: Place) -> List<u8>? {

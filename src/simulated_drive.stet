@@ -90,18 +90,20 @@ pub fn SimulatedDrive.cut_power(edit self) {
   @failure = DriveError { message: "the power is off" }
 }
 
+// Returns none for a bad sector. A file that ends within the block is a failure of the whole drive.
 fn SimulatedDrive.read_from_file(self, at: Address) -> List<u8>? {
-  block = @file.read_exact(at * block_bytes, block_bytes) catch io.Error { reason: :other, .. } {
-    // That's how a bad sector fails.
-    if @file.size() >= (at + 1) * block_bytes { return none }
-    none
+  found = @file.read_exact(at * block_bytes, block_bytes) catch io.Error { reason: :other, .. } {
+    // That's how a bad sector fails, even one in a file that has been cut short.
+    if @file.size() < (at + 1) * block_bytes { fail @cut_short() }
+    return none
   }
 
-  if block is none {
-    fail DriveError { message: "{@file.name}: the file has been cut short" }
-  }
-
+  block = found else fail @cut_short()
   block
+}
+
+fn SimulatedDrive.cut_short(self) -> DriveError {
+  DriveError { message: "{@file.name}: the file has been cut short" }
 }
 
 fn SimulatedDrive.batch_size(self) -> Int { @cache_size.ceil_div(2) }

@@ -5,7 +5,6 @@ import /src/engine { Engine }
 import /src/fake_drive { FakeDrive }
 import /src/layout { Layout }
 import /src/recovery { Damage }
-import /src/sealed { Unreadable }
 import ./damage {
   checkpoint_is_torn, expect_whole_now_and_later, is_in_checkpoint, moments_with_recoveries,
 }
@@ -19,7 +18,7 @@ fn try_opening(layout: Layout) -> Opening {
   engine = Engine.open() catch e {
     match e {
       Damage(:unreadable_block(at)) if at >= layout.log_start() => return :refused(at)
-      Unreadable(block) if block.at < layout.log_start() => return :refused(block.at)
+      Damage(:unreadable_header(at)) if at < layout.log_start() => return :refused(at)
       else => fail e
     }
   }
