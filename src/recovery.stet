@@ -3,7 +3,7 @@ part recovery_rules
 
 import ./backlog { Backlog }
 import ./checkpoints { Checkpoint, Number }
-import ./drive { Address, Drive, DriveError, Unreadable, block_bytes, read_block }
+import ./drive { Address, Drive, DriveError, Unreadable, read_block }
 import ./entries { Entry }
 import ./history { History, Step, extend_records }
 import ./image { Image, reads_from }
@@ -229,31 +229,12 @@ pub fn unreadable_log_blocks(layout: Layout) -> Set<Address> {
   unreadable
 }
 
-// Passes on each of the store's blocks. A copy loses an unreadable one for good, so that has to be
-// accepted, and can't be if the store would never open again.
-pub fn copy_blocks<E>(accepts_loss: Bool, add: fn([u8]) fails E) {
-  layout = read_layout()
-  checkpoint = layout.checkpoint_place(read_checkpoint(layout).1)
-  for at in 0..layout.total_blocks() {
-    block = read_block(at) catch Unreadable { .. } {
-      if at == 0 or checkpoint.start <= at < checkpoint.start + checkpoint.size {
-        fail Damage.unreadable_header(at)
-      }
-
-      if not accepts_loss { fail Damage.unreadable_block(at) }
-      List.filled(block_bytes, u8(0))
-    }
-
-    add(block)
-  }
-}
-
-fn read_layout() -> Layout {
+pub fn read_layout() -> Layout {
   label = read_label() catch Unreadable { at } { fail Damage.unreadable_header(at) }
   label else fail Damage.no_label
 }
 
-fn read_checkpoint(layout: Layout) -> (Checkpoint, CheckpointCopy) {
+pub fn read_checkpoint(layout: Layout) -> (Checkpoint, CheckpointCopy) {
   claim if succeeds { result.0.in_use.size == layout.pages.ceil_div(8) }
   claim every promise: Promise {
     if reads_from(promise.image) and promise.layout == layout and promise.has_checkpoint() {

@@ -2,9 +2,9 @@
 import file_details
 import io
 import ./checkpoints
-import ./drive { Drive, block_bytes }
+import ./drive { Drive, Unreadable, block_bytes, read_block }
 import ./layout { Layout }
-import ./recovery
+import ./recovery { Damage, read_checkpoint, read_layout }
 import ./simulated_drive { CacheSize, SimulatedDrive }
 
 fn drive_file(folder: Path) -> Path { "{folder}/drive" }
@@ -78,9 +78,29 @@ pub fn with_drive<E>(
 // in place would let a power cut tear blocks that have been announced.
 fn save_afresh(folder: Path, accepts_loss: Bool) {
   with Drive = SimulatedDrive.open(drive_file(folder), cache_size: 1, seed: 0) {
-    io.save_with(drive_file(folder), add => recovery.copy_blocks(accepts_loss, add))
+    io.save_with(drive_file(folder), add => copy_blocks(accepts_loss, add))
   }
 
   // Copying takes long enough for somebody to have written to it.
   if has_warning(folder) { io.remove(warning_file(folder)) }
+}
+
+// Passes on each of the store's blocks. A copy loses an unreadable one for good, so that has to be
+// accepted, and can't be if the store would never open again.
+fn copy_blocks<E>(accepts_loss: Bool, add: fn([u8]) fails E) {
+  layout = read_layout()
+  (_, source) = read_checkpoint(layout)
+  checkpoint = layout.checkpoint_place(source)
+  for at in 0..layout.total_blocks() {
+    block = read_block(at) catch Unreadable { .. } {
+      if at == 0 or checkpoint.start <= at < checkpoint.start + checkpoint.size {
+        fail Damage.unreadable_header(at)
+      }
+
+      if not accepts_loss { fail Damage.unreadable_block(at) }
+      List.filled(block_bytes, u8(0))
+    }
+
+    add(block)
+  }
 }
