@@ -55,13 +55,18 @@ pub data Recovered {
   kept: List<Found>,  // the transactions after the checkpoint
 
   // A block that couldn't be read, and may hold part of a transaction that would have been kept.
-  stopped_by: Address? = none,
+  unreadable: Address? = none,
 }
 
-// What couldn't be read while following the log.
-data Unread {
-  pages: Set<Page> = Set(),  // These are new pages, and they count as lost.
-  next_entry: Address? = none,
+// The log, as far as it can be followed from the checkpoint.
+data FollowedLog {
+  found: List<Found> = [],
+  unreadable_pages: Set<Page> = Set(),  // These are new pages, and they count as lost.
+  unreadable_entry: Address? = none,    // The next entry may be in this block.
+}
+
+spec fn FollowedLog.was_all_readable(self) -> Bool {
+  @unreadable_pages.is_empty() and @unreadable_entry is none
 }
 
 pub fn Recovered.last(self) -> Int { @checkpoint.last + @kept.size }
@@ -121,7 +126,7 @@ pub fn recover() -> Recovered {
   }
 
   claim every image: Image {
-    if succeeds and reads_from(image) { result.stopped_by is none }
+    if succeeds and reads_from(image) { result.unreadable is none }
   }
 
   // It keeps every durable transaction, and never takes one of them for damage.
@@ -142,32 +147,34 @@ pub fn recover() -> Recovered {
   // This fails if the drive is smaller than its label says, but not if the block is unreadable.
   _ = read_block(layout.total_blocks() - 1) catch Unreadable { .. } { [] }
   (checkpoint, source) = read_checkpoint(layout)
-  var unread = Unread {}
-  found = read_log(layout, checkpoint, edit unread)
-  count = longest_whole_prefix(found)
-  kept = copy found[..count]
+  log = read_log(layout, checkpoint)
+  count = longest_whole_prefix(log.found)
   prove every promise: Promise {
-    if reads_from(promise.image) and promise.is_kept() { is_whole(found, promise.count()) }
+    if reads_from(promise.image) and promise.is_kept() { is_whole(log.found, promise.count()) }
   } by {
-    durable_prefix_is_whole(found, promise)
+    durable_prefix_is_whole(log.found, promise)
   }
 
-  page = unread_page_in_the_way(found[count..], unread.pages)
-  stopped_by = page.map(unreadable => layout.page_address(unreadable)) else unread.next_entry
-  Recovered { layout, checkpoint, source, kept, stopped_by }
+  unreadable = log.unreadable_after(count, layout)
+  Recovered { layout, checkpoint, source, kept: copy log.found[..count], unreadable }
 }
 
-// If only unreadable pages keep some of these dropped transactions from being whole, returns one.
-fn unread_page_in_the_way(dropped: [Found], unread: Set<Page>) -> Page? {
-  claim if result is some(page) { unread.has(page) }
-
-  var missing = Set<Page>()
-  for found in dropped {
-    update_missing(edit missing, found)
-    if unread.has_all(missing) { return missing.keys().first() }
+// Returns an unreadable block that may be the reason why only `count` transactions are kept. A page
+// only counts if nothing but unreadable pages keeps a longer prefix from being whole.
+fn FollowedLog.unreadable_after(self, count: Size, layout: Layout) -> Address? {
+  claim if result is some(at) {
+    at == @unreadable_entry or @unreadable_pages.has(at - layout.pages_start())
   }
 
-  none
+  var missing = Set<Page>()
+  for found in @found[count..] {
+    update_missing(edit missing, found)
+    if not @unreadable_pages.has_all(missing) { continue }
+    page = missing.keys().first() else break
+    return layout.page_address(page)
+  }
+
+  @unreadable_entry
 }
 
 // Fails if a failed read may have cost a transaction, or if the checkpoint or an entry shows that
@@ -175,7 +182,7 @@ fn unread_page_in_the_way(dropped: [Found], unread: Set<Page>) -> Page? {
 // every block of the log. It returns those that couldn't be read.
 pub fn check_for_loss(recovered: Recovered) -> Set<Address> {
   claim never uses Drive except [Drive.read]
-  claim if recovered.stopped_by is some(at) { fails Damage.unreadable_block(named) and named == at }
+  claim if recovered.unreadable is some(at) { fails Damage.unreadable_block(named) and named == at }
 
   // It never lets a loss pass that the checkpoint or a whole entry shows.
   claim if succeeds { recovered.checkpoint.durable <= recovered.last() }
@@ -190,7 +197,7 @@ pub fn check_for_loss(recovered: Recovered) -> Set<Address> {
 
   // Otherwise it only refuses because of those, and names the first transaction that wasn't kept.
   claim every image: Image {
-    if reads_from(image) and recovered.stopped_by is none and fails Damage(damage) {
+    if reads_from(image) and recovered.unreadable is none and fails Damage(damage) {
       damage is :lost_transaction(number)
         and number == recovered.last() + 1
         and (recovered.checkpoint.durable > recovered.last() or any entry: Entry, position: Size {
@@ -199,7 +206,7 @@ pub fn check_for_loss(recovered: Recovered) -> Set<Address> {
     }
   }
 
-  if recovered.stopped_by is some(at) { fail Damage.unreadable_block(at) }
+  if recovered.unreadable is some(at) { fail Damage.unreadable_block(at) }
   loss = Damage.lost_transaction(recovered.last() + 1)
   if recovered.checkpoint.durable > recovered.last() { fail loss }
   var unreadable = Set<Address>()
@@ -266,50 +273,55 @@ spec fn is_unbroken(log: [Found], checkpoint: Checkpoint) -> Bool {
   }
 }
 
-fn read_log(layout: Layout, checkpoint: Checkpoint, edit unread: Unread) -> List<Found> {
-  claim if succeeds { is_unbroken(result, checkpoint) }
+fn read_log(layout: Layout, checkpoint: Checkpoint) -> FollowedLog {
+  claim if succeeds { is_unbroken(result.found, checkpoint) }
   claim every image: Image {
-    if reads_from(image) { identical(unread, old unread) }
+    if succeeds and reads_from(image) { result.was_all_readable() }
   }
 
   claim every image: Image {
     if succeeds and reads_from(image) {
-      every found in result { found.was_checked(image, layout) }
+      every found in result.found { found.was_checked(image, layout) }
     }
   }
 
   claim every promise: Promise {
     if is_reading(promise, layout, checkpoint) {
       if succeeds {
-        starts_as_promised(result, promise)
+        starts_as_promised(result.found, promise)
       } else {
         fails DriveError or (fails Damage.impossible_entry(number) and number > promise.durable)
       }
     }
   }
 
-  var log = List<Found>(), position = checkpoint.log_position
+  var log = FollowedLog {}, position = checkpoint.log_position
   loop {
-    invariant is_unbroken(log, checkpoint)
-      and position == (log.last()?.end else checkpoint.log_position)
+    invariant is_unbroken(log.found, checkpoint)
+      and position == (log.found.last()?.end else checkpoint.log_position)
     invariant every image: Image {
       if reads_from(image) {
-        identical(unread, old unread) and every found in log { found.was_checked(image, layout) }
+        log.was_all_readable() and every found in log.found { found.was_checked(image, layout) }
       }
     }
 
     invariant every promise: Promise {
       if is_reading(promise, layout, checkpoint) {
-        (every i in 0..min(log.size, promise.count()) { promise.is_entry(i, log[i].entry) })
-          and (log.size >= promise.count()
-            or (promise.has_entry(checkpoint.last + log.size + 1)
-              and position == promise.history.position_after(checkpoint.last + log.size)))
+        (every i in 0..min(log.found.size, promise.count()) {
+          promise.is_entry(i, log.found[i].entry)
+        })
+          and (log.found.size >= promise.count()
+            or (promise.has_entry(checkpoint.last + log.found.size + 1)
+              and position == promise.history.position_after(checkpoint.last + log.found.size)))
       }
     }
 
-    number = checkpoint.last + log.size + 1
+    number = checkpoint.last + log.found.size + 1
     next = entries.read(layout, position) catch Unreadable { at } {
-      if entries.may_start_at(layout, position, checkpoint.run, number) { unread.next_entry = at }
+      if entries.may_start_at(layout, position, checkpoint.run, number) {
+        log.unreadable_entry = at
+      }
+
       none
     }
 
@@ -323,17 +335,17 @@ fn read_log(layout: Layout, checkpoint: Checkpoint, edit unread: Unread) -> List
       }
     }
 
-    lost_pages = lost_pages_of(layout, entry, edit unread.pages)
-    log.push(Found { entry, end, lost_pages })
+    lost_pages = lost_pages_of(layout, entry, edit log.unreadable_pages)
+    log.found.push(Found { entry, end, lost_pages })
     position = end
   }
 
   log
 }
 
-fn lost_pages_of(layout: Layout, entry: Entry, edit unread: Set<Page>) -> List<Page> {
+fn lost_pages_of(layout: Layout, entry: Entry, edit unreadable: Set<Page>) -> List<Page> {
   claim every image: Image {
-    if reads_from(image) { identical(unread, old unread) }
+    if reads_from(image) { identical(unreadable, old unreadable) }
   }
 
   claim every image: Image {
@@ -350,7 +362,7 @@ fn lost_pages_of(layout: Layout, entry: Entry, edit unread: Set<Page>) -> List<P
   for page, change in entry.changes {
     invariant every image: Image {
       if reads_from(image) {
-        identical(unread, old unread) and every other: Page {
+        identical(unreadable, old unreadable) and every other: Page {
           lost.has(other) == (not _rest.has(other) and is_lost(entry, other, image, layout))
         }
       }
@@ -359,7 +371,7 @@ fn lost_pages_of(layout: Layout, entry: Entry, edit unread: Set<Page>) -> List<P
     if page >= layout.pages { fail Damage.impossible_entry(entry.number) }
     :added(checksum) = change else continue
     contents = entries.read_page(layout, page) catch Unreadable { .. } {
-      _ = unread.add(page)
+      _ = unreadable.add(page)
       none
     }
 

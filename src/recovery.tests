@@ -148,20 +148,21 @@ test "contents that read as a large size don't make the search go over the log a
   }
 }
 
-fn Handmade.stopped_by(self, unreadable: Address) -> Address? {
-  with Drive = FakeDrive { ..FakeDrive.holding(@bytes), unreadable } { recover().stopped_by }
+// The block that recovery blames for keeping no more, when this one can't be read.
+fn Handmade.in_the_way(self, unreadable: Address) -> Address? {
+  with Drive = FakeDrive { ..FakeDrive.holding(@bytes), unreadable } { recover().unreadable }
 }
 
 test "an unreadable new page only stops recovery if more would be kept with it" {
   var image = three_additions()
   (second, third) = (small.page_address(1), small.page_address(2))
-  expect image.stopped_by(second) == second and image.stopped_by(third) == third
+  expect image.in_the_way(second) == second and image.in_the_way(third) == third
   image.lose(second)
-  expect image.stopped_by(third) is none
+  expect image.in_the_way(third) is none
 
   // Transaction 4 makes up for the lost page, so it's just the unreadable one that's in the way.
   image.log(3, 4, 1, :free)
-  expect image.stopped_by(third) == third and image.stopped_by(second) is none
+  expect image.in_the_way(third) == third and image.in_the_way(second) is none
 }
 
 test "the unreadable end of an entry only stops recovery if that's the next entry" {
@@ -174,6 +175,6 @@ test "the unreadable end of an entry only stops recovery if that's the next entr
     image.put(small.log_address(3 + n), block)
   }
 
-  expect (image.stopped_by(small.log_address(4)) is not none) == (run == ours and number == 9)
-  expect image.stopped_by(small.log_address(6)) is none
+  expect (image.in_the_way(small.log_address(4)) is not none) == (run == ours and number == 9)
+  expect image.in_the_way(small.log_address(6)) is none
 }

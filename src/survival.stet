@@ -43,7 +43,7 @@ pub fn recover_after_power_cut(engine: Engine) -> Recovered {
         result.layout == state.layout
           and result.checkpoint.run == state.run
           and result.checkpoint.durable <= state.durable
-          and result.stopped_by is none
+          and result.unreadable is none
           and state.history.has_checkpoint(result.checkpoint, state.layout.pages)
           and keeps_durable(state, result.checkpoint, result.kept)
           and has_covered_pages(state, result.checkpoint, image)
