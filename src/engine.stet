@@ -83,15 +83,16 @@ pub fn Engine.open(accepts_loss: Bool = false) -> Engine {
   claim Drive.flush.calls.size <= 1
 
   // Nothing is written over a loss that hasn't been accepted.
-  claim before Drive.write(_, _, _) { accepts_loss or recovery.check_for_loss returned _ }
+  claim before Drive.write(_, _, _) {
+    accepts_loss or any recovery.search_log(found, skips_entries) returned search {
+      not skips_entries and recovery.find_loss(found, search) is none
+    }
+  }
 
   Drive.flush()
   recovered = recovery.recover()
-  unreadable = if accepts_loss {
-    recovery.unreadable_log_blocks(recovered.layout)
-  } else {
-    recovery.check_for_loss(recovered)
-  }
+  search = recovery.search_log(recovered, accepts_loss)
+  if not accepts_loss and recovery.find_loss(recovered, search) is some(loss) { fail loss }
 
   var space = Space(recovered.layout.pages, recovered.checkpoint.in_use)
   proof begins(recovered.history_of_first(0))
@@ -109,7 +110,7 @@ pub fn Engine.open(accepts_loss: Bool = false) -> Engine {
   // save.
   run: RunId = Random.bytes(8).load_le64(0)
   var journal = Journal.resume(recovered, run)
-  if not unreadable.is_empty() { journal.blank_spare_blocks(unreadable) }
+  if not search.unreadable.is_empty() { journal.blank_spare_blocks(search.unreadable) }
   journal.begin_checkpoint(space.in_use_at(journal.durable()))
   while not journal.advance_checkpoint() { journal.listen(wait: true) }
   space.release(journal.checkpointed)

@@ -1,5 +1,11 @@
 // Works out which transactions a drive has kept. It only reads.
-part recovery_rules
+//
+// A failed read is an `Unreadable`, and what becomes of that depends on the block:
+// - If it may hold part of a transaction, it's `Recovered.unreadable`. Unless the loss is accepted,
+//   the store is then refused with `Damage.unreadable_block`.
+// - If it has the label or the only whole checkpoint, that's `Damage.unreadable_header`.
+// - Wherever it is in the log, it goes in `LogSearch.unreadable`, so that opening can mend it.
+part losses, recovery_rules
 
 import ./backlog { Backlog }
 import ./checkpoints { Checkpoint, Number }
@@ -175,65 +181,6 @@ fn FollowedLog.unreadable_after(self, count: Size, layout: Layout) -> Address? {
   }
 
   @unreadable_entry
-}
-
-// Fails if a failed read may have cost a transaction, or if the checkpoint or an entry shows that
-// one which recovery didn't keep was durable. Where a damaged entry ends isn't known, so this tries
-// every block of the log. It returns those that couldn't be read.
-pub fn check_for_loss(recovered: Recovered) -> Set<Address> {
-  claim never uses Drive except [Drive.read]
-  claim if recovered.unreadable is some(at) { fails Damage.unreadable_block(named) and named == at }
-
-  // It never lets a loss pass that the checkpoint or a whole entry shows.
-  claim if succeeds { recovered.checkpoint.durable <= recovered.last() }
-  claim every image: Image, entry: Entry, position: Size {
-    if succeeds
-        and reads_from(image)
-        and position < recovered.layout.log_blocks
-        and entry.stands_out(image, recovered.layout, position) {
-      not shows_loss(entry, recovered)
-    }
-  }
-
-  // Otherwise it only refuses because of those, and names the first transaction that wasn't kept.
-  claim every image: Image {
-    if reads_from(image) and recovered.unreadable is none and fails Damage(damage) {
-      damage is :lost_transaction(number)
-        and number == recovered.last() + 1
-        and (recovered.checkpoint.durable > recovered.last() or any entry: Entry, position: Size {
-          entry.is_read_at(image, recovered.layout, position) and shows_loss(entry, recovered)
-        })
-    }
-  }
-
-  if recovered.unreadable is some(at) { fail Damage.unreadable_block(at) }
-  loss = Damage.lost_transaction(recovered.last() + 1)
-  if recovered.checkpoint.durable > recovered.last() { fail loss }
-  var unreadable = Set<Address>()
-  for position in 0..recovered.layout.log_blocks {
-    found = entries.search_at(
-      recovered.layout, position, recovered.checkpoint.run,
-    ) catch Unreadable { at } {
-      _ = unreadable.add(at)
-      none
-    }
-
-    if found is some(entry) and entry.durable > recovered.last() { fail loss }
-  }
-
-  unreadable
-}
-
-pub fn unreadable_log_blocks(layout: Layout) -> Set<Address> {
-  var unreadable = Set<Address>()
-  for at in layout.log_start()..layout.pages_start() {
-    _ = read_block(at) catch Unreadable { .. } {
-      _ = unreadable.add(at)
-      []
-    }
-  }
-
-  unreadable
 }
 
 pub fn read_layout() -> Layout {

@@ -92,15 +92,17 @@ test "the later copy of the checkpoint is used, whichever it is" {
   expect image.kept() == [3]
 }
 
+fn loss_in(recovered: Recovered) -> Damage? { find_loss(recovered, search_log(recovered)) }
+
 test "a loss is shown by either copy of the checkpoint" {
   var image = three_additions()
   noted = Checkpoint { run: 0, last: 0, log_position: 0, in_use: [0], durable: 2 }
   image.save(each(CheckpointCopy.all), noted)
   image.lose(small.log_address(2))
-  with Drive = FakeDrive.holding(image.bytes) { _ = check_for_loss(recover()) }
+  with Drive = FakeDrive.holding(image.bytes) { expect loss_in(recover()) is none }
   image.lose(small.page_address(1))
   with Drive = FakeDrive.holding(image.bytes) {
-    expect check_for_loss(recover()) fails Damage.lost_transaction(2)
+    expect loss_in(recover()) == Damage.lost_transaction(2)
   }
 }
 
@@ -127,9 +129,9 @@ test "a loss is shown by an entry of any size, anywhere in the ring, but only by
   with Drive = FakeDrive.holding(image.bytes) {
     var recovered = recover()
     recovered.checkpoint.run = 2
-    _ = check_for_loss(recovered)
+    expect loss_in(recovered) is none
     recovered.checkpoint.run = run
-    expect check_for_loss(recovered) fails Damage.lost_transaction(1)
+    expect loss_in(recovered) == Damage.lost_transaction(1)
   }
 }
 
@@ -143,7 +145,7 @@ test "contents that read as a large size don't make the search go over the log a
     // A run's name is random. Only a new store's is 0, and its log is blank.
     recovered.checkpoint.run = 0x4bbb_faf8_0711_ad0b
     earlier_reads = Drive.read.calls.size
-    _ = check_for_loss(recovered)
+    expect loss_in(recovered) is none
     expect Drive.read.calls.size - earlier_reads == small.log_blocks
   }
 }

@@ -74,7 +74,8 @@ pub fn check_after_power_cut(engine: Engine) {
     }
   }
 
-  _ = recovery.check_for_loss(recover_after_power_cut(engine))
+  recovered = recover_after_power_cut(engine)
+  if recovery.find_loss(recovered, recovery.search_log(recovered)) is some(loss) { fail loss }
 }
 
 // What's also assumed for that: whatever passes its checksum as an entry with this run's random
