@@ -35,7 +35,7 @@ pub type Journal {
   held: Map<Page, Held> = Map(),
   pub readonly backlog: Backlog,
   pub readonly durable_span: Span,  // the records as of the last durable transaction
-  copy_order: [CheckpointCopy; 2],
+  note_copy: CheckpointCopy,        // It takes a checkpoint's note, and is replaced last.
   pub readonly landed: Checkpoint,  // the last checkpoint that was finished or recovered
   saved_blocks: List<u8> = [],      // what the copies were sent, unless an earlier run sent it
   progress: Progress? = none,
@@ -70,7 +70,7 @@ pub type Journal {
       and @history.has_checkpoint(progress.checkpoint, @layout.pages)
   }
   claim if @progress is not some(progress) or progress.stage is :both_copies {
-    @outbox.has_sent(@layout.checkpoint_place(@copy_order[1]), @saved_blocks, @outbox.sent)
+    @outbox.has_sent(@layout.checkpoint_place(@note_copy), @saved_blocks, @outbox.sent)
   }
   claim holds_replacements(@held, @history, @checkpointed, @history.last())
   claim @backlog.is_left_by(@history, @landed)
@@ -85,7 +85,7 @@ pub type Journal {
     progress: @progress,
     run: @run,
     is_open: @is_open,
-    copy_order: @copy_order,
+    note_copy: @note_copy,
   }.keeps_all_safe()
   // No transaction is rewritten, and none stops being durable.
   claim every method {
@@ -103,7 +103,7 @@ pub spec fn Journal.state(self) -> State {
     progress: @progress,
     run: @run,
     is_open: @is_open,
-    copy_order: @copy_order,
+    note_copy: @note_copy,
   }
 }
 
@@ -136,13 +136,10 @@ pub fn Journal.resume(recovered: Recovered, run: RunId) -> Journal {
     hold_back(edit held, logged.entry)
   }
 
-  // The copy that recovery didn't use may be torn, so that one is written first. If there's a log
-  // to cover, that first write is the note, which goes in the copy that's replaced last.
-  copy_order: [CheckpointCopy; 2] = if (recovered.source is :first) == log.is_empty() {
-    [:second, :first]
-  } else {
-    [:first, :second]
-  }
+  // The copy that recovery didn't use may be torn, so it has to be written first. If there's a log
+  // to cover, the note comes first. If not, the note's copy is only written at the end.
+  maybe_torn = recovered.source.other()
+  note_copy = if log.is_empty() { recovered.source } else { maybe_torn }
 
   tail = recovered.checkpoint.log_position
   outbox = Outbox()
@@ -155,7 +152,7 @@ pub fn Journal.resume(recovered: Recovered, run: RunId) -> Journal {
     progress: none,
     run,
     is_open: false,
-    copy_order,
+    note_copy,
   }
 
   proof safety.resumes(state)
@@ -173,7 +170,7 @@ pub fn Journal.resume(recovered: Recovered, run: RunId) -> Journal {
     held,
     durable_span: backlog.span,
     backlog,
-    copy_order,
+    note_copy,
     history: proof_only(history),
     landed: recovered.checkpoint,
   }
@@ -340,7 +337,7 @@ pub fn Journal.begin_checkpoint(edit self, take in_use: List<u8>) {
   // A checkpoint that covers nothing overwrites nothing, and needs no note.
   if @safe_count > 0 {
     note = @landed.note_for(checkpoint).seal()
-    send_note(edit @outbox, note, @saved_blocks, @layout.checkpoint_place(@copy_order[1]))
+    send_note(edit @outbox, note, @saved_blocks, @layout.checkpoint_place(@note_copy))
   }
 
   progress = Progress { checkpoint, covers: @safe_count, stage: :note, writes: @outbox.sent }
@@ -451,9 +448,9 @@ fn Journal.save_copies(edit self) -> Bool {
   if progress.stage is :note or progress.writes > @outbox.safe { return false }
   if progress.stage is not :both_copies {
     (which, stage) = if progress.stage is :overwrites {
-      (@copy_order[0], Stage.one_copy)
+      (@note_copy.other(), Stage.one_copy)
     } else {
-      (@copy_order[1], Stage.both_copies)
+      (@note_copy, Stage.both_copies)
     }
 
     proof safety.may_send_copy(before)

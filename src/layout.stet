@@ -23,6 +23,10 @@ pub type Room = Int where 0 <= it <= 1 << 30
 
 pub type CheckpointCopy = first | second
 
+pub fn CheckpointCopy.other(self) -> CheckpointCopy {
+  if self is :first { :second } else { :first }
+}
+
 pub data Layout { pages: BlockCount, log_blocks: BlockCount, record_bytes: Room = 0 }
 pub Layout is Bytes { is_saved = true }
 

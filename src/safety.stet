@@ -22,7 +22,7 @@ pub spec data State {
   progress: Progress?,
   run: RunId,
   is_open: Bool,  // whether this run has finished a checkpoint
-  copy_order: [CheckpointCopy; 2],
+  note_copy: CheckpointCopy,
 }
 
 pub spec fn State.keeps_all_safe(self) -> Bool { @is_safe() and keeps_records(self) }
@@ -80,10 +80,7 @@ pub spec fn State.has_logged(self, number: Size) -> Bool {
 // on its way. The label is never written.
 pub spec fn State.has_copies_saved(self) -> Bool {
   opaque
-  @copy_order[0] != @copy_order[1]
-    and @has_copy(@copy_order[0])
-    and @has_copy(@copy_order[1])
-    and @outbox.last_write(0) == 0
+  @has_copy(@note_copy) and @has_copy(@note_copy.other()) and @outbox.last_write(0) == 0
 }
 
 pub spec fn State.has_copy(self, which: CheckpointCopy) -> Bool {
@@ -100,7 +97,7 @@ pub spec fn State.has_copy(self, which: CheckpointCopy) -> Bool {
 // Whether this copy has been sent the checkpoint that's on its way.
 pub spec fn State.is_replaced(self, which: CheckpointCopy) -> Bool {
   progress = @progress else return false
-  progress.stage is :both_copies or (progress.stage is :one_copy and which == @copy_order[0])
+  progress.stage is :both_copies or (progress.stage is :one_copy and which != @note_copy)
 }
 
 // What this copy was last sent.
@@ -118,7 +115,7 @@ pub spec fn State.sent_before(self, which: CheckpointCopy) -> Checkpoint {
 spec fn State.before_replacing(self, which: CheckpointCopy) -> Checkpoint {
   if @progress is some(progress)
       and progress.checkpoint.last > @landed.last
-      and which == @copy_order[1] {
+      and which == @note_copy {
     @landed.note_for(progress.checkpoint)
   } else {
     @landed
@@ -130,9 +127,9 @@ pub spec fn State.is_latest_stage(self, which: CheckpointCopy) -> Bool {
   progress = @progress else return false
   match progress.stage {
     :overwrites => false
-    :one_copy => which == @copy_order[0]
-    :note => progress.checkpoint.last > @landed.last and which == @copy_order[1]
-    :both_copies => which == @copy_order[1]
+    :one_copy => which != @note_copy
+    :note => progress.checkpoint.last > @landed.last and which == @note_copy
+    :both_copies => which == @note_copy
   }
 }
 

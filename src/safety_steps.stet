@@ -7,7 +7,7 @@ pub proof fn resumes(state: State) {
   require state.durable == state.history.last() and state.history.is_safe_until(state.durable, 0)
   require state.history.last() <= 1 << 56 and state.history.moves_forward()
   require every at: Address { state.outbox.last_write(at) == 0 }
-  require not state.is_open and state.copy_order[0] != state.copy_order[1]
+  require not state.is_open
   require state.history.adds_only_unused(state.landed.last)
   claim state.is_safe()
 }
@@ -192,7 +192,7 @@ pub proof fn takes_notices(before: State, outbox: Outbox, durable: Int) {
 
 pub proof fn sends_note(before: State, outbox: Outbox, progress: Progress) {
   after = State { ..before, outbox, progress }
-  place = before.layout.checkpoint_place(before.copy_order[1])
+  place = before.layout.checkpoint_place(before.note_copy)
 
   require before.is_safe()
     and before.progress is none
@@ -269,7 +269,7 @@ pub proof fn overwrites(before: State, outbox: Outbox, progress: Progress) {
 pub proof fn sends_copy(before: State, outbox: Outbox, progress: Progress, stage: Stage) {
   after = before.after_stage(outbox, progress, stage)
   place = before.layout.checkpoint_place(
-    if stage is :one_copy { before.copy_order[0] } else { before.copy_order[1] }
+    if stage is :one_copy { before.note_copy.other() } else { before.note_copy }
   )
 
   require before.is_safe() and before.has_landed(progress)
