@@ -51,7 +51,11 @@ pub fn choose(first: Checkpoint?, second: Checkpoint?) -> (Checkpoint, Checkpoin
 // The note is the last checkpoint over again, saying that the next one's transactions are durable.
 // It's in the copy that's replaced last. So for as long as the pages may be ahead of the
 // checkpoint, recovery can tell if a spoiled block has stopped it short of them.
-pub type Stage = note | overwrites | one_copy | both_copies
+pub type Stage =
+  | begun       // It has sent its note, unless it covers no transaction and so needs none.
+  | overwrites  // of the replaced pages, and of the ring
+  | one_copy    // the one that doesn't have the note
+  | both_copies
 
 pub data Progress {
   checkpoint: Checkpoint,

@@ -317,7 +317,7 @@ pub fn Journal.begin_checkpoint(edit self, take in_use: List<u8>) {
     is_marked(in_use, page) == @history.has_data(@durable(), page)
   }
 
-  claim @progress is some(progress) and progress.stage is :note and progress.writes == @outbox.sent
+  claim @progress is some(progress) and progress.stage is :begun and progress.writes == @outbox.sent
 
   // It only writes to a copy of the checkpoint.
   claim before Outbox.send_block(_, at, _) { at < old @layout.log_start() }
@@ -340,9 +340,9 @@ pub fn Journal.begin_checkpoint(edit self, take in_use: List<u8>) {
     send_note(edit @outbox, note, @saved_blocks, @layout.checkpoint_place(@note_copy))
   }
 
-  progress = Progress { checkpoint, covers: @safe_count, stage: :note, writes: @outbox.sent }
-  proof safety.sends_note(before, @outbox, progress)
-  proof ring_safety.sends_note(before, @outbox, progress)
+  progress = Progress { checkpoint, covers: @safe_count, stage: :begun, writes: @outbox.sent }
+  proof safety.begins_checkpoint(before, @outbox, progress)
+  proof ring_safety.begins_checkpoint(before, @outbox, progress)
   @progress = progress
 }
 
@@ -375,12 +375,12 @@ pub fn Journal.advance_checkpoint(edit self) -> Bool {
   @save_copies()
 }
 
-// Puts what the checkpoint covers in the pages and the ring, once its note has landed.
+// Puts what the checkpoint covers in the pages and the ring, once any note has landed.
 fn Journal.send_overwrites(edit self) {
   // It writes nothing until the note has landed.
   claim before Outbox.send_block(_, _, _) {
     old @progress is some(progress)
-      and progress.stage is :note
+      and progress.stage is :begun
       and progress.writes <= old @outbox.safe
   }
 
@@ -399,7 +399,7 @@ fn Journal.send_overwrites(edit self) {
 
   spec before = @state()
   progress = @progress else return
-  if progress.stage is not :note or progress.writes > @outbox.safe { return }
+  if progress.stage is not :begun or progress.writes > @outbox.safe { return }
   prove every page: Page {
     latest_change(@log[..progress.covers], 0, page)
       == @history.latest_change(page, @checkpointed, progress.checkpoint.last)
@@ -422,7 +422,7 @@ fn Journal.save_copies(edit self) -> Bool {
   claim before Outbox.send_block(_, at, _) {
     at < old @layout.log_start()
       and old @progress is some(progress)
-      and progress.stage is not :note
+      and progress.stage is not :begun
       and progress.writes <= old @outbox.safe
   }
 
@@ -445,7 +445,7 @@ fn Journal.save_copies(edit self) -> Bool {
 
   spec before = @state()
   edit progress = @progress else return false
-  if progress.stage is :note or progress.writes > @outbox.safe { return false }
+  if progress.stage is :begun or progress.writes > @outbox.safe { return false }
   if progress.stage is not :both_copies {
     (which, stage) = if progress.stage is :overwrites {
       (@note_copy.other(), Stage.one_copy)

@@ -55,8 +55,8 @@ spec fn has_segments_placed(state: State) -> Bool {
 
 // The index of the first segment that hasn't been sent.
 spec fn sent_end(state: State) -> Size {
-  is_noting = state.progress is some(progress) and progress.stage is :note
-  if is_noting { state.landed.ring_end() } else { next_checkpoint(state).ring_end() }
+  has_only_begun = state.progress is some(progress) and progress.stage is :begun
+  if has_only_begun { state.landed.ring_end() } else { next_checkpoint(state).ring_end() }
 }
 
 // How many writes have to be safe for this segment to be in its place.
@@ -118,11 +118,11 @@ pub proof fn takes_notices(before: State, outbox: Outbox, durable: Int) {
   rolls_forward(before.history, before.layout.record_bytes, before.durable, durable)
 }
 
-pub proof fn sends_note(before: State, outbox: Outbox, progress: Progress) {
+pub proof fn begins_checkpoint(before: State, outbox: Outbox, progress: Progress) {
   require keeps_records(before) and leaves_ring_alone(before, outbox) and before.progress is none
   require progress.checkpoint.last == before.durable
     and before.history.has_summary(progress.checkpoint)
-  require progress.stage is :note
+  require progress.stage is :begun
   claim keeps_records(State { ..before, outbox, progress })
 }
 
@@ -147,7 +147,7 @@ pub proof fn may_write_segments(state: State, progress: Progress) {
 }
 
 pub proof fn writes_segments(before: State, outbox: Outbox, progress: Progress) {
-  require keeps_records(before) and before.has_landed(progress) and progress.stage is :note
+  require keeps_records(before) and before.has_landed(progress) and progress.stage is :begun
   require outbox.safe == before.outbox.safe
   require every index: Size {
     if is_due(before, index) {
@@ -167,7 +167,7 @@ pub proof fn writes_segments(before: State, outbox: Outbox, progress: Progress) 
 
 pub proof fn sends_copy(before: State, outbox: Outbox, progress: Progress, stage: Stage) {
   require keeps_records(before) and leaves_ring_alone(before, outbox)
-  require before.has_landed(progress) and progress.stage is not :note
+  require before.has_landed(progress) and progress.stage is not :begun
   require stage is :one_copy | :both_copies
   claim keeps_records(before.after_stage(outbox, progress, stage))
 }

@@ -100,6 +100,11 @@ pub spec fn State.is_replaced(self, which: CheckpointCopy) -> Bool {
   progress.stage is :both_copies or (progress.stage is :one_copy and which != @note_copy)
 }
 
+// Whether this copy was sent a note for the checkpoint that's on its way.
+spec fn State.was_sent_note(self, which: CheckpointCopy) -> Bool {
+  which == @note_copy and @progress is some(progress) and progress.checkpoint.last > @landed.last
+}
+
 // What this copy was last sent.
 pub spec fn State.last_sent(self, which: CheckpointCopy) -> Checkpoint {
   progress = @progress else return @landed
@@ -113,9 +118,7 @@ pub spec fn State.sent_before(self, which: CheckpointCopy) -> Checkpoint {
 
 // What this copy has while a checkpoint's overwrites are on their way.
 spec fn State.before_replacing(self, which: CheckpointCopy) -> Checkpoint {
-  if @progress is some(progress)
-      and progress.checkpoint.last > @landed.last
-      and which == @note_copy {
+  if @progress is some(progress) and @was_sent_note(which) {
     @landed.note_for(progress.checkpoint)
   } else {
     @landed
@@ -128,7 +131,7 @@ pub spec fn State.is_latest_stage(self, which: CheckpointCopy) -> Bool {
   match progress.stage {
     :overwrites => false
     :one_copy => which != @note_copy
-    :note => progress.checkpoint.last > @landed.last and which == @note_copy
+    :begun => @was_sent_note(which)
     :both_copies => which == @note_copy
   }
 }
@@ -174,7 +177,7 @@ pub spec fn State.placed_within(self, number: Int, step: Step, change: Change) -
     :replaced(_) if number <= @landed.last => @outbox.safe
     :replaced(_) => {
       progress = @progress else return none
-      if number > progress.checkpoint.last or progress.stage is :note { return none }
+      if number > progress.checkpoint.last or progress.stage is :begun { return none }
       if progress.stage is :overwrites { progress.writes } else { @outbox.safe }
     }
   }

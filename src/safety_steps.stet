@@ -190,7 +190,7 @@ pub proof fn takes_notices(before: State, outbox: Outbox, durable: Int) {
   prove every at: Address { after.awaits(at) } by { prove before.awaits(at) }
 }
 
-pub proof fn sends_note(before: State, outbox: Outbox, progress: Progress) {
+pub proof fn begins_checkpoint(before: State, outbox: Outbox, progress: Progress) {
   after = State { ..before, outbox, progress }
   place = before.layout.checkpoint_place(before.note_copy)
 
@@ -198,7 +198,7 @@ pub proof fn sends_note(before: State, outbox: Outbox, progress: Progress) {
     and before.progress is none
     and progress.checkpoint.last == before.durable
   require progress.checkpoint.run == before.run
-  require progress.stage is :note and progress.writes == outbox.sent
+  require progress.stage is :begun and progress.writes == outbox.sent
   require outbox.safe == before.outbox.safe
   require if before.durable > before.landed.last {
     has_saved(outbox, before.landed.note_for(progress.checkpoint), place, outbox.sent)
@@ -236,7 +236,7 @@ pub proof fn overwrites(before: State, outbox: Outbox, progress: Progress) {
   after = before.after_stage(outbox, progress, :overwrites)
   last = progress.checkpoint.last
 
-  require before.is_safe() and before.has_landed(progress) and progress.stage is :note
+  require before.is_safe() and before.has_landed(progress) and progress.stage is :begun
   require outbox.safe == before.outbox.safe
   require every at: Address {
     if before.layout.page_at(at) is some(page)
