@@ -371,12 +371,39 @@ pub fn Journal.advance_checkpoint(edit self) -> Bool {
     and @layout == old @layout
     and @checkpointed >= old @checkpointed
 
-  @send_overwrites()
-  @save_copies()
+  // Nothing leaves the log until both copies have landed.
+  claim (@checkpointed == old @checkpointed and @tail == old @tail)
+    or (old @progress is some(progress)
+      and progress.stage is :both_copies
+      and progress.writes <= @outbox.safe)
+
+  // If there's nothing to overwrite, the first copy can follow at once.
+  if @landed_stage() is some(:begun) { @send_overwrites() }
+  match @landed_stage() {
+    none | some(:begun) => {}
+    some(:overwrites | :one_copy) => @send_next_copy()
+    some(:both_copies) => {
+      @finish_checkpoint()
+      return true
+    }
+  }
+
+  false
 }
 
-// Puts what the checkpoint covers in the pages and the ring, once any note has landed.
+// The checkpoint's latest stage, if the drive has announced all of that.
+fn Journal.landed_stage(self) -> Stage? {
+  if @progress is some(progress) and progress.writes <= @outbox.safe {
+    progress.stage
+  } else {
+    none
+  }
+}
+
+// Puts what the checkpoint covers in the pages and the ring.
 fn Journal.send_overwrites(edit self) {
+  proved require @landed_stage() is some(:begun)
+
   // It writes nothing until the note has landed.
   claim before Outbox.send_block(_, _, _) {
     old @progress is some(progress)
@@ -392,14 +419,12 @@ fn Journal.send_overwrites(edit self) {
   }
 
   // The next stage will wait for all that this one sends.
-  claim identical(self, old self)
-    or (@progress is some(progress)
-      and progress.stage is :overwrites
-      and progress.writes == @outbox.sent)
+  claim @progress is some(progress)
+    and progress.stage is :overwrites
+    and progress.writes == @outbox.sent
 
   spec before = @state()
-  progress = @progress else return
-  if progress.stage is not :begun or progress.writes > @outbox.safe { return }
+  progress = @progress else panic("no checkpoint has begun")
   prove every page: Page {
     latest_change(@log[..progress.covers], 0, page)
       == @history.latest_change(page, @checkpointed, progress.checkpoint.last)
@@ -416,8 +441,9 @@ fn Journal.send_overwrites(edit self) {
   @progress = Progress { ..progress, stage: :overwrites, writes: @outbox.sent }
 }
 
-// Sends the next copy once the stage before has landed. Returns true if both have.
-fn Journal.save_copies(edit self) -> Bool {
+fn Journal.send_next_copy(edit self) {
+  proved require @landed_stage() is some(:overwrites | :one_copy)
+
   // It writes no page, and writes nothing until the stage before has landed.
   claim before Outbox.send_block(_, at, _) {
     at < old @layout.log_start()
@@ -427,52 +453,40 @@ fn Journal.save_copies(edit self) -> Bool {
   }
 
   // The next stage will wait for all that this one sends.
-  claim if @outbox.sent != old @outbox.sent {
-    @progress is some(progress) and progress.writes == @outbox.sent
-  }
-
-  claim result or identical(@landed, old @landed)
-  claim @is_open == (result or old @is_open) and @run == old @run
-  claim identical(@history, old @history)
-    and @layout == old @layout
-    and @checkpointed >= old @checkpointed
-
-  // Nothing leaves the log until both copies have landed.
-  claim (@checkpointed == old @checkpointed and @tail == old @tail)
-    or (old @progress is some(progress)
-      and progress.stage is :both_copies
-      and progress.writes <= @outbox.safe)
+  claim @progress is some(progress) and progress.writes == @outbox.sent
 
   spec before = @state()
-  edit progress = @progress else return false
-  if progress.stage is :begun or progress.writes > @outbox.safe { return false }
-  if progress.stage is not :both_copies {
-    (which, stage) = if progress.stage is :overwrites {
-      (@note_copy.other(), Stage.one_copy)
-    } else {
-      (@note_copy, Stage.both_copies)
-    }
-
-    proof safety.may_send_copy(before)
-    @saved_blocks = progress.checkpoint.seal()
-    @outbox.send(@saved_blocks, @layout.checkpoint_place(which))
-    proof safety.sends_copy(before, @outbox, progress, stage)
-    proof ring_safety.sends_copy(before, @outbox, progress, stage)
-    progress.stage = stage
-    progress.writes = @outbox.sent
-    return false
+  edit progress = @progress else panic("no checkpoint has begun")
+  (which, stage) = if progress.stage is :overwrites {
+    (@note_copy.other(), Stage.one_copy)
+  } else {
+    (@note_copy, Stage.both_copies)
   }
 
+  proof safety.may_send_copy(before)
+  @saved_blocks = progress.checkpoint.seal()
+  @outbox.send(@saved_blocks, @layout.checkpoint_place(which))
+  proof safety.sends_copy(before, @outbox, progress, stage)
+  proof ring_safety.sends_copy(before, @outbox, progress, stage)
+  progress.stage = stage
+  progress.writes = @outbox.sent
+}
+
+// Drops what the checkpoint covers from the log and from memory.
+fn Journal.finish_checkpoint(edit self) {
+  proved require @landed_stage() is some(:both_copies)
+  claim @is_open and @checkpointed >= old @checkpointed
+
+  spec before = @state()
+  progress = @progress.take() else panic("no checkpoint has begun")
   proof safety.finishes(before, progress)
   proof ring_safety.finishes(before, progress)
   @log.remove_range(0, progress.covers)
   @safe_count -= progress.covers
   @checkpointed = progress.checkpoint.last
   @tail = progress.checkpoint.log_position
-  @landed = progress.checkpoint
   @is_open = proof_only(true)
   let_go(edit @held, @checkpointed)
   @backlog.let_go(progress.checkpoint.ring_end())
-  @progress = none
-  true
+  @landed = progress.checkpoint
 }

@@ -22,7 +22,7 @@ claim never uses Drive.write except [
   Journal.append,
   Journal.begin_checkpoint,
   Journal.send_overwrites,
-  Journal.save_copies,
+  Journal.send_next_copy,
 ]
 
 // The outbox only sends a block once its last write has been announced.
