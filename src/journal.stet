@@ -76,17 +76,7 @@ pub type Journal {
   claim @backlog.is_left_by(@history, @landed)
   claim @durable_span == @history.span(@checkpointed + @safe_count)
   // The store is safe from a power cut, whichever pending writes it loses.
-  claim State {
-    layout: @layout,
-    outbox: @outbox,
-    history: @history,
-    landed: @landed,
-    durable: @checkpointed + @safe_count,
-    progress: @progress,
-    run: @run,
-    is_open: @is_open,
-    note_copy: @note_copy,
-  }.keeps_all_safe()
+  claim @state().keeps_all_safe()
   // No transaction is rewritten, and none stops being durable.
   claim every method {
     @history.follows_on(old @history)
@@ -142,26 +132,10 @@ pub fn Journal.resume(recovered: Recovered, run: RunId) -> Journal {
   note_copy = if log.is_empty() { recovered.source } else { maybe_torn }
 
   tail = recovered.checkpoint.log_position
-  outbox = Outbox()
-  spec state = State {
-    layout: recovered.layout,
-    outbox,
-    history,
-    landed: recovered.checkpoint,
-    durable: history.last(),
-    progress: none,
-    run,
-    is_open: false,
-    note_copy,
-  }
-
-  proof safety.resumes(state)
-  proof ring_safety.resumes(state)
-
-  Journal {
+  journal = Journal {
     layout: recovered.layout,
     run,
-    outbox,
+    outbox: Outbox(),
     checkpointed: recovered.checkpoint.last,
     safe_count: log.size,
     tail,
@@ -174,6 +148,10 @@ pub fn Journal.resume(recovered: Recovered, run: RunId) -> Journal {
     history: proof_only(history),
     landed: recovered.checkpoint,
   }
+
+  proof safety.resumes(journal.state())
+  proof ring_safety.resumes(journal.state())
+  journal
 }
 
 // Writes zeros to any of these blocks of the log that hold no kept entry, since a drive mends a bad
