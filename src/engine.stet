@@ -3,7 +3,7 @@
 part engine_records
 
 import ./checkpoints { Number, RunId }
-import ./drive { Drive, DriveError }
+import ./drive { Address, Drive, DriveError }
 import ./entries { Change, Contents, Edit, Entry, Prepared, is_recorded }
 import ./history { History, begins, extend, rolls_forward }
 import ./image { Image, reads_from }
@@ -11,7 +11,7 @@ import ./journal { Journal }
 import ./layout { Page }
 import ./reader { Cursor, Reader }
 import ./records { Batch, RecordNumber, RecordText, Span }
-import ./recovery { Damage }
+import ./recovery { Damage, Recovered }
 import ./ring_safety { has_earlier_segments, leaves_ring }
 import ./space { Space, Use }
 import ./tape { Tape }
@@ -83,7 +83,8 @@ pub fn Engine.open(accepts_loss: Bool = false) -> Engine {
   claim Drive.flush.calls.size <= 1
 
   // Nothing is written over a loss that hasn't been accepted.
-  claim before Drive.write(_, _, _) {
+  claim never uses Drive.write except [Engine.resume]
+  claim before Engine.resume(_, _) {
     accepts_loss or any recovery.search_log(found, skips_entries) returned search {
       not skips_entries and recovery.find_loss(found, search) is none
     }
@@ -93,6 +94,12 @@ pub fn Engine.open(accepts_loss: Bool = false) -> Engine {
   recovered = recovery.recover()
   search = recovery.search_log(recovered, accepts_loss)
   if not accepts_loss and recovery.find_loss(recovered, search) is some(loss) { fail loss }
+  Engine.resume(recovered, search.unreadable)
+}
+
+// Takes over what recovery kept, mends the log's unreadable blocks, and saves a checkpoint.
+fn Engine.resume(recovered: Recovered, unreadable: Set<Address>) -> Engine {
+  proved require recovered.is_sound()
 
   var space = Space(recovered.layout.pages, recovered.checkpoint.in_use)
   proof begins(recovered.history_of_first(0))
@@ -110,7 +117,7 @@ pub fn Engine.open(accepts_loss: Bool = false) -> Engine {
   // save.
   run: RunId = Random.bytes(8).load_le64(0)
   var journal = Journal.resume(recovered, run)
-  if not search.unreadable.is_empty() { journal.blank_spare_blocks(search.unreadable) }
+  if not unreadable.is_empty() { journal.blank_spare_blocks(unreadable) }
   journal.begin_checkpoint(space.in_use_at(journal.durable()))
   while not journal.advance_checkpoint() { journal.listen(wait: true) }
   space.release(journal.checkpointed)
