@@ -84,14 +84,17 @@ pub spec fn State.has_copies_saved(self) -> Bool {
 }
 
 pub spec fn State.has_copy(self, which: CheckpointCopy) -> Bool {
-  writes = if @is_latest_stage(which) and @progress is some(progress) {
+  (not @is_open and not @is_replaced(which))
+    or has_saved(@outbox, @last_sent(which), @layout.checkpoint_place(which), @saved_within(which))
+}
+
+// How many writes have to be safe for this copy to have what it was last sent.
+pub spec fn State.saved_within(self, which: CheckpointCopy) -> Size {
+  if @is_latest_stage(which) and @progress is some(progress) {
     progress.writes
   } else {
     @outbox.safe
   }
-
-  (not @is_open and not @is_replaced(which))
-    or has_saved(@outbox, @last_sent(which), @layout.checkpoint_place(which), writes)
 }
 
 // Whether this copy has been sent the checkpoint that's on its way.

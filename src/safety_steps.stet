@@ -169,6 +169,35 @@ proof fn keeps_copies(before: State, after: State) {
   }
 }
 
+// The step doesn't write to this copy, and expects nothing new of it.
+spec fn leaves_copy_alone(before: State, after: State, which: CheckpointCopy) -> Bool {
+  place = before.layout.checkpoint_place(which)
+  (before.is_open or before.is_replaced(which))
+    and identical(after.last_sent(which), before.last_sent(which))
+    and before.saved_within(which) <= after.saved_within(which)
+    and every at in place.start..place.start + place.size {
+      after.outbox.agrees_with(before.outbox, at)
+    }
+}
+
+// A step keeps the rules about copies, pages and pending writes, if it keeps them one at a time.
+proof fn carries_over(before: State, after: State) {
+  require before.is_safe()
+    and before.layout == after.layout
+    and after.outbox.last_write(0) == before.outbox.last_write(0)
+  require every which: CheckpointCopy {
+    after.has_copy(which) or leaves_copy_alone(before, after, which)
+  }
+
+  require every number: Size, page: Page {
+    not before.has_placed(number, page) or after.has_placed(number, page)
+  }
+
+  require every at: Address { not before.awaits(at) or after.awaits(at) }
+  claim after.has_copies_saved() by { keeps_copies(before, after) }
+  claim after.has_pages_placed() and after.awaits_every_write()
+}
+
 pub proof fn takes_notices(before: State, outbox: Outbox, durable: Int) {
   after = State { ..before, outbox, durable }
 
@@ -180,14 +209,7 @@ pub proof fn takes_notices(before: State, outbox: Outbox, durable: Int) {
 
   claim after.is_safe()
 
-  prove after.has_copies_saved() by { keeps_copies(before, after) }
-  prove every number: Size {
-    every page in 0..after.layout.pages { after.has_placed(number, page) }
-  } by {
-    prove before.has_placed(number, page)
-  }
-
-  prove every at: Address { after.awaits(at) } by { prove before.awaits(at) }
+  carries_over(before, after)
 }
 
 pub proof fn begins_checkpoint(before: State, outbox: Outbox, progress: Progress) {
@@ -212,14 +234,7 @@ pub proof fn begins_checkpoint(before: State, outbox: Outbox, progress: Progress
 
   claim after.is_safe()
 
-  prove after.has_copies_saved() by { keeps_copies(before, after) }
-  prove every number: Size {
-    every page in 0..after.layout.pages { after.has_placed(number, page) }
-  } by {
-    prove before.has_placed(number, page)
-  }
-
-  prove every at: Address { after.awaits(at) } by { prove before.awaits(at) }
+  carries_over(before, after)
 }
 
 // The checkpoint's latest stage has landed.
@@ -250,20 +265,19 @@ pub proof fn overwrites(before: State, outbox: Outbox, progress: Progress) {
 
   claim after.is_safe()
 
-  prove after.has_copies_saved() by { keeps_copies(before, after) }
-  prove every number: Size {
-    every page in 0..after.layout.pages { after.has_placed(number, page) }
+  prove every number: Size, page: Page {
+    not before.has_placed(number, page) or after.has_placed(number, page)
   } by {
-    prove before.has_placed(number, page)
     finds_latest(before.history, page, before.landed.last, last)
   }
 
-  prove every at: Address { after.awaits(at) } by {
-    prove before.awaits(at)
+  prove every at: Address { not before.awaits(at) or after.awaits(at) } by {
     if before.layout.page_at(at) is some(page) {
       finds_latest(before.history, page, before.landed.last, last)
     }
   }
+
+  carries_over(before, after)
 }
 
 pub proof fn sends_copy(before: State, outbox: Outbox, progress: Progress, stage: Stage) {
@@ -282,14 +296,7 @@ pub proof fn sends_copy(before: State, outbox: Outbox, progress: Progress, stage
 
   claim after.is_safe()
 
-  prove after.has_copies_saved() by { keeps_copies(before, after) }
-  prove every number: Size {
-    every page in 0..after.layout.pages { after.has_placed(number, page) }
-  } by {
-    prove before.has_placed(number, page)
-  }
-
-  prove every at: Address { after.awaits(at) } by { prove before.awaits(at) }
+  carries_over(before, after)
 }
 
 pub proof fn finishes(before: State, progress: Progress) {
@@ -299,14 +306,7 @@ pub proof fn finishes(before: State, progress: Progress) {
 
   claim after.is_safe()
 
-  prove after.has_copies_saved() by { keeps_copies(before, after) }
-  prove every number: Size {
-    every page in 0..after.layout.pages { after.has_placed(number, page) }
-  } by {
-    prove before.has_placed(number, page)
-  }
-
-  prove every at: Address { after.awaits(at) } by { prove before.awaits(at) }
+  carries_over(before, after)
 }
 
 // The blocks that each step writes to have no write waiting for its notice.
