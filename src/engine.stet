@@ -4,7 +4,7 @@ part engine_records
 
 import ./checkpoints { Number, RunId }
 import ./drive { Address, Drive, DriveError }
-import ./entries { Change, Contents, Edit, Entry, Prepared, is_recorded }
+import ./entries { Change, Contents, Draft, Entry, Prepared, is_recorded }
 import ./history { History, begins, extend, rolls_forward }
 import ./image { Image, reads_from }
 import ./journal { Journal }
@@ -39,12 +39,10 @@ pub Refusal is Shown {
 pub type Engine {
   pub readonly journal: Journal,
   space: Space,
-  draft: Map<Page, Edit> = Map(),  // the open transaction
-  batch: Batch? = none,            // and its records
-  has_puts: Bool = false,          // whether a put is among its edits
-  oldest: Reader = Reader(),       // for the records that roll off
+  draft: Draft = Draft {},    // the open transaction
+  oldest: Reader = Reader(),  // for the records that roll off
 }
-  claim every page, drafted in @draft {
+  claim every page, drafted in @draft.edits {
     if drafted is :add(_) {
       @space.pages.get(page) is some(:reserved)
     } else {
@@ -168,15 +166,17 @@ spec fn changed(use: Use, change: Change?, number: Number) -> Use {
 
 // Whether the page is in use, as the open transaction sees it.
 pub fn Engine.has(self, page: Page) -> Bool {
-  if @draft.get(page) is some(drafted) { drafted is not :free } else { @space.is_live(page) }
+  if @draft.edits.get(page) is some(drafted) { drafted is not :free } else { @space.is_live(page) }
 }
 
-pub fn Engine.has_uncommitted_edits(self) -> Bool { not @draft.is_empty() or @batch is not none }
+pub fn Engine.has_uncommitted_edits(self) -> Bool {
+  not @draft.edits.is_empty() or @draft.batch is not none
+}
 
 // Returns the page as the open transaction sees it, or none if it isn't in use.
 pub fn Engine.get(self, page: Page) -> List<u8>? {
   // I read what I last wrote: in the open transaction, or else in the last that changed the page.
-  claim match @draft.get(page) {
+  claim match @draft.edits.get(page) {
     some(:add(contents) | :replace(contents)) => succeeds and result == contents
     some(:free) => succeeds and result is none
     none => if succeeds {
@@ -187,7 +187,7 @@ pub fn Engine.get(self, page: Page) -> List<u8>? {
   }
 
   claim every image: Image, number: Number {
-    if not @draft.has(page)
+    if not @draft.edits.has(page)
         and @has(page)
         and @journal.outbox.is_shown_by(image)
         and reads_from(image)
@@ -197,7 +197,7 @@ pub fn Engine.get(self, page: Page) -> List<u8>? {
   }
 
   if not @has(page) { return none }
-  if @draft.get(page) is some(:add(contents) | :replace(contents)) { return copy contents }
+  if @draft.edits.get(page) is some(:add(contents) | :replace(contents)) { return copy contents }
   contents = @journal.read(page) else fail Damage.bad_page(page)
   contents
 }
@@ -206,13 +206,13 @@ pub fn Engine.get(self, page: Page) -> List<u8>? {
 pub fn Engine.add(edit self, take contents: Contents) -> Page {
   // It never takes a page that's in use, whether by a put or otherwise, committed or not.
   claim if succeeds {
-    not (old @draft).has(result)
+    not (old @draft.edits).has(result)
       and not (old @journal.history).has_data(old @journal.history.last(), result)
   }
 
   loop {
     if @space.reserve() is some(page) {
-      @draft[page] = :add(contents)
+      @draft.edits[page] = :add(contents)
       return page
     }
 
@@ -223,7 +223,7 @@ pub fn Engine.add(edit self, take contents: Contents) -> Page {
 
 pub fn Engine.set(edit self, page: Page, take contents: Contents) {
   if not @has(page) { fail Refusal.no_such_page(page) }
-  @draft[page] = if @space.is_live(page) { :replace(contents) } else { :add(contents) }
+  @fill(page, contents)
 }
 
 // Puts the contents in this page, in use or not. If an earlier transaction freed it, this waits
@@ -239,45 +239,53 @@ pub fn Engine.put(edit self, page: Page, take contents: Contents) {
 
   // It drafts the contents, which is what `get` then returns, and no other edit.
   claim if succeeds {
-    @draft.get(page) is some(:add(drafted) | :replace(drafted)) and drafted == old contents
+    @draft.edits.get(page) is some(:add(drafted) | :replace(drafted)) and drafted == old contents
   }
 
   claim every other: Page {
     (other == page and succeeds)
-      or (@draft.get(other) == (old @draft).get(other) and @has(other) == (old self).has(other))
+      or (@draft.edits.get(other) == (old @draft.edits).get(other)
+        and @has(other) == (old self).has(other))
   }
 
-  claim identical(@journal.history, old @journal.history) and @batch == old @batch
+  claim identical(@journal.history, old @journal.history) and @draft.batch == old @draft.batch
 
   // An unused page is filled as `add` fills one, so its contents stay out of the log.
   claim if succeeds {
-    (@draft.get(page) is some(:add(_)))
+    (@draft.edits.get(page) is some(:add(_)))
       == not @journal.history.has_data(@journal.history.last(), page)
   }
 
   if page >= @space.pages.size { fail Refusal.beyond_last_page(@space.pages.size - 1) }
   while @space.pages[page] is :freed(_, _) { @work_toward_checkpoint() }
   if @space.pages[page] is :vacant { @space.reserve_page(page) }
-  @has_puts = true
-  @draft[page] = if @space.is_live(page) { :replace(contents) } else { :add(contents) }
+  @draft.may_list = true
+  @fill(page, contents)
+}
+
+// A page that's only reserved has no data to replace, even if the open transaction has filled it.
+fn Engine.fill(edit self, page: Page, take contents: Contents) {
+  proved require @space.pages.get(page) is some(:live(_) | :reserved)
+
+  @draft.edits[page] = if @space.is_live(page) { :replace(contents) } else { :add(contents) }
 }
 
 pub fn Engine.free(edit self, page: Page) {
   if not @has(page) { fail Refusal.no_such_page(page) }
   if @space.is_live(page) {
-    @draft[page] = :free
+    @draft.edits[page] = :free
   } else {
-    _ = @draft.swap_remove(page)
+    _ = @draft.edits.swap_remove(page)
     @space.cancel_reservation(page)
   }
 }
 
 pub fn Engine.abort(edit self) {
-  @batch = none
-  @has_puts = false
-  for page, drafted in replace(edit @draft, Map()) {
+  for page, drafted in @draft.edits {
     if drafted is :add(_) { @space.cancel_reservation(page) }
   }
+
+  @draft.clear()
 }
 
 // Commits the open transaction for ordering alone: it's only ever kept whole, and along with all
@@ -293,13 +301,13 @@ pub fn Engine.commit(edit self) -> Number {
     result == old @journal.history.last() + 1
       and result == @journal.history.last()
       and every page: Page {
-        is_recorded((old @draft).get(page), @journal.history.change(result, page))
+        is_recorded((old @draft.edits).get(page), @journal.history.change(result, page))
       }
   }
 
   // It has just its records too, and they stay as they were given.
   claim if succeeds {
-    @journal.history.batch(result) == old @batch and @batch is none
+    @journal.history.batch(result) == old @draft.batch and @draft.batch is none
   }
 
   claim every tape: Tape {
@@ -318,15 +326,15 @@ pub fn Engine.commit(edit self) -> Number {
 fn Engine.prepare_to_fit(edit self) -> Prepared {
   loop {
     invariant identical(@journal.history, old @journal.history) and identical(@draft, old @draft)
-    invariant @batch == old @batch and @oldest == old @oldest
+    invariant @oldest == old @oldest
 
-    transaction = @journal.prepare(@draft, @batch, @has_puts)
+    transaction = @journal.prepare(@draft)
     blocks = transaction.log_blocks()
     if blocks > @journal.layout.log_blocks { fail Refusal.too_large_for_log(blocks) }
     if @journal.has_room_for(transaction) { return transaction }
     while not @journal.has_room_for(transaction) {
       invariant identical(@journal.history, old @journal.history) and identical(@draft, old @draft)
-      invariant @batch == old @batch and @oldest == old @oldest
+      invariant @oldest == old @oldest
 
       @work_toward_checkpoint()
     }
@@ -343,7 +351,7 @@ fn Engine.append(edit self, take transaction: Prepared) {
   proved require transaction.entry.number == @journal.committed() + 1
   proved require transaction.entry.durable == @journal.durable()
   proved require every page: Page {
-    is_recorded(@draft.get(page), transaction.entry.changes.get(page))
+    is_recorded(@draft.edits.get(page), transaction.entry.changes.get(page))
   }
 
   claim @journal.history.last() == transaction.entry.number
@@ -352,13 +360,11 @@ fn Engine.append(edit self, take transaction: Prepared) {
   }
 
   claim @journal.history.batch(transaction.entry.number) == transaction.entry.batch
-  claim @batch is none and @oldest == old @oldest
+  claim @draft.batch is none and @oldest == old @oldest
   claim @journal.history.takes_in(old @journal.history, transaction.entry)
 
   apply(edit @space, transaction.entry)
   @draft.clear()
-  @batch = none
-  @has_puts = false
   @journal.append(transaction)
 }
 
@@ -375,7 +381,7 @@ pub fn Engine.wait_until_durable(edit self, number: Number) {
 pub fn Engine.poll(edit self) {
   claim @journal.durable() >= (old @journal).durable()
   claim identical(@journal.history, old @journal.history)
-  claim @batch == old @batch and @oldest == old @oldest
+  claim @draft.batch == old @draft.batch and @oldest == old @oldest
 
   @listen(wait: false)
 
@@ -398,7 +404,7 @@ fn Engine.work_toward_checkpoint(edit self) {
   claim identical(@journal.history, old @journal.history)
     and identical(@draft, old @draft)
     and @journal.run == old @journal.run
-  claim @batch == old @batch and @oldest == old @oldest
+  claim @oldest == old @oldest
   claim every page: Page { @space.is_live(page) == (old @space).is_live(page) }
 
   if not @journal.is_checkpointing() and @journal.safe_count > 0 {

@@ -1,4 +1,5 @@
 import ./drive { DriveError }
+import ./entries { Edit }
 import ./fake_drive { FakeDrive, empty_drive }
 import ./layout { CheckpointCopy, Layout, Room }
 import ./records { Mark, first_mark }
@@ -230,7 +231,7 @@ test "a logged transaction that doesn't fit the pages in use is reported as dama
     expect engine.add([1]) == 0 and engine.commit() == 1
     engine.close()
     var journal = copy engine.journal
-    journal.append(journal.prepare(Map.of_pairs([(page, page_edit)])))
+    journal.append(journal.prepare(Draft { edits: Map.of_pairs([(page, page_edit)]) }))
     expect Engine.open() fails Damage.impossible_entry(2)
   }
 }
@@ -244,7 +245,10 @@ test "a logged transaction whose records don't add up is reported as damage" {
   layout = Layout { pages: 2, log_blocks: 4, record_bytes: 50 }
   with Drive = empty_drive(layout) {
     var journal = copy Engine.open().journal
-    journal.append(journal.prepare(Map(), Batch { texts: [[1]], span: Span { first, next } }))
+    journal.append(journal.prepare(Draft {
+      batch: Batch { texts: [[1]], span: Span { first, next } },
+    }))
+
     expect Engine.open() fails Damage.impossible_entry(1)
   }
 }

@@ -2,7 +2,7 @@
 part of engine
 
 // The records that are held, as the open transaction sees them.
-pub fn Engine.span(self) -> Span { @batch?.span else @journal.backlog.span }
+pub fn Engine.span(self) -> Span { @draft.batch?.span else @journal.backlog.span }
 
 // Adds a record, and drops the fewest of the oldest that make room for it.
 pub fn Engine.append_record(edit self, take text: RecordText) -> RecordNumber {
@@ -12,12 +12,12 @@ pub fn Engine.append_record(edit self, take text: RecordText) -> RecordNumber {
   // It's refused just if the transaction's own records would cost more than the room.
   claim (fails Refusal)
     == (before.next.position - old @journal.backlog.span.next.position + 8 + old text.size > room)
-  claim if fails { @batch == old @batch }
+  claim if fails { @draft.batch == old @draft.batch }
   claim if succeeds {
     result == before.next.number
       and @span().next.number == result + 1
       and @span().cost() <= room
-      and @batch is some(batch)
+      and @draft.batch is some(batch)
       and batch.texts.last() == old text
   }
 
@@ -38,9 +38,9 @@ pub fn Engine.append_record(edit self, take text: RecordText) -> RecordNumber {
   if own_cost > @journal.layout.record_bytes { fail Refusal.too_large_for_room(own_cost) }
 
   span = @oldest.roll(@journal.layout, @journal.backlog, Span { first: held.first, next })
-  var texts = if @batch.take() is some(batch) { take batch.texts } else { [] }
+  var texts = if @draft.batch.take() is some(batch) { take batch.texts } else { [] }
   texts.push(text)
-  @batch = Batch { texts, span }
+  @draft.batch = Batch { texts, span }
   held.next.number
 }
 
@@ -72,7 +72,7 @@ pub fn Engine.next_record(self, edit cursor: Cursor) -> List<u8>? {
   }
 
   proof shows_records(self)
-  drafted = if @batch is some(batch) { batch.texts[..] } else { [] }
+  drafted = if @draft.batch is some(batch) { batch.texts[..] } else { [] }
   cursor.next(@journal.layout, @journal.backlog, drafted)
 }
 
@@ -82,7 +82,7 @@ spec fn Engine.is_on(self, tape: Tape) -> Bool {
   committed = @journal.backlog.span
   @journal.history.is_on(tape)
     and @oldest.follows(tape)
-    and if @batch is some(batch) {
+    and if @draft.batch is some(batch) {
       tape.has_batch(batch)
         and batch.span.next.number == committed.next.number + batch.texts.size
         and tape.drops_only_for_room(

@@ -14,6 +14,28 @@ pub type Contents = List<u8> where it.size <= max_page_bytes
 // What a transaction does to a page.
 pub type Edit = add(Contents) | replace(Contents) | free
 
+// A transaction that's still being put together.
+pub data Draft {
+  edits: Map<Page, Edit> = Map(),
+  batch: Batch? = none,  // the records that it appends, if any
+
+  // Whether its entry may list the new pages, which is the smaller form (see entry_bytes.stet). Any
+  // put allows that, even one that's then undone by a free. Puts need it, since they may name high
+  // pages and still have to fit wherever as many adds would. The list would suit other transactions
+  // too, but then commits that have always been refused as too large for the log would succeed.
+  // Callers can see that, and adding put wasn't meant to change any other request.
+  may_list: Bool = false,
+}
+
+// This keeps the map's memory for the next transaction.
+pub fn Draft.clear(edit self) {
+  claim self == Draft {}
+
+  @edits.clear()
+  @batch = none
+  @may_list = false
+}
+
 // How the log records an edit. A new page's contents go straight to the page, and the checksum
 // tells recovery whether they got there.
 pub type Change = added(checksum: u64) | replaced(Contents) | freed
@@ -101,24 +123,19 @@ pub spec fn is_recorded(page_edit: Edit?, change: Change?) -> Bool {
   }
 }
 
-pub fn prepare(
-  run: RunId,
-  number: Number,
-  durable: Number,
-  edits: Map<Page, Edit>,
-  take batch: Batch? = none,
-  has_puts: Bool = false,
-) -> Prepared {
-  claim every page, _ in result.new_pages { edits.get(page) is some(:add(_)) }
+pub fn prepare(run: RunId, number: Number, durable: Number, draft: Draft) -> Prepared {
+  claim every page, _ in result.new_pages { draft.edits.get(page) is some(:add(_)) }
   claim result.entry.run == run
     and result.entry.number == number
     and result.entry.durable == durable
-    and result.entry.batch == old batch
-  claim every page: Page { is_recorded(edits.get(page), result.entry.changes.get(page)) }
+    and result.entry.batch == draft.batch
+  claim every page: Page {
+    is_recorded(draft.edits.get(page), result.entry.changes.get(page))
+  }
 
-  var entry = Entry { run, number, changes: Map(), durable, batch }
+  var entry = Entry { run, number, changes: Map(), durable, batch: draft.batch }
   var new_pages = Map<Page, Contents>()
-  for page, page_edit in edits {
+  for page, page_edit in draft.edits {
     entry.changes[page] = match page_edit {
       :add(contents) => :added(sealed.checksum(contents))
       :replace(contents) => :replaced(contents)
@@ -128,7 +145,7 @@ pub fn prepare(
     if page_edit is :add(contents) { new_pages[page] = contents }
   }
 
-  sealed_entry = sealed.seal(encode(entry, may_list: has_puts))
+  sealed_entry = sealed.seal(encode(entry, draft.may_list))
   Prepared { entry, sealed_entry, new_pages }
 }
 

@@ -7,7 +7,7 @@ part of entries
 // A page's number and its checksum. No store has over 2^24 pages.
 const item_bytes = 3 + 8
 
-// There's only a list if it saves a block.
+// There's only a list if the draft allows it, and it saves a block.
 fn encode(entry: Entry, may_list: Bool) -> List<u8> {
   claim entry.is_written_as(result)
 

@@ -4,7 +4,7 @@ part held_pages, page_writes, segment_writes
 import ./backlog { Backlog }
 import ./checkpoints { Checkpoint, Number, Progress, RunId, Stage }
 import ./drive { Address, Place, Unreadable, block_bytes }
-import ./entries { Change, Contents, Edit, Entry, Prepared }
+import ./entries { Change, Contents, Draft, Edit, Entry, Prepared }
 import ./history { History, Step, extend, extend_records, keeps_data_until }
 import ./image { Image, reads_from }
 import ./layout { CheckpointCopy, Layout, Page, keeps_positions_apart, keeps_segments_apart }
@@ -187,13 +187,8 @@ pub fn Journal.committed(self) -> Number { @checkpointed + @log.size }
 pub fn Journal.durable(self) -> Number { @checkpointed + @safe_count }
 pub fn Journal.held_pages(self) -> Size { @held.size }
 
-pub fn Journal.prepare(
-  self,
-  edits: Map<Page, Edit>,
-  batch: Batch? = none,
-  has_puts: Bool = false,
-) -> Prepared {
-  entries.prepare(@run, @committed() + 1, @durable(), edits, batch, has_puts)
+pub fn Journal.prepare(self, draft: Draft) -> Prepared {
+  entries.prepare(@run, @committed() + 1, @durable(), draft)
 }
 
 pub fn Journal.has_room_for(self, transaction: Prepared) -> Bool {

@@ -16,7 +16,7 @@ fn add(text: Str) -> Edit { :add(copy text.bytes) }
 fn put(text: Str) -> Edit { :replace(copy text.bytes) }
 
 fn Journal.commit(edit self, page: Page, page_edit: Edit) {
-  @append(@prepare(Map.of_pairs([(page, page_edit)])))
+  @append(@prepare(Draft { edits: Map.of_pairs([(page, page_edit)]) }))
 }
 
 test "a transaction is durable once its entry, its new pages and all before it have landed"
@@ -48,11 +48,11 @@ test "an overwrite is held back, but can be read" with Drive = FakeDrive {} {
 test "the log has room until its last block is taken" with Drive = FakeDrive {} {
   var journal = empty_journal()
   for _ in 0..4 {
-    expect journal.has_room_for(journal.prepare(Map()))
+    expect journal.has_room_for(journal.prepare(Draft {}))
     journal.commit(0, put("a"))
   }
 
-  expect not journal.has_room_for(journal.prepare(Map()))
+  expect not journal.has_room_for(journal.prepare(Draft {}))
 }
 
 test "an entry reads back across the end of the ring" with Drive = FakeDrive {} {
@@ -86,12 +86,12 @@ test "a checkpoint sends its note, the durable overwrites and each copy, and the
   ] {
     expect not journal.advance_checkpoint()
     expect Drive.now.pending.filter(write => write.at != late).map(write => write.at) == [stage]
-    expect not journal.advance_checkpoint() and not journal.has_room_for(journal.prepare(Map()))
+    expect not journal.advance_checkpoint() and not journal.has_room_for(journal.prepare(Draft {}))
     Drive.land(_ => true)
     journal.listen(wait: false)
   }
 
-  expect journal.advance_checkpoint() and journal.has_room_for(journal.prepare(Map()))
+  expect journal.advance_checkpoint() and journal.has_room_for(journal.prepare(Draft {}))
   expect journal.checkpointed == 3 and journal.durable() == 4
   expect entries.read_page(small, 0) == "three".bytes and journal.read(0) == "four".bytes
   expect checkpoints.read(small, each(CheckpointCopy.all))
@@ -109,7 +109,7 @@ fn journal_with_ring() -> Journal {
 fn Journal.replace_records(edit self) {
   first = @backlog.span.next
   texts: List<RecordText> = [List.filled(3000, u8(first.number))]
-  @append(@prepare(Map(), Batch { texts, span: Span { first, next: first.after(3000) } }))
+  @append(@prepare(Draft { batch: Batch { texts, span: Span { first, next: first.after(3000) } } }))
 }
 
 test "a checkpoint writes the full segments that its own records need, and carries the rest"

@@ -1,6 +1,6 @@
 import ./checkpoints { RunId, empty_store_header }
 import ./drive { Address, DriveError, block_bytes }
-import ./entries { Edit }
+import ./entries { Draft, Edit }
 import ./fake_drive { FakeDrive }
 
 const small = Layout { pages: 4, log_blocks: 4 }
@@ -28,7 +28,7 @@ fn Handmade.log(
   page_edit: Edit,
   run: RunId = 0,
 ) {
-  prepared = entries.prepare(run, number, 0, Map.of_pairs([(page, page_edit)]))
+  prepared = entries.prepare(run, number, 0, Draft { edits: Map.of_pairs([(page, page_edit)]) })
   @put(small.log_address(position), prepared.sealed_entry)
   if page_edit is :add(contents) { @put(small.page_address(page), sealed.seal(contents)) }
 }
@@ -121,7 +121,7 @@ test "a loss is shown by an entry of any size, anywhere in the ring, but only by
   (start, page_count) = (each(0..small.log_blocks), each(0..=3))
   var edits = Map<Page, Edit>(), image = Handmade()
   for page in 0..page_count { edits[page] = :replace(List.filled(4080, u8(2))) }
-  for n, block in entries.prepare(run, 2, durable: 1, edits: edits).sealed_entry
+  for n, block in entries.prepare(run, 2, durable: 1, draft: Draft { edits }).sealed_entry
       .chunks(block_bytes) {
     image.put(small.log_address(start + n), block)
   }
@@ -173,7 +173,8 @@ test "the unreadable end of an entry only stops recovery if that's the next entr
   image.save(:first, Checkpoint { run: ours, last: 8, log_position: 3, in_use: [1] })
   (run, number) = (each(ours, another), each(6, 9))
   edits = Map.of_pairs([(Page(0), Edit.replace(List.filled(4080, u8(2))))])
-  for n, block in entries.prepare(run, number, 0, edits).sealed_entry.chunks(block_bytes) {
+  for n, block in entries.prepare(run, number, 0, Draft { edits }).sealed_entry
+      .chunks(block_bytes) {
     image.put(small.log_address(3 + n), block)
   }
 
