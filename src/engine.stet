@@ -49,6 +49,8 @@ pub type Engine {
       @space.is_live(page)
     }
   }
+  // The open transaction's records follow on from the committed ones.
+  claim if @draft.batch is some(batch) { @journal.backlog.span.next.leads_to(batch) }
   claim @journal.is_open
   // A page stays taken while it has data as of any transaction that a recovery could stop at, from
   // the checkpoint that has landed onward.
@@ -344,9 +346,10 @@ fn Engine.prepare_to_fit(edit self) -> Prepared {
 fn Engine.append(edit self, take transaction: Prepared) {
   require @journal.has_room_for(transaction)
 
-  // allow(slow-guard): It's one pass over the records that are about to be written.
+  // This is checked as it runs, since where the oldest record starts was read from the drive.
   require transaction.entry.batch is not some(batch)
-    or @journal.backlog.span.allows(batch, @journal.layout.record_bytes)
+    or @journal.backlog.span.may_roll_to(batch.span, @journal.layout.record_bytes)
+  proved require transaction.entry.batch == @draft.batch
   proved require transaction.entry.run == @journal.run
   proved require transaction.entry.number == @journal.committed() + 1
   proved require transaction.entry.durable == @journal.durable()

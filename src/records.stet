@@ -52,10 +52,12 @@ pub fn Mark.leads_to(self, batch: Batch) -> Bool {
 
 // Whether a transaction could append this batch, when these records are held.
 pub fn Span.allows(self, batch: Batch, room: Size) -> Bool {
-  @next.leads_to(batch)
-    and @first.is_at_most(batch.span.first)
-    and batch.span.first.is_at_most(@next)
-    and batch.span.fits(room)
+  @next.leads_to(batch) and @may_roll_to(batch.span, room)
+}
+
+// Whether the later span fits the room, and has only dropped records that this one holds.
+pub fn Span.may_roll_to(self, later: Span, room: Size) -> Bool {
+  @first.is_at_most(later.first) and later.first.is_at_most(@next) and later.fits(room)
 }
 
 // The mark is that of the first record that starts in this segment or after it. So a reader can
