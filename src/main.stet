@@ -3,10 +3,12 @@ import io
 import sockets { Signals }
 import system
 import ./drive { Drive, DriveError, read_block }
+import ./dump
 import ./engine { Engine }
 import ./journal { Journal }
 import ./layout { BlockCount, Layout, Room }
 import ./outbox { Outbox }
+import ./output
 import ./recovery { Damage }
 import ./session { BadLine }
 import ./shutdown { watching_signals }
@@ -70,7 +72,7 @@ fn run(folder: Path, simulation: Simulation) {
   store_folder.with_drive(folder, simulation.cache, simulation.seed, (edit simulated) => {
     ending = with Drive = edit simulated {
       var engine = Engine.open()
-      session.report_recovery(engine)
+      output.report_recovery(engine)
       watching_signals((edit shutdown) => session.run(edit engine, edit shutdown))
     }
 
@@ -87,7 +89,7 @@ fn inspect(folder: Path, shows_contents: Bool = false, accepts_loss: Bool = fals
   store_folder.with_drive(folder, defaults.cache, defaults.seed, accepts_loss, (edit simulated) => {
     with Drive = edit simulated {
       engine = Engine.open(accepts_loss)
-      session.report_recovery(engine)
+      output.report_recovery(engine)
       if shows_contents { show_contents(engine) }
     }
   })
@@ -95,8 +97,8 @@ fn inspect(folder: Path, shows_contents: Bool = false, accepts_loss: Bool = fals
 
 fn show_contents(engine: Engine) {
   var exit_code: u8 = 0
-  session.show_every_page(engine, damage => { exit_code = report(store_failed, "{damage}") })
-  session.show_every_record(engine, damage => { exit_code = report(store_failed, "{damage}") })
+  dump.show_every_page(engine, damage => { exit_code = report(store_failed, "{damage}") })
+  dump.show_every_record(engine, damage => { exit_code = report(store_failed, "{damage}") })
   if exit_code != 0 { fail AlreadyReported { exit_code } }
 }
 

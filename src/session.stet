@@ -7,7 +7,8 @@ import unix { SignalKind }
 import ./drive { DriveError }
 import ./engine { Engine, Refusal }
 import ./journal { Journal }
-import ./layout { Page, max_page_bytes }
+import ./layout { max_page_bytes }
+import ./output { Listing, page_line, print_line }
 import ./records { RecordNumber }
 import ./recovery { Damage }
 import ./requests { Mistake, Request }
@@ -18,10 +19,6 @@ const max_line_bytes = max_page_bytes + 64
 
 const chunk_bytes = 1 << 16
 const poll_interval = 250ms
-
-// Records are printed as many lines at a time as fit in this. A pipe takes that whole or not at
-// all.
-const piece_bytes = 4096
 
 pub data BadLine { number: Size, reason: LogLine }
 
@@ -142,36 +139,6 @@ fn carry_out(edit engine: Engine, edit shutdown: Shutdown, request: Request) -> 
   none
 }
 
-pub fn report_recovery(engine: Engine) { print_line("kept {engine.journal.committed()}") }
-
-// Goes on past a damaged page, so that it doesn't hide the good ones.
-pub fn show_every_page(engine: Engine, on_damage: fn(Damage)) {
-  for page in 0..engine.journal.layout.pages {
-    if not engine.has(page) { continue }
-    print_line(page_line(engine, page)) catch Damage(damage) { on_damage(damage) }
-  }
-}
-
-fn page_line(engine: Engine, page: Page) -> List<u8> {
-  contents = engine.get(page) else return concat(["{page} is unused"])
-  concat(["{page}: ", contents])
-}
-
-// Goes on past a damaged record too.
-pub fn show_every_record(engine: Engine, on_damage: fn(Damage)) {
-  var cursor = engine.cursor(0), piece = List<u8>()
-  for number in cursor.number..engine.span().next.number {
-    if engine.next_record(edit cursor) is some(text) {
-      if add_line(edit piece, record_line(number, text)) is some(full) { print_line(full) }
-    } else {
-      if not piece.is_empty() { print_line(replace(edit piece, [])) }
-      on_damage(:bad_record(number))
-    }
-  }
-
-  if not piece.is_empty() { print_line(piece) }
-}
-
 // A signal cuts a long reply short, or else the reader could hold up a shutdown for hours.
 fn reply_with_records(
   edit engine: Engine,
@@ -179,36 +146,20 @@ fn reply_with_records(
   from: RecordNumber,
   count: Size?,
 ) {
-  var cursor = engine.cursor(from), piece = List<u8>()
-  next = engine.span().next.number
-  end = if count is some(most) { min(cursor.number + most, next) } else { next }
-  for number in cursor.number..end {
-    line = match engine.next_record(edit cursor) {
-      some(text) => record_line(number, text)
-      none => concat(["{Damage.bad_record(number)}"])
+  var listing = Listing(engine, from, count)
+  while listing.advance(engine) is some(interruption) {
+    piece = match take interruption {
+      :full(full) => full
+      :damaged(number) => listing.add_line("{Damage.bad_record(number)}") else continue
     }
 
-    full = add_line(edit piece, line) else continue
-    reply(edit engine, edit shutdown, full)
+    reply(edit engine, edit shutdown, piece)
     if shutdown.is_asked_for() { return }
   }
 
-  if add_line(edit piece, "end") is some(full) { reply(edit engine, edit shutdown, full) }
-  reply(edit engine, edit shutdown, piece)
+  if listing.add_line("end") is some(piece) { reply(edit engine, edit shutdown, piece) }
+  if listing.take_piece() is some(piece) { reply(edit engine, edit shutdown, piece) }
 }
-
-// If the line doesn't fit, this starts a new piece with it, and returns the full one.
-fn add_line(edit piece: List<u8>, line: [u8]) -> List<u8>? {
-  if not piece.is_empty() {
-    if piece.size + line.size + 2 > piece_bytes { return replace(edit piece, copy line) }
-    piece.push('\n')
-  }
-
-  piece.extend(line)
-  none
-}
-
-fn record_line(number: RecordNumber, text: [u8]) -> List<u8> { concat(["record {number}: ", text]) }
 
 fn records_line(engine: Engine) -> Text {
   span = engine.span()
@@ -250,5 +201,3 @@ fn keep_listening(edit engine: Engine, edit shutdown: Shutdown) {
 
   engine.poll()
 }
-
-fn print_line(line: [u8]) { io.write_stdout(concat([line, "\n"])) }
