@@ -294,7 +294,7 @@ pub fn Engine.abort(edit self) {
 // the earlier ones. This waits for the drive only if the log is full.
 pub fn Engine.commit(edit self) -> Number {
   // A page that's written at once has no data that any recovery could need.
-  claim before Journal.append(_, transaction) {
+  claim before Journal.send_transaction(_, transaction) {
     every page, _ in transaction.new_pages { (old @space.pages).get(page) is some(:reserved) }
   }
 
@@ -318,7 +318,7 @@ pub fn Engine.commit(edit self) -> Number {
 
   transaction = @prepare_to_fit()
   number = transaction.entry.number
-  @append(transaction)
+  @log_transaction(transaction)
   @poll()
   number
 }
@@ -343,7 +343,7 @@ fn Engine.prepare_to_fit(edit self) -> Prepared {
   }
 }
 
-fn Engine.append(edit self, take transaction: Prepared) {
+fn Engine.log_transaction(edit self, take transaction: Prepared) {
   require @journal.has_room_for(transaction)
 
   // This is checked as it runs, since where the oldest record starts was read from the drive.
@@ -368,7 +368,7 @@ fn Engine.append(edit self, take transaction: Prepared) {
 
   apply(edit @space, transaction.entry)
   @draft.clear()
-  @journal.append(transaction)
+  @journal.send_transaction(transaction)
 }
 
 // Waits until this transaction, and so every earlier one, would survive a power cut.

@@ -80,9 +80,7 @@ test "a put waits for a freed page, and the transaction's other edits stay"
   var engine = Engine.open()
   expect engine.add(text("a")) == 0 and engine.commit() == 1
   engine.free(0)
-  expect engine.commit() == 2
-    and engine.add(text("b")) == 1
-    and engine.append_record(text("r")) == 1
+  expect engine.commit() == 2 and engine.add(text("b")) == 1 and engine.append(text("r")) == 1
   engine.put(0, text("c"))
   expect engine.journal.checkpointed == 2 and Drive.flushes == 1 and engine.commit() == 3
   expect engine.get(0) == text("c")
@@ -231,7 +229,7 @@ test "a logged transaction that doesn't fit the pages in use is reported as dama
     expect engine.add([1]) == 0 and engine.commit() == 1
     engine.close()
     var journal = copy engine.journal
-    journal.append(journal.prepare(Draft { edits: Map.of_pairs([(page, page_edit)]) }))
+    journal.send_transaction(journal.prepare(Draft { edits: Map.of_pairs([(page, page_edit)]) }))
     expect Engine.open() fails Damage.impossible_entry(2)
   }
 }
@@ -245,7 +243,7 @@ test "a logged transaction whose records don't add up is reported as damage" {
   layout = Layout { pages: 2, log_blocks: 4, record_bytes: 50 }
   with Drive = empty_drive(layout) {
     var journal = copy Engine.open().journal
-    journal.append(journal.prepare(Draft {
+    journal.send_transaction(journal.prepare(Draft {
       batch: Batch { texts: [[1]], span: Span { first, next } },
     }))
 
@@ -267,23 +265,23 @@ fn Engine.all_records(self) -> List<Text> {
 test "an append drops the fewest records that make room, and an abort brings them back"
     with Drive = empty_drive(Layout { ..two_pages, record_bytes: 30 }) {
   var engine = Engine.open()
-  for n, contents in ["ab", "cd", "ef"] { expect engine.append_record(text(contents)) == n + 1 }
+  for n, contents in ["ab", "cd", "ef"] { expect engine.append(text(contents)) == n + 1 }
   expect engine.has_uncommitted_edits() and engine.commit() == 1
-  expect engine.append_record(text("gh")) == 4
+  expect engine.append(text("gh")) == 4
   expect engine.all_records() == ["2: cd", "3: ef", "4: gh"]
-  expect engine.append_record(text("ijk")) == 5 and engine.all_records() == ["4: gh", "5: ijk"]
+  expect engine.append(text("ijk")) == 5 and engine.all_records() == ["4: gh", "5: ijk"]
   engine.abort()
   expect engine.all_records() == ["1: ab", "2: cd", "3: ef"] and not engine.has_uncommitted_edits()
-  expect engine.append_record(text("")) == 4
+  expect engine.append(text("")) == 4
 }
 
 test "a transaction's own records may fill the room, but not exceed it"
     with Drive = empty_drive(Layout { ..two_pages, record_bytes: 20 }) {
   var engine = Engine.open()
-  expect engine.append_record(text("old")) == 1 and engine.commit() == 1
-  expect engine.append_record(text("ab")) == 2
-  expect engine.append_record(text("cde")) fails Refusal.too_large_for_room(21)
-  expect engine.append_record(text("cd")) == 3 and engine.commit() == 2
+  expect engine.append(text("old")) == 1 and engine.commit() == 1
+  expect engine.append(text("ab")) == 2
+  expect engine.append(text("cde")) fails Refusal.too_large_for_room(21)
+  expect engine.append(text("cd")) == 3 and engine.commit() == 2
   engine.close()
   expect Engine.open().all_records() == ["2: ab", "3: cd"]
 }
@@ -291,8 +289,8 @@ test "a transaction's own records may fill the room, but not exceed it"
 test "a transaction's records have to fit in the log"
     with Drive = empty_drive(Layout { pages: 2, log_blocks: 1, record_bytes: 10_000 }) {
   var engine = Engine.open()
-  expect engine.append_record(text("x".repeat(4000))) == 1 and engine.commit() == 1
-  expect engine.append_record(text("x".repeat(4080))) == 2
+  expect engine.append(text("x".repeat(4000))) == 1 and engine.commit() == 1
+  expect engine.append(text("x".repeat(4080))) == 2
   expect engine.commit() fails Refusal.too_large_for_log(2)
 }
 
@@ -303,7 +301,7 @@ fn blocks_sent(record_bytes: Room, uses_pages: Bool = false) -> Int {
     var engine = Engine.open()
     for _ in 0..6000 {
       reading = text("x".repeat(40))
-      _ = if uses_pages { engine.add(reading) } else { engine.append_record(reading) }
+      _ = if uses_pages { engine.add(reading) } else { engine.append(reading) }
       _ = engine.commit()
     }
 
@@ -340,7 +338,7 @@ test "opening reads none of the records, and rolling reads each block once"
 }
 
 fn commit_readings(edit engine: Engine, count: Int) {
-  for _ in 0..count { _ = engine.append_record(text("x".repeat(40))) }
+  for _ in 0..count { _ = engine.append(text("x".repeat(40))) }
   _ = engine.commit()
 }
 
@@ -350,7 +348,7 @@ test "a checkpoint's note takes one block, however large the store" {
     var engine = Engine.open()
     for _ in 0..3 {
       _ = engine.add(text("a")) catch Refusal.full { 0 }
-      if layout.record_bytes > 0 { _ = engine.append_record(text("x".repeat(3000))) }
+      if layout.record_bytes > 0 { _ = engine.append(text("x".repeat(3000))) }
       engine.wait_until_durable(engine.commit())
       earlier = engine.journal.outbox.sent
       engine.begin_checkpoint()

@@ -5,7 +5,7 @@ part of engine
 pub fn Engine.span(self) -> Span { @draft.batch?.span else @journal.backlog.span }
 
 // Adds a record, and drops the fewest of the oldest that make room for it.
-pub fn Engine.append_record(edit self, take text: RecordText) -> RecordNumber {
+pub fn Engine.append(edit self, take text: RecordText) -> RecordNumber {
   spec before = (old self).span()
   spec room = old @journal.layout.record_bytes
 

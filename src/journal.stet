@@ -196,7 +196,7 @@ pub fn Journal.has_room_for(self, transaction: Prepared) -> Bool {
 }
 
 // Sends a transaction's new pages and its entry, and waits for none of them.
-pub fn Journal.append(edit self, take transaction: Prepared) {
+pub fn Journal.send_transaction(edit self, take transaction: Prepared) {
   require @has_room_for(transaction)
   proved require @is_open and transaction.entry.run == @run
   proved require transaction.entry.number == @committed() + 1
@@ -235,7 +235,7 @@ pub fn Journal.append(edit self, take transaction: Prepared) {
   claim @layout == old @layout and @checkpointed == old @checkpointed and @is_open
 
   spec before = @state()
-  proof safety.may_append(before, transaction.entry, transaction.log_blocks())
+  proof safety.may_send_transaction(before, transaction.entry, transaction.log_blocks())
   send_new_pages(edit @outbox, @layout, transaction.new_pages)
   @outbox.send(transaction.sealed_entry, @layout.log_place(@head))
   @head += transaction.log_blocks()

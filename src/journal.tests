@@ -16,7 +16,7 @@ fn add(text: Str) -> Edit { :add(copy text.bytes) }
 fn put(text: Str) -> Edit { :replace(copy text.bytes) }
 
 fn Journal.commit(edit self, page: Page, page_edit: Edit) {
-  @append(@prepare(Draft { edits: Map.of_pairs([(page, page_edit)]) }))
+  @send_transaction(@prepare(Draft { edits: Map.of_pairs([(page, page_edit)]) }))
 }
 
 test "a transaction is durable once its entry, its new pages and all before it have landed"
@@ -109,7 +109,9 @@ fn journal_with_ring() -> Journal {
 fn Journal.replace_records(edit self) {
   first = @backlog.span.next
   texts: List<RecordText> = [List.filled(3000, u8(first.number))]
-  @append(@prepare(Draft { batch: Batch { texts, span: Span { first, next: first.after(3000) } } }))
+  @send_transaction(@prepare(Draft {
+    batch: Batch { texts, span: Span { first, next: first.after(3000) } },
+  }))
 }
 
 test "a checkpoint writes the full segments that its own records need, and carries the rest"

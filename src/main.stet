@@ -21,7 +21,7 @@ claim never uses Drive.flush except [Engine.open]
 // Each of these has its own claims about what it may write, and when.
 claim never uses Drive.write except [
   Journal.blank_spare_blocks,
-  Journal.append,
+  Journal.send_transaction,
   Journal.begin_checkpoint,
   Journal.send_overwrites,
   Journal.send_next_copy,

@@ -310,7 +310,7 @@ pub proof fn finishes(before: State, progress: Progress) {
 }
 
 // The blocks that each step writes to have no write waiting for its notice.
-pub proof fn may_append(state: State, entry: Entry, count: Size) {
+pub proof fn may_send_transaction(state: State, entry: Entry, count: Size) {
   require state.is_safe() and state.is_open and state.has_room_for(count)
   require state.history.allows(entry, state.landed.last, state.layout.pages)
   claim every page, change in entry.changes {

@@ -113,7 +113,7 @@ fn carry_out(edit engine: Engine, edit shutdown: Shutdown, request: Request) -> 
     :free(page) => engine.free(page)
     :get(page) => reply(edit engine, edit shutdown, page_line(engine, page))
     :append(text) => {
-      number = engine.append_record(text)
+      number = engine.append(text)
       reply(edit engine, edit shutdown, "record {number}")
     }
     :read(from, count) => reply_with_records(edit engine, edit shutdown, from, count)

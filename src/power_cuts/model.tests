@@ -130,13 +130,13 @@ fn take_step(edit engine: Engine, edit model: Model, edit draft: Store, step: St
       var rng = random.new(1000 * number + index)
       (text, room) = (rng.bytes(length), engine.journal.layout.record_bytes)
       if cost_of(draft.records[committed.records.size..]) + length + 8 > room {
-        expect engine.append_record(text) fails Refusal.too_large_for_room(_)
+        expect engine.append(text) fails Refusal.too_large_for_room(_)
         return
       }
 
       draft.records.push(Frozen.of(text))
       while cost_of(draft.records[draft.dropped..]) > room { draft.dropped += 1 }
-      expect engine.append_record(text) == draft.records.size
+      expect engine.append(text) == draft.records.size
     }
     :commit | :commit_durably => {
       expect engine.commit() == number

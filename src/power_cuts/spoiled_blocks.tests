@@ -76,7 +76,7 @@ fn check_spoiled_drive(layout: Layout, take fake: FakeDrive, model: Model, seen:
 // It goes on until the kept records have all rolled off, damaged or not.
 fn expect_appending_to_go_on(edit engine: Engine, kept: Store) {
   for n in 1..=6 {
-    expect engine.append_record(List.filled(2008, u8(n))) == kept.records.size + n
+    expect engine.append(List.filled(2008, u8(n))) == kept.records.size + n
     _ = engine.commit()
   }
 
