@@ -13,7 +13,7 @@ fn empty_journal() -> Journal {
 }
 
 fn add(text: Str) -> Edit { :add(copy text.bytes) }
-fn put(text: Str) -> Edit { :replace(copy text.bytes) }
+fn set(text: Str) -> Edit { :replace(copy text.bytes) }
 
 fn Journal.commit(edit self, page: Page, page_edit: Edit) {
   @send_transaction(@prepare(Draft { edits: Map.of_pairs([(page, page_edit)]) }))
@@ -40,7 +40,7 @@ test "a transaction is durable once its entry, its new pages and all before it h
 test "an overwrite is held back, but can be read" with Drive = FakeDrive {} {
   var journal = empty_journal()
   journal.commit(0, add("old"))
-  journal.commit(0, put("new"))
+  journal.commit(0, set("new"))
   expect journal.read(0) == "new".bytes and journal.held_pages() == 1
   expect entries.read_page(small, 0) == "old".bytes
 }
@@ -49,7 +49,7 @@ test "the log has room until its last block is taken" with Drive = FakeDrive {} 
   var journal = empty_journal()
   for _ in 0..4 {
     expect journal.has_room_for(journal.prepare(Draft {}))
-    journal.commit(0, put("a"))
+    journal.commit(0, set("a"))
   }
 
   expect not journal.has_room_for(journal.prepare(Draft {}))
@@ -57,7 +57,7 @@ test "the log has room until its last block is taken" with Drive = FakeDrive {} 
 
 test "an entry reads back across the end of the ring" with Drive = FakeDrive {} {
   var journal = journal_at(Checkpoint { run: 1, last: 6, log_position: 3, in_use: [1] })
-  journal.commit(0, put("x".repeat(4080)))
+  journal.commit(0, set("x".repeat(4080)))
   expect entries.read(small, 3) == (journal.log[0].entry, 5)
   expect journal.log[0].entry.number == 7
 }
@@ -65,7 +65,7 @@ test "an entry reads back across the end of the ring" with Drive = FakeDrive {} 
 test "a checkpoint sends its note, the durable overwrites and each copy, and then frees the log"
     with Drive = FakeDrive {} {
   var journal = empty_journal()
-  for page_edit in [add("one"), put("two"), put("three"), put("four")] {
+  for page_edit in [add("one"), set("two"), set("three"), set("four")] {
     journal.commit(0, page_edit)
   }
 

@@ -15,7 +15,7 @@ pub type Outbox {
 }
   claim every at: Address { @last_write(at) <= @sent }
   // Only the drive's notices can make a write count as announced.
-  claim every method except [listen, note] {
+  claim every method except [listen, mark_announced] {
     every tag: Tag { @was_announced(tag) == (old self).was_announced(tag) }
   }
 
@@ -135,10 +135,10 @@ pub fn Outbox.listen(edit self, wait: Bool) {
     fail DriveError { message: "the drive has lost track of a write" }
   }
 
-  @note(tags)
+  @mark_announced(tags)
 }
 
-fn Outbox.note(edit self, tags: [Tag]) {
+fn Outbox.mark_announced(edit self, tags: [Tag]) {
   claim every tag: Tag {
     @was_announced(tag) == ((old self).was_announced(tag) or tags.has(tag))
   }

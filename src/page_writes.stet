@@ -8,14 +8,19 @@ fn send_new_pages(edit outbox: Outbox, layout: Layout, pages: Map<Page, Contents
 
   claim outbox.safe == old outbox.safe and outbox.sent >= old outbox.sent
   claim every at: Address {
-    has_put(outbox, old outbox, at, new_contents(pages, layout.page_at(at)))
+    has_sent_page(outbox, old outbox, at, new_contents(pages, layout.page_at(at)))
   }
 
   for page, contents in pages {
     invariant every at: Address {
       other = layout.page_at(at)
       is_to_come = other is some(n) and _rest.has(n)
-      has_put(outbox, old outbox, at, if is_to_come { none } else { new_contents(pages, other) })
+      has_sent_page(
+        outbox,
+        old outbox,
+        at,
+        if is_to_come { none } else { new_contents(pages, other) },
+      )
     }
 
     outbox.send_block(layout.page_address(page), sealed.seal(contents))
@@ -35,13 +40,13 @@ fn overwrite_pages(edit outbox: Outbox, layout: Layout, log: [Logged]) {
 
   claim outbox.safe == old outbox.safe and outbox.sent >= old outbox.sent
   claim every at: Address {
-    has_put(outbox, old outbox, at, replacement(log, 0, layout.page_at(at)))
+    has_sent_page(outbox, old outbox, at, replacement(log, 0, layout.page_at(at)))
   }
 
   var seen = Set<Page>()
   for i, logged in reverse log {
     invariant every at: Address {
-      has_put(outbox, old outbox, at, replacement(log, i, layout.page_at(at)))
+      has_sent_page(outbox, old outbox, at, replacement(log, i, layout.page_at(at)))
     }
 
     for page, change in logged.entry.changes {
@@ -52,7 +57,7 @@ fn overwrite_pages(edit outbox: Outbox, layout: Layout, log: [Logged]) {
 
       invariant every at: Address {
         from = if layout.page_at(at) is some(other) and _rest.has(other) { i + 1 } else { i }
-        has_put(outbox, old outbox, at, replacement(log, from, layout.page_at(at)))
+        has_sent_page(outbox, old outbox, at, replacement(log, from, layout.page_at(at)))
       }
 
       if seen.add(page) and change is :replaced(contents) {
@@ -67,7 +72,7 @@ fn overwrite_pages(edit outbox: Outbox, layout: Layout, log: [Logged]) {
 }
 
 // The block was last sent these contents. If there are none, it has been left as it was.
-spec fn has_put(outbox: Outbox, earlier: Outbox, at: Address, contents: Contents?) -> Bool {
+spec fn has_sent_page(outbox: Outbox, earlier: Outbox, at: Address, contents: Contents?) -> Bool {
   payload = contents else return outbox.agrees_with(earlier, at)
   sealed.is_sealed(outbox.image.block(at))
     and sealed.payload_of(outbox.image.block(at)) == payload

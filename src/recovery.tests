@@ -14,11 +14,11 @@ fn Handmade.new() -> Handmade {
   Handmade { bytes }
 }
 
-fn Handmade.put(edit self, at: Address, block: [u8]) {
+fn Handmade.write(edit self, at: Address, block: [u8]) {
   @bytes[at * block_bytes..(at + 1) * block_bytes].copy_from(block)
 }
 
-fn Handmade.lose(edit self, at: Address) { @put(at, [u8(0); block_bytes]) }
+fn Handmade.lose(edit self, at: Address) { @write(at, [u8(0); block_bytes]) }
 
 fn Handmade.log(
   edit self,
@@ -29,8 +29,8 @@ fn Handmade.log(
   run: RunId = 0,
 ) {
   prepared = entries.prepare(run, number, 0, Draft { edits: Map.of_pairs([(page, page_edit)]) })
-  @put(small.log_address(position), prepared.sealed_entry)
-  if page_edit is :add(contents) { @put(small.page_address(page), sealed.seal(contents)) }
+  @write(small.log_address(position), prepared.sealed_entry)
+  if page_edit is :add(contents) { @write(small.page_address(page), sealed.seal(contents)) }
 }
 
 fn Handmade.kept(self) -> List<Number> {
@@ -54,7 +54,7 @@ test "a lost entry or a lost new page ends the prefix" {
 
 test "a new page that still holds an older value ends the prefix" {
   var image = three_additions()
-  image.put(small.page_address(1), sealed.seal("older"))
+  image.write(small.page_address(1), sealed.seal("older"))
   expect image.kept() == [1]
 }
 
@@ -81,7 +81,7 @@ test "one copy of the checkpoint is enough" {
 }
 
 fn Handmade.save(edit self, which: CheckpointCopy, checkpoint: Checkpoint) {
-  @put(small.checkpoint_place(which).start, checkpoint.seal())
+  @write(small.checkpoint_place(which).start, checkpoint.seal())
 }
 
 test "the later copy of the checkpoint is used, whichever it is" {
@@ -123,7 +123,7 @@ test "a loss is shown by an entry of any size, anywhere in the ring, but only by
   for page in 0..page_count { edits[page] = :replace(List.filled(4080, u8(2))) }
   for n, block in entries.prepare(run, 2, durable: 1, draft: Draft { edits }).sealed_entry
       .chunks(block_bytes) {
-    image.put(small.log_address(start + n), block)
+    image.write(small.log_address(start + n), block)
   }
 
   with Drive = FakeDrive.holding(image.bytes) {
@@ -138,7 +138,7 @@ test "a loss is shown by an entry of any size, anywhere in the ring, but only by
 test "contents that read as a large size don't make the search go over the log again" {
   var image = Handmade(), contents = List<u8>()
   while contents.size < block_bytes { contents.put_le64(3 * block_bytes) }
-  for position in 0..small.log_blocks { image.put(small.log_address(position), contents) }
+  for position in 0..small.log_blocks { image.write(small.log_address(position), contents) }
   with Drive = FakeDrive.holding(image.bytes) {
     var recovered = recover()
 
@@ -175,7 +175,7 @@ test "the unreadable end of an entry only stops recovery if that's the next entr
   edits = Map.of_pairs([(Page(0), Edit.replace(List.filled(4080, u8(2))))])
   for n, block in entries.prepare(run, number, 0, Draft { edits }).sealed_entry
       .chunks(block_bytes) {
-    image.put(small.log_address(3 + n), block)
+    image.write(small.log_address(3 + n), block)
   }
 
   expect (image.in_the_way(small.log_address(4)) is not none) == (run == ours and number == 9)

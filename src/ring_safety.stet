@@ -48,7 +48,13 @@ spec fn spares_earlier_runs(state: State) -> Bool {
 spec fn has_segments_placed(state: State) -> Bool {
   every index: Size {
     if max(oldest_needed(state), state.history.start.ring_end()) <= index < sent_end(state) {
-      has_put_segment(state.outbox, state.layout, state.history, index, placed_within(state, index))
+      has_placed_segment(
+        state.outbox,
+        state.layout,
+        state.history,
+        index,
+        placed_within(state, index),
+      )
     }
   }
 }
@@ -71,7 +77,7 @@ spec fn placed_within(state: State, index: Size) -> Size {
 }
 
 // Its block was last sent this segment, among the first `writes` writes.
-pub spec fn has_put_segment(
+pub spec fn has_placed_segment(
   outbox: Outbox,
   layout: Layout,
   history: History,
@@ -151,7 +157,7 @@ pub proof fn writes_segments(before: State, outbox: Outbox, progress: Progress) 
   require outbox.safe == before.outbox.safe
   require every index: Size {
     if is_due(before, index) {
-      has_put_segment(outbox, before.layout, before.history, index, outbox.sent)
+      has_placed_segment(outbox, before.layout, before.history, index, outbox.sent)
     } else if oldest_needed(before) <= index < before.landed.ring_end()
         and before.layout.record_bytes > 0 {
       outbox.agrees_with(before.outbox, before.layout.segment_address(index))
@@ -228,7 +234,7 @@ pub proof fn leaves_ring(state: State, checkpoint: Checkpoint, image: Image) {
     }
   } by {
     if index >= state.history.start.ring_end() {
-      prove has_put_segment(state.outbox, state.layout, state.history, index, state.outbox.safe)
+      prove has_placed_segment(state.outbox, state.layout, state.history, index, state.outbox.safe)
     }
   }
 }

@@ -10,7 +10,7 @@ fn write_segments(edit outbox: Outbox, layout: Layout, backlog: Backlog, span: S
   proved require every at: Address { at < layout.ring_start() or outbox.is_settled(at) }
 
   claim outbox.safe == old outbox.safe and outbox.sent >= old outbox.sent
-  claim has_put_segments(outbox, old outbox, layout, backlog, first, span.next.segment())
+  claim has_sent_segments(outbox, old outbox, layout, backlog, first, span.next.segment())
 
   // The segments that the span still needs are left alone.
   claim every index: Size {
@@ -22,14 +22,14 @@ fn write_segments(edit outbox: Outbox, layout: Layout, backlog: Backlog, span: S
   proof keeps_segments_apart(layout)
   for index in max(backlog.from, span.first.segment())..span.next.segment() {
     invariant outbox.safe == old outbox.safe and outbox.sent >= old outbox.sent
-    invariant has_put_segments(outbox, old outbox, layout, backlog, first, index)
+    invariant has_sent_segments(outbox, old outbox, layout, backlog, first, index)
 
     outbox.send_block(layout.segment_address(index), backlog.full_segment(index).seal())
   }
 }
 
 // These segments' blocks were last sent them, and all other blocks have been left as they were.
-spec fn has_put_segments(
+spec fn has_sent_segments(
   outbox: Outbox,
   earlier: Outbox,
   layout: Layout,
@@ -38,7 +38,7 @@ spec fn has_put_segments(
   to: Size,
 ) -> Bool {
   (every index: Size {
-    if from <= index < to { has_put_segment(outbox, layout, backlog, index) }
+    if from <= index < to { has_sent_segment(outbox, layout, backlog, index) }
   })
     and every at: Address {
       outbox.agrees_with(earlier, at) or any index: Size {
@@ -47,7 +47,7 @@ spec fn has_put_segments(
     }
 }
 
-spec fn has_put_segment(outbox: Outbox, layout: Layout, backlog: Backlog, index: Size) -> Bool {
+spec fn has_sent_segment(outbox: Outbox, layout: Layout, backlog: Backlog, index: Size) -> Bool {
   if layout.record_bytes == 0 { return false }
   block = outbox.image.block(layout.segment_address(index))
   outbox.wrote_within(layout.segment_address(index), outbox.sent)

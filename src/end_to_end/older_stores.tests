@@ -9,7 +9,7 @@ import /src/sealed
 import ./machine { drive_bytes, on_empty_machine, replies_to, with_store }
 
 // What was sealed in each block of a store that crashed before entries said what was durable.
-const old_store: List<(Int, Text)> = [
+const store_before_loss_checks: List<(Int, Text)> = [
   (0, "8225322f3e1004"),
   (1, "840764da95f8bb38d31f0bad1107f8fabb4b00004100"),
   (2, "840764da95f8bb38d31f0bad1107f8fabb4b00004100"),
@@ -50,7 +50,7 @@ const store_before_notes: List<(Int, Text)> = [
 
 fn each_older_store() -> List<u8> {
   var bytes = List.filled(23 * 4096, u8(0))
-  for (at, hex) in each(old_store, store_before_records, store_before_notes) {
+  for (at, hex) in each(store_before_loss_checks, store_before_records, store_before_notes) {
     payload = codec.from_hex(hex) else panic("that isn't hex")
     bytes[at * 4096..(at + 1) * 4096].copy_from(sealed.seal(payload))
   }

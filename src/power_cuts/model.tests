@@ -154,7 +154,7 @@ fn take_step(edit engine: Engine, edit model: Model, edit draft: Store, step: St
 }
 
 // Moves the drive's history to `instants`. All through it, the user knew what `model` says.
-fn note_history(edit instants: List<Instant>, edit fake: FakeDrive, model: Model) {
+fn move_history(edit instants: List<Instant>, edit fake: FakeDrive, model: Model) {
   for drive in replace(edit fake.history, []) { instants.push(Instant { drive, model }) }
 }
 
@@ -162,7 +162,7 @@ fn note_history(edit instants: List<Instant>, edit fake: FakeDrive, model: Model
 pub fn run(take fake: FakeDrive, take model: Model, steps: [Step]) -> List<Instant> {
   var instants = List<Instant>()
   var engine = with Drive = edit fake { open_and_check(model) }
-  note_history(edit instants, edit fake, model)
+  move_history(edit instants, edit fake, model)
   model.promised = engine.journal.committed()
   model.states.truncate(model.promised + 1)
 
@@ -173,14 +173,14 @@ pub fn run(take fake: FakeDrive, take model: Model, steps: [Step]) -> List<Insta
       expect_store(engine, model, draft)
     }
 
-    note_history(edit instants, edit fake, model)
+    move_history(edit instants, edit fake, model)
     model.promised = engine.journal.durable()
     expect engine.journal.durable_span.next.number - 1 == model.states[model.promised].records.size
     instants.push(Instant { drive: fake.now, model })
   }
 
   with Drive = edit fake { engine.close() }
-  note_history(edit instants, edit fake, model)
+  move_history(edit instants, edit fake, model)
   model.promised = model.states.size - 1
   instants.push(Instant { drive: fake.now, model })
   expect fake.flushes == 1
