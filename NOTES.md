@@ -35,38 +35,56 @@
     transactions, or exits with 3 and changes nothing.
 
 ## Other rules
-- A refused request ends the run. Its transaction is dropped, and the earlier ones are made durable.
+Transactions and pages:
 - Input that ends with uncommitted edits or records drops them, and exits with 1.
-- Transactions are numbered from 1, and an empty one gets a number too. After a crash, the numbers of
-  those that were lost are used again.
+- Transactions and records are numbered from 1, and an empty transaction gets a number too. A number is
+  only used again if an abort or a crash has dropped what had it.
 - `add` takes the lowest page that's vacant. If only freed pages are left, it waits for a checkpoint.
   A page that the open transaction frees isn't available to that transaction's adds.
 - A `put` to a page that an earlier transaction freed waits, if need be, for the checkpoint that
   makes the page vacant (rule 4). If the open transaction freed it, the `put` takes the place of that
   `free`, and the page counts as replaced.
+- An ordered commit waits for the drive only when the log is full. But any request that fills one of
+  the simulated drive's batches waits while that syncs its file, even an ordered commit.
+
+Sizes and costs:
+- `--pages` and `--log-blocks` go up to 16,777,216, and can't be changed later.
+- Room for records makes a store larger by 1.6% more than that room, plus 12 KiB at most.
+- An entry's own fields take about 45 bytes of the log, and dropping records takes none. A new page
+  takes 13 to 16 bytes, more for a higher number. In a transaction that has a `put`, each takes 11 if
+  that saves a block.
+- Filling a new store by `put` sends no more blocks than filling it by `add`, and takes no more of the
+  log, however high the pages' numbers are. A `put` to a page that's in use costs what a `set` does.
+- A checkpoint's note nearly always takes one block, but a whole copy when recovering from a crash.
+
+Input:
+- Blank lines are skipped, and a line may end with CR LF.
+- A line of over 4,144 bytes, counting its ending, is refused as too long, whatever it asks for.
 - A `put` beyond the store's pages is told the highest page, even if its number is too large for `set`
   to read.
-- An ordered commit waits for the drive only when the log is full.
-- A transaction's entry has to fit in the log. A replaced page takes its size there, and a new or
-  freed page a few bytes. The entry's own fields take about 45 bytes. So a `put` that replaces a page
-  can have its commit refused, as a `set` can.
-- A new page takes 13 to 16 bytes in the log, more for a higher number. In a transaction that has a
-  `put`, each takes 11 if that saves a block.
+- `read` takes numbers of any size, written in decimal digits alone, with one space before each.
+
+Running and stopping:
+- One command has a store at a time, and another fails at once as busy. `recover` and `dump` write to
+  it too.
 - The simulated drive catches up on its own after about a second, even if the input is quiet or
   nobody reads the replies. Until then its cache is in the program's memory, so a signal that ends
   the program, other than SIGTERM or SIGINT, acts like a power cut.
 - After SIGTERM or SIGINT, the request in hand is finished, but its reply is dropped or cut short if
   nobody reads it. A `read` that has more than 4 KiB left to print stops after a whole line, with no
-  `end`. A stream that fails or a request that's refused is no longer reported, and a second signal
-  doesn't cut the closing short.
-- One command has a store at a time, and another fails at once as busy. `recover` and `dump` write to
-  it too.
+  `end`, and the run has no closing `durable` line. A stream that fails or a request that's refused
+  is no longer reported, and a second signal doesn't cut the closing short.
+
+Damage:
+- A damaged page is reported when it's read, and a `get` of it ends the run with 3.
+- A damaged record in a `read` counts toward COUNT, and doesn't end the run or change its exit code.
+- Damaged records may roll off together once they're the oldest, and so may those that can't be read.
+- A store that's refused prints nothing on standard output. `durable transaction N is damaged` names
+  the first that can't be kept, and appending goes on once that loss is accepted.
 - If `recover --accept-loss` is cut off before it prints `kept N`, it may have to be run again.
-- A page that fails its checksum is reported when it's read, and a `get` of it ends the run with 3.
-- A page or a record that can't be read is called damaged, just as if it were spoiled. So if the oldest
-  records can't be read when an `append` needs their room, they roll off together.
-- A damaged record in a `read` doesn't end the run or change its exit code.
-- `read` takes numbers of any size, written in decimal digits alone, with one space before each.
+- Opening writes over the log's unreadable blocks, which mends them on most drives.
+
+A failing disk:
 - Once the drive has refused a write, nothing more is sent to it. The command ends with 3, at the
   latest in its next commit.
 - If the real disk fails a sync, and what that lost can't be written again, the command leaves an
@@ -77,6 +95,3 @@
   whatever the block holds.
 - If `unsaved` is anything but an empty file, even a link to one, every command names it, changes
   nothing and exits with 3. It's never removed or overwritten.
-- `--pages` and `--log-blocks` go up to 16,777,216, and can't be changed later.
-- Blank lines are skipped, and a line may end with CR LF.
-- A line of over 4,144 bytes, counting its ending, is refused as too long, whatever it asks for.

@@ -112,3 +112,34 @@ test "a record isn't called durable until its transaction is, even once it has r
     )
   })
 }
+
+test "README.md's example logs readings, and reads them back after a crash" with scenarios {
+  on_empty_machine(() => {
+    expect run_command("create s --record-bytes 1000000") == CommandResult {}
+    script = lines([
+      "append 08:00 21.5 C",
+      "append 08:01 21.7 C",
+      "commit durable",
+      "append 08:02 21.6 C",
+      "commit",
+      "append 08:03 22.0 C",
+      "commit",
+      "crash",
+    ])
+    expect run_command("run s --seed 1", input: script) == CommandResult {
+      stdout: "kept 0\nrecord 1\nrecord 2\ndurable 1\nrecord 3\nordered 2\nrecord 4\nordered 3\n",
+    }
+
+    expect_replies(
+      ["read 1"],
+      [
+        "kept 2",
+        "record 1: 08:00 21.5 C",
+        "record 2: 08:01 21.7 C",
+        "record 3: 08:02 21.6 C",
+        "end",
+        "durable 2",
+      ],
+    )
+  })
+}
