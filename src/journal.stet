@@ -169,7 +169,6 @@ pub fn Journal.blank_spare_blocks(edit self, blocks: Set<Address>) {
   spec before = @state()
   proof keeps_positions_apart(@layout)
   for position in @head..@tail + @layout.log_blocks {
-    invariant @outbox.safe == before.outbox.safe
     invariant every at: Address {
       @outbox.agrees_with(before.outbox, at)
         or any done: Size { @head <= done < position and at == @layout.log_address(done) }
