@@ -4,7 +4,8 @@
 // - If it may hold part of a transaction, it's `Recovered.unreadable`. Unless the loss is accepted,
 //   the store is then refused with `Damage.unreadable_block`.
 // - If it has the label or the only whole checkpoint, that's `Damage.unreadable_header`.
-// - Wherever it is in the log, it goes in `LogSearch.unreadable`, so that opening can mend it.
+// - If it's anywhere in the log, it also goes in `LogSearch.unreadable`, for opening to mend.
+// - Once the store is open, it just makes a page or a record damaged, as a spoiled block does.
 part losses, recovery_rules
 
 import ./backlog { Backlog }
